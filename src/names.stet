@@ -1,0 +1,10 @@
+// The names of people and of roles. Each has one spelling, and is safe to put in a line of text.
+
+pub type Person = Text where is_name(it)
+pub type RoleName = Text where is_name(it)
+
+fn is_name(text: Str) -> Bool {
+  1 <= text.size <= 40
+    and text[0] is 'a'..='z'
+    and text.bytes.all(c => c is 'a'..='z' | '0'..='9' | '-' | '.' | '_')
+}

@@ -1,0 +1,19 @@
+// Answers questions about the rota.
+import ./protocol { Query }
+import ./rota { Rota }
+
+pub fn answer(rota: Rota, query: Query) -> Text {
+  match query {
+    :roles => listing(rota.schedule.roles.all().map(row => {
+      if row.value().backup is some(backup) { "{row.key()} {backup}" } else { "{row.key()}" }
+    }))
+  }
+}
+
+// A reply of several lines begins with their count.
+fn listing(lines: [Text]) -> Text {
+  var reply = "OK {lines.size}"
+  for line in lines { reply.add("\n{line}") }
+
+  reply
+}

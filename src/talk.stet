@@ -1,0 +1,63 @@
+// Handles one connection. A change to the rota gets its reply only once it's safely on disk.
+import error
+import net
+import server/listener
+import server/rules
+import ./commands
+import ./protocol { Request }
+import ./queries
+import ./refusal { Refusal }
+import ./rota { database }
+
+const max_line_size = 2_048
+
+pub const options: listener.Options = listener.Options {
+  request_read_timeout: 60s,
+  shutdown_timeout: 4s,
+}
+
+pub fn handle_connection(edit connection: listener.Connection) {
+  loop {
+    connection.mark_idle()  // A shutdown doesn't wait for a connection that is between requests.
+    line = connection.read_line(max_line_size)
+    reply = respond(protocol.parse(line)) catch e {
+      match e {
+        Refusal(reason) => reason.reply()
+        error.Error(failure) => report_unsaved(failure)
+      }
+    }
+
+    connection.send("{reply}\n")
+  }
+}
+
+fn respond(request: Request) -> Text {
+  match request {
+    :query(query) => queries.answer(database.state(), query)
+    :plan(plan) => {
+      database.change(rules.no_caller(), (rota, _) => commands.plan(edit rota, plan))
+      "OK"
+    }
+  }
+}
+
+fn report_unsaved(failure: error.Error) -> Text {
+  Log.line("can't save a change: {failure}")
+  if failure.had_no_effect() {
+    return "ERR not-saved nothing has changed, so try again later"
+  }
+
+  "ERR maybe-saved check whether it took effect before you try again"
+}
+
+pub fn send_goodbye(socket: net.Conn, reason: listener.EndReason) {
+  word = match reason {
+    :full => "full"
+    :draining => "shutdown"
+    :idle => "idle"
+    :too_long => "too-long"
+    :stopped(_) | :closed | :aborted => return
+  }
+
+  _ = Net.write(socket, "* BYE {word}\n")
+}
