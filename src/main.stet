@@ -3,17 +3,21 @@ import cli
 import net
 import system
 import tasks
+import server/config
 import server/listener
 import server/saved_state
 import ./rota { database }
 import ./talk
 
-data Options is cli.Cli {
+data Options {
   listen: net.Address,  // where staff dial in
+  staff: cli.File,      // a line for each person: name, level (1 for a coordinator, or 0) and token
   data: cli.File?,      // the folder that holds the rota (data by default)
 }
 
-fn run_listener(options: Options) {
+Options is cli.Cli { staff as "--staff" }
+
+fn run_listener(options: Options, staff_file: Path) {
   has_listened = listener.serve(
     options.listen.host,
     options.listen.port,
@@ -21,6 +25,7 @@ fn run_listener(options: Options) {
     port => Console.line("listening on {options.listen.line_with_port(port)}"),
     connection => talk.handle_connection(edit connection),
     talk.send_goodbye,
+    background: () => config.reload_tokens(staff_file, forever),
   )
   if not has_listened { tasks.quit(1) }
 }
@@ -31,7 +36,10 @@ fn main() {
   system.private_file_modes()  // so that this machine's other users can't read what it saves
   options = cli.read<Options>("switchboard")
   data: Path = options.data?.path() else "data"
-  with saved_state.Store = database.open_in(data, saved_state.Options {}) {
-    database.upkeep().run(() => run_listener(options))
+  staff_file = options.staff.path()
+  var tokens = config.LiveTokensState.new(config.tokens_from_file(staff_file))
+  with config.LiveTokens = edit tokens,
+      saved_state.Store = database.open_in(data, saved_state.Options {}) {
+    database.upkeep().run(() => run_listener(options, staff_file))
   }
 }

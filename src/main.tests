@@ -1,10 +1,41 @@
 // These tests run the real main on a simulated network, disk and clock.
-import server/scenarios { close, power_loss, set_disk_fault, start, write_bytes }
+import server/scenarios { close, power_loss, reload_config, set_disk_fault, start, write_bytes }
 
 with scenarios
 
+// Cora is the coordinator.
+const everyone: List<Text> = ["cora", "nina", "ann", "bo", "cy", "dee"]
+
+fn token_of(person: Str) -> Text { "the-secret-token-of-{person}" }
+
+fn staff_file(people: [Text]) -> Text {
+  people.map(person => "{person} {Int(person == "cora")} {token_of(person)}\n").join("")
+}
+
+// Runs the scenario with everyone dialed in, each on a connection with their own name.
 fn with_server(scenario: fn()) {
-  scenarios.run(main, settings: ["--listen", "127.0.0.1:8090"], scenario)
+  scenarios.run(
+    main,
+    settings: ["--listen", "127.0.0.1:8090", "--staff", "staff"],
+    files: [("staff", staff_file(everyone))],
+    () => {
+      for person in everyone { dial_in(person) }
+      scenario()
+    },
+  )
+}
+
+fn dial_in(person: Str) {
+  expect send(person, "HELLO {token_of(person)}") == "OK {person}"
+}
+
+fn redial(person: Str) {
+  close(person)
+  dial_in(person)
+}
+
+fn remove_from_staff(person: Str) {
+  reload_config([("staff", staff_file(everyone.filter(other => other != person)))])
 }
 
 // Sends a line on the named connection, which stays open, and returns the lines that arrive.
@@ -19,6 +50,32 @@ fn refusal(connection: Str, line: Str) -> Text {
   code
 }
 
+// ## Signing in
+
+test "a stranger is turned away, and the lines after that aren't run" {
+  with_server(() => {
+    hello = each("HELLO wrong", "HELLO", "ROLES", "")
+    reply = write_bytes("stranger", "{hello}\nHELLO {token_of("cora")}\nROLE ward\n", 1s)
+    expect reply.bytes() == "ERR not-signed-in begin with HELLO and your token\n"
+    expect reply.is_closed()
+    expect send("cora", "ROLES") == "OK 0"
+  })
+}
+
+test "someone who's taken off the staff is cut off, and the others stay" {
+  with_server(() => {
+    remove_from_staff("cora")
+    expect send("cora", "ROLE ward") == "* BYE revoked"
+    expect send("ann", "ROLES") == "OK 0"
+  })
+}
+
+test "only a coordinator can change the schedule" {
+  with_server(() => {
+    for line in ["ROLE ward"] { expect refusal("ann", line) == "not-allowed" }
+  })
+}
+
 // ## Roles
 
 test "roles and their backups survive a power failure" {
@@ -30,7 +87,7 @@ test "roles and their backups survive a power failure" {
 
     power_loss()
     start([])
-    close("cora")
+    redial("cora")
     expect send("cora", "ROLES") == "OK 2\nregistrar\nward registrar"
   })
 }

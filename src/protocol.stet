@@ -7,8 +7,14 @@ pub type Request = query(Query) | plan(Plan)
 // A question about the rota.
 pub type Query = | roles
 
-// A change to the schedule.
+// A change to the schedule, which only a coordinator may make.
 pub type Plan = | set_role(role: RoleName, backup: RoleName?)
+
+// Returns the token from a connection's first line.
+pub fn parse_hello(line: [u8]) -> Text? {
+  [verb, token] = (try line.utf8()).words().list() else return none
+  if verb.upper_ascii() == "HELLO" { token } else { none }
+}
 
 pub fn parse(line: [u8]) -> Request {
   text = line.utf8() else fail Refusal.unknown_command

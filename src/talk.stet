@@ -4,23 +4,36 @@ import net
 import server/listener
 import server/rules
 import ./commands
+import ./names { Person }
 import ./protocol { Request }
 import ./queries
 import ./refusal { Refusal }
 import ./rota { database }
+import ./staff
 
 const max_line_size = 2_048
 
 pub const options: listener.Options = listener.Options {
+  idle_timeout: 30s,  // until the client has signed in
   request_read_timeout: 60s,
   shutdown_timeout: 4s,
 }
 
 pub fn handle_connection(edit connection: listener.Connection) {
+  connection.mark_idle()  // A shutdown doesn't wait for a connection that is between requests.
+  hello = connection.read_line(max_line_size)
+  token = protocol.parse_hello(hello) else return turn_away(edit connection)
+  me = staff.identify(connection.socket, token) else return turn_away(edit connection)
+  connection.send("OK {me}\n")
+
+  // Someone on call may be silent all night. TCP keepalive drops a connection that has died.
+  connection.idle_timeout = forever
   loop {
-    connection.mark_idle()  // A shutdown doesn't wait for a connection that is between requests.
+    connection.mark_idle()
     line = connection.read_line(max_line_size)
-    reply = respond(protocol.parse(line)) catch e {
+    if staff.identify(connection.socket, token) != me { return connection.send("* BYE revoked\n") }
+
+    reply = respond(me, protocol.parse(line)) catch e {
       match e {
         Refusal(reason) => reason.reply()
         error.Error(failure) => report_unsaved(failure)
@@ -31,10 +44,15 @@ pub fn handle_connection(edit connection: listener.Connection) {
   }
 }
 
-fn respond(request: Request) -> Text {
+fn turn_away(edit connection: listener.Connection) {
+  connection.send("{Refusal.not_signed_in.reply()}\n")
+}
+
+fn respond(me: Person, request: Request) -> Text {
   match request {
     :query(query) => queries.answer(database.state(), query)
     :plan(plan) => {
+      if not staff.is_coordinator(me) { fail Refusal.not_allowed }
       database.change(rules.no_caller(), (rota, _) => commands.plan(edit rota, plan))
       "OK"
     }

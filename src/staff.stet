@@ -1,0 +1,26 @@
+// Who may dial in. The staff file lists them, and can change while the server runs.
+import net
+import server/auth_throttle
+import server/config { LiveTokens }
+import ./names { Person }
+
+const coordinator_level = 1
+
+// Returns whose token this is, or none if it's nobody's.
+pub fn identify(socket: net.Conn, token: Str) -> Person? {
+  match auth_throttle.verify_token_text(socket, token, LiveTokens.tokens().value) {
+    :valid(name) => {
+      person = Person.of(name)
+      if person is none {
+        Log.line("the staff file has a name that can't be used: {name}")
+      }
+
+      person
+    }
+    :invalid | :try_later => none
+  }
+}
+
+pub fn is_coordinator(person: Person) -> Bool {
+  LiveTokens.tokens().names_with(coordinator_level).has(person)
+}
