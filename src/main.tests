@@ -1,5 +1,7 @@
 // These tests run the real main on a simulated network, disk and clock.
-import server/scenarios { close, power_loss, reload_config, set_disk_fault, start, write_bytes }
+import server/scenarios {
+  close, move_clock, power_loss, reload_config, set_disk_fault, start, write_bytes,
+}
 
 with scenarios
 
@@ -50,6 +52,15 @@ fn refusal(connection: Str, line: Str) -> Text {
   code
 }
 
+fn plan(lines: [Str]) {
+  for line in lines { expect send("cora", line) == "OK" }
+}
+
+// Returns the people who have a role's shifts, in order.
+fn on_schedule(role: Str) -> Text {
+  send("cora", "SHIFTS {role}").lines()[1..].map(line => line.cut(' ').0).join(" ")
+}
+
 // ## Signing in
 
 test "a stranger is turned away, and the lines after that aren't run" {
@@ -72,7 +83,16 @@ test "someone who's taken off the staff is cut off, and the others stay" {
 
 test "only a coordinator can change the schedule" {
   with_server(() => {
-    for line in ["ROLE ward"] { expect refusal("ann", line) == "not-allowed" }
+    plan(["ROLE ward", "ROLE icu", "SHIFT ward bo now +1h"])
+    for line in [
+      "ROLE ward",
+      "RETIRE icu",
+      "SHIFT icu ann now +1h",
+      "REASSIGN ward now ann",
+      "UNSHIFT ward now",
+    ] {
+      expect refusal("ann", line) == "not-allowed"
+    }
   })
 }
 
@@ -100,5 +120,51 @@ test "a change that can't be saved is refused, and isn't seen" {
 
     set_disk_fault(:ok)
     expect send("cora", "ROLE ward") == "OK"
+  })
+}
+
+test "a role is retired only once nothing relies on it" {
+  with_server(() => {
+    plan(["ROLE registrar", "ROLE ward registrar", "SHIFT ward ann +1h +2h"])
+    expect refusal("cora", "RETIRE registrar") == "in-use"
+    expect refusal("cora", "RETIRE ward") == "in-use"
+
+    move_clock(2h)
+    plan(["RETIRE ward", "RETIRE registrar"])
+    expect send("cora", "ROLES") == "OK 0"
+  })
+}
+
+// ## Shifts
+
+test "a coordinator adds, reassigns and removes shifts" {
+  with_server(() => {
+    plan(["ROLE ward", "SHIFT ward ann 2999-01-08T20:00:00+01:00 2999-01-09T08:00:00+01:00"])
+    expect send("nina", "SHIFTS ward") == "OK 1\nann 2999-01-08T19:00:00Z 2999-01-09T07:00:00Z"
+
+    plan(["SHIFT ward bo now +8h", "REASSIGN ward 2999-01-09T00:00:00Z cy"])
+    expect on_schedule("ward") == "bo cy"
+    plan(["UNSHIFT ward now"])
+    expect on_schedule("ward") == "cy"
+  })
+}
+
+test "a refused request is told why" {
+  with_server(() => {
+    plan(["ROLE ward", "SHIFT ward ann now +8h"])
+    for (line, code) in [
+      ("", "bad-command"),
+      ("SHIFT ward", "bad-command"),
+      ("SHIFTS icu", "no-such-role"),
+      ("SHIFT icu bo now +1h", "no-such-role"),
+      ("SHIFT ward zed +9h +10h", "no-such-person"),
+      ("SHIFT ward bo +9h +9h", "bad-time"),
+      ("SHIFT ward bo +7h +9h", "overlap"),
+      ("SHIFT ward bo 1969-01-01T08:00:00Z 1969-01-01T20:00:00Z", "past"),
+      ("REASSIGN ward now zed", "no-such-person"),
+      ("UNSHIFT ward +9h", "no-such-shift"),
+    ] {
+      expect refusal("cora", line) == code
+    }
   })
 }

@@ -1,7 +1,8 @@
 // The names of people and of roles. Each has one spelling, and is safe to put in a line of text.
 
-pub type Person = Text where is_name(it)
-pub type RoleName = Text where is_name(it)
+pub type Name = Text where is_name(it)
+pub type Person = Name
+pub type RoleName = Name
 
 fn is_name(text: Str) -> Bool {
   1 <= text.size <= 40

@@ -1,14 +1,21 @@
 // Parses a client's line into a request.
-import ./names { RoleName }
+import ./names { Name, Person, RoleName }
 import ./refusal { Refusal }
+import ./schedule { Shift }
+import ./window { Window }
 
 pub type Request = query(Query) | plan(Plan)
 
 // A question about the rota.
-pub type Query = | roles
+pub type Query = help | roles | shifts(role: RoleName)
 
 // A change to the schedule, which only a coordinator may make.
-pub type Plan = | set_role(role: RoleName, backup: RoleName?)
+pub type Plan =
+  | set_role(role: RoleName, backup: RoleName?)
+  | retire_role(role: RoleName)
+  | add_shift(Shift)
+  | reassign(role: RoleName, moment: Moment, person: Person)
+  | remove_shift(role: RoleName, moment: Moment)
 
 // Returns the token from a connection's first line.
 pub fn parse_hello(line: [u8]) -> Text? {
@@ -16,25 +23,47 @@ pub fn parse_hello(line: [u8]) -> Text? {
   if verb.upper_ascii() == "HELLO" { token } else { none }
 }
 
-pub fn parse(line: [u8]) -> Request {
-  text = line.utf8() else fail Refusal.unknown_command
-  (verb, rest) = text.trim().cut(' ')
-  arguments = (rest else "").words().list()
-  match verb.upper_ascii() {
-    "ROLE" => match arguments {
-      [role] => :plan(:set_role(parse_role(role), none))
-      [role, backup] => :plan(:set_role(parse_role(role), parse_role(backup)))
-      else => fail Refusal.bad_arguments
+pub fn parse(line: [u8], now: Moment) -> Request {
+  text = line.utf8() else fail Refusal.not_text
+  (first_word, rest) = text.trim().cut(' ')
+  verb = first_word.upper_ascii()
+  match (verb[..], (rest else "").words().list()) {
+    ("HELP", []) => :query(:help)
+    ("ROLES", []) => :query(:roles)
+    ("SHIFTS", [role]) => :query(:shifts(name(role)))
+    ("ROLE", [role]) => :plan(:set_role(name(role), none))
+    ("ROLE", [role, backup]) => :plan(:set_role(name(role), name(backup)))
+    ("RETIRE", [role]) => :plan(:retire_role(name(role)))
+    ("SHIFT", [role, person, from, until]) => {
+      :plan(:add_shift(Shift {
+        role: name(role),
+        window: between(from, until, now),
+        person: name(person),
+      }))
     }
-    "ROLES" => bare(arguments, :query(:roles))
-    else => fail Refusal.unknown_command
+    ("REASSIGN", [role, at, person]) => :plan(:reassign(name(role), moment(at, now), name(person)))
+    ("UNSHIFT", [role, at]) => :plan(:remove_shift(name(role), moment(at, now)))
+    else => fail Refusal.bad_command
   }
 }
 
-// For a command that takes no arguments.
-fn bare(arguments: [Str], take request: Request) -> Request {
-  if not arguments.is_empty() { fail Refusal.bad_arguments }
-  request
+fn name(word: Str) -> Name { Name.of(word) else fail Refusal.bad_name }
+
+fn moment(word: Str, now: Moment) -> Moment {
+  window.parse_time(word, now) else fail Refusal.bad_time
 }
 
-fn parse_role(word: Str) -> RoleName { RoleName.of(word) else fail Refusal.bad_name }
+fn between(from: Str, until: Str, now: Moment) -> Window {
+  Window.between(moment(from, now), moment(until, now)) else fail Refusal.bad_time
+}
+
+// What HELP lists.
+pub const usage: List<Text> = [
+  "ROLES",
+  "SHIFTS role",
+  "ROLE role [backup]",
+  "RETIRE role",
+  "SHIFT role person from until",
+  "REASSIGN role time person",
+  "UNSHIFT role time",
+]

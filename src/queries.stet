@@ -2,11 +2,19 @@
 import ./protocol { Query }
 import ./rota { Rota }
 
-pub fn answer(rota: Rota, query: Query) -> Text {
+pub fn answer(rota: Rota, query: Query, now: Moment) -> Text {
   match query {
+    :help => listing(protocol.usage)
     :roles => listing(rota.schedule.roles.all().map(row => {
       if row.value().backup is some(backup) { "{row.key()} {backup}" } else { "{row.key()}" }
     }))
+    :shifts(role) => {
+      rota.schedule.check_role(role)
+      listing(
+        rota.schedule.shifts_to_come(role, now)
+          .map(shift => "{shift.person} {shift.window.format()}")
+      )
+    }
   }
 }
 

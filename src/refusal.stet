@@ -1,11 +1,17 @@
 // Why a request was refused. The client gets "ERR", the code and the explanation.
 pub table Refusal | explanation: Str {
-  unknown_command | "that isn't a command"
-  bad_arguments   | "the command takes other arguments"
+  not_text        | "a line has to be UTF-8 text"
+  bad_command     | "HELP lists the commands and their arguments"
   bad_name        | "a name is up to 40 of a-z, 0-9, '-', '.' and '_', and begins with a letter"
+  bad_time        | "a time is now, +90m or 2027-01-08T20:00:00Z, and the end comes after the start"
   not_signed_in   | "begin with HELLO and your token"
   not_allowed     | "you aren't allowed to do that"
   no_such_role    | "there's no such role"
+  no_such_person  | "that person isn't on the staff"
+  no_such_shift   | "that role has no shift at that time"
+  past            | "that time has passed"
+  overlap         | "part of that time is already arranged"
+  in_use          | "that role has shifts to come, or is another's backup"
   own_backup      | "a role can't be its own backup"
   too_many        | "there's no room for another"
 }

@@ -1,17 +1,31 @@
-// The roles, and the backup that each one's calls climb to.
+// The roles, the backup that each one's calls climb to, and who works each shift.
 import server/store
-import ./names { RoleName }
+import ./names { Person, RoleName }
 import ./refusal { Refusal }
+import ./window { Window }
 
 const max_roles = 1_000
+const max_shifts_per_role = 1_200  // over a year, at three a day
 
 pub data Role { backup: RoleName? }
+pub data Shift { role: RoleName, window: Window, person: Person }
 
-pub type Schedule { pub readonly roles: store.Table<RoleName, Role> = store.Table() }
+// A role's shifts never overlap, and are kept in order of their ends. So the first one that ends
+// after a moment is the only one that can be on then.
+type ShiftKey = (RoleName, Moment)
+
+fn Shift.key(self) -> ShiftKey { (@role, @window.until) }
+
+pub type Schedule {
+  pub readonly roles: store.Table<RoleName, Role> = store.Table(),
+  shifts: store.Table<ShiftKey, Shift> = store.Table(),
+}
 
 pub Schedule is store.Tables
 
 pub fn Schedule.new() -> Schedule { Schedule {} }
+
+// ## Roles
 
 pub fn Schedule.check_role(self, role: RoleName) {
   if not @roles.has(role) { fail Refusal.no_such_role }
@@ -23,4 +37,64 @@ pub fn Schedule.set_role(edit self, role: RoleName, backup: RoleName?) {
   if backup is some(other) { @check_role(other) }
   if not @roles.has(role) and @roles.size() >= max_roles { fail Refusal.too_many }
   @roles.put(role, Role { backup })
+}
+
+// Removes a role that has no shifts to come, and that no other relies on.
+pub fn Schedule.retire_role(edit self, role: RoleName, now: Moment) {
+  @check_role(role)
+  is_backup = @roles.all().values().any(other => other.backup == role)
+  if is_backup or @next_shift(role, now) is not none { fail Refusal.in_use }
+  @forget_past_shifts(role, now)
+  @roles.remove(role)
+}
+
+// ## Shifts
+
+// Returns the shift that's on at that moment, or else the next to begin.
+pub fn Schedule.next_shift(self, role: RoleName, moment: Moment) -> Shift? {
+  @shifts.all().under(role).after((role, moment)).limit(1).values().first()
+}
+
+pub fn Schedule.shift_at(self, role: RoleName, moment: Moment) -> Shift? {
+  shift = try @next_shift(role, moment)
+  if shift.window.has(moment) { shift } else { none }
+}
+
+// Finds the shift that a request names by its role and any moment in it.
+pub fn Schedule.find_shift(self, role: RoleName, moment: Moment, now: Moment) -> Shift {
+  @check_role(role)
+  shift = @shift_at(role, moment) else fail Refusal.no_such_shift
+  if shift.window.is_over(now) { fail Refusal.past }
+  shift
+}
+
+pub fn Schedule.shifts_to_come(self, role: RoleName, now: Moment) -> List<Shift> {
+  @shifts.all().under(role).after((role, now)).values()
+}
+
+pub fn Schedule.add_shift(edit self, shift: Shift, now: Moment) {
+  @check_role(shift.role)
+  if shift.window.is_over(now) { fail Refusal.past }
+  @forget_past_shifts(shift.role, now)
+  if @next_shift(shift.role, shift.window.from) is some(next)
+      and next.window.from < shift.window.until {
+    fail Refusal.overlap
+  }
+
+  if @shifts.count_under(shift.role) >= max_shifts_per_role { fail Refusal.too_many }
+  @shifts.insert(shift.key(), shift)
+}
+
+// Puts someone else on a shift, with no moment in which the role is empty.
+pub fn Schedule.reassign(edit self, role: RoleName, moment: Moment, person: Person, now: Moment) {
+  shift = @find_shift(role, moment, now)
+  @shifts.put(shift.key(), Shift { ..shift, person })
+}
+
+pub fn Schedule.remove_shift(edit self, role: RoleName, moment: Moment, now: Moment) {
+  @shifts.remove(@find_shift(role, moment, now).key())
+}
+
+fn Schedule.forget_past_shifts(edit self, role: RoleName, now: Moment) {
+  for key in @shifts.all().under(role).through((role, now)).keys() { @shifts.remove(key) }
 }

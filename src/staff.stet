@@ -21,6 +21,13 @@ pub fn identify(socket: net.Conn, token: Str) -> Person? {
   }
 }
 
-pub fn is_coordinator(person: Person) -> Bool {
-  LiveTokens.tokens().names_with(coordinator_level).has(person)
+// The staff at one moment.
+pub type Staff { tokens: Frozen<config.Tokens> }
+
+pub fn current() -> Staff { Staff { tokens: LiveTokens.tokens() } }
+
+pub fn Staff.has(self, person: Person) -> Bool { @tokens.has(person) }
+
+pub fn Staff.is_coordinator(self, person: Person) -> Bool {
+  @tokens.names_with(coordinator_level).has(person)
 }

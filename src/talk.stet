@@ -3,13 +3,14 @@ import error
 import net
 import server/listener
 import server/rules
-import ./commands
+import ./commands { Context }
 import ./names { Person }
-import ./protocol { Request }
+import ./protocol
 import ./queries
 import ./refusal { Refusal }
 import ./rota { database }
 import ./staff
+import ./window
 
 const max_line_size = 2_048
 
@@ -33,7 +34,7 @@ pub fn handle_connection(edit connection: listener.Connection) {
     line = connection.read_line(max_line_size)
     if staff.identify(connection.socket, token) != me { return connection.send("* BYE revoked\n") }
 
-    reply = respond(me, protocol.parse(line)) catch e {
+    reply = respond(me, line) catch e {
       match e {
         Refusal(reason) => reason.reply()
         error.Error(failure) => report_unsaved(failure)
@@ -48,12 +49,12 @@ fn turn_away(edit connection: listener.Connection) {
   connection.send("{Refusal.not_signed_in.reply()}\n")
 }
 
-fn respond(me: Person, request: Request) -> Text {
-  match request {
-    :query(query) => queries.answer(database.state(), query)
+fn respond(me: Person, line: [u8]) -> Text {
+  context = Context { me, staff: staff.current(), now: window.current_time() }
+  match protocol.parse(line, context.now) {
+    :query(query) => queries.answer(database.state(), query, context.now)
     :plan(plan) => {
-      if not staff.is_coordinator(me) { fail Refusal.not_allowed }
-      database.change(rules.no_caller(), (rota, _) => commands.plan(edit rota, plan))
+      database.change(rules.no_caller(), (rota, _) => commands.plan(edit rota, plan, context))
       "OK"
     }
   }
