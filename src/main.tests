@@ -149,6 +149,16 @@ test "a coordinator adds, reassigns and removes shifts" {
   })
 }
 
+test "anyone can ask who holds a role, now or later" {
+  with_server(() => {
+    plan(["ROLE ward", "SHIFT ward ann now +8h", "SHIFT ward bo +9h +20h"])
+    expect send("nina", "WHO ward") == "OK ann is on the schedule"
+    expect send("nina", "WHO ward +10h") == "OK bo is on the schedule"
+    expect refusal("nina", "WHO ward +8h30m") == "no-such-shift"
+    expect refusal("nina", "WHO ward 1969-01-01T08:00:00Z") == "past"
+  })
+}
+
 test "a refused request is told why" {
   with_server(() => {
     plan(["ROLE ward", "SHIFT ward ann now +8h"])

@@ -7,7 +7,7 @@ import ./window { Window }
 pub type Request = query(Query) | plan(Plan)
 
 // A question about the rota.
-pub type Query = help | roles | shifts(role: RoleName)
+pub type Query = help | roles | shifts(role: RoleName) | who(role: RoleName, moment: Moment)
 
 // A change to the schedule, which only a coordinator may make.
 pub type Plan =
@@ -31,6 +31,8 @@ pub fn parse(line: [u8], now: Moment) -> Request {
     ("HELP", []) => :query(:help)
     ("ROLES", []) => :query(:roles)
     ("SHIFTS", [role]) => :query(:shifts(name(role)))
+    ("WHO", [role]) => :query(:who(name(role), now))
+    ("WHO", [role, at]) => :query(:who(name(role), moment(at, now)))
     ("ROLE", [role]) => :plan(:set_role(name(role), none))
     ("ROLE", [role, backup]) => :plan(:set_role(name(role), name(backup)))
     ("RETIRE", [role]) => :plan(:retire_role(name(role)))
@@ -61,6 +63,7 @@ fn between(from: Str, until: Str, now: Moment) -> Window {
 pub const usage: List<Text> = [
   "ROLES",
   "SHIFTS role",
+  "WHO role [time]",
   "ROLE role [backup]",
   "RETIRE role",
   "SHIFT role person from until",

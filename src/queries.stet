@@ -1,5 +1,6 @@
 // Answers questions about the rota.
 import ./protocol { Query }
+import ./refusal { Refusal }
 import ./rota { Rota }
 
 pub fn answer(rota: Rota, query: Query, now: Moment) -> Text {
@@ -8,6 +9,12 @@ pub fn answer(rota: Rota, query: Query, now: Moment) -> Text {
     :roles => listing(rota.schedule.roles.all().map(row => {
       if row.value().backup is some(backup) { "{row.key()} {backup}" } else { "{row.key()}" }
     }))
+    :who(role, moment) => {
+      rota.schedule.check_role(role)
+      if moment < now { fail Refusal.past }  // The rota keeps no history.
+      holder = rota.holder(role, moment) else fail Refusal.no_such_shift
+      "OK {holder.explain()}"
+    }
     :shifts(role) => {
       rota.schedule.check_role(role)
       listing(

@@ -9,6 +9,8 @@ pub table Refusal | explanation: Str {
   no_such_role    | "there's no such role"
   no_such_person  | "that person isn't on the staff"
   no_such_shift   | "that role has no shift at that time"
+  no_such_cover   | "that person has no cover at that time"
+  cover_loop      | "that cover would send calls round in a loop"
   past            | "that time has passed"
   overlap         | "part of that time is already arranged"
   in_use          | "that role has shifts to come, or is another's backup"

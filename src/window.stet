@@ -12,6 +12,10 @@ pub fn Window.has(self, moment: Moment) -> Bool { @from <= moment < @until }
 
 pub fn Window.is_over(self, now: Moment) -> Bool { @until <= now }
 
+pub fn Window.shared_with(self, other: Window) -> Window? {
+  Window.between(max(@from, other.from), min(@until, other.until))
+}
+
 pub fn Window.format(self) -> Text { "{format_time(@from)} {format_time(@until)}" }
 
 // The rota's times are all whole seconds.

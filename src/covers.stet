@@ -1,0 +1,83 @@
+// Temporary cover. While someone is away, all of their calls go to the person who covers for them,
+// who may have cover too.
+import server/store
+import ./names { Person }
+import ./refusal { Refusal }
+import ./window { Window }
+
+const max_covers_per_person = 100
+
+pub data Cover { by: Person, window: Window }
+
+// One person's covers, which never overlap.
+data Absences { covers: List<Cover> }
+
+pub type Covers { absences: store.Table<Person, Absences> = store.Table() }
+
+pub Covers is store.Tables
+
+pub fn Covers.new() -> Covers { Covers {} }
+
+pub fn Covers.of(self, away: Person) -> List<Cover> { @absences.get(away)?.covers else [] }
+
+// Returns who covers for this person at that moment, or none if they aren't away.
+pub fn Covers.stand_in(self, away: Person, moment: Moment) -> Person? {
+  @of(away).first_where(cover => cover.window.has(moment))?.by
+}
+
+// Where a call for someone ends up. `away` is who it skips, beginning with that someone.
+pub data Handover { person: Person, away: List<Person> }
+
+pub fn Covers.follow(self, first: Person, moment: Moment) -> Handover {
+  var person = first, away = List<Person>()
+  while @stand_in(person, moment) is some(next) {
+    away.push(person)
+    person = next
+  }
+
+  Handover { person, away }
+}
+
+// Returns whether calls for `person` would get to `target` at any moment in the window. A chain
+// only counts while all of its covers are in force, so the window narrows at each step.
+fn Covers.leads_to(self, person: Person, target: Person, during: Window) -> Bool {
+  if person == target { return true }
+  for cover in @of(person) {
+    if cover.window.shared_with(during) is some(both) and @leads_to(cover.by, target, both) {
+      return true
+    }
+  }
+
+  false
+}
+
+// Returns why this cover can't be added, or none if it can.
+pub fn Covers.objection(self, away: Person, cover: Cover) -> Refusal? {
+  if @of(away).any(other => other.window.shared_with(cover.window) is not none) { return :overlap }
+  if @leads_to(cover.by, away, cover.window) { return :cover_loop }
+  if @of(away).size >= max_covers_per_person { return :too_many }
+  none
+}
+
+pub fn Covers.add(edit self, away: Person, cover: Cover) {
+  if @objection(away, cover) is some(reason) { fail reason }
+  var covers = @of(away)
+  covers.push(cover)
+  @absences.put(away, Absences { covers })
+}
+
+// Ends the cover that's in force at that moment, and returns it.
+pub fn Covers.end(edit self, away: Person, moment: Moment) -> Cover {
+  ended = @of(away).first_where(cover => cover.window.has(moment)) else fail Refusal.no_such_cover
+  @keep_only(away, cover => cover != ended)
+  ended
+}
+
+pub fn Covers.forget_past(edit self, away: Person, now: Moment) {
+  @keep_only(away, cover => not cover.window.is_over(now))
+}
+
+fn Covers.keep_only(edit self, away: Person, is_kept: pure fn(Cover) -> Bool) {
+  covers = @of(away).filter(is_kept)
+  if covers.is_empty() { @absences.remove(away) } else { @absences.put(away, Absences { covers }) }
+}
