@@ -1,6 +1,7 @@
 // The requests that change the rota. Each edits a draft, which is discarded if it's refused.
 import ./names { Person }
-import ./protocol { Plan }
+import ./offers { Offer }
+import ./protocol { Arrangement, Plan }
 import ./refusal { Refusal }
 import ./rota { Rota }
 import ./staff { Staff }
@@ -32,4 +33,33 @@ pub fn plan(edit rota: Rota, change: Plan, context: Context) {
     }
     :remove_shift(role, moment) => rota.schedule.remove_shift(role, moment, now)
   }
+}
+
+// Returns the reply.
+pub fn arrange(edit rota: Rota, change: Arrangement, context: Context) -> Text {
+  (me, now) = (context.me, context.now)
+  match change {
+    :ask_cover(by, window) =>
+      propose(edit rota, Offer { from: me, to: by, deal: :cover(window) }, context)
+    :accept(id) => {
+      offer = rota.accept(id, me, now)
+      context.check_on_staff(offer.from)  // They may have left since they asked.
+      "OK"
+    }
+    :reject(id) => {
+      _ = rota.offers.close(id, me, now)
+      "OK"
+    }
+    :end_cover(away, moment) => {
+      // Whoever is covering can't end it, since calls would go back to someone in surgery.
+      if away != me { context.check_coordinator() }
+      _ = rota.covers.end(away, moment)
+      "OK"
+    }
+  }
+}
+
+fn propose(edit rota: Rota, offer: Offer, context: Context) -> Text {
+  context.check_on_staff(offer.to)
+  "OK {rota.propose(offer, context.now)}"
 }

@@ -51,17 +51,18 @@ fn Covers.leads_to(self, person: Person, target: Person, during: Window) -> Bool
   false
 }
 
-// Returns why this cover can't be added, or none if it can.
-pub fn Covers.objection(self, away: Person, cover: Cover) -> Refusal? {
-  if @of(away).any(other => other.window.shared_with(cover.window) is not none) { return :overlap }
-  if @leads_to(cover.by, away, cover.window) { return :cover_loop }
-  if @of(away).size >= max_covers_per_person { return :too_many }
-  none
+pub fn Covers.check_fits(self, away: Person, cover: Cover) {
+  if @of(away).any(other => other.window.shared_with(cover.window) is not none) {
+    fail Refusal.overlap
+  }
+
+  if @leads_to(cover.by, away, cover.window) { fail Refusal.cover_loop }
 }
 
 pub fn Covers.add(edit self, away: Person, cover: Cover) {
-  if @objection(away, cover) is some(reason) { fail reason }
+  @check_fits(away, cover)
   var covers = @of(away)
+  if covers.size >= max_covers_per_person { fail Refusal.too_many }
   covers.push(cover)
   @absences.put(away, Absences { covers })
 }

@@ -1,4 +1,5 @@
 // These tests run the real main on a simulated network, disk and clock.
+import tasks
 import server/scenarios {
   close, move_clock, power_loss, reload_config, set_disk_fault, start, write_bytes,
 }
@@ -54,6 +55,16 @@ fn refusal(connection: Str, line: Str) -> Text {
 
 fn plan(lines: [Str]) {
   for line in lines { expect send("cora", line) == "OK" }
+}
+
+// Makes an offer, and returns its number.
+fn offer(person: Str, line: Str) -> Text {
+  reply = send(person, line)
+  reply.strip_prefix("OK ") else panic("the offer was refused: {reply}")
+}
+
+fn agree_cover(away: Str, by: Str, window: Str) {
+  expect send(by, "ACCEPT {offer(away, "COVER {by} {window}")}") == "OK"
 }
 
 // Returns the people who have a role's shifts, in order.
@@ -176,5 +187,84 @@ test "a refused request is told why" {
     ] {
       expect refusal("cora", line) == code
     }
+  })
+}
+
+// ## Cover
+
+test "cover begins once it's accepted, and ends by itself" {
+  with_server(() => {
+    plan(["ROLE ward", "SHIFT ward ann now +8h"])
+    id = offer("ann", "COVER bo now +2h")
+    expect send("bo", "OFFERS").starts_with("OK 1\n{id} ann bo cover ")
+    expect send("nina", "WHO ward") == "OK ann is on the schedule"
+
+    expect send("bo", "ACCEPT {id}") == "OK"
+    agree_cover("bo", "cy", "now +1h")
+    expect send("bo", "OFFERS") == "OK 0"
+    expect send("nina", "COVERS ann").starts_with("OK 1\nbo ")
+    expect send("nina", "WHO ward")
+      == "OK cy is covering for bo, who is covering for ann, who is on the schedule"
+
+    move_clock(2h)
+    expect send("nina", "WHO ward") == "OK ann is on the schedule"
+    expect send("nina", "COVERS ann") == "OK 0"
+  })
+}
+
+test "only the person who was asked can accept, and only while the offer stands" {
+  with_server(() => {
+    id = offer("ann", "COVER bo now +2h")
+    expect refusal("ann", "ACCEPT {id}") == "not-allowed"
+    for line in ["ACCEPT {id}", "REJECT {id}"] { expect refusal("cy", line) == "no-such-offer" }
+    expect send("cy", "OFFERS") == "OK 0"
+
+    match each("withdrawn", "rejected", "lapsed") {
+      "withdrawn" => expect send("ann", "REJECT {id}") == "OK"
+      "rejected" => expect send("bo", "REJECT {id}") == "OK"
+      else => move_clock(2h)
+    }
+
+    expect refusal("bo", "ACCEPT {id}") == "no-such-offer"
+  })
+}
+
+test "cover that can't work is refused when it's asked for" {
+  with_server(() => {
+    agree_cover("ann", "bo", "now +2h")
+    expect refusal("bo", "COVER ann +1h +3h") == "cover-loop"
+    expect refusal("bo", "COVER bo now +1h") == "cover-loop"
+    expect refusal("ann", "COVER cy +1h +3h") == "overlap"
+    expect refusal("bo", "COVER zed now +1h") == "no-such-person"
+    expect refusal("bo", "COVER cy 1969-01-01T08:00:00Z 1969-01-01T20:00:00Z") == "past"
+  })
+}
+
+test "cover that has ended doesn't count toward a loop" {
+  with_server(() => {
+    id = offer("bo", "COVER ann now +3h")
+    agree_cover("ann", "bo", "now +1h")
+    expect refusal("ann", "ACCEPT {id}") == "cover-loop"
+    move_clock(1h)
+    expect send("ann", "ACCEPT {id}") == "OK"
+  })
+}
+
+test "cover is ended early by the person who's away or a coordinator" {
+  with_server(() => {
+    agree_cover("ann", "bo", "now +2h")
+    expect refusal("bo", "UNCOVER ann now") == "not-allowed"
+    expect send(each("ann", "cora"), "UNCOVER ann now") == "OK"
+    expect refusal("ann", "UNCOVER ann now") == "no-such-cover"
+  })
+}
+
+test "when three people accept a ring of covers at once, the last is refused" {
+  with_server(() => {
+    ring = [("ann", "bo"), ("bo", "cy"), ("cy", "ann")]
+    ids = ring.map(((away, by)) => offer(away, "COVER {by} now +2h"))
+    replies =
+      simulate(only: [], () => tasks.map_index(3, i => refusal(ring[i].1, "ACCEPT {ids[i]}")))
+    expect replies.sorted() == ["OK", "OK", "cover-loop"]
   })
 }

@@ -1,13 +1,20 @@
 // Parses a client's line into a request.
 import ./names { Name, Person, RoleName }
+import ./offers { OfferId }
 import ./refusal { Refusal }
 import ./schedule { Shift }
 import ./window { Window }
 
-pub type Request = query(Query) | plan(Plan)
+pub type Request = query(Query) | plan(Plan) | arrange(Arrangement)
 
 // A question about the rota.
-pub type Query = help | roles | shifts(role: RoleName) | who(role: RoleName, moment: Moment)
+pub type Query =
+  | help
+  | roles
+  | shifts(role: RoleName)
+  | who(role: RoleName, moment: Moment)
+  | offers
+  | covers(away: Person)
 
 // A change to the schedule, which only a coordinator may make.
 pub type Plan =
@@ -16,6 +23,13 @@ pub type Plan =
   | add_shift(Shift)
   | reassign(role: RoleName, moment: Moment, person: Person)
   | remove_shift(role: RoleName, moment: Moment)
+
+// A change that staff make among themselves.
+pub type Arrangement =
+  | ask_cover(by: Person, window: Window)
+  | accept(OfferId)
+  | reject(OfferId)
+  | end_cover(away: Person, moment: Moment)
 
 // Returns the token from a connection's first line.
 pub fn parse_hello(line: [u8]) -> Text? {
@@ -33,6 +47,12 @@ pub fn parse(line: [u8], now: Moment) -> Request {
     ("SHIFTS", [role]) => :query(:shifts(name(role)))
     ("WHO", [role]) => :query(:who(name(role), now))
     ("WHO", [role, at]) => :query(:who(name(role), moment(at, now)))
+    ("OFFERS", []) => :query(:offers)
+    ("COVERS", [away]) => :query(:covers(name(away)))
+    ("COVER", [by, from, until]) => :arrange(:ask_cover(name(by), between(from, until, now)))
+    ("ACCEPT", [id]) => :arrange(:accept(OfferId(number(id))))
+    ("REJECT", [id]) => :arrange(:reject(OfferId(number(id))))
+    ("UNCOVER", [away, at]) => :arrange(:end_cover(name(away), moment(at, now)))
     ("ROLE", [role]) => :plan(:set_role(name(role), none))
     ("ROLE", [role, backup]) => :plan(:set_role(name(role), name(backup)))
     ("RETIRE", [role]) => :plan(:retire_role(name(role)))
@@ -51,6 +71,8 @@ pub fn parse(line: [u8], now: Moment) -> Request {
 
 fn name(word: Str) -> Name { Name.of(word) else fail Refusal.bad_name }
 
+fn number(word: Str) -> Int { word.to_int() else fail Refusal.bad_command }
+
 fn moment(word: Str, now: Moment) -> Moment {
   window.parse_time(word, now) else fail Refusal.bad_time
 }
@@ -64,6 +86,12 @@ pub const usage: List<Text> = [
   "ROLES",
   "SHIFTS role",
   "WHO role [time]",
+  "OFFERS",
+  "COVERS person",
+  "COVER person from until",
+  "ACCEPT offer",
+  "REJECT offer",
+  "UNCOVER person time",
   "ROLE role [backup]",
   "RETIRE role",
   "SHIFT role person from until",

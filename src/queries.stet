@@ -1,9 +1,10 @@
 // Answers questions about the rota.
+import ./names { Person }
 import ./protocol { Query }
 import ./refusal { Refusal }
 import ./rota { Rota }
 
-pub fn answer(rota: Rota, query: Query, now: Moment) -> Text {
+pub fn answer(rota: Rota, query: Query, me: Person, now: Moment) -> Text {
   match query {
     :help => listing(protocol.usage)
     :roles => listing(rota.schedule.roles.all().map(row => {
@@ -14,6 +15,13 @@ pub fn answer(rota: Rota, query: Query, now: Moment) -> Text {
       if moment < now { fail Refusal.past }  // The rota keeps no history.
       holder = rota.holder(role, moment) else fail Refusal.no_such_shift
       "OK {holder.explain()}"
+    }
+    :offers =>
+      listing(rota.offers.involving(me, now).map(((id, offer)) => "{id} {offer.describe()}"))
+    :covers(away) => {
+      to_come = rota.covers.of(away).filter(cover => not cover.window.is_over(now))
+      in_order = to_come.sorted_by(cover => cover.window.from)
+      listing(in_order.map(cover => "{cover.by} {cover.window.format()}"))
     }
     :shifts(role) => {
       rota.schedule.check_role(role)

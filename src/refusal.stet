@@ -10,6 +10,7 @@ pub table Refusal | explanation: Str {
   no_such_person  | "that person isn't on the staff"
   no_such_shift   | "that role has no shift at that time"
   no_such_cover   | "that person has no cover at that time"
+  no_such_offer   | "you have no open offer with that number"
   cover_loop      | "that cover would send calls round in a loop"
   past            | "that time has passed"
   overlap         | "part of that time is already arranged"

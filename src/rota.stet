@@ -1,11 +1,18 @@
 // Everything that's saved, and who it says holds a role.
 import server/saved_state
 import server/store
-import ./covers { Covers }
+import ./covers { Cover, Covers }
 import ./names { Person, RoleName }
+import ./offers { Offer, OfferId, Offers }
+import ./refusal { Refusal }
 import ./schedule { Schedule }
+import ./window { Window }
 
-pub type Rota { pub schedule: Schedule = Schedule.new(), pub covers: Covers = Covers.new() }
+pub type Rota {
+  pub schedule: Schedule = Schedule.new(),
+  pub covers: Covers = Covers.new(),
+  pub offers: Offers = Offers.new(),
+}
 
 pub Rota is store.Tables
 
@@ -16,6 +23,8 @@ pub fn Rota.new() -> Rota { Rota {} }
 pub Rota is saved_state.Stored {
   fn rules(_before: Rota, _after: Rota, edit _tx: saved_state.Tx) {}
 }
+
+// ## Holders
 
 // Who takes a role's calls. `away` is who they're covering for, beginning with whoever has the
 // shift.
@@ -33,4 +42,33 @@ pub fn Holder.explain(self) -> Text {
   for absentee in reverse @away { reason.add("covering for {absentee}, who is ") }
 
   reason + "on the schedule"
+}
+
+// ## Offers
+
+// An offer that couldn't be accepted now is refused at once. It's checked again when it's accepted.
+pub fn Rota.propose(edit self, offer: Offer, now: Moment) -> OfferId {
+  match offer.deal {
+    :cover(window) => @covers.check_fits(offer.from, cover_from_now(offer.to, window, now))
+  }
+
+  @offers.add(offer, now)
+}
+
+pub fn Rota.accept(edit self, id: OfferId, me: Person, now: Moment) -> Offer {
+  offer = @offers.close(id, me, now)
+  if offer.to != me { fail Refusal.not_allowed }
+  match offer.deal {
+    :cover(window) => {
+      @covers.forget_past(offer.from, now)
+      @covers.add(offer.from, cover_from_now(offer.to, window, now))
+    }
+  }
+
+  offer
+}
+
+// What's past is left out, so that cover which has ended can't count toward a loop.
+fn cover_from_now(by: Person, asked: Window, now: Moment) -> Cover {
+  Cover { by, window: Window.between(max(asked.from, now), asked.until) else fail Refusal.past }
 }

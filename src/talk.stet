@@ -52,10 +52,13 @@ fn turn_away(edit connection: listener.Connection) {
 fn respond(me: Person, line: [u8]) -> Text {
   context = Context { me, staff: staff.current(), now: window.current_time() }
   match protocol.parse(line, context.now) {
-    :query(query) => queries.answer(database.state(), query, context.now)
+    :query(query) => queries.answer(database.state(), query, me, context.now)
     :plan(plan) => {
       database.change(rules.no_caller(), (rota, _) => commands.plan(edit rota, plan, context))
       "OK"
+    }
+    :arrange(change) => {
+      database.change(rules.no_caller(), (rota, _) => commands.arrange(edit rota, change, context))
     }
   }
 }
