@@ -41,6 +41,12 @@ pub fn arrange(edit rota: Rota, change: Arrangement, context: Context) -> Text {
   match change {
     :ask_cover(by, window) =>
       propose(edit rota, Offer { from: me, to: by, deal: :cover(window) }, context)
+    :ask_swap(my_role, my_time, their_role, their_time) => {
+      given = rota.schedule.find_shift(my_role, my_time, now)
+      taken = rota.schedule.find_shift(their_role, their_time, now)
+      if given.person != me or taken.person == me { fail Refusal.not_your_shift }
+      propose(edit rota, Offer { from: me, to: taken.person, deal: :swap(given, taken) }, context)
+    }
     :accept(id) => {
       offer = rota.accept(id, me, now)
       context.check_on_staff(offer.from)  // They may have left since they asked.

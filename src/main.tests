@@ -268,3 +268,82 @@ test "when three people accept a ring of covers at once, the last is refused" {
     expect replies.sorted() == ["OK", "OK", "cover-loop"]
   })
 }
+
+// ## Swaps
+
+fn plan_three_shifts() {
+  plan(["ROLE ward", "SHIFT ward ann now +8h", "SHIFT ward bo +9h +16h", "SHIFT ward cy +17h +24h"])
+}
+
+test "an accepted swap exchanges two shifts" {
+  with_server(() => {
+    plan_three_shifts()
+    id = offer("ann", "SWAP ward now ward +10h")
+    expect send("bo", "OFFERS").starts_with("OK 1\n{id} ann bo swap ward ")
+    expect on_schedule("ward") == "ann bo cy"
+
+    expect send("bo", "ACCEPT {id}") == "OK"
+    expect on_schedule("ward") == "bo ann cy"
+    expect send("nina", "WHO ward") == "OK bo is on by a swap with ann"
+    plan(["REASSIGN ward now dee"])
+    expect send("nina", "WHO ward") == "OK dee is on the schedule"
+  })
+}
+
+test "nobody can offer a shift that isn't theirs" {
+  with_server(() => {
+    plan_three_shifts()
+    expect refusal("cy", "SWAP ward now ward +10h") == "not-your-shift"
+    expect refusal("ann", "SWAP ward now ward +1h") == "not-your-shift"
+    expect refusal("ann", "SWAP ward now ward +30h") == "no-such-shift"
+  })
+}
+
+test "a swap is refused if the rota has moved on since it was offered" {
+  with_server(() => {
+    plan_three_shifts()
+    id = offer("ann", "SWAP ward now ward +10h")
+    (change, code) = each(
+      ("UNSHIFT ward now", "shift-changed"),
+      ("REASSIGN ward +10h dee", "shift-changed"),
+      ("ann leaves", "no-such-person"),
+      ("her shift ends", "no-such-offer"),
+    )
+    match change {
+      "ann leaves" => remove_from_staff("ann")
+      "her shift ends" => move_clock(8h)
+      else => plan([change])
+    }
+
+    before = on_schedule("ward")
+    expect refusal("bo", "ACCEPT {id}") == code
+    expect on_schedule("ward") == before
+  })
+}
+
+test "when two people accept swaps for one shift at once, only one gets it" {
+  with_server(() => {
+    plan_three_shifts()
+    asked = ["+10h", "+18h"].map(at => offer("ann", "SWAP ward now ward {at}"))
+    replies = simulate(
+      only: [],
+      () => tasks.map_index(2, i => refusal(["bo", "cy"][i], "ACCEPT {asked[i]}")),
+    )
+    expect replies.sorted() == ["OK", "shift-changed"]
+    expect on_schedule("ward") == if replies[0] == "OK" { "bo ann cy" } else { "cy bo ann" }
+  })
+}
+
+// This runs with a crash, a power loss, a full disk or a failed sync at each write in turn.
+test "whatever fails, a swap happens whole or not at all, and a confirmed one is kept" {
+  with_server(() => {
+    plan_three_shifts()
+    id = offer("ann", "SWAP ward now ward +10h")
+    reply = simulate(() => send("bo", "ACCEPT {id}"))
+
+    for person in ["cora", "bo"] { redial(person) }
+    was_saved = on_schedule("ward") == "bo ann cy" and send("bo", "OFFERS") == "OK 0"
+    was_dropped = on_schedule("ward") == "ann bo cy" and send("bo", "OFFERS").starts_with("OK 1")
+    expect was_saved or (was_dropped and reply != "OK")
+  })
+}

@@ -2,6 +2,7 @@
 import server/store
 import ./names { Person }
 import ./refusal { Refusal }
+import ./schedule { Shift }
 import ./window { Window }
 
 const max_offers_per_person = 100
@@ -9,19 +10,25 @@ const max_offers_per_person = 100
 // Ids are never used again, so a late answer can't land on another offer.
 pub type OfferId = distinct Int
 
-pub type Deal = | cover(Window)  // `to` covers for `from`.
+pub type Deal =
+  | cover(Window)                     // `to` covers for `from`.
+  | swap(given: Shift, taken: Shift)  // `from` gives one shift to `to`, and takes the other.
 
 pub data Offer { from: Person, to: Person, deal: Deal }
 
 fn Offer.has_lapsed(self, now: Moment) -> Bool {
   match @deal {
     :cover(window) => window.is_over(now)
+    :swap(given, taken) => given.window.is_over(now) or taken.window.is_over(now)
   }
 }
 
 pub fn Offer.describe(self) -> Text {
   match @deal {
     :cover(window) => "{@from} {@to} cover {window.format()}"
+    :swap(given, taken) => {
+      "{@from} {@to} swap {given.role} {given.window.format()} {taken.role} {taken.window.format()}"
+    }
   }
 }
 

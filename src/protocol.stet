@@ -27,6 +27,7 @@ pub type Plan =
 // A change that staff make among themselves.
 pub type Arrangement =
   | ask_cover(by: Person, window: Window)
+  | ask_swap(my_role: RoleName, my_time: Moment, their_role: RoleName, their_time: Moment)
   | accept(OfferId)
   | reject(OfferId)
   | end_cover(away: Person, moment: Moment)
@@ -50,6 +51,9 @@ pub fn parse(line: [u8], now: Moment) -> Request {
     ("OFFERS", []) => :query(:offers)
     ("COVERS", [away]) => :query(:covers(name(away)))
     ("COVER", [by, from, until]) => :arrange(:ask_cover(name(by), between(from, until, now)))
+    ("SWAP", [mine, at, theirs, their_at]) => {
+      :arrange(:ask_swap(name(mine), moment(at, now), name(theirs), moment(their_at, now)))
+    }
     ("ACCEPT", [id]) => :arrange(:accept(OfferId(number(id))))
     ("REJECT", [id]) => :arrange(:reject(OfferId(number(id))))
     ("UNCOVER", [away, at]) => :arrange(:end_cover(name(away), moment(at, now)))
@@ -89,6 +93,7 @@ pub const usage: List<Text> = [
   "OFFERS",
   "COVERS person",
   "COVER person from until",
+  "SWAP my-role time their-role time",
   "ACCEPT offer",
   "REJECT offer",
   "UNCOVER person time",

@@ -12,6 +12,8 @@ pub table Refusal | explanation: Str {
   no_such_cover   | "that person has no cover at that time"
   no_such_offer   | "you have no open offer with that number"
   cover_loop      | "that cover would send calls round in a loop"
+  not_your_shift  | "a swap gives a shift of yours for one of someone else's"
+  shift_changed   | "one of the shifts has changed since the swap was offered"
   past            | "that time has passed"
   overlap         | "part of that time is already arranged"
   in_use          | "that role has shifts to come, or is another's backup"

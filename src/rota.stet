@@ -28,12 +28,12 @@ pub Rota is saved_state.Stored {
 
 // Who takes a role's calls. `away` is who they're covering for, beginning with whoever has the
 // shift.
-pub data Holder { person: Person, away: List<Person> }
+pub data Holder { person: Person, away: List<Person>, swapped_with: Person? }
 
 pub fn Rota.holder(self, role: RoleName, moment: Moment) -> Holder? {
   shift = try @schedule.shift_at(role, moment)
   handover = @covers.follow(shift.person, moment)
-  Holder { person: handover.person, away: handover.away }
+  Holder { person: handover.person, away: handover.away, swapped_with: shift.swapped_with }
 }
 
 // Says why this person is the holder, as in "cy is covering for bo, who is on the schedule".
@@ -41,7 +41,8 @@ pub fn Holder.explain(self) -> Text {
   var reason = "{@person} is "
   for absentee in reverse @away { reason.add("covering for {absentee}, who is ") }
 
-  reason + "on the schedule"
+  reason
+    + if @swapped_with is some(other) { "on by a swap with {other}" } else { "on the schedule" }
 }
 
 // ## Offers
@@ -50,6 +51,7 @@ pub fn Holder.explain(self) -> Text {
 pub fn Rota.propose(edit self, offer: Offer, now: Moment) -> OfferId {
   match offer.deal {
     :cover(window) => @covers.check_fits(offer.from, cover_from_now(offer.to, window, now))
+    :swap(given, taken) => @schedule.check_swap(given, taken)
   }
 
   @offers.add(offer, now)
@@ -63,6 +65,7 @@ pub fn Rota.accept(edit self, id: OfferId, me: Person, now: Moment) -> Offer {
       @covers.forget_past(offer.from, now)
       @covers.add(offer.from, cover_from_now(offer.to, window, now))
     }
+    :swap(given, taken) => @schedule.swap(given, taken)
   }
 
   offer

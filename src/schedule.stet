@@ -8,7 +8,7 @@ const max_roles = 1_000
 const max_shifts_per_role = 1_200  // over a year, at three a day
 
 pub data Role { backup: RoleName? }
-pub data Shift { role: RoleName, window: Window, person: Person }
+pub data Shift { role: RoleName, window: Window, person: Person, swapped_with: Person? = none }
 
 // A role's shifts never overlap, and are kept in order of their ends. So the first one that ends
 // after a moment is the only one that can be on then.
@@ -88,7 +88,7 @@ pub fn Schedule.add_shift(edit self, shift: Shift, now: Moment) {
 // Puts someone else on a shift, with no moment in which the role is empty.
 pub fn Schedule.reassign(edit self, role: RoleName, moment: Moment, person: Person, now: Moment) {
   shift = @find_shift(role, moment, now)
-  @shifts.put(shift.key(), Shift { ..shift, person })
+  @shifts.put(shift.key(), Shift { ..shift, person, swapped_with: none })
 }
 
 pub fn Schedule.remove_shift(edit self, role: RoleName, moment: Moment, now: Moment) {
@@ -97,4 +97,19 @@ pub fn Schedule.remove_shift(edit self, role: RoleName, moment: Moment, now: Mom
 
 fn Schedule.forget_past_shifts(edit self, role: RoleName, now: Moment) {
   for key in @shifts.all().under(role).through((role, now)).keys() { @shifts.remove(key) }
+}
+
+// ## Swaps
+
+// Checks that both shifts are still just as they were when the swap was offered.
+pub fn Schedule.check_swap(self, first: Shift, second: Shift) {
+  if @shifts.get(first.key()) != first or @shifts.get(second.key()) != second {
+    fail Refusal.shift_changed
+  }
+}
+
+pub fn Schedule.swap(edit self, first: Shift, second: Shift) {
+  @check_swap(first, second)
+  @shifts.put(first.key(), Shift { ..first, person: second.person, swapped_with: first.person })
+  @shifts.put(second.key(), Shift { ..second, person: first.person, swapped_with: second.person })
 }
