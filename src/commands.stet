@@ -35,8 +35,10 @@ pub fn plan(edit rota: Rota, change: Plan, context: Context) {
   }
 }
 
-// Returns the reply.
-pub fn arrange(edit rota: Rota, change: Arrangement, context: Context) -> Text {
+// The reply, and a notice for the other people who are affected, to send once the change is saved.
+pub data Outcome { reply: Text = "OK", notice: Text, affected: List<Person> }
+
+pub fn arrange(edit rota: Rota, change: Arrangement, context: Context) -> Outcome {
   (me, now) = (context.me, context.now)
   match change {
     :ask_cover(by, window) =>
@@ -50,22 +52,26 @@ pub fn arrange(edit rota: Rota, change: Arrangement, context: Context) -> Text {
     :accept(id) => {
       offer = rota.accept(id, me, now)
       context.check_on_staff(offer.from)  // They may have left since they asked.
-      "OK"
+      Outcome { notice: "ACCEPTED {id} {offer.describe()}", affected: [offer.from] }
     }
     :reject(id) => {
-      _ = rota.offers.close(id, me, now)
-      "OK"
+      offer = rota.offers.close(id, me, now)
+      Outcome { notice: "REJECTED {id} {offer.describe()}", affected: [offer.from, offer.to] }
     }
     :end_cover(away, moment) => {
       // Whoever is covering can't end it, since calls would go back to someone in surgery.
       if away != me { context.check_coordinator() }
-      _ = rota.covers.end(away, moment)
-      "OK"
+      cover = rota.covers.end(away, moment)
+      Outcome {
+        notice: "UNCOVERED {away} {cover.by} {cover.window.format()}",
+        affected: [away, cover.by],
+      }
     }
   }
 }
 
-fn propose(edit rota: Rota, offer: Offer, context: Context) -> Text {
+fn propose(edit rota: Rota, offer: Offer, context: Context) -> Outcome {
   context.check_on_staff(offer.to)
-  "OK {rota.propose(offer, context.now)}"
+  id = rota.propose(offer, context.now)
+  Outcome { reply: "OK {id}", notice: "OFFER {id} {offer.describe()}", affected: [offer.to] }
 }

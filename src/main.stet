@@ -6,6 +6,7 @@ import tasks
 import server/config
 import server/listener
 import server/saved_state
+import ./exchange { Live }
 import ./rota { database }
 import ./talk
 
@@ -38,7 +39,8 @@ fn main() {
   data: Path = options.data?.path() else "data"
   staff_file = options.staff.path()
   var tokens = config.LiveTokensState.new(config.tokens_from_file(staff_file))
-  with config.LiveTokens = edit tokens,
+  with Live = exchange.new(),
+      config.LiveTokens = edit tokens,
       saved_state.Store = database.open_in(data, saved_state.Options {}) {
     database.upkeep().run(() => run_listener(options, staff_file))
   }

@@ -41,10 +41,21 @@ fn remove_from_staff(person: Str) {
   reload_config([("staff", staff_file(everyone.filter(other => other != person)))])
 }
 
-// Sends a line on the named connection, which stays open, and returns the lines that arrive.
-fn send(connection: Str, line: Str) -> Text {
-  write_bytes(connection, "{line}\n", 5s).bytes().utf8_lossy().trim_end()
+// Sends text on the named connection, which stays open, and returns the lines that arrive.
+fn transmit(connection: Str, text: Str, patience: Duration) -> Text {
+  write_bytes(connection, text, patience).bytes().utf8_lossy().trim_end()
 }
+
+// Returns the reply, along with any notices.
+fn dial(connection: Str, line: Str) -> Text { transmit(connection, "{line}\n", 5s) }
+
+// Returns just the reply.
+fn send(connection: Str, line: Str) -> Text {
+  dial(connection, line).lines().filter(each => not each.starts_with("* ")).join("\n")
+}
+
+// Returns the notices that have arrived.
+fn hear(connection: Str) -> Text { transmit(connection, "", 100ms) }
 
 // Sends a line that should be refused, and returns the refusal's code.
 fn refusal(connection: Str, line: Str) -> Text {
@@ -87,8 +98,17 @@ test "a stranger is turned away, and the lines after that aren't run" {
 test "someone who's taken off the staff is cut off, and the others stay" {
   with_server(() => {
     remove_from_staff("cora")
-    expect send("cora", "ROLE ward") == "* BYE revoked"
+    expect dial("cora", "ROLE ward") == "* BYE revoked"
     expect send("ann", "ROLES") == "OK 0"
+  })
+}
+
+test "a new connection takes over from the same person's old one" {
+  with_server(() => {
+    expect send("other phone", "HELLO {token_of("ann")}") == "OK ann"
+    expect hear("ann") == "* BYE replaced"
+    _ = offer("bo", "COVER ann now +1h")
+    expect hear("other phone").starts_with("* OFFER 1 ")
   })
 }
 
@@ -209,6 +229,19 @@ test "cover begins once it's accepted, and ends by itself" {
     move_clock(2h)
     expect send("nina", "WHO ward") == "OK ann is on the schedule"
     expect send("nina", "COVERS ann") == "OK 0"
+  })
+}
+
+test "each side hears what the other does" {
+  with_server(() => {
+    window = "2999-01-08T08:00:00Z 2999-01-08T12:00:00Z"
+    for id in [1, 2] { expect dial("ann", "COVER bo {window}") == "OK {id}" }
+    expect hear("bo") == "* OFFER 1 ann bo cover {window}\n* OFFER 2 ann bo cover {window}"
+    for line in ["REJECT 1", "ACCEPT 2"] { expect dial("bo", line) == "OK" }
+    expect hear("ann") == "* REJECTED 1 ann bo cover {window}\n* ACCEPTED 2 ann bo cover {window}"
+    expect dial("cora", "UNCOVER ann 2999-01-08T09:00:00Z") == "OK"
+    for person in ["ann", "bo"] { expect hear(person) == "* UNCOVERED ann bo {window}" }
+    expect hear("cy") == ""
   })
 }
 

@@ -1,10 +1,13 @@
 // Handles one connection. A change to the rota gets its reply only once it's safely on disk.
 import error
 import net
+import shared_state
 import server/listener
 import server/rules
 import ./commands { Context }
+import ./exchange { Live }
 import ./names { Person }
+import ./phones { Session }
 import ./protocol
 import ./queries
 import ./refusal { Refusal }
@@ -25,23 +28,48 @@ pub fn handle_connection(edit connection: listener.Connection) {
   hello = connection.read_line(max_line_size)
   token = protocol.parse_hello(hello) else return turn_away(edit connection)
   me = staff.identify(connection.socket, token) else return turn_away(edit connection)
+  signed_in = SignedIn { session: shared_state.change(Live, (live, tx) => live.join(edit tx, me)) }
   connection.send("OK {me}\n")
 
   // Someone on call may be silent all night. TCP keepalive drops a connection that has died.
   connection.idle_timeout = forever
+  farewell = serve(edit connection, signed_in.session, token)
+  connection.send("* BYE {farewell}\n")
+}
+
+// However the connection ends, even in a panic, this is dropped, and that runs the cleanup.
+unique type SignedIn { session: Session } cleanup leave(session)
+
+fn leave(session: Session) { shared_state.change(Live, (live, _) => live.leave(session)) }
+
+// Sends notices and answers requests until the session is no longer valid, and returns why.
+fn serve(edit connection: listener.Connection, session: Session, token: Str) -> Text {
   loop {
     connection.mark_idle()
-    line = connection.read_line(max_line_size)
-    if staff.identify(connection.socket, token) != me { return connection.send("* BYE revoked\n") }
+    line = connection.read_line_or(
+      max_line_size,
+      phones.wake_key(session.person),
+      () => shared_state.read(Live, live => live.phones.has_news(session)),
+    )
 
-    reply = respond(me, line) catch e {
-      match e {
-        Refusal(reason) => reason.reply()
-        error.Error(failure) => report_unsaved(failure)
-      }
+    if staff.identify(connection.socket, token) != session.person { return "revoked" }
+    notices =
+      shared_state.change(Live, (live, _) => live.take_outbox(session)) else return "replaced"
+    if notices != "" {
+      connection.send(notices)
+      connection.flush()  // A ring mustn't wait for a request that's slow to answer.
     }
 
-    connection.send("{reply}\n")
+    if line is some(request) { connection.send("{reply_to(session.person, request)}\n") }
+  }
+}
+
+fn reply_to(me: Person, line: [u8]) -> Text {
+  respond(me, line) catch e {
+    match e {
+      Refusal(reason) => reason.reply()
+      error.Error(failure) => report_unsaved(failure)
+    }
   }
 }
 
@@ -58,7 +86,17 @@ fn respond(me: Person, line: [u8]) -> Text {
       "OK"
     }
     :arrange(change) => {
-      database.change(rules.no_caller(), (rota, _) => commands.arrange(edit rota, change, context))
+      outcome = database.change(
+        rules.no_caller(),
+        (rota, _) => commands.arrange(edit rota, change, context),
+      )
+      shared_state.change(Live, (live, tx) => {
+        for person in outcome.affected {
+          if person != me { live.announce(edit tx, person, outcome.notice) }
+        }
+      })
+
+      outcome.reply
     }
   }
 }
