@@ -39,6 +39,14 @@ pub fn Schedule.set_role(edit self, role: RoleName, backup: RoleName?) {
   @roles.put(role, Role { backup })
 }
 
+// Returns the role, its backup, that role's backup and so on, stopping before any comes up again.
+pub fn Schedule.ladder(self, role: RoleName) -> List<RoleName> {
+  var seen = Set<RoleName>(), step = role
+  while seen.add(step) { step = @roles.get(step)?.backup else break }
+
+  seen.keys()
+}
+
 // Removes a role that has no shifts to come, and that no other relies on.
 pub fn Schedule.retire_role(edit self, role: RoleName, now: Moment) {
   @check_role(role)

@@ -41,3 +41,13 @@ test "a role that's full has room again once a shift is over" {
   expect schedule.add_shift(extra, hour(1) - 1s) fails :too_many
   schedule.add_shift(extra, hour(1))
 }
+
+test "a ladder names each role once, even if the backups form a ring" {
+  var schedule = ward_with([])
+  schedule.set_role("icu", "ward")
+  schedule.set_role("clinic", "icu")
+  expect schedule.ladder("clinic") == ["clinic", "icu", "ward"]
+  schedule.set_role("ward", "icu")
+  expect schedule.ladder("clinic") == ["clinic", "icu", "ward"]
+  expect schedule.ladder("ward") == ["ward", "icu"]
+}

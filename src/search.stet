@@ -1,0 +1,73 @@
+// Decides whom a call rings next. It asks the rota afresh each time, so a call that's still
+// looking for someone follows a shift change or new cover.
+import ./names { Person, RoleName }
+import ./rota { Holder, Rota }
+
+// Why a call went past a role's holder.
+pub table Miss | words: Str {
+  is_caller    | "is the caller"
+  offline      | "isn't dialed in"
+  busy         | "is busy"
+  no_answer    | "didn't answer"
+  declined     | "declined"
+  dropped      | "lost the connection"
+}
+
+pub type Passed = vacant(RoleName) | missed(RoleName, Person, Miss)
+
+pub data Target { role: RoleName, holder: Holder }
+
+// The person to ring, if anyone is left, and the roles that were passed on the way.
+pub data Route { passed: List<Passed>, target: Target? }
+
+pub type Search {
+  pub readonly caller: Person,
+  ladder: List<RoleName>,
+  rung: Map<Person, Miss> = Map(),  // everyone who's been rung, and what came of it
+}
+
+// `ladder` is the role that was called, and then its backups.
+pub fn Search.new(caller: Person, ladder: List<RoleName>) -> Search { Search { caller, ladder } }
+
+// Picks the lowest holder on the ladder who can be rung and hasn't been. `obstacle` says why
+// someone's phone can't ring just now.
+pub fn Search.advance(
+  edit self,
+  rota: Rota,
+  now: Moment,
+  obstacle: pure fn(Person) -> Miss?,
+) -> Route {
+  var passed = List<Passed>()
+  for role in @ladder {
+    holder = rota.holder(role, now) else {
+      passed.push(:vacant(role))
+      continue
+    }
+
+    if @reason_to_pass(holder.person, obstacle) is some(miss) {
+      passed.push(:missed(role, holder.person, miss))
+    } else {
+      @rung[holder.person] = :no_answer
+      return Route { passed, target: Target { role, holder } }
+    }
+  }
+
+  Route { passed, target: none }
+}
+
+fn Search.reason_to_pass(self, person: Person, obstacle: pure fn(Person) -> Miss?) -> Miss? {
+  if person == @caller { :is_caller } else { @rung.get(person) else obstacle(person) }
+}
+
+pub fn Search.record_miss(edit self, person: Person, miss: Miss) { @rung[person] = miss }
+
+// Gives the reason for each role in turn, as in "ward: ann declined; icu: bo is on the schedule".
+pub fn Route.explain(self) -> Text {
+  var reasons = @passed.map(step => match step {
+    :vacant(role) => "{role}: nobody is on shift"
+    :missed(role, person, miss) => "{role}: {person} {miss.words}"
+  })
+
+  if @target is some(target) { reasons.push("{target.role}: {target.holder.explain()}") }
+  reasons.join("; ")
+}
