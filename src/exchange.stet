@@ -1,13 +1,45 @@
-// The state that isn't saved: who is dialed in.
-import shared_state { SharedState, Tx, Visitor }
-import ./names { Person }
+// The state that isn't saved: who is dialed in, and their calls. It reads the rota only to choose
+// whom to ring, so nothing in the rota can affect a call that has been answered.
+import shared_state { SharedState, Table, Tx, Visitor }
+import ./names { Person, RoleName }
 import ./phones { Phones, Session }
+import ./refusal { Refusal }
+import ./rota { database, Rota }
+import ./search { Miss, Search }
+
+pub type CallId = distinct Int
+
+// What a person does with their phone.
+pub type Action = call(RoleName) | answer(CallId) | decline(CallId) | say(Text) | hang_up
+
+// All that the exchange knows of the world outside it.
+pub data Present { rota: Frozen<Rota>, now: Moment }
+
+pub fn Present.current() -> Present { Present { rota: database.state(), now: Clock.now() } }
+
+type Stage = ringing | talking
+
+// `callee` is who's being rung or has answered, and `why` is how the call got to them.
+data Call { search: Search, callee: Person, why: Text, stage: Stage }
+
+fn Call.other_than(self, person: Person) -> Person {
+  if person == @callee { @search.caller } else { @callee }
+}
 
 pub shared port Live = SharedState<Exchange>
 
-pub type Exchange { pub readonly phones: Phones = Phones.new() }
+pub type Exchange {
+  pub readonly phones: Phones = Phones.new(),
+  calls_made: Int = 0,
+  calls: Table<CallId, Call> = Table(),
+  engaged: Table<Person, CallId> = Table(),  // the caller and the callee of each call
+}
 
-fn Exchange.visit_tables(edit self, edit visitor: Visitor) { @phones.visit_tables(edit visitor) }
+fn Exchange.visit_tables(edit self, edit visitor: Visitor) {
+  @phones.visit_tables(edit visitor)
+  @calls.visit(edit visitor)
+  @engaged.visit(edit visitor)
+}
 
 pub fn new() -> SharedState<Exchange> { shared_state.new(Exchange {}, Exchange.visit_tables) }
 
@@ -17,11 +49,116 @@ pub fn Exchange.join(edit self, edit tx: Tx, person: Person) -> Session {
   @phones.connect(edit tx, person)
 }
 
-pub fn Exchange.leave(edit self, session: Session) { _ = @phones.disconnect(session) }
+pub fn Exchange.leave(edit self, edit tx: Tx, session: Session, present: Present) {
+  if not @phones.disconnect(session) { return }
+  id = @engaged.get(session.person) else return
+  if @is_ringing(session.person, id) {
+    @climb(edit tx, id, :dropped, present)
+  } else {
+    @end(edit tx, id, session.person, "dropped")
+  }
+}
 
 pub fn Exchange.take_outbox(edit self, session: Session) -> Text? { @phones.take_outbox(session) }
 
 // Passes on news of the rota. It's dropped for someone who's behind, since they can look it up.
 pub fn Exchange.announce(edit self, edit tx: Tx, person: Person, notice: Str) {
   if not @phones.is_backed_up(person) { @phones.tell(edit tx, person, notice) }
+}
+
+// ## Calls
+
+// Returns the reply.
+pub fn Exchange.act(edit self, edit tx: Tx, me: Person, action: Action, present: Present) -> Text {
+  match action {
+    :call(role) => return "OK {@place_call(edit tx, me, role, present)}"
+    :answer(id) => @answer(edit tx, me, id)
+    :decline(id) => {
+      if not @is_ringing(me, id) { fail Refusal.not_ringing }
+      @climb(edit tx, id, :declined, present)
+    }
+    :say(words) => @say(edit tx, me, words)
+    :hang_up => {
+      // A new ring may cross with the end of the last call, so hanging up never declines one.
+      id = @engaged.get(me) else fail Refusal.no_call
+      if @is_ringing(me, id) { fail Refusal.no_call }
+      @end(edit tx, id, me, "hung-up")
+    }
+  }
+
+  "OK"
+}
+
+fn Exchange.place_call(
+  edit self,
+  edit tx: Tx,
+  me: Person,
+  role: RoleName,
+  present: Present,
+) -> CallId {
+  present.rota.schedule.check_role(role)
+  if @engaged.has(me) { fail Refusal.busy }
+  @calls_made += 1
+  id = CallId(@calls_made)
+  @engaged.put(me, id)
+  @ring_next(edit tx, id, Search(me, present.rota.schedule.ladder(role)), present)
+  id
+}
+
+fn Exchange.obstacle(self, person: Person) -> Miss? {
+  if not @phones.is_connected(person) { return :offline }
+  if @engaged.has(person) or @phones.is_backed_up(person) { :busy } else { none }
+}
+
+// Rings the next person, or ends the call if there's nobody left.
+fn Exchange.ring_next(edit self, edit tx: Tx, id: CallId, take search: Search, present: Present) {
+  route = search.advance(present.rota, present.now, person => @obstacle(person))
+  why = route.explain()
+  target = route.target else {
+    @calls.remove(id)
+    @engaged.remove(search.caller)
+    return @phones.tell(edit tx, search.caller, "UNANSWERED {id} {why}")
+  }
+
+  callee = target.holder.person
+  @phones.tell(edit tx, search.caller, "RINGING {id} {callee} {target.role}")
+  @phones.tell(edit tx, callee, "RING {id} {search.caller} {why}")
+  @engaged.put(callee, id)
+  @calls.put(id, Call { search, callee, why, stage: :ringing })
+}
+
+// Stops ringing the callee, and moves on.
+fn Exchange.climb(edit self, edit tx: Tx, id: CallId, miss: Miss, present: Present) {
+  call = @calls.at(id)
+  var search = call.search
+  search.record_miss(call.callee, miss)
+  @engaged.remove(call.callee)
+  @ring_next(edit tx, id, search, present)
+}
+
+fn Exchange.is_ringing(self, person: Person, id: CallId) -> Bool {
+  @calls.get(id) is some(call) and call.callee == person and call.stage is :ringing
+}
+
+fn Exchange.answer(edit self, edit tx: Tx, me: Person, id: CallId) {
+  if not @is_ringing(me, id) { fail Refusal.not_ringing }
+  call = Call { ..@calls.at(id), stage: :talking }
+  @phones.tell(edit tx, call.search.caller, "CONNECTED {id} {me} {call.why}")
+  @calls.put(id, call)
+}
+
+fn Exchange.say(edit self, edit tx: Tx, me: Person, words: Str) {
+  id = @engaged.get(me) else fail Refusal.no_call
+  if @calls.at(id).stage is not :talking { fail Refusal.no_call }
+  listener = @calls.at(id).other_than(me)
+  if @phones.is_backed_up(listener) { fail Refusal.too_fast }
+  @phones.tell(edit tx, listener, "SAID {id} {me} {words}")
+}
+
+fn Exchange.end(edit self, edit tx: Tx, id: CallId, by: Person, reason: Str) {
+  other = @calls.at(id).other_than(by)
+  @calls.remove(id)
+  @engaged.remove(by)
+  @engaged.remove(other)
+  @phones.tell(edit tx, other, "ENDED {id} {reason}")
 }

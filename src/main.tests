@@ -380,3 +380,93 @@ test "whatever fails, a swap happens whole or not at all, and a confirmed one is
     expect was_saved or (was_dropped and reply != "OK")
   })
 }
+
+// ## Calls
+
+// Ann has the ward, and its calls climb to Bo and then to Cy.
+fn plan_ladder() {
+  plan(["ROLE consultant", "ROLE registrar consultant", "ROLE ward registrar"])
+  plan(["SHIFT ward ann now +1h", "SHIFT registrar bo now +8h", "SHIFT consultant cy now +8h"])
+}
+
+fn connect_nina_to_ann() {
+  expect dial("nina", "CALL ward") == "OK 1\n* RINGING 1 ann ward"
+  expect hear("ann") == "* RING 1 nina ward: ann is on the schedule"
+  expect dial("ann", "ANSWER 1") == "OK"
+  expect hear("nina") == "* CONNECTED 1 ann ward: ann is on the schedule"
+}
+
+test "a nurse calls a role, talks to its holder and hangs up" {
+  with_server(() => {
+    plan_ladder()
+    connect_nina_to_ann()
+    expect dial("nina", "SAY Bed 4 is at 39.5 °C,  please come") == "OK"
+    expect dial("ann", "SAY On my way") == "* SAID 1 nina Bed 4 is at 39.5 °C,  please come\nOK"
+    expect refusal("ann", "SAY a\r* ENDED 1 hung-up") == "not-text"
+    expect dial("nina", "HANGUP") == "* SAID 1 ann On my way\nOK"
+    expect hear("ann") == "* ENDED 1 hung-up"
+    expect hear("bo") == ""
+    expect dial("ann", "CALL registrar") == "OK 2\n* RINGING 2 bo registrar"
+  })
+}
+
+test "a call follows a swap and then cover, and the caller is told so" {
+  with_server(() => {
+    plan_three_shifts()
+    expect send("bo", "ACCEPT {offer("ann", "SWAP ward now ward +10h")}") == "OK"
+    agree_cover("bo", "dee", "now +1h")
+    expect dial("nina", "CALL ward") == "OK 1\n* RINGING 1 dee ward"
+    expect send("dee", "ANSWER 1") == "OK"
+    expect hear("nina")
+      == "* CONNECTED 1 dee ward: dee is covering for bo, who is on by a swap with ann"
+  })
+}
+
+test "a call climbs past people who decline, drop out, are busy or aren't dialed in" {
+  with_server(() => {
+    plan_ladder()
+    expect send("nina", "CALL ward") == "OK 1"
+    expect send("ann", "DECLINE 1") == "OK"
+    close("bo")
+    expect hear("nina") == "* RINGING 1 bo registrar\n* RINGING 1 cy consultant"
+    expect send("cy", "ANSWER 1") == "OK"
+    expect hear("nina")
+      == "* CONNECTED 1 cy ward: ann declined; registrar: bo lost the connection; consultant: cy is on the schedule"
+    expect dial("dee", "CALL registrar")
+      == "OK 2\n* UNANSWERED 2 registrar: bo isn't dialed in; consultant: cy is busy"
+    expect dial("dee", "CALL ward") == "OK 3\n* RINGING 3 ann ward"
+  })
+}
+
+test "a call can't be answered, ended or spoken on by the wrong person, or too soon" {
+  with_server(() => {
+    plan_ladder()
+    expect refusal("nina", "CALL icu") == "no-such-role"
+    expect send("nina", "CALL ward") == "OK 1"
+    for person in ["nina", "bo"] {
+      for line in ["ANSWER 1", "DECLINE 1"] { expect refusal(person, line) == "not-ringing" }
+    }
+
+    for person in ["nina", "ann", "bo"] { expect refusal(person, "SAY hello") == "no-call" }
+    for person in ["ann", "bo"] { expect refusal(person, "HANGUP") == "no-call" }
+    for person in ["nina", "ann"] { expect refusal(person, "CALL consultant") == "busy" }
+
+    close("nina")
+    expect hear("ann") == "* ENDED 1 dropped"
+    expect refusal("ann", "ANSWER 1") == "not-ringing"
+  })
+}
+
+test "when four people call at once, each holder is rung by just one" {
+  with_server(() => {
+    plan_ladder()
+    plan(["ROLE desk ward"])
+    callers = ["nina", "dee", "cora", "cy"]
+    heard = simulate(only: [], () => tasks.map(callers, caller => dial(caller, "CALL desk")))
+    for holder in ["ann ward", "bo registrar"] {
+      expect heard.count(it => it.ends_with(holder)) == 1
+    }
+
+    for holder in ["ann", "bo"] { expect hear(holder).count("* RING ") == 1 }
+  })
+}

@@ -1,11 +1,12 @@
 // Parses a client's line into a request.
+import ./exchange { Action, CallId }
 import ./names { Name, Person, RoleName }
 import ./offers { OfferId }
 import ./refusal { Refusal }
 import ./schedule { Shift }
 import ./window { Window }
 
-pub type Request = query(Query) | plan(Plan) | arrange(Arrangement)
+pub type Request = query(Query) | plan(Plan) | arrange(Arrangement) | phone(Action)
 
 // A question about the rota.
 pub type Query =
@@ -40,9 +41,18 @@ pub fn parse_hello(line: [u8]) -> Text? {
 
 pub fn parse(line: [u8], now: Moment) -> Request {
   text = line.utf8() else fail Refusal.not_text
+
+  // With a control character, such as CR, what one person says could pass for a notice.
+  if text.char_list().any(c => c.is_unsafe_to_print()) { fail Refusal.not_text }
   (first_word, rest) = text.trim().cut(' ')
+  arguments = rest else ""
   verb = first_word.upper_ascii()
-  match (verb[..], (rest else "").words().list()) {
+  match (verb[..], arguments.words().list()) {
+    ("CALL", [role]) => :phone(:call(name(role)))
+    ("ANSWER", [id]) => :phone(:answer(CallId(number(id))))
+    ("DECLINE", [id]) => :phone(:decline(CallId(number(id))))
+    ("SAY", [_, ..]) => :phone(:say(arguments))
+    ("HANGUP", []) => :phone(:hang_up)
     ("HELP", []) => :query(:help)
     ("ROLES", []) => :query(:roles)
     ("SHIFTS", [role]) => :query(:shifts(name(role)))
@@ -87,6 +97,11 @@ fn between(from: Str, until: Str, now: Moment) -> Window {
 
 // What HELP lists.
 pub const usage: List<Text> = [
+  "CALL role",
+  "ANSWER call",
+  "DECLINE call",
+  "SAY words",
+  "HANGUP",
   "ROLES",
   "SHIFTS role",
   "WHO role [time]",

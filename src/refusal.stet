@@ -1,6 +1,6 @@
 // Why a request was refused. The client gets "ERR", the code and the explanation.
 pub table Refusal | explanation: Str {
-  not_text        | "a line has to be UTF-8 text"
+  not_text        | "a line has to be UTF-8 text, with no control characters"
   bad_command     | "HELP lists the commands and their arguments"
   bad_name        | "a name is up to 40 of a-z, 0-9, '-', '.' and '_', and begins with a letter"
   bad_time        | "a time is now, +90m or 2027-01-08T20:00:00Z, and the end comes after the start"
@@ -18,6 +18,10 @@ pub table Refusal | explanation: Str {
   overlap         | "part of that time is already arranged"
   in_use          | "that role has shifts to come, or is another's backup"
   own_backup      | "a role can't be its own backup"
+  busy            | "end or decline your other call first"
+  not_ringing     | "that call isn't ringing you"
+  no_call         | "you aren't in a conversation"
+  too_fast        | "the other person is behind with reading, so that wasn't sent"
   too_many        | "there's no room for another"
 }
 

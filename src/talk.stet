@@ -5,7 +5,7 @@ import shared_state
 import server/listener
 import server/rules
 import ./commands { Context }
-import ./exchange { Live }
+import ./exchange { Live, Present }
 import ./names { Person }
 import ./phones { Session }
 import ./protocol
@@ -40,7 +40,10 @@ pub fn handle_connection(edit connection: listener.Connection) {
 // However the connection ends, even in a panic, this is dropped, and that runs the cleanup.
 unique type SignedIn { session: Session } cleanup leave(session)
 
-fn leave(session: Session) { shared_state.change(Live, (live, _) => live.leave(session)) }
+fn leave(session: Session) {
+  present = Present.current()
+  shared_state.change(Live, (live, tx) => live.leave(edit tx, session, present))
+}
 
 // Sends notices and answers requests until the session is no longer valid, and returns why.
 fn serve(edit connection: listener.Connection, session: Session, token: Str) -> Text {
@@ -80,6 +83,10 @@ fn turn_away(edit connection: listener.Connection) {
 fn respond(me: Person, line: [u8]) -> Text {
   context = Context { me, staff: staff.current(), now: window.current_time() }
   match protocol.parse(line, context.now) {
+    :phone(action) => {
+      present = Present.current()
+      shared_state.change(Live, (live, tx) => live.act(edit tx, me, action, present))
+    }
     :query(query) => queries.answer(database.state(), query, me, context.now)
     :plan(plan) => {
       database.change(rules.no_caller(), (rota, _) => commands.plan(edit rota, plan, context))
