@@ -12,12 +12,15 @@ pub type CallId = distinct Int
 // What a person does with their phone.
 pub type Action = call(RoleName) | answer(CallId) | decline(CallId) | say(Text) | hang_up
 
-// All that the exchange knows of the world outside it.
-pub data Present { rota: Frozen<Rota>, now: Moment }
+// All that the exchange knows of the world outside it. Rings are timed by the steady clock, so
+// setting the date can't make one last for hours.
+pub data Present { rota: Frozen<Rota>, now: Moment, steady: MonotonicTime }
 
-pub fn Present.current() -> Present { Present { rota: database.state(), now: Clock.now() } }
+pub fn Present.current() -> Present {
+  Present { rota: database.state(), now: Clock.now(), steady: Clock.monotonic() }
+}
 
-type Stage = ringing | talking
+type Stage = ringing(until: MonotonicTime) | talking
 
 // `callee` is who's being rung or has answered, and `why` is how the call got to them.
 data Call { search: Search, callee: Person, why: Text, stage: Stage }
@@ -30,6 +33,7 @@ pub shared port Live = SharedState<Exchange>
 
 pub type Exchange {
   pub readonly phones: Phones = Phones.new(),
+  ring_time: Duration,
   calls_made: Int = 0,
   calls: Table<CallId, Call> = Table(),
   engaged: Table<Person, CallId> = Table(),  // the caller and the callee of each call
@@ -41,7 +45,9 @@ fn Exchange.visit_tables(edit self, edit visitor: Visitor) {
   @engaged.visit(edit visitor)
 }
 
-pub fn new() -> SharedState<Exchange> { shared_state.new(Exchange {}, Exchange.visit_tables) }
+pub fn new(ring_time: Duration) -> SharedState<Exchange> {
+  shared_state.new(Exchange { ring_time }, Exchange.visit_tables)
+}
 
 // ## Sessions
 
@@ -124,7 +130,7 @@ fn Exchange.ring_next(edit self, edit tx: Tx, id: CallId, take search: Search, p
   @phones.tell(edit tx, search.caller, "RINGING {id} {callee} {target.role}")
   @phones.tell(edit tx, callee, "RING {id} {search.caller} {why}")
   @engaged.put(callee, id)
-  @calls.put(id, Call { search, callee, why, stage: :ringing })
+  @calls.put(id, Call { search, callee, why, stage: :ringing(present.steady + @ring_time) })
 }
 
 // Stops ringing the callee, and moves on.
@@ -137,7 +143,7 @@ fn Exchange.climb(edit self, edit tx: Tx, id: CallId, miss: Miss, present: Prese
 }
 
 fn Exchange.is_ringing(self, person: Person, id: CallId) -> Bool {
-  @calls.get(id) is some(call) and call.callee == person and call.stage is :ringing
+  @calls.get(id) is some(call) and call.callee == person and call.stage is :ringing(_)
 }
 
 fn Exchange.answer(edit self, edit tx: Tx, me: Person, id: CallId) {
@@ -161,4 +167,20 @@ fn Exchange.end(edit self, edit tx: Tx, id: CallId, by: Person, reason: Str) {
   @engaged.remove(by)
   @engaged.remove(other)
   @phones.tell(edit tx, other, "ENDED {id} {reason}")
+}
+
+// ## Unanswered calls
+
+pub fn Exchange.ring_deadlines(self) -> List<(CallId, MonotonicTime)> {
+  @calls.keys()
+    .filter_map(id => if @calls.at(id).stage is :ringing(until) { (id, until) } else { none })
+}
+
+// Does nothing if the call has been answered, has ended or has moved on in the meantime.
+pub fn Exchange.time_out(edit self, edit tx: Tx, id: CallId, present: Present) {
+  call = @calls.get(id) else return
+  if call.stage is :ringing(until) and until <= present.steady {
+    @phones.tell(edit tx, call.callee, "ENDED {id} no-answer")
+    @climb(edit tx, id, :no_answer, present)
+  }
 }

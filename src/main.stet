@@ -9,11 +9,15 @@ import server/saved_state
 import ./exchange { Live }
 import ./rota { database }
 import ./talk
+import ./timer
+
+type RingTime = Duration where 1s <= it <= 10m
 
 data Options {
   listen: net.Address,  // where staff dial in
-  staff: cli.File,      // a line for each person: name, level (1 for a coordinator, or 0) and token
-  data: cli.File?,      // the folder that holds the rota (data by default)
+  staff: cli.File,  // a line for each person: name, level (1 for a coordinator, or 0) and token
+  ring: RingTime = 20s,  // how long each person is rung before the call climbs
+  data: cli.File?,  // the folder that holds the rota (data by default)
 }
 
 Options is cli.Cli { staff as "--staff" }
@@ -26,7 +30,9 @@ fn run_listener(options: Options, staff_file: Path) {
     port => Console.line("listening on {options.listen.line_with_port(port)}"),
     connection => talk.handle_connection(edit connection),
     talk.send_goodbye,
-    background: () => config.reload_tokens(staff_file, forever),
+    background: () => {
+      _ = tasks.all(() => timer.run(options.ring), () => config.reload_tokens(staff_file, forever))
+    },
   )
   if not has_listened { tasks.quit(1) }
 }
@@ -39,7 +45,7 @@ fn main() {
   data: Path = options.data?.path() else "data"
   staff_file = options.staff.path()
   var tokens = config.LiveTokensState.new(config.tokens_from_file(staff_file))
-  with Live = exchange.new(),
+  with Live = exchange.new(options.ring),
       config.LiveTokens = edit tokens,
       saved_state.Store = database.open_in(data, saved_state.Options {}) {
     database.upkeep().run(() => run_listener(options, staff_file))

@@ -1,7 +1,7 @@
 // These tests run the real main on a simulated network, disk and clock.
 import tasks
 import server/scenarios {
-  close, move_clock, power_loss, reload_config, set_disk_fault, start, write_bytes,
+  close, move_clock, power_loss, reload_config, set_disk_fault, start, wait, write_bytes,
 }
 
 with scenarios
@@ -468,5 +468,88 @@ test "when four people call at once, each holder is rung by just one" {
     }
 
     for holder in ["ann", "bo"] { expect hear(holder).count("* RING ") == 1 }
+  })
+}
+
+// ## Calls as time passes
+
+test "each person is rung for twenty seconds, and then the call climbs" {
+  with_server(() => {
+    plan_ladder()
+    wait(each(0s, 7s, 19s))
+    expect send("nina", "CALL ward") == "OK 1"
+    move_clock(each(0s, -10s))
+    wait(19s)
+    expect hear("nina") == ""
+    wait(1s)
+    expect hear("nina") == "* RINGING 1 bo registrar"
+    expect hear("ann") == "* RING 1 nina ward: ann is on the schedule\n* ENDED 1 no-answer"
+    expect refusal("ann", "ANSWER 1") == "not-ringing"
+
+    expect send("bo", "ANSWER 1") == "OK"
+    wait(1m)
+    expect hear("nina")
+      == "* CONNECTED 1 bo ward: ann didn't answer; registrar: bo is on the schedule"
+  })
+}
+
+test "someone who holds one role and covers another is rung once, even in a ring of backups" {
+  with_server(() => {
+    plan_ladder()
+    plan(["ROLE consultant ward"])
+    agree_cover("cy", "ann", "now +1h")
+    expect send("nina", "CALL ward") == "OK 1"
+    wait(2m)
+    expect hear("nina").lines() == [
+      "* RINGING 1 bo registrar",
+      "* UNANSWERED 1 ward: ann didn't answer; registrar: bo didn't answer; consultant: ann didn't answer",
+    ]
+    expect hear("ann").count("* RING ") == 1
+    expect not hear("cy").contains("* RING ")
+  })
+}
+
+test "someone who drops out and dials in again isn't rung again" {
+  with_server(() => {
+    plan_ladder()
+    expect send("nina", "CALL ward") == "OK 1"
+    close("ann")
+    expect hear("nina") == "* RINGING 1 bo registrar"
+    dial_in("ann")
+    wait(2m)
+    expect hear("ann") == ""
+  })
+}
+
+test "a conversation outlasts a shift change, and any other change to the rota" {
+  with_server(() => {
+    plan_ladder()
+    plan(["SHIFT ward dee +61m +8h"])
+    connect_nina_to_ann()
+    match each("shift change", "reassigned", "retired", "cover") {
+      "shift change" => wait(2h)
+      "reassigned" => plan(["REASSIGN ward now dee"])
+      "retired" => plan(["UNSHIFT ward now", "UNSHIFT ward +2h", "RETIRE ward"])
+      else => agree_cover("ann", "dee", "now +1h")
+    }
+
+    wait(1m)
+    expect send("ann", "SAY still here") == "OK"
+    expect dial("nina", "SAY good") == "* SAID 1 ann still here\nOK"
+    expect hear("ann") == "* SAID 1 nina good"
+  })
+}
+
+test "an answer that crosses with the end of the ring connects one person or none" {
+  with_server(() => {
+    plan_ladder()
+    expect send("nina", "CALL ward") == "OK 1"
+    wait(each(19_899ms, 19_900ms, 19_901ms))
+    reply = simulate(only: [], () => refusal("ann", "ANSWER 1"))
+    expect (reply, hear("nina"), hear("bo") != "") is (
+      "OK",
+      "* CONNECTED 1 ann ward: ann is on the schedule",
+      false,
+    ) | ("not-ringing", "* RINGING 1 bo registrar", true)
   })
 }
