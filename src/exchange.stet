@@ -51,8 +51,20 @@ pub fn new(ring_time: Duration) -> SharedState<Exchange> {
 
 // ## Sessions
 
+// A phone that roams may dial in before its old connection is seen to be dead. It keeps its call.
 pub fn Exchange.join(edit self, edit tx: Tx, person: Person) -> Session {
-  @phones.connect(edit tx, person)
+  session = @phones.connect(edit tx, person)
+  if @engaged.get(person) is some(id) {
+    call = @calls.at(id)
+    doing = match call.stage {
+      :talking => "talking"
+      :ringing(_) => if person == call.callee { "rung-by" } else { "calling" }
+    }
+
+    @phones.tell(edit tx, person, "RESUMED {id} {doing} {call.other_than(person)} {call.why}")
+  }
+
+  session
 }
 
 pub fn Exchange.leave(edit self, edit tx: Tx, session: Session, present: Present) {

@@ -1,7 +1,8 @@
 // These tests run the real main on a simulated network, disk and clock.
 import tasks
 import server/scenarios {
-  close, move_clock, power_loss, reload_config, set_disk_fault, start, wait, write_bytes,
+  close, move_clock, power_loss, reload_config, set_disk_fault, send_sigterm, start, wait,
+  write_bytes,
 }
 
 with scenarios
@@ -551,5 +552,63 @@ test "an answer that crosses with the end of the ring connects one person or non
       "* CONNECTED 1 ann ward: ann is on the schedule",
       false,
     ) | ("not-ringing", "* RINGING 1 bo registrar", true)
+  })
+}
+
+// ## Bad connections
+
+test "a call moves with its people to their new connections" {
+  with_server(() => {
+    plan_ladder()
+    why = "ward: ann is on the schedule"
+    expect send("nina", "CALL ward") == "OK 1"
+    expect dial("ann 2", "HELLO {token_of("ann")}") == "OK ann\n* RESUMED 1 rung-by nina {why}"
+    expect dial("nina 2", "HELLO {token_of("nina")}") == "OK nina\n* RESUMED 1 calling ann {why}"
+    expect dial("ann 2", "ANSWER 1") == "OK"
+    expect dial("ann 3", "HELLO {token_of("ann")}") == "OK ann\n* RESUMED 1 talking nina {why}"
+    expect send("nina 2", "SAY hello") == "OK"
+    expect hear("ann 3") == "* SAID 1 nina hello"
+  })
+}
+
+test "someone who's taken off the staff learns nothing of a call, and it climbs at once" {
+  with_server(() => {
+    plan_ladder()
+    remove_from_staff("ann")
+    expect dial("nina", "CALL ward").ends_with("* RINGING 1 bo registrar")
+    expect hear("ann") == "* BYE revoked"
+  })
+}
+
+test "a flood of words is refused before it can cut off a slow reader, and none is lost" {
+  with_server(() => {
+    plan_ladder()
+    connect_nina_to_ann()
+    line = "SAY {"x".repeat(2_000)}"
+    var accepted = 0
+    while accepted < 200 and send("nina", line) == "OK" { accepted += 1 }
+
+    expect refusal("nina", line) == "too-fast"
+    expect dial("dee", "CALL registrar") == "OK 2\n* RINGING 2 bo registrar"
+    expect hear("ann").count("* SAID ") == accepted
+    expect send("nina", line) == "OK"
+  })
+}
+
+test "calls still go through when the disk is full" {
+  with_server(() => {
+    plan_ladder()
+    set_disk_fault(:full)
+    expect refusal("cora", "ROLE icu") == "not-saved"
+    connect_nina_to_ann()
+  })
+}
+
+test "a shutdown is announced" {
+  with_server(() => {
+    plan_ladder()
+    connect_nina_to_ann()
+    send_sigterm()
+    for person in ["nina", "ann"] { expect hear(person).ends_with("* BYE shutdown") }
   })
 }
