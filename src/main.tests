@@ -612,3 +612,28 @@ test "a shutdown is announced" {
     for person in ["nina", "ann"] { expect hear(person).ends_with("* BYE shutdown") }
   })
 }
+
+// ## Gaps
+
+test "a coordinator is told which roles will have nobody reachable, and why" {
+  with_server(() => {
+    (dusk, midnight, dawn) =
+      ("2999-01-08T20:00:00Z", "2999-01-09T00:00:00Z", "2999-01-09T08:00:00Z")
+    plan(["ROLE registrar", "ROLE ward registrar"])
+    plan(["SHIFT ward ann {dusk} {dawn}", "SHIFT registrar bo {dusk} {midnight}"])
+    expect refusal("ann", "GAPS") == "not-allowed"
+    expect send("cora", "GAPS {dusk} {dawn}") == "OK 1\nregistrar {midnight} {dawn} unstaffed"
+
+    close("ann")
+    remove_from_staff("bo")
+    expect send("cora", "GAPS {dusk} {dawn}")
+      == "OK 2\nregistrar {dusk} {dawn} unstaffed\nward {dusk} {dawn} offline ann"
+  })
+}
+
+test "with no times, the report looks a day ahead" {
+  with_server(() => {
+    plan(["ROLE icu", "ROLE ward", "SHIFT icu ann now +24h1m", "SHIFT ward bo now +23h59m"])
+    expect send("cora", "GAPS").starts_with("OK 1\nward ")
+  })
+}

@@ -41,6 +41,8 @@ pub fn Phones.is_current(self, session: Session) -> Bool {
 
 pub fn Phones.is_connected(self, person: Person) -> Bool { @connected.has(person) }
 
+pub fn Phones.everyone(self) -> Set<Person> { Set.of(@connected.keys()) }
+
 // Whatever others can send without limit has to wait or be dropped while this is true. Then nobody
 // can fill the server's memory, or get someone else disconnected, by flooding them.
 pub fn Phones.is_backed_up(self, person: Person) -> Bool {

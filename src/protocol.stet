@@ -6,7 +6,10 @@ import ./refusal { Refusal }
 import ./schedule { Shift }
 import ./window { Window }
 
-pub type Request = query(Query) | plan(Plan) | arrange(Arrangement) | phone(Action)
+// It takes in the rest of this shift and all of the next, if shifts last up to 12 hours.
+const coming_shift = 24h
+
+pub type Request = query(Query) | plan(Plan) | arrange(Arrangement) | phone(Action) | gaps(Window)
 
 // A question about the rota.
 pub type Query =
@@ -67,6 +70,8 @@ pub fn parse(line: [u8], now: Moment) -> Request {
     ("ACCEPT", [id]) => :arrange(:accept(OfferId(number(id))))
     ("REJECT", [id]) => :arrange(:reject(OfferId(number(id))))
     ("UNCOVER", [away, at]) => :arrange(:end_cover(name(away), moment(at, now)))
+    ("GAPS", []) => :gaps(Window { from: now, until: now + coming_shift })
+    ("GAPS", [from, until]) => :gaps(between(from, until, now))
     ("ROLE", [role]) => :plan(:set_role(name(role), none))
     ("ROLE", [role, backup]) => :plan(:set_role(name(role), name(backup)))
     ("RETIRE", [role]) => :plan(:retire_role(name(role)))
@@ -112,6 +117,7 @@ pub const usage: List<Text> = [
   "ACCEPT offer",
   "REJECT offer",
   "UNCOVER person time",
+  "GAPS [from until]",
   "ROLE role [backup]",
   "RETIRE role",
   "SHIFT role person from until",

@@ -34,7 +34,7 @@ pub fn answer(rota: Rota, query: Query, me: Person, now: Moment) -> Text {
 }
 
 // A reply of several lines begins with their count.
-fn listing(lines: [Text]) -> Text {
+pub fn listing(lines: [Text]) -> Text {
   var reply = "OK {lines.size}"
   for line in lines { reply.add("\n{line}") }
 

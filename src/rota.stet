@@ -73,5 +73,5 @@ pub fn Rota.accept(edit self, id: OfferId, me: Person, now: Moment) -> Offer {
 
 // What's past is left out, so that cover which has ended can't count toward a loop.
 fn cover_from_now(by: Person, asked: Window, now: Moment) -> Cover {
-  Cover { by, window: Window.between(max(asked.from, now), asked.until) else fail Refusal.past }
+  Cover { by, window: asked.rest(now) else fail Refusal.past }
 }

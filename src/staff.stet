@@ -28,6 +28,8 @@ pub fn current() -> Staff { Staff { tokens: LiveTokens.tokens() } }
 
 pub fn Staff.has(self, person: Person) -> Bool { @tokens.has(person) }
 
+pub fn Staff.everyone(self) -> Set<Text> { Set.of(@tokens.names()) }
+
 pub fn Staff.is_coordinator(self, person: Person) -> Bool {
   @tokens.names_with(coordinator_level).has(person)
 }

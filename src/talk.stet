@@ -1,4 +1,5 @@
 // Handles one connection. A change to the rota gets its reply only once it's safely on disk.
+import cores
 import error
 import net
 import shared_state
@@ -6,6 +7,7 @@ import server/listener
 import server/rules
 import ./commands { Context }
 import ./exchange { Live, Present }
+import ./gaps
 import ./names { Person }
 import ./phones { Session }
 import ./protocol
@@ -13,7 +15,7 @@ import ./queries
 import ./refusal { Refusal }
 import ./rota { database }
 import ./staff
-import ./window
+import ./window { Window }
 
 const max_line_size = 2_048
 
@@ -87,6 +89,7 @@ fn respond(me: Person, line: [u8]) -> Text {
       present = Present.current()
       shared_state.change(Live, (live, tx) => live.act(edit tx, me, action, present))
     }
+    :gaps(asked) => report_gaps(asked, context)
     :query(query) => queries.answer(database.state(), query, me, context.now)
     :plan(plan) => {
       database.change(rules.no_caller(), (rota, _) => commands.plan(edit rota, plan, context))
@@ -106,6 +109,29 @@ fn respond(me: Person, line: [u8]) -> Text {
       outcome.reply
     }
   }
+}
+
+fn report_gaps(asked: Window, context: Context) -> Text {
+  context.check_coordinator()
+  during = asked.rest(context.now) else fail Refusal.past
+  rota = database.state()
+  dialed_in = shared_state.read(Live, live => live.phones.everyone())
+  on_staff = context.staff.everyone()
+
+  // A report on a whole year takes a while, and calls mustn't wait for it.
+  cores.compute(() => {
+    found = gaps.find(rota, during, person => {
+      if not on_staff.has(person) {
+        :not_on_staff
+      } else if dialed_in.has(person) {
+        :dialed_in
+      } else {
+        :offline
+      }
+    })
+
+    queries.listing(found.map(gap => gap.describe()))
+  }) else fail Refusal.try_later
 }
 
 fn report_unsaved(failure: error.Error) -> Text {

@@ -12,6 +12,8 @@ pub fn Window.has(self, moment: Moment) -> Bool { @from <= moment < @until }
 
 pub fn Window.is_over(self, now: Moment) -> Bool { @until <= now }
 
+pub fn Window.rest(self, now: Moment) -> Window? { Window.between(max(@from, now), @until) }
+
 pub fn Window.shared_with(self, other: Window) -> Window? {
   Window.between(max(@from, other.from), min(@until, other.until))
 }

@@ -1,0 +1,80 @@
+import ./covers { Cover }
+import ./helpers { hour, hours }
+import ./schedule { Shift }
+import ./search { Search }
+
+type Doctor = ann | bo | cy | dee
+type Post = ward | icu | registrar
+type Hour = Int where 0 <= it < 8
+
+type Step = shift(Post, Doctor, Hour, Hour) | cover(Doctor, Doctor, Hour, Hour) | backup(Post, Post)
+
+fn span(a: Hour, b: Hour) -> Window { hours(min(a, b), max(a, b) + 1) }
+
+// Steps that the rota refuses are left out.
+fn rota_after(steps: [Step]) -> Rota {
+  var rota = Rota.new()
+  for post in Post.all { rota.schedule.set_role(post.name, none) }
+  for step in steps {
+    {
+      match step {
+        :shift(post, doctor, a, b) => {
+          rota.schedule.add_shift(
+            Shift { role: post.name, window: span(a, b), person: doctor.name },
+            hour(0),
+          )
+        }
+        :cover(away, by, a, b) =>
+          rota.covers.add(away.name, Cover { by: by.name, window: span(a, b) })
+        :backup(post, backup) => rota.schedule.set_role(post.name, backup.name)
+      }
+    } catch _ {}
+  }
+
+  rota
+}
+
+fn presence_of(person: Person) -> Presence {
+  match person[..] {
+    "ann" => :dialed_in
+    "dee" => :not_on_staff
+    else => :offline
+  }
+}
+
+// Returns everyone on the staff whom a call would ring in turn, if they were all dialed in.
+fn would_ring(rota: Rota, role: RoleName, moment: Moment) -> List<Person> {
+  var search = Search("nina", rota.schedule.ladder(role)), rung = List<Person>()
+  while search.advance(rota, moment, _ => none).target is some(target) {
+    rung.push(target.holder.person)
+  }
+
+  rung.filter(person => person != "dee")
+}
+
+test "there's a gap at just those hours when a call would reach nobody" (
+  steps: List<Step>,
+  a: Hour,
+  b: Hour,
+) {
+  rota = rota_after(steps)
+  gaps = find(rota, span(a, b), presence_of)
+  for post in Post.all {
+    for at in -1..10 {
+      found = gaps.filter(gap => gap.role == post.name and gap.window.has(hour(at)))
+      people = would_ring(rota, post.name, hour(at))
+      if span(a, b).has(hour(at)) and not people.has("ann") {
+        expect found.map(gap => gap.offline) == [people]
+      } else {
+        expect found.is_empty()
+      }
+    }
+  }
+}
+
+test "shifts in a row with the same cause make one gap" {
+  rota = rota_after([:shift(:ward, :bo, 0, 1), :shift(:ward, :cy, 2, 3), :cover(:cy, :bo, 2, 2)])
+  expect find_for_role(rota, "ward", hours(0, 6), presence_of)
+      .map(gap => (gap.window, gap.offline.join(" ")))
+    == [(hours(0, 3), "bo"), (hours(3, 4), "cy"), (hours(4, 6), "")]
+}
