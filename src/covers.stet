@@ -1,5 +1,7 @@
 // Temporary cover. While someone is away, all of their calls go to the person who covers for them,
 // who may have cover too.
+part loops
+
 import server/store
 import ./names { Person }
 import ./refusal { Refusal }
@@ -11,6 +13,9 @@ pub data Cover { by: Person, window: Window }
 
 // One person's covers, which never overlap.
 data Absences { covers: List<Cover> }
+  where every i in 0..covers.size {
+    every j in 0..i { not covers[i].window.overlaps(covers[j].window) }
+  }
 
 pub type Covers { absences: store.Table<Person, Absences> = store.Table() }
 
@@ -18,10 +23,16 @@ pub Covers is store.Tables
 
 pub fn Covers.new() -> Covers { Covers {} }
 
-pub fn Covers.of(self, away: Person) -> List<Cover> { @absences.get(away)?.covers else [] }
+pub fn Covers.of(self, away: Person) -> List<Cover> {
+  claim result == @listed(away)
+
+  @absences.get(away)?.covers else []
+}
 
 // Returns who covers for this person at that moment, or none if they aren't away.
 pub fn Covers.stand_in(self, away: Person, moment: Moment) -> Person? {
+  claim result == @next(away, moment)
+
   @of(away).first_where(cover => cover.window.has(moment))?.by
 }
 
@@ -29,8 +40,15 @@ pub fn Covers.stand_in(self, away: Person, moment: Moment) -> Person? {
 pub data Handover { person: Person, away: List<Person> }
 
 pub fn Covers.follow(self, first: Person, moment: Moment) -> Handover {
+  // It follows the covers all the way, to someone who isn't away.
+  claim @reaches(moment, first, result.person, result.away.size)
+  claim @next(result.person, moment) is none
+
   var person = first, away = List<Person>()
   while @stand_in(person, moment) is some(next) {
+    invariant @reaches(moment, first, person, away.size)
+
+    proof joined(self, moment, first, person, next, away.size, 1)
     away.push(person)
     person = next
   }
@@ -41,8 +59,15 @@ pub fn Covers.follow(self, first: Person, moment: Moment) -> Handover {
 // Returns whether calls for `person` would get to `target` at any moment in the window. A chain
 // only counts while all of its covers are in force, so the window narrows at each step.
 fn Covers.leads_to(self, person: Person, target: Person, during: Window) -> Bool {
+  claim if not result {
+    every moment: Moment, hops: Int {
+      not (during.has(moment) and @reaches(moment, person, target, hops))
+    }
+  }
+
   if person == target { return true }
   for cover in @of(person) {
+    // allow(may-not-terminate): there are no loops, so a chain is no longer than the staff list
     if cover.window.shared_with(during) is some(both) and @leads_to(cover.by, target, both) {
       return true
     }
@@ -52,19 +77,29 @@ fn Covers.leads_to(self, person: Person, target: Person, during: Window) -> Bool
 }
 
 pub fn Covers.check_fits(self, away: Person, cover: Cover) {
-  if @of(away).any(other => other.window.shared_with(cover.window) is not none) {
-    fail Refusal.overlap
-  }
+  if @of(away).any(other => other.window.overlaps(cover.window)) { fail Refusal.overlap }
 
   if @leads_to(cover.by, away, cover.window) { fail Refusal.cover_loop }
 }
 
 pub fn Covers.add(edit self, away: Person, cover: Cover) {
+  claim if (old self).is_loop_free() { @is_loop_free() }
+
+  spec was = self
   @check_fits(away, cover)
   var covers = @of(away)
   if covers.size >= max_covers_per_person { fail Refusal.too_many }
   covers.push(cover)
   @absences.put(away, Absences { covers })
+  prove every moment: Moment, person: Person, hops: Size {
+    if was.is_loop_free() { not @comes_back(moment, person, hops) }
+  } by {
+    if cover.window.has(moment) {
+      no_new_loop(was, self, moment, away, cover.by, person, hops)
+    } else {
+      no_loop_from_less(was, self, moment, person, hops)
+    }
+  }
 }
 
 // Ends the cover that's in force at that moment, and returns it.
@@ -79,6 +114,14 @@ pub fn Covers.forget_past(edit self, away: Person, now: Moment) {
 }
 
 fn Covers.keep_only(edit self, away: Person, is_kept: pure fn(Cover) -> Bool) {
+  claim if (old self).is_loop_free() { @is_loop_free() }
+
+  spec was = self
   covers = @of(away).filter(is_kept)
   if covers.is_empty() { @absences.remove(away) } else { @absences.put(away, Absences { covers }) }
+  prove every moment: Moment, person: Person, hops: Size {
+    if was.is_loop_free() { not @comes_back(moment, person, hops) }
+  } by {
+    no_loop_from_less(was, self, moment, person, hops)
+  }
 }

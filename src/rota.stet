@@ -21,7 +21,12 @@ pub const database = saved_state.Database<Rota>.new()
 pub fn Rota.new() -> Rota { Rota {} }
 
 pub Rota is saved_state.Stored {
-  fn rules(_before: Rota, _after: Rota, edit _tx: saved_state.Tx) {}
+  fn rules(before: Rota, after: Rota, edit tx: saved_state.Tx) {
+    // **No loops.** No change that's saved, by any command, makes cover go round in a loop.
+    if not tx.skips_proof {
+      proved require if before.covers.is_loop_free() { after.covers.is_loop_free() }
+    }
+  }
 }
 
 // ## Holders

@@ -14,6 +14,8 @@ pub fn Window.is_over(self, now: Moment) -> Bool { @until <= now }
 
 pub fn Window.rest(self, now: Moment) -> Window? { Window.between(max(@from, now), @until) }
 
+pub fn Window.overlaps(self, other: Window) -> Bool { @from < other.until and other.from < @until }
+
 pub fn Window.shared_with(self, other: Window) -> Window? {
   Window.between(max(@from, other.from), min(@until, other.until))
 }

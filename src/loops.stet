@@ -1,0 +1,163 @@
+// What it means for cover to loop, and the lemmas which show that it never does. None of this runs.
+part of covers
+
+spec fn Covers.listed(self, away: Person) -> [Cover] {
+  if @absences.row(away) is some(row) { row.covers } else { [] }
+}
+
+// Who covers for this person at that moment.
+pub spec fn Covers.next(self, away: Person, moment: Moment) -> Person? {
+  @listed(away).first_where(cover => cover.window.from <= moment < cover.window.until)?.by
+}
+
+// Whether a call for `person` gets to `target` by following at most `hops` covers.
+pub spec fn Covers.reaches(
+  self,
+  moment: Moment,
+  person: Person,
+  target: Person,
+  hops: Int,
+) -> Bool {
+  person == target
+    or (hops > 0 and @next(person, moment) is some(by) and @reaches(moment, by, target, hops - 1))
+}
+
+spec fn Covers.comes_back(self, moment: Moment, person: Person, hops: Int) -> Bool {
+  @next(person, moment) is some(by) and @reaches(moment, by, person, hops)
+}
+
+// At no moment does a call for anyone come back to them, however many covers it follows.
+pub spec fn Covers.is_loop_free(self) -> Bool {
+  every moment: Moment, person: Person, hops: Size { not @comes_back(moment, person, hops) }
+}
+
+pub proof fn no_loops_at_first() { claim Covers.new().is_loop_free() }
+
+proof fn more_hops(
+  covers: Covers,
+  moment: Moment,
+  person: Person,
+  target: Person,
+  hops: Int,
+  more: Int,
+) {
+  require hops <= more
+  claim if covers.reaches(moment, person, target, hops) {
+    covers.reaches(moment, person, target, more)
+  }
+
+  if hops > 0 and covers.next(person, moment) is some(by) {
+    more_hops(covers, moment, by, target, hops - 1, more - 1)
+  }
+}
+
+proof fn joined(
+  covers: Covers,
+  moment: Moment,
+  first: Person,
+  middle: Person,
+  last: Person,
+  hops: Int,
+  more: Int,
+) {
+  require more >= 0,
+    covers.reaches(moment, first, middle, hops),
+    covers.reaches(moment, middle, last, more)
+  claim covers.reaches(moment, first, last, max(hops, 0) + more)
+  decreases max(hops, 0)
+
+  if first == middle {
+    more_hops(covers, moment, middle, last, more, max(hops, 0) + more)
+  } else if covers.next(first, moment) is some(by) {
+    joined(covers, moment, by, middle, last, hops - 1, more)
+  }
+}
+
+// ## Adding cover
+
+// At that moment, the only difference is that `by` may now cover for `away`.
+spec fn gains(was: Covers, now: Covers, moment: Moment, away: Person, by: Person) -> Bool {
+  every person: Person {
+    now.next(person, moment) == was.next(person, moment)
+      or (person == away and now.next(person, moment) == by)
+  }
+}
+
+// A way through the covers either was there before, or goes to `away` and on from `by`.
+proof fn split(
+  was: Covers,
+  now: Covers,
+  moment: Moment,
+  away: Person,
+  by: Person,
+  person: Person,
+  target: Person,
+  hops: Int,
+) {
+  require gains(was, now, moment, away, by), now.reaches(moment, person, target, hops)
+  claim was.reaches(moment, person, target, hops)
+    or (was.reaches(moment, person, away, hops) and was.reaches(moment, by, target, hops))
+
+  decreases max(hops, 0)
+
+  if person != target and now.next(person, moment) is some(next) {
+    split(was, now, moment, away, by, next, target, hops - 1)
+    more_hops(was, moment, by, target, hops - 1, hops)
+  }
+}
+
+proof fn no_new_loop(
+  was: Covers,
+  now: Covers,
+  moment: Moment,
+  away: Person,
+  by: Person,
+  person: Person,
+  hops: Int,
+) {
+  require gains(was, now, moment, away, by), not was.comes_back(moment, person, hops)
+  require 0 <= hops <= 1 << 56
+  require every any_hops: Int { not was.reaches(moment, by, away, any_hops) }
+  claim not now.comes_back(moment, person, hops)
+
+  if now.next(person, moment) is some(next) and now.reaches(moment, next, person, hops) {
+    split(was, now, moment, away, by, next, person, hops)
+    if person != away
+        and was.reaches(moment, next, away, hops)
+        and was.reaches(moment, by, person, hops) {
+      joined(was, moment, by, person, away, hops, hops + 1)
+    }
+  }
+}
+
+// ## Ending cover
+
+// At that moment, there's no cover that wasn't there before.
+spec fn loses(was: Covers, now: Covers, moment: Moment) -> Bool {
+  every person: Person {
+    now.next(person, moment) is none or now.next(person, moment) == was.next(person, moment)
+  }
+}
+
+proof fn no_new_way(
+  was: Covers,
+  now: Covers,
+  moment: Moment,
+  person: Person,
+  target: Person,
+  hops: Int,
+) {
+  require loses(was, now, moment)
+  claim if now.reaches(moment, person, target, hops) { was.reaches(moment, person, target, hops) }
+
+  if hops > 0 and now.next(person, moment) is some(by) {
+    no_new_way(was, now, moment, by, target, hops - 1)
+  }
+}
+
+proof fn no_loop_from_less(was: Covers, now: Covers, moment: Moment, person: Person, hops: Int) {
+  require loses(was, now, moment), not was.comes_back(moment, person, hops)
+  claim not now.comes_back(moment, person, hops)
+
+  if now.next(person, moment) is some(by) { no_new_way(was, now, moment, by, person, hops) }
+}
