@@ -38,6 +38,19 @@ pub type Exchange {
   calls: Table<CallId, Call> = Table(),
   engaged: Table<Person, CallId> = Table(),  // the caller and the callee of each call
 }
+  claim every id: CallId {
+    if @calls.has(id) { Int(id) <= @calls_made }
+  }
+
+// Returns the call with this id if it has been answered.
+spec fn Exchange.conversation(self, id: CallId) -> Call? {
+  if @calls.get(id) is some(call) and call.stage is :talking { call } else { none }
+}
+
+// Whether a conversation that was going on in `earlier` still is, between the same two people.
+spec fn Exchange.keeps(self, earlier: Exchange, id: CallId) -> Bool {
+  earlier.conversation(id) is none or identical(@conversation(id), earlier.conversation(id))
+}
 
 fn Exchange.visit_tables(edit self, edit visitor: Visitor) {
   @phones.visit_tables(edit visitor)
@@ -68,6 +81,10 @@ pub fn Exchange.join(edit self, edit tx: Tx, person: Person) -> Session {
 }
 
 pub fn Exchange.leave(edit self, edit tx: Tx, session: Session, present: Present) {
+  claim every id: CallId {
+    (old @engaged).get(session.person) == id or @keeps(old self, id)
+  }
+
   if not @phones.disconnect(session) { return }
   id = @engaged.get(session.person) else return
   if @is_ringing(session.person, id) {
@@ -88,6 +105,11 @@ pub fn Exchange.announce(edit self, edit tx: Tx, person: Person, notice: Str) {
 
 // Returns the reply.
 pub fn Exchange.act(edit self, edit tx: Tx, me: Person, action: Action, present: Present) -> Text {
+  // The only action that ends a conversation is hanging up on one's own.
+  claim every id: CallId {
+    (action is :hang_up and (old @engaged).get(me) == id) or @keeps(old self, id)
+  }
+
   match action {
     :call(role) => return "OK {@place_call(edit tx, me, role, present)}"
     :answer(id) => @answer(edit tx, me, id)
@@ -130,6 +152,8 @@ fn Exchange.obstacle(self, person: Person) -> Miss? {
 
 // Rings the next person, or ends the call if there's nobody left.
 fn Exchange.ring_next(edit self, edit tx: Tx, id: CallId, take search: Search, present: Present) {
+  proved require Int(id) <= @calls_made
+
   route = search.advance(present.rota, present.now, person => @obstacle(person))
   why = route.explain()
   target = route.target else {
@@ -190,6 +214,9 @@ pub fn Exchange.ring_deadlines(self) -> List<(CallId, MonotonicTime)> {
 
 // Does nothing if the call has been answered, has ended or has moved on in the meantime.
 pub fn Exchange.time_out(edit self, edit tx: Tx, id: CallId, present: Present) {
+  // **Never cut off.** Whatever the time is and whatever the rota says, every conversation goes on.
+  claim every any_id: CallId { @keeps(old self, any_id) }
+
   call = @calls.get(id) else return
   if call.stage is :ringing(until) and until <= present.steady {
     @phones.tell(edit tx, call.callee, "ENDED {id} no-answer")

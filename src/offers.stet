@@ -50,6 +50,8 @@ pub Offers is store.Tables
 
 pub fn Offers.new() -> Offers { Offers {} }
 
+pub spec fn Offers.lookup(self, id: OfferId) -> Offer? { @open.row(id) }
+
 pub fn Offers.add(edit self, offer: Offer, now: Moment) -> OfferId {
   for (id, earlier) in @open.all_with_key(it => it.from, offer.from).to_list() {
     if earlier.has_lapsed(now) { @open.remove(id) }

@@ -36,6 +36,13 @@ pub Rota is saved_state.Stored {
 pub data Holder { person: Person, away: List<Person>, swapped_with: Person? }
 
 pub fn Rota.holder(self, role: RoleName, moment: Moment) -> Holder? {
+  // **No holes.** Whatever cover there is, a role with a shift on has a holder, who isn't away.
+  claim (result is none) == (@schedule.shift_at(role, moment) is none)
+  claim if result is some(holder) and @schedule.shift_at(role, moment) is some(shift) {
+    @covers.reaches(moment, shift.person, holder.person, holder.away.size)
+      and @covers.next(holder.person, moment) is none
+  }
+
   shift = try @schedule.shift_at(role, moment)
   handover = @covers.follow(shift.person, moment)
   Holder { person: handover.person, away: handover.away, swapped_with: shift.swapped_with }
@@ -63,6 +70,13 @@ pub fn Rota.propose(edit self, offer: Offer, now: Moment) -> OfferId {
 }
 
 pub fn Rota.accept(edit self, id: OfferId, me: Person, now: Moment) -> Offer {
+  claim every role: RoleName, moment: Moment {
+    @schedule.is_staffed(role, moment) == (old @schedule).is_staffed(role, moment)
+  }
+
+  // Only the person who was asked can accept.
+  claim if succeeds { (old @offers).lookup(id) == result and result.to == me }
+
   offer = @offers.close(id, me, now)
   if offer.to != me { fail Refusal.not_allowed }
   match offer.deal {

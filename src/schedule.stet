@@ -25,6 +25,13 @@ pub Schedule is store.Tables
 
 pub fn Schedule.new() -> Schedule { Schedule {} }
 
+// Whether any of the role's shifts is on at that moment.
+pub spec fn Schedule.is_staffed(self, role: RoleName, moment: Moment) -> Bool {
+  any until: Moment {
+    @shifts.row((role, until)) is some(shift) and shift.window.has(moment)
+  }
+}
+
 // ## Roles
 
 pub fn Schedule.check_role(self, role: RoleName) {
@@ -117,6 +124,24 @@ pub fn Schedule.check_swap(self, first: Shift, second: Shift) {
 }
 
 pub fn Schedule.swap(edit self, first: Shift, second: Shift) {
+  // **No holes.** Every role is staffed at just the same times as before.
+  claim every role: RoleName, moment: Moment {
+    @is_staffed(role, moment) == (old self).is_staffed(role, moment)
+  }
+
+  // Two shifts that are as they were agreed change hands, and nothing else changes.
+  claim succeeds
+    == (old @shifts.row(first.key()) == first and old @shifts.row(second.key()) == second)
+  claim if succeeds {
+    @shifts.row(first.key())?.person == second.person
+      and @shifts.row(second.key())?.person == first.person
+  }
+
+  claim every key: ShiftKey {
+    (succeeds and (key == first.key() or key == second.key()))
+      or @shifts.row(key) == (old @shifts).row(key)
+  }
+
   @check_swap(first, second)
   @shifts.put(first.key(), Shift { ..first, person: second.person, swapped_with: first.person })
   @shifts.put(second.key(), Shift { ..second, person: first.person, swapped_with: second.person })

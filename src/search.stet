@@ -25,6 +25,14 @@ pub type Search {
   ladder: List<RoleName>,
   rung: Map<Person, Miss> = Map(),  // everyone who's been rung, and what came of it
 }
+  // A search never forgets that it has rung someone.
+  claim every method {
+    every person: Person {
+      if (old self).has_rung(person) { @has_rung(person) }
+    }
+  }
+
+pub spec fn Search.has_rung(self, person: Person) -> Bool { @rung.has(person) }
 
 // `ladder` is the role that was called, and then its backups.
 pub fn Search.new(caller: Person, ladder: List<RoleName>) -> Search { Search { caller, ladder } }
@@ -37,6 +45,30 @@ pub fn Search.advance(
   now: Moment,
   obstacle: pure fn(Person) -> Miss?,
 ) -> Route {
+  // **Never twice.** Whoever it picks hasn't been picked before, and is remembered.
+  claim if result.target is some(target) {
+    not (old self).has_rung(target.holder.person) and @has_rung(target.holder.person)
+  }
+
+  // They hold one of the ladder's roles right now, and are neither the caller nor away.
+  claim if result.target is some(target) {
+    @ladder.has(target.role)
+      and rota.holder(target.role, now)?.person == target.holder.person
+      and target.holder.person != @caller
+      and rota.covers.next(target.holder.person, now) is none
+  }
+
+  // It gives up only when there's nobody left to ring.
+  claim if result.target is none {
+    every role in @ladder {
+      if rota.holder(role, now) is some(holder) {
+        holder.person == @caller
+          or (old self).has_rung(holder.person)
+          or obstacle(holder.person) is not none
+      }
+    }
+  }
+
   var passed = List<Passed>()
   for role in @ladder {
     holder = rota.holder(role, now) else {
