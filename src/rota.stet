@@ -25,6 +25,7 @@ pub Rota is saved_state.Stored {
     // **No loops.** No change that's saved, by any command, makes cover go round in a loop.
     if not tx.skips_proof {
       proved require if before.covers.is_loop_free() { after.covers.is_loop_free() }
+      proved require if before.schedule.is_orderly() { after.schedule.is_orderly() }
     }
   }
 }
@@ -72,6 +73,13 @@ pub fn Rota.propose(edit self, offer: Offer, now: Moment) -> OfferId {
 pub fn Rota.accept(edit self, id: OfferId, me: Person, now: Moment) -> Offer {
   claim every role: RoleName, moment: Moment {
     @schedule.is_staffed(role, moment) == (old @schedule).is_staffed(role, moment)
+  }
+
+  // **No holes.** A role that had a holder at any moment still has one.
+  claim every role: RoleName, moment: Moment {
+    if (old @schedule).is_orderly() and (old self).holder(role, moment) is not none {
+      @holder(role, moment) is not none
+    }
   }
 
   // Only the person who was asked can accept.

@@ -32,6 +32,22 @@ pub spec fn Schedule.is_staffed(self, role: RoleName, moment: Moment) -> Bool {
   }
 }
 
+// Each shift is under its own key, and no two shifts of a role overlap.
+pub spec fn Schedule.is_orderly(self) -> Bool {
+  (every key: ShiftKey {
+    if @shifts.row(key) is some(shift) { shift.key() == key }
+  })
+    and every role: RoleName, earlier: Moment, later: Moment {
+      if earlier < later
+          and @shifts.row((role, earlier)) is not none
+          and @shifts.row((role, later)) is some(shift) {
+        earlier <= shift.window.from
+      }
+    }
+}
+
+pub proof fn orderly_at_first() { claim Schedule.new().is_orderly() }
+
 // ## Roles
 
 pub fn Schedule.check_role(self, role: RoleName) {
@@ -67,10 +83,23 @@ pub fn Schedule.retire_role(edit self, role: RoleName, now: Moment) {
 
 // Returns the shift that's on at that moment, or else the next to begin.
 pub fn Schedule.next_shift(self, role: RoleName, moment: Moment) -> Shift? {
-  @shifts.all().under(role).after((role, moment)).limit(1).values().first()
+  claim if @is_orderly() and result is some(shift) {
+    @shifts.row((role, shift.window.until)) == shift and moment < shift.window.until
+  }
+
+  claim every until: Moment {
+    if @is_orderly() and moment < until and @shifts.row((role, until)) is not none {
+      result is some(shift) and shift.window.until <= until
+    }
+  }
+
+  keys = @shifts.all().under(role).after((role, moment)).limit(1).keys()
+  @shifts.get(try keys.first())
 }
 
 pub fn Schedule.shift_at(self, role: RoleName, moment: Moment) -> Shift? {
+  claim if @is_orderly() { (result is not none) == @is_staffed(role, moment) }
+
   shift = try @next_shift(role, moment)
   if shift.window.has(moment) { shift } else { none }
 }
