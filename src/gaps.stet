@@ -1,7 +1,10 @@
 // Finds the stretches of time in which a call to a role would reach nobody.
 import ./names { Person, RoleName }
+import ./refusal { Refusal }
 import ./rota { Rota }
 import ./window { Window }
+
+const max_report_size = 500_000  // stretches of time, and names in them
 
 // `offline` is who would be rung if they dialed in. If it's empty, the rota itself has a hole.
 pub data Gap { role: RoleName, window: Window, offline: List<Person> }
@@ -14,41 +17,74 @@ pub fn Gap.describe(self) -> Text {
 }
 
 // Returns each role's gaps in order of time.
-pub fn find(rota: Rota, during: Window, presence: pure fn(Person) -> Presence) -> List<Gap> {
-  rota.schedule.roles.all().keys().flat_map(role => find_for_role(rota, role, during, presence))
-}
-
-fn find_for_role(
+pub fn find(
   rota: Rota,
-  role: RoleName,
   during: Window,
   presence: pure fn(Person) -> Presence,
+  max_size: Size = max_report_size,
 ) -> List<Gap> {
-  ladder = rota.schedule.ladder(role)
-  var gaps = List<Gap>(), from = during.from
-  while from < during.until {
-    var until = during.until, offline = Set<Person>(), is_reachable = false
-    for step in ladder {
-      until = min(until, next_change(rota, step, from) else until)
-      holder = rota.holder(step, from) else continue
-      match presence(holder.person) {
-        :dialed_in => {
-          is_reachable = true
-          break
-        }
-        :offline => _ = offline.add(holder.person)
-        :not_on_staff => {}
+  // Many roles share their backups, so each one's holders are worked out just once.
+  roles = rota.schedule.roles.all().keys()
+  timelines = Map.of(roles, role => (role, timeline(rota, role, during)))
+  var gaps = List<Gap>(), size = 0
+  for role in roles {
+    ladder = rota.schedule.ladder(role)
+    var from = during.from
+    while from < during.until {
+      (until, unreachable) = look_up_ladder(ladder, timelines, from, presence)
+      if unreachable is some(offline) {
+        size += 1 + offline.size
+        if size > max_size { fail Refusal.too_long }
+        extend(edit gaps, Gap { role, window: Window { from, until }, offline })
       }
-    }
 
-    if not is_reachable {
-      extend(edit gaps, Gap { role, window: Window { from, until }, offline: offline.keys() })
+      from = until
     }
-
-    from = until
   }
 
   gaps
+}
+
+// A role has one holder, or none, from the end of the stint before this one.
+data Stint { holder: Person?, until: Moment }
+
+// Returns stints that fill the window.
+fn timeline(rota: Rota, role: RoleName, during: Window) -> List<Stint> {
+  var stints = List<Stint>(), from = during.from
+  while from < during.until {
+    until = min(next_change(rota, role, from) else during.until, during.until)
+    stints.push(Stint { holder: rota.holder(role, from)?.person, until })
+    from = until
+  }
+
+  stints
+}
+
+// Returns how long things stay as they are at this moment, and the holders who are offline, or none
+// if someone can be reached.
+fn look_up_ladder(
+  ladder: [RoleName],
+  timelines: Map<RoleName, List<Stint>>,
+  moment: Moment,
+  presence: pure fn(Person) -> Presence,
+) -> (Moment, List<Person>?) {
+  var until = stint_at(timelines[ladder[0]], moment).until, offline = Set<Person>()
+  for role in ladder {
+    stint = stint_at(timelines[role], moment)
+    until = min(until, stint.until)
+    holder = stint.holder else continue
+    match presence(holder) {
+      :dialed_in => return (until, none)
+      :offline => _ = offline.add(holder)
+      :not_on_staff => {}
+    }
+  }
+
+  (until, offline.keys())
+}
+
+fn stint_at(stints: [Stint], moment: Moment) -> read Stint {
+  stints[stints.partition_point(stint => stint.until <= moment)]
 }
 
 // Returns the first moment after this one at which the role's holder may be someone else.
@@ -72,6 +108,7 @@ fn next_change(rota: Rota, role: RoleName, moment: Moment) -> Moment? {
 // Adds a gap, as part of the last one if it carries straight on from it.
 fn extend(edit gaps: List<Gap>, take gap: Gap) {
   if gaps.last() is some(last)
+      and last.role == gap.role
       and last.window.until == gap.window.from
       and last.offline == gap.offline {
     gaps[gaps.size - 1].window = Window { from: last.window.from, until: gap.window.until }

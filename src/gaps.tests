@@ -74,7 +74,21 @@ test "there's a gap at just those hours when a call would reach nobody" (
 
 test "shifts in a row with the same cause make one gap" {
   rota = rota_after([:shift(:ward, :bo, 0, 1), :shift(:ward, :cy, 2, 3), :cover(:cy, :bo, 2, 2)])
-  expect find_for_role(rota, "ward", hours(0, 6), presence_of)
-      .map(gap => (gap.window, gap.offline.join(" ")))
+  found = find(rota, hours(0, 6), presence_of).filter(gap => gap.role == "ward")
+  expect found.map(gap => (gap.window, gap.offline.join(" ")))
     == [(hours(0, 3), "bo"), (hours(3, 4), "cy"), (hours(4, 6), "")]
+}
+
+test "one role's gap isn't joined to the next role's" {
+  rota = rota_after([
+    :shift(:icu, :ann, 1, 1),
+    :shift(:registrar, :ann, 0, 0),
+    :shift(:ward, :ann, 1, 1),
+  ])
+  expect find(rota, hours(0, 2), presence_of).map(gap => gap.role) == ["icu", "registrar", "ward"]
+}
+
+test "a report that's too long is refused, and not cut short" {
+  expect find(rota_after([]), hours(0, 1), presence_of, 3).size == 3
+  expect find(rota_after([]), hours(0, 1), presence_of, 2) fails :too_long
 }

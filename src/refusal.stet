@@ -22,6 +22,7 @@ pub table Refusal | explanation: Str {
   not_ringing     | "that call isn't ringing you"
   no_call         | "you aren't in a conversation"
   too_fast        | "the other person is behind with reading, so that wasn't sent"
+  too_long        | "the report is too long, so ask about a shorter time"
   try_later       | "the server is too busy for that just now"
   too_many        | "there's no room for another"
 }
