@@ -1,0 +1,189 @@
+#!/usr/bin/env python3
+"""Runs the built server with real sockets, at the size of a large hospital.
+
+There are as many roles as are allowed, all in one ring of backups, and each has a holder and a
+caller dialed in. SHIFTS is the number of shifts for each role, which slow/year.sh raises to the most
+that's allowed. The test runner sets PROGRAM and PORT.
+"""
+import asyncio
+import os
+import resource
+import signal
+import subprocess
+import time
+
+ROLES = 1000
+SHIFTS = int(os.environ.get("SHIFTS", 3))
+PORT = int(os.environ["PORT"])
+START = int(time.time()) - 60
+DOCTORS = [f"doctor{i}" for i in range(ROLES)]
+NURSES = [f"nurse{i}" for i in range(ROLES)]
+
+
+def token(name):
+    return f"the-secret-token-of-{name}"
+
+
+def shift_change(n):
+    return time.strftime("%Y-%m-%dT%H:%M:%SZ", time.gmtime(START + n * 8 * 3600))
+
+
+def check(actual, expected):
+    assert actual == expected, f"expected {expected!r:.300}, got {actual!r:.300}"
+
+
+def start_server(ring):
+    arguments = ["--listen", f"127.0.0.1:{PORT}", "--staff", "staff", "--ring", ring]
+    server = subprocess.Popen([os.environ["PROGRAM"], *arguments], stdout=subprocess.PIPE)
+    servers.append(server)
+    assert server.stdout.readline().startswith(b"listening"), "the server didn't start"
+    return server
+
+
+class Phone:
+    @classmethod
+    async def dial_in(cls, name):
+        phone = cls()
+        phone.reader, phone.writer = await asyncio.open_connection("127.0.0.1", PORT, limit=1 << 20)
+        check(await phone.send(f"HELLO {token(name)}"), f"OK {name}")
+        return phone
+
+    async def line(self):
+        line = await asyncio.wait_for(self.reader.readline(), 300)
+        assert line, "the server closed the connection"
+        return line.decode().rstrip("\n")
+
+    async def send(self, request):
+        """Returns the reply, and skips any notices before it."""
+        self.writer.write(f"{request}\n".encode())
+        while (line := await self.line()).startswith("* "):
+            pass
+        return line
+
+    async def listing(self, request):
+        reply = await self.send(request)
+        assert reply.startswith("OK "), reply
+        return [await self.line() for _ in range(int(reply[3:]))]
+
+    async def hear(self, kind):
+        """Returns what follows the next notice of this kind."""
+        while not (line := await self.line()).startswith(f"* {kind} "):
+            pass
+        return line[len(kind) + 3:]
+
+
+async def dial_in_all(names):
+    return [await Phone.dial_in(name) for name in names]
+
+
+async def plan_rota():
+    # Changes from several connections share a sync.
+    planners = await dial_in_all([f"cora{i}" for i in range(100)])
+
+    async def plan(requests_for):
+        async def share(first, phone):
+            for role in range(first, ROLES, len(planners)):
+                for request in requests_for(role):
+                    check(await phone.send(request), "OK")
+        await asyncio.gather(*(share(i, phone) for i, phone in enumerate(planners)))
+
+    await plan(lambda i: [f"ROLE role{i}"])
+    await plan(lambda i: [f"ROLE role{i} role{(i + 1) % ROLES}"] + [
+        f"SHIFT role{i} {DOCTORS[(i + n) % ROLES]} {shift_change(n)} {shift_change(n + 1)}"
+        for n in range(SHIFTS)])
+    check((await planners[0].send("ROLE one-more")).split()[1], "too-many")
+
+
+async def converse(i, nurse, doctor):
+    call = (await nurse.send(f"CALL role{i}"))[3:]
+    why = f"role{i}: doctor{i} is on the schedule"
+    check(await doctor.hear("RING"), f"{call} nurse{i} {why}")
+    check(await doctor.send(f"ANSWER {call}"), "OK")
+    check(await nurse.hear("CONNECTED"), f"{call} doctor{i} {why}")
+    words = "x" * (2048 - len("SAY "))
+    check(await nurse.send(f"SAY {words}"), "OK")
+    check(await doctor.hear("SAID"), f"{call} nurse{i} {words}")
+    check(await doctor.send("HANGUP"), "OK")
+    check(await nurse.hear("ENDED"), f"{call} hung-up")
+
+
+async def climb_the_whole_ring(nurse, doctors):
+    call = (await nurse.send("CALL role0"))[3:]
+    for doctor in doctors:
+        await doctor.hear("RING")
+        check(await doctor.send(f"DECLINE {call}"), "OK")
+    check((await nurse.hear("UNANSWERED")).count("declined"), ROLES)
+
+
+async def chain_every_cover(doctors):
+    for i in range(ROLES - 1):
+        offer = (await doctors[i].send(f"COVER doctor{i + 1} now +1h"))[3:]
+        check(await doctors[i + 1].send(f"ACCEPT {offer}"), "OK")
+    check((await doctors[-1].send("COVER doctor0 now +1h")).split()[1], "cover-loop")
+
+
+async def report_without_holding_up(coordinator, nurse, request):
+    """Returns the report's first line, and checks that others are served while it's made."""
+    report = asyncio.ensure_future(coordinator.send(request))
+    while not report.done():
+        asked = time.monotonic()
+        assert (await nurse.send("WHO role0")).startswith("OK ")
+        assert time.monotonic() - asked < 5, "the report held up other requests"
+        await asyncio.sleep(0.05)
+    return report.result()
+
+
+async def timed(name, work):
+    began = time.monotonic()
+    result = await work
+    print(f"{name}: {time.monotonic() - began:.1f}s", flush=True)
+    return result
+
+
+async def main():
+    server = start_server("10m")
+    await timed("planning", plan_rota())
+    doctors, nurses = await dial_in_all(DOCTORS), await dial_in_all(NURSES)
+    cora = await Phone.dial_in("cora0")
+    check(len(await cora.listing("SHIFTS role0")), SHIFTS)
+    everything = f"GAPS now {shift_change(SHIFTS + 1)}"
+    check(await timed("gaps", report_without_holding_up(cora, nurses[0], everything)), f"OK {ROLES}")
+    for _ in range(ROLES):
+        assert (await cora.line()).endswith(" unstaffed")
+    await timed("everyone calls at once", asyncio.gather(*map(converse, range(ROLES), nurses, doctors)))
+    await timed("the longest climb", climb_the_whole_ring(nurses[0], doctors))
+    await timed("the longest chain of cover", chain_every_cover(doctors))
+
+    # What was confirmed survives a kill. Every role now leads to the last doctor, who's rung once.
+    server.kill()
+    server.wait()
+    for phone in doctors + nurses:
+        phone.writer.close()
+    server = start_server("1s")
+    nurse, doctor, cora = await dial_in_all([NURSES[0], DOCTORS[-1], "cora0"])
+    check(await timed("the longest call", nurse.send("CALL role0")), "OK 1")
+    check((await doctor.hear("RING")).count("covering for"), ROLES - 1)
+    check(await timed("its time-out", doctor.line()), "* ENDED 1 no-answer")
+    check((await nurse.hear("UNANSWERED")).count("didn't answer"), ROLES)
+
+    doctor.writer.close()
+    report = await timed("the worst gaps", report_without_holding_up(cora, nurse, everything))
+    check(report.split()[1], "too-long")
+
+    server.send_signal(signal.SIGTERM)
+    check(await nurse.hear("BYE"), "shutdown")
+    check(server.wait(10), 0)
+
+
+_, most_files = resource.getrlimit(resource.RLIMIT_NOFILE)
+resource.setrlimit(resource.RLIMIT_NOFILE, (min(most_files, 16384), most_files))
+with open("staff", "w") as file:
+    for name in DOCTORS + NURSES + [f"cora{i}" for i in range(100)]:
+        print(name, int(name.startswith("cora")), token(name), file=file)
+
+servers = []
+try:
+    asyncio.run(main())
+finally:
+    for server in servers:
+        server.kill()
