@@ -595,6 +595,16 @@ test "a flood of words is refused before it can cut off a slow reader, and none 
   })
 }
 
+test "a line that's too long is refused, and the conversation goes on" {
+  with_server(() => {
+    plan_ladder()
+    connect_nina_to_ann()
+    expect refusal("nina", "SAY {"x".repeat(each(2_045, 50_000))}") == "long-line"
+    expect send("nina", "SAY sorry") == "OK"
+    expect hear("ann") == "* SAID 1 nina sorry"
+  })
+}
+
 test "calls still go through when the disk is full" {
   with_server(() => {
     plan_ladder()

@@ -1,6 +1,7 @@
 // Why a request was refused. The client gets "ERR", the code and the explanation.
 pub table Refusal | explanation: Str {
   not_text        | "a line has to be UTF-8 text, with no control characters"
+  long_line       | "a line can be up to 2,048 bytes"
   bad_command     | "HELP lists the commands and their arguments"
   bad_name        | "a name is up to 40 of a-z, 0-9, '-', '.' and '_', and begins with a letter"
   bad_time        | "a time is now, +90m or 2027-01-08T20:00:00Z, and the end comes after the start"

@@ -55,7 +55,12 @@ fn serve(edit connection: listener.Connection, session: Session, token: Str) -> 
       max_line_size,
       phones.wake_key(session.person),
       () => shared_state.read(Live, live => live.phones.has_news(session)),
-    )
+    ) catch :too_long {
+      // Pasting too much shouldn't cut off a conversation.
+      connection.skip_line()
+      connection.send("{Refusal.long_line.reply()}\n")
+      continue
+    }
 
     if staff.identify(connection.socket, token) != session.person { return "revoked" }
     notices =
