@@ -1,0 +1,141 @@
+// Plays random days on the exchange, and checks what the people would see on their phones.
+import ./helpers { hour, hours }
+import ./schedule { Shift }
+
+type Member = ann | bo | cy | dee
+type Post = ward | icu | registrar
+
+type Step =
+  | dial_in(Member)
+  | drop(Member)
+  | call(Member, Post)
+  | answer(Member)
+  | decline(Member)
+  | say(Member)
+  | hang_up(Member)
+  | next_hour
+
+// The three roles form a ring of backups, and change hands every hour. At times one person has two.
+fn rotating_rota() -> Rota {
+  var rota = Rota.new()
+  for post in Post.all { rota.schedule.set_role(post.name, none) }
+  for i, post in Post.all {
+    rota.schedule.set_role(post.name, Post.all[(i + 1) % 3].name)
+    for at in 0..24 {
+      person = Member.all[(at + i * (at + 1)) % 4].name
+      rota.schedule.add_shift(Shift { role: post.name, window: hours(at, at + 1), person }, hour(0))
+    }
+  }
+
+  rota
+}
+
+// What one person's phone shows.
+type Display = idle | calling(CallId) | rung(CallId) | talking(CallId)
+
+type Day {
+  live: Exchange = Exchange { ring_time: 20s },
+  rota: Frozen<Rota> = Frozen.of(rotating_rota()),
+  hours_passed: Int = 0,
+  sessions: Map<Person, Session> = Map(),
+  displays: Map<Person, Display> = Map(),
+  rings: Set<(CallId, Person)> = Set(),
+}
+
+fn Day.present(self) -> Present {
+  steady = MonotonicTime.distant_past() + 1h * @hours_passed
+  Present { rota: @rota, now: hour(@hours_passed), steady }
+}
+
+fn Day.act(edit self, member: Member, action: Action) -> Text {
+  var tx = Tx.for_test()
+  @live.act(edit tx, member.name, action, @present())
+}
+
+// Each person does only what their display allows, so nothing should be refused.
+fn Day.play(edit self, step: Step) {
+  var tx = Tx.for_test()
+  match step {
+    :dial_in(member) => {
+      @sessions[member.name] = @live.join(edit tx, member.name)
+      _ = @displays.get_or_insert(member.name, :idle)
+    }
+    :drop(member) => if @sessions.swap_remove(member.name) is some(session) {
+      @live.leave(edit tx, session, @present())
+      @displays.swap_remove(member.name)
+    }
+    :call(member, post) => if @displays.get(member.name) is some(:idle) {
+      reply = @act(member, :call(post.name))
+      @displays[member.name] = :calling(call_id(reply.trim_prefix("OK ")))
+    }
+    :answer(member) => if @displays.get(member.name) is some(:rung(id)) {
+      _ = @act(member, :answer(id))
+      @displays[member.name] = :talking(id)
+    }
+    :decline(member) => if @displays.get(member.name) is some(:rung(id)) {
+      _ = @act(member, :decline(id))
+      @displays[member.name] = :idle
+    }
+    :say(member) => if @displays.get(member.name) is some(:talking(_)) {
+      _ = @act(member, :say("hi"))
+    }
+    :hang_up(member) => if @displays.get(member.name) is some(:talking(_) | :calling(_)) {
+      _ = @act(member, :hang_up)
+      @displays[member.name] = :idle
+    }
+    :next_hour => {
+      @hours_passed += 1
+      for (id, _) in @live.ring_deadlines() { @live.time_out(edit tx, id, @present()) }
+    }
+  }
+
+  for person, session in copy @sessions {
+    notices = @live.take_outbox(session) else panic("the session is current")
+    for notice in notices.lines() { @show(person, notice) }
+  }
+}
+
+fn call_id(word: Str) -> CallId { CallId(word.to_int() else panic("{word} isn't a number")) }
+
+fn Day.show(edit self, person: Person, notice: Str) {
+  ["*", kind, number, ..] = notice.words().list() else panic("that isn't a notice")
+  id = call_id(number)
+  @displays[person] = match (kind, @displays[person]) {
+    ("RING", :idle) => {
+      expect @rings.add((id, person))  // One call never rings the same person twice.
+      :rung(id)
+    }
+    ("RINGING", :calling(mine)) if mine == id => :calling(id)
+    ("CONNECTED", :calling(mine)) | ("SAID", :talking(mine)) if mine == id => :talking(id)
+    ("UNANSWERED", :calling(mine)) | ("ENDED", :rung(mine) | :talking(mine)) if mine == id => :idle
+    ("RESUMED", display) if display is not :idle => display
+    else => panic("{person} wasn't expecting {notice}")
+  }
+}
+
+fn Day.showing(self, display: Display) -> Int { @displays.count((_, shown) => shown == display) }
+
+fn Day.conversations(self) -> Int { @displays.count((_, shown) => shown is :talking(_)) }
+
+test "every call has two ends, rings nobody twice and comes to an end" (steps: List<Step>) {
+  var day = Day {}
+  for member in Member.all { day.play(:dial_in(member)) }
+  for step in steps {
+    conversations = day.conversations()
+    day.play(step)
+    if step is not :drop(_) | :hang_up(_) { expect day.conversations() >= conversations }
+    for _, display in day.displays {
+      match display {
+        :idle => {}
+        :calling(id) | :rung(id) =>
+          expect day.showing(:calling(id)) == 1 and day.showing(:rung(id)) == 1
+        :talking(_) => expect day.showing(display) == 2
+      }
+    }
+  }
+
+  for _ in Member.all { day.play(:next_hour) }
+  expect day.displays.all((_, display) => display is :idle | :talking(_))
+  for member in Member.all { day.play(:hang_up(member)) }
+  expect day.live.calls.is_empty() and day.live.engaged.is_empty()
+}
