@@ -46,6 +46,7 @@ pub fn Covers.follow(self, first: Person, moment: Moment) -> Handover {
 
   var person = first, away = List<Person>()
   while @stand_in(person, moment) is some(next) {
+    // The call has got as far as `person`, and each turn takes it one cover further.
     invariant @reaches(moment, first, person, away.size)
 
     proof joined(self, moment, first, person, next, away.size, 1)

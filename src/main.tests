@@ -96,6 +96,13 @@ test "a stranger is turned away, and the lines after that aren't run" {
   })
 }
 
+test "a token that's short enough to guess doesn't work, even if it's in the staff file" {
+  with_server(() => {
+    reload_config([("staff", staff_file(everyone) + "zed 1 123456789012345\n")])
+    expect refusal("zed", "HELLO 123456789012345") == "not-signed-in"
+  })
+}
+
 test "someone who's taken off the staff is cut off, and the others stay" {
   with_server(() => {
     remove_from_staff("cora")

@@ -6,8 +6,13 @@ import ./names { Person }
 
 const coordinator_level = 1
 
+// Guesses from a private network, such as a hospital's, aren't throttled. And a shorter token can
+// be locked out by someone else's guesses, which would cut off its owner's conversation.
+const min_token_size = 16
+
 // Returns whose token this is, or none if it's nobody's.
 pub fn identify(socket: net.Conn, token: Str) -> Person? {
+  if token.size < min_token_size { return none }
   match auth_throttle.verify_token_text(socket, token, LiveTokens.tokens().value) {
     :valid(name) => {
       person = Person.of(name)
