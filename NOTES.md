@@ -19,3 +19,35 @@
 5. A call goes to whoever holds the role right now, and never rings someone who's away with cover.
 6. Nobody is handed a shift or cover that they didn't agree to, except by a coordinator.
 7. A change to the rota that was confirmed is never lost, and a swap never half happens.
+
+## Other rules that a user would notice
+### The rota
+- A shift or a cover includes its start and not its end. Times are whole seconds.
+- One person may hold several roles at once. Backups may form a ring, and a call goes round it once.
+- Covering for someone includes any roles that they're covering or get later.
+- A person has one cover at a time. Covers are a loop only if they're all in force at one moment.
+- An offer is checked when it's made and again when it's accepted. It lapses when its cover or either
+  of its shifts ends, and is refused if either shift has changed or its maker has left the staff.
+- A shift that has begun can still be swapped. The rota keeps no history of what's over.
+- A role can't be retired while it has shifts to come or is another's backup.
+- Taking someone off the staff doesn't change the rota. Calls pass them by, and `GAPS` counts them
+  as nobody. Their connection is closed as soon as it sends or would be sent anything.
+
+### Calls
+- A person is in one call at a time, and is busy while they call, are rung or talk. Nobody queues:
+  a call passes at once over anyone who's busy, isn't dialed in or is the caller.
+- Each time a call moves on, it starts again from the role that was called, and skips whoever it has
+  rung. So it finds a new holder, or one who has become free. Its backups are fixed when it's placed.
+- A phone that's ringing when a shift changes or cover begins rings on, and can be answered.
+- If a stand-in doesn't answer, the call climbs. It doesn't go back to the person who's away.
+- A person has one connection. A new one takes over from the old, along with any call.
+- Calls aren't saved, so a restart ends them. Nothing that's said is stored or logged.
+
+### Limits
+- There can be 1,000 roles with 1,200 shifts each to come, and 100 covers and 100 open offers for
+  each person. `GAPS` is refused if it would have over about 500,000 lines and names.
+- A name is up to 40 of a-z, 0-9, `-`, `.` and `_`, and begins with a letter.
+- A line is up to 2,048 bytes, and has a minute to arrive. A new connection has 30 seconds to say
+  `HELLO`, and after that may be silent for as long as it likes.
+- Someone with 64 KB of notices waiting counts as busy, can't be sent `SAY` and misses notices about
+  offers and cover. Someone who reads nothing for a minute while the server is sending is dropped.

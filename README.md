@@ -1,3 +1,116 @@
 # Call the Job
 
-A hospital switchboard that connects callers to whoever holds a role right now.
+A hospital switchboard. Staff dial in over TCP and call a role, such as the doctor for ward 7. The
+server works out who holds it from the schedule, swaps and cover, rings them, climbs to the backup if
+they don't answer, and tells the caller who answered and why. Conversations are lines of text.
+
+## Run it
+The staff file has a line for each person: a name, 1 for a coordinator or else 0, and a token of at
+least 16 random characters. After you edit it, send the server SIGHUP.
+
+    stet build
+    printf '%s\n' 'cora 1 example-token-for-cora' 'nina 0 example-token-for-nina' \
+      'ann 0 example-token-for-ann' 'bo 0 example-token-for-bo' > tmp/staff
+    tmp/main --listen 127.0.0.1:7000 --staff tmp/staff
+
+`--ring 20s` sets how long each person is rung, and `--data data` is the folder that the rota is
+saved in. The server doesn't encrypt, so put a TLS proxy in front of it on a real network.
+
+Connect once for each person, as with `nc 127.0.0.1 7000`. Here `>` is what they type, and `<` is
+what they see.
+
+    cora> HELLO example-token-for-cora
+    cora< OK cora
+    cora> ROLE registrar
+    cora< OK
+    cora> ROLE ward7 registrar
+    cora< OK
+    cora> SHIFT ward7 ann now +12h
+    cora< OK
+    cora> SHIFT registrar bo now +12h
+    cora< OK
+    bo>   HELLO example-token-for-bo
+    bo<   OK bo
+    nina> HELLO example-token-for-nina
+    nina< OK nina
+    nina> CALL ward7
+    nina< OK 1
+    nina< * RINGING 1 bo registrar
+    bo<   * RING 1 nina ward7: ann isn't dialed in; registrar: bo is on the schedule
+    bo>   ANSWER 1
+    bo<   OK
+    nina< * CONNECTED 1 bo ward7: ann isn't dialed in; registrar: bo is on the schedule
+    nina> SAY Bed 4 has a fever
+    nina< OK
+    bo<   * SAID 1 nina Bed 4 has a fever
+
+## The protocol
+A request is a line of UTF-8, and the first is `HELLO token`. Each gets one reply: `OK …`, or
+`ERR code explanation`. A list is `OK n` and then n lines. After `ERR maybe-saved` or no reply, a
+change to the rota may or may not have been made.
+
+A time is `now`, a time from now such as `+90m`, or one such as `2027-01-08T20:00:00+01:00`. Replies
+use UTC. A shift or a cover is named by any time within it.
+
+| Anyone can send | To |
+|-|-|
+| `CALL role` | Start a call. The reply has its number |
+| `ANSWER call`, `DECLINE call` | Take a call that's ringing, or pass it on at once |
+| `SAY words`, `HANGUP` | Talk, and end or give up a call |
+| `COVER person from until` | Ask them to take all your calls. The reply has the offer's number |
+| `SWAP my-role time their-role time` | Offer a shift of yours for someone else's |
+| `ACCEPT offer`, `REJECT offer` | Answer an offer. `REJECT` also withdraws your own |
+| `UNCOVER person time` | Cancel your own cover. A coordinator can cancel anyone's |
+| `WHO role [time]` | Ask who holds a role, and why |
+| `ROLES`, `SHIFTS role`, `COVERS person`, `OFFERS`, `HELP` | List things |
+
+| A coordinator can send | To |
+|-|-|
+| `ROLE role [backup]`, `RETIRE role` | Add a role or replace its backup role, and remove a role |
+| `SHIFT role person from until` | Add a shift |
+| `REASSIGN role time person`, `UNSHIFT role time` | Put someone else on a shift, or remove it |
+| `GAPS [from until]` | List when each role will have nobody reachable, by default in the next 24 hours |
+
+A line of `GAPS` is `role from until unstaffed` if neither the role nor its backups have anyone, or
+`role from until offline people…` if they do, but none of those people is dialed in now.
+
+A line that begins with `*` is a notice, and can come before or after any reply.
+
+| For | Notices |
+|-|-|
+| The caller | `RINGING call person role`, then `CONNECTED call person why` or `UNANSWERED call why` |
+| Whoever is rung | `RING call caller why` |
+| Either | `SAID call person words`, and `ENDED call` with `hung-up`, `dropped` or `no-answer` |
+| A new connection that took over a call | `RESUMED call state person why`, where the state is `calling`, `rung-by` or `talking` |
+| An offer's people | `OFFER`, `ACCEPTED` or `REJECTED`, and the offer's line as in `OFFERS` |
+| A cover's people | `UNCOVERED person stand-in from until` |
+| A connection that's ending | `BYE` with `replaced`, `revoked`, `shutdown`, `full`, `idle` or `too-long` |
+
+## What's proved
+These take the library's word for how its tables and its store work.
+- A role has a holder exactly when one of its shifts is on, and its shifts never overlap. The holder
+  is at the end of the chain of cover from the person on that shift, and isn't away.
+- Accepting a swap or cover leaves a holder for every role at every moment that had one. Only the
+  person who was asked can accept. A swap changes who has its two shifts, and no other shift.
+- No saved change makes cover loop, at any moment or through any number of people.
+- A call's search never picks the same person twice, or the caller, or someone who's away. It picks a
+  current holder of a role on its list, and gives up only when none is left that it can ring.
+- The passing of time never ends or alters a conversation, whatever the rota says. Of the phone
+  commands and disconnections, only a hang-up or a disconnection by someone who's recorded as being
+  on that call does.
+
+## What's only tested
+- That cover is refused as a loop only when it is one.
+- That a call keeps one search throughout, climbs its backups in order and on time, and rings just
+  the phones that were picked. That the record of who's on which call is right, and that words and
+  explanations reach the right person.
+- The report of gaps, sign-in, who may do what else, and the parser.
+- That confirmed changes survive crashes, power failures and a full disk.
+- Size: test/run.py has 1,000 roles and 2,000 people dialed in. slow/year.sh adds 1.2 million shifts,
+  which take about 200 MB of memory.
+
+## The code
+In src/, **schedule**, **covers** and **offers** make up the saved **rota**, and **loops** has the
+proof about cover. **search** chooses whom to ring, **exchange** holds the calls, **phones** holds
+what each person has yet to be sent, and **timer** ends rings. **talk** runs each connection, using
+**staff**, **protocol**, **commands**, **queries** and **gaps**.
