@@ -95,12 +95,13 @@ These take the library's word for how its tables and its store work.
 - No saved change makes cover loop, at any moment or through any number of people.
 - A call's search never picks the same person twice, or the caller, or someone who's away. It picks a
   current holder of a role on its list, and gives up only when none is left that it can ring.
-- The passing of time never ends or alters a conversation, whatever the rota says. Of the phone
-  commands and disconnections, only a hang-up or a disconnection by someone who's recorded as being
-  on that call does.
+- Timing out a ring never ends or alters a conversation, whatever the time is or the rota says. Nor
+  does any phone command or disconnection, except a hang-up or a disconnection by someone who's
+  recorded as being on that call.
 
 ## What's only tested
 - That cover is refused as a loop only when it is one.
+- That connections stay open through a shift change.
 - That a call keeps one search throughout, climbs its backups in order and on time, and rings just
   the phones that were picked. That the record of who's on which call is right, and that words and
   explanations reach the right person.
