@@ -12,7 +12,8 @@
 - **Is a conversation speech?** It's lines of text here, relayed between the two people.
 
 ## Rules that must always hold
-1. An accepted swap or cover never leaves a role without a holder.
+1. An accepted swap or cover never leaves a role without a holder. Someone who has left the staff
+   doesn't count as one.
 2. Cover that would go round in a loop is refused.
 3. One call never rings the same person twice.
 4. A shift change never cuts off a conversation.
@@ -28,6 +29,8 @@
 - A person has one cover at a time. Covers are a loop only if they're all in force at one moment.
 - An offer is checked when it's made and again when it's accepted. It lapses when its cover or either
   of its shifts ends, and is refused if either shift has changed or its maker has left the staff.
+- An offer is refused with `stand-in-left` if, at any moment of it, the calls that it hands over would
+  end up with someone who has left the staff. That holds even if there are no such calls yet.
 - A shift that has begun can still be swapped. The rota keeps no history of what's over.
 - A role can't be retired while it has shifts to come or is another's backup.
 - Taking someone off the staff doesn't change the rota. Calls pass them by, and `GAPS` counts them

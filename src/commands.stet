@@ -50,8 +50,7 @@ pub fn arrange(edit rota: Rota, change: Arrangement, context: Context) -> Outcom
       propose(edit rota, Offer { from: me, to: taken.person, deal: :swap(given, taken) }, context)
     }
     :accept(id) => {
-      offer = rota.accept(id, me, now)
-      context.check_on_staff(offer.from)  // They may have left since they asked.
+      offer = rota.accept(id, me, context.staff, now)
       Outcome { notice: "ACCEPTED {id} {offer.describe()}", affected: [offer.from] }
     }
     :reject(id) => {
@@ -71,7 +70,6 @@ pub fn arrange(edit rota: Rota, change: Arrangement, context: Context) -> Outcom
 }
 
 fn propose(edit rota: Rota, offer: Offer, context: Context) -> Outcome {
-  context.check_on_staff(offer.to)
-  id = rota.propose(offer, context.now)
+  id = rota.propose(offer, context.staff, context.now)
   Outcome { reply: "OK {id}", notice: "OFFER {id} {offer.describe()}", affected: [offer.to] }
 }

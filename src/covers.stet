@@ -5,6 +5,7 @@ part loops
 import server/store
 import ./names { Person }
 import ./refusal { Refusal }
+import ./staff { Staff }
 import ./window { Window }
 
 const max_covers_per_person = 100
@@ -75,6 +76,31 @@ fn Covers.leads_to(self, person: Person, target: Person, during: Window) -> Bool
   }
 
   false
+}
+
+// Returns whether calls for `person` end up with someone on the staff at every moment in the
+// window. They may pass through someone who has left, if that person has cover too.
+pub fn Covers.leads_to_staff(self, person: Person, during: Window, staff: Staff) -> Bool {
+  if not staff.has(person) and not @is_away_throughout(person, during) { return false }
+  for cover in @of(person) {
+    both = cover.window.shared_with(during) else continue
+
+    // allow(may-not-terminate): there are no loops, so a chain is no longer than the staff list
+    if not @leads_to_staff(cover.by, both, staff) { return false }
+  }
+
+  true
+}
+
+fn Covers.is_away_throughout(self, person: Person, during: Window) -> Bool {
+  covers = @of(person)
+  var from = during.from
+  while from < during.until {
+    cover = covers.first_where(each => each.window.has(from)) else return false
+    from = cover.window.until
+  }
+
+  true
 }
 
 pub fn Covers.check_fits(self, away: Person, cover: Cover) {

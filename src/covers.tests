@@ -1,4 +1,4 @@
-import ./helpers { hour, hours }
+import ./helpers { hour, hours, staff_of }
 
 fn arranged(plans: [(Person, Person, Int, Int)]) -> Covers {
   var covers = Covers.new()
@@ -30,6 +30,15 @@ test "cover that would loop is refused, even if only for an hour far ahead" {
 test "covers that are never all in force at once aren't a loop" {
   _ = arranged([("ann", "bo", 0, 2), ("bo", "ann", 2, 4)])
   _ = arranged([("ann", "bo", 0, 2), ("bo", "cy", 1, 3), ("cy", "ann", 0, 1), ("cy", "ann", 2, 9)])
+}
+
+test "calls may pass through someone who has left, but only while that person has cover" {
+  covers = arranged([("ann", "dee", 1, 9), ("dee", "cy", 3, 5), ("dee", "bo", 1, 3)])
+  staff = staff_of(["ann", "bo", "cy"])
+  expect covers.leads_to_staff("ann", hours(0, 5), staff)
+  expect not covers.leads_to_staff("ann", hours(0, 6), staff)
+  expect not covers.leads_to_staff("ann", hours(0, 5), staff_of(["ann", "bo"]))
+  expect covers.leads_to_staff("ann", hours(9, 9_000), staff)
 }
 
 test "someone with the most covers has room again once one is over" {

@@ -310,6 +310,23 @@ test "when three people accept a ring of covers at once, the last is refused" {
   })
 }
 
+test "cover is refused if it would send calls to a stand-in who has left the staff" {
+  with_server(() => {
+    plan(["ROLE icu", "SHIFT icu ann now +8h"])
+    agree_cover("cy", "dee", "now +2h")
+    id = offer("ann", "COVER cy now +4h")
+    remove_from_staff("dee")
+    expect refusal("cy", "ACCEPT {id}") == "stand-in-left"
+    expect refusal("ann", "COVER cy +1h +3h") == "stand-in-left"
+    expect send("nina", "WHO icu") == "OK ann is on the schedule"
+    expect send("cora", "GAPS now +7h") == "OK 0"
+
+    if each(true, false) { expect send("cy", "UNCOVER cy now") == "OK" } else { move_clock(2h) }
+    expect send("cy", "ACCEPT {id}") == "OK"
+    expect send("nina", "WHO icu") == "OK cy is covering for ann, who is on the schedule"
+  })
+}
+
 // ## Swaps
 
 fn plan_three_shifts() {
@@ -359,6 +376,19 @@ test "a swap is refused if the rota has moved on since it was offered" {
     before = on_schedule("ward")
     expect refusal("bo", "ACCEPT {id}") == code
     expect on_schedule("ward") == before
+  })
+}
+
+test "a swap is refused if either shift would go to a stand-in who has left the staff" {
+  with_server(() => {
+    plan_three_shifts()
+    id = offer("ann", "SWAP ward now ward +10h")
+    (away, window) = each(("bo", "+7h +9h"), ("ann", "+8h +10h"))
+    agree_cover(away, "dee", window)
+    remove_from_staff("dee")
+    expect refusal("bo", "ACCEPT {id}") == "stand-in-left"
+    expect refusal("ann", "SWAP ward now ward +10h") == "stand-in-left"
+    expect on_schedule("ward") == "ann bo cy"
   })
 }
 

@@ -13,6 +13,7 @@ pub table Refusal | explanation: Str {
   no_such_cover   | "that person has no cover at that time"
   no_such_offer   | "you have no open offer with that number"
   cover_loop      | "that cover would send calls round in a loop"
+  stand_in_left   | "calls would go to a stand-in who has left the staff, so end that cover first"
   not_your_shift  | "a swap gives a shift of yours for one of someone else's"
   shift_changed   | "one of the shifts has changed since the swap was offered"
   past            | "that time has passed"

@@ -6,6 +6,7 @@ import ./names { Person, RoleName }
 import ./offers { Offer, OfferId, Offers }
 import ./refusal { Refusal }
 import ./schedule { Schedule }
+import ./staff { Staff }
 import ./window { Window }
 
 pub type Rota {
@@ -61,16 +62,12 @@ pub fn Holder.explain(self) -> Text {
 // ## Offers
 
 // An offer that couldn't be accepted now is refused at once. It's checked again when it's accepted.
-pub fn Rota.propose(edit self, offer: Offer, now: Moment) -> OfferId {
-  match offer.deal {
-    :cover(window) => @covers.check_fits(offer.from, cover_from_now(offer.to, window, now))
-    :swap(given, taken) => @schedule.check_swap(given, taken)
-  }
-
+pub fn Rota.propose(edit self, offer: Offer, staff: Staff, now: Moment) -> OfferId {
+  @check_offer(offer, staff, now)
   @offers.add(offer, now)
 }
 
-pub fn Rota.accept(edit self, id: OfferId, me: Person, now: Moment) -> Offer {
+pub fn Rota.accept(edit self, id: OfferId, me: Person, staff: Staff, now: Moment) -> Offer {
   claim every role: RoleName, moment: Moment {
     @schedule.is_staffed(role, moment) == (old @schedule).is_staffed(role, moment)
   }
@@ -87,10 +84,11 @@ pub fn Rota.accept(edit self, id: OfferId, me: Person, now: Moment) -> Offer {
 
   offer = @offers.close(id, me, now)
   if offer.to != me { fail Refusal.not_allowed }
+  @check_offer(offer, staff, now)
   match offer.deal {
     :cover(window) => {
       @covers.forget_past(offer.from, now)
-      @covers.add(offer.from, cover_from_now(offer.to, window, now))
+      @covers.add(offer.from, Cover { by: offer.to, window: from_now(window, now) })
     }
     :swap(given, taken) => @schedule.swap(given, taken)
   }
@@ -98,7 +96,25 @@ pub fn Rota.accept(edit self, id: OfferId, me: Person, now: Moment) -> Offer {
   offer
 }
 
-// What's past is left out, so that cover which has ended can't count toward a loop.
-fn cover_from_now(by: Person, asked: Window, now: Moment) -> Cover {
-  Cover { by, window: asked.rest(now) else fail Refusal.past }
+fn Rota.check_offer(self, offer: Offer, staff: Staff, now: Moment) {
+  if not staff.has(offer.from) or not staff.has(offer.to) { fail Refusal.no_such_person }
+  match offer.deal {
+    :cover(window) => {
+      @covers.check_fits(offer.from, Cover { by: offer.to, window: from_now(window, now) })
+      @check_can_take(offer.to, from_now(window, now), staff)
+    }
+    :swap(given, taken) => {
+      @schedule.check_swap(given, taken)
+      @check_can_take(taken.person, from_now(given.window, now), staff)
+      @check_can_take(given.person, from_now(taken.window, now), staff)
+    }
+  }
 }
+
+// Whoever takes on calls may have cover of their own, by someone who has left since agreeing to it.
+fn Rota.check_can_take(self, person: Person, during: Window, staff: Staff) {
+  if not @covers.leads_to_staff(person, during, staff) { fail Refusal.stand_in_left }
+}
+
+// What's past is left out, so that cover which has ended can't count against an offer.
+fn from_now(asked: Window, now: Moment) -> Window { asked.rest(now) else fail Refusal.past }

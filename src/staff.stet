@@ -29,7 +29,9 @@ pub fn identify(socket: net.Conn, token: Str) -> Person? {
 // The staff at one moment.
 pub type Staff { tokens: Frozen<config.Tokens> }
 
-pub fn current() -> Staff { Staff { tokens: LiveTokens.tokens() } }
+pub fn Staff.new(tokens: Frozen<config.Tokens>) -> Staff { Staff { tokens } }
+
+pub fn current() -> Staff { Staff(LiveTokens.tokens()) }
 
 pub fn Staff.has(self, person: Person) -> Bool { @tokens.has(person) }
 
