@@ -44,6 +44,7 @@ pub fn Covers.follow(self, first: Person, moment: Moment) -> Handover {
   // It follows the covers all the way, to someone who isn't away.
   claim @reaches(moment, first, result.person, result.away.size)
   claim @next(result.person, moment) is none
+  claim every last: Person { @ends_with(moment, first, last) == (last == result.person) }
 
   var person = first, away = List<Person>()
   while @stand_in(person, moment) is some(next) {
@@ -53,6 +54,13 @@ pub fn Covers.follow(self, first: Person, moment: Moment) -> Handover {
     proof joined(self, moment, first, person, next, away.size, 1)
     away.push(person)
     person = next
+  }
+
+  proof in_hops(self, moment, first, person, Hops { count: away.size })
+  prove every last: Person {
+    if @ends_with(moment, first, last) { last == person }
+  } by {
+    one_end(self, moment, first, last, person)
   }
 
   Handover { person, away }
@@ -81,8 +89,32 @@ fn Covers.leads_to(self, person: Person, target: Person, during: Window) -> Bool
 // Returns whether calls for `person` end up with someone on the staff at every moment in the
 // window. They may pass through someone who has left, if that person has cover too.
 pub fn Covers.leads_to_staff(self, person: Person, during: Window, staff: Staff) -> Bool {
+  claim result == @ends_on_staff(person, during, staff)
+
+  prove every moment: Moment, last: Person {
+    @ends_with(moment, person, last)
+      == if @next(person, moment) is some(by) {
+        @ends_with(moment, by, last)
+      } else {
+        last == person
+      }
+  } by {
+    one_hop(self, moment, person, last)
+  }
+
   if not staff.has(person) and not @is_away_throughout(person, during) { return false }
-  for cover in @of(person) {
+  covers = @of(person)
+  for done, cover in covers {
+    invariant every i in 0..done {
+      every moment: Moment, last: Person {
+        if during.has(moment)
+            and covers[i].window.has(moment)
+            and @ends_with(moment, covers[i].by, last) {
+          staff.has(last)
+        }
+      }
+    }
+
     both = cover.window.shared_with(during) else continue
 
     // allow(may-not-terminate): there are no loops, so a chain is no longer than the staff list
@@ -93,9 +125,19 @@ pub fn Covers.leads_to_staff(self, person: Person, during: Window, staff: Staff)
 }
 
 fn Covers.is_away_throughout(self, person: Person, during: Window) -> Bool {
+  claim result == every moment: Moment {
+    if during.has(moment) { @next(person, moment) is not none }
+  }
+
   covers = @of(person)
   var from = during.from
   while from < during.until {
+    invariant during.from <= from
+    invariant every moment: Moment {
+      if during.from <= moment < from { @next(person, moment) is not none }
+    }
+
+    prove @next(person, from) == covers.first_where(each => each.window.has(from))?.by
     cover = covers.first_where(each => each.window.has(from)) else return false
     from = cover.window.until
   }
@@ -111,6 +153,13 @@ pub fn Covers.check_fits(self, away: Person, cover: Cover) {
 
 pub fn Covers.add(edit self, away: Person, cover: Cover) {
   claim if (old self).is_loop_free() { @is_loop_free() }
+  claim every person: Person, moment: Moment {
+    if succeeds and person == away and cover.window.has(moment) {
+      (old self).next(person, moment) is none and @next(person, moment) == cover.by
+    } else {
+      @next(person, moment) == (old self).next(person, moment)
+    }
+  }
 
   spec was = self
   @check_fits(away, cover)
@@ -137,11 +186,23 @@ pub fn Covers.end(edit self, away: Person, moment: Moment) -> Cover {
 }
 
 pub fn Covers.forget_past(edit self, away: Person, now: Moment) {
+  claim every person: Person, moment: Moment {
+    if now <= moment { @next(person, moment) == (old self).next(person, moment) }
+  }
+
   @keep_only(away, cover => not cover.window.is_over(now))
 }
 
 fn Covers.keep_only(edit self, away: Person, is_kept: pure fn(Cover) -> Bool) {
   claim if (old self).is_loop_free() { @is_loop_free() }
+  claim every person: Person {
+    @listed(person)
+      == if person == away {
+        (old self).listed(away).filter(is_kept)
+      } else {
+        (old self).listed(person)
+      }
+  }
 
   spec was = self
   covers = @of(away).filter(is_kept)

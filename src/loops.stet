@@ -22,6 +22,25 @@ pub spec fn Covers.reaches(
     or (hops > 0 and @next(person, moment) is some(by) and @reaches(moment, by, target, hops - 1))
 }
 
+spec data Hops { count: Int }  // It has no limit, as a plain Int would.
+
+// Whether a call for `person` gets to `target`, after any number of covers or none.
+pub spec fn Covers.gets_to(self, moment: Moment, person: Person, target: Person) -> Bool {
+  any hops: Hops { @reaches(moment, person, target, hops.count) }
+}
+
+// Whether `last` is who takes the calls for `person`.
+pub spec fn Covers.ends_with(self, moment: Moment, person: Person, last: Person) -> Bool {
+  @gets_to(moment, person, last) and @next(last, moment) is none
+}
+
+// Whether the calls for `person` are only ever taken by someone on the staff.
+pub spec fn Covers.ends_on_staff(self, person: Person, during: Window, staff: Staff) -> Bool {
+  every moment: Moment, last: Person {
+    if during.has(moment) and @ends_with(moment, person, last) { staff.has(last) }
+  }
+}
+
 spec fn Covers.comes_back(self, moment: Moment, person: Person, hops: Int) -> Bool {
   @next(person, moment) is some(by) and @reaches(moment, by, person, hops)
 }
@@ -73,10 +92,77 @@ proof fn joined(
   }
 }
 
+proof fn in_hops(covers: Covers, moment: Moment, person: Person, target: Person, hops: Hops) {
+  claim if covers.reaches(moment, person, target, hops.count) {
+    covers.gets_to(moment, person, target)
+  }
+}
+
+proof fn one_hop(covers: Covers, moment: Moment, person: Person, target: Person) {
+  claim covers.gets_to(moment, person, target)
+    == (person == target
+      or (covers.next(person, moment) is some(by) and covers.gets_to(moment, by, target)))
+
+  in_hops(covers, moment, person, target, Hops { count: 0 })
+  if covers.next(person, moment) is some(by) {
+    prove every hops: Hops {
+      if covers.reaches(moment, by, target, hops.count) { covers.gets_to(moment, person, target) }
+    } by {
+      more_hops(covers, moment, by, target, hops.count, max(hops.count, 0))
+      in_hops(covers, moment, person, target, Hops { count: max(hops.count, 0) + 1 })
+    }
+
+    prove every hops: Hops {
+      if person != target and covers.reaches(moment, person, target, hops.count) {
+        covers.gets_to(moment, by, target)
+      }
+    } by {
+      in_hops(covers, moment, by, target, Hops { count: hops.count - 1 })
+    }
+  }
+}
+
+// A call can only end up with one person.
+pub proof fn one_end(covers: Covers, moment: Moment, person: Person, last: Person, other: Person) {
+  claim if covers.ends_with(moment, person, last) and covers.ends_with(moment, person, other) {
+    last == other
+  }
+
+  prove every hops: Hops, more: Hops {
+    if covers.reaches(moment, person, last, hops.count)
+        and covers.next(last, moment) is none
+        and covers.reaches(moment, person, other, more.count)
+        and covers.next(other, moment) is none {
+      last == other
+    }
+  } by {
+    one_end_in_hops(covers, moment, person, last, other, hops.count, more.count)
+  }
+}
+
+proof fn one_end_in_hops(
+  covers: Covers,
+  moment: Moment,
+  person: Person,
+  last: Person,
+  other: Person,
+  hops: Int,
+  more: Int,
+) {
+  require covers.reaches(moment, person, last, hops), covers.next(last, moment) is none
+  require covers.reaches(moment, person, other, more), covers.next(other, moment) is none
+  claim last == other
+  decreases max(hops, 0)
+
+  if covers.next(person, moment) is some(by) {
+    one_end_in_hops(covers, moment, by, last, other, hops - 1, more - 1)
+  }
+}
+
 // ## Adding cover
 
 // At that moment, the only difference is that `by` may now cover for `away`.
-spec fn gains(was: Covers, now: Covers, moment: Moment, away: Person, by: Person) -> Bool {
+pub spec fn gains(was: Covers, now: Covers, moment: Moment, away: Person, by: Person) -> Bool {
   every person: Person {
     now.next(person, moment) == was.next(person, moment)
       or (person == away and now.next(person, moment) == by)
@@ -130,6 +216,28 @@ proof fn no_new_loop(
   }
 }
 
+// A call ends up where it did before, or else where the calls for `by` did.
+pub proof fn ends_as_before(
+  was: Covers,
+  now: Covers,
+  moment: Moment,
+  away: Person,
+  by: Person,
+  person: Person,
+  last: Person,
+) {
+  require gains(was, now, moment, away, by), now.ends_with(moment, person, last)
+  claim was.ends_with(moment, person, last) or was.ends_with(moment, by, last)
+
+  prove every hops: Hops {
+    if now.reaches(moment, person, last, hops.count) {
+      was.gets_to(moment, person, last) or was.gets_to(moment, by, last)
+    }
+  } by {
+    split(was, now, moment, away, by, person, last, hops.count)
+  }
+}
+
 // ## Ending cover
 
 // At that moment, there's no cover that wasn't there before.
@@ -160,4 +268,15 @@ proof fn no_loop_from_less(was: Covers, now: Covers, moment: Moment, person: Per
   claim not now.comes_back(moment, person, hops)
 
   if now.next(person, moment) is some(by) { no_new_way(was, now, moment, by, person, hops) }
+}
+
+pub proof fn no_new_end(was: Covers, now: Covers, moment: Moment, person: Person, last: Person) {
+  require every anyone: Person { now.next(anyone, moment) == was.next(anyone, moment) }
+  claim if now.ends_with(moment, person, last) { was.ends_with(moment, person, last) }
+
+  prove every hops: Hops {
+    if now.reaches(moment, person, last, hops.count) { was.gets_to(moment, person, last) }
+  } by {
+    no_new_way(was, now, moment, person, last, hops.count)
+  }
 }

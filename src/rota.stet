@@ -37,12 +37,23 @@ pub Rota is saved_state.Stored {
 // shift.
 pub data Holder { person: Person, away: List<Person>, swapped_with: Person? }
 
+// Whether this person is at the end of the chain of cover from whoever has the role's shift.
+pub spec fn Rota.holds(self, person: Person, role: RoleName, moment: Moment) -> Bool {
+  any scheduled: Person {
+    @schedule.is_on(scheduled, role, moment) and @covers.ends_with(moment, scheduled, person)
+  }
+}
+
 pub fn Rota.holder(self, role: RoleName, moment: Moment) -> Holder? {
   // **No holes.** Whatever cover there is, a role with a shift on has a holder, who isn't away.
   claim (result is none) == (@schedule.shift_at(role, moment) is none)
   claim if result is some(holder) and @schedule.shift_at(role, moment) is some(shift) {
     @covers.reaches(moment, shift.person, holder.person, holder.away.size)
       and @covers.next(holder.person, moment) is none
+  }
+
+  claim every person: Person {
+    if @schedule.is_orderly() { @holds(person, role, moment) == (result?.person == person) }
   }
 
   shift = try @schedule.shift_at(role, moment)
@@ -79,6 +90,27 @@ pub fn Rota.accept(edit self, id: OfferId, me: Person, staff: Staff, now: Moment
     }
   }
 
+  // And if that was someone on the staff, it still is.
+  claim every role: RoleName, moment: Moment {
+    if succeeds
+        and (old @schedule).is_orderly()
+        and now <= moment
+        and (old self).holder(role, moment) is some(earlier)
+        and staff.has(earlier.person) {
+      @holder(role, moment) is some(later) and staff.has(later.person)
+    }
+  }
+
+  // Someone who has left the staff never comes to hold a role, now or later.
+  claim every person: Person, role: RoleName, moment: Moment {
+    if succeeds
+        and (old @schedule).is_orderly()
+        and now <= moment
+        and @holds(person, role, moment) {
+      staff.has(person) or (old self).holds(person, role, moment)
+    }
+  }
+
   // Only the person who was asked can accept.
   claim if succeeds { (old @offers).lookup(id) == result and result.to == me }
 
@@ -87,8 +119,20 @@ pub fn Rota.accept(edit self, id: OfferId, me: Person, staff: Staff, now: Moment
   @check_offer(offer, staff, now)
   match offer.deal {
     :cover(window) => {
+      spec was = @covers
       @covers.forget_past(offer.from, now)
       @covers.add(offer.from, Cover { by: offer.to, window: from_now(window, now) })
+      prove every moment: Moment, person: Person, last: Person {
+        if now <= moment and @covers.ends_with(moment, person, last) {
+          was.ends_with(moment, person, last) or staff.has(last)
+        }
+      } by {
+        if window.has(moment) {
+          covers.ends_as_before(was, @covers, moment, offer.from, offer.to, person, last)
+        } else {
+          covers.no_new_end(was, @covers, moment, person, last)
+        }
+      }
     }
     :swap(given, taken) => @schedule.swap(given, taken)
   }

@@ -32,6 +32,15 @@ pub spec fn Schedule.is_staffed(self, role: RoleName, moment: Moment) -> Bool {
   }
 }
 
+// Whether this person has one of the role's shifts at that moment.
+pub spec fn Schedule.is_on(self, person: Person, role: RoleName, moment: Moment) -> Bool {
+  any until: Moment {
+    @shifts.row((role, until)) is some(shift)
+      and shift.window.has(moment)
+      and shift.person == person
+  }
+}
+
 // Each shift is under its own key, and no two shifts of a role overlap.
 pub spec fn Schedule.is_orderly(self) -> Bool {
   (every key: ShiftKey {
@@ -99,6 +108,9 @@ pub fn Schedule.next_shift(self, role: RoleName, moment: Moment) -> Shift? {
 
 pub fn Schedule.shift_at(self, role: RoleName, moment: Moment) -> Shift? {
   claim if @is_orderly() { (result is not none) == @is_staffed(role, moment) }
+  claim every person: Person {
+    if @is_orderly() { @is_on(person, role, moment) == (result?.person == person) }
+  }
 
   shift = try @next_shift(role, moment)
   if shift.window.has(moment) { shift } else { none }
@@ -169,6 +181,20 @@ pub fn Schedule.swap(edit self, first: Shift, second: Shift) {
   claim every key: ShiftKey {
     (succeeds and (key == first.key() or key == second.key()))
       or @shifts.row(key) == (old @shifts).row(key)
+  }
+
+  claim if (old self).is_orderly() { @is_orderly() }
+  claim every person: Person, role: RoleName, moment: Moment {
+    if succeeds and (old self).is_orderly() {
+      @is_on(person, role, moment)
+        == if role == first.role and first.window.has(moment) {
+          person == second.person
+        } else if role == second.role and second.window.has(moment) {
+          person == first.person
+        } else {
+          (old self).is_on(person, role, moment)
+        }
+    }
   }
 
   @check_swap(first, second)
