@@ -69,14 +69,27 @@ pub fn Covers.follow(self, first: Person, moment: Moment) -> Handover {
 // Returns whether calls for `person` would get to `target` at any moment in the window. A chain
 // only counts while all of its covers are in force, so the window narrows at each step.
 fn Covers.leads_to(self, person: Person, target: Person, during: Window) -> Bool {
-  claim if not result {
-    every moment: Moment, hops: Int {
-      not (during.has(moment) and @reaches(moment, person, target, hops))
-    }
+  claim result == any moment: Moment { during.has(moment) and @gets_to(moment, person, target) }
+
+  prove every moment: Moment {
+    @gets_to(moment, person, target)
+      == (person == target or (@next(person, moment) is some(by) and @gets_to(moment, by, target)))
+  } by {
+    one_hop(self, moment, person, target)
   }
 
+  prove during.has(during.from)
   if person == target { return true }
-  for cover in @of(person) {
+  covers = @of(person)
+  for done, cover in covers {
+    invariant every i in 0..done {
+      every moment: Moment {
+        not (during.has(moment)
+          and covers[i].window.has(moment)
+          and @gets_to(moment, covers[i].by, target))
+      }
+    }
+
     // allow(may-not-terminate): there are no loops, so a chain is no longer than the staff list
     if cover.window.shared_with(during) is some(both) and @leads_to(cover.by, target, both) {
       return true
@@ -145,7 +158,32 @@ fn Covers.is_away_throughout(self, person: Person, during: Window) -> Bool {
   true
 }
 
+// Whether, all through the cover, `away` has no other and calls for the stand-in don't get to them.
+pub spec fn Covers.fits(self, away: Person, cover: Cover) -> Bool {
+  every moment: Moment {
+    if cover.window.has(moment) {
+      @next(away, moment) is none and not @gets_to(moment, cover.by, away)
+    }
+  }
+}
+
 pub fn Covers.check_fits(self, away: Person, cover: Cover) {
+  claim succeeds == @fits(away, cover)
+
+  // Cover is only called a loop if it would be one.
+  claim if fails Refusal.cover_loop {
+    any moment: Moment {
+      cover.window.has(moment) and @gets_to(moment, cover.by, away)
+    }
+  }
+
+  prove every other in @listed(away) {
+    if other.window.overlaps(cover.window) {
+      cover.window.has(max(other.window.from, cover.window.from))
+        and @next(away, max(other.window.from, cover.window.from)) is not none
+    }
+  }
+
   if @of(away).any(other => other.window.overlaps(cover.window)) { fail Refusal.overlap }
 
   if @leads_to(cover.by, away, cover.window) { fail Refusal.cover_loop }
@@ -153,6 +191,8 @@ pub fn Covers.check_fits(self, away: Person, cover: Cover) {
 
 pub fn Covers.add(edit self, away: Person, cover: Cover) {
   claim if (old self).is_loop_free() { @is_loop_free() }
+  claim succeeds
+    == ((old self).fits(away, cover) and (old self).listed(away).size < max_covers_per_person)
   claim every person: Person, moment: Moment {
     if succeeds and person == away and cover.window.has(moment) {
       (old self).next(person, moment) is none and @next(person, moment) == cover.by
@@ -190,7 +230,21 @@ pub fn Covers.forget_past(edit self, away: Person, now: Moment) {
     if now <= moment { @next(person, moment) == (old self).next(person, moment) }
   }
 
+  claim @listed(away).size == (old self).count_to_come(away, now)
+  claim every cover: Cover {
+    if now <= cover.window.from { @fits(away, cover) == (old self).fits(away, cover) }
+  }
+
+  spec was = self
   @keep_only(away, cover => not cover.window.is_over(now))
+  prove every moment: Moment, person: Person {
+    if now <= moment {
+      @gets_to(moment, person, away) == was.gets_to(moment, person, away)
+    }
+  } by {
+    same_ways(was, self, moment, person, away)
+    same_ways(self, was, moment, person, away)
+  }
 }
 
 fn Covers.keep_only(edit self, away: Person, is_kept: pure fn(Cover) -> Bool) {

@@ -5,6 +5,10 @@ spec fn Covers.listed(self, away: Person) -> [Cover] {
   if @absences.row(away) is some(row) { row.covers } else { [] }
 }
 
+pub spec fn Covers.count_to_come(self, away: Person, now: Moment) -> Int {
+  @listed(away).count(cover => now < cover.window.until)
+}
+
 // Who covers for this person at that moment.
 pub spec fn Covers.next(self, away: Person, moment: Moment) -> Person? {
   @listed(away).first_where(cover => cover.window.from <= moment < cover.window.until)?.by
@@ -203,9 +207,11 @@ proof fn no_new_loop(
 ) {
   require gains(was, now, moment, away, by), not was.comes_back(moment, person, hops)
   require 0 <= hops <= 1 << 56
-  require every any_hops: Int { not was.reaches(moment, by, away, any_hops) }
+  require not was.gets_to(moment, by, away)
   claim not now.comes_back(moment, person, hops)
 
+  in_hops(was, moment, by, away, Hops { count: hops })
+  in_hops(was, moment, by, away, Hops { count: 2 * hops + 1 })
   if now.next(person, moment) is some(next) and now.reaches(moment, next, person, hops) {
     split(was, now, moment, away, by, next, person, hops)
     if person != away
@@ -270,13 +276,13 @@ proof fn no_loop_from_less(was: Covers, now: Covers, moment: Moment, person: Per
   if now.next(person, moment) is some(by) { no_new_way(was, now, moment, by, person, hops) }
 }
 
-pub proof fn no_new_end(was: Covers, now: Covers, moment: Moment, person: Person, last: Person) {
+pub proof fn same_ways(was: Covers, now: Covers, moment: Moment, person: Person, target: Person) {
   require every anyone: Person { now.next(anyone, moment) == was.next(anyone, moment) }
-  claim if now.ends_with(moment, person, last) { was.ends_with(moment, person, last) }
+  claim if now.gets_to(moment, person, target) { was.gets_to(moment, person, target) }
 
   prove every hops: Hops {
-    if now.reaches(moment, person, last, hops.count) { was.gets_to(moment, person, last) }
+    if now.reaches(moment, person, target, hops.count) { was.gets_to(moment, person, target) }
   } by {
-    no_new_way(was, now, moment, person, last, hops.count)
+    no_new_way(was, now, moment, person, target, hops.count)
   }
 }

@@ -52,8 +52,18 @@ pub fn Offers.new() -> Offers { Offers {} }
 
 pub spec fn Offers.lookup(self, id: OfferId) -> Offer? { @open.row(id) }
 
+// It counts any that have lapsed and haven't been cleared away yet.
+pub spec fn Offers.count_from(self, person: Person) -> Int {
+  @open.rows_with(it => it.from, person).size()
+}
+
 pub fn Offers.add(edit self, offer: Offer, now: Moment) -> OfferId {
+  claim if succeeds { @lookup(result) == offer }
+  claim if (old self).count_from(offer.from) < max_offers_per_person { succeeds }
+
   for (id, earlier) in @open.all_with_key(it => it.from, offer.from).to_list() {
+    invariant @count_from(offer.from) <= (old self).count_from(offer.from)
+
     if earlier.has_lapsed(now) { @open.remove(id) }
   }
 

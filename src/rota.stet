@@ -5,7 +5,7 @@ import ./covers { Cover, Covers }
 import ./names { Person, RoleName }
 import ./offers { Offer, OfferId, Offers }
 import ./refusal { Refusal }
-import ./schedule { Schedule }
+import ./schedule { Schedule, Shift }
 import ./staff { Staff }
 import ./window { Window }
 
@@ -72,8 +72,53 @@ pub fn Holder.explain(self) -> Text {
 
 // ## Offers
 
+// Whether there's nothing against this offer.
+pub spec fn Rota.allows(self, offer: Offer, staff: Staff, now: Moment) -> Bool {
+  staff.has(offer.from) and staff.has(offer.to) and match offer.deal {
+    :cover(window) => window.rest(now) is some(rest)
+      and @covers.fits(offer.from, Cover { by: offer.to, window: rest })
+      and @covers.ends_on_staff(offer.to, rest, staff)
+    :swap(given, taken) => @allows_giving(given, taken.person, staff, now)
+      and @allows_giving(taken, given.person, staff, now)
+  }
+}
+
+spec fn Rota.allows_giving(self, shift: Shift, to: Person, staff: Staff, now: Moment) -> Bool {
+  @schedule.has_shift(shift)
+    and shift.window.rest(now) is some(rest)
+    and @covers.ends_on_staff(to, rest, staff)
+}
+
+// Whether this is `earlier` with the offer carried out, and no other change to shifts or to cover
+// from now on.
+pub spec fn Rota.carries_out(self, earlier: Rota, offer: Offer, now: Moment) -> Bool {
+  match offer.deal {
+    :cover(window) => identical(@schedule, earlier.schedule)
+      and every person: Person, moment: Moment {
+        if now <= moment {
+          @covers.next(person, moment)
+            == if person == offer.from and window.has(moment) {
+              some(offer.to)
+            } else {
+              earlier.covers.next(person, moment)
+            }
+        }
+      }
+    :swap(given, taken) =>
+      identical(@covers, earlier.covers) and @schedule.is_swap_of(earlier.schedule, given, taken)
+  }
+}
+
 // An offer that couldn't be accepted now is refused at once. It's checked again when it's accepted.
 pub fn Rota.propose(edit self, offer: Offer, staff: Staff, now: Moment) -> OfferId {
+  claim if succeeds {
+    (old self).allows(offer, staff, now) and @offers.lookup(result) == offer
+  }
+
+  claim if (old self).allows(offer, staff, now) and (old @offers).count_from(offer.from) < 100 {
+    succeeds
+  }
+
   @check_offer(offer, staff, now)
   @offers.add(offer, now)
 }
@@ -114,6 +159,17 @@ pub fn Rota.accept(edit self, id: OfferId, me: Person, staff: Staff, now: Moment
   // Only the person who was asked can accept.
   claim if succeeds { (old @offers).lookup(id) == result and result.to == me }
 
+  // They always can, unless there's something against it, or it would be someone's 101st cover.
+  claim succeeds
+    == ((old @offers).lookup(id) is some(offer)
+      and offer.to == me
+      and (old self).allows(offer, staff, now)
+      and (offer.deal is :swap(_, _) or (old @covers).count_to_come(offer.from, now) < 100))
+
+  // Then what was offered happens, and it can't be accepted again.
+  claim if succeeds and (old @schedule).is_orderly() { @carries_out(old self, result, now) }
+  claim if succeeds { @offers.lookup(id) is none }
+
   offer = @offers.close(id, me, now)
   if offer.to != me { fail Refusal.not_allowed }
   @check_offer(offer, staff, now)
@@ -130,7 +186,7 @@ pub fn Rota.accept(edit self, id: OfferId, me: Person, staff: Staff, now: Moment
         if window.has(moment) {
           covers.ends_as_before(was, @covers, moment, offer.from, offer.to, person, last)
         } else {
-          covers.no_new_end(was, @covers, moment, person, last)
+          covers.same_ways(was, @covers, moment, person, last)
         }
       }
     }
@@ -141,6 +197,8 @@ pub fn Rota.accept(edit self, id: OfferId, me: Person, staff: Staff, now: Moment
 }
 
 fn Rota.check_offer(self, offer: Offer, staff: Staff, now: Moment) {
+  claim succeeds == @allows(offer, staff, now)
+
   if not staff.has(offer.from) or not staff.has(offer.to) { fail Refusal.no_such_person }
   match offer.deal {
     :cover(window) => {

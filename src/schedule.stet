@@ -157,10 +157,28 @@ fn Schedule.forget_past_shifts(edit self, role: RoleName, now: Moment) {
 
 // ## Swaps
 
+// Whether this very shift is on the schedule.
+pub spec fn Schedule.has_shift(self, shift: Shift) -> Bool { @shifts.row(shift.key()) == shift }
+
 // Checks that both shifts are still just as they were when the swap was offered.
 pub fn Schedule.check_swap(self, first: Shift, second: Shift) {
   if @shifts.get(first.key()) != first or @shifts.get(second.key()) != second {
     fail Refusal.shift_changed
+  }
+}
+
+// Whether each of the two shifts has gone to the person who had the other, and the rest are as
+// before.
+pub spec fn Schedule.is_swap_of(self, earlier: Schedule, first: Shift, second: Shift) -> Bool {
+  every person: Person, role: RoleName, moment: Moment {
+    @is_on(person, role, moment)
+      == if role == first.role and first.window.has(moment) {
+        person == second.person
+      } else if role == second.role and second.window.has(moment) {
+        person == first.person
+      } else {
+        earlier.is_on(person, role, moment)
+      }
   }
 }
 
@@ -171,8 +189,7 @@ pub fn Schedule.swap(edit self, first: Shift, second: Shift) {
   }
 
   // Two shifts that are as they were agreed change hands, and nothing else changes.
-  claim succeeds
-    == (old @shifts.row(first.key()) == first and old @shifts.row(second.key()) == second)
+  claim succeeds == ((old self).has_shift(first) and (old self).has_shift(second))
   claim if succeeds {
     @shifts.row(first.key())?.person == second.person
       and @shifts.row(second.key())?.person == first.person
@@ -184,18 +201,7 @@ pub fn Schedule.swap(edit self, first: Shift, second: Shift) {
   }
 
   claim if (old self).is_orderly() { @is_orderly() }
-  claim every person: Person, role: RoleName, moment: Moment {
-    if succeeds and (old self).is_orderly() {
-      @is_on(person, role, moment)
-        == if role == first.role and first.window.has(moment) {
-          person == second.person
-        } else if role == second.role and second.window.has(moment) {
-          person == first.person
-        } else {
-          (old self).is_on(person, role, moment)
-        }
-    }
-  }
+  claim if succeeds and (old self).is_orderly() { @is_swap_of(old self, first, second) }
 
   @check_swap(first, second)
   @shifts.put(first.key(), Shift { ..first, person: second.person, swapped_with: first.person })
