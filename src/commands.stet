@@ -1,7 +1,7 @@
 // The requests that change the rota. Each edits a draft, which is discarded if it's refused.
-import ./names { Person }
-import ./offers { Offer }
-import ./protocol { Arrangement, Plan }
+import ./names { Person, RoleName }
+import ./offers { Offer, OfferId }
+import ./protocol { Arrangement, Change, Plan }
 import ./refusal { Refusal }
 import ./rota { Rota }
 import ./staff { Staff }
@@ -17,7 +17,113 @@ pub fn Context.check_coordinator(self) {
   if not @staff.is_coordinator(@me) { fail Refusal.not_allowed }
 }
 
-pub fn plan(edit rota: Rota, change: Plan, context: Context) {
+// The reply, and a notice for the other people who are affected, to send once the change is saved.
+pub data Outcome { reply: Text = "OK", notice: Text = "", affected: List<Person> = [] }
+
+// Returns the offer that this request accepts, if it's open and was made to whoever is asking.
+spec fn accepted(rota: Rota, change: Change, me: Person) -> Offer? {
+  if change is :arrange(:accept(id)) and rota.offers.lookup(id) is some(offer) and offer.to == me {
+    offer
+  } else {
+    none
+  }
+}
+
+// Whether this is the very offer that the request makes.
+spec fn asks_for(change: Change, me: Person, offer: Offer) -> Bool {
+  offer.from == me and match (change, offer.deal) {
+    (:arrange(:ask_cover(by, asked)), :cover(window)) => offer.to == by and window == asked
+    (:arrange(:ask_swap(my_role, my_time, their_role, their_time)), :swap(given, taken)) =>
+      given.role == my_role
+        and given.window.has(my_time)
+        and taken.role == their_role
+        and taken.window.has(their_time)
+    else => false
+  }
+}
+
+pub fn apply(edit rota: Rota, change: Change, context: Context) -> Outcome {
+  spec was = old rota
+  spec me = context.me
+  spec is_coordinator = context.staff.is_coordinator(me)
+
+  // **Nothing unagreed.** Only a coordinator changes a role, or a shift other than by a swap that
+  // the two people who have its shifts agreed to.
+  claim if succeeds and not is_coordinator and was.schedule.is_orderly() and was.offers.are_fair() {
+    identical(rota.schedule, was.schedule)
+      or (accepted(was, change, me) is some(offer)
+        and offer.deal is :swap(given, taken)
+        and given.person == offer.from
+        and taken.person == me
+        and was.schedule.has_shift(given)
+        and was.schedule.has_shift(taken)
+        and rota.schedule.is_swap_of(was.schedule, given, taken)
+        and identical(rota.schedule.roles, was.schedule.roles))
+  }
+
+  // Nobody covers for someone except by accepting that person's offer, for the time that it names.
+  claim every away: Person, moment: Moment {
+    if succeeds
+        and rota.covers.next(away, moment) is some(by)
+        and was.covers.next(away, moment) != by {
+      by == me
+        and accepted(was, change, me) is some(offer)
+        and offer.from == away
+        and offer.deal is :cover(window)
+        and window.has(moment)
+    }
+  }
+
+  // Nobody gets their calls back early, unless they or a coordinator cancel their cover.
+  claim every away: Person, moment: Moment {
+    if succeeds
+        and context.now <= moment
+        and was.covers.next(away, moment) is some(by)
+        and rota.covers.next(away, moment) != by {
+      change is :arrange(:end_cover(named, _)) and named == away and (away == me or is_coordinator)
+    }
+  }
+
+  // An offer is only made by the person that it's from, and is never altered. It gets a new number.
+  claim every id: OfferId {
+    if succeeds
+        and was.schedule.is_orderly()
+        and rota.offers.lookup(id) is some(offer)
+        and was.offers.lookup(id) != offer {
+      asks_for(change, me, offer) and was.offers.made < Int(id) <= rota.offers.made
+    }
+  }
+
+  claim was.offers.made <= rota.offers.made
+
+  // `ACCEPT` works whenever the rota allows it, and does what was offered.
+  claim if accepted(was, change, me) is some(offer) and was.schedule.is_orderly() {
+    succeeds
+        == (was.allows(offer, context.staff, context.now) and was.has_room_for(offer, context.now))
+      and if succeeds { rota.carries_out(was, offer, context.now) }
+  }
+
+  // It never hands a role to someone who isn't on the staff list that came with the request.
+  claim every person: Person, role: RoleName, moment: Moment {
+    if succeeds
+        and change is :arrange(:accept(_))
+        and was.schedule.is_orderly()
+        and context.now <= moment
+        and rota.holds(person, role, moment) {
+      context.staff.has(person) or was.holds(person, role, moment)
+    }
+  }
+
+  match change {
+    :plan(planned) => {
+      plan(edit rota, planned, context)
+      Outcome {}
+    }
+    :arrange(arranged) => arrange(edit rota, arranged, context)
+  }
+}
+
+fn plan(edit rota: Rota, change: Plan, context: Context) {
   context.check_coordinator()
   now = context.now
   match change {
@@ -35,10 +141,7 @@ pub fn plan(edit rota: Rota, change: Plan, context: Context) {
   }
 }
 
-// The reply, and a notice for the other people who are affected, to send once the change is saved.
-pub data Outcome { reply: Text = "OK", notice: Text, affected: List<Person> }
-
-pub fn arrange(edit rota: Rota, change: Arrangement, context: Context) -> Outcome {
+fn arrange(edit rota: Rota, change: Arrangement, context: Context) -> Outcome {
   (me, now) = (context.me, context.now)
   match change {
     :ask_cover(by, window) =>

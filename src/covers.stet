@@ -220,6 +220,15 @@ pub fn Covers.add(edit self, away: Person, cover: Cover) {
 
 // Ends the cover that's in force at that moment, and returns it.
 pub fn Covers.end(edit self, away: Person, moment: Moment) -> Cover {
+  claim every person: Person, at: Moment {
+    @next(person, at)
+      == if succeeds and person == away and result.window.has(at) {
+        none
+      } else {
+        (old self).next(person, at)
+      }
+  }
+
   ended = @of(away).first_where(cover => cover.window.has(moment)) else fail Refusal.no_such_cover
   @keep_only(away, cover => cover != ended)
   ended
@@ -227,7 +236,8 @@ pub fn Covers.end(edit self, away: Person, moment: Moment) -> Cover {
 
 pub fn Covers.forget_past(edit self, away: Person, now: Moment) {
   claim every person: Person, moment: Moment {
-    if now <= moment { @next(person, moment) == (old self).next(person, moment) }
+    @next(person, moment) == (old self).next(person, moment)
+      or (moment < now and @next(person, moment) is none)
   }
 
   claim @listed(away).size == (old self).count_to_come(away, now)

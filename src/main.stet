@@ -11,6 +11,14 @@ import ./rota { database }
 import ./talk
 import ./timer
 
+// The rota is only ever changed by `talk.save`.
+claim never uses saved_state.Store except [
+  talk.save,
+  saved_state.Database.state,
+  saved_state.Database.open_in,
+  saved_state.Database.attend,  // the store's own upkeep
+]
+
 type RingTime = Duration where 1s <= it <= 10m
 
 data Options {

@@ -42,7 +42,7 @@ OfferIndexes is store.Indexes<OfferId, Offer> {
 }
 
 pub type Offers {
-  made: Int = 0,
+  pub readonly made: Int = 0,
   open: store.Table<OfferId, Offer, store.InMemory, OfferIndexes> = store.Table(),
 }
 
@@ -52,13 +52,31 @@ pub fn Offers.new() -> Offers { Offers {} }
 
 pub spec fn Offers.lookup(self, id: OfferId) -> Offer? { @open.row(id) }
 
+// No offer gives away a third person's shift, or hands one to them.
+pub spec fn Offers.are_fair(self) -> Bool {
+  every id: OfferId {
+    if @lookup(id) is some(offer) and offer.deal is :swap(given, taken) {
+      given.person == offer.from and taken.person == offer.to
+    }
+  }
+}
+
+pub proof fn fair_at_first() { claim Offers.new().are_fair() }
+
 // It counts any that have lapsed and haven't been cleared away yet.
 pub spec fn Offers.count_from(self, person: Person) -> Int {
   @open.rows_with(it => it.from, person).size()
 }
 
 pub fn Offers.add(edit self, offer: Offer, now: Moment) -> OfferId {
-  claim if succeeds { @lookup(result) == offer }
+  claim if succeeds {
+    @lookup(result) == offer and Int(result) == @made and @made == old @made + 1
+  }
+
+  claim every id: OfferId {
+    (succeeds and id == result) or @lookup(id) is none or @lookup(id) == (old self).lookup(id)
+  }
+
   claim if (old self).count_from(offer.from) < max_offers_per_person { succeeds }
 
   for (id, earlier) in @open.all_with_key(it => it.from, offer.from).to_list() {

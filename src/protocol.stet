@@ -9,7 +9,7 @@ import ./window { Window }
 // It takes in the rest of this shift and all of the next, if shifts last up to 12 hours.
 const coming_shift = 24h
 
-pub type Request = query(Query) | plan(Plan) | arrange(Arrangement) | phone(Action) | gaps(Window)
+pub type Request = query(Query) | change(Change) | phone(Action) | gaps(Window)
 
 // A question about the rota.
 pub type Query =
@@ -19,6 +19,8 @@ pub type Query =
   | who(role: RoleName, moment: Moment)
   | offers
   | covers(away: Person)
+
+pub type Change = plan(Plan) | arrange(Arrangement)
 
 // A change to the schedule, which only a coordinator may make.
 pub type Plan =
@@ -63,30 +65,34 @@ pub fn parse(line: [u8], now: Moment) -> Request {
     ("WHO", [role, at]) => :query(:who(name(role), moment(at, now)))
     ("OFFERS", []) => :query(:offers)
     ("COVERS", [away]) => :query(:covers(name(away)))
-    ("COVER", [by, from, until]) => :arrange(:ask_cover(name(by), between(from, until, now)))
+    ("COVER", [by, from, until]) => arrange(:ask_cover(name(by), between(from, until, now)))
     ("SWAP", [mine, at, theirs, their_at]) => {
-      :arrange(:ask_swap(name(mine), moment(at, now), name(theirs), moment(their_at, now)))
+      arrange(:ask_swap(name(mine), moment(at, now), name(theirs), moment(their_at, now)))
     }
-    ("ACCEPT", [id]) => :arrange(:accept(OfferId(number(id))))
-    ("REJECT", [id]) => :arrange(:reject(OfferId(number(id))))
-    ("UNCOVER", [away, at]) => :arrange(:end_cover(name(away), moment(at, now)))
+    ("ACCEPT", [id]) => arrange(:accept(OfferId(number(id))))
+    ("REJECT", [id]) => arrange(:reject(OfferId(number(id))))
+    ("UNCOVER", [away, at]) => arrange(:end_cover(name(away), moment(at, now)))
     ("GAPS", []) => :gaps(Window { from: now, until: now + coming_shift })
     ("GAPS", [from, until]) => :gaps(between(from, until, now))
-    ("ROLE", [role]) => :plan(:set_role(name(role), none))
-    ("ROLE", [role, backup]) => :plan(:set_role(name(role), name(backup)))
-    ("RETIRE", [role]) => :plan(:retire_role(name(role)))
+    ("ROLE", [role]) => plan(:set_role(name(role), none))
+    ("ROLE", [role, backup]) => plan(:set_role(name(role), name(backup)))
+    ("RETIRE", [role]) => plan(:retire_role(name(role)))
     ("SHIFT", [role, person, from, until]) => {
-      :plan(:add_shift(Shift {
+      plan(:add_shift(Shift {
         role: name(role),
         window: between(from, until, now),
         person: name(person),
       }))
     }
-    ("REASSIGN", [role, at, person]) => :plan(:reassign(name(role), moment(at, now), name(person)))
-    ("UNSHIFT", [role, at]) => :plan(:remove_shift(name(role), moment(at, now)))
+    ("REASSIGN", [role, at, person]) => plan(:reassign(name(role), moment(at, now), name(person)))
+    ("UNSHIFT", [role, at]) => plan(:remove_shift(name(role), moment(at, now)))
     else => fail Refusal.bad_command
   }
 }
+
+fn plan(change: Plan) -> Request { :change(:plan(change)) }
+
+fn arrange(change: Arrangement) -> Request { :change(:arrange(change)) }
 
 fn name(word: Str) -> Name { Name.of(word) else fail Refusal.bad_name }
 

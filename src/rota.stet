@@ -27,6 +27,7 @@ pub Rota is saved_state.Stored {
     if not tx.skips_proof {
       proved require if before.covers.is_loop_free() { after.covers.is_loop_free() }
       proved require if before.schedule.is_orderly() { after.schedule.is_orderly() }
+      proved require if before.offers.are_fair() { after.offers.are_fair() }
     }
   }
 }
@@ -87,6 +88,10 @@ spec fn Rota.allows_giving(self, shift: Shift, to: Person, staff: Staff, now: Mo
   @schedule.has_shift(shift)
     and shift.window.rest(now) is some(rest)
     and @covers.ends_on_staff(to, rest, staff)
+}
+
+pub spec fn Rota.has_room_for(self, offer: Offer, now: Moment) -> Bool {
+  offer.deal is :swap(_, _) or @covers.count_to_come(offer.from, now) < 100
 }
 
 // Whether this is `earlier` with the offer carried out, and no other change to shifts or to cover
@@ -159,12 +164,12 @@ pub fn Rota.accept(edit self, id: OfferId, me: Person, staff: Staff, now: Moment
   // Only the person who was asked can accept.
   claim if succeeds { (old @offers).lookup(id) == result and result.to == me }
 
-  // They always can, unless there's something against it, or it would be someone's 101st cover.
+  // They always can, unless there's something against it.
   claim succeeds
     == ((old @offers).lookup(id) is some(offer)
       and offer.to == me
       and (old self).allows(offer, staff, now)
-      and (offer.deal is :swap(_, _) or (old @covers).count_to_come(offer.from, now) < 100))
+      and (old self).has_room_for(offer, now))
 
   // Then what was offered happens, and it can't be accepted again.
   claim if succeeds and (old @schedule).is_orderly() { @carries_out(old self, result, now) }

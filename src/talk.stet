@@ -5,12 +5,12 @@ import net
 import shared_state
 import server/listener
 import server/rules
-import ./commands { Context }
+import ./commands { Context, Outcome }
 import ./exchange { Live, Present }
 import ./gaps
 import ./names { Person }
 import ./phones { Session }
-import ./protocol
+import ./protocol { Change }
 import ./queries
 import ./refusal { Refusal }
 import ./rota { database }
@@ -96,15 +96,8 @@ fn respond(me: Person, line: [u8]) -> Text {
     }
     :gaps(asked) => report_gaps(asked, context)
     :query(query) => queries.answer(database.state(), query, me, context.now)
-    :plan(plan) => {
-      database.change(rules.no_caller(), (rota, _) => commands.plan(edit rota, plan, context))
-      "OK"
-    }
-    :arrange(change) => {
-      outcome = database.change(
-        rules.no_caller(),
-        (rota, _) => commands.arrange(edit rota, change, context),
-      )
+    :change(change) => {
+      outcome = save(change, context)
       shared_state.change(Live, (live, tx) => {
         for person in outcome.affected {
           if person != me { live.announce(edit tx, person, outcome.notice) }
@@ -114,6 +107,11 @@ fn respond(me: Person, line: [u8]) -> Text {
       outcome.reply
     }
   }
+}
+
+// This is the only way to change the rota, so the claims on `commands.apply` cover every change.
+pub fn save(change: Change, context: Context) -> Outcome {
+  database.change(rules.no_caller(), (rota, _) => commands.apply(edit rota, change, context))
 }
 
 fn report_gaps(asked: Window, context: Context) -> Text {
