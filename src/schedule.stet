@@ -71,10 +71,35 @@ pub fn Schedule.set_role(edit self, role: RoleName, backup: RoleName?) {
   @roles.put(role, Role { backup })
 }
 
-// Returns the role, its backup, that role's backup and so on, stopping before any comes up again.
+// Whether this is the role, its backup, that role's backup and so on, as far as they go with none
+// twice.
+pub spec fn Schedule.is_ladder(self, role: RoleName, ladder: [RoleName]) -> Bool {
+  ladder.size > 0
+    and ladder[0] == role
+    and (every i in 1..ladder.size { @roles.row(ladder[i - 1])?.backup == ladder[i] })
+    and (every j in 0..ladder.size {
+      every i in 0..j { ladder[i] != ladder[j] }
+    })
+    and if @roles.row(ladder[ladder.size - 1])?.backup is some(backup) { ladder.has(backup) }
+}
+
 pub fn Schedule.ladder(self, role: RoleName) -> List<RoleName> {
+  claim @is_ladder(role, result)
+
   var seen = Set<RoleName>(), step = role
-  while seen.add(step) { step = @roles.get(step)?.backup else break }
+  while seen.add(step) {
+    spec climbed = seen.keys()
+
+    invariant if climbed.is_empty() {
+      step == role
+    } else {
+      climbed[0] == role and @roles.row(climbed[climbed.size - 1])?.backup == step
+    }
+
+    invariant every i in 1..climbed.size { @roles.row(climbed[i - 1])?.backup == climbed[i] }
+
+    step = @roles.get(step)?.backup else break
+  }
 
   seen.keys()
 }

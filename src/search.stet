@@ -22,7 +22,7 @@ pub data Route { passed: List<Passed>, target: Target? }
 
 pub type Search {
   pub readonly caller: Person,
-  ladder: List<RoleName>,
+  pub readonly ladder: List<RoleName>,
   rung: Map<Person, Miss> = Map(),  // everyone who's been rung, and what came of it
 }
   // A search never forgets that it has rung someone.
@@ -31,6 +31,7 @@ pub type Search {
       if (old self).has_rung(person) { @has_rung(person) }
     }
   }
+  claim every method { @caller == old @caller and @ladder == old @ladder }
 
 pub spec fn Search.has_rung(self, person: Person) -> Bool { @rung.has(person) }
 
@@ -58,6 +59,19 @@ pub fn Search.advance(
       and rota.covers.next(target.holder.person, now) is none
   }
 
+  // It picks the lowest role whose holder can be rung.
+  claim if result.target is some(target) {
+    obstacle(target.holder.person) is none and any at in 0..@ladder.size {
+      @ladder[at] == target.role and every below in 0..at {
+        if rota.holder(@ladder[below], now) is some(holder) {
+          holder.person == @caller
+            or (old self).has_rung(holder.person)
+            or obstacle(holder.person) is not none
+        }
+      }
+    }
+  }
+
   // It gives up only when there's nobody left to ring.
   claim if result.target is none {
     every role in @ladder {
@@ -67,6 +81,11 @@ pub fn Search.advance(
           or obstacle(holder.person) is not none
       }
     }
+  }
+
+  // Nobody else counts as rung.
+  claim every person: Person {
+    @has_rung(person) == ((old self).has_rung(person) or result.target?.holder.person == person)
   }
 
   var passed = List<Passed>()
