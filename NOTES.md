@@ -43,7 +43,8 @@
   rung. So it finds a new holder, or one who has become free. Its backups are fixed when it's placed.
 - A phone that's ringing when a shift changes or cover begins rings on, and can be answered.
 - If a stand-in doesn't answer, the call climbs. It doesn't go back to the person who's away.
-- A person has one connection. A new one takes over from the old, along with any call.
+- A person has one connection. A new one takes over from the old, along with any call. A phone
+  command that was still waiting on the old one is refused with `replaced`.
 - Calls aren't saved, so a restart ends them. Nothing that's said is stored or logged.
 
 ### Limits

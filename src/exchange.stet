@@ -104,12 +104,21 @@ pub fn Exchange.announce(edit self, edit tx: Tx, person: Person, notice: Str) {
 // ## Calls
 
 // Returns the reply.
-pub fn Exchange.act(edit self, edit tx: Tx, me: Person, action: Action, present: Present) -> Text {
+pub fn Exchange.act(
+  edit self,
+  edit tx: Tx,
+  session: Session,
+  action: Action,
+  present: Present,
+) -> Text {
   // The only action that ends a conversation is hanging up on one's own.
   claim every id: CallId {
-    (action is :hang_up and (old @engaged).get(me) == id) or @keeps(old self, id)
+    (action is :hang_up and (old @engaged).get(session.person) == id) or @keeps(old self, id)
   }
 
+  // A request can be held up behind notices, and by then may be about a call that's long over.
+  if not @phones.is_current(session) { fail Refusal.replaced }
+  me = session.person
   match action {
     :call(role) => return "OK {@place_call(edit tx, me, role, present)}"
     :answer(id) => @answer(edit tx, me, id)

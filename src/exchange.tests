@@ -49,7 +49,7 @@ fn Day.present(self) -> Present {
 
 fn Day.act(edit self, member: Member, action: Action) -> Text {
   var tx = Tx.for_test()
-  @live.act(edit tx, member.name, action, @present())
+  @live.act(edit tx, @sessions[member.name], action, @present())
 }
 
 // Each person does only what their display allows, so nothing should be refused.

@@ -4,6 +4,7 @@ import server/scenarios {
   close, move_clock, power_loss, reload_config, set_disk_fault, send_sigterm, start, wait,
   write_bytes,
 }
+import ./refusal { Refusal }
 
 with scenarios
 
@@ -605,6 +606,24 @@ test "a call moves with its people to their new connections" {
     expect dial("ann 3", "HELLO {token_of("ann")}") == "OK ann\n* RESUMED 1 talking nina {why}"
     expect send("nina 2", "SAY hello") == "OK"
     expect hear("ann 3") == "* SAID 1 nina hello"
+  })
+}
+
+test "a request that was held up on an old connection can't end the call on the new one" {
+  with_server(() => {
+    plan_ladder()
+    connect_nina_to_ann()
+
+    // The hang-up waits for a slow change, and then behind more words than Ann's connection holds.
+    set_disk_fault(:slow(10s))
+    expect transmit("ann", "COVER bo +2h +3h\nHANGUP\n", 100ms) == ""
+    for _ in 0..33 { expect send("nina", "SAY {"x".repeat(2_000)}") == "OK" }
+    wait(30s)
+
+    expect dial("ann 2", "HELLO {token_of("ann")}").starts_with("OK ann\n* RESUMED 1 talking ")
+    expect hear("ann").lines().last_items(2) == [Refusal.replaced.reply(), "* BYE replaced"]
+    expect dial("ann 2", "SAY still here") == "OK"
+    expect hear("nina") == "* SAID 1 ann still here"
   })
 }
 

@@ -6,6 +6,7 @@ pub table Refusal | explanation: Str {
   bad_name        | "a name is up to 40 of a-z, 0-9, '-', '.' and '_', and begins with a letter"
   bad_time        | "a time is now, +90m or 2027-01-08T20:00:00Z, and the end comes after the start"
   not_signed_in   | "begin with HELLO and your token"
+  replaced        | "a newer connection has taken over your phone"
   not_allowed     | "you aren't allowed to do that"
   no_such_role    | "there's no such role"
   no_such_person  | "that person isn't on the staff"

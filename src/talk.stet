@@ -8,7 +8,6 @@ import server/rules
 import ./commands { Context, Outcome }
 import ./exchange { Live, Present }
 import ./gaps
-import ./names { Person }
 import ./phones { Session }
 import ./protocol { Change }
 import ./queries
@@ -70,12 +69,12 @@ fn serve(edit connection: listener.Connection, session: Session, token: Str) -> 
       connection.flush()  // A ring mustn't wait for a request that's slow to answer.
     }
 
-    if line is some(request) { connection.send("{reply_to(session.person, request)}\n") }
+    if line is some(request) { connection.send("{reply_to(session, request)}\n") }
   }
 }
 
-fn reply_to(me: Person, line: [u8]) -> Text {
-  respond(me, line) catch e {
+fn reply_to(session: Session, line: [u8]) -> Text {
+  respond(session, line) catch e {
     match e {
       Refusal(reason) => reason.reply()
       error.Error(failure) => report_unsaved(failure)
@@ -87,12 +86,13 @@ fn turn_away(edit connection: listener.Connection) {
   connection.send("{Refusal.not_signed_in.reply()}\n")
 }
 
-fn respond(me: Person, line: [u8]) -> Text {
+fn respond(session: Session, line: [u8]) -> Text {
+  me = session.person
   context = Context { me, staff: staff.current(), now: window.current_time() }
   match protocol.parse(line, context.now) {
     :phone(action) => {
       present = Present.current()
-      shared_state.change(Live, (live, tx) => live.act(edit tx, me, action, present))
+      shared_state.change(Live, (live, tx) => live.act(edit tx, session, action, present))
     }
     :gaps(asked) => report_gaps(asked, context)
     :query(query) => queries.answer(database.state(), query, me, context.now)
