@@ -25,6 +25,8 @@ type Stage = ringing(until: MonotonicTime) | talking
 // `callee` is who's being rung or has answered, and `why` is how the call got to them.
 data Call { search: Search, callee: Person, why: Text, stage: Stage }
 
+spec fn Call.is_with(self, person: Person) -> Bool { person == @search.caller or person == @callee }
+
 fn Call.other_than(self, person: Person) -> Person {
   if person == @callee { @search.caller } else { @callee }
 }
@@ -41,6 +43,32 @@ pub type Exchange {
   claim every id: CallId {
     if @calls.has(id) { Int(id) <= @calls_made }
   }
+  // The record of who's on which call is right, so nobody is on two at once.
+  claim every id: CallId {
+    if @calls.get(id) is some(call) {
+      @engaged.get(call.search.caller) == id
+        and @engaged.get(call.callee) == id
+        and call.callee != call.search.caller
+    }
+  }
+  claim every person: Person {
+    if @engaged.get(person) is some(id) { @calls.get(id) is some(call) and call.is_with(person) }
+  }
+  // Both ends of a call are dialed in.
+  claim every person: Person {
+    if @engaged.has(person) { @phones.is_connected(person) }
+  }
+  // **Never cut off.** Whatever the time is and whatever the rota says, every conversation goes on.
+  // `act` and `leave` each say how one of its own two people can end it.
+  claim every pub method except [act, leave] {
+    every id: CallId { @keeps(old self, id) }
+  }
+  // Nobody loses their phone, except as `join` and `leave` say.
+  claim every method except [join, leave] {
+    every person: Person {
+      @phones.session_of(person) == (old @phones).session_of(person)
+    }
+  }
 
 // Returns the call with this id if it has been answered.
 spec fn Exchange.conversation(self, id: CallId) -> Call? {
@@ -50,6 +78,12 @@ spec fn Exchange.conversation(self, id: CallId) -> Call? {
 // Whether a conversation that was going on in `earlier` still is, between the same two people.
 spec fn Exchange.keeps(self, earlier: Exchange, id: CallId) -> Bool {
   earlier.conversation(id) is none or identical(@conversation(id), earlier.conversation(id))
+}
+
+spec fn Exchange.keeps_all_but(self, earlier: Exchange, id: CallId) -> Bool {
+  every other: CallId {
+    other == id or identical(@calls.get(other), earlier.calls.get(other))
+  }
 }
 
 fn Exchange.visit_tables(edit self, edit visitor: Visitor) {
@@ -66,6 +100,16 @@ pub fn new(ring_time: Duration) -> SharedState<Exchange> {
 
 // A phone that roams may dial in before its old connection is seen to be dead. It keeps its call.
 pub fn Exchange.join(edit self, edit tx: Tx, person: Person) -> Session {
+  // Every call is just as it was, even one that's still ringing.
+  claim identical(@calls, old @calls)
+
+  // The new session has the phone. It's none of the old ones, so they can no longer act or leave.
+  claim result.person == person and @phones.is_current(result)
+  claim @phones.sessions == result.number and result.number > (old @phones).sessions
+  claim every other: Person {
+    other == person or @phones.session_of(other) == (old @phones).session_of(other)
+  }
+
   session = @phones.connect(edit tx, person)
   if @engaged.get(person) is some(id) {
     call = @calls.at(id)
@@ -81,17 +125,32 @@ pub fn Exchange.join(edit self, edit tx: Tx, person: Person) -> Session {
 }
 
 pub fn Exchange.leave(edit self, edit tx: Tx, session: Session, present: Present) {
+  // It ends no conversation but this person's own, and takes away nobody else's phone.
   claim every id: CallId {
-    (old @engaged).get(session.person) == id or @keeps(old self, id)
+    @keeps(old self, id) or ((old @calls).get(id) is some(call) and call.is_with(session.person))
   }
 
-  if not @phones.disconnect(session) { return }
-  id = @engaged.get(session.person) else return
-  if @is_ringing(session.person, id) {
-    @climb(edit tx, id, :dropped, present)
-  } else {
-    @end(edit tx, id, session.person, "dropped")
+  claim every other: Person {
+    other == session.person or @phones.session_of(other) == (old @phones).session_of(other)
   }
+
+  // When a connection that has been replaced ends, nothing happens.
+  claim if (old @phones).is_current(session) {
+    not @phones.is_connected(session.person)
+  } else {
+    identical(self, old self)
+  }
+
+  if not @phones.is_current(session) { return }
+  if @engaged.get(session.person) is some(id) {
+    if @is_ringing(session.person, id) {
+      @climb(edit tx, id, :dropped, present)
+    } else {
+      @end(edit tx, id, session.person, "dropped")
+    }
+  }
+
+  @phones.disconnect(session.person)
 }
 
 pub fn Exchange.take_outbox(edit self, session: Session) -> Text? { @phones.take_outbox(session) }
@@ -113,7 +172,11 @@ pub fn Exchange.act(
 ) -> Text {
   // The only action that ends a conversation is hanging up on one's own.
   claim every id: CallId {
-    (action is :hang_up and (old @engaged).get(session.person) == id) or @keeps(old self, id)
+    @keeps(old self, id)
+      or (action is :hang_up
+        and (old @phones).is_current(session)
+        and (old @calls).get(id) is some(call)
+        and call.is_with(session.person))
   }
 
   // A request can be held up behind notices, and by then may be about a call that's long over.
@@ -145,11 +208,12 @@ fn Exchange.place_call(
   role: RoleName,
   present: Present,
 ) -> CallId {
+  proved require @phones.is_connected(me)
+
   present.rota.schedule.check_role(role)
   if @engaged.has(me) { fail Refusal.busy }
   @calls_made += 1
   id = CallId(@calls_made)
-  @engaged.put(me, id)
   @ring_next(edit tx, id, Search(me, present.rota.schedule.ladder(role)), present)
   id
 }
@@ -159,31 +223,44 @@ fn Exchange.obstacle(self, person: Person) -> Miss? {
   if @engaged.has(person) or @phones.is_backed_up(person) { :busy } else { none }
 }
 
-// Rings the next person, or ends the call if there's nobody left.
+// Rings the next person, or tells the caller that there's nobody left.
 fn Exchange.ring_next(edit self, edit tx: Tx, id: CallId, take search: Search, present: Present) {
-  proved require Int(id) <= @calls_made
+  proved require Int(id) <= @calls_made and not @calls.has(id)
+  proved require @phones.is_connected(search.caller) and not @engaged.has(search.caller)
+  claim @keeps_all_but(old self, id)
+  claim if @calls.get(id) is some(call) {
+    call.search.caller == (old search).caller and not (old search).has_rung(call.callee)
+  }
 
   route = search.advance(present.rota, present.now, person => @obstacle(person))
   why = route.explain()
-  target = route.target else {
-    @calls.remove(id)
-    @engaged.remove(search.caller)
-    return @phones.tell(edit tx, search.caller, "UNANSWERED {id} {why}")
-  }
+  target = route.target else return @phones.tell(edit tx, search.caller, "UNANSWERED {id} {why}")
 
   callee = target.holder.person
   @phones.tell(edit tx, search.caller, "RINGING {id} {callee} {target.role}")
   @phones.tell(edit tx, callee, "RING {id} {search.caller} {why}")
+  @engaged.put(search.caller, id)
   @engaged.put(callee, id)
   @calls.put(id, Call { search, callee, why, stage: :ringing(present.steady + @ring_time) })
 }
 
+// Takes a call out of the exchange, which frees both of its people.
+fn Exchange.release(edit self, id: CallId) {
+  call = @calls.at(id)
+  @engaged.remove(call.search.caller)
+  @engaged.remove(call.callee)
+  @calls.remove(id)
+}
+
 // Stops ringing the callee, and moves on.
 fn Exchange.climb(edit self, edit tx: Tx, id: CallId, miss: Miss, present: Present) {
+  claim @keeps_all_but(old self, id)
+  claim not @engaged.has((old @calls).at(id).callee)
+
   call = @calls.at(id)
   var search = call.search
   search.record_miss(call.callee, miss)
-  @engaged.remove(call.callee)
+  @release(id)
   @ring_next(edit tx, id, search, present)
 }
 
@@ -208,9 +285,7 @@ fn Exchange.say(edit self, edit tx: Tx, me: Person, words: Str) {
 
 fn Exchange.end(edit self, edit tx: Tx, id: CallId, by: Person, reason: Str) {
   other = @calls.at(id).other_than(by)
-  @calls.remove(id)
-  @engaged.remove(by)
-  @engaged.remove(other)
+  @release(id)
   @phones.tell(edit tx, other, "ENDED {id} {reason}")
 }
 
@@ -223,9 +298,6 @@ pub fn Exchange.ring_deadlines(self) -> List<(CallId, MonotonicTime)> {
 
 // Does nothing if the call has been answered, has ended or has moved on in the meantime.
 pub fn Exchange.time_out(edit self, edit tx: Tx, id: CallId, present: Present) {
-  // **Never cut off.** Whatever the time is and whatever the rota says, every conversation goes on.
-  claim every any_id: CallId { @keeps(old self, any_id) }
-
   call = @calls.get(id) else return
   if call.stage is :ringing(until) and until <= present.steady {
     @phones.tell(edit tx, call.callee, "ENDED {id} no-answer")

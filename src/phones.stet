@@ -15,7 +15,16 @@ pub data Session { person: Person, number: Int }
 
 data Phone { session: Int, outbox: Text = "" }
 
-pub type Phones { sessions: Int = 0, connected: Table<Person, Phone> = Table() }
+pub type Phones {
+  pub readonly sessions: Int = 0,  // how many there have been
+  connected: Table<Person, Phone> = Table(),
+}
+  claim every person: Person {
+    if @session_of(person) is some(number) { number <= @sessions }
+  }
+
+// The number of the session that has this person's phone.
+pub spec fn Phones.session_of(self, person: Person) -> Int? { @connected.get(person)?.session }
 
 pub fn Phones.new() -> Phones { Phones {} }
 
@@ -28,12 +37,7 @@ pub fn Phones.connect(edit self, edit tx: Tx, person: Person) -> Session {
   Session { person, number: @sessions }
 }
 
-// Returns false if another session has the phone by now, and then it stays connected.
-pub fn Phones.disconnect(edit self, session: Session) -> Bool {
-  if not @is_current(session) { return false }
-  @connected.remove(session.person)
-  true
-}
+pub fn Phones.disconnect(edit self, person: Person) { @connected.remove(person) }
 
 pub fn Phones.is_current(self, session: Session) -> Bool {
   @connected.get(session.person)?.session == session.number
