@@ -2,12 +2,11 @@
 // whom to ring, so nothing in the rota can affect a call that has been answered.
 import shared_state { SharedState, Table, Tx, Visitor }
 import ./names { Person, RoleName }
+import ./notices { CallId }
 import ./phones { Phones, Session }
 import ./refusal { Refusal }
 import ./rota { database, Rota }
 import ./search { Miss, Search }
-
-pub type CallId = distinct Int
 
 // What a person does with their phone.
 pub type Action = call(RoleName) | answer(CallId) | decline(CallId) | say(Text) | hang_up
@@ -57,6 +56,16 @@ pub type Exchange {
   // Both ends of a call are dialed in.
   claim every person: Person {
     if @engaged.has(person) { @phones.is_connected(person) }
+  }
+  // A call's search knows just which phones it has rung, and a new call's number has rung none.
+  claim every id: CallId, person: Person {
+    if @calls.get(id) is some(call) { call.search.has_rung(person) == @phones.has_rung(id, person) }
+  }
+  claim every id: CallId {
+    if @calls.get(id) is some(call) { @phones.has_rung(id, call.callee) }
+  }
+  claim every id: CallId, person: Person {
+    if @phones.has_rung(id, person) { Int(id) <= @calls_made }
   }
   // **Never cut off.** Whatever the time is and whatever the rota says, every conversation goes on.
   // `act` and `leave` each say how one of its own two people can end it.
@@ -118,7 +127,7 @@ pub fn Exchange.join(edit self, edit tx: Tx, person: Person) -> Session {
       :ringing(_) => if person == call.callee { "rung-by" } else { "calling" }
     }
 
-    @phones.tell(edit tx, person, "RESUMED {id} {doing} {call.other_than(person)} {call.why}")
+    @phones.tell(edit tx, person, :resumed(id, doing, call.other_than(person), call.why))
   }
 
   session
@@ -156,8 +165,8 @@ pub fn Exchange.leave(edit self, edit tx: Tx, session: Session, present: Present
 pub fn Exchange.take_outbox(edit self, session: Session) -> Text? { @phones.take_outbox(session) }
 
 // Passes on news of the rota. It's dropped for someone who's behind, since they can look it up.
-pub fn Exchange.announce(edit self, edit tx: Tx, person: Person, notice: Str) {
-  if not @phones.is_backed_up(person) { @phones.tell(edit tx, person, notice) }
+pub fn Exchange.announce(edit self, edit tx: Tx, person: Person, news: Str) {
+  if not @phones.is_backed_up(person) { @phones.tell(edit tx, person, :rota_news(news)) }
 }
 
 // ## Calls
@@ -227,6 +236,7 @@ fn Exchange.obstacle(self, person: Person) -> Miss? {
 fn Exchange.ring_next(edit self, edit tx: Tx, id: CallId, take search: Search, present: Present) {
   proved require Int(id) <= @calls_made and not @calls.has(id)
   proved require @phones.is_connected(search.caller) and not @engaged.has(search.caller)
+  proved require every person: Person { search.has_rung(person) == @phones.has_rung(id, person) }
   claim @keeps_all_but(old self, id)
   claim if @calls.get(id) is some(call) {
     call.search.caller == (old search).caller and not (old search).has_rung(call.callee)
@@ -234,11 +244,11 @@ fn Exchange.ring_next(edit self, edit tx: Tx, id: CallId, take search: Search, p
 
   route = search.advance(present.rota, present.now, person => @obstacle(person))
   why = route.explain()
-  target = route.target else return @phones.tell(edit tx, search.caller, "UNANSWERED {id} {why}")
+  target = route.target else return @phones.tell(edit tx, search.caller, :unanswered(id, why))
 
   callee = target.holder.person
-  @phones.tell(edit tx, search.caller, "RINGING {id} {callee} {target.role}")
-  @phones.tell(edit tx, callee, "RING {id} {search.caller} {why}")
+  @phones.tell(edit tx, search.caller, :ringing(id, callee, target.role))
+  @phones.tell(edit tx, callee, :ring(id, search.caller, why))
   @engaged.put(search.caller, id)
   @engaged.put(callee, id)
   @calls.put(id, Call { search, callee, why, stage: :ringing(present.steady + @ring_time) })
@@ -271,7 +281,7 @@ fn Exchange.is_ringing(self, person: Person, id: CallId) -> Bool {
 fn Exchange.answer(edit self, edit tx: Tx, me: Person, id: CallId) {
   if not @is_ringing(me, id) { fail Refusal.not_ringing }
   call = Call { ..@calls.at(id), stage: :talking }
-  @phones.tell(edit tx, call.search.caller, "CONNECTED {id} {me} {call.why}")
+  @phones.tell(edit tx, call.search.caller, :connected(id, me, call.why))
   @calls.put(id, call)
 }
 
@@ -280,13 +290,13 @@ fn Exchange.say(edit self, edit tx: Tx, me: Person, words: Str) {
   if @calls.at(id).stage is not :talking { fail Refusal.no_call }
   listener = @calls.at(id).other_than(me)
   if @phones.is_backed_up(listener) { fail Refusal.too_fast }
-  @phones.tell(edit tx, listener, "SAID {id} {me} {words}")
+  @phones.tell(edit tx, listener, :said(id, me, words))
 }
 
 fn Exchange.end(edit self, edit tx: Tx, id: CallId, by: Person, reason: Str) {
   other = @calls.at(id).other_than(by)
   @release(id)
-  @phones.tell(edit tx, other, "ENDED {id} {reason}")
+  @phones.tell(edit tx, other, :ended(id, reason))
 }
 
 // ## Unanswered calls
@@ -300,7 +310,7 @@ pub fn Exchange.ring_deadlines(self) -> List<(CallId, MonotonicTime)> {
 pub fn Exchange.time_out(edit self, edit tx: Tx, id: CallId, present: Present) {
   call = @calls.get(id) else return
   if call.stage is :ringing(until) and until <= present.steady {
-    @phones.tell(edit tx, call.callee, "ENDED {id} no-answer")
+    @phones.tell(edit tx, call.callee, :ended(id, "no-answer"))
     @climb(edit tx, id, :no_answer, present)
   }
 }

@@ -3,6 +3,7 @@
 import shared_state { Table, Tx, Visitor }
 import tasks
 import ./names { Person }
+import ./notices { CallId, Notice }
 
 const max_backlog = 64 << 10
 
@@ -18,13 +19,30 @@ data Phone { session: Int, outbox: Text = "" }
 pub type Phones {
   pub readonly sessions: Int = 0,  // how many there have been
   connected: Table<Person, Phone> = Table(),
+  pub readonly told: ProofOnly<List<(Person, Notice)>> = proof_only([]),  // every notice so far
 }
+  // Only `tell` adds to what someone is to be sent, and none of it is lost while they're dialed in.
+  claim every method except [tell] { @told == old @told }
+  claim every method except [tell, take_outbox, disconnect] {
+    every person: Person { @outbox_of(person) == (old self).outbox_of(person) }
+  }
   claim every person: Person {
     if @session_of(person) is some(number) { number <= @sessions }
   }
 
 // The number of the session that has this person's phone.
 pub spec fn Phones.session_of(self, person: Person) -> Int? { @connected.get(person)?.session }
+
+pub spec fn Phones.outbox_of(self, person: Person) -> [u8] {
+  if @connected.get(person) is some(phone) { phone.outbox.bytes } else { [] }
+}
+
+// Whether this call has ever made this person's phone ring.
+pub spec fn Phones.has_rung(self, id: CallId, person: Person) -> Bool {
+  any entry in @told {
+    entry.0 == person and entry.1 is :ring(by, _, _) and by == id
+  }
+}
 
 pub fn Phones.new() -> Phones { Phones {} }
 
@@ -54,9 +72,31 @@ pub fn Phones.is_backed_up(self, person: Person) -> Bool {
 }
 
 // Does nothing if they aren't dialed in.
-pub fn Phones.tell(edit self, edit tx: Tx, person: Person, notice: Str) {
+pub fn Phones.tell(edit self, edit tx: Tx, person: Person, notice: Notice) {
+  // **Never twice.** Whatever sends a ring has to show that this call hasn't rung this phone
+  // before.
+  proved require if notice is :ring(id, _, _) { not @has_rung(id, person) }
+
+  claim @told == old @told + [(person, notice)]
+  claim every id: CallId, anyone: Person {
+    @has_rung(id, anyone)
+      == ((old self).has_rung(id, anyone)
+        or (anyone == person and notice is :ring(by, _, _) and by == id))
+  }
+
+  claim if @is_connected(person) {
+    @outbox_of(person) == (old self).outbox_of(person) + notice.line().bytes
+  }
+
+  claim every other: Person {
+    other == person or @outbox_of(other) == (old self).outbox_of(other)
+  }
+
+  claim every anyone: Person { @session_of(anyone) == (old self).session_of(anyone) }
+
+  @told = proof_only(@told + [(person, notice)])
   edit phone = @connected.get_to_edit(person) else return
-  phone.outbox.add("* {notice}\n")
+  phone.outbox.add(notice.line())
   tx.wake_all(wake_key(person))
 }
 

@@ -1,6 +1,7 @@
 // Parses a client's line into a request.
-import ./exchange { Action, CallId }
+import ./exchange { Action }
 import ./names { Name, Person, RoleName }
+import ./notices { CallId }
 import ./offers { OfferId }
 import ./refusal { Refusal }
 import ./schedule { Shift }

@@ -1,7 +1,8 @@
 // Moves each call on to the next person once it has rung for long enough.
 import shared_state
 import tasks
-import ./exchange { CallId, Live, Present }
+import ./exchange { Live, Present }
+import ./notices { CallId }
 
 // Every ring lasts `ring_time`, so one that begins during a sleep can't be due before it ends.
 pub fn run(ring_time: Duration) {
