@@ -2,7 +2,7 @@
 // whom to ring, so nothing in the rota can affect a call that has been answered.
 import shared_state { SharedState, Table, Tx, Visitor }
 import ./names { Person, RoleName }
-import ./notices { CallId }
+import ./notices { CallId, Notice }
 import ./phones { Phones, Session }
 import ./refusal { Refusal }
 import ./rota { database, Rota }
@@ -150,6 +150,13 @@ pub fn Exchange.leave(edit self, edit tx: Tx, session: Session, present: Present
     identical(self, old self)
   }
 
+  // A call that was ringing this phone moves on.
+  claim every id: CallId {
+    if (old @phones).is_current(session) and (old self).is_ringing(session.person, id) {
+      @has_climbed(old self, id, present)
+    }
+  }
+
   if not @phones.is_current(session) { return }
   if @engaged.get(session.person) is some(id) {
     if @is_ringing(session.person, id) {
@@ -171,6 +178,66 @@ pub fn Exchange.announce(edit self, edit tx: Tx, person: Person, news: Str) {
 
 // ## Calls
 
+// Returns the role's holder, if this call can ring them.
+spec fn Exchange.ringable(
+  self,
+  id: CallId,
+  caller: Person,
+  role: RoleName,
+  present: Present,
+) -> Person? {
+  person = (try present.rota.holder(role, present.now)).person
+  is_free =
+    @phones.is_connected(person) and not @engaged.has(person) and not @phones.is_backed_up(person)
+  if is_free and person != caller and not @phones.has_rung(id, person) { person } else { none }
+}
+
+// **The right person.** Whether the call has just rung the holder of the lowest role on the ladder
+// that it could, and told the caller so. If there was none, it has ended as unanswered.
+spec fn Exchange.has_routed(
+  self,
+  earlier: Exchange,
+  id: CallId,
+  caller: Person,
+  ladder: [RoleName],
+  present: Present,
+) -> Bool {
+  if @calls.get(id) is some(call) {
+    call.search.caller == caller
+      and call.search.ladder == ladder
+      and call.stage == :ringing(present.steady + @ring_time)
+      and any at in 0..ladder.size {
+        earlier.ringable(id, caller, ladder[at], present) == call.callee
+          and (every below in 0..at {
+            earlier.ringable(id, caller, ladder[below], present) is none
+          })
+          and @phones.last_told(1) == (caller, Notice.ringing(id, call.callee, ladder[at]))
+          and @phones.last_told(0) == (call.callee, Notice.ring(id, caller, call.why))
+      }
+  } else {
+    (every role in ladder { earlier.ringable(id, caller, role, present) is none })
+      and @phones.last_told(0) is some((person, :unanswered(ended, _)))
+      and person == caller
+      and ended == id
+  }
+}
+
+spec fn Exchange.has_climbed(self, earlier: Exchange, id: CallId, present: Present) -> Bool {
+  earlier.calls.get(id) is some(call)
+    and @has_routed(earlier, id, call.search.caller, call.search.ladder, present)
+}
+
+// Whether the words have gone to the other person in the speaker's conversation, and to nobody
+// else.
+spec fn Exchange.has_relayed(self, earlier: Exchange, speaker: Person, words: Text) -> Bool {
+  earlier.engaged.get(speaker) is some(id)
+    and earlier.conversation(id) is some(call)
+    and call.is_with(call.other_than(speaker))
+    and call.other_than(speaker) != speaker
+    and @phones.told
+      == earlier.phones.told + [(call.other_than(speaker), Notice.said(id, speaker, words))]
+}
+
 // Returns the reply.
 pub fn Exchange.act(
   edit self,
@@ -187,6 +254,40 @@ pub fn Exchange.act(
         and (old @calls).get(id) is some(call)
         and call.is_with(session.person))
   }
+
+  // Anyone who's free can call any role, and the call starts on that role's ladder.
+  claim if action is :call(role) {
+    succeeds
+      == ((old @phones).is_current(session)
+        and present.rota.schedule.roles.has(role)
+        and not (old @engaged).has(session.person))
+  }
+
+  claim if succeeds and action is :call(role) {
+    @has_routed(
+      old self,
+      CallId(@calls_made),
+      session.person,
+      present.rota.schedule.ladder(role),
+      present,
+    )
+  }
+
+  // Whoever is being rung can answer or decline, and nobody else can.
+  claim if action is :answer(id) | :decline(id) {
+    succeeds == ((old @phones).is_current(session) and (old self).is_ringing(session.person, id))
+  }
+
+  claim if succeeds and action is :decline(id) { @has_climbed(old self, id, present) }
+  claim if succeeds and action is :answer(id) {
+    (old @calls).get(id) is some(call)
+      and identical(@conversation(id), some(Call { ..call, stage: :talking }))
+      and @phones.told
+        == (old @phones).told
+          + [(call.search.caller, Notice.connected(id, session.person, call.why))]
+  }
+
+  claim if succeeds and action is :say(words) { @has_relayed(old self, session.person, words) }
 
   // A request can be held up behind notices, and by then may be about a call that's long over.
   if not @phones.is_current(session) { fail Refusal.replaced }
@@ -218,6 +319,11 @@ fn Exchange.place_call(
   present: Present,
 ) -> CallId {
   proved require @phones.is_connected(me)
+  claim succeeds == (present.rota.schedule.roles.has(role) and not (old @engaged).has(me))
+  claim if succeeds {
+    result == CallId(@calls_made)
+      and @has_routed(old self, result, me, present.rota.schedule.ladder(role), present)
+  }
 
   present.rota.schedule.check_role(role)
   if @engaged.has(me) { fail Refusal.busy }
@@ -238,9 +344,8 @@ fn Exchange.ring_next(edit self, edit tx: Tx, id: CallId, take search: Search, p
   proved require @phones.is_connected(search.caller) and not @engaged.has(search.caller)
   proved require every person: Person { search.has_rung(person) == @phones.has_rung(id, person) }
   claim @keeps_all_but(old self, id)
-  claim if @calls.get(id) is some(call) {
-    call.search.caller == (old search).caller and not (old search).has_rung(call.callee)
-  }
+  claim @calls_made == old @calls_made
+  claim @has_routed(old self, id, (old search).caller, (old search).ladder, present)
 
   route = search.advance(present.rota, present.now, person => @obstacle(person))
   why = route.explain()
@@ -266,6 +371,7 @@ fn Exchange.release(edit self, id: CallId) {
 fn Exchange.climb(edit self, edit tx: Tx, id: CallId, miss: Miss, present: Present) {
   claim @keeps_all_but(old self, id)
   claim not @engaged.has((old @calls).at(id).callee)
+  claim @has_climbed(old self, id, present)
 
   call = @calls.at(id)
   var search = call.search
@@ -285,7 +391,9 @@ fn Exchange.answer(edit self, edit tx: Tx, me: Person, id: CallId) {
   @calls.put(id, call)
 }
 
-fn Exchange.say(edit self, edit tx: Tx, me: Person, words: Str) {
+fn Exchange.say(edit self, edit tx: Tx, me: Person, words: Text) {
+  claim if succeeds { @has_relayed(old self, me, words) }
+
   id = @engaged.get(me) else fail Refusal.no_call
   if @calls.at(id).stage is not :talking { fail Refusal.no_call }
   listener = @calls.at(id).other_than(me)
@@ -308,6 +416,12 @@ pub fn Exchange.ring_deadlines(self) -> List<(CallId, MonotonicTime)> {
 
 // Does nothing if the call has been answered, has ended or has moved on in the meantime.
 pub fn Exchange.time_out(edit self, edit tx: Tx, id: CallId, present: Present) {
+  claim if (old @calls).get(id)?.stage is some(:ringing(until)) and until <= present.steady {
+    @has_climbed(old self, id, present)
+  } else {
+    identical(self, old self)
+  }
+
   call = @calls.get(id) else return
   if call.stage is :ringing(until) and until <= present.steady {
     @phones.tell(edit tx, call.callee, :ended(id, "no-answer"))

@@ -37,6 +37,11 @@ pub spec fn Phones.outbox_of(self, person: Person) -> [u8] {
   if @connected.get(person) is some(phone) { phone.outbox.bytes } else { [] }
 }
 
+// Returns the latest notice and who it was for, or the one that many before it.
+pub spec fn Phones.last_told(self, back: Int) -> (Person, Notice)? {
+  @told.get(@told.size - 1 - back)
+}
+
 // Whether this call has ever made this person's phone ring.
 pub spec fn Phones.has_rung(self, id: CallId, person: Person) -> Bool {
   any entry in @told {
