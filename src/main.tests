@@ -420,6 +420,61 @@ test "whatever fails, a swap happens whole or not at all, and a confirmed one is
   })
 }
 
+// ## Saving
+
+// All that can be asked about the rota.
+fn whole_rota() -> List<Text> {
+  ["ROLES", "SHIFTS ward", "WHO ward", "COVERS ann", "COVERS bo", "OFFERS"].map(
+    line => send("ann", line)
+  )
+}
+
+test "each kind of change that's confirmed survives a power failure straight afterward" {
+  with_server(() => {
+    for (person, line) in [
+      ("cora", "ROLE icu"),
+      ("cora", "ROLE ward icu"),
+      ("cora", "SHIFT ward ann now +8h"),
+      ("cora", "SHIFT ward cy +9h +16h"),
+      ("cora", "REASSIGN ward +10h bo"),
+      ("ann", "COVER bo now +2h"),
+      ("bo", "REJECT 1"),
+      ("ann", "COVER bo now +2h"),
+      ("bo", "ACCEPT 2"),  // An offer's number isn't used again, even after a restart.
+      ("ann", "UNCOVER ann now"),
+      ("ann", "SWAP ward now ward +10h"),
+      ("bo", "ACCEPT 3"),
+      ("cora", "UNSHIFT ward +10h"),
+      ("cora", "ROLE ward"),
+      ("cora", "RETIRE icu"),
+    ] {
+      before = whole_rota()
+      expect send(person, line).starts_with("OK")
+      after = whole_rota()
+      expect after != before
+
+      power_loss()
+      start([])
+      for each_person in ["cora", "ann", "bo"] { redial(each_person) }
+      expect whole_rota() == after
+    }
+  })
+}
+
+test "whatever fails, cover is either in force or still on offer, and confirmed cover is kept" {
+  with_server(() => {
+    plan(["ROLE ward", "SHIFT ward ann now +8h"])
+    id = offer("ann", "COVER bo now +2h")
+    reply = simulate(() => send("bo", "ACCEPT {id}"))
+
+    redial("bo")
+    (holder, offers) = (send("bo", "WHO ward"), send("bo", "OFFERS"))
+    was_saved = holder == "OK bo is covering for ann, who is on the schedule" and offers == "OK 0"
+    was_dropped = holder == "OK ann is on the schedule" and offers.starts_with("OK 1\n{id} ")
+    expect was_saved or (was_dropped and reply != "OK")
+  })
+}
+
 // ## Calls
 
 // Ann has the ward, and its calls climb to Bo and then to Cy.

@@ -5,6 +5,7 @@ import net
 import shared_state
 import server/listener
 import server/rules
+import server/saved_state
 import ./commands { Context, Outcome }
 import ./exchange { Live, Present }
 import ./gaps
@@ -111,6 +112,8 @@ fn respond(session: Session, line: [u8]) -> Text {
 
 // This is the only way to change the rota, so the claims on `commands.apply` cover every change.
 pub fn save(change: Change, context: Context) -> Outcome {
+  claim if succeeds { saved_state.Database.change returned _ }
+
   database.change(rules.no_caller(), (rota, _) => commands.apply(edit rota, change, context))
 }
 

@@ -12,7 +12,16 @@ pub fn Window.has(self, moment: Moment) -> Bool { @from <= moment < @until }
 
 pub fn Window.is_over(self, now: Moment) -> Bool { @until <= now }
 
-pub fn Window.rest(self, now: Moment) -> Window? { Window.between(max(@from, now), @until) }
+pub fn Window.rest(self, now: Moment) -> Window? {
+  claim (result is none) == (@until <= now)
+  claim if result is some(rest) {
+    every moment: Moment {
+      rest.has(moment) == (now <= moment and @from <= moment < @until)
+    }
+  }
+
+  Window.between(max(@from, now), @until)
+}
 
 pub fn Window.overlaps(self, other: Window) -> Bool { @from < other.until and other.from < @until }
 
