@@ -56,7 +56,6 @@ pub fn Covers.follow(self, first: Person, moment: Moment) -> Handover {
     person = next
   }
 
-  proof in_hops(self, moment, first, person, Hops { count: away.size })
   prove every last: Person {
     if @ends_with(moment, first, last) { last == person }
   } by {
@@ -78,7 +77,6 @@ fn Covers.leads_to(self, person: Person, target: Person, during: Window) -> Bool
     one_hop(self, moment, person, target)
   }
 
-  prove during.has(during.from)
   if person == target { return true }
   covers = @of(person)
   for done, cover in covers {
@@ -145,12 +143,6 @@ fn Covers.is_away_throughout(self, person: Person, during: Window) -> Bool {
   covers = @of(person)
   var from = during.from
   while from < during.until {
-    invariant during.from <= from
-    invariant every moment: Moment {
-      if during.from <= moment < from { @next(person, moment) is not none }
-    }
-
-    prove @next(person, from) == covers.first_where(each => each.window.has(from))?.by
     cover = covers.first_where(each => each.window.has(from)) else return false
     from = cover.window.until
   }
@@ -174,13 +166,6 @@ pub fn Covers.check_fits(self, away: Person, cover: Cover) {
   claim if fails Refusal.cover_loop {
     any moment: Moment {
       cover.window.has(moment) and @gets_to(moment, cover.by, away)
-    }
-  }
-
-  prove every other in @listed(away) {
-    if other.window.overlaps(cover.window) {
-      cover.window.has(max(other.window.from, cover.window.from))
-        and @next(away, max(other.window.from, cover.window.from)) is not none
     }
   }
 

@@ -166,6 +166,8 @@ pub fn Exchange.leave(edit self, edit tx: Tx, session: Session, present: Present
     }
   }
 
+  // Their phone goes last, since both ends of a call are always dialed in.
+  prove not @engaged.has(session.person)
   @phones.disconnect(session.person)
 }
 
@@ -402,6 +404,8 @@ fn Exchange.say(edit self, edit tx: Tx, me: Person, words: Text) {
 }
 
 fn Exchange.end(edit self, edit tx: Tx, id: CallId, by: Person, reason: Str) {
+  claim @keeps_all_but(old self, id) and not @calls.has(id)
+
   other = @calls.at(id).other_than(by)
   @release(id)
   @phones.tell(edit tx, other, :ended(id, reason))

@@ -210,8 +210,6 @@ proof fn no_new_loop(
   require not was.gets_to(moment, by, away)
   claim not now.comes_back(moment, person, hops)
 
-  in_hops(was, moment, by, away, Hops { count: hops })
-  in_hops(was, moment, by, away, Hops { count: 2 * hops + 1 })
   if now.next(person, moment) is some(next) and now.reaches(moment, next, person, hops) {
     split(was, now, moment, away, by, next, person, hops)
     if person != away
