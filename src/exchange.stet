@@ -62,7 +62,9 @@ pub type Exchange {
     if @calls.get(id) is some(call) { call.search.has_rung(person) == @phones.has_rung(id, person) }
   }
   claim every id: CallId {
-    if @calls.get(id) is some(call) { @phones.has_rung(id, call.callee) }
+    if @calls.get(id) is some(call) {
+      @phones.has_rung(id, call.callee) and not @phones.has_rung(id, call.search.caller)
+    }
   }
   claim every id: CallId, person: Person {
     if @phones.has_rung(id, person) { Int(id) <= @calls_made }
@@ -344,6 +346,7 @@ fn Exchange.obstacle(self, person: Person) -> Miss? {
 fn Exchange.ring_next(edit self, edit tx: Tx, id: CallId, take search: Search, present: Present) {
   proved require Int(id) <= @calls_made and not @calls.has(id)
   proved require @phones.is_connected(search.caller) and not @engaged.has(search.caller)
+  proved require not search.has_rung(search.caller)
   proved require every person: Person { search.has_rung(person) == @phones.has_rung(id, person) }
   claim @keeps_all_but(old self, id)
   claim @calls_made == old @calls_made
@@ -383,6 +386,9 @@ fn Exchange.climb(edit self, edit tx: Tx, id: CallId, miss: Miss, present: Prese
 }
 
 fn Exchange.is_ringing(self, person: Person, id: CallId) -> Bool {
+  claim result
+    == (@engaged.get(person) == id and @phones.has_rung(id, person) and @conversation(id) is none)
+
   @calls.get(id) is some(call) and call.callee == person and call.stage is :ringing(_)
 }
 

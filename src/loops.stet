@@ -1,4 +1,4 @@
-// What it means for cover to loop, and the lemmas which show that it never does. None of this runs.
+// Where cover takes a call, what it means to loop, and the lemmas about both. None of this runs.
 part of covers
 
 spec fn Covers.listed(self, away: Person) -> [Cover] {

@@ -63,16 +63,24 @@ pub fn Phones.connect(edit self, edit tx: Tx, person: Person) -> Session {
 pub fn Phones.disconnect(edit self, person: Person) { @connected.remove(person) }
 
 pub fn Phones.is_current(self, session: Session) -> Bool {
+  claim result == (@session_of(session.person) == session.number)
+
   @connected.get(session.person)?.session == session.number
 }
 
-pub fn Phones.is_connected(self, person: Person) -> Bool { @connected.has(person) }
+pub fn Phones.is_connected(self, person: Person) -> Bool {
+  claim result == (@session_of(person) is not none)
+
+  @connected.has(person)
+}
 
 pub fn Phones.everyone(self) -> Set<Person> { Set.of(@connected.keys()) }
 
 // Whatever others can send without limit has to wait or be dropped while this is true. Then nobody
 // can fill the server's memory, or get someone else disconnected, by flooding them.
 pub fn Phones.is_backed_up(self, person: Person) -> Bool {
+  claim result == (@outbox_of(person).size >= 65_536)
+
   @connected.get(person) is some(phone) and phone.outbox.size >= max_backlog
 }
 
