@@ -9,6 +9,9 @@
   dialed in yet.
 - **Is cover for a role or for a person?** For a person. Someone in surgery can't answer for any of
   their roles, so cover takes all of them. The person who covers has to agree.
+- **What becomes of cover when the stand-in leaves the staff?** It stays until it ends or is
+  cancelled, since the person who's away may still be in surgery. Meanwhile any offer that would send
+  more calls to that stand-in is refused.
 - **Is a conversation speech?** It's lines of text here, relayed between the two people.
 
 ## Rules that must always hold

@@ -87,31 +87,63 @@ A line that begins with `*` is a notice, and can come before or after any reply.
 | A connection that's ending | `BYE` with `replaced`, `revoked`, `shutdown`, `full`, `idle` or `too-long` |
 
 ## What's proved
-These take the library's word for how its tables and its store work.
+These take the library's word for how its tables and its store work, and cover the calls that return.
+Nothing proves that the server never panics. The proofs about the rota start from an empty one, and
+the rules that they prove aren't checked again when it's loaded from disk.
+
+**Holders**
 - A role has a holder exactly when one of its shifts is on, and its shifts never overlap. The holder
   is at the end of the chain of cover from the person on that shift, and isn't away.
-- Accepting a swap or cover leaves a holder for every role at every moment that had one. Only the
-  person who was asked can accept. A swap changes who has its two shifts, and no other shift.
-- No saved change makes cover loop, at any moment or through any number of people.
-- A call's search never picks the same person twice, or the caller, or someone who's away. It picks a
-  current holder of a role on its list, and gives up only when none is left that it can ring.
-- Timing out a ring never ends or alters a conversation, whatever the time is or the rota says. Nor
-  does any phone command or disconnection, except a hang-up or a disconnection by someone who's
-  recorded as being on that call.
+- Accepting a swap or cover leaves a holder for every role at every moment that had one. From then
+  on, each holder is on the staff, or would have held that role anyway. That's by the staff file as
+  it was when the request arrived, so someone who leaves later can still be a holder.
+- No saved change makes cover loop, at any moment or through any number of people. Cover is only
+  refused as a loop when it would be one.
+
+**Offers**
+- `ACCEPT` succeeds exactly when the offer is open, was made to that person and has nothing against
+  it: it hasn't lapsed, both people are on the staff, calls wouldn't end up with someone who has
+  left, a swap's shifts are unchanged, and a cover doesn't overlap, loop or go over the limit of 100.
+  The store may still fail to save it.
+- Then the cover is in force for the rest of its time, or the two shifts have changed hands. No other
+  shift changes, and nor does any other cover from then on.
+- Unless a request is from a coordinator, it changes no role, and no shift except by accepting a swap
+  between the two people who have those shifts. Nobody covers for someone except by accepting that
+  person's offer, and only that person or a coordinator can end it early.
+- An offer is just what its maker asked for, is never altered and has a number of its own.
+- Every change to the rota goes through `talk.save`, which succeeds only after the store has. That
+  passes it to `commands.apply`, which has these claims, so they'll cover any new command.
+
+**Calls**
+- One call never rings the same phone twice, however it climbs and whoever dials in again.
+- A call's ladder is the role and then each backup in order, with none twice. When the call is
+  placed, is declined, times out or loses the phone that's ringing, it rings the current holder of
+  the lowest role who is dialed in, isn't busy or the caller, and hasn't been rung. The caller is told
+  who that is. It ends as unanswered only if there's nobody like that.
+- Anyone who isn't in a call can call any role. The person who's being rung can answer or decline,
+  and nobody else can. The caller is told who answered. Words go only to the other person.
+- The record of who's on which call is right. Each call has two different people, who are both
+  dialed in and on no other call.
+- A conversation only ends when one of its own two people hangs up or disconnects, on the connection
+  that has their phone. No time-out or change to the rota ends or alters it.
+- Dialing in again leaves every call as it was, and the old connection's end then changes nothing.
+
+A phone is "rung" or "told" when the notice is added to what it has yet to be sent.
 
 ## What's only tested
-- That cover is refused as a loop only when it is one.
-- That connections stay open through a shift change.
-- That a call keeps one search throughout, climbs its backups in order and on time, and rings just
-  the phones that were picked. That the record of who's on which call is right, and that words and
-  explanations reach the right person.
-- The report of gaps, sign-in, who may do what else, and the parser.
+- That a notice is worded rightly and gets from there to the right connection, and that the reason
+  which it gives is true.
+- That the timer ends each ring on time, and that connections stay open through a shift change.
+- That `SAY` and `HANGUP` work when they should, and that a valid `COVER` or `SWAP` makes an offer.
+- Sign-in, and reading from the staff file who's on the staff and who's a coordinator. The proofs
+  trust these, and that each request is passed on with the right person, time and rota.
+- What a coordinator's commands do to the schedule, the lists, the report of gaps and the parser.
 - That confirmed changes survive crashes, power failures and a full disk.
 - Size: test/run.py has 1,000 roles and 2,000 people dialed in. slow/year.sh adds 1.2 million shifts,
   which take about 200 MB of memory.
 
 ## The code
 In src/, **schedule**, **covers** and **offers** make up the saved **rota**, and **loops** has the
-proof about cover. **search** chooses whom to ring, **exchange** holds the calls, **phones** holds
-what each person has yet to be sent, and **timer** ends rings. **talk** runs each connection, using
-**staff**, **protocol**, **commands**, **queries** and **gaps**.
+lemmas about cover. **search** chooses whom to ring, **exchange** holds the calls, **phones** holds
+the **notices** that each person has yet to be sent, and **timer** ends rings. **talk** runs each
+connection, using **staff**, **protocol**, **commands**, **queries** and **gaps**.
