@@ -406,6 +406,23 @@ test "when two people accept swaps for one shift at once, only one gets it" {
   })
 }
 
+// A change whose connection was lost may still be on its way to a slow disk.
+fn let_saves_finish() { wait(10s) }
+
+test "a swap whose connection is lost while it's being saved happens whole, a little later" {
+  with_server(() => {
+    plan_three_shifts()
+    id = offer("ann", "SWAP ward now ward +10h")
+    set_disk_fault(:slow(2s))
+    _ = transmit("bo", "ACCEPT {id}\n", 100ms)
+    redial("bo")
+    expect on_schedule("ward") == "ann bo cy" and send("bo", "OFFERS").starts_with("OK 1")
+
+    let_saves_finish()
+    expect on_schedule("ward") == "bo ann cy" and send("bo", "OFFERS") == "OK 0"
+  })
+}
+
 // This runs with a crash, a power loss, a full disk or a failed sync at each write in turn.
 test "whatever fails, a swap happens whole or not at all, and a confirmed one is kept" {
   with_server(() => {
@@ -413,6 +430,7 @@ test "whatever fails, a swap happens whole or not at all, and a confirmed one is
     id = offer("ann", "SWAP ward now ward +10h")
     reply = simulate(() => send("bo", "ACCEPT {id}"))
 
+    let_saves_finish()
     for person in ["cora", "bo"] { redial(person) }
     was_saved = on_schedule("ward") == "bo ann cy" and send("bo", "OFFERS") == "OK 0"
     was_dropped = on_schedule("ward") == "ann bo cy" and send("bo", "OFFERS").starts_with("OK 1")
@@ -467,6 +485,7 @@ test "whatever fails, cover is either in force or still on offer, and confirmed 
     id = offer("ann", "COVER bo now +2h")
     reply = simulate(() => send("bo", "ACCEPT {id}"))
 
+    let_saves_finish()
     redial("bo")
     (holder, offers) = (send("bo", "WHO ward"), send("bo", "OFFERS"))
     was_saved = holder == "OK bo is covering for ann, who is on the schedule" and offers == "OK 0"
