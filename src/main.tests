@@ -735,6 +735,17 @@ test "a line that's too long is refused, and the conversation goes on" {
   })
 }
 
+test "a phone rings while its owner is partway through a line that's too long" {
+  with_server(() => {
+    plan_ladder()
+    expect transmit("ann", "x".repeat(3_000), 100ms) == ""
+    expect send("nina", "CALL ward") == "OK 1"
+    expect hear("ann") == "* RING 1 nina ward: ann is on the schedule"
+    expect dial("ann", "") == Refusal.long_line.reply()
+    expect send("ann", "ANSWER 1") == "OK"
+  })
+}
+
 test "calls still go through when the disk is full" {
   with_server(() => {
     plan_ladder()
