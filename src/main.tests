@@ -746,6 +746,39 @@ test "a phone rings while its owner is partway through a line that's too long" {
   })
 }
 
+test "however a line arrives, notices don't wait for it, and it gets one reply" {
+  with_server(() => {
+    plan_ladder()
+    connect_nina_to_ann()
+
+    // The sizes are on each side of the limit, and of twice the limit.
+    size = each(5, 2_048, 2_049, 4_096, 4_097, 9_000)
+    words = "x".repeat(size - "SAY ".size)
+    line = "SAY {words}{each("", "\r")}"
+    for piece in line.bytes.chunks(each(1_024, 2_049, 10_000)) {
+      expect transmit("ann", piece.utf8_lossy(), 100ms) == ""
+      expect dial("nina", "SAY are you there?") == "OK"
+      expect hear("ann") == "* SAID 1 nina are you there?"
+    }
+
+    (reply, relayed) = if size <= 2_048 {
+      ("OK", "* SAID 1 ann {words}\n")
+    } else {
+      (Refusal.long_line.reply(), "")
+    }
+
+    expect dial("ann", "\nSAY yes") == "{reply}\nOK"
+    expect hear("nina") == "{relayed}* SAID 1 ann yes"
+  })
+}
+
+test "a line of any size has a minute to arrive" {
+  with_server(() => {
+    expect transmit("ann", "x".repeat(each(5, 2_049, 4_096, 9_000)), 59s) == ""
+    expect transmit("ann", "", 2s) == "* BYE idle"
+  })
+}
+
 test "calls still go through when the disk is full" {
   with_server(() => {
     plan_ladder()
