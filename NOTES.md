@@ -54,7 +54,8 @@
 - There can be 1,000 roles with 1,200 shifts each to come, and 100 covers and 100 open offers for
   each person. `GAPS` is refused if it would have over about 500,000 lines and names.
 - A name is up to 40 of a-z, 0-9, `-`, `.` and `_`, and begins with a letter.
-- A line is up to 2,048 bytes, and has a minute to arrive. A new connection has 30 seconds to say
-  `HELLO`, and after that may be silent for as long as it likes.
+- A line is up to 2,048 bytes, and has a minute to arrive. One that's too long has another minute
+  for each 2 KB.
+- A new connection has 30 seconds to say `HELLO`, and then may be silent for as long as it likes.
 - Someone with 64 KB of notices waiting counts as busy, can't be sent `SAY` and misses notices about
   offers and cover. Someone who reads nothing for a minute while the server is sending is dropped.

@@ -779,6 +779,14 @@ test "a line of any size has a minute to arrive" {
   })
 }
 
+test "a line that's too long has another minute for each 2 KB" {
+  with_server(() => {
+    expect transmit("ann", "x", 30s) == ""
+    expect transmit("ann", "x".repeat(3_000), 59s) == ""
+    expect transmit("ann", "", 2s) == "* BYE idle"
+  })
+}
+
 test "calls still go through when the disk is full" {
   with_server(() => {
     plan_ladder()

@@ -49,6 +49,7 @@ fn leave(session: Session) {
 
 // Sends notices and answers requests until the session is no longer valid, and returns why.
 fn serve(edit connection: listener.Connection, session: Session, token: Str) -> Text {
+  var is_too_long = false  // whether the start of the line that's arriving has been dropped
   loop {
     connection.mark_idle()
     line = connection.read_line_or(
@@ -56,10 +57,11 @@ fn serve(edit connection: listener.Connection, session: Session, token: Str) -> 
       phones.wake_key(session.person),
       () => shared_state.read(Live, live => live.phones.has_news(session)),
     ) catch :too_long {
-      // Pasting too much shouldn't cut off a conversation.
-      connection.skip_line()
-      connection.send("{Refusal.long_line.reply()}\n")
-      continue
+      // Pasting too much shouldn't cut off a conversation. It's dropped a piece at a time, so that
+      // a ring needn't wait for the end of it.
+      connection.skip(max_line_size)
+      is_too_long = true
+      none
     }
 
     if staff.identify(connection.socket, token) != session.person { return "revoked" }
@@ -70,7 +72,10 @@ fn serve(edit connection: listener.Connection, session: Session, token: Str) -> 
       connection.flush()  // A ring mustn't wait for a request that's slow to answer.
     }
 
-    if line is some(request) { connection.send("{reply_to(session, request)}\n") }
+    request = line else continue
+    reply = if is_too_long { Refusal.long_line.reply() } else { reply_to(session, request) }
+    is_too_long = false
+    connection.send("{reply}\n")
   }
 }
 
