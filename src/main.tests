@@ -43,6 +43,11 @@ fn remove_from_staff(person: Str) {
   reload_config([("staff", staff_file(everyone.filter(other => other != person)))])
 }
 
+// This is what's done when a phone is lost.
+fn replace_token(person: Str) {
+  reload_config([("staff", staff_file(everyone).replace(token_of(person), "a-new-token-for-them"))])
+}
+
 // Sends text on the named connection, which stays open, and returns the lines that arrive.
 fn transmit(connection: Str, text: Str, patience: Duration) -> Text {
   write_bytes(connection, text, patience).bytes().utf8_lossy().trim_end()
@@ -820,6 +825,15 @@ test "a coordinator is told which roles will have nobody reachable, and why" {
     remove_from_staff("bo")
     expect send("cora", "GAPS {dusk} {dawn}")
       == "OK 2\nregistrar {dusk} {dawn} unstaffed\nward {dusk} {dawn} offline ann"
+  })
+}
+
+test "a lost phone doesn't count as reachable once its token has been replaced" {
+  with_server(() => {
+    (dusk, dawn) = ("2999-01-08T20:00:00Z", "2999-01-09T08:00:00Z")
+    plan(["ROLE ward", "SHIFT ward ann {dusk} {dawn}"])
+    replace_token("ann")
+    expect send("cora", "GAPS {dusk} {dawn}") == "OK 1\nward {dusk} {dawn} offline ann"
   })
 }
 
