@@ -810,6 +810,104 @@ test "a shutdown is announced" {
   })
 }
 
+// ## Tokens that are withdrawn
+
+// Makes the person's token stop working for them, in each way that there is.
+fn withdraw_token(person: Str) {
+  match each("removed", "replaced", "given to someone else") {
+    "removed" => remove_from_staff(person)
+    "replaced" => replace_token(person)
+    else => {
+      others = staff_file(everyone.filter(other => other != person))
+      changed = "{person} 1 a-new-token-for-them\nzed 1 {token_of(person)}\n"
+      reload_config([("staff", others + changed)])
+    }
+  }
+}
+
+// Leaves the person's connection in each state that it can wait in.
+fn occupy(person: Str) {
+  match each("silent", "mid-line", "mid-long-line", "saving", "not reading") {
+    "silent" => {}
+    "mid-line" => _ = transmit(person, "WHO", 100ms)
+    "mid-long-line" => _ = transmit(person, "x".repeat(3_000), 100ms)
+    "saving" => {
+      set_disk_fault(:slow(10s))
+      _ = transmit(person, "COVER dee +2h +3h\n", 100ms)
+    }
+    else => {
+      // The replies begin once the change is saved, and are more than the connection holds.
+      set_disk_fault(:slow(1s))
+      _ = transmit(person, "COVER dee +2h +3h\n{"HELP\n".repeat(400)}", 100ms)
+      wait(5s)
+    }
+  }
+}
+
+test "to everyone else, a phone whose token is withdrawn has dropped out there and then" {
+  with_server(() => {
+    plan_ladder()
+    plan(["ROLE desk", "SHIFT desk ann now +1h"])
+    (other, notice) = match each("idle", "calling", "rung", "talking") {
+      "idle" => ("nina", "")
+      "calling" => {
+        expect send("ann", "CALL registrar") == "OK 1"
+        ("bo", "* ENDED 1 dropped")
+      }
+      "rung" => {
+        expect send("nina", "CALL ward") == "OK 1"
+        ("nina", "* RINGING 1 bo registrar")
+      }
+      else => {
+        connect_nina_to_ann()
+        ("nina", "* ENDED 1 dropped")
+      }
+    }
+
+    occupy("ann")
+    _ = hear(other)
+    withdraw_token("ann")
+    expect hear(other) == notice
+    expect send("cora", "GAPS now +1m").starts_with("OK 1\ndesk ")
+    expect dial("cy", "CALL desk").ends_with(" desk: ann isn't dialed in")
+
+    wait(30s)
+    expect hear("ann").ends_with("* BYE revoked")
+  })
+}
+
+test "a request that was held up isn't run once its token has been withdrawn" {
+  with_server(() => {
+    plan_ladder()
+    expect send("cora", "CALL ward") == "OK 1"
+    expect send("ann", "ANSWER 1") == "OK"
+
+    // The request waits for a slow change, and then behind more words than the connection holds.
+    words = "x".repeat(2_000)
+    set_disk_fault(:slow(10s))
+    _ = transmit("cora", "ROLE icu\nUNSHIFT ward now\n", 100ms)
+    for _ in 0..33 { expect send("ann", "SAY {words}") == "OK" }
+    wait(30s)
+
+    withdraw_token("cora")
+    set_disk_fault(:ok)
+    expect hear("cora").lines().last_items(2) == ["* SAID 1 ann {words}", "* BYE revoked"]
+    expect send("nina", "WHO ward") == "OK ann is on the schedule"
+  })
+}
+
+test "a reload disturbs nobody whose token still works, and nor does a bad staff file" {
+  with_server(() => {
+    plan_ladder()
+    connect_nina_to_ann()
+    reload_config([
+      ("staff", each(staff_file(everyone), staff_file(["ann", "nina"]), "", "nina\n")),
+    ])
+    expect dial("nina", "SAY still here") == "OK"
+    expect hear("ann") == "* SAID 1 nina still here"
+  })
+}
+
 // ## Gaps
 
 test "a coordinator is told which roles will have nobody reachable, and why" {
