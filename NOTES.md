@@ -37,7 +37,9 @@
 - A shift that has begun can still be swapped. The rota keeps no history of what's over.
 - A role can't be retired while it has shifts to come or is another's backup.
 - Taking someone off the staff doesn't change the rota. Calls pass them by, and `GAPS` counts them
-  as nobody. Their connection is closed as soon as it sends or would be sent anything.
+  as nobody.
+- When a token is removed or replaced, a phone that dialed in with it drops out at once, which ends
+  its conversation or passes on its ring. A request that it had waiting isn't begun.
 
 ### Calls
 - A person is in one call at a time, and is busy while they call, are rung or talk. Nobody queues:

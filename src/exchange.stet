@@ -170,7 +170,7 @@ pub fn Exchange.leave(edit self, edit tx: Tx, session: Session, present: Present
 
   // Their phone goes last, since both ends of a call are always dialed in.
   prove not @engaged.has(session.person)
-  @phones.disconnect(session.person)
+  @phones.disconnect(edit tx, session.person)
 }
 
 pub fn Exchange.take_outbox(edit self, session: Session) -> Text? { @phones.take_outbox(session) }

@@ -1,6 +1,5 @@
 // Times and staff lists for tests.
 import system { FakeDisk }
-import server/config
 import ./staff { Staff }
 import ./window { Window }
 
@@ -9,9 +8,7 @@ pub fn staff_of(people: [Str]) -> Staff {
   lines = people.map(person => "{person} 0 the-secret-token-of-{person}\n")
   var disk = FakeDisk.new()
   disk.files["staff"] = copy lines.join("").bytes
-  with Fs, Disk, FileInfo, FileControl = take disk {
-    Staff(Frozen.of(config.tokens_from_file("staff")))
-  }
+  with Fs, Disk, FileInfo, FileControl = take disk { staff.load("staff") }
 }
 
 // Times are in hours from an arbitrary start.

@@ -3,11 +3,11 @@ import cli
 import net
 import system
 import tasks
-import server/config
 import server/listener
 import server/saved_state
 import ./exchange { Live }
 import ./rota { database }
+import ./staff { Roster }
 import ./talk
 import ./timer
 
@@ -39,7 +39,7 @@ fn run_listener(options: Options, staff_file: Path) {
     connection => talk.handle_connection(edit connection),
     talk.send_goodbye,
     background: () => {
-      _ = tasks.all(() => timer.run(options.ring), () => config.reload_tokens(staff_file, forever))
+      _ = tasks.all(() => timer.run(options.ring), () => staff.follow(staff_file))
     },
   )
   if not has_listened { tasks.quit(1) }
@@ -52,9 +52,8 @@ fn main() {
   options = cli.read<Options>("switchboard")
   data: Path = options.data?.path() else "data"
   staff_file = options.staff.path()
-  var tokens = config.LiveTokensState.new(config.tokens_from_file(staff_file))
   with Live = exchange.new(options.ring),
-      config.LiveTokens = edit tokens,
+      Roster = staff.Latest(staff.load(staff_file)),
       saved_state.Store = database.open_in(data, saved_state.Options {}) {
     database.upkeep().run(() => run_listener(options, staff_file))
   }

@@ -60,7 +60,10 @@ pub fn Phones.connect(edit self, edit tx: Tx, person: Person) -> Session {
   Session { person, number: @sessions }
 }
 
-pub fn Phones.disconnect(edit self, person: Person) { @connected.remove(person) }
+pub fn Phones.disconnect(edit self, edit tx: Tx, person: Person) {
+  @connected.remove(person)
+  tx.wake_all(wake_key(person))  // in case their connection is still open
+}
 
 pub fn Phones.is_current(self, session: Session) -> Bool {
   claim result == (@session_of(session.person) == session.number)
@@ -117,7 +120,7 @@ pub fn Phones.has_news(self, session: Session) -> Bool {
   not @is_current(session) or @connected.at(session.person).outbox != ""
 }
 
-// Returns none if the session has been replaced.
+// Returns none if the session no longer has the phone.
 pub fn Phones.take_outbox(edit self, session: Session) -> Text? {
   if not @is_current(session) { return none }
   replace(edit @connected.at_to_edit(session.person).outbox, "")

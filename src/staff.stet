@@ -1,7 +1,9 @@
 // Who may dial in. The staff file lists them, and can change while the server runs.
 import net
+import settings
+import tasks
 import server/auth_throttle
-import server/config { LiveTokens }
+import server/config
 import ./names { Person }
 
 const coordinator_level = 1
@@ -13,7 +15,7 @@ const min_token_size = 16
 // Returns whose token this is, or none if it's nobody's.
 pub fn identify(socket: net.Conn, token: Str) -> Person? {
   if token.size < min_token_size { return none }
-  match auth_throttle.verify_token_text(socket, token, LiveTokens.tokens().value) {
+  match auth_throttle.verify_token_text(socket, token, current().tokens.value) {
     :valid(name) => {
       person = Person.of(name)
       if person is none {
@@ -26,12 +28,12 @@ pub fn identify(socket: net.Conn, token: Str) -> Person? {
   }
 }
 
+pub fn is_token_of(person: Person, socket: net.Conn, token: Str) -> Bool {
+  identify(socket, token) == person
+}
+
 // The staff at one moment.
 pub type Staff { tokens: Frozen<config.Tokens> }
-
-pub fn Staff.new(tokens: Frozen<config.Tokens>) -> Staff { Staff { tokens } }
-
-pub fn current() -> Staff { Staff(LiveTokens.tokens()) }
 
 pub fn Staff.has(self, person: Person) -> Bool { @tokens.has(person) }
 
@@ -39,4 +41,44 @@ pub fn Staff.everyone(self) -> Set<Text> { Set.of(@tokens.names()) }
 
 pub fn Staff.is_coordinator(self, person: Person) -> Bool {
   @tokens.names_with(coordinator_level).has(person)
+}
+
+// ## The staff file
+
+pub shared port Roster = Latest { get, set }
+
+pub type Latest { staff: Staff }
+
+pub fn Latest.new(staff: Staff) -> Latest { Latest { staff } }
+
+fn Latest.get(self) -> Staff { @staff }
+
+fn Latest.set(edit self, take staff: Staff) { @staff = staff }
+
+const reloaded = tasks.Notify.new()
+
+pub fn current() -> Staff { Roster.get() }
+
+pub fn load(file: Path) -> Staff { Staff { tokens: Frozen.of(config.tokens_from_file(file)) } }
+
+// Reads the file again at each SIGHUP. If it can't be read, that's logged and the staff stay.
+pub fn follow(file: Path) {
+  settings.on_reload(
+    [file],
+    forever,
+    _ => load(file),
+    staff => {
+      Roster.set(staff)
+      reloaded.wake_all()
+    },
+  )
+}
+
+// Returns true as soon as the token isn't this person's, or false if the task is canceled.
+pub fn wait_until_revoked(person: Person, socket: net.Conn, token: Str) -> Bool {
+  while is_token_of(person, socket, token) {
+    if reloaded.wait() is not :woke { return false }
+  }
+
+  true
 }

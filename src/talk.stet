@@ -3,6 +3,7 @@ import cores
 import error
 import net
 import shared_state
+import tasks
 import server/listener
 import server/rules
 import server/saved_state
@@ -35,8 +36,22 @@ pub fn handle_connection(edit connection: listener.Connection) {
 
   // Someone on call may be silent all night. TCP keepalive drops a connection that has died.
   connection.idle_timeout = forever
-  farewell = serve(edit connection, signed_in.session, token)
+  (socket, session) = (connection.socket, signed_in.session)
+  tasks.cancel_when(
+    () => serve(edit connection, session, token),
+    () => leave_when_revoked(socket, session, token),
+  )
+
+  farewell = if staff.is_token_of(me, socket, token) { "replaced" } else { "revoked" }
   connection.send("* BYE {farewell}\n")
+}
+
+// This has a task of its own, so that the phone goes at once even if the connection is stuck.
+fn leave_when_revoked(socket: net.Conn, session: Session, token: Str) {
+  if staff.wait_until_revoked(session.person, socket, token) {
+    leave(session)
+    _ = tasks.sleep(forever)  // Returning would cancel `serve` partway through a reply.
+  }
 }
 
 // However the connection ends, even in a panic, this is dropped, and that runs the cleanup.
@@ -47,8 +62,8 @@ fn leave(session: Session) {
   shared_state.change(Live, (live, tx) => live.leave(edit tx, session, present))
 }
 
-// Sends notices and answers requests until the session is no longer valid, and returns why.
-fn serve(edit connection: listener.Connection, session: Session, token: Str) -> Text {
+// Sends notices and answers requests until the session is no longer valid.
+fn serve(edit connection: listener.Connection, session: Session, token: Str) {
   var is_too_long = false  // whether the start of the line that's arriving has been dropped
   loop {
     connection.mark_idle()
@@ -64,15 +79,17 @@ fn serve(edit connection: listener.Connection, session: Session, token: Str) -> 
       none
     }
 
-    if staff.identify(connection.socket, token) != session.person { return "revoked" }
-    notices =
-      shared_state.change(Live, (live, _) => live.take_outbox(session)) else return "replaced"
+    if not staff.is_token_of(session.person, connection.socket, token) { return }
+    notices = shared_state.change(Live, (live, _) => live.take_outbox(session)) else return
     if notices != "" {
       connection.send(notices)
       connection.flush()  // A ring mustn't wait for a request that's slow to answer.
     }
 
     request = line else continue
+
+    // Sending the notices may have taken a long time.
+    if not staff.is_token_of(session.person, connection.socket, token) { return }
     reply = if is_too_long { Refusal.long_line.reply() } else { reply_to(session, request) }
     is_too_long = false
     connection.send("{reply}\n")
