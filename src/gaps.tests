@@ -92,3 +92,10 @@ test "a report that's too long is refused, and not cut short" {
   expect find(rota_after([]), hours(0, 1), presence_of, 3).size == 3
   expect find(rota_after([]), hours(0, 1), presence_of, 2) fails :too_long
 }
+
+test "a short report isn't refused because of the number of shifts in it" {
+  rota = rota_after([:shift(:ward, :bo, 0, 0), :shift(:ward, :bo, 1, 1), :shift(:ward, :bo, 2, 2)])
+
+  // There's a line for each of the three roles, and one name.
+  expect find(rota, hours(0, 3), presence_of, 4).size == 3
+}
