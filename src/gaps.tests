@@ -99,3 +99,17 @@ test "a short report isn't refused because of the number of shifts in it" {
   // There's a line for each of the three roles, and one name.
   expect find(rota, hours(0, 3), presence_of, 4).size == 3
 }
+
+test "a report is refused just when it has more lines and names than the limit" (
+  steps: List<Step>,
+  a: Hour,
+  b: Hour,
+) {
+  rota = rota_after(steps)
+  whole = find(rota, span(a, b), presence_of)
+  size = whole.size + whole.sum(gap => gap.offline.size)
+  expect find(rota, span(a, b), presence_of, size) == whole
+  if size > 0 {
+    expect find(rota, span(a, b), presence_of, size - 1) fails :too_long
+  }
+}
