@@ -54,7 +54,7 @@
 
 ### Limits
 - There can be 1,000 roles with 1,200 shifts each to come, and 100 covers and 100 open offers for
-  each person. `GAPS` is refused if it would have over about 500,000 lines and names.
+  each person. `GAPS` is refused if it would have over 500,000 lines and names.
 - A name is up to 40 of a-z, 0-9, `-`, `.` and `_`, and begins with a letter.
 - A line is up to 2,048 bytes, and has a minute to arrive. One that's too long has another minute
   for each 2 KB.

@@ -4,7 +4,7 @@ import ./refusal { Refusal }
 import ./rota { Rota }
 import ./window { Window }
 
-const max_report_size = 500_000  // stretches of time, and names in them
+const max_report_size = 500_000  // lines, and names in them
 
 // `offline` is who would be rung if they dialed in. If it's empty, the rota itself has a hole.
 pub data Gap { role: RoleName, window: Window, offline: List<Person> }
@@ -14,6 +14,10 @@ pub type Presence = dialed_in | offline | not_on_staff
 pub fn Gap.describe(self) -> Text {
   cause = if @offline.is_empty() { "unstaffed" } else { "offline {@offline.join(" ")}" }
   "{@role} {@window.format()} {cause}"
+}
+
+fn Gap.carries_on_from(self, last: Gap) -> Bool {
+  last.role == @role and last.window.until == @window.from and last.offline == @offline
 }
 
 // Returns each role's gaps in order of time.
@@ -33,9 +37,14 @@ pub fn find(
     while from < during.until {
       (until, unreachable) = look_up_ladder(ladder, timelines, from, presence)
       if unreachable is some(offline) {
-        size += 1 + offline.size
-        if size > max_size { fail Refusal.too_long }
-        extend(edit gaps, Gap { role, window: Window { from, until }, offline })
+        gap = Gap { role, window: Window { from, until }, offline }
+        if gaps.last() is some(last) and gap.carries_on_from(last) {
+          gaps[gaps.size - 1].window = Window { from: last.window.from, until }
+        } else {
+          size += 1 + offline.size
+          if size > max_size { fail Refusal.too_long }
+          gaps.push(gap)
+        }
       }
 
       from = until
@@ -53,7 +62,11 @@ fn timeline(rota: Rota, role: RoleName, during: Window) -> List<Stint> {
   var stints = List<Stint>(), from = during.from
   while from < during.until {
     until = min(next_change(rota, role, from) else during.until, during.until)
-    stints.push(Stint { holder: rota.holder(role, from)?.person, until })
+    holder = rota.holder(role, from)?.person
+
+    // Each stint is work for every role below this one, even if it adds no line to the report.
+    if stints.last() is some(last) and last.holder == holder { _ = stints.pop() }
+    stints.push(Stint { holder, until })
     from = until
   }
 
@@ -103,16 +116,4 @@ fn next_change(rota: Rota, role: RoleName, moment: Moment) -> Moment? {
   }
 
   earliest
-}
-
-// Adds a gap, as part of the last one if it carries straight on from it.
-fn extend(edit gaps: List<Gap>, take gap: Gap) {
-  if gaps.last() is some(last)
-      and last.role == gap.role
-      and last.window.until == gap.window.from
-      and last.offline == gap.offline {
-    gaps[gaps.size - 1].window = Window { from: last.window.from, until: gap.window.until }
-  } else {
-    gaps.push(gap)
-  }
 }
