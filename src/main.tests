@@ -1,5 +1,6 @@
 // These tests run the real main on a simulated network, disk and clock.
 import tasks
+import time
 import server/scenarios {
   close, move_clock, power_loss, reload_config, set_disk_fault, send_sigterm, start, wait,
   write_bytes,
@@ -46,6 +47,12 @@ fn remove_from_staff(person: Str) {
 // This is what's done when a phone is lost.
 fn replace_token(person: Str) {
   reload_config([("staff", staff_file(everyone).replace(token_of(person), "a-new-token-for-them"))])
+}
+
+// A scene begins on 2027-03-01.
+fn move_clock_to(date: Str) {
+  moment = time.parse(date) else panic("{date} isn't a time")
+  move_clock(moment - Moment.from_ms(scenarios.checkpoint().at))
 }
 
 // Sends text on the named connection, which stays open, and returns the lines that arrive.
@@ -303,6 +310,16 @@ test "cover is ended early by the person who's away or a coordinator" {
     expect refusal("bo", "UNCOVER ann now") == "not-allowed"
     expect send(each("ann", "cora"), "UNCOVER ann now") == "OK"
     expect refusal("ann", "UNCOVER ann now") == "no-such-cover"
+  })
+}
+
+test "cover that's over can't be cancelled" {
+  with_server(() => {
+    agree_cover("ann", "bo", "2027-03-02T08:00:00Z 2027-03-02T12:00:00Z")
+    agree_cover("ann", "bo", "2027-03-02T12:00:00Z 2027-03-02T16:00:00Z")
+    move_clock_to("2027-03-02T12:30:00Z")
+    expect refusal("ann", "UNCOVER ann 2027-03-02T11:00:00Z") == "past"
+    expect hear("bo") == ""
   })
 }
 
