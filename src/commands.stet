@@ -84,6 +84,15 @@ pub fn apply(edit rota: Rota, change: Change, context: Context) -> Outcome {
     }
   }
 
+  // Whoever is told that they've cancelled cover has given back some calls that are still to come.
+  claim if succeeds and change is :arrange(:end_cover(away, _)) {
+    any moment: Moment {
+      context.now <= moment
+        and was.covers.next(away, moment) is not none
+        and rota.covers.next(away, moment) is none
+    }
+  }
+
   // An offer is only made by the person that it's from, and is never altered. It gets a new number.
   claim every id: OfferId {
     if succeeds
