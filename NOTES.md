@@ -34,7 +34,8 @@
   of its shifts ends, and is refused if either shift has changed or its maker has left the staff.
 - An offer is refused with `stand-in-left` if, at any moment of it, the calls that it hands over would
   end up with someone who has left the staff. That holds even if there are no such calls yet.
-- A shift that has begun can still be swapped. The rota keeps no history of what's over.
+- A shift that has begun can still be swapped. The rota keeps no history, so a shift or a cover
+  that's over can't be changed or cancelled.
 - A role can't be retired while it has shifts to come or is another's backup.
 - Taking someone off the staff doesn't change the rota. Calls pass them by, and `GAPS` counts them
   as nobody.

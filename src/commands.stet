@@ -172,7 +172,7 @@ fn arrange(edit rota: Rota, change: Arrangement, context: Context) -> Outcome {
     :end_cover(away, moment) => {
       // Whoever is covering can't end it, since calls would go back to someone in surgery.
       if away != me { context.check_coordinator() }
-      cover = rota.covers.end(away, moment)
+      cover = rota.covers.end(away, moment, now)
       Outcome {
         notice: "UNCOVERED {away} {cover.by} {cover.window.format()}",
         affected: [away, cover.by],

@@ -204,7 +204,11 @@ pub fn Covers.add(edit self, away: Person, cover: Cover) {
 }
 
 // Ends the cover that's in force at that moment, and returns it.
-pub fn Covers.end(edit self, away: Person, moment: Moment) -> Cover {
+pub fn Covers.end(edit self, away: Person, moment: Moment, now: Moment) -> Cover {
+  claim if succeeds {
+    now < result.window.until and (old self).next(away, max(now, result.window.from)) is not none
+  }
+
   claim every person: Person, at: Moment {
     @next(person, at)
       == if succeeds and person == away and result.window.has(at) {
@@ -215,6 +219,7 @@ pub fn Covers.end(edit self, away: Person, moment: Moment) -> Cover {
   }
 
   ended = @of(away).first_where(cover => cover.window.has(moment)) else fail Refusal.no_such_cover
+  if ended.window.is_over(now) { fail Refusal.past }
   @keep_only(away, cover => cover != ended)
   ended
 }

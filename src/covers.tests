@@ -86,10 +86,10 @@ test "covers agree with the model" (steps: List<Step>) {
         }
       }
       :end(away, at) => if model.get((away, at))?.step is some(ended) {
-        _ = covers.end(away.name, hour(at))
+        _ = covers.end(away.name, hour(at), hour(0))
         model.retain((_, entry) => entry.step != ended)
       } else {
-        expect covers.end(away.name, hour(at)) fails :no_such_cover
+        expect covers.end(away.name, hour(at), hour(0)) fails :no_such_cover
       }
     }
 
