@@ -11,7 +11,20 @@
   their roles, so cover takes all of them. The person who covers has to agree.
 - **What becomes of cover when the stand-in leaves the staff?** It stays until it ends or is
   cancelled, since the person who's away may still be in surgery. Meanwhile any offer that would send
-  more calls to that stand-in is refused.
+  more calls to that stand-in is refused. `WHO` still names them, with no warning, and calls pass
+  over the person who's away even if they're dialed in. Only `GAPS` shows the hole. The alternative
+  is to end such cover and tell both people.
+- **Must words that got `OK` arrive?** `OK` to `SAY` means that they were passed on. If they go to a
+  connection that has died unnoticed, they're lost, and neither person is told, even when the
+  listener dials in again and resumes the call. The cure is for phones to acknowledge each line,
+  which changes the protocol.
+- **Should a phone ring while its own request is being answered?** It gets no notices until the
+  reply. So if the disk stalls, or a report takes longer than a ring, the call climbs and says that
+  they "didn't answer". A year's `GAPS` takes about a second with few backups, and over two minutes
+  with 1,000 roles in one ladder. The alternative is to count such a phone as busy.
+- **Should a mistake in the staff file make it be refused?** A person whose token is too short can't
+  dial in, but counts as on the staff, so `GAPS` calls them offline. Two lines with one name are one
+  person, who's a coordinator by either token if either line says so.
 - **Is a conversation speech?** It's lines of text here, relayed between the two people.
 
 ## Rules that must always hold
@@ -32,6 +45,8 @@
 - A person has one cover at a time. Covers are a loop only if they're all in force at one moment.
 - An offer is checked when it's made and again when it's accepted. It lapses when its cover or either
   of its shifts ends, and is refused if either shift has changed or its maker has left the staff.
+- Cover that's accepted late begins then, as `COVERS` shows. The limit of 100 covers is only checked
+  at that point, so it's the stand-in who is refused.
 - An offer is refused with `stand-in-left` if, at any moment of it, the calls that it hands over would
   end up with someone who has left the staff. That holds even if there are no such calls yet.
 - A shift that has begun can still be swapped. The rota keeps no history, so a shift or a cover
@@ -47,7 +62,8 @@
   a call passes at once over anyone who's busy, isn't dialed in or is the caller.
 - Each time a call moves on, it starts again from the role that was called, and skips whoever it has
   rung. So it finds a new holder, or one who has become free. Its backups are fixed when it's placed.
-- A phone that's ringing when a shift changes or cover begins rings on, and can be answered.
+- A phone that's ringing when a shift changes or cover begins rings on, and can be answered. The
+  reason that the caller is given is the one from when it began to ring.
 - If a stand-in doesn't answer, the call climbs. It doesn't go back to the person who's away.
 - A person has one connection. A new one takes over from the old, along with any call. A phone
   command that was still waiting on the old one is refused with `replaced`.

@@ -47,7 +47,7 @@ what they see.
 ## The protocol
 A request is a line of UTF-8, and the first is `HELLO token`. Each gets one reply: `OK …`, or
 `ERR code explanation`. A list is `OK n` and then n lines. After `ERR maybe-saved` or no reply, a
-change to the rota may or may not have been made.
+change to the rota may or may not have been made, and on a slow disk may still be on its way.
 
 A time is `now`, a time from now such as `+90m`, or one such as `2027-01-08T20:00:00+01:00`. Replies
 use UTC. A shift or a cover is named by any time within it.
@@ -109,7 +109,8 @@ the rules that they prove aren't checked again when it's loaded from disk.
   shift changes, and nor does any other cover from then on.
 - Unless a request is from a coordinator, it changes no role, and no shift except by accepting a swap
   between the two people who have those shifts. Nobody covers for someone except by accepting that
-  person's offer, and only that person or a coordinator can end it early.
+  person's offer, and only that person or a coordinator can end it early. `UNCOVER` only succeeds if
+  it gives back calls that are still to come.
 - An offer is just what its maker asked for, is never altered and has a number of its own.
 - Every change to the rota goes through `talk.save`, which succeeds only after the store has. That
   passes it to `commands.apply`, which has these claims, so they'll cover any new command.
@@ -125,7 +126,8 @@ the rules that they prove aren't checked again when it's loaded from disk.
 - The record of who's on which call is right. Each call has two different people, who are both
   dialed in and on no other call.
 - A conversation only ends when one of its own two people hangs up or disconnects, on the connection
-  that has their phone. No time-out or change to the rota ends or alters it.
+  that has their phone. No time-out or change to the rota ends or alters it. Having one's token
+  withdrawn counts as disconnecting.
 - Dialing in again leaves every call as it was, and the old connection's end then changes nothing.
 
 A phone is "rung" or "told" when the notice is added to what it has yet to be sent.
@@ -135,6 +137,8 @@ A phone is "rung" or "told" when the notice is added to what it has yet to be se
   which it gives is true.
 - That the timer ends each ring on time, and that connections stay open through a shift change.
 - That `SAY` and `HANGUP` work when they should, and that a valid `COVER` or `SWAP` makes an offer.
+- That `UNCOVER` and `REJECT` work when they should, and that nobody can reject others' offers.
+- That a phone drops out as soon as its token is withdrawn, and that a reload drops nobody else.
 - Sign-in, and reading from the staff file who's on the staff and who's a coordinator. The proofs
   trust these, and that each request is passed on with the right person, time and rota.
 - What a coordinator's commands do to the schedule, the lists, the report of gaps and the parser.

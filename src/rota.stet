@@ -114,7 +114,7 @@ pub spec fn Rota.carries_out(self, earlier: Rota, offer: Offer, now: Moment) -> 
   }
 }
 
-// An offer that couldn't be accepted now is refused at once. It's checked again when it's accepted.
+// An offer with something against it is refused at once. It's checked again when it's accepted.
 pub fn Rota.propose(edit self, offer: Offer, staff: Staff, now: Moment) -> OfferId {
   claim if succeeds {
     (old self).allows(offer, staff, now) and @offers.lookup(result) == offer
