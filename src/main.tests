@@ -705,6 +705,35 @@ test "a call moves with its people to their new connections" {
   })
 }
 
+test "when a new connection takes over a conversation, the other person is told" {
+  with_server(() => {
+    plan_ladder()
+    connect_nina_to_ann()
+    why = "ward: ann is on the schedule"
+    expect dial("nina", "SAY Bed 4 is allergic to penicillin") == "OK"
+    expect dial("ann 2", "HELLO {token_of("ann")}") == "OK ann\n* RESUMED 1 talking nina {why}"
+    expect hear("nina") == "* REDIALED 1 ann"
+    expect dial("nina 2", "HELLO {token_of("nina")}") == "OK nina\n* RESUMED 1 talking ann {why}"
+    expect hear("ann 2") == "* REDIALED 1 nina"
+
+    expect dial("nina 2", "SAY No penicillin") == "OK"
+    expect dial("ann 2", "SAY Got it") == "* SAID 1 nina No penicillin\nOK"
+    expect hear("nina 2") == "* SAID 1 ann Got it"
+  })
+}
+
+test "nobody is told of a new connection while the call is still ringing" {
+  with_server(() => {
+    plan_ladder()
+    expect send("nina", "CALL ward") == "OK 1"
+    expect dial("ann 2", "HELLO {token_of("ann")}")
+      == "OK ann\n* RESUMED 1 rung-by nina ward: ann is on the schedule"
+    expect hear("nina") == ""
+    expect send("nina 2", "HELLO {token_of("nina")}") == "OK nina"
+    expect hear("ann 2") == ""
+  })
+}
+
 test "a request that was held up on an old connection can't end the call on the new one" {
   with_server(() => {
     plan_ladder()
