@@ -74,6 +74,12 @@ pub type Exchange {
   claim every pub method except [act, leave] {
     every id: CallId { @keeps(old self, id) }
   }
+  // **No silent moves.** If a conversation goes on over a new connection, the other person is told.
+  claim every pub method {
+    every id: CallId, person: Person {
+      if @has_moved(old self, id, person) { @has_warned(old self, id, person) }
+    }
+  }
   // Nobody loses their phone, except as `join` and `leave` say.
   claim every method except [join, leave] {
     every person: Person {
@@ -89,6 +95,24 @@ spec fn Exchange.conversation(self, id: CallId) -> Call? {
 // Whether a conversation that was going on in `earlier` still is, between the same two people.
 spec fn Exchange.keeps(self, earlier: Exchange, id: CallId) -> Bool {
   earlier.conversation(id) is none or identical(@conversation(id), earlier.conversation(id))
+}
+
+// Whether this person's end of a conversation is on another connection than it was in `earlier`.
+spec fn Exchange.has_moved(self, earlier: Exchange, id: CallId, person: Person) -> Bool {
+  earlier.conversation(id) is some(call)
+    and call.is_with(person)
+    and @conversation(id) is not none
+    and @phones.session_of(person) != earlier.phones.session_of(person)
+}
+
+// Whether the other end is to be sent `REDIALED`, either just now or from an earlier time.
+spec fn Exchange.has_warned(self, earlier: Exchange, id: CallId, person: Person) -> Bool {
+  call = earlier.conversation(id) else return false
+  other = if person == call.search.caller { call.callee } else { call.search.caller }
+  notice = Notice.redialed(id, person)
+  @phones.outbox_of(other) == earlier.phones.outbox_of(other) + notice.line().bytes
+    or (earlier.phones.is_waiting(other, notice)
+      and @phones.outbox_of(other) == earlier.phones.outbox_of(other))
 }
 
 spec fn Exchange.keeps_all_but(self, earlier: Exchange, id: CallId) -> Bool {

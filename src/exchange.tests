@@ -40,6 +40,7 @@ type Day {
   sessions: Map<Person, Session> = Map(),
   displays: Map<Person, Display> = Map(),
   rings: Set<(CallId, Person)> = Set(),
+  warnings_due: Map<Person, Text> = Map(),  // the REDIALED that each person should see next
 }
 
 fn Day.present(self) -> Present {
@@ -57,6 +58,14 @@ fn Day.play(edit self, step: Step) {
   var tx = Tx.for_test()
   match step {
     :dial_in(member) => {
+      for other, display in @displays {
+        if other != member.name
+            and display is :talking(id)
+            and @displays.get(member.name) == display {
+          @warnings_due[other] = "* REDIALED {id} {member.name}"
+        }
+      }
+
       @sessions[member.name] = @live.join(edit tx, member.name)
       _ = @displays.get_or_insert(member.name, :idle)
     }
@@ -93,6 +102,8 @@ fn Day.play(edit self, step: Step) {
     notices = @live.take_outbox(session) else panic("the session is current")
     for notice in notices.lines() { @show(person, notice) }
   }
+
+  expect @warnings_due.is_empty()
 }
 
 fn call_id(word: Str) -> CallId { CallId(word.to_int() else panic("{word} isn't a number")) }
@@ -109,6 +120,10 @@ fn Day.show(edit self, person: Person, notice: Str) {
     ("CONNECTED", :calling(mine)) | ("SAID", :talking(mine)) if mine == id => :talking(id)
     ("UNANSWERED", :calling(mine)) | ("ENDED", :rung(mine) | :talking(mine)) if mine == id => :idle
     ("RESUMED", display) if display is not :idle => display
+    ("REDIALED", display) if @warnings_due.get(person) == notice => {
+      @warnings_due.swap_remove(person)
+      display
+    }
     else => panic("{person} wasn't expecting {notice}")
   }
 }
@@ -138,4 +153,30 @@ test "every call has two ends, rings nobody twice and comes to an end" (steps: L
   expect day.displays.all((_, display) => display is :idle | :talking(_))
   for member in Member.all { day.play(:hang_up(member)) }
   expect day.live.calls.is_empty() and day.live.engaged.is_empty()
+}
+
+test "however far behind someone is, one REDIALED waits for them, and quoting it is no substitute" {
+  var day = Day {}, tx = Tx.for_test()
+  for member in Member.all { day.play(:dial_in(member)) }
+  for step in [Step.call(:dee, :ward), Step.answer(:ann)] { day.play(step) }
+  (mover, other) = each((Member.ann, Member.dee), (Member.dee, Member.ann))
+  warning = "* REDIALED 1 {mover.name}"
+
+  // Once that has been sent, it no longer stands for later ones.
+  for _ in 0..2 {
+    match each("nothing", "a quote", "64 KB") {
+      "nothing" => {}
+      "a quote" => _ = day.act(mover, :say(warning))
+      else => while not day.live.phones.is_backed_up(other.name) {
+        _ = day.act(mover, :say("x".repeat(2_000)))
+      }
+    }
+
+    for _ in 0..each(1, 100) {
+      day.sessions[mover.name] = day.live.join(edit tx, mover.name)
+    }
+
+    waiting = day.live.take_outbox(day.sessions[other.name]) else panic("the session is current")
+    expect waiting.lines().filter(line => not line.starts_with("* SAID ")) == [warning]
+  }
 }

@@ -11,6 +11,7 @@ pub type Notice =
   | said(id: CallId, speaker: Person, words: Text)
   | ended(id: CallId, reason: Text)
   | resumed(id: CallId, doing: Text, other: Person, why: Text)
+  | redialed(id: CallId, person: Person)
   | rota_news(Text)
 
 pub fn Notice.line(self) -> Text {
@@ -22,6 +23,7 @@ pub fn Notice.line(self) -> Text {
     :said(id, speaker, words) => "* SAID {id} {speaker} {words}\n"
     :ended(id, reason) => "* ENDED {id} {reason}\n"
     :resumed(id, doing, other, why) => "* RESUMED {id} {doing} {other} {why}\n"
+    :redialed(id, person) => "* REDIALED {id} {person}\n"
     :rota_news(news) => "* {news}\n"
   }
 }

@@ -87,6 +87,12 @@ pub fn Phones.is_backed_up(self, person: Person) -> Bool {
   @connected.get(person) is some(phone) and phone.outbox.size >= max_backlog
 }
 
+// Whether they have yet to be sent this notice. Someone's words that only quote it don't count.
+pub fn Phones.is_waiting(self, person: Person, notice: Notice) -> Bool {
+  phone = @connected.get(person) else return false
+  phone.outbox.starts_with(notice.line()) or phone.outbox.contains("\n{notice.line()}")
+}
+
 // Does nothing if they aren't dialed in.
 pub fn Phones.tell(edit self, edit tx: Tx, person: Person, notice: Notice) {
   // **Never twice.** Whatever sends a ring has to show that this call hasn't rung this phone
