@@ -14,10 +14,6 @@
   more calls to that stand-in is refused. `WHO` still names them, with no warning, and calls pass
   over the person who's away even if they're dialed in. Only `GAPS` shows the hole. The alternative
   is to end such cover and tell both people.
-- **Must words that got `OK` arrive?** `OK` to `SAY` means that they were passed on. If they go to a
-  connection that has died unnoticed, they're lost, and neither person is told, even when the
-  listener dials in again and resumes the call. The cure is for phones to acknowledge each line,
-  which changes the protocol.
 - **Should a phone ring while its own request is being answered?** It gets no notices until the
   reply. So if the disk stalls, or a report takes longer than a ring, the call climbs and says that
   they "didn't answer". A year's `GAPS` takes about a second with few backups, and over two minutes
@@ -36,6 +32,7 @@
 5. A call goes to whoever holds the role right now, and never rings someone who's away with cover.
 6. Nobody is handed a shift or cover that they didn't agree to, except by a coordinator.
 7. A change to the rota that was confirmed is never lost, and a swap never half happens.
+8. Nobody's conversation moves to a new connection without the other person being told.
 
 ## Other rules that a user would notice
 ### The rota
@@ -67,6 +64,8 @@
 - If a stand-in doesn't answer, the call climbs. It doesn't go back to the person who's away.
 - A person has one connection. A new one takes over from the old, along with any call. A phone
   command that was still waiting on the old one is refused with `replaced`.
+- `REDIALED` comes even to someone with 64 KB of notices waiting. One that's still waiting to be
+  sent stands for later ones in that call.
 - Calls aren't saved, so a restart ends them. Nothing that's said is stored or logged.
 
 ### Limits

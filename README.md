@@ -82,9 +82,14 @@ A line that begins with `*` is a notice, and can come before or after any reply.
 | Whoever is rung | `RING call caller why` |
 | Either | `SAID call person words`, and `ENDED call` with `hung-up`, `dropped` or `no-answer` |
 | A new connection that took over a call | `RESUMED call state person why`, where the state is `calling`, `rung-by` or `talking` |
+| The other person, if that call had been answered | `REDIALED call person` |
 | An offer's people | `OFFER`, `ACCEPTED` or `REJECTED`, and the offer's line as in `OFFERS` |
 | A cover's people | `UNCOVERED person stand-in from until` |
 | A connection that's ending | `BYE` with `replaced`, `revoked`, `shutdown`, `full`, `idle` or `too-long` |
+
+**`OK` to `SAY` is no receipt.** The server can't know what arrived, so the last words before
+`REDIALED` or `ENDED` may have been missed. Nothing is replayed, so repeat what matters. After
+`RESUMED`, your old connection may have missed words and notices too.
 
 ## What's proved
 These take the library's word for how its tables and its store work, and cover the calls that return.

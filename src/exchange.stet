@@ -153,7 +153,15 @@ pub fn Exchange.join(edit self, edit tx: Tx, person: Person) -> Session {
       :ringing(_) => if person == call.callee { "rung-by" } else { "calling" }
     }
 
-    @phones.tell(edit tx, person, :resumed(id, doing, call.other_than(person), call.why))
+    other = call.other_than(person)
+    @phones.tell(edit tx, person, :resumed(id, doing, other, call.why))
+
+    // Words may have been lost with the old connection. The warning goes even to someone who's
+    // behind, so just one waits at a time, or dialing in over and over could fill the memory.
+    warning = Notice.redialed(id, person)
+    if call.stage is :talking and not @phones.is_waiting(other, warning) {
+      @phones.tell(edit tx, other, warning)
+    }
   }
 
   session

@@ -748,7 +748,7 @@ test "a request that was held up on an old connection can't end the call on the 
     expect dial("ann 2", "HELLO {token_of("ann")}").starts_with("OK ann\n* RESUMED 1 talking ")
     expect hear("ann").lines().last_items(2) == [Refusal.replaced.reply(), "* BYE replaced"]
     expect dial("ann 2", "SAY still here") == "OK"
-    expect hear("nina") == "* SAID 1 ann still here"
+    expect hear("nina") == "* REDIALED 1 ann\n* SAID 1 ann still here"
   })
 }
 
