@@ -954,6 +954,80 @@ test "a reload disturbs nobody whose token still works, and nor does a bad staff
   })
 }
 
+// ## People who leave the staff
+
+// Returns the times of the cover, which is by Bo for Ann, who has the ward.
+fn plan_cover_by_bo() -> Text {
+  plan(["ROLE reg", "ROLE ward7 reg", "SHIFT ward7 ann now +8h", "SHIFT reg cy now +8h"])
+  agree_cover("ann", "bo", "now +4h")
+  send("ann", "COVERS ann").trim_prefix("OK 1\nbo ")
+}
+
+// Returns the notices that have arrived for anyone, each after that person's name.
+fn hear_everyone() -> List<Text> {
+  everyone.flat_map(person => hear(person).lines().map(line => "{person} {line}"))
+}
+
+test "when a stand-in leaves, the person covered and the coordinator are told once" {
+  with_server(() => {
+    times = plan_cover_by_bo()
+    remove_from_staff("bo")
+    warning = "* STAND-IN-LEFT ann bo {times}"
+    expect hear_everyone() == ["cora {warning}", "ann {warning}", "bo * BYE revoked"]
+    remove_from_staff("bo")
+    expect hear_everyone() == []
+  })
+}
+
+test "cover by someone who has left stays in force, and is shown as that until they're back" {
+  with_server(() => {
+    times = plan_cover_by_bo()
+    holder = "OK bo is covering for ann, who is on the schedule"
+    remove_from_staff("bo")
+    expect send("ann", "COVERS ann") == "OK 1\nbo {times} left"
+    expect send("nina", "WHO ward7") == "{holder}, but bo has left the staff"
+    expect send("nina", "CALL ward7") == "OK 1"
+    expect hear("cy") == "* RING 1 nina ward7: bo has left the staff; reg: cy is on the schedule"
+    expect hear("ann") == ""
+    expect send("nina", "HANGUP") == "OK"
+
+    reload_config([("staff", staff_file(everyone))])
+    expect send("ann", "COVERS ann") == "OK 1\nbo {times}"
+    expect send("nina", "WHO ward7") == holder
+    expect send("nina", "CALL ward7") == "OK 2"
+    expect hear("cy")
+      .ends_with("* RING 2 nina ward7: bo isn't dialed in; reg: cy is on the schedule")
+  })
+}
+
+test "someone on the schedule who has left is shown as that, even after a restart" {
+  with_server(() => {
+    plan(["ROLE reg", "SHIFT reg cy now +8h"])
+    remove_from_staff("cy")
+    expect hear_everyone() == ["cy * BYE revoked"]
+    for _ in 0..2 {
+      expect send("nina", "WHO reg") == "OK cy is on the schedule, but cy has left the staff"
+      expect dial("nina", "CALL reg") == "OK 1\n* UNANSWERED 1 reg: cy has left the staff"
+      start([])
+      redial("nina")
+    }
+  })
+}
+
+test "a stand-in who leaves is reported even if they have cover, which still takes the calls" {
+  with_server(() => {
+    times = plan_cover_by_bo()
+    agree_cover("bo", "dee", "now +4h")
+    _ = hear("bo")
+    remove_from_staff("bo")
+    warning = "* STAND-IN-LEFT ann bo {times}"
+    expect hear_everyone() == ["cora {warning}", "ann {warning}", "bo * BYE revoked"]
+    expect send("nina", "WHO ward7")
+      == "OK dee is covering for bo, who is covering for ann, who is on the schedule"
+    expect dial("nina", "CALL ward7") == "OK 1\n* RINGING 1 dee ward7"
+  })
+}
+
 // ## Gaps
 
 test "a coordinator is told which roles will have nobody reachable, and why" {
