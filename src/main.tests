@@ -1028,6 +1028,143 @@ test "a stand-in who leaves is reported even if they have cover, which still tak
   })
 }
 
+test "a stand-in who leaves while their acceptance is being saved is reported once" {
+  with_server(() => {
+    times = "2999-01-08T08:00:00Z 2999-01-08T12:00:00Z"
+    id = offer("ann", "COVER bo {times}")
+    set_disk_fault(:slow(2s))
+    _ = transmit("bo", "ACCEPT {id}\n", each(100ms, 1_999ms, 2s, 2_001ms, 5s))
+    simulate(only: [], () => remove_from_staff("bo"))
+    let_saves_finish()
+
+    warning = "* STAND-IN-LEFT ann bo {times}"
+    expect hear("ann") == "* ACCEPTED {id} ann bo cover {times}\n{warning}"
+    expect hear("cora") == warning
+    remove_from_staff("bo")
+    expect hear("ann") == "" and hear("cora") == ""
+  })
+}
+
+test "someone with 64 KB of notices waiting misses STAND-IN-LEFT, as with other news of cover" {
+  with_server(() => {
+    times = plan_cover_by_bo()
+    expect send("cora", "CALL reg") == "OK 1" and send("cy", "ANSWER 1") == "OK"
+    while send("cy", "SAY {"x".repeat(2_000)}") == "OK" {}
+
+    remove_from_staff("bo")
+    expect hear("ann") == "* STAND-IN-LEFT ann bo {times}"
+    expect not hear("cora").contains("STAND-IN-LEFT")
+  })
+}
+
+// ## Against a model of who has left
+
+type Doctor = ann | bo | cy
+type Standing = gone | on_staff | coordinator
+type Ahead = Int where 1 <= it <= 2  // days
+type Event = cover(Doctor, Doctor, Ahead) | reload([Standing; 3]) | next_day | restart
+type Events = List<Event> where it.size <= 10
+
+// Day 0 is in March, and each of the others is that day of April.
+data DayOff { away: Doctor, by: Doctor, day: Int }
+
+fn april(day: Int) -> Text { "2027-04-{day.zero_pad(2)}T00:00:00Z" }
+
+fn DayOff.times(self) -> Text { "{april(@day)} {april(@day + 1)}" }
+
+type Hospital {
+  standings: [Standing; 3] = [:on_staff, :on_staff, :on_staff],
+  days_off: List<DayOff> = [],  // those that aren't over
+  today: Int = 0,
+}
+
+fn Hospital.has(self, doctor: Doctor) -> Bool { @standings[Int(doctor)] is not :gone }
+
+fn Hospital.listeners(self) -> List<Text> {
+  ["cora", "nina"] + Doctor.all.filter(doctor => @has(doctor)).map(doctor => "{doctor.name}")
+}
+
+fn Hospital.is_coordinator(self, person: Str) -> Bool {
+  person == "cora"
+    or (Doctor.from_name(person) is some(doctor) and @standings[Int(doctor)] is :coordinator)
+}
+
+// Returns the days off that have just lost their stand-in.
+fn Hospital.play(edit self, event: Event) -> List<DayOff> {
+  before = copy self
+  match event {
+    :cover(away, by, ahead) => if @has(away) and @has(by) {
+      day_off = DayOff { away, by, day: @today + ahead }
+      if send(away.name, "COVER {by.name} {day_off.times()}").strip_prefix("OK ") is some(id) {
+        expect send(by.name, "ACCEPT {id}") == "OK"
+        expect hear(away.name).starts_with("* ACCEPTED {id} ")
+        @days_off.push(day_off)
+      }
+    }
+    :reload(standings) => {
+      @standings = standings
+      lines =
+        @listeners().map(person => "{person} {Int(@is_coordinator(person))} {token_of(person)}\n")
+      reload_config([("staff", lines.join(""))])
+      for doctor in Doctor.all {
+        if @has(doctor) and not before.has(doctor) { redial(doctor.name) }
+      }
+    }
+    :next_day => {
+      @today += 1
+      move_clock_to(april(@today))
+      today = @today
+      @days_off.retain(day_off => day_off.day >= today)
+    }
+    :restart => {
+      start([])
+      for person in @listeners() { redial(person) }
+    }
+  }
+
+  @days_off.filter(day_off => before.has(day_off.by) and not @has(day_off.by))
+}
+
+fn Hospital.check_notices(self, lost: [DayOff]) {
+  for person in @listeners() {
+    theirs = lost.filter(it => it.away.name == person or @is_coordinator(person))
+    expect hear(person).lines().map(line => copy line).sorted()
+      == theirs.map(it => "* STAND-IN-LEFT {it.away.name} {it.by.name} {it.times()}").sorted()
+  }
+}
+
+// Each doctor has the shift of a role with their own name.
+fn Hospital.check_answers(self, doctor: Doctor) {
+  days_off = @days_off.filter(it => it.away == doctor).sorted_by(it => it.day)
+  expect send("nina", "COVERS {doctor.name}").lines()[1..].map(line => copy line)
+    == days_off.map(it => "{it.by.name} {it.times()}{if @has(it.by) { "" } else { " left" }}")
+
+  day = @today + 1
+  var holder = doctor, why = "on the schedule"
+  while @days_off.first_where(it => it.away == holder and it.day == day) is some(day_off) {
+    why = "covering for {holder.name}, who is {why}"
+    holder = day_off.by
+  }
+
+  warning = if @has(holder) { "" } else { ", but {holder.name} has left the staff" }
+  expect send("nina", "WHO {doctor.name} {april(day)}") == "OK {holder.name} is {why}{warning}"
+}
+
+test "whoever comes and goes, the notices and answers say just who has left" (events: Events) {
+  with_server(() => {
+    for doctor in Doctor.all {
+      plan(["ROLE {doctor.name}", "SHIFT {doctor.name} {doctor.name} now {april(30)}"])
+    }
+
+    var hospital = Hospital {}
+    for event in [Event.cover(:ann, :bo, 1), Event.cover(:bo, :cy, 2)] + events {
+      lost = hospital.play(event)
+      hospital.check_notices(lost)
+      for doctor in Doctor.all { hospital.check_answers(doctor) }
+    }
+  })
+}
+
 // ## Gaps
 
 test "a coordinator is told which roles will have nobody reachable, and why" {

@@ -1,10 +1,19 @@
 // Answers questions about the rota.
-import ./names { Person }
+import ./commands { Context }
 import ./protocol { Query }
 import ./refusal { Refusal }
 import ./rota { Rota }
 
-pub fn answer(rota: Rota, query: Query, me: Person, now: Moment) -> Text {
+pub fn answer(rota: Rota, query: Query, context: Context) -> Text {
+  // **No false comfort.** `WHO` never names a holder who has left the staff without saying so.
+  claim if succeeds
+      and query is :who(role, moment)
+      and rota.holder(role, moment) is some(holder)
+      and not context.staff.has(holder.person) {
+    result.ends_with(", but {holder.person} has left the staff")
+  }
+
+  (me, now) = (context.me, context.now)
   match query {
     :help => listing(protocol.usage)
     :roles => listing(rota.schedule.roles.all().map(row => {

@@ -118,7 +118,7 @@ fn respond(session: Session, line: [u8]) -> Text {
       shared_state.change(Live, (live, tx) => live.act(edit tx, session, action, present))
     }
     :gaps(asked) => report_gaps(asked, context)
-    :query(query) => queries.answer(database.state(), query, me, context.now)
+    :query(query) => queries.answer(database.state(), query, context)
     :change(change) => {
       outcome = save(change, context)
       shared_state.change(Live, (live, tx) => {
