@@ -74,6 +74,10 @@ use UTC. A shift or a cover is named by any time within it.
 A line of `GAPS` is `role from until unstaffed` if neither the role nor its backups have anyone, or
 `role from until offline people…` if they do, but none of those people is dialed in now.
 
+Taking someone off the staff leaves their shifts and cover in force. While they're off it, `COVERS`
+ends the line of each cover by them with `left`, `WHO` adds `, but bo has left the staff` if they're
+the holder, and a call that passes them gives the reason `bo has left the staff`.
+
 A line that begins with `*` is a notice, and can come before or after any reply.
 
 | For | Notices |

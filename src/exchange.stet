@@ -7,16 +7,22 @@ import ./phones { Phones, Session }
 import ./refusal { Refusal }
 import ./rota { database, Rota }
 import ./search { Miss, Search }
+import ./staff { Staff }
 
 // What a person does with their phone.
 pub type Action = call(RoleName) | answer(CallId) | decline(CallId) | say(Text) | hang_up
 
 // All that the exchange knows of the world outside it. Rings are timed by the steady clock, so
 // setting the date can't make one last for hours.
-pub data Present { rota: Frozen<Rota>, now: Moment, steady: MonotonicTime }
+pub data Present { rota: Frozen<Rota>, staff: Staff, now: Moment, steady: MonotonicTime }
 
 pub fn Present.current() -> Present {
-  Present { rota: database.state(), now: Clock.now(), steady: Clock.monotonic() }
+  Present {
+    rota: database.state(),
+    staff: staff.current(),
+    now: Clock.now(),
+    steady: Clock.monotonic(),
+  }
 }
 
 type Stage = ringing(until: MonotonicTime) | talking
@@ -369,8 +375,11 @@ fn Exchange.place_call(
   id
 }
 
-fn Exchange.obstacle(self, person: Person) -> Miss? {
-  if not @phones.is_connected(person) { return :offline }
+fn Exchange.obstacle(self, person: Person, staff: Staff) -> Miss? {
+  if not @phones.is_connected(person) {
+    return if staff.has(person) { :offline } else { :left }
+  }
+
   if @engaged.has(person) or @phones.is_backed_up(person) { :busy } else { none }
 }
 
@@ -384,7 +393,7 @@ fn Exchange.ring_next(edit self, edit tx: Tx, id: CallId, take search: Search, p
   claim @calls_made == old @calls_made
   claim @has_routed(old self, id, (old search).caller, (old search).ladder, present)
 
-  route = search.advance(present.rota, present.now, person => @obstacle(person))
+  route = search.advance(present.rota, present.now, person => @obstacle(person, present.staff))
   why = route.explain()
   target = route.target else return @phones.tell(edit tx, search.caller, :unanswered(id, why))
 

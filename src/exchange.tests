@@ -1,5 +1,5 @@
 // Plays random days on the exchange, and checks what the people would see on their phones.
-import ./helpers { hour, hours }
+import ./helpers { hour, hours, staff_of }
 import ./schedule { Shift }
 
 type Member = ann | bo | cy | dee
@@ -36,6 +36,7 @@ type Display = idle | calling(CallId) | rung(CallId) | talking(CallId)
 type Day {
   live: Exchange = Exchange { ring_time: 20s },
   rota: Frozen<Rota> = Frozen.of(rotating_rota()),
+  staff: Staff,
   hours_passed: Int = 0,
   sessions: Map<Person, Session> = Map(),
   displays: Map<Person, Display> = Map(),
@@ -43,9 +44,13 @@ type Day {
   warnings_due: Map<Person, Text> = Map(),  // the REDIALED that each person should see next
 }
 
+fn Day.new() -> Day {
+  Day { staff: staff_of(Member.all.map(member => member.name)) }
+}
+
 fn Day.present(self) -> Present {
   steady = MonotonicTime.distant_past() + 1h * @hours_passed
-  Present { rota: @rota, now: hour(@hours_passed), steady }
+  Present { rota: @rota, staff: @staff, now: hour(@hours_passed), steady }
 }
 
 fn Day.act(edit self, member: Member, action: Action) -> Text {
@@ -133,7 +138,7 @@ fn Day.showing(self, display: Display) -> Int { @displays.count((_, shown) => sh
 fn Day.conversations(self) -> Int { @displays.count((_, shown) => shown is :talking(_)) }
 
 test "every call has two ends, rings nobody twice and comes to an end" (steps: List<Step>) {
-  var day = Day {}
+  var day = Day.new()
   for member in Member.all { day.play(:dial_in(member)) }
   for step in steps {
     conversations = day.conversations()
@@ -156,7 +161,7 @@ test "every call has two ends, rings nobody twice and comes to an end" (steps: L
 }
 
 test "however far behind someone is, one REDIALED waits for them, and quoting it is no substitute" {
-  var day = Day {}, tx = Tx.for_test()
+  var day = Day.new(), tx = Tx.for_test()
   for member in Member.all { day.play(:dial_in(member)) }
   for step in [Step.call(:dee, :ward), Step.answer(:ann)] { day.play(step) }
   (mover, other) = each((Member.ann, Member.dee), (Member.dee, Member.ann))

@@ -858,9 +858,11 @@ test "a shutdown is announced" {
 
 // ## Tokens that are withdrawn
 
-// Makes the person's token stop working for them, in each way that there is.
-fn withdraw_token(person: Str) {
-  match each("removed", "replaced", "given to someone else") {
+// Makes the person's token stop working for them, in each way that there is. Returns whether
+// they're still on the staff.
+fn withdraw_token(person: Str) -> Bool {
+  way = each("removed", "replaced", "given to someone else")
+  match way {
     "removed" => remove_from_staff(person)
     "replaced" => replace_token(person)
     else => {
@@ -869,6 +871,8 @@ fn withdraw_token(person: Str) {
       reload_config([("staff", others + changed)])
     }
   }
+
+  way != "removed"
 }
 
 // Leaves the person's connection in each state that it can wait in.
@@ -912,10 +916,10 @@ test "to everyone else, a phone whose token is withdrawn has dropped out there a
 
     occupy("ann")
     _ = hear(other)
-    withdraw_token("ann")
+    absence = if withdraw_token("ann") { "isn't dialed in" } else { "has left the staff" }
     expect hear(other) == notice
     expect send("cora", "GAPS now +1m").starts_with("OK 1\ndesk ")
-    expect dial("cy", "CALL desk").ends_with(" desk: ann isn't dialed in")
+    expect dial("cy", "CALL desk").ends_with(" desk: ann {absence}")
 
     wait(30s)
     expect hear("ann").ends_with("* BYE revoked")
@@ -935,7 +939,7 @@ test "a request that was held up isn't run once its token has been withdrawn" {
     for _ in 0..33 { expect send("ann", "SAY {words}") == "OK" }
     wait(30s)
 
-    withdraw_token("cora")
+    _ = withdraw_token("cora")
     set_disk_fault(:ok)
     expect hear("cora").lines().last_items(2) == ["* SAID 1 ann {words}", "* BYE revoked"]
     expect send("nina", "WHO ward") == "OK ann is on the schedule"

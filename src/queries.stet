@@ -23,14 +23,19 @@ pub fn answer(rota: Rota, query: Query, context: Context) -> Text {
       rota.schedule.check_role(role)
       if moment < now { fail Refusal.past }  // The rota keeps no history.
       holder = rota.holder(role, moment) else fail Refusal.no_such_shift
-      "OK {holder.explain()}"
+      reply = "OK {holder.explain()}"
+      if context.staff.has(holder.person) { return reply }
+      reply + ", but {holder.person} has left the staff"
     }
     :offers =>
       listing(rota.offers.involving(me, now).map(((id, offer)) => "{id} {offer.describe()}"))
     :covers(away) => {
       to_come = rota.covers.of(away).filter(cover => not cover.window.is_over(now))
       in_order = to_come.sorted_by(cover => cover.window.from)
-      listing(in_order.map(cover => "{cover.by} {cover.window.format()}"))
+      listing(in_order.map(cover => {
+        mark = if context.staff.has(cover.by) { "" } else { " left" }
+        "{cover.by} {cover.window.format()}{mark}"
+      }))
     }
     :shifts(role) => {
       rota.schedule.check_role(role)

@@ -7,6 +7,7 @@ import ./rota { Holder, Rota }
 pub table Miss | words: Str {
   is_caller    | "is the caller"
   offline      | "isn't dialed in"
+  left         | "has left the staff"
   busy         | "is busy"
   no_answer    | "didn't answer"
   declined     | "declined"

@@ -32,12 +32,10 @@ pub fn is_token_of(person: Person, socket: net.Conn, token: Str) -> Bool {
   identify(socket, token) == person
 }
 
-// The staff at one moment.
-pub type Staff { tokens: Frozen<config.Tokens> }
+// The staff at one moment. A call may ask about a thousand people, and `tokens` is slow to search.
+pub type Staff { tokens: Frozen<config.Tokens>, names: Frozen<Set<Text>> }
 
-pub fn Staff.has(self, person: Person) -> Bool { @tokens.has(person) }
-
-pub fn Staff.everyone(self) -> Set<Text> { Set.of(@tokens.names()) }
+pub fn Staff.has(self, person: Person) -> Bool { @names.has(person) }
 
 pub fn Staff.is_coordinator(self, person: Person) -> Bool {
   @tokens.names_with(coordinator_level).has(person)
@@ -59,7 +57,10 @@ const reloaded = tasks.Notify.new()
 
 pub fn current() -> Staff { Roster.get() }
 
-pub fn load(file: Path) -> Staff { Staff { tokens: Frozen.of(config.tokens_from_file(file)) } }
+pub fn load(file: Path) -> Staff {
+  tokens = config.tokens_from_file(file)
+  Staff { names: Frozen.of(Set.of(tokens.names())), tokens: Frozen.of(tokens) }
+}
 
 // Reads the file again at each SIGHUP. If it can't be read, that's logged and the staff stay.
 pub fn follow(file: Path) {

@@ -144,12 +144,11 @@ fn report_gaps(asked: Window, context: Context) -> Text {
   during = asked.rest(context.now) else fail Refusal.past
   rota = database.state()
   dialed_in = shared_state.read(Live, live => live.phones.everyone())
-  on_staff = context.staff.everyone()
 
   // A report on a whole year takes a while, and calls mustn't wait for it.
   cores.compute(() => {
     found = gaps.find(rota, during, person => {
-      if not on_staff.has(person) {
+      if not context.staff.has(person) {
         :not_on_staff
       } else if dialed_in.has(person) {
         :dialed_in
