@@ -9,11 +9,6 @@
   dialed in yet.
 - **Is cover for a role or for a person?** For a person. Someone in surgery can't answer for any of
   their roles, so cover takes all of them. The person who covers has to agree.
-- **What becomes of cover when the stand-in leaves the staff?** It stays until it ends or is
-  cancelled, since the person who's away may still be in surgery. Meanwhile any offer that would send
-  more calls to that stand-in is refused. `WHO` still names them, with no warning, and calls pass
-  over the person who's away even if they're dialed in. Only `GAPS` shows the hole. The alternative
-  is to end such cover and tell both people.
 - **Should a phone ring while its own request is being answered?** It gets no notices until the
   reply. So if the disk stalls, or a report takes longer than a ring, the call climbs and says that
   they "didn't answer". A year's `GAPS` takes about a second with few backups, and over two minutes
@@ -33,6 +28,7 @@
 6. Nobody is handed a shift or cover that they didn't agree to, except by a coordinator.
 7. A change to the rota that was confirmed is never lost, and a swap never half happens.
 8. Nobody's conversation moves to a new connection without the other person being told.
+9. `WHO` never names a holder who has left the staff without saying so.
 
 ## Other rules that a user would notice
 ### The rota
@@ -50,7 +46,10 @@
   that's over can't be changed or cancelled.
 - A role can't be retired while it has shifts to come or is another's backup.
 - Taking someone off the staff doesn't change the rota. Calls pass them by, and `GAPS` counts them
-  as nobody.
+  as nobody. Cover by them stays in force, since the person who's away may be in surgery.
+- `STAND-IN-LEFT` goes to the coordinators of the new staff file. Like other notices about cover, it
+  isn't kept for someone who isn't dialed in. It comes again if the stand-in is put back and leaves
+  again. If they leave while their `ACCEPT` is being saved, it comes along with `ACCEPTED`.
 - When a token is removed or replaced, a phone that dialed in with it drops out at once, which ends
   its conversation or passes on its ring. A request that it had waiting isn't begun.
 

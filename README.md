@@ -89,6 +89,7 @@ A line that begins with `*` is a notice, and can come before or after any reply.
 | The other person, if that call had been answered | `REDIALED call person` |
 | An offer's people | `OFFER`, `ACCEPTED` or `REJECTED`, and the offer's line as in `OFFERS` |
 | A cover's people | `UNCOVERED person stand-in from until` |
+| The person covered and every coordinator | `STAND-IN-LEFT person stand-in from until`, for each cover that isn't over when a reload takes its stand-in off the staff |
 | A connection that's ending | `BYE` with `replaced`, `revoked`, `shutdown`, `full`, `idle` or `too-long` |
 
 **`OK` to `SAY` is no receipt.** The server can't know what arrived, so the last words before
@@ -160,3 +161,4 @@ In src/, **schedule**, **covers** and **offers** make up the saved **rota**, and
 lemmas about cover. **search** chooses whom to ring, **exchange** holds the calls, **phones** holds
 the **notices** that each person has yet to be sent, and **timer** ends rings. **talk** runs each
 connection, using **staff**, **protocol**, **commands**, **queries** and **gaps**.
+**lost_cover** tells people when a stand-in leaves.

@@ -30,6 +30,14 @@ pub fn Covers.of(self, away: Person) -> List<Cover> {
   @absences.get(away)?.covers else []
 }
 
+// Returns this person's covers that aren't over, in order of time.
+pub fn Covers.to_come(self, away: Person, now: Moment) -> List<Cover> {
+  @of(away).filter(cover => not cover.window.is_over(now)).sorted_by(cover => cover.window.from)
+}
+
+// Returns everyone who has cover, even if it's over.
+pub fn Covers.people(self) -> List<Person> { @absences.all().keys() }
+
 // Returns who covers for this person at that moment, or none if they aren't away.
 pub fn Covers.stand_in(self, away: Person, moment: Moment) -> Person? {
   claim result == @next(away, moment)

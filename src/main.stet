@@ -6,6 +6,7 @@ import tasks
 import server/listener
 import server/saved_state
 import ./exchange { Live }
+import ./lost_cover { Reported }
 import ./rota { database }
 import ./staff { Roster }
 import ./talk
@@ -39,7 +40,10 @@ fn run_listener(options: Options, staff_file: Path) {
     connection => talk.handle_connection(edit connection),
     talk.send_goodbye,
     background: () => {
-      _ = tasks.all(() => timer.run(options.ring), () => staff.follow(staff_file))
+      _ = tasks.all(
+        () => timer.run(options.ring),
+        () => staff.follow(staff_file, lost_cover.check_everyone),
+      )
     },
   )
   if not has_listened { tasks.quit(1) }
@@ -54,7 +58,9 @@ fn main() {
   staff_file = options.staff.path()
   with Live = exchange.new(options.ring),
       Roster = staff.Latest(staff.load(staff_file)),
+      Reported = lost_cover.Reports(),
       saved_state.Store = database.open_in(data, saved_state.Options {}) {
+    lost_cover.check_everyone()  // so that the first reload doesn't report what was lost before
     database.upkeep().run(() => run_listener(options, staff_file))
   }
 }

@@ -1042,7 +1042,8 @@ test "a stand-in who leaves while their acceptance is being saved is reported on
     let_saves_finish()
 
     warning = "* STAND-IN-LEFT ann bo {times}"
-    expect hear("ann") == "* ACCEPTED {id} ann bo cover {times}\n{warning}"
+    heard = hear("ann").lines().map(line => copy line)
+    expect heard.sorted() == ["* ACCEPTED {id} ann bo cover {times}", warning]
     expect hear("cora") == warning
     remove_from_staff("bo")
     expect hear("ann") == "" and hear("cora") == ""

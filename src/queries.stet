@@ -29,14 +29,10 @@ pub fn answer(rota: Rota, query: Query, context: Context) -> Text {
     }
     :offers =>
       listing(rota.offers.involving(me, now).map(((id, offer)) => "{id} {offer.describe()}"))
-    :covers(away) => {
-      to_come = rota.covers.of(away).filter(cover => not cover.window.is_over(now))
-      in_order = to_come.sorted_by(cover => cover.window.from)
-      listing(in_order.map(cover => {
-        mark = if context.staff.has(cover.by) { "" } else { " left" }
-        "{cover.by} {cover.window.format()}{mark}"
-      }))
-    }
+    :covers(away) => listing(rota.covers.to_come(away, now).map(cover => {
+      mark = if context.staff.has(cover.by) { "" } else { " left" }
+      "{cover.by} {cover.window.format()}{mark}"
+    }))
     :shifts(role) => {
       rota.schedule.check_role(role)
       listing(

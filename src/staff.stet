@@ -41,6 +41,10 @@ pub fn Staff.is_coordinator(self, person: Person) -> Bool {
   @tokens.names_with(coordinator_level).has(person)
 }
 
+pub fn Staff.coordinators(self) -> Set<Person> {
+  Set.of(@tokens.names_with(coordinator_level).filter_map(name => Person.of(name)))
+}
+
 // ## The staff file
 
 pub shared port Roster = Latest { get, set }
@@ -63,7 +67,7 @@ pub fn load(file: Path) -> Staff {
 }
 
 // Reads the file again at each SIGHUP. If it can't be read, that's logged and the staff stay.
-pub fn follow(file: Path) {
+pub fn follow(file: Path, after_reload: fn()) {
   settings.on_reload(
     [file],
     forever,
@@ -71,6 +75,7 @@ pub fn follow(file: Path) {
     staff => {
       Roster.set(staff)
       reloaded.wake_all()
+      after_reload()
     },
   )
 }

@@ -10,6 +10,7 @@ import server/saved_state
 import ./commands { Context, Outcome }
 import ./exchange { Live, Present }
 import ./gaps
+import ./lost_cover
 import ./phones { Session }
 import ./protocol { Change }
 import ./queries
@@ -127,6 +128,8 @@ fn respond(session: Session, line: [u8]) -> Text {
         }
       })
 
+      // A stand-in may have left the staff while their acceptance was being saved.
+      for person in outcome.affected { lost_cover.check(person) }
       outcome.reply
     }
   }

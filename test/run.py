@@ -18,10 +18,17 @@ PORT = int(os.environ["PORT"])
 START = int(time.time()) - 60
 DOCTORS = [f"doctor{i}" for i in range(ROLES)]
 NURSES = [f"nurse{i}" for i in range(ROLES)]
+COORDINATORS = [f"cora{i}" for i in range(100)]
 
 
 def token(name):
     return f"the-secret-token-of-{name}"
+
+
+def write_staff(names):
+    with open("staff", "w") as file:
+        for name in names:
+            print(name, int(name in COORDINATORS), token(name), file=file)
 
 
 def shift_change(n):
@@ -78,7 +85,7 @@ async def dial_in_all(names):
 
 async def plan_rota():
     # Changes from several connections share a sync.
-    planners = await dial_in_all([f"cora{i}" for i in range(100)])
+    planners = await dial_in_all(COORDINATORS)
 
     async def plan(requests_for):
         async def share(first, phone):
@@ -120,6 +127,17 @@ async def chain_every_cover(doctors):
         offer = (await doctors[i].send(f"COVER doctor{i + 1} now +1h"))[3:]
         check(await doctors[i + 1].send(f"ACCEPT {offer}"), "OK")
     check((await doctors[-1].send("COVER doctor0 now +1h")).split()[1], "cover-loop")
+
+
+async def lose_every_stand_in(server, coordinator, nurse):
+    """The notices come to over 64 KB, and a coordinator who keeps reading misses none."""
+    write_staff(NURSES + COORDINATORS)
+    server.send_signal(signal.SIGHUP)
+    lost = [(await coordinator.hear("STAND-IN-LEFT")).split()[:2] for _ in range(ROLES - 1)]
+    check(sorted(lost), sorted([away, by] for away, by in zip(DOCTORS, DOCTORS[1:])))
+    assert (await nurse.send("WHO role0")).endswith(f", but {DOCTORS[-1]} has left the staff")
+    await nurse.send("CALL role0")
+    check((await nurse.hear("UNANSWERED")).count("has left the staff"), ROLES)
 
 
 async def report_without_holding_up(coordinator, nurse, request):
@@ -169,6 +187,7 @@ async def main():
     doctor.writer.close()
     report = await timed("the worst gaps", report_without_holding_up(cora, nurse, everything))
     check(report.split()[1], "too-long")
+    await timed("every stand-in leaves", lose_every_stand_in(server, cora, nurse))
 
     server.send_signal(signal.SIGTERM)
     check(await nurse.hear("BYE"), "shutdown")
@@ -177,9 +196,7 @@ async def main():
 
 _, most_files = resource.getrlimit(resource.RLIMIT_NOFILE)
 resource.setrlimit(resource.RLIMIT_NOFILE, (min(most_files, 16384), most_files))
-with open("staff", "w") as file:
-    for name in DOCTORS + NURSES + [f"cora{i}" for i in range(100)]:
-        print(name, int(name.startswith("cora")), token(name), file=file)
+write_staff(DOCTORS + NURSES + COORDINATORS)
 
 servers = []
 try:

@@ -1,0 +1,48 @@
+// Sends `STAND-IN-LEFT`, once for each cover that loses its stand-in. That happens at a reload, or
+// when cover is saved whose stand-in left while it was on its way to the disk.
+import shared_state
+import tasks
+import ./covers { Cover }
+import ./exchange { Live }
+import ./names { Person }
+import ./rota { database }
+import ./staff
+import ./window
+
+pub shared port Reported = Reports { update }
+
+// The covers that had lost their stand-ins when each person's were last checked.
+pub type Reports { lost: Map<Person, List<Cover>> = Map() }
+
+pub fn Reports.new() -> Reports { Reports {} }
+
+// Returns the ones that are news. The rest are forgotten, in case a stand-in leaves a second time.
+fn Reports.update(edit self, away: Person, lost: [Cover]) -> List<Cover> {
+  known = @lost.swap_remove(away) else []
+  if not lost.is_empty() { @lost[away] = copy lost }
+  lost.filter(cover => not known.has(cover))
+}
+
+pub fn check_everyone() {
+  for away in database.state().covers.people() {
+    check(away)
+
+    // The connections get a turn, or one reload could put every coordinator 64 KB behind.
+    if tasks.sleep(0s) is not :woke { return }
+  }
+}
+
+pub fn check(away: Person) {
+  (on_staff, now) = (staff.current(), window.current_time())
+  lost = database.state().covers.to_come(away, now).filter(cover => not on_staff.has(cover.by))
+  news = Reported.update(away, lost)
+  if news.is_empty() { return }
+
+  listeners = on_staff.coordinators().union(Set.of([away]))
+  shared_state.change(Live, (live, tx) => {
+    for cover in news {
+      notice = "STAND-IN-LEFT {away} {cover.by} {cover.window.format()}"
+      for person in listeners { live.announce(edit tx, person, notice) }
+    }
+  })
+}
