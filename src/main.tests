@@ -3,7 +3,7 @@ import tasks
 import time
 import server/scenarios {
   close, move_clock, power_loss, reload_config, set_disk_fault, send_sigterm, start, wait,
-  write_bytes,
+  write_bytes, write_file,
 }
 import ./refusal { Refusal }
 
@@ -145,6 +145,54 @@ test "only a coordinator can change the schedule" {
     ] {
       expect refusal("ann", line) == "not-allowed"
     }
+  })
+}
+
+// ## The staff file
+
+test "the server won't start on a faulty staff file, and names the line but no token" {
+  with_server(() => {
+    send_sigterm()
+    (line, fault) = each(
+      ("ann 0 the-secret-second-token", "has the same name as line 2"),
+      ("Bo 0 the-secret-token-of-bo", "has a name that isn't allowed"),
+      ("bo 0 the-secret-0123", "has a token of fewer than 16 characters"),
+    )
+    write_file("staff", "# The staff\nann 1 {token_of("ann")}\n{line}\n")
+    since = scenarios.checkpoint()
+    _ = scenarios.start_command("--listen 127.0.0.1:8090 --staff staff")
+    wait(1s)
+    expect since.exit_codes() == [2]
+    expect since.was_logged("line 3 {fault}")
+    expect since.places_reached("the-secret").is_empty()
+  })
+}
+
+test "a token of 16 characters is long enough" {
+  with_server(() => {
+    write_file("staff", "# The staff\nann 1 {token_of("ann")}\nbo 0 the-secret-01234\n")
+    start([])
+    expect send("bo 2", "HELLO the-secret-01234") == "OK bo"
+  })
+}
+
+test "a reload of a faulty staff file is logged, changes nobody's rights and ends nobody's call" {
+  with_server(() => {
+    plan_ladder()
+    agree_cover("dee", "ann", "now +1h")
+    _ = hear("dee")
+    connect_nina_to_ann()
+    since = scenarios.checkpoint()
+    without_ann = staff_file(everyone.filter(person => person != "ann"))
+    reload_config([("staff", without_ann + "nina 1 the-secret-second-token\n")])
+    expect hear_everyone() == []
+    expect since.was_logged("line 6 has the same name as line 2")
+    expect since.places_reached("the-secret").is_empty()
+
+    expect dial("nina", "SAY still here") == "OK"
+    expect dial("ann", "SAY so am I") == "* SAID 1 nina still here\nOK"
+    expect refusal("nina", "ROLE icu") == "not-allowed"
+    expect refusal("nina 2", "HELLO the-secret-second-token") == "not-signed-in"
   })
 }
 
