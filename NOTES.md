@@ -13,9 +13,6 @@
   reply. So if the disk stalls, or a report takes longer than a ring, the call climbs and says that
   they "didn't answer". A year's `GAPS` takes about a second with few backups, and over two minutes
   with 1,000 roles in one ladder. The alternative is to count such a phone as busy.
-- **Should a mistake in the staff file make it be refused?** A person whose token is too short can't
-  dial in, but counts as on the staff, so `GAPS` calls them offline. Two lines with one name are one
-  person, who's a coordinator by either token if either line says so.
 - **Is a conversation speech?** It's lines of text here, relayed between the two people.
 
 ## Rules that must always hold
@@ -29,6 +26,7 @@
 7. A change to the rota that was confirmed is never lost, and a swap never half happens.
 8. Nobody's conversation moves to a new connection without the other person being told.
 9. `WHO` never names a holder who has left the staff without saying so.
+10. A staff file that's refused changes nobody's rights and ends nobody's call.
 
 ## Other rules that a user would notice
 ### The rota
@@ -66,6 +64,11 @@
 - `REDIALED` comes even to someone with 64 KB of notices waiting. One that's still waiting to be
   sent stands for later ones in that call.
 - Calls aren't saved, so a restart ends them. Nothing that's said is stored or logged.
+
+### The staff file
+- A token may be given as `sha256:` and its hash in hex. Its length can't be checked then, so one of
+  under 16 bytes loads, but can't be used to dial in.
+- The message about a faulty line quotes none of it, since a token may be in the wrong column.
 
 ### Limits
 - There can be 1,000 roles with 1,200 shifts each to come, and 100 covers and 100 open offers for

@@ -8,6 +8,10 @@ they don't answer, and tells the caller who answered and why. Conversations are 
 The staff file has a line for each person: a name, 1 for a coordinator or else 0, and a token of at
 least 16 random characters. After you edit it, send the server SIGHUP.
 
+A file is refused if it has one name on two lines, a name that the protocol doesn't allow, or a token
+written out with fewer than 16 characters. At the start the server then exits with 2, and at a reload
+it keeps the staff as they were. Either way it logs the first faulty line's number and what's wrong.
+
     stet build
     printf '%s\n' 'cora 1 example-token-for-cora' 'nina 0 example-token-for-nina' \
       'ann 0 example-token-for-ann' 'bo 0 example-token-for-bo' > tmp/staff
@@ -160,5 +164,5 @@ A phone is "rung" or "told" when the notice is added to what it has yet to be se
 In src/, **schedule**, **covers** and **offers** make up the saved **rota**, and **loops** has the
 lemmas about cover. **search** chooses whom to ring, **exchange** holds the calls, **phones** holds
 the **notices** that each person has yet to be sent, and **timer** ends rings. **talk** runs each
-connection, using **staff**, **protocol**, **commands**, **queries** and **gaps**.
-**lost_cover** tells people when a stand-in leaves.
+connection, using **staff**, **protocol**, **commands**, **queries** and **gaps**. **staff_file**
+refuses a faulty staff file, and **lost_cover** tells people when a stand-in leaves.

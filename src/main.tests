@@ -1,4 +1,6 @@
 // These tests run the real main on a simulated network, disk and clock.
+import codec
+import sha256
 import tasks
 import time
 import server/scenarios {
@@ -109,9 +111,11 @@ test "a stranger is turned away, and the lines after that aren't run" {
   })
 }
 
-test "a token that's short enough to guess doesn't work, even if it's in the staff file" {
+test "a token that's short enough to guess doesn't work, even if its hash is in the staff file" {
   with_server(() => {
-    reload_config([("staff", staff_file(everyone) + "zed 1 123456789012345\n")])
+    hash = codec.hex(sha256.sha256("123456789012345"))
+    reload_config([("staff", staff_file(everyone) + "zed 1 sha256:{hash}\n")])
+    _ = offer("ann", "COVER zed now +1h")  // The file has loaded.
     expect refusal("zed", "HELLO 123456789012345") == "not-signed-in"
   })
 }

@@ -5,25 +5,15 @@ import tasks
 import server/auth_throttle
 import server/config
 import ./names { Person }
+import ./staff_file
 
 const coordinator_level = 1
 
-// Guesses from a private network, such as a hospital's, aren't throttled. And a shorter token can
-// be locked out by someone else's guesses, which would cut off its owner's conversation.
-const min_token_size = 16
-
 // Returns whose token this is, or none if it's nobody's.
 pub fn identify(socket: net.Conn, token: Str) -> Person? {
-  if token.size < min_token_size { return none }
+  if token.size < staff_file.min_token_size { return none }  // The file may have only its hash.
   match auth_throttle.verify_token_text(socket, token, current().tokens.value) {
-    :valid(name) => {
-      person = Person.of(name)
-      if person is none {
-        Log.line("the staff file has a name that can't be used: {name}")
-      }
-
-      person
-    }
+    :valid(name) => Person.of(name)
     :invalid | :try_later => none
   }
 }
@@ -62,11 +52,12 @@ const reloaded = tasks.Notify.new()
 pub fn current() -> Staff { Roster.get() }
 
 pub fn load(file: Path) -> Staff {
-  tokens = config.tokens_from_file(file)
+  tokens = staff_file.read(file)
   Staff { names: Frozen.of(Set.of(tokens.names())), tokens: Frozen.of(tokens) }
 }
 
-// Reads the file again at each SIGHUP. If it can't be read, that's logged and the staff stay.
+// Reads the file again at each SIGHUP. If it's unreadable or faulty, that's logged and the staff
+// stay.
 pub fn follow(file: Path, after_reload: fn()) {
   settings.on_reload(
     [file],
