@@ -1,19 +1,13 @@
 # Notes
 
 ## Open questions about the spec
-- **What is "the coming shift"?** Each role has its own shift times, so there's no one answer. The
-  report looks 24 hours ahead, which takes in the rest of this shift and all of the next if shifts
-  last 12 hours or less. A coordinator can give exact times instead.
-- **Who will be "reachable" later?** Nobody knows who'll be dialed in tonight. So the report tells
-  apart a stretch with nobody to ring, even among the backups, from one whose people just aren't
-  dialed in yet.
-- **Is cover for a role or for a person?** For a person. Someone in surgery can't answer for any of
-  their roles, so cover takes all of them. The person who covers has to agree.
-- **Should a phone ring while its own request is being answered?** It gets no notices until the
-  reply. So if the disk stalls, or a report takes longer than a ring, the call climbs and says that
-  they "didn't answer". A year's `GAPS` takes about a second with few backups, and over two minutes
-  with 1,000 roles in one ladder. The alternative is to count such a phone as busy.
-- **Is a conversation speech?** It's lines of text here, relayed between the two people.
+- **What if both ends of a conversation die unnoticed?** `REDIALED` is a line like any other, so it's
+  lost if it goes to a dead connection. When that person dials in again they get only `RESUMED`, and
+  README.md says to take that as a warning too. The alternative is to send `REDIALED` again then,
+  but nothing is to be replayed.
+- **Should someone who wasn't dialed in hear of lost cover later?** Someone in surgery may well not
+  be, and then misses `STAND-IN-LEFT`. Nor is it sent if the staff file changes while the server is
+  down. `COVERS` and `WHO` still show it. The alternative is to send it whenever they dial in.
 
 ## Rules that must always hold
 1. An accepted swap or cover never leaves a role without a holder. Someone who has left the staff
@@ -32,7 +26,8 @@
 ### The rota
 - A shift or a cover includes its start and not its end. Times are whole seconds.
 - One person may hold several roles at once. Backups may form a ring, and a call goes round it once.
-- Covering for someone includes any roles that they're covering or get later.
+- Cover is for a person and not a role, and the stand-in has to agree. It includes any roles that
+  the person is covering or gets later.
 - A person has one cover at a time. Covers are a loop only if they're all in force at one moment.
 - An offer is checked when it's made and again when it's accepted. It lapses when its cover or either
   of its shifts ends, and is refused if either shift has changed or its maker has left the staff.
@@ -51,7 +46,15 @@
 - When a token is removed or replaced, a phone that dialed in with it drops out at once, which ends
   its conversation or passes on its ring. A request that it had waiting isn't begun.
 
+### Gaps
+- The coming shift is the next 24 hours, unless a coordinator gives exact times.
+- Nobody knows who'll be dialed in later. So `GAPS` tells `unstaffed`, with nobody to ring even among
+  the backups, from `offline`, whose people just aren't dialed in now.
+
 ### Calls
+- A conversation is lines of text, relayed between its two people.
+- A phone's notices wait for the reply to its own request. So if the disk stalls, or a report takes
+  longer than a ring, a call climbs past it and says that they "didn't answer".
 - A person is in one call at a time, and is busy while they call, are rung or talk. Nobody queues:
   a call passes at once over anyone who's busy, isn't dialed in or is the caller.
 - Each time a call moves on, it starts again from the role that was called, and skips whoever it has
