@@ -1114,6 +1114,16 @@ test "someone with 64 KB of notices waiting misses STAND-IN-LEFT, as with other 
   })
 }
 
+test "someone who isn't dialed in misses STAND-IN-LEFT, and can look it up" {
+  with_server(() => {
+    times = plan_cover_by_bo()
+    if each(true, false) { close("ann") } else { remove_from_staff("ann") }
+    remove_from_staff("bo")
+    expect hear("cora") == "* STAND-IN-LEFT ann bo {times}"
+    expect dial("ann 2", "HELLO {token_of("ann")}\nCOVERS ann") == "OK ann\nOK 1\nbo {times} left"
+  })
+}
+
 // ## Against a model of who has left
 
 type Doctor = ann | bo | cy
@@ -1182,9 +1192,12 @@ fn Hospital.play(edit self, event: Event) -> List<DayOff> {
   @days_off.filter(day_off => before.has(day_off.by) and not @has(day_off.by))
 }
 
-fn Hospital.check_notices(self, lost: [DayOff]) {
+// Someone who has just been put back wasn't yet dialed in when the notices were sent.
+fn Hospital.check_notices(self, lost: [DayOff], dialed_in: [Text]) {
   for person in @listeners() {
-    theirs = lost.filter(it => it.away.name == person or @is_coordinator(person))
+    theirs = lost.filter(
+      it => dialed_in.has(person) and (it.away.name == person or @is_coordinator(person))
+    )
     expect hear(person).lines().map(line => copy line).sorted()
       == theirs.map(it => "* STAND-IN-LEFT {it.away.name} {it.by.name} {it.times()}").sorted()
   }
@@ -1215,8 +1228,9 @@ test "whoever comes and goes, the notices and answers say just who has left" (ev
 
     var hospital = Hospital {}
     for event in [Event.cover(:ann, :bo, 1), Event.cover(:bo, :cy, 2)] + events {
+      dialed_in = hospital.listeners()
       lost = hospital.play(event)
-      hospital.check_notices(lost)
+      hospital.check_notices(lost, dialed_in)
       for doctor in Doctor.all { hospital.check_answers(doctor) }
     }
   })
