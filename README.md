@@ -113,6 +113,7 @@ the rules that they prove aren't checked again when it's loaded from disk.
   it was when the request arrived, so someone who leaves later can still be a holder.
 - No saved change makes cover loop, at any moment or through any number of people. Cover is only
   refused as a loop when it would be one.
+- If a role's holder isn't on the staff, the answer to `WHO` ends by saying that they've left.
 
 **Offers**
 - `ACCEPT` succeeds exactly when the offer is open, was made to that person and has nothing against
@@ -143,6 +144,8 @@ the rules that they prove aren't checked again when it's loaded from disk.
   that has their phone. No time-out or change to the rota ends or alters it. Having one's token
   withdrawn counts as disconnecting.
 - Dialing in again leaves every call as it was, and the old connection's end then changes nothing.
+- If a conversation goes on over a new connection, the other person is told `REDIALED`, however far
+  behind they are, unless the text of that notice is already in what they have yet to be sent.
 
 A phone is "rung" or "told" when the notice is added to what it has yet to be sent.
 
@@ -153,6 +156,10 @@ A phone is "rung" or "told" when the notice is added to what it has yet to be se
 - That `SAY` and `HANGUP` work when they should, and that a valid `COVER` or `SWAP` makes an offer.
 - That `UNCOVER` and `REJECT` work when they should, and that nobody can reject others' offers.
 - That a phone drops out as soon as its token is withdrawn, and that a reload drops nobody else.
+- That `REDIALED` comes only when it's due, and that words which quote it can't stand for it.
+- Who gets `STAND-IN-LEFT`, and just once. That `COVERS` and a call's reason say who has left, and
+  that they and `WHO` say it of nobody else.
+- That a faulty staff file is refused at its first faulty line, shows no token and changes nothing.
 - Sign-in, and reading from the staff file who's on the staff and who's a coordinator. The proofs
   trust these, and that each request is passed on with the right person, time and rota.
 - What a coordinator's commands do to the schedule, the lists, the report of gaps and the parser.
