@@ -1,13 +1,11 @@
 # Notes
 
 ## Open questions about the spec
-- **What if both ends of a conversation die unnoticed?** `REDIALED` is a line like any other, so it's
-  lost if it goes to a dead connection. When that person dials in again they get only `RESUMED`, and
-  README.md says to take that as a warning too. The alternative is to send `REDIALED` again then,
-  but nothing is to be replayed.
-- **Should someone who wasn't dialed in hear of lost cover later?** Someone in surgery may well not
-  be, and then misses `STAND-IN-LEFT`. Nor is it sent if the staff file changes while the server is
-  down. `COVERS` and `WHO` still show it. The alternative is to send it whenever they dial in.
+- **Should a waiting call see a change of backups?** A call's backups are fixed when it's placed, and
+  `WAIT` is routed as `CALL` is, so it doesn't. But it may now be up to an hour old when it climbs.
+- **What if `HANGUP` crosses with the end of a conversation?** If the other person hangs up first,
+  your waiting call may begin to ring at once. It's then like any call, so your `HANGUP` ends it. The
+  alternative is to let `HANGUP` name its call.
 
 ## Rules that must always hold
 1. An accepted swap or cover never leaves a role without a holder. Someone who has left the staff
@@ -21,6 +19,11 @@
 8. Nobody's conversation moves to a new connection without the other person being told.
 9. `WHO` never names a holder who has left the staff without saying so.
 10. A staff file that's refused changes nobody's rights and ends nobody's call.
+11. A waiting call is never forgotten. While its caller is in no other call, it never stays waiting
+    past its time, or for someone who's free or no longer holds the role.
+12. Nobody jumps the line. While its caller is in no other call, a waiting call never loses its turn
+    to a later waiting call or a new `WAIT`.
+13. Having a call waiting never makes its caller unreachable, and never disturbs anyone's conversation.
 
 ## Other rules that a user would notice
 ### The rota
@@ -40,9 +43,10 @@
 - A role can't be retired while it has shifts to come or is another's backup.
 - Taking someone off the staff doesn't change the rota. Calls pass them by, and `GAPS` counts them
   as nobody. Cover by them stays in force, since the person who's away may be in surgery.
-- `STAND-IN-LEFT` goes to the coordinators of the new staff file. Like other notices about cover, it
-  isn't kept for someone who isn't dialed in. It comes again if the stand-in is put back and leaves
-  again. If they leave while their `ACCEPT` is being saved, it comes along with `ACCEPTED`.
+- `STAND-IN-LEFT` goes to the coordinators of the new staff file. It isn't kept for one who isn't
+  dialed in. It comes again if the stand-in is put back and leaves again. If they leave while their
+  `ACCEPT` is being saved, it comes along with `ACCEPTED`.
+- Whoever dials in gets `STAND-IN-LEFT` for their own covers, even behind 64 KB of notices.
 - When a token is removed or replaced, a phone that dialed in with it drops out at once, which ends
   its conversation or passes on its ring. A request that it had waiting isn't begun.
 
@@ -55,8 +59,12 @@
 - A conversation is lines of text, relayed between its two people.
 - A phone's notices wait for the reply to its own request. So if the disk stalls, or a report takes
   longer than a ring, a call climbs past it and says that they "didn't answer".
-- A person is in one call at a time, and is busy while they call, are rung or talk. Nobody queues:
-  a call passes at once over anyone who's busy, isn't dialed in or is the caller.
+- A person is in one call at a time, and is busy while they call, are rung or talk. A `CALL` passes
+  at once over anyone who's busy, isn't dialed in or is the caller. A `WAIT` stops at whoever's busy.
+- A `WAIT` doesn't wait for someone that it has already rung. It does for someone who's only busy
+  with 64 KB of notices, until they catch up, and they miss `QUEUED`. `WAITING` is never dropped.
+- A `CALL` isn't in the line. Just after a shift change, it may reach the new holder first.
+- Waiting calls don't move once the server has begun to shut down.
 - Each time a call moves on, it starts again from the role that was called, and skips whoever it has
   rung. So it finds a new holder, or one who has become free. Its backups are fixed when it's placed.
 - A phone that's ringing when a shift changes or cover begins rings on, and can be answered. The
@@ -65,7 +73,7 @@
 - A person has one connection. A new one takes over from the old, along with any call. A phone
   command that was still waiting on the old one is refused with `replaced`.
 - `REDIALED` comes even to someone with 64 KB of notices waiting. One that's still waiting to be
-  sent stands for later ones in that call.
+  sent stands for later ones in that call. One that's lost with a dead connection stays lost.
 - Calls aren't saved, so a restart ends them. Nothing that's said is stored or logged.
 
 ### The staff file
