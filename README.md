@@ -94,6 +94,7 @@ A line that begins with `*` is a notice, and can come before or after any reply.
 | An offer's people | `OFFER`, `ACCEPTED` or `REJECTED`, and the offer's line as in `OFFERS` |
 | A cover's people | `UNCOVERED person stand-in from until` |
 | The person covered and every coordinator | `STAND-IN-LEFT person stand-in from until`, for each cover that isn't over when a reload takes its stand-in off the staff |
+| Whoever dials in | `STAND-IN-LEFT`, after any notices about calls, for each of their own covers that `COVERS` marks `left` |
 | A connection that's ending | `BYE` with `replaced`, `revoked`, `shutdown`, `full`, `idle` or `too-long` |
 
 **`OK` to `SAY` is no receipt.** The server can't know what arrived, so the last words before

@@ -218,6 +218,11 @@ pub fn Exchange.announce(edit self, edit tx: Tx, person: Person, news: Str) {
   if not @phones.is_backed_up(person) { @phones.tell(edit tx, person, :rota_news(news)) }
 }
 
+// Passes on news to someone who has just dialed in, however far behind their old connection was.
+pub fn Exchange.remind(edit self, edit tx: Tx, person: Person, news: Str) {
+  @phones.tell(edit tx, person, :rota_news(news))
+}
+
 // ## Calls
 
 // Returns the role's holder, if this call can ring them.

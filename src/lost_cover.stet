@@ -1,5 +1,6 @@
 // Sends `STAND-IN-LEFT`, once for each cover that loses its stand-in. That happens at a reload, or
-// when cover is saved whose stand-in left while it was on its way to the disk.
+// when cover is saved whose stand-in left while it was on its way to the disk. The person covered
+// is also reminded whenever they dial in.
 import shared_state
 import tasks
 import ./covers { Cover }
@@ -33,16 +34,30 @@ pub fn check_everyone() {
 }
 
 pub fn check(away: Person) {
-  (on_staff, now) = (staff.current(), window.current_time())
-  lost = database.state().covers.to_come(away, now).filter(cover => not on_staff.has(cover.by))
-  news = Reported.update(away, lost)
+  news = Reported.update(away, lost_covers(away))
   if news.is_empty() { return }
 
-  listeners = on_staff.coordinators().union(Set.of([away]))
+  listeners = staff.current().coordinators().union(Set.of([away]))
   shared_state.change(Live, (live, tx) => {
     for cover in news {
-      notice = "STAND-IN-LEFT {away} {cover.by} {cover.window.format()}"
+      notice = warning(away, cover)
       for person in listeners { live.announce(edit tx, person, notice) }
     }
   })
+}
+
+pub fn remind(away: Person) {
+  lost = lost_covers(away)
+  shared_state.change(Live, (live, tx) => {
+    for cover in lost { live.remind(edit tx, away, warning(away, cover)) }
+  })
+}
+
+fn lost_covers(away: Person) -> List<Cover> {
+  (on_staff, now) = (staff.current(), window.current_time())
+  database.state().covers.to_come(away, now).filter(cover => not on_staff.has(cover.by))
+}
+
+fn warning(away: Person, cover: Cover) -> Text {
+  "STAND-IN-LEFT {away} {cover.by} {cover.window.format()}"
 }

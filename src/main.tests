@@ -1114,13 +1114,51 @@ test "someone with 64 KB of notices waiting misses STAND-IN-LEFT, as with other 
   })
 }
 
-test "someone who isn't dialed in misses STAND-IN-LEFT, and can look it up" {
+test "someone who wasn't dialed in gets STAND-IN-LEFT when they do, and can look it up" {
   with_server(() => {
     times = plan_cover_by_bo()
     if each(true, false) { close("ann") } else { remove_from_staff("ann") }
     remove_from_staff("bo")
-    expect hear("cora") == "* STAND-IN-LEFT ann bo {times}"
-    expect dial("ann 2", "HELLO {token_of("ann")}\nCOVERS ann") == "OK ann\nOK 1\nbo {times} left"
+    warning = "* STAND-IN-LEFT ann bo {times}"
+    expect hear("cora") == warning
+    expect dial("ann 2", "HELLO {token_of("ann")}\nCOVERS ann")
+      == "OK ann\n{warning}\nOK 1\nbo {times} left"
+  })
+}
+
+test "only the person covered is reminded, each time they dial in, until the stand-in is back" {
+  with_server(() => {
+    times = plan_cover_by_bo()
+    close("ann")
+    remove_from_staff("bo")
+    for n in 1..=2 {
+      expect dial("ann {n}", "HELLO {token_of("ann")}") == "OK ann\n* STAND-IN-LEFT ann bo {times}"
+      expect dial("cora {n}", "HELLO {token_of("cora")}") == "OK cora"
+      start([])
+    }
+
+    reload_config([("staff", staff_file(everyone))])
+    expect dial("ann 3", "HELLO {token_of("ann")}") == "OK ann"
+  })
+}
+
+test "reminders come after notices about calls and in order of time, even to someone who's behind" {
+  with_server(() => {
+    plan_ladder()
+    days = [3, 2, 1].map(day => "{april(day)} {april(day + 1)}")
+    for i, by in ["bo", "cy", "bo"] { agree_cover("ann", by, days[i]) }
+    remove_from_staff("bo")
+    _ = hear("ann")
+    connect_nina_to_ann()
+    if each(false, true) {
+      while send("nina", "SAY {"x".repeat(2_000)}") == "OK" {}
+    }
+
+    expect dial("ann 2", "HELLO {token_of("ann")}").lines().last_items(3) == [
+      "* RESUMED 1 talking nina ward: ann is on the schedule",
+      "* STAND-IN-LEFT ann bo {days[2]}",
+      "* STAND-IN-LEFT ann bo {days[0]}",
+    ]
   })
 }
 
@@ -1156,6 +1194,13 @@ fn Hospital.is_coordinator(self, person: Str) -> Bool {
     or (Doctor.from_name(person) is some(doctor) and @standings[Int(doctor)] is :coordinator)
 }
 
+fn Hospital.redial(self, person: Str) {
+  lost = @days_off.filter(it => it.away.name == person and not @has(it.by)).sorted_by(it => it.day)
+  reminders = lost.map(it => "\n* STAND-IN-LEFT {person} {it.by.name} {it.times()}")
+  close(person)
+  expect dial(person, "HELLO {token_of(person)}") == "OK {person}{reminders.join("")}"
+}
+
 // Returns the days off that have just lost their stand-in.
 fn Hospital.play(edit self, event: Event) -> List<DayOff> {
   before = copy self
@@ -1174,7 +1219,7 @@ fn Hospital.play(edit self, event: Event) -> List<DayOff> {
         @listeners().map(person => "{person} {Int(@is_coordinator(person))} {token_of(person)}\n")
       reload_config([("staff", lines.join(""))])
       for doctor in Doctor.all {
-        if @has(doctor) and not before.has(doctor) { redial(doctor.name) }
+        if @has(doctor) and not before.has(doctor) { @redial(doctor.name) }
       }
     }
     :next_day => {
@@ -1185,7 +1230,7 @@ fn Hospital.play(edit self, event: Event) -> List<DayOff> {
     }
     :restart => {
       start([])
-      for person in @listeners() { redial(person) }
+      for person in @listeners() { @redial(person) }
     }
   }
 

@@ -33,6 +33,7 @@ pub fn handle_connection(edit connection: listener.Connection) {
   token = protocol.parse_hello(hello) else return turn_away(edit connection)
   me = staff.identify(connection.socket, token) else return turn_away(edit connection)
   signed_in = SignedIn { session: shared_state.change(Live, (live, tx) => live.join(edit tx, me)) }
+  lost_cover.remind(me)
   connection.send("OK {me}\n")
 
   // Someone on call may be silent all night. TCP keepalive drops a connection that has died.
