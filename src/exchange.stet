@@ -1,16 +1,25 @@
 // The state that isn't saved: who is dialed in, and their calls. It reads the rota only to choose
 // whom to ring, so nothing in the rota can affect a call that has been answered.
+part waiting
+
 import shared_state { SharedState, Table, Tx, Visitor }
+import ./line { Line, Patience, Wait }
 import ./names { Person, RoleName }
 import ./notices { CallId, Notice }
 import ./phones { Phones, Session }
 import ./refusal { Refusal }
 import ./rota { database, Rota }
-import ./search { Miss, Search }
+import ./search { Miss, Search, Stop }
 import ./staff { Staff }
 
 // What a person does with their phone.
-pub type Action = call(RoleName) | answer(CallId) | decline(CallId) | say(Text) | hang_up
+pub type Action =
+  | call(RoleName)
+  | wait(RoleName)
+  | answer(CallId)
+  | decline(CallId)
+  | say(Text)
+  | hang_up
 
 // All that the exchange knows of the world outside it. Rings are timed by the steady clock, so
 // setting the date can't make one last for hours.
@@ -27,8 +36,9 @@ pub fn Present.current() -> Present {
 
 type Stage = ringing(until: MonotonicTime) | talking
 
-// `callee` is who's being rung or has answered, and `why` is how the call got to them.
-data Call { search: Search, callee: Person, why: Text, stage: Stage }
+// `callee` is who's being rung or has answered, and `why` is how the call got to them. Only a
+// routine call has `patience`.
+data Call { search: Search, callee: Person, why: Text, stage: Stage, patience: Patience? }
 
 spec fn Call.is_with(self, person: Person) -> Bool { person == @search.caller or person == @callee }
 
@@ -40,7 +50,9 @@ pub shared port Live = SharedState<Exchange>
 
 pub type Exchange {
   pub readonly phones: Phones = Phones.new(),
+  pub readonly line: Line = Line.new(),  // These aren't in `calls`, and engage nobody.
   ring_time: Duration,
+  wait_time: Duration,
   calls_made: Int = 0,
   calls: Table<CallId, Call> = Table(),
   engaged: Table<Person, CallId> = Table(),  // the caller and the callee of each call
@@ -129,12 +141,13 @@ spec fn Exchange.keeps_all_but(self, earlier: Exchange, id: CallId) -> Bool {
 
 fn Exchange.visit_tables(edit self, edit visitor: Visitor) {
   @phones.visit_tables(edit visitor)
+  @line.visit_tables(edit visitor)
   @calls.visit(edit visitor)
   @engaged.visit(edit visitor)
 }
 
-pub fn new(ring_time: Duration) -> SharedState<Exchange> {
-  shared_state.new(Exchange { ring_time }, Exchange.visit_tables)
+pub fn new(ring_time: Duration, wait_time: Duration) -> SharedState<Exchange> {
+  shared_state.new(Exchange { ring_time, wait_time }, Exchange.visit_tables)
 }
 
 // ## Sessions
@@ -198,6 +211,7 @@ pub fn Exchange.leave(edit self, edit tx: Tx, session: Session, present: Present
   }
 
   if not @phones.is_current(session) { return }
+  @line.remove(session.person)
   if @engaged.get(session.person) is some(id) {
     if @is_ringing(session.person, id) {
       @climb(edit tx, id, :dropped, present)
@@ -340,7 +354,11 @@ pub fn Exchange.act(
   if not @phones.is_current(session) { fail Refusal.replaced }
   me = session.person
   match action {
-    :call(role) => return "OK {@place_call(edit tx, me, role, present)}"
+    :call(role) => return "OK {@place_call(edit tx, me, role, none, present)}"
+    :wait(role) => {
+      patience = Patience { placed: present.now, until: present.steady + @wait_time }
+      return "OK {@place_call(edit tx, me, role, patience, present)}"
+    }
     :answer(id) => @answer(edit tx, me, id)
     :decline(id) => {
       if not @is_ringing(me, id) { fail Refusal.not_ringing }
@@ -363,6 +381,7 @@ fn Exchange.place_call(
   edit tx: Tx,
   me: Person,
   role: RoleName,
+  patience: Patience?,
   present: Present,
 ) -> CallId {
   proved require @phones.is_connected(me)
@@ -374,9 +393,10 @@ fn Exchange.place_call(
 
   present.rota.schedule.check_role(role)
   if @engaged.has(me) { fail Refusal.busy }
+  if patience is not none and @line.calls.has(me) { fail Refusal.busy }
   @calls_made += 1
   id = CallId(@calls_made)
-  @ring_next(edit tx, id, Search(me, present.rota.schedule.ladder(role)), present)
+  @route(edit tx, id, Search(me, present.rota.schedule.ladder(role)), patience, present)
   id
 }
 
@@ -385,11 +405,22 @@ fn Exchange.obstacle(self, person: Person, staff: Staff) -> Miss? {
     return if staff.has(person) { :offline } else { :left }
   }
 
-  if @engaged.has(person) or @phones.is_backed_up(person) { :busy } else { none }
+  if @is_busy(person) { :busy } else { none }
+}
+
+fn Exchange.is_busy(self, person: Person) -> Bool {
+  @engaged.has(person) or @phones.is_backed_up(person)
 }
 
 // Rings the next person, or tells the caller that there's nobody left.
-fn Exchange.ring_next(edit self, edit tx: Tx, id: CallId, take search: Search, present: Present) {
+fn Exchange.ring_next(
+  edit self,
+  edit tx: Tx,
+  id: CallId,
+  take search: Search,
+  patience: Patience?,
+  present: Present,
+) {
   proved require Int(id) <= @calls_made and not @calls.has(id)
   proved require @phones.is_connected(search.caller) and not @engaged.has(search.caller)
   proved require not search.has_rung(search.caller)
@@ -407,7 +438,13 @@ fn Exchange.ring_next(edit self, edit tx: Tx, id: CallId, take search: Search, p
   @phones.tell(edit tx, callee, :ring(id, search.caller, why))
   @engaged.put(search.caller, id)
   @engaged.put(callee, id)
-  @calls.put(id, Call { search, callee, why, stage: :ringing(present.steady + @ring_time) })
+  @calls.put(id, Call {
+    search,
+    callee,
+    why,
+    stage: :ringing(present.steady + @ring_time),
+    patience,
+  })
 }
 
 // Takes a call out of the exchange, which frees both of its people.
@@ -424,11 +461,10 @@ fn Exchange.climb(edit self, edit tx: Tx, id: CallId, miss: Miss, present: Prese
   claim not @engaged.has((old @calls).at(id).callee)
   claim @has_climbed(old self, id, present)
 
-  call = @calls.at(id)
-  var search = call.search
-  search.record_miss(call.callee, miss)
+  var call = copy @calls.at(id)
+  call.search.record_miss(call.callee, miss)
   @release(id)
-  @ring_next(edit tx, id, search, present)
+  @route(edit tx, id, call.search, call.patience, present)
 }
 
 fn Exchange.is_ringing(self, person: Person, id: CallId) -> Bool {

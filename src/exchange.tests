@@ -34,7 +34,7 @@ fn rotating_rota() -> Rota {
 type Display = idle | calling(CallId) | rung(CallId) | talking(CallId)
 
 type Day {
-  live: Exchange = Exchange { ring_time: 20s },
+  live: Exchange = Exchange { ring_time: 20s, wait_time: 10m },
   rota: Frozen<Rota> = Frozen.of(rotating_rota()),
   staff: Staff,
   hours_passed: Int = 0,

@@ -56,7 +56,7 @@ fn main() {
   options = cli.read<Options>("switchboard")
   data: Path = options.data?.path() else "data"
   staff_file = options.staff.path()
-  with Live = exchange.new(options.ring),
+  with Live = exchange.new(options.ring, 10m),
       Roster = staff.Latest(staff.load(staff_file)),
       Reported = lost_cover.Reports(),
       saved_state.Store = database.open_in(data, saved_state.Options {}) {

@@ -21,13 +21,15 @@ fn staff_file(people: [Text]) -> Text {
 }
 
 // Runs the scenario with everyone dialed in, each on a connection with their own name.
-fn with_server(scenario: fn()) {
+fn with_server(scenario: fn()) { with_staff(everyone, [], scenario) }
+
+fn with_staff(people: [Text], options: List<Text>, scenario: fn()) {
   scenarios.run(
     main,
-    settings: ["--listen", "127.0.0.1:8090", "--staff", "staff"],
-    files: [("staff", staff_file(everyone))],
+    settings: ["--listen", "127.0.0.1:8090", "--staff", "staff"] + options,
+    files: [("staff", staff_file(people))],
     () => {
-      for person in everyone { dial_in(person) }
+      for person in people { dial_in(person) }
       scenario()
     },
   )
@@ -1020,8 +1022,8 @@ fn plan_cover_by_bo() -> Text {
 }
 
 // Returns the notices that have arrived for anyone, each after that person's name.
-fn hear_everyone() -> List<Text> {
-  everyone.flat_map(person => hear(person).lines().map(line => "{person} {line}"))
+fn hear_everyone(people: [Text] = everyone) -> List<Text> {
+  people.flat_map(person => hear(person).lines().map(line => "{person} {line}"))
 }
 
 test "when a stand-in leaves, the person covered and the coordinator are told once" {
@@ -1312,5 +1314,119 @@ test "with no times, the report looks a day ahead" {
   with_server(() => {
     plan(["ROLE icu", "ROLE ward", "SHIFT icu ann now +24h1m", "SHIFT ward bo now +23h59m"])
     expect send("cora", "GAPS").starts_with("OK 1\nward ")
+  })
+}
+
+// ## Waiting calls
+
+const night_staff: List<Text> = ["cora", "nina", "nora", "ned", "ann", "bo", "cy", "di"]
+
+// Ann has ward7, whose calls climb to Cy. She's talking to Nina, in call 1.
+fn with_busy_ward(scenario: fn()) {
+  with_staff(night_staff, [], () => {
+    plan(["ROLE reg", "ROLE ward7 reg", "SHIFT ward7 ann now +8h", "SHIFT reg cy now +8h"])
+    connect("nina", "ward7", "ann", 1)
+    scenario()
+  })
+}
+
+fn connect(caller: Str, role: Str, callee: Str, id: Int) {
+  expect dial(caller, "CALL {role}") == "OK {id}\n* RINGING {id} {callee} {role}"
+  expect send(callee, "ANSWER {id}") == "OK"
+  expect hear(caller).starts_with("* CONNECTED {id} {callee} ")
+}
+
+fn wait_for_ann(caller: Str, id: Int) {
+  expect dial(caller, "WAIT ward7") == "OK {id}\n* WAITING {id} ann ward7"
+  expect hear("ann") == "* QUEUED {id} {caller} ward7"
+}
+
+test "routine calls wait for a busy holder and take their turns, while a CALL climbs" {
+  with_busy_ward(() => {
+    wait_for_ann("nora", 2)
+    wait_for_ann("ned", 3)
+    expect hear("cy") == ""
+    expect send("di", "CALL ward7") == "OK 4"
+    expect hear("cy") == "* RING 4 di ward7: ann is busy; reg: cy is on the schedule"
+
+    expect dial("nina", "HANGUP") == "OK"
+    expect hear_everyone(night_staff) == [
+      "nora * RINGING 2 ann ward7",
+      "ann * ENDED 1 hung-up",
+      "ann * RING 2 nora ward7: ann is on the schedule",
+    ]
+    expect dial("ann", "ANSWER 2") == "OK"
+    expect dial("ann", "HANGUP") == "OK\n* RING 3 ned ward7: ann is on the schedule"
+  })
+}
+
+test "a routine call that's declined waits for the backup, and rings nobody twice" {
+  with_busy_ward(() => {
+    connect("di", "reg", "cy", 2)
+    wait_for_ann("nora", 3)
+    expect send("nina", "HANGUP") == "OK" and send("ann", "DECLINE 3") == "OK"
+    expect hear_everyone(night_staff)
+      == ["nora * RINGING 3 ann ward7", "nora * WAITING 3 cy reg", "cy * QUEUED 3 nora reg"]
+
+    expect send("di", "HANGUP") == "OK"
+    expect hear("cy")
+      == "* ENDED 2 hung-up\n* RING 3 nora ward7: ann declined; reg: cy is on the schedule"
+    expect send("cy", "DECLINE 3") == "OK"
+    expect hear_everyone(night_staff)
+      == ["nora * RINGING 3 cy reg", "nora * UNANSWERED 3 ward7: ann declined; reg: cy declined"]
+  })
+}
+
+test "someone whose call is waiting can be rung, and it keeps its place and holds up nobody" {
+  with_busy_ward(() => {
+    for i, caller in ["cy", "nora", "ned"] { wait_for_ann(caller, i + 2) }
+    connect("di", "reg", "cy", 5)
+    expect send("nina", "HANGUP") == "OK" and send("ann", "ANSWER 3") == "OK"
+
+    expect dial("cy", "HANGUP") == "OK"
+    expect hear("di") == "* ENDED 5 hung-up"
+    expect send("nora", "HANGUP") == "OK"
+    expect hear_everyone(night_staff) == [
+      "ann * ENDED 3 hung-up",
+      "ann * RING 2 cy ward7: ann is on the schedule",
+      "cy * RINGING 2 ann ward7",
+    ]
+  })
+}
+
+test "a waiting call climbs when its holder drops out, and comes back when they dial in" {
+  with_busy_ward(() => {
+    expect dial("di", "WAIT reg") == "OK 2\n* RINGING 2 cy reg"
+    expect send("cy", "ANSWER 2") == "OK"
+    wait_for_ann("nora", 3)
+    close("ann")
+    expect hear("nora") == "* WAITING 3 cy reg"
+    expect dial("ann", "HELLO {token_of("ann")}")
+      == "OK ann\n* RING 3 nora ward7: ann is on the schedule"
+  })
+}
+
+test "waiting calls follow cover as soon as it's accepted" {
+  with_busy_ward(() => {
+    wait_for_ann("nora", 2)
+    wait_for_ann("ned", 3)
+    id = offer("ann", "COVER bo now +1h")
+    expect dial("bo", "ACCEPT {id}").lines().last_items(3) == [
+      "OK",
+      "* RING 2 nora ward7: bo is covering for ann, who is on the schedule",
+      "* QUEUED 3 ned ward7",
+    ]
+    expect hear("ned") == "* WAITING 3 bo ward7"
+    expect send("ann", "SAY still here") == "OK" and hear("nina") == "* SAID 1 ann still here"
+  })
+}
+
+test "a routine call waits for someone who's 64 KB behind, and rings once they've caught up" {
+  with_busy_ward(() => {
+    while send("nina", "SAY {"x".repeat(2_000)}") == "OK" {}
+    expect send("nina", "HANGUP") == "OK"
+    expect dial("nora", "WAIT ward7") == "OK 2\n* WAITING 2 ann ward7"
+    expect hear("ann").lines().last_items(2)
+      == ["* ENDED 1 hung-up", "* RING 2 nora ward7: ann is on the schedule"]
   })
 }

@@ -55,6 +55,7 @@ pub fn parse(line: [u8], now: Moment) -> Request {
   verb = first_word.upper_ascii()
   match (verb[..], arguments.words().list()) {
     ("CALL", [role]) => :phone(:call(name(role)))
+    ("WAIT", [role]) => :phone(:wait(name(role)))
     ("ANSWER", [id]) => :phone(:answer(CallId(number(id))))
     ("DECLINE", [id]) => :phone(:decline(CallId(number(id))))
     ("SAY", [_, ..]) => :phone(:say(arguments))
@@ -110,6 +111,7 @@ fn between(from: Str, until: Str, now: Moment) -> Window {
 // What HELP lists.
 pub const usage: List<Text> = [
   "CALL role",
+  "WAIT role",
   "ANSWER call",
   "DECLINE call",
   "SAY words",

@@ -21,6 +21,9 @@ pub data Target { role: RoleName, holder: Holder }
 // The person to ring, if anyone is left, and the roles that were passed on the way.
 pub data Route { passed: List<Passed>, target: Target? }
 
+// A role on the ladder and its holder, whom a routine call rings or else waits for.
+pub data Stop { role: RoleName, person: Person }
+
 pub type Search {
   pub readonly caller: Person,
   pub readonly ladder: List<RoleName>,
@@ -110,6 +113,23 @@ pub fn Search.advance(
 fn Search.reason_to_pass(self, person: Person, obstacle: pure fn(Person) -> Miss?) -> Miss? {
   if person == @caller { :is_caller } else { @rung.get(person) else obstacle(person) }
 }
+
+// Returns the lowest holder that the call has no reason to pass, unless it's that they're busy.
+pub fn Search.first_stop(
+  self,
+  rota: Rota,
+  now: Moment,
+  is_dialed_in: pure fn(Person) -> Bool,
+) -> Stop? {
+  for role in @ladder {
+    person = rota.holder(role, now)?.person else continue
+    if is_dialed_in(person) and @may_ring(person) { return Stop { role, person } }
+  }
+
+  none
+}
+
+fn Search.may_ring(self, person: Person) -> Bool { person != @caller and not @rung.has(person) }
 
 pub fn Search.record_miss(edit self, person: Person, miss: Miss) { @rung[person] = miss }
 

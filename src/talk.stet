@@ -8,7 +8,7 @@ import server/listener
 import server/rules
 import server/saved_state
 import ./commands { Context, Outcome }
-import ./exchange { Live, Present }
+import ./exchange { Action, Live, Present }
 import ./gaps
 import ./lost_cover
 import ./phones { Session }
@@ -33,6 +33,7 @@ pub fn handle_connection(edit connection: listener.Connection) {
   token = protocol.parse_hello(hello) else return turn_away(edit connection)
   me = staff.identify(connection.socket, token) else return turn_away(edit connection)
   signed_in = SignedIn { session: shared_state.change(Live, (live, tx) => live.join(edit tx, me)) }
+  exchange.move_line()
   lost_cover.remind(me)
   connection.send("OK {me}\n")
 
@@ -62,6 +63,7 @@ unique type SignedIn { session: Session } cleanup leave(session)
 fn leave(session: Session) {
   present = Present.current()
   shared_state.change(Live, (live, tx) => live.leave(edit tx, session, present))
+  exchange.move_line()
 }
 
 // Sends notices and answers requests until the session is no longer valid.
@@ -82,7 +84,7 @@ fn serve(edit connection: listener.Connection, session: Session, token: Str) {
     }
 
     if not staff.is_token_of(session.person, connection.socket, token) { return }
-    notices = shared_state.change(Live, (live, _) => live.take_outbox(session)) else return
+    notices = take_notices(session) else return
     if notices != "" {
       connection.send(notices)
       connection.flush()  // A ring mustn't wait for a request that's slow to answer.
@@ -96,6 +98,14 @@ fn serve(edit connection: listener.Connection, session: Session, token: Str) {
     is_too_long = false
     connection.send("{reply}\n")
   }
+}
+
+// Returns none if the session no longer has the phone.
+fn take_notices(session: Session) -> Text? {
+  was_behind = shared_state.read(Live, live => live.phones.is_backed_up(session.person))
+  notices = shared_state.change(Live, (live, _) => live.take_outbox(session))
+  if was_behind { exchange.move_line() }  // They counted as busy until now.
+  notices
 }
 
 fn reply_to(session: Session, line: [u8]) -> Text {
@@ -115,10 +125,7 @@ fn respond(session: Session, line: [u8]) -> Text {
   me = session.person
   context = Context { me, staff: staff.current(), now: window.current_time() }
   match protocol.parse(line, context.now) {
-    :phone(action) => {
-      present = Present.current()
-      shared_state.change(Live, (live, tx) => live.act(edit tx, session, action, present))
-    }
+    :phone(action) => act(session, action)
     :gaps(asked) => report_gaps(asked, context)
     :query(query) => queries.answer(database.state(), query, context)
     :change(change) => {
@@ -131,9 +138,22 @@ fn respond(session: Session, line: [u8]) -> Text {
 
       // A stand-in may have left the staff while their acceptance was being saved.
       for person in outcome.affected { lost_cover.check(person) }
+      exchange.move_line()
       outcome.reply
     }
   }
+}
+
+fn act(session: Session, action: Action) -> Text {
+  present = Present.current()
+  reply = shared_state.change(Live, (live, tx) => {
+    // A shift may have changed since the line last moved, and its calls come before a new one.
+    if action is :wait(_) { live.move_line(edit tx, present) }
+    live.act(edit tx, session, action, present)
+  })
+
+  if action is :decline(_) | :hang_up { exchange.move_line() }  // No other action frees anyone.
+  reply
 }
 
 // This is the only way to change the rota, so the claims on `commands.apply` cover every change.
