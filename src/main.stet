@@ -21,11 +21,13 @@ claim never uses saved_state.Store except [
 ]
 
 type RingTime = Duration where 1s <= it <= 10m
+type WaitTime = Duration where 1s <= it <= 1h
 
 data Options {
   listen: net.Address,  // where staff dial in
   staff: cli.File,  // a line for each person: name, level (1 for a coordinator, or 0) and token
   ring: RingTime = 20s,  // how long each person is rung before the call climbs
+  wait: WaitTime = 10m,  // how long after it's placed a routine call may still wait
   data: cli.File?,  // the folder that holds the rota (data by default)
 }
 
@@ -40,10 +42,7 @@ fn run_listener(options: Options, staff_file: Path) {
     connection => talk.handle_connection(edit connection),
     talk.send_goodbye,
     background: () => {
-      _ = tasks.all(
-        () => timer.run(options.ring),
-        () => staff.follow(staff_file, lost_cover.check_everyone),
-      )
+      _ = tasks.all(timer.run, () => staff.follow(staff_file, lost_cover.check_everyone))
     },
   )
   if not has_listened { tasks.quit(1) }
@@ -56,7 +55,7 @@ fn main() {
   options = cli.read<Options>("switchboard")
   data: Path = options.data?.path() else "data"
   staff_file = options.staff.path()
-  with Live = exchange.new(options.ring, 10m),
+  with Live = exchange.new(options.ring, options.wait),
       Roster = staff.Latest(staff.load(staff_file)),
       Reported = lost_cover.Reports(),
       saved_state.Store = database.open_in(data, saved_state.Options {}) {

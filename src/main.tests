@@ -1322,8 +1322,8 @@ test "with no times, the report looks a day ahead" {
 const night_staff: List<Text> = ["cora", "nina", "nora", "ned", "ann", "bo", "cy", "di"]
 
 // Ann has ward7, whose calls climb to Cy. She's talking to Nina, in call 1.
-fn with_busy_ward(scenario: fn()) {
-  with_staff(night_staff, [], () => {
+fn with_busy_ward(options: List<Text> = [], scenario: fn()) {
+  with_staff(night_staff, options, () => {
     plan(["ROLE reg", "ROLE ward7 reg", "SHIFT ward7 ann now +8h", "SHIFT reg cy now +8h"])
     connect("nina", "ward7", "ann", 1)
     scenario()
@@ -1428,5 +1428,105 @@ test "a routine call waits for someone who's 64 KB behind, and rings once they'v
     expect dial("nora", "WAIT ward7") == "OK 2\n* WAITING 2 ann ward7"
     expect hear("ann").lines().last_items(2)
       == ["* ENDED 1 hung-up", "* RING 2 nora ward7: ann is on the schedule"]
+  })
+}
+
+// ## Waiting calls as time passes
+
+const handover = "2027-03-02T08:00:00Z"
+
+// Bo takes over from Ann at the handover, in each way that needs no request. Returns the reason.
+fn plan_handover() -> Text {
+  until = "2027-03-03T08:00:00Z"
+  plan(["UNSHIFT ward7 now"])
+  match each("a shift changes", "cover begins", "cover ends") {
+    "a shift changes" =>
+      plan(["SHIFT ward7 ann now {handover}", "SHIFT ward7 bo {handover} {until}"])
+    "cover begins" => {
+      plan(["SHIFT ward7 ann now {until}"])
+      agree_cover("ann", "bo", "{handover} {until}")
+    }
+    else => {
+      plan(["SHIFT ward7 bo now {until}"])
+      agree_cover("bo", "ann", "now {handover}")
+    }
+  }
+
+  _ = hear_everyone(night_staff)
+  send("nina", "WHO ward7 {handover}").trim_prefix("OK ")
+}
+
+test "waiting calls follow the job within a second, and the conversation goes on" {
+  with_busy_ward(() => {
+    why = plan_handover()
+    wait_for_ann("nora", 2)
+    wait_for_ann("ned", 3)
+    move_clock_to("2027-03-02T07:59:57Z")
+    expect transmit("bo", "", 2_900ms) == ""
+    wait(900ms)
+    expect hear("bo") == "* RING 2 nora ward7: {why}\n* QUEUED 3 ned ward7"
+    expect hear("ned") == "* WAITING 3 bo ward7"
+    expect dial("ann", "SAY still here") == "OK" and hear("nina") == "* SAID 1 ann still here"
+  })
+}
+
+test "new WAITs that arrive together just after a handover come after the line" {
+  with_busy_ward(() => {
+    why = plan_handover()
+    wait_for_ann("nora", 2)
+    move_clock_to(handover)
+    heard = simulate(only: [], () => tasks.map(["ned", "di"], caller => dial(caller, "WAIT ward7")))
+    expect heard.sorted() == ["OK 3\n* WAITING 3 bo ward7", "OK 4\n* WAITING 4 bo ward7"]
+    expect hear("bo").starts_with("* RING 2 nora ward7: {why}\n")
+  })
+}
+
+test "a call that has waited for its time goes on as a CALL would" {
+  with_busy_ward(["--wait", "2s"], () => {
+    wait_for_ann("nora", 2)
+    expect transmit("cy", "", 1_700ms) == ""
+    expect transmit("cy", "", 1s) == "* RING 2 nora ward7: ann is busy; reg: cy is on the schedule"
+    expect send("cy", "ANSWER 2") == "OK"
+
+    wait_for_ann("ned", 3)
+    expect transmit("ned", "", 1_700ms) == ""
+    expect transmit("ned", "", 1s) == "* UNANSWERED 3 ward7: ann is busy; reg: cy is busy"
+  })
+}
+
+test "a call may wait for ten minutes, whatever the date does, and its ring isn't cut short" {
+  with_busy_ward(() => {
+    connect("di", "reg", "cy", 2)
+    wait_for_ann("nora", 3)
+    move_clock(each(0s, 1h))
+    wait(9m + 59s)
+    expect hear("nora") == ""
+    expect send("nina", "HANGUP") == "OK"
+    wait(19s)
+    expect hear("nora") == "* RINGING 3 ann ward7"
+    wait(1s)
+    expect hear("nora") == "* UNANSWERED 3 ward7: ann didn't answer; reg: cy is busy"
+  })
+}
+
+test "a waiting call stays as it is while its caller is in another, even past its time" {
+  with_busy_ward(() => {
+    wait_for_ann("nora", 2)
+    connect("nora", "reg", "cy", 3)
+    plan(["REASSIGN ward7 now nina"])
+    wait(11m)
+    expect hear_everyone(night_staff) == []
+    expect dial("nora", "HANGUP") == "OK\n* RINGING 2 cy reg"
+  })
+}
+
+test "--wait is from a second to an hour" {
+  with_server(() => {
+    send_sigterm()
+    (limit, is_allowed) = each(("0s", false), ("1s", true), ("1h", true), ("61m", false))
+    since = scenarios.checkpoint()
+    _ = scenarios.start_command("--listen 127.0.0.1:8090 --staff staff --wait {limit}")
+    wait(1s)
+    expect if is_allowed { since.exit_codes().is_empty() } else { since.exit_codes() == [2] }
   })
 }
