@@ -16,6 +16,7 @@ import ./staff { Staff }
 pub type Action =
   | call(RoleName)
   | wait(RoleName)
+  | cancel(CallId)
   | answer(CallId)
   | decline(CallId)
   | say(Text)
@@ -152,7 +153,7 @@ pub fn new(ring_time: Duration, wait_time: Duration) -> SharedState<Exchange> {
 
 // ## Sessions
 
-// A phone that roams may dial in before its old connection is seen to be dead. It keeps its call.
+// A phone that roams may dial in before its old connection is seen to be dead. It keeps its calls.
 pub fn Exchange.join(edit self, edit tx: Tx, person: Person) -> Session {
   // Every call is just as it was, even one that's still ringing.
   claim identical(@calls, old @calls)
@@ -183,6 +184,7 @@ pub fn Exchange.join(edit self, edit tx: Tx, person: Person) -> Session {
     }
   }
 
+  if @line.calls.get(person) is some(wait) { @phones.tell(edit tx, person, wait.notice()) }
   session
 }
 
@@ -358,6 +360,10 @@ pub fn Exchange.act(
     :wait(role) => {
       patience = Patience { placed: present.now, until: present.steady + @wait_time }
       return "OK {@place_call(edit tx, me, role, patience, present)}"
+    }
+    :cancel(id) => {
+      if @line.calls.get(me)?.id != id { fail Refusal.not_waiting }
+      @line.remove(me)
     }
     :answer(id) => @answer(edit tx, me, id)
     :decline(id) => {

@@ -1,8 +1,9 @@
 // The calls that are waiting for someone who's busy.
 import shared_state { Table, Visitor }
-import ./names { Person }
+import ./names { Person, RoleName }
 import ./notices { CallId, Notice }
 import ./search { Search, Stop }
+import ./window
 
 // When a routine call was placed, and until when it may wait.
 pub data Patience { placed: Moment, until: MonotonicTime }
@@ -28,4 +29,12 @@ pub fn Line.callers_where(self, matches: pure fn(Person, Wait) -> Bool) -> List<
   var callers = @calls.keys_where(matches)
   callers.sort_by_int(caller => Int(@calls.at(caller).id))
   callers
+}
+
+// Returns the lines of `QUEUE`.
+pub fn Line.describe(self, role: RoleName) -> List<Text> {
+  @callers_where((_, wait) => wait.stop.role == role).map(caller => {
+    wait = @calls.at(caller)
+    "{wait.id} {caller} {window.format_time(wait.patience.placed.round_down(1s))}"
+  })
 }

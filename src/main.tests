@@ -1341,6 +1341,11 @@ fn wait_for_ann(caller: Str, id: Int) {
   expect hear("ann") == "* QUEUED {id} {caller} ward7"
 }
 
+// Returns the lines of `QUEUE`, without their times.
+fn queue(role: Str) -> List<Text> {
+  send("cora", "QUEUE {role}").lines().map(line => line.words().list()[..2].join(" "))
+}
+
 test "routine calls wait for a busy holder and take their turns, while a CALL climbs" {
   with_busy_ward(() => {
     wait_for_ann("nora", 2)
@@ -1382,6 +1387,7 @@ test "someone whose call is waiting can be rung, and it keeps its place and hold
     for i, caller in ["cy", "nora", "ned"] { wait_for_ann(caller, i + 2) }
     connect("di", "reg", "cy", 5)
     expect send("nina", "HANGUP") == "OK" and send("ann", "ANSWER 3") == "OK"
+    expect queue("ward7") == ["OK 2", "2 cy", "4 ned"]
 
     expect dial("cy", "HANGUP") == "OK"
     expect hear("di") == "* ENDED 5 hung-up"
@@ -1391,6 +1397,7 @@ test "someone whose call is waiting can be rung, and it keeps its place and hold
       "ann * RING 2 cy ward7: ann is on the schedule",
       "cy * RINGING 2 ann ward7",
     ]
+    expect queue("ward7") == ["OK 1", "4 ned"]
   })
 }
 
@@ -1428,6 +1435,63 @@ test "a routine call waits for someone who's 64 KB behind, and rings once they'v
     expect dial("nora", "WAIT ward7") == "OK 2\n* WAITING 2 ann ward7"
     expect hear("ann").lines().last_items(2)
       == ["* ENDED 1 hung-up", "* RING 2 nora ward7: ann is on the schedule"]
+  })
+}
+
+test "anyone can list the calls that wait for a role, and when they were placed" {
+  with_busy_ward(() => {
+    plan(["SHIFT ward7 ann {april(1)} {april(2)}", "SHIFT reg nina {april(1)} {april(2)}"])
+    (first, second) = ("2027-04-01T03:00:00Z", "2027-04-01T03:00:07Z")
+    move_clock_to(first)
+    wait(500ms)
+    wait_for_ann("nora", 2)
+    move_clock_to(second)
+    wait_for_ann("ned", 3)
+    both = "OK 2\n2 nora {first}\n3 ned {second}"
+    expect send("di", "QUEUE ward7") == both and send("di", "QUEUE reg") == "OK 0"
+    expect refusal("di", "QUEUE icu") == "no-such-role"
+
+    plan(["UNSHIFT ward7 now"])
+    expect send("di", "QUEUE ward7") == "OK 0" and send("di", "QUEUE reg") == both
+  })
+}
+
+test "a waiting call can't be answered, hung up or doubled, and only its caller can cancel it" {
+  with_busy_ward(() => {
+    wait_for_ann("nora", 2)
+    for (person, line, code) in [
+      ("nora", "WAIT reg", "busy"),
+      ("nina", "WAIT reg", "busy"),
+      ("nora", "WAIT icu", "no-such-role"),
+      ("nora", "HANGUP", "no-call"),
+      ("nora", "SAY hello", "no-call"),
+      ("ann", "ANSWER 2", "not-ringing"),
+      ("ned", "CANCEL 2", "not-waiting"),
+      ("nina", "CANCEL 1", "not-waiting"),
+      ("nora", "CANCEL 1", "not-waiting"),
+    ] {
+      expect refusal(person, line) == code
+    }
+
+    expect dial("nora", "CANCEL 2") == "OK"
+    wait_for_ann("ned", 3)
+    close("ned")
+    expect hear_everyone(night_staff) == []
+    expect queue("ward7") == ["OK 0"]
+    expect send("nina", "HANGUP") == "OK"
+    expect hear_everyone(night_staff) == ["ann * ENDED 1 hung-up"]
+  })
+}
+
+test "a connection that takes over keeps a waiting call, and is told of it after RESUMED" {
+  with_busy_ward(() => {
+    wait_for_ann("nora", 2)
+    expect dial("nora 2", "HELLO {token_of("nora")}") == "OK nora\n* WAITING 2 ann ward7"
+    expect send("nora 2", "CALL reg") == "OK 3"
+    expect dial("nora 3", "HELLO {token_of("nora")}")
+      == "OK nora\n* RESUMED 3 calling cy reg: cy is on the schedule\n* WAITING 2 ann ward7"
+    expect hear("ann") == ""
+    expect dial("nora 3", "CANCEL 2") == "OK"
   })
 }
 

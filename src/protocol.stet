@@ -10,7 +10,7 @@ import ./window { Window }
 // It takes in the rest of this shift and all of the next, if shifts last up to 12 hours.
 const coming_shift = 24h
 
-pub type Request = query(Query) | change(Change) | phone(Action) | gaps(Window)
+pub type Request = query(Query) | change(Change) | phone(Action) | queue(RoleName) | gaps(Window)
 
 // A question about the rota.
 pub type Query =
@@ -56,6 +56,8 @@ pub fn parse(line: [u8], now: Moment) -> Request {
   match (verb[..], arguments.words().list()) {
     ("CALL", [role]) => :phone(:call(name(role)))
     ("WAIT", [role]) => :phone(:wait(name(role)))
+    ("CANCEL", [id]) => :phone(:cancel(CallId(number(id))))
+    ("QUEUE", [role]) => :queue(name(role))
     ("ANSWER", [id]) => :phone(:answer(CallId(number(id))))
     ("DECLINE", [id]) => :phone(:decline(CallId(number(id))))
     ("SAY", [_, ..]) => :phone(:say(arguments))
@@ -112,6 +114,8 @@ fn between(from: Str, until: Str, now: Moment) -> Window {
 pub const usage: List<Text> = [
   "CALL role",
   "WAIT role",
+  "CANCEL call",
+  "QUEUE role",
   "ANSWER call",
   "DECLINE call",
   "SAY words",

@@ -23,6 +23,7 @@ pub table Refusal | explanation: Str {
   own_backup      | "a role can't be its own backup"
   busy            | "end or decline your other call first"
   not_ringing     | "that call isn't ringing you"
+  not_waiting     | "you have no waiting call with that number"
   no_call         | "you aren't in a conversation"
   too_fast        | "the other person is behind with reading, so that wasn't sent"
   too_long        | "the report is too long, so ask about a shorter time"

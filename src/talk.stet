@@ -126,6 +126,10 @@ fn respond(session: Session, line: [u8]) -> Text {
   context = Context { me, staff: staff.current(), now: window.current_time() }
   match protocol.parse(line, context.now) {
     :phone(action) => act(session, action)
+    :queue(role) => {
+      database.state().schedule.check_role(role)
+      queries.listing(shared_state.read(Live, live => live.line.describe(role)))
+    }
     :gaps(asked) => report_gaps(asked, context)
     :query(query) => queries.answer(database.state(), query, context)
     :change(change) => {
