@@ -3,6 +3,7 @@
 part waiting
 
 import shared_state { SharedState, Table, Tx, Visitor }
+import server/listener
 import ./line { Line, Patience, Wait }
 import ./names { Person, RoleName }
 import ./notices { CallId, Notice }

@@ -8,6 +8,7 @@ import server/saved_state
 import ./exchange { Live }
 import ./lost_cover { Reported }
 import ./rota { database }
+import ./sign_ins { SignIns }
 import ./staff { Roster }
 import ./talk
 import ./timer
@@ -42,10 +43,15 @@ fn run_listener(options: Options, staff_file: Path) {
     connection => talk.handle_connection(edit connection),
     talk.send_goodbye,
     background: () => {
-      _ = tasks.all(timer.run, () => staff.follow(staff_file, lost_cover.check_everyone))
+      _ = tasks.all(timer.run, () => staff.follow(staff_file, after_reload))
     },
   )
   if not has_listened { tasks.quit(1) }
+}
+
+fn after_reload() {
+  sign_ins.drop_revoked()
+  lost_cover.check_everyone()
 }
 
 // The exit code is 2 for a bad option, 3 if the data is in use, 4 if it's damaged, and 1 for any
@@ -57,6 +63,7 @@ fn main() {
   staff_file = options.staff.path()
   with Live = exchange.new(options.ring, options.wait),
       Roster = staff.Latest(staff.load(staff_file)),
+      SignIns = sign_ins.Register(),
       Reported = lost_cover.Reports(),
       saved_state.Store = database.open_in(data, saved_state.Options {}) {
     lost_cover.check_everyone()  // so that the first reload doesn't report what was lost before

@@ -1495,6 +1495,50 @@ test "a connection that takes over keeps a waiting call, and is told of it after
   })
 }
 
+test "people whom one reload cuts off neither ring nor are rung on their way out" {
+  with_busy_ward(() => {
+    wait_for_ann("nora", 2)
+    (other, absence) = each(("nora", ""), ("ann", "has left the staff"), ("ann", "isn't dialed in"))
+    var file = staff_file(night_staff.filter(person => person != "nina" and person != other))
+    if absence == "isn't dialed in" { file.add("ann 0 a-new-token-for-them\n") }
+    simulate(only: [], () => reload_config([("staff", file)]))
+    wait(5s)
+
+    heard = hear_everyone(night_staff).filter(line => line.contains(" 2 "))
+    if other == "nora" {
+      expect heard == []
+    } else {
+      expect heard == [
+        "nora * RINGING 2 cy reg",
+        "cy * RING 2 nora ward7: ann {absence}; reg: cy is on the schedule",
+      ]
+    }
+  })
+}
+
+test "a waiting call ends silently when the server restarts" {
+  with_busy_ward(() => {
+    wait_for_ann("nora", 2)
+    if each(false, true) {
+      // Her connection outlasts the others, since it has more replies to send than it holds.
+      set_disk_fault(:slow(1s))
+      _ = transmit("nora", "COVER di +2h +3h\n{"HELP\n".repeat(400)}", 100ms)
+      wait(5s)
+      set_disk_fault(:ok)
+    }
+
+    (_, heard) = tasks.all(send_sigterm, () => {
+      wait(2500ms)
+      hear_everyone(night_staff)
+    })
+
+    expect heard.filter(line => line.contains(" 2 ")) == []
+    start([])
+    redial("cora")
+    expect queue("ward7") == ["OK 0"]
+  })
+}
+
 // ## Waiting calls as time passes
 
 const handover = "2027-03-02T08:00:00Z"

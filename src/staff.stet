@@ -1,7 +1,6 @@
 // Who may dial in. The staff file lists them, and can change while the server runs.
 import net
 import settings
-import tasks
 import server/auth_throttle
 import server/config
 import ./names { Person }
@@ -47,8 +46,6 @@ fn Latest.get(self) -> Staff { @staff }
 
 fn Latest.set(edit self, take staff: Staff) { @staff = staff }
 
-const reloaded = tasks.Notify.new()
-
 pub fn current() -> Staff { Roster.get() }
 
 pub fn load(file: Path) -> Staff {
@@ -65,17 +62,7 @@ pub fn follow(file: Path, after_reload: fn()) {
     _ => load(file),
     staff => {
       Roster.set(staff)
-      reloaded.wake_all()
       after_reload()
     },
   )
-}
-
-// Returns true as soon as the token isn't this person's, or false if the task is canceled.
-pub fn wait_until_revoked(person: Person, socket: net.Conn, token: Str) -> Bool {
-  while is_token_of(person, socket, token) {
-    if reloaded.wait() is not :woke { return false }
-  }
-
-  true
 }

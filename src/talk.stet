@@ -3,7 +3,6 @@ import cores
 import error
 import net
 import shared_state
-import tasks
 import server/listener
 import server/rules
 import server/saved_state
@@ -16,6 +15,7 @@ import ./protocol { Change }
 import ./queries
 import ./refusal { Refusal }
 import ./rota { database }
+import ./sign_ins { SignIn, SignIns }
 import ./staff
 import ./window { Window }
 
@@ -33,38 +33,21 @@ pub fn handle_connection(edit connection: listener.Connection) {
   token = protocol.parse_hello(hello) else return turn_away(edit connection)
   me = staff.identify(connection.socket, token) else return turn_away(edit connection)
   signed_in = SignedIn { session: shared_state.change(Live, (live, tx) => live.join(edit tx, me)) }
+  SignIns.add(signed_in.session, SignIn { socket: connection.socket, token })
   exchange.move_line()
   lost_cover.remind(me)
   connection.send("OK {me}\n")
 
   // Someone on call may be silent all night. TCP keepalive drops a connection that has died.
   connection.idle_timeout = forever
-  (socket, session) = (connection.socket, signed_in.session)
-  tasks.cancel_when(
-    () => serve(edit connection, session, token),
-    () => leave_when_revoked(socket, session, token),
-  )
+  serve(edit connection, signed_in.session, token)
 
-  farewell = if staff.is_token_of(me, socket, token) { "replaced" } else { "revoked" }
+  farewell = if staff.is_token_of(me, connection.socket, token) { "replaced" } else { "revoked" }
   connection.send("* BYE {farewell}\n")
 }
 
-// This has a task of its own, so that the phone goes at once even if the connection is stuck.
-fn leave_when_revoked(socket: net.Conn, session: Session, token: Str) {
-  if staff.wait_until_revoked(session.person, socket, token) {
-    leave(session)
-    _ = tasks.sleep(forever)  // Returning would cancel `serve` partway through a reply.
-  }
-}
-
 // However the connection ends, even in a panic, this is dropped, and that runs the cleanup.
-unique type SignedIn { session: Session } cleanup leave(session)
-
-fn leave(session: Session) {
-  present = Present.current()
-  shared_state.change(Live, (live, tx) => live.leave(edit tx, session, present))
-  exchange.move_line()
-}
+unique type SignedIn { session: Session } cleanup sign_ins.sign_out(session)
 
 // Sends notices and answers requests until the session is no longer valid.
 fn serve(edit connection: listener.Connection, session: Session, token: Str) {

@@ -58,6 +58,7 @@ fn Exchange.should_move(self, caller: Person, present: Present) -> Bool {
 // Call this straight after anything that may change where a waiting call would go, with no wait in
 // between.
 pub fn move_line() {
+  if listener.is_draining() { return }  // Waiting calls end silently, whichever phone goes first.
   if shared_state.read(Live, live => live.line.calls.is_empty()) { return }
   present = Present.current()
   shared_state.change(Live, (live, tx) => live.move_line(edit tx, present))

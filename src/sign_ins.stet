@@ -1,0 +1,47 @@
+// The token that each open connection dialed in with, so that a reload can drop at once every
+// phone whose token it withdraws, even if that connection is stuck.
+import net
+import shared_state
+import tasks
+import ./exchange { Live, Present }
+import ./phones { Session }
+import ./staff
+
+pub shared port SignIns = Register { add, remove, all }
+
+pub data SignIn { socket: net.ConnId, token: Text }
+
+pub type Register { open: Map<Session, SignIn> = Map() }
+
+pub fn Register.new() -> Register { Register {} }
+
+fn Register.add(edit self, session: Session, take sign_in: SignIn) { @open[session] = sign_in }
+
+fn Register.remove(edit self, session: Session) { @open.swap_remove(session) }
+
+fn Register.all(self) -> Map<Session, SignIn> { @open }
+
+pub fn sign_out(session: Session) {
+  SignIns.remove(session)
+  leave(session)
+  exchange.move_line()
+}
+
+// A panic in a background task would end the server, and everyone else's calls with it.
+pub fn drop_revoked() {
+  tasks.isolated(() => {
+    for session, sign_in in SignIns.all() {
+      if not staff.is_token_of(session.person, sign_in.socket, sign_in.token) { leave(session) }
+    }
+
+    // The line moves only once they've all gone, or it could ring one of them.
+    exchange.move_line()
+  }) catch stop {
+    Log.line("a phone whose token was withdrawn couldn't be dropped: {stop}")
+  }
+}
+
+fn leave(session: Session) {
+  present = Present.current()
+  shared_state.change(Live, (live, tx) => live.leave(edit tx, session, present))
+}
