@@ -23,6 +23,8 @@ pub type Action =
   | say(Text)
   | hang_up
 
+pub fn Action.may_free_someone(self) -> Bool { self is :decline(_) | :hang_up }
+
 // All that the exchange knows of the world outside it. Rings are timed by the steady clock, so
 // setting the date can't make one last for hours.
 pub data Present { rota: Frozen<Rota>, staff: Staff, now: Moment, steady: MonotonicTime }
@@ -508,9 +510,11 @@ fn Exchange.end(edit self, edit tx: Tx, id: CallId, by: Person, reason: Str) {
 
 // ## Unanswered calls
 
+// Waiting calls can begin to ring together, and then they keep their order when the rings end.
 pub fn Exchange.ring_deadlines(self) -> List<(CallId, MonotonicTime)> {
   @calls.keys()
     .filter_map(id => if @calls.at(id).stage is :ringing(until) { (id, until) } else { none })
+    .sorted_by(((id, until)) => (until, Int(id)))
 }
 
 // Does nothing if the call has been answered, has ended or has moved on in the meantime.

@@ -139,7 +139,7 @@ fn act(session: Session, action: Action) -> Text {
     live.act(edit tx, session, action, present)
   })
 
-  if action is :decline(_) | :hang_up { exchange.move_line() }  // No other action frees anyone.
+  if action.may_free_someone() { exchange.move_line() }
   reply
 }
 

@@ -1,0 +1,273 @@
+// Plays random nights on the exchange and on a plain model of the rules, and compares every reply,
+// notice and queue.
+import random
+import ./helpers { hour, hours, staff_of }
+import ./schedule { Shift }
+
+const people: List<Person> = ["ann", "bo", "cy", "di", "ed", "flo", "gus"]
+const posts: List<RoleName> = ["ward", "icu", "reg"]  // a ring of backups
+const ring_minutes = 2
+const wait_minutes = 5
+
+type State = waiting | ringing(until: Int) | talking
+
+data Placed {
+  caller: Person,
+  post: Int,
+  at: Int,
+  is_routine: Bool,
+  rung: Map<Person, Text> = Map(),
+  state: State? = none,   // none once it has ended
+  other: Person? = none,  // who it waits for, rings or talks to
+  other_post: Int = 0,
+  why: Text = "",
+}
+
+fn Placed.engages(self, person: Person) -> Bool {
+  @state is some(:ringing(_) | :talking) and (@caller == person or @other == person)
+}
+
+type Model {
+  minute: Int = 0,
+  holders: List<Person?> = [none, none, none],
+  heard: Map<Person, Text> = Map(),  // for each person who's dialed in
+  calls: Map<Int, Placed> = Map(),
+}
+
+fn Model.tell(edit self, person: Person?, notice: Str) {
+  @heard[person else panic("there's nobody to tell")].add("* {notice}\n")
+}
+
+fn Model.find(self, matches: fn(Placed) -> Bool) -> List<Int> {
+  @calls.keys().filter(id => matches(@calls[id]))
+}
+
+fn Model.call_of(self, person: Person) -> Int? { @find(call => call.engages(person)).first() }
+
+fn Model.waiting_call_of(self, person: Person) -> Int? {
+  @find(call => call.state == :waiting and call.caller == person).first()
+}
+
+fn Model.route(edit self, id: Int) {
+  var call = copy @calls[id], reasons = List<Text>()
+  @calls[id].state = none
+  for step in 0..posts.size {
+    post = (call.post + step) % posts.size
+    role = posts[post]
+    holder = copy @holders[post] else {
+      reasons.push("{role}: nobody is on shift")
+      continue
+    }
+
+    if holder == call.caller {
+      reasons.push("{role}: {holder} is the caller")
+    } else if call.rung.get(holder) is some(outcome) {
+      reasons.push("{role}: {holder} {outcome}")
+    } else if not @heard.has(holder) {
+      reasons.push("{role}: {holder} isn't dialed in")
+    } else if @call_of(holder) is none {
+      reasons.push("{role}: {holder} is on the schedule")
+      why = reasons.join("; ")
+      @tell(call.caller, "RINGING {id} {holder} {role}")
+      @tell(holder, "RING {id} {call.caller} {why}")
+      @calls[id] = Placed { ..call, state: :ringing(@minute + ring_minutes), other: holder, why }
+      return
+    } else if call.is_routine and @minute < call.at + wait_minutes {
+      if call.state != :waiting or call.other != holder or call.other_post != post {
+        @tell(call.caller, "WAITING {id} {holder} {role}")
+        @tell(holder, "QUEUED {id} {call.caller} {role}")
+      }
+
+      @calls[id] = Placed { ..call, state: :waiting, other: holder, other_post: post }
+      return
+    } else {
+      reasons.push("{role}: {holder} is busy")
+    }
+  }
+
+  @tell(call.caller, "UNANSWERED {id} {reasons.join("; ")}")
+}
+
+// Every waiting call starts again, whether or not anything has changed.
+fn Model.move_line(edit self) {
+  for id in @find(call => call.state == :waiting) {
+    if @call_of(@calls[id].caller) is none { @route(id) }
+  }
+}
+
+fn Model.end_ring(edit self, id: Int, outcome: Str) {
+  callee = copy @calls[id].other else panic("it's ringing nobody")
+  @calls[id].rung[callee] = outcome
+  @route(id)
+}
+
+fn Model.end(edit self, id: Int, by: Person, reason: Str) {
+  call = copy @calls[id]
+  @tell(if by == call.caller { call.other } else { call.caller }, "ENDED {id} {reason}")
+  @calls[id].state = none
+}
+
+fn Model.is_ringing(self, id: Int, person: Person) -> Bool {
+  @calls.get(id) is some(call) and call.state is some(:ringing(_)) and call.other == person
+}
+
+fn Model.act(edit self, me: Person, action: Action) -> Text {
+  match action {
+    :call(role) | :wait(role) => {
+      is_routine = action is :wait(_)
+      if @call_of(me) is not none or (is_routine and @waiting_call_of(me) is not none) {
+        fail Refusal.busy
+      }
+
+      id = @calls.size + 1
+      post = posts.find(role) else panic("there's no such role")
+      @calls[id] = Placed { caller: me, post, at: @minute, is_routine }
+      @route(id)
+      return "OK {id}"
+    }
+    :cancel(id) => {
+      if @waiting_call_of(me) != Int(id) { fail Refusal.not_waiting }
+      @calls[Int(id)].state = none
+    }
+    :answer(id) | :decline(id) if not @is_ringing(Int(id), me) => fail Refusal.not_ringing
+    :answer(id) => {
+      call = copy @calls[Int(id)]
+      @calls[Int(id)].state = :talking
+      @tell(call.caller, "CONNECTED {id} {me} {call.why}")
+    }
+    :decline(id) => @end_ring(Int(id), "declined")
+    :hang_up => {
+      id = @call_of(me) else fail Refusal.no_call
+      if @is_ringing(id, me) { fail Refusal.no_call }
+      @end(id, me, "hung-up")
+    }
+    :say(_) => panic("the model leaves out words")
+  }
+
+  "OK"
+}
+
+fn Model.leave(edit self, me: Person) {
+  if @waiting_call_of(me) is some(id) { @calls[id].state = none }
+  if @call_of(me) is some(id) {
+    if @is_ringing(id, me) { @end_ring(id, "lost the connection") } else { @end(id, me, "dropped") }
+  }
+
+  @heard.swap_remove(me)
+}
+
+fn Model.pass_a_minute(edit self) {
+  @minute += 1
+  for id in @find(call => call.state == :ringing(@minute)) {
+    @tell(@calls[id].other, "ENDED {id} no-answer")
+    @end_ring(id, "didn't answer")
+  }
+}
+
+type Night {
+  model: Model = Model {},
+  live: Exchange = Exchange { ring_time: 1m * ring_minutes, wait_time: 1m * wait_minutes },
+  rota: Frozen<Rota> = Frozen.of(Rota.new()),
+  staff: Staff,
+  sessions: Map<Person, Session> = Map(),
+}
+
+fn Night.present(self) -> Present {
+  passed = 1m * @model.minute
+  Present {
+    rota: @rota,
+    staff: @staff,
+    now: hour(0) + passed,
+    steady: MonotonicTime.distant_past() + passed,
+  }
+}
+
+fn Night.assign(edit self, post: Int, holder: Person?) {
+  @model.holders[post] = holder
+  var rota = Rota.new()
+  for role in posts { rota.schedule.set_role(role, none) }
+  for i, role in posts {
+    rota.schedule.set_role(role, posts[(i + 1) % posts.size])
+    person = @model.holders[i] else continue
+    rota.schedule.add_shift(Shift { role, window: hours(0, 24), person }, hour(0))
+  }
+
+  @rota = Frozen.of(rota)
+}
+
+fn Night.act(edit self, me: Person, action: Action) {
+  var tx = Tx.for_test()
+  reply = @live.act(edit tx, @sessions[me], action, @present()) catch e { e.reply() }
+  expect reply == (@model.act(me, action) catch e { e.reply() })
+}
+
+// Returns whether the server would then move the line.
+fn Night.play(edit self, edit rng: random.Rng) -> Bool {
+  var tx = Tx.for_test()
+  (me, post) = (people[rng.below(people.size)], rng.below(posts.size))
+  if not @sessions.has(me) {
+    @sessions[me] = @live.join(edit tx, me)
+    @model.heard[me] = ""
+    return true
+  }
+
+  mine = CallId(@model.call_of(me) else 0)
+  action: Action = match rng.below(20) {
+    0 => {
+      @live.leave(edit tx, @sessions[me], @present())
+      @sessions.swap_remove(me)
+      @model.leave(me)
+      return true
+    }
+    1 | 2 => {
+      @assign(post, if rng.below(8) == 0 { none } else { me })
+      return true
+    }
+    3 | 4 => {
+      @model.pass_a_minute()
+      for (id, _) in @live.ring_deadlines() { @live.time_out(edit tx, id, @present()) }
+      return true
+    }
+    5 => :cancel(CallId(@model.waiting_call_of(people[rng.below(people.size)]) else Int(mine)))
+    6 | 7 => :call(posts[post])
+    8 | 9 => :decline(mine)
+    10 | 11 => :hang_up
+    12..=14 => :answer(mine)
+    else => :wait(posts[post])
+  }
+
+  @act(me, action)
+  action.may_free_someone()
+}
+
+fn Night.compare(edit self) {
+  for person, session in @sessions {
+    expect @live.take_outbox(session) == replace(edit @model.heard[person], "")
+  }
+
+  for post, role in posts {
+    waiting = @model.find(call => call.state == :waiting and call.other_post == post)
+    expect @live.line.describe(role) == waiting.map(id => {
+      call = @model.calls[id]
+      "{id} {call.caller} 1970-01-01T{(call.at / 60).zero_pad(2)}:{(call.at % 60).zero_pad(2)}:00Z"
+    })
+  }
+}
+
+fn play_night(seed: u32) {
+  var night = Night { staff: staff_of(people.map(person => person[..])) }
+  var rng = random.new(seed), tx = Tx.for_test()
+  for post in 0..posts.size { night.assign(post, people[post]) }
+  for _ in 0..200 {
+    if night.play(edit rng) { night.live.move_line(edit tx, night.present()) }
+    night.model.move_line()
+    night.compare()
+  }
+}
+
+test "calls wait and move just as in a plain model" (seed: u32) { play_night(seed) }
+
+// On night 239, two rings end at the same instant.
+test "the first few hundred nights match the model" {
+  for seed in 0..300 { play_night(u32(seed)) }
+}
