@@ -18,11 +18,16 @@ data Absences { covers: List<Cover> }
     every j in 0..i { not covers[i].window.overlaps(covers[j].window) }
   }
 
-pub type Covers { absences: store.Table<Person, Absences> = store.Table() }
+pub type Covers {
+  // so that it counts its edits
+  absences: store.Table<Person, Absences> = store.Table(max_history: 1),
+}
 
 pub Covers is store.Tables
 
 pub fn Covers.new() -> Covers { Covers {} }
+
+pub fn Covers.edits(self) -> Int { @absences.watch_position() }
 
 pub fn Covers.of(self, away: Person) -> List<Cover> {
   claim result == @listed(away)

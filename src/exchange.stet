@@ -4,12 +4,13 @@ part waiting
 
 import shared_state { SharedState, Table, Tx, Visitor }
 import server/listener
+import ./holders { Holders }
 import ./line { Line, Patience, Wait }
 import ./names { Person, RoleName }
 import ./notices { CallId, Notice }
 import ./phones { Phones, Session }
 import ./refusal { Refusal }
-import ./rota { database, Rota }
+import ./rota { database, Edition, Rota }
 import ./search { Miss, Search, Stop }
 import ./staff { Staff }
 
@@ -27,13 +28,21 @@ pub fn Action.may_free_someone(self) -> Bool { self is :decline(_) | :hang_up }
 
 // All that the exchange knows of the world outside it. Rings are timed by the steady clock, so
 // setting the date can't make one last for hours.
-pub data Present { rota: Frozen<Rota>, staff: Staff, now: Moment, steady: MonotonicTime }
+pub data Present {
+  rota: Frozen<Rota>,
+  edition: Edition,
+  staff: Staff,
+  now: Moment,
+  steady: MonotonicTime,
+}
 
 pub fn Present.current() -> Present {
+  (rota, now) = (database.state(), Clock.now())
   Present {
-    rota: database.state(),
+    edition: rota.edition(now),
+    rota,
     staff: staff.current(),
-    now: Clock.now(),
+    now,
     steady: Clock.monotonic(),
   }
 }
@@ -169,6 +178,7 @@ pub fn Exchange.join(edit self, edit tx: Tx, person: Person) -> Session {
   }
 
   session = @phones.connect(edit tx, person)
+  @line.note_arrival(person)
   if @engaged.get(person) is some(id) {
     call = @calls.at(id)
     doing = match call.stage {
@@ -405,7 +415,15 @@ fn Exchange.place_call(
   if patience is not none and @line.calls.has(me) { fail Refusal.busy }
   @calls_made += 1
   id = CallId(@calls_made)
-  @route(edit tx, id, Search(me, present.rota.schedule.ladder(role)), patience, present)
+  var holders = Holders(present.rota, present.now)
+  @route(
+    edit tx,
+    edit holders,
+    id,
+    Search(me, present.rota.schedule.ladder(role)),
+    patience,
+    present,
+  )
   id
 }
 
@@ -425,6 +443,7 @@ fn Exchange.is_busy(self, person: Person) -> Bool {
 fn Exchange.ring_next(
   edit self,
   edit tx: Tx,
+  edit holders: Holders,
   id: CallId,
   take search: Search,
   patience: Patience?,
@@ -438,7 +457,7 @@ fn Exchange.ring_next(
   claim @calls_made == old @calls_made
   claim @has_routed(old self, id, (old search).caller, (old search).ladder, present)
 
-  route = search.advance(present.rota, present.now, person => @obstacle(person, present.staff))
+  route = search.advance(edit holders, person => @obstacle(person, present.staff))
   why = route.explain()
   target = route.target else return @phones.tell(edit tx, search.caller, :unanswered(id, why))
 
@@ -473,7 +492,8 @@ fn Exchange.climb(edit self, edit tx: Tx, id: CallId, miss: Miss, present: Prese
   var call = copy @calls.at(id)
   call.search.record_miss(call.callee, miss)
   @release(id)
-  @route(edit tx, id, call.search, call.patience, present)
+  var holders = Holders(present.rota, present.now)
+  @route(edit tx, edit holders, id, call.search, call.patience, present)
 }
 
 fn Exchange.is_ringing(self, person: Person, id: CallId) -> Bool {

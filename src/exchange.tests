@@ -50,7 +50,8 @@ fn Day.new() -> Day {
 
 fn Day.present(self) -> Present {
   steady = MonotonicTime.distant_past() + 1h * @hours_passed
-  Present { rota: @rota, staff: @staff, now: hour(@hours_passed), steady }
+  now = hour(@hours_passed)
+  Present { rota: @rota, edition: @rota.edition(now), staff: @staff, now, steady }
 }
 
 fn Day.act(edit self, member: Member, action: Action) -> Text {

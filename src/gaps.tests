@@ -1,5 +1,6 @@
 import ./covers { Cover }
 import ./helpers { hour, hours }
+import ./holders { Holders }
 import ./schedule { Shift }
 import ./search { Search }
 
@@ -45,7 +46,8 @@ fn presence_of(person: Person) -> Presence {
 // Returns everyone on the staff whom a call would ring in turn, if they were all dialed in.
 fn would_ring(rota: Rota, role: RoleName, moment: Moment) -> List<Person> {
   var search = Search("nina", rota.schedule.ladder(role)), rung = List<Person>()
-  while search.advance(rota, moment, _ => none).target is some(target) {
+  var holders = Holders(Frozen.of(copy rota), moment)
+  while search.advance(edit holders, _ => none).target is some(target) {
     rung.push(target.holder.person)
   }
 

@@ -2,6 +2,7 @@
 import shared_state { Table, Visitor }
 import ./names { Person, RoleName }
 import ./notices { CallId, Notice }
+import ./rota { Edition }
 import ./search { Search, Stop }
 import ./window
 
@@ -12,17 +13,29 @@ pub data Wait { id: CallId, search: Search, patience: Patience, stop: Stop }
 
 pub fn Wait.notice(self) -> Notice { :waiting(@id, @stop.person, @stop.role) }
 
+// It's too slow to work out every call's stop again at each event. So a stop that has been
+// confirmed is trusted until the rota's edition changes, or a holder who was absent dials in.
 pub type Line {
   pub readonly calls: Table<Person, Wait> = Table(),  // by their callers, who have one at most
+  confirmed: Table<Person, Bool> = Table(),           // a set of callers
+  pub readonly edition: Edition? = none,
+  absentees: Table<Person, Bool> = Table(),  // a set of holders
 }
 
 pub fn Line.new() -> Line { Line {} }
 
-pub fn Line.visit_tables(edit self, edit visitor: Visitor) { @calls.visit(edit visitor) }
+pub fn Line.visit_tables(edit self, edit visitor: Visitor) {
+  @calls.visit(edit visitor)
+  @confirmed.visit(edit visitor)
+  @absentees.visit(edit visitor)
+}
 
 pub fn Line.add(edit self, take wait: Wait) { @calls.put(wait.search.caller, wait) }
 
-pub fn Line.remove(edit self, caller: Person) { @calls.remove(caller) }
+pub fn Line.remove(edit self, caller: Person) {
+  @calls.remove(caller)
+  @confirmed.remove(caller)
+}
 
 // Returns the callers of the calls that match, lowest number first.
 pub fn Line.callers_where(self, matches: pure fn(Person, Wait) -> Bool) -> List<Person> {
@@ -37,4 +50,28 @@ pub fn Line.describe(self, role: RoleName) -> List<Text> {
     wait = @calls.at(caller)
     "{wait.id} {caller} {window.format_time(wait.patience.placed.round_down(1s))}"
   })
+}
+
+// ## Confirmed stops
+
+pub fn Line.is_confirmed(self, caller: Person) -> Bool { @confirmed.has(caller) }
+
+pub fn Line.confirm(edit self, caller: Person) { @confirmed.put(caller, true) }
+
+pub fn Line.note_absentees(edit self, people: [Person]) {
+  for person in people { @absentees.put(person, true) }
+}
+
+pub fn Line.note_arrival(edit self, person: Person) {
+  if @absentees.has(person) { @doubt_every_stop() }
+}
+
+pub fn Line.note_edition(edit self, edition: Edition) {
+  if @edition != edition { @doubt_every_stop() }
+  @edition = edition
+}
+
+fn Line.doubt_every_stop(edit self) {
+  @confirmed = Table()
+  @absentees = Table()
 }

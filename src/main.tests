@@ -1428,6 +1428,20 @@ test "waiting calls follow cover as soon as it's accepted" {
   })
 }
 
+test "a waiting call follows each of several changes within one second" {
+  with_busy_ward(() => {
+    wait_for_ann("nora", 2)
+    connect("cora", "reg", "cy", 3)
+    for _ in 1..=2 { _ = offer("ann", "COVER cora now +1h") }
+    changes = each(
+      "ACCEPT 1\nUNCOVER ann now\nACCEPT 2",
+      "REASSIGN ward7 now cora\nREASSIGN ward7 now ann\nREASSIGN ward7 now cora",
+    )
+    expect send("cora", changes) == "OK\nOK\nOK"
+    expect hear("nora") == "* WAITING 2 cora ward7\n* WAITING 2 ann ward7\n* WAITING 2 cora ward7"
+  })
+}
+
 test "a routine call waits for someone who's 64 KB behind, and rings once they've caught up" {
   with_busy_ward(() => {
     while send("nina", "SAY {"x".repeat(2_000)}") == "OK" {}

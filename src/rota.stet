@@ -71,6 +71,17 @@ pub fn Holder.explain(self) -> Text {
     + if @swapped_with is some(other) { "on by a swap with {other}" } else { "on the schedule" }
 }
 
+// While this stays the same, so does every role's holder, since the rota's times are whole seconds.
+pub data Edition { second: Moment, shift_edits: Int, cover_edits: Int }
+
+pub fn Rota.edition(self, now: Moment) -> Edition {
+  Edition {
+    second: now.round_down(1s),
+    shift_edits: @schedule.shift_edits(),
+    cover_edits: @covers.edits(),
+  }
+}
+
 // ## Offers
 
 // Whether there's nothing against this offer.

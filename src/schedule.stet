@@ -18,7 +18,8 @@ fn Shift.key(self) -> ShiftKey { (@role, @window.until) }
 
 pub type Schedule {
   pub readonly roles: store.Table<RoleName, Role> = store.Table(),
-  shifts: store.Table<ShiftKey, Shift> = store.Table(),
+  // so that it counts its edits
+  shifts: store.Table<ShiftKey, Shift> = store.Table(max_history: 1),
 }
 
 pub Schedule is store.Tables
@@ -114,6 +115,8 @@ pub fn Schedule.retire_role(edit self, role: RoleName, now: Moment) {
 }
 
 // ## Shifts
+
+pub fn Schedule.shift_edits(self) -> Int { @shifts.watch_position() }
 
 // Returns the shift that's on at that moment, or else the next to begin.
 pub fn Schedule.next_shift(self, role: RoleName, moment: Moment) -> Shift? {

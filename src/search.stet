@@ -1,7 +1,8 @@
 // Decides whom a call rings next. It asks the rota afresh each time, so a call that's still
 // looking for someone follows a shift change or new cover.
+import ./holders { Holders }
 import ./names { Person, RoleName }
-import ./rota { Holder, Rota }
+import ./rota { Holder }
 
 // Why a call went past a role's holder.
 pub table Miss | words: Str {
@@ -46,10 +47,12 @@ pub fn Search.new(caller: Person, ladder: List<RoleName>) -> Search { Search { c
 // someone's phone can't ring just now.
 pub fn Search.advance(
   edit self,
-  rota: Rota,
-  now: Moment,
+  edit holders: Holders,
   obstacle: pure fn(Person) -> Miss?,
 ) -> Route {
+  spec rota = (old holders).rota
+  spec now = (old holders).now
+
   // **Never twice.** Whoever it picks hasn't been picked before, and is remembered.
   claim if result.target is some(target) {
     not (old self).has_rung(target.holder.person) and @has_rung(target.holder.person)
@@ -94,15 +97,17 @@ pub fn Search.advance(
 
   var passed = List<Passed>()
   for role in @ladder {
-    holder = rota.holder(role, now) else {
+    person = holders.get(role) else {
       passed.push(:vacant(role))
       continue
     }
 
-    if @reason_to_pass(holder.person, obstacle) is some(miss) {
-      passed.push(:missed(role, holder.person, miss))
+    if @reason_to_pass(person, obstacle) is some(miss) {
+      passed.push(:missed(role, person, miss))
     } else {
-      @rung[holder.person] = :no_answer
+      holder =
+        holders.rota.holder(role, holders.now) else panic("the role has just lost its holder")
+      @rung[person] = :no_answer
       return Route { passed, target: Target { role, holder } }
     }
   }
@@ -117,12 +122,11 @@ fn Search.reason_to_pass(self, person: Person, obstacle: pure fn(Person) -> Miss
 // Returns the lowest holder that the call has no reason to pass, unless it's that they're busy.
 pub fn Search.first_stop(
   self,
-  rota: Rota,
-  now: Moment,
+  edit holders: Holders,
   is_dialed_in: pure fn(Person) -> Bool,
 ) -> Stop? {
   for role in @ladder {
-    person = rota.holder(role, now)?.person else continue
+    person = holders.get(role) else continue
     if is_dialed_in(person) and @may_ring(person) { return Stop { role, person } }
   }
 

@@ -1,5 +1,6 @@
 import ./covers { Cover }
 import ./helpers { hour, hours }
+import ./rota { Rota }
 import ./schedule { Shift }
 
 const roles: List<RoleName> = ["ward", "registrar", "consultant"]
@@ -18,20 +19,30 @@ fn rota_with(holders: [Person?]) -> Rota {
   rota
 }
 
+fn Search.advance_at(
+  edit self,
+  rota: Rota,
+  now: Moment,
+  obstacle: pure fn(Person) -> Miss?,
+) -> Route {
+  var holders = Holders(Frozen.of(copy rota), now)
+  @advance(edit holders, obstacle)
+}
+
 fn from_nina(rota: Rota) -> Search { Search("nina", rota.schedule.ladder("ward")) }
 
 test "a route says why each role was passed" {
   rota = rota_with([none, "ann", "bo"])
   var search = from_nina(rota)
   expect search
-      .advance(rota, hour(1), person => if person == "ann" { :busy } else { none })
+      .advance_at(rota, hour(1), person => if person == "ann" { :busy } else { none })
       .explain()
     == "ward: nobody is on shift; registrar: ann is busy; consultant: bo is on the schedule"
 
   // Ann is free by now, and hasn't been rung.
   search.record_miss("bo", :declined)
-  expect search.advance(rota, hour(1), _ => none).target?.holder.person == "ann"
-  expect search.advance(rota, hour(1), _ => none).explain()
+  expect search.advance_at(rota, hour(1), _ => none).target?.holder.person == "ann"
+  expect search.advance_at(rota, hour(1), _ => none).explain()
     == "ward: nobody is on shift; registrar: ann didn't answer; consultant: bo declined"
 }
 
@@ -39,8 +50,8 @@ test "after a shift change, a search tries the role's new holder before it climb
   var rota = rota_with(["ann", "bo", none])
   rota.schedule.add_shift(Shift { role: "ward", window: hours(8, 16), person: "cy" }, hour(0))
   var search = from_nina(rota)
-  expect search.advance(rota, hour(8) - 1s, _ => none).target?.holder.person == "ann"
-  expect search.advance(rota, hour(8), _ => none).target?.holder.person == "cy"
+  expect search.advance_at(rota, hour(8) - 1s, _ => none).target?.holder.person == "ann"
+  expect search.advance_at(rota, hour(8), _ => none).target?.holder.person == "cy"
 }
 
 test "whoever holds the roles, each of them but the caller is rung once, in order" {
@@ -59,7 +70,7 @@ test "whoever holds the roles, each of them but the caller is rung once, in orde
 
   var search = from_nina(rota), rung = List<Person>()
   for _ in 0..5 {
-    if search.advance(rota, hour(1), _ => none).target is some(target) {
+    if search.advance_at(rota, hour(1), _ => none).target is some(target) {
       rung.push(target.holder.person)
     }
   }

@@ -168,6 +168,7 @@ type Night {
   model: Model = Model {},
   live: Exchange = Exchange { ring_time: 1m * ring_minutes, wait_time: 1m * wait_minutes },
   rota: Frozen<Rota> = Frozen.of(Rota.new()),
+  edits: Int = 0,
   staff: Staff,
   sessions: Map<Person, Session> = Map(),
 }
@@ -176,6 +177,7 @@ fn Night.present(self) -> Present {
   passed = 1m * @model.minute
   Present {
     rota: @rota,
+    edition: Edition { second: hour(0) + passed, shift_edits: @edits, cover_edits: 0 },
     staff: @staff,
     now: hour(0) + passed,
     steady: MonotonicTime.distant_past() + passed,
@@ -193,6 +195,7 @@ fn Night.assign(edit self, post: Int, holder: Person?) {
   }
 
   @rota = Frozen.of(rota)
+  @edits += 1
 }
 
 fn Night.act(edit self, me: Person, action: Action) {

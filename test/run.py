@@ -13,6 +13,7 @@ import subprocess
 import time
 
 ROLES = 1000
+LAST = ROLES - 1
 SHIFTS = int(os.environ.get("SHIFTS", 3))
 PORT = int(os.environ["PORT"])
 START = int(time.time()) - 60
@@ -158,6 +159,75 @@ async def timed(name, work):
     return result
 
 
+async def while_calls_ring(name, desk, work):
+    """Checks that, all through the work, an ordinary call to the last role rings within a second.
+
+    That role is taken out of the ring meanwhile, and is given to the second of the desk's phones.
+    """
+    caller, callee = desk
+    for request in [f"ROLE role{LAST - 1} role0", f"REASSIGN role{LAST} now cora2"]:
+        check(await caller.send(request), "OK")
+    working = asyncio.ensure_future(timed(name, work))
+    slowest = 0
+    while not working.done():
+        began = time.monotonic()
+        await caller.send(f"CALL role{LAST}")
+        await callee.hear("RING")
+        check(await caller.send("HANGUP"), "OK")
+        slowest = max(slowest, time.monotonic() - began)
+    working.result()
+    print(f"  the slowest call meanwhile: {slowest:.2f}s", flush=True)
+    assert slowest < 1, "waiting calls held up an ordinary one"
+    for request in [f"ROLE role{LAST - 1} role{LAST}", f"REASSIGN role{LAST} now doctor{LAST}"]:
+        check(await caller.send(request), "OK")
+
+
+async def wait_all(nurses, role_for):
+    """The nurses place routine calls, 100 at a time. Returns their numbers and phones, in order."""
+    async def wait(i, nurse):
+        call = int((await nurse.send(f"WAIT role{role_for(i)}"))[3:])
+        await nurse.hear("WAITING")
+        return call, nurse
+
+    line = []
+    for first in range(0, ROLES, 100):
+        line += await asyncio.gather(*map(wait, range(first, first + 100), nurses[first:]))
+    return sorted(line)
+
+
+async def wait_for_one_doctor(nurses, doctors):
+    await doctors[1].send("CALL role0")
+    await doctors[0].hear("RING")
+    line = await wait_all(nurses, lambda i: 0)
+    queue = await doctors[1].listing("QUEUE role0")
+    check([int(entry.split()[0]) for entry in queue], [call for call, _ in line])
+    await doctors[1].send("HANGUP")
+    for call, nurse in line:
+        check((await doctors[0].hear("RING")).split()[0], str(call))
+        check(await nurse.send("HANGUP"), "OK")
+
+
+async def wait_for_every_doctor(nurses, doctors):
+    async def hang_up_once_ringing(nurse):
+        await nurse.hear("RINGING")
+        check(await nurse.send("HANGUP"), "OK")
+
+    for i in range(0, ROLES, 2):
+        await doctors[i + 1].send(f"CALL role{i}")
+    await wait_all(nurses, lambda i: i % LAST)
+    await asyncio.gather(*(doctor.send("HANGUP") for doctor in doctors[1::2]))
+    await asyncio.gather(*map(hang_up_once_ringing, nurses))
+
+
+async def wait_for_a_doctor_who_drops_out(nurses, doctor, caller):
+    """The doctor is the only one that any role leads to, so every call then climbs the whole ring."""
+    await caller.send("CALL role0")
+    await wait_all(nurses, lambda i: i % LAST)
+    doctor.writer.close()
+    for nurse in nurses:
+        check((await nurse.hear("UNANSWERED")).count("isn't dialed in"), LAST)
+
+
 async def main():
     server = start_server("10m")
     await timed("planning", plan_rota())
@@ -170,7 +240,20 @@ async def main():
         assert (await cora.line()).endswith(" unstaffed")
     await timed("everyone calls at once", asyncio.gather(*map(converse, range(ROLES), nurses, doctors)))
     await timed("the longest climb", climb_the_whole_ring(nurses[0], doctors))
+
+    desk = await dial_in_all(["cora1", "cora2"])
+    await while_calls_ring("the longest line", desk, wait_for_one_doctor(nurses, doctors))
+    await while_calls_ring("a line for each role", desk, wait_for_every_doctor(nurses, doctors))
+    for doctor in doctors[1:]:
+        doctor.writer.write_eof()
+        await doctor.reader.read()
+        doctor.writer.close()
+    await while_calls_ring(
+        "waiting far up the ring", desk, wait_for_a_doctor_who_drops_out(nurses, doctors[0], cora))
+    doctors = await dial_in_all(DOCTORS)
     await timed("the longest chain of cover", chain_every_cover(doctors))
+    await while_calls_ring(
+        "waiting at its end", desk, wait_for_a_doctor_who_drops_out(nurses, doctors[-1], cora))
 
     # What was confirmed survives a kill. Every role now leads to the last doctor, who's rung once.
     server.kill()
