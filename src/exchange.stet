@@ -47,6 +47,10 @@ pub fn Present.current() -> Present {
   }
 }
 
+spec fn Present.is_known_by(self, holders: Holders) -> Bool {
+  identical(holders.rota, @rota) and holders.now == @now
+}
+
 type Stage = ringing(until: MonotonicTime) | talking
 
 // `callee` is who's being rung or has answered, and `why` is how the call got to them. Only a
@@ -99,6 +103,31 @@ pub type Exchange {
   }
   claim every id: CallId, person: Person {
     if @phones.has_rung(id, person) { Int(id) <= @calls_made }
+  }
+  // Nobody has two routine calls, so one that goes back to waiting can't replace another.
+  claim every id: CallId {
+    if @calls.get(id) is some(call) and call.patience is not none {
+      not @line.calls.has(call.search.caller)
+    }
+  }
+  // A waiting call's caller is dialed in, its number is its own, and it knows whom it has rung.
+  claim every caller: Person {
+    if @line.calls.get(caller) is some(wait) {
+      @phones.is_connected(caller)
+        and Int(wait.id) <= @calls_made
+        and not @calls.has(wait.id)
+        and not wait.search.has_rung(caller)
+    }
+  }
+  claim every caller: Person, other: Person {
+    if @line.calls.get(caller) is some(wait) and @line.calls.get(other)?.id == wait.id {
+      other == caller
+    }
+  }
+  claim every caller: Person, person: Person {
+    if @line.calls.get(caller) is some(wait) {
+      wait.search.has_rung(person) == @phones.has_rung(wait.id, person)
+    }
   }
   // **Never cut off.** Whatever the time is and whatever the rota says, every conversation goes on.
   // `act` and `leave` each say how one of its own two people can end it.
@@ -167,8 +196,8 @@ pub fn new(ring_time: Duration, wait_time: Duration) -> SharedState<Exchange> {
 
 // A phone that roams may dial in before its old connection is seen to be dead. It keeps its calls.
 pub fn Exchange.join(edit self, edit tx: Tx, person: Person) -> Session {
-  // Every call is just as it was, even one that's still ringing.
-  claim identical(@calls, old @calls)
+  // Every call is just as it was, even one that's still ringing or waiting.
+  claim identical(@calls, old @calls) and identical(@line.calls, (old @line).calls)
 
   // The new session has the phone. It's none of the old ones, so they can no longer act or leave.
   claim result.person == person and @phones.is_current(result)
@@ -197,7 +226,24 @@ pub fn Exchange.join(edit self, edit tx: Tx, person: Person) -> Session {
     }
   }
 
-  if @line.calls.get(person) is some(wait) { @phones.tell(edit tx, person, wait.notice()) }
+  prove every other: Person {
+    other == person or @phones.session_of(other) == (old @phones).session_of(other)
+  }
+
+  prove every id: CallId, mover: Person {
+    if @has_moved(old self, id, mover) { mover == person and @has_warned(old self, id, person) }
+  }
+
+  spec warned = self
+  @repeat_waiting(edit tx, person)
+  prove every id: CallId, mover: Person {
+    if @has_moved(old self, id, mover) { @has_warned(old self, id, mover) }
+  } by {
+    prove warned.has_moved(old self, id, mover)
+    prove mover == person and warned.has_warned(old self, id, person)
+    prove (old @calls).at(id).callee != (old @calls).at(id).search.caller
+  }
+
   session
 }
 
@@ -230,6 +276,11 @@ pub fn Exchange.leave(edit self, edit tx: Tx, session: Session, present: Present
   if @engaged.get(session.person) is some(id) {
     if @is_ringing(session.person, id) {
       @climb(edit tx, id, :dropped, present)
+      prove every caller: Person {
+        if @line.calls.get(caller) is some(wait) and wait.id == id {
+          wait.search.has_rung(session.person)
+        }
+      }
     } else {
       @end(edit tx, id, session.person, "dropped")
     }
@@ -237,7 +288,32 @@ pub fn Exchange.leave(edit self, edit tx: Tx, session: Session, present: Present
 
   // Their phone goes last, since both ends of a call are always dialed in.
   prove not @engaged.has(session.person)
+  prove not @line.calls.has(session.person)
+  spec connected = self
   @phones.disconnect(edit tx, session.person)
+  prove every id: CallId {
+    if (old self).is_ringing(session.person, id) { @has_climbed(old self, id, present) }
+  } by {
+    prove connected.has_climbed(old self, id, present)
+    call = (old @calls).at(id)
+    if @line.calls.get(call.search.caller) is some(wait) and wait.id == id {
+      prove call.callee == session.person
+      prove (old @engaged).get(session.person) == id
+      prove connected.phones.has_rung(id, session.person)
+      prove wait.search.has_rung(session.person)
+      prove every role: RoleName {
+        @in_reach(wait.search, role, present) == connected.in_reach(wait.search, role, present)
+      }
+
+      prove connected.has_right_stop(wait, present)
+      prove wait.stop.person != session.person
+      prove @has_right_stop(wait, present)
+      prove @has_cause_to_wait(wait, present)
+    } else {
+      prove connected.has_routed(old self, id, call.search.caller, call.search.ladder, present)
+      prove @has_routed(old self, id, call.search.caller, call.search.ladder, present)
+    }
+  }
 }
 
 pub fn Exchange.take_outbox(edit self, session: Session) -> Text? { @phones.take_outbox(session) }
@@ -300,7 +376,7 @@ spec fn Exchange.has_routed(
 
 spec fn Exchange.has_climbed(self, earlier: Exchange, id: CallId, present: Present) -> Bool {
   earlier.calls.get(id) is some(call)
-    and @has_routed(earlier, id, call.search.caller, call.search.ladder, present)
+    and @has_gone_on(earlier, id, call.search.caller, call.search.ladder, call.patience, present)
 }
 
 // Whether the words have gone to the other person in the speaker's conversation, and to nobody
@@ -322,6 +398,11 @@ pub fn Exchange.act(
   action: Action,
   present: Present,
 ) -> Text {
+  // **Nobody jumps the line.** The calls in it have all had their turns before a new one is placed.
+  proved require if action is :wait(_) {
+    every caller: Person { @has_no_move(caller, present) }
+  }
+
   // The only action that ends a conversation is hanging up on one's own.
   claim every id: CallId {
     @keeps(old self, id)
@@ -345,6 +426,26 @@ pub fn Exchange.act(
       CallId(@calls_made),
       session.person,
       present.rota.schedule.ladder(role),
+      present,
+    )
+  }
+
+  // They can place a routine call too, unless they already have one waiting.
+  claim if action is :wait(role) {
+    succeeds
+      == ((old @phones).is_current(session)
+        and present.rota.schedule.roles.has(role)
+        and not (old @engaged).has(session.person)
+        and not (old @line).calls.has(session.person))
+  }
+
+  claim if succeeds and action is :wait(role) {
+    @has_gone_on(
+      old self,
+      CallId(@calls_made),
+      session.person,
+      present.rota.schedule.ladder(role),
+      Patience { placed: present.now, until: present.steady + @wait_time },
       present,
     )
   }
@@ -404,10 +505,13 @@ fn Exchange.place_call(
   present: Present,
 ) -> CallId {
   proved require @phones.is_connected(me)
-  claim succeeds == (present.rota.schedule.roles.has(role) and not (old @engaged).has(me))
+  claim succeeds
+    == (present.rota.schedule.roles.has(role)
+      and not (old @engaged).has(me)
+      and (patience is none or not (old @line).calls.has(me)))
   claim if succeeds {
     result == CallId(@calls_made)
-      and @has_routed(old self, result, me, present.rota.schedule.ladder(role), present)
+      and @has_gone_on(old self, result, me, present.rota.schedule.ladder(role), patience, present)
   }
 
   present.rota.schedule.check_role(role)
@@ -439,6 +543,17 @@ fn Exchange.is_busy(self, person: Person) -> Bool {
   @engaged.has(person) or @phones.is_backed_up(person)
 }
 
+// Whether the call is neither ringing nor waiting, and is ready to be sent on.
+spec fn Exchange.is_unrouted(self, id: CallId, search: Search) -> Bool {
+  Int(id) <= @calls_made
+    and not @calls.has(id)
+    and (every caller: Person { @line.calls.get(caller)?.id != id })
+    and @phones.is_connected(search.caller)
+    and not @engaged.has(search.caller)
+    and not search.has_rung(search.caller)
+    and every person: Person { search.has_rung(person) == @phones.has_rung(id, person) }
+}
+
 // Rings the next person, or tells the caller that there's nobody left.
 fn Exchange.ring_next(
   edit self,
@@ -449,13 +564,13 @@ fn Exchange.ring_next(
   patience: Patience?,
   present: Present,
 ) {
-  proved require Int(id) <= @calls_made and not @calls.has(id)
-  proved require @phones.is_connected(search.caller) and not @engaged.has(search.caller)
-  proved require not search.has_rung(search.caller)
-  proved require every person: Person { search.has_rung(person) == @phones.has_rung(id, person) }
+  proved require @is_unrouted(id, search) and present.is_known_by(holders)
+  proved require patience is none or not @line.calls.has(search.caller)
   claim @keeps_all_but(old self, id)
   claim @calls_made == old @calls_made
   claim @has_routed(old self, id, (old search).caller, (old search).ladder, present)
+  claim if @calls.get(id) is some(call) { call.patience == patience }
+  claim identical(@line, old @line) and @frees_nobody(old self)
 
   route = search.advance(edit holders, person => @obstacle(person, present.staff))
   why = route.explain()
@@ -487,6 +602,8 @@ fn Exchange.release(edit self, id: CallId) {
 fn Exchange.climb(edit self, edit tx: Tx, id: CallId, miss: Miss, present: Present) {
   claim @keeps_all_but(old self, id)
   claim not @engaged.has((old @calls).at(id).callee)
+  claim @keeps_line_but(old self, (old @calls).at(id).search.caller)
+  claim @phones.has_rung(id, (old @calls).at(id).callee)
   claim @has_climbed(old self, id, present)
 
   var call = copy @calls.at(id)

@@ -21,6 +21,9 @@ pub type Line {
   pub readonly edition: Edition? = none,
   absentees: Table<Person, Bool> = Table(),  // a set of holders
 }
+  claim every caller: Person {
+    if @calls.get(caller) is some(wait) { wait.search.caller == caller }
+  }
 
 pub fn Line.new() -> Line { Line {} }
 
@@ -37,10 +40,32 @@ pub fn Line.remove(edit self, caller: Person) {
   @confirmed.remove(caller)
 }
 
+pub spec fn Line.is_ahead(self, first: Person, second: Person) -> Bool {
+  @calls.get(first) is some(a) and @calls.get(second) is some(b) and Int(a.id) < Int(b.id)
+}
+
 // Returns the callers of the calls that match, lowest number first.
 pub fn Line.callers_where(self, matches: pure fn(Person, Wait) -> Bool) -> List<Person> {
+  claim every caller: Person {
+    result.has(caller) == (@calls.get(caller) is some(wait) and matches(caller, wait))
+  }
+
+  claim every j in 0..result.size {
+    every i in 0..j { not @is_ahead(result[j], result[i]) }
+  }
+
   var callers = @calls.keys_where(matches)
+  spec found = callers
+  prove every caller: Person {
+    if found.has(caller) { @calls.get(caller) is some(wait) and matches(caller, wait) }
+  }
+
+  prove every caller: Person {
+    if @calls.get(caller) is some(wait) and matches(caller, wait) { found.has(caller) }
+  }
+
   callers.sort_by_int(caller => Int(@calls.at(caller).id))
+  prove every caller: Person { callers.has(caller) == found.has(caller) }
   callers
 }
 

@@ -54,6 +54,10 @@ pub fn Phones.new() -> Phones { Phones {} }
 pub fn Phones.visit_tables(edit self, edit visitor: Visitor) { @connected.visit(edit visitor) }
 
 pub fn Phones.connect(edit self, edit tx: Tx, person: Person) -> Session {
+  claim every other: Person {
+    other == person or @session_of(other) == (old self).session_of(other)
+  }
+
   @sessions += 1
   @connected.get_or_insert(person, Phone { session: @sessions }).session = @sessions
   tx.wake_all(wake_key(person))  // so that an earlier session sees that it's been replaced
@@ -61,6 +65,13 @@ pub fn Phones.connect(edit self, edit tx: Tx, person: Person) -> Session {
 }
 
 pub fn Phones.disconnect(edit self, edit tx: Tx, person: Person) {
+  claim @session_of(person) is none
+  claim every other: Person {
+    other == person
+      or (@session_of(other) == (old self).session_of(other)
+        and @outbox_of(other) == (old self).outbox_of(other))
+  }
+
   @connected.remove(person)
   tx.wake_all(wake_key(person))  // in case their connection is still open
 }

@@ -125,7 +125,31 @@ pub fn Search.first_stop(
   edit holders: Holders,
   is_dialed_in: pure fn(Person) -> Bool,
 ) -> Stop? {
-  for role in @ladder {
+  spec rota = (old holders).rota
+  spec now = (old holders).now
+
+  claim if result is some(stop) {
+    rota.holder(stop.role, now)?.person == stop.person
+      and is_dialed_in(stop.person)
+      and stop.person != @caller
+      and not @has_rung(stop.person)
+      and any at in 0..@ladder.size {
+        @ladder[at] == stop.role and every below in 0..at {
+          if rota.holder(@ladder[below], now) is some(holder) {
+            holder.person == @caller or @has_rung(holder.person) or not is_dialed_in(holder.person)
+          }
+        }
+      }
+  }
+
+  for done, role in @ladder {
+    invariant identical(holders.rota, rota) and holders.now == now
+    invariant every below in 0..done {
+      if rota.holder(@ladder[below], now) is some(holder) {
+        holder.person == @caller or @has_rung(holder.person) or not is_dialed_in(holder.person)
+      }
+    }
+
     person = holders.get(role) else continue
     if is_dialed_in(person) and @may_ring(person) { return Stop { role, person } }
   }

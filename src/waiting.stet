@@ -1,6 +1,84 @@
 // Routine calls, which wait for a busy holder where any other call would climb past them.
 part of exchange
 
+// Returns the role's holder, if the call could ring them once they were free.
+spec fn Exchange.in_reach(self, search: Search, role: RoleName, present: Present) -> Person? {
+  person = (try present.rota.holder(role, present.now)).person
+  if @phones.is_connected(person) and person != search.caller and not search.has_rung(person) {
+    person
+  } else {
+    none
+  }
+}
+
+// Whether the call waits for the holder of the lowest role that's in its reach.
+spec fn Exchange.has_right_stop(self, wait: Wait, present: Present) -> Bool {
+  ladder = wait.search.ladder
+  @in_reach(wait.search, wait.stop.role, present) == wait.stop.person and any at in 0..ladder.size {
+    ladder[at] == wait.stop.role
+      and every below in 0..at { @in_reach(wait.search, ladder[below], present) is none }
+  }
+}
+
+// Whether the call has time left, and the person that it waits for isn't free.
+spec fn Exchange.has_cause_to_wait(self, wait: Wait, present: Present) -> Bool {
+  present.steady < wait.patience.until
+    and (@engaged.has(wait.stop.person) or @phones.is_backed_up(wait.stop.person))
+}
+
+// Whether the call has been routed, or else is a routine one that has rightly begun to wait.
+spec fn Exchange.has_gone_on(
+  self,
+  earlier: Exchange,
+  id: CallId,
+  caller: Person,
+  ladder: [RoleName],
+  patience: Patience?,
+  present: Present,
+) -> Bool {
+  if @line.calls.get(caller) is some(wait) and wait.id == id {
+    patience == wait.patience
+      and wait.search.ladder == ladder
+      and @has_cause_to_wait(wait, present)
+      and @has_right_stop(wait, present)
+  } else {
+    @has_routed(earlier, id, caller, ladder, present)
+      and if @calls.get(id) is some(call) { call.patience == patience }
+  }
+}
+
+// Whether this person's waiting call, if they have one, is where it should be. That takes a
+// confirmed stop on trust.
+pub spec fn Exchange.has_no_move(self, caller: Person, present: Present) -> Bool {
+  if @line.calls.get(caller) is some(wait) and not @engaged.has(caller) {
+    @has_cause_to_wait(wait, present)
+      and (@line.is_confirmed(caller) or @has_right_stop(wait, present))
+  }
+}
+
+spec fn Exchange.trusts_only_right_stops(self, present: Present) -> Bool {
+  every caller: Person {
+    if @line.is_confirmed(caller) and @line.calls.get(caller) is some(wait) {
+      @has_right_stop(wait, present)
+    }
+  }
+}
+
+spec fn Exchange.frees_nobody(self, earlier: Exchange) -> Bool {
+  every person: Person {
+    (if earlier.engaged.has(person) { @engaged.has(person) })
+      and @phones.outbox_of(person).size >= earlier.phones.outbox_of(person).size
+  }
+}
+
+spec fn Exchange.keeps_line_but(self, earlier: Exchange, caller: Person) -> Bool {
+  every other: Person {
+    other == caller
+      or (identical(@line.calls.get(other), earlier.line.calls.get(other))
+        and @line.is_confirmed(other) == earlier.line.is_confirmed(other))
+  }
+}
+
 // Sends a call on its way, starting from the role that was called.
 fn Exchange.route(
   edit self,
@@ -11,11 +89,29 @@ fn Exchange.route(
   patience: Patience?,
   present: Present,
 ) {
+  spec caller = (old search).caller
+
+  proved require @is_unrouted(id, search) and present.is_known_by(holders)
+  proved require patience is none or not @line.calls.has(search.caller)
+  claim @has_gone_on(old self, id, caller, (old search).ladder, patience, present)
+  claim @keeps_all_but(old self, id) and @calls_made == old @calls_made
+  claim @keeps_line_but(old self, caller) and @frees_nobody(old self)
+  claim every person: Person {
+    if (old search).has_rung(person) { @phones.has_rung(id, person) }
+  }
+
+  claim @line.calls.get(caller)?.id == id or identical(@line, old @line)
+
   if patience is some(limit)
       and present.steady < limit.until
       and @first_stop(edit holders, search) is some(stop)
       and @is_busy(stop.person) {
-    @begin_waiting(edit tx, Wait { id, search, patience: limit, stop })
+    wait = Wait { id, search, patience: limit, stop }
+    spec added = wait
+    prove @has_right_stop(added, present)
+    @begin_waiting(edit tx, wait)
+    prove @has_right_stop(added, present)
+    prove @has_cause_to_wait(added, present)
   } else {
     @ring_next(edit tx, edit holders, id, search, patience, present)
   }
@@ -26,6 +122,10 @@ fn Exchange.first_stop(self, edit holders: Holders, search: Search) -> Stop? {
 }
 
 fn Exchange.begin_waiting(edit self, edit tx: Tx, take wait: Wait) {
+  proved require @is_unrouted(wait.id, wait.search)
+  claim identical(@line.calls.get((old wait).search.caller), some(old wait))
+  claim @keeps_line_but(old self, (old wait).search.caller) and @frees_nobody(old self)
+
   (caller, holder) = (wait.search.caller, wait.stop.person)
   @phones.tell(edit tx, caller, wait.notice())
   if not @phones.is_backed_up(holder) {
@@ -35,12 +135,56 @@ fn Exchange.begin_waiting(edit self, edit tx: Tx, take wait: Wait) {
   @line.add(wait)
 }
 
+// Tells a connection that has taken over a waiting call what it's waiting for.
+fn Exchange.repeat_waiting(edit self, edit tx: Tx, caller: Person) {
+  claim identical(@calls, old @calls) and identical(@line, old @line)
+  claim @phones.sessions == (old @phones).sessions
+  claim every other: Person {
+    other == caller or @phones.outbox_of(other) == (old @phones).outbox_of(other)
+  }
+
+  if @line.calls.get(caller) is some(wait) { @phones.tell(edit tx, caller, wait.notice()) }
+}
+
 // Routes again each waiting call that shouldn't stay where it is. That frees nobody, so one pass is
 // enough.
 pub fn Exchange.move_line(edit self, edit tx: Tx, present: Present) {
+  // **Never forgotten.** No call is left waiting past its time or for someone who's free.
+  claim every caller: Person { @has_no_move(caller, present) }
+
+  // Nor for the wrong person, unless a stop that was confirmed for this edition has gone wrong.
+  claim if (old @line).edition != present.edition or (old self).trusts_only_right_stops(present) {
+    @trusts_only_right_stops(present)
+  }
+
+  // While its caller is in another call, a waiting one stays just as it is.
+  claim every caller: Person {
+    if (old @engaged).has(caller) {
+      identical(@line.calls.get(caller), (old @line).calls.get(caller))
+    }
+  }
+
   var holders = Holders(present.rota, present.now)
   @line.note_edition(present.edition)
-  for caller in @line.callers_where((caller, wait) => not @can_stay(caller, wait, present)) {
+  spec start = self
+  due = @line.callers_where((caller, wait) => not @can_stay(caller, wait, present))
+  for done, caller in due {
+    invariant present.is_known_by(holders)
+    invariant every other: Person { due[done..].has(other) or @has_no_move(other, present) }
+    invariant every other: Person {
+      due[..done].has(other) or identical(@line.calls.get(other), start.line.calls.get(other))
+    }
+
+    invariant every other: Person {
+      if @line.calls.get(other) is some(wait) { start.line.calls.get(other)?.id == wait.id }
+    }
+
+    invariant if start.trusts_only_right_stops(present) { @trusts_only_right_stops(present) }
+    invariant every id: CallId { @keeps(start, id) }
+    invariant every person: Person {
+      @phones.session_of(person) == start.phones.session_of(person)
+    }
+
     @take_turn(edit tx, edit holders, caller, present)
   }
 
@@ -54,6 +198,31 @@ fn Exchange.take_turn(
   caller: Person,
   present: Present,
 ) {
+  // **Nobody jumps the line.** A call has its turn only when none that's ahead of it could move.
+  proved require every other: Person {
+    if @line.is_ahead(other, caller) { @has_no_move(other, present) }
+  }
+
+  proved require present.is_known_by(holders)
+
+  // If it leaves the line, it rings someone or its caller is told that it's unanswered.
+  claim if (old @line).calls.get(caller) is some(wait) and not @line.calls.has(caller) {
+    @calls.has(wait.id)
+      or (@phones.last_told(0) is some((person, :unanswered(id, _)))
+        and person == caller
+        and id == wait.id)
+  }
+
+  claim @has_no_move(caller, present)
+  claim every other: Person {
+    if (old self).has_no_move(other, present) { @has_no_move(other, present) }
+  }
+
+  claim if (old self).trusts_only_right_stops(present) { @trusts_only_right_stops(present) }
+  claim @keeps_line_but(old self, caller)
+  claim if @line.calls.get(caller) is some(wait) { (old @line).calls.get(caller)?.id == wait.id }
+  claim every id: CallId { @keeps(old self, id) }
+
   if not @line.is_confirmed(caller)
       and @first_stop(edit holders, @line.calls.at(caller).search) == @line.calls.at(caller).stop {
     @line.confirm(caller)
