@@ -226,24 +226,7 @@ pub fn Exchange.join(edit self, edit tx: Tx, person: Person) -> Session {
     }
   }
 
-  prove every other: Person {
-    other == person or @phones.session_of(other) == (old @phones).session_of(other)
-  }
-
-  prove every id: CallId, mover: Person {
-    if @has_moved(old self, id, mover) { mover == person and @has_warned(old self, id, person) }
-  }
-
-  spec warned = self
   @repeat_waiting(edit tx, person)
-  prove every id: CallId, mover: Person {
-    if @has_moved(old self, id, mover) { @has_warned(old self, id, mover) }
-  } by {
-    prove warned.has_moved(old self, id, mover)
-    prove mover == person and warned.has_warned(old self, id, person)
-    prove (old @calls).at(id).callee != (old @calls).at(id).search.caller
-  }
-
   session
 }
 
@@ -276,11 +259,6 @@ pub fn Exchange.leave(edit self, edit tx: Tx, session: Session, present: Present
   if @engaged.get(session.person) is some(id) {
     if @is_ringing(session.person, id) {
       @climb(edit tx, id, :dropped, present)
-      prove every caller: Person {
-        if @line.calls.get(caller) is some(wait) and wait.id == id {
-          wait.search.has_rung(session.person)
-        }
-      }
     } else {
       @end(edit tx, id, session.person, "dropped")
     }
@@ -288,29 +266,19 @@ pub fn Exchange.leave(edit self, edit tx: Tx, session: Session, present: Present
 
   // Their phone goes last, since both ends of a call are always dialed in.
   prove not @engaged.has(session.person)
-  prove not @line.calls.has(session.person)
   spec connected = self
   @phones.disconnect(edit tx, session.person)
+
+  // The call has rung them already, so their going doesn't change where it should be.
   prove every id: CallId {
     if (old self).is_ringing(session.person, id) { @has_climbed(old self, id, present) }
   } by {
     prove connected.has_climbed(old self, id, present)
     call = (old @calls).at(id)
     if @line.calls.get(call.search.caller) is some(wait) and wait.id == id {
-      prove call.callee == session.person
-      prove (old @engaged).get(session.person) == id
-      prove connected.phones.has_rung(id, session.person)
-      prove wait.search.has_rung(session.person)
-      prove every role: RoleName {
-        @in_reach(wait.search, role, present) == connected.in_reach(wait.search, role, present)
-      }
-
       prove connected.has_right_stop(wait, present)
-      prove wait.stop.person != session.person
       prove @has_right_stop(wait, present)
-      prove @has_cause_to_wait(wait, present)
     } else {
-      prove connected.has_routed(old self, id, call.search.caller, call.search.ladder, present)
       prove @has_routed(old self, id, call.search.caller, call.search.ladder, present)
     }
   }

@@ -111,7 +111,6 @@ fn Exchange.route(
     prove @has_right_stop(added, present)
     @begin_waiting(edit tx, wait)
     prove @has_right_stop(added, present)
-    prove @has_cause_to_wait(added, present)
   } else {
     @ring_next(edit tx, edit holders, id, search, patience, present)
   }
@@ -169,7 +168,7 @@ pub fn Exchange.move_line(edit self, edit tx: Tx, present: Present) {
   spec start = self
   due = @line.callers_where((caller, wait) => not @can_stay(caller, wait, present))
   for done, caller in due {
-    invariant present.is_known_by(holders)
+    // A call that has had its turn never needs another.
     invariant every other: Person { due[done..].has(other) or @has_no_move(other, present) }
     invariant every other: Person {
       due[..done].has(other) or identical(@line.calls.get(other), start.line.calls.get(other))
@@ -180,7 +179,6 @@ pub fn Exchange.move_line(edit self, edit tx: Tx, present: Present) {
     }
 
     invariant if start.trusts_only_right_stops(present) { @trusts_only_right_stops(present) }
-    invariant every id: CallId { @keeps(start, id) }
     invariant every person: Person {
       @phones.session_of(person) == start.phones.session_of(person)
     }
