@@ -2,7 +2,8 @@
 
 A hospital switchboard. Staff dial in over TCP and call a role, such as the doctor for ward 7. The
 server works out who holds it from the schedule, swaps and cover, rings them, climbs to the backup if
-they don't answer, and tells the caller who answered and why. Conversations are lines of text.
+they don't answer, and tells the caller who answered and why. A routine call can wait for someone
+who's busy. Conversations are lines of text.
 
 ## Run it
 The staff file has a line for each person: a name, 1 for a coordinator or else 0, and a token of at
@@ -17,8 +18,9 @@ it keeps the staff as they were. Either way it logs the first faulty line's numb
       'ann 0 example-token-for-ann' 'bo 0 example-token-for-bo' > tmp/staff
     tmp/main --listen 127.0.0.1:7000 --staff tmp/staff
 
-`--ring 20s` sets how long each person is rung, and `--data data` is the folder that the rota is
-saved in. The server doesn't encrypt, so put a TLS proxy in front of it on a real network.
+`--ring 20s` sets how long each person is rung, `--wait 10m` how long after it's placed a routine
+call may still wait (1s to 1h), and `--data data` is the folder that the rota is saved in.
+The server doesn't encrypt, so put a TLS proxy in front of it on a real network.
 
 Connect once for each person, as with `nc 127.0.0.1 7000`. Here `>` is what they type, and `<` is
 what they see.
@@ -59,8 +61,11 @@ use UTC. A shift or a cover is named by any time within it.
 | Anyone can send | To |
 |-|-|
 | `CALL role` | Start a call. The reply has its number |
+| `WAIT role` | Start a routine call, which waits for a busy holder where `CALL` would climb past them |
+| `CANCEL call` | Give up your own waiting call. Nobody is told |
+| `QUEUE role` | List the calls that are waiting for a role, lowest number first, as `call caller time-placed` |
 | `ANSWER call`, `DECLINE call` | Take a call that's ringing, or pass it on at once |
-| `SAY words`, `HANGUP` | Talk, and end or give up a call |
+| `SAY words`, `HANGUP` | Talk, and end or give up a call that isn't waiting |
 | `COVER person from until` | Ask them to take all your calls. The reply has the offer's number |
 | `SWAP my-role time their-role time` | Offer a shift of yours for someone else's |
 | `ACCEPT offer`, `REJECT offer` | Answer an offer. `REJECT` also withdraws your own |
@@ -88,9 +93,12 @@ A line that begins with `*` is a notice, and can come before or after any reply.
 |-|-|
 | The caller | `RINGING call person role`, then `CONNECTED call person why` or `UNANSWERED call why` |
 | Whoever is rung | `RING call caller why` |
-| Either | `SAID call person words`, and `ENDED call` with `hung-up`, `dropped` or `no-answer` |
+| A routine call's caller | `WAITING call person role`, when it begins to wait and whenever that person or role changes |
+| Whoever it waits for | `QUEUED call caller role`, at the same times |
+| Either end of a call | `SAID call person words`, and `ENDED call` with `hung-up`, `dropped` or `no-answer` |
 | A new connection that took over a call | `RESUMED call state person why`, where the state is `calling`, `rung-by` or `talking` |
 | The other person, if that call had been answered | `REDIALED call person` |
+| A new connection that took over a waiting call | Its last `WAITING`, after any `RESUMED` |
 | An offer's people | `OFFER`, `ACCEPTED` or `REJECTED`, and the offer's line as in `OFFERS` |
 | A cover's people | `UNCOVERED person stand-in from until` |
 | The person covered and every coordinator | `STAND-IN-LEFT person stand-in from until`, for each cover that isn't over when a reload takes its stand-in off the staff |
@@ -100,6 +108,16 @@ A line that begins with `*` is a notice, and can come before or after any reply.
 **`OK` to `SAY` is no receipt.** The server can't know what arrived, so the last words before
 `REDIALED` or `ENDED` may have been missed. Nothing is replayed, so repeat what matters. After
 `RESUMED`, your old connection may have missed words and notices too.
+
+### Waiting
+A routine call still passes people for every reason but being busy, so it can climb, wait for a
+backup or end `UNANSWERED`. Whenever anything changes where it would go, it starts again from the role
+that was called: at once, or within a second if only time has passed. A call whose ring has just ended
+moves first, then waiting calls, lowest number first, and then a new `WAIT`. Once `--wait` has passed,
+it goes on as a `CALL` would.
+
+You can have one call waiting, and can still be rung and `CALL`. While you're in another call, your
+waiting one keeps its place and holds up nobody. It ends silently if you drop out or the server restarts.
 
 ## What's proved
 These take the library's word for how its tables and its store work, and cover the calls that return.
@@ -136,11 +154,12 @@ the rules that they prove aren't checked again when it's loaded from disk.
 - A call's ladder is the role and then each backup in order, with none twice. When the call is
   placed, is declined, times out or loses the phone that's ringing, it rings the current holder of
   the lowest role who is dialed in, isn't busy or the caller, and hasn't been rung. The caller is told
-  who that is. It ends as unanswered only if there's nobody like that.
-- Anyone who isn't in a call can call any role. The person who's being rung can answer or decline,
+  who that is. It ends as unanswered only if there's nobody like that. Only a routine call may wait
+  instead.
+- Anyone who isn't in a call can `CALL` any role. The person who's being rung can answer or decline,
   and nobody else can. The caller is told who answered. Words go only to the other person.
-- The record of who's on which call is right. Each call has two different people, who are both
-  dialed in and on no other call.
+- The record of who's on which call is right. Each call that's ringing or answered has two different
+  people, who are both dialed in and on no other such call.
 - A conversation only ends when one of its own two people hangs up or disconnects, on the connection
   that has their phone. No time-out or change to the rota ends or alters it. Having one's token
   withdrawn counts as disconnecting.
@@ -148,29 +167,48 @@ the rules that they prove aren't checked again when it's loaded from disk.
 - If a conversation goes on over a new connection, the other person is told `REDIALED`, however far
   behind they are, unless the text of that notice is already in what they have yet to be sent.
 
+**Waiting calls**
+- A call only begins to wait if it has time left, and for someone who's busy. They hold the lowest role
+  on its ladder whose holder is dialed in, isn't the caller and hasn't been rung.
+- Each time the line moves, it leaves no call waiting past its time or for someone who's free, unless
+  its caller is in another call. Such a call stays just as it was. One that leaves the line in its turn
+  rings someone, or its caller is told that it's unanswered.
+- A call has its turn only when none with a lower number could move, and a new `WAIT` is placed only
+  when no waiting call could.
+- The line remembers whom each call should wait for, and works that out afresh each second, when a
+  shift or cover is edited, and when a holder who was absent dials in. What it works out is right. That
+  it stays right until the next time is only tested, and the proof about turns takes it on trust.
+- Having a call waiting doesn't stop anyone from being rung or placing a `CALL`, and moving the line
+  ends or alters no conversation.
+
 A phone is "rung" or "told" when the notice is added to what it has yet to be sent.
 
 ## What's only tested
 - That a notice is worded rightly and gets from there to the right connection, and that the reason
   which it gives is true.
 - That the timer ends each ring on time, and that connections stay open through a shift change.
+- That the line moves after everything that could affect it, and within a second as time passes.
+- That a routine call does wait, and doesn't pass a busy holder while it has time left. Who gets
+  `WAITING` and `QUEUED`, and what `CANCEL` and `QUEUE` do. A plain model checks these on random nights.
 - That `SAY` and `HANGUP` work when they should, and that a valid `COVER` or `SWAP` makes an offer.
 - That `UNCOVER` and `REJECT` work when they should, and that nobody can reject others' offers.
 - That a phone drops out as soon as its token is withdrawn, and that a reload drops nobody else.
 - That `REDIALED` comes only when it's due, and that words which quote it can't stand for it.
-- Who gets `STAND-IN-LEFT`, and just once. That `COVERS` and a call's reason say who has left, and
+- Who gets `STAND-IN-LEFT`, and when. That `COVERS` and a call's reason say who has left, and
   that they and `WHO` say it of nobody else.
 - That a faulty staff file is refused at its first faulty line, shows no token and changes nothing.
 - Sign-in, and reading from the staff file who's on the staff and who's a coordinator. The proofs
   trust these, and that each request is passed on with the right person, time and rota.
 - What a coordinator's commands do to the schedule, the lists, the report of gaps and the parser.
 - That confirmed changes survive crashes, power failures and a full disk.
-- Size: test/run.py has 1,000 roles and 2,000 people dialed in. slow/year.sh adds 1.2 million shifts,
-  which take about 200 MB of memory.
+- Size: test/run.py has 1,000 roles and 2,000 people dialed in, and checks that a `CALL` rings within a
+  second with 1,000 calls waiting. slow/year.sh adds 1.2 million shifts, which take about 200 MB of memory.
 
 ## The code
 In src/, **schedule**, **covers** and **offers** make up the saved **rota**, and **loops** has the
 lemmas about cover. **search** chooses whom to ring, **exchange** holds the calls, **phones** holds
-the **notices** that each person has yet to be sent, and **timer** ends rings. **talk** runs each
+the **notices** that each person has yet to be sent, and **timer** ends rings. **waiting** moves the
+**line** of routine calls, and **holders** saves it from looking a role up twice. **talk** runs each
 connection, using **staff**, **protocol**, **commands**, **queries** and **gaps**. **staff_file**
-refuses a faulty staff file, and **lost_cover** tells people when a stand-in leaves.
+refuses a faulty staff file, **sign_ins** drops phones whose tokens are withdrawn, and **lost_cover**
+tells people when a stand-in leaves.

@@ -1534,7 +1534,7 @@ test "a waiting call ends silently when the server restarts" {
   with_busy_ward(() => {
     wait_for_ann("nora", 2)
     if each(false, true) {
-      // Her connection outlasts the others, since it has more replies to send than it holds.
+      // Her connection is still at work during the shutdown, with more replies than it holds.
       set_disk_fault(:slow(1s))
       _ = transmit("nora", "COVER di +2h +3h\n{"HELP\n".repeat(400)}", 100ms)
       wait(5s)
