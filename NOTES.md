@@ -1,16 +1,15 @@
 # Notes
 
 ## Open questions about the spec
-- **Should a waiting call see a change of backups?** A call's backups are fixed when it's placed, and
-  `WAIT` is routed as `CALL` is, so it doesn't. But it may now be up to an hour old when it climbs.
-- **What if `HANGUP` crosses with the end of a conversation?** If the other person hangs up first,
-  your waiting call may begin to ring at once. It's then like any call, so your `HANGUP` ends it. The
-  alternative is to let `HANGUP` name its call.
+- **Should `EXTEND` work if the stand-in has left the staff?** The ticket lists no such refusal, but
+  the role would have no holder (rule 1). So it gets `stand-in-left`, as an offer does, if calls would
+  end up with someone who has left at any moment of the added time. Once the cover ends, calls ring
+  the surgeon again, and a coordinator's only remedy is to `REASSIGN` the shift.
 
 ## Rules that must always hold
-1. An accepted swap or cover never leaves a role without a holder. Someone who has left the staff
-   doesn't count as one.
-2. Cover that would go round in a loop is refused.
+1. An accepted swap or cover never leaves a role without a holder, and nor does extending cover.
+   Someone who has left the staff doesn't count as one.
+2. Cover that would go round in a loop is refused, and so is an extension that would.
 3. One call never rings the same person twice.
 4. A shift change never cuts off a conversation.
 5. A call goes to whoever holds the role right now, and never rings someone who's away with cover.
@@ -24,13 +23,18 @@
 12. Nobody jumps the line. While its caller is in no other call, a waiting call never loses its turn
     to a later waiting call or a new `WAIT`.
 13. Having a call waiting never makes its caller unreachable, and never disturbs anyone's conversation.
+14. Once an extension is confirmed, the stand-in covers without a break until the new end, unless the
+    cover is cancelled.
+15. Only a coordinator can extend cover, and doing so changes no shift and no other cover that's in
+    force or to come.
+16. `HANGUP call` never ends a call with another number.
 
 ## Other rules that a user would notice
 ### The rota
 - A shift or a cover includes its start and not its end. Times are whole seconds.
 - One person may hold several roles at once. Backups may form a ring, and a call goes round it once.
-- Cover is for a person and not a role, and the stand-in has to agree. It includes any roles that
-  the person is covering or gets later.
+- Cover is for a person and not a role, and the stand-in has to agree, though not to an extension. It
+  includes any roles that the person is covering or gets later.
 - A person has one cover at a time. Covers are a loop only if they're all in force at one moment.
 - An offer is checked when it's made and again when it's accepted. It lapses when its cover or either
   of its shifts ends, and is refused if either shift has changed or its maker has left the staff.
@@ -38,14 +42,19 @@
   at that point, so it's the stand-in who is refused.
 - An offer is refused with `stand-in-left` if, at any moment of it, the calls that it hands over would
   end up with someone who has left the staff. That holds even if there are no such calls yet.
+- `EXTEND` checks only the added time: for `overlap`, then `cover-loop`, then `stand-in-left`. It works
+  for someone who has 100 covers or has left the staff. An open offer doesn't stand in its way, and
+  is checked against the longer cover when it's accepted.
+- An `EXTEND` that arrives before the cover ends is in time. If a slow disk saves it after that, calls
+  go to the person who's away until it's confirmed.
 - A shift that has begun can still be swapped. The rota keeps no history, so a shift or a cover
   that's over can't be changed or cancelled.
 - A role can't be retired while it has shifts to come or is another's backup.
 - Taking someone off the staff doesn't change the rota. Calls pass them by, and `GAPS` counts them
   as nobody. Cover by them stays in force, since the person who's away may be in surgery.
 - `STAND-IN-LEFT` goes to the coordinators of the new staff file. It isn't kept for one who isn't
-  dialed in. It comes again if the stand-in is put back and leaves again. If they leave while their
-  `ACCEPT` is being saved, it comes along with `ACCEPTED`.
+  dialed in. It comes again if the stand-in is put back and leaves again, but not if the cover is
+  extended. If they leave while their `ACCEPT` is being saved, it comes along with `ACCEPTED`.
 - Whoever dials in gets `STAND-IN-LEFT` for their own covers, even behind 64 KB of notices.
 - When a token is removed or replaced, a phone that dialed in with it drops out at once, which ends
   its conversation or passes on its ring. A request that it had waiting isn't begun.
@@ -66,7 +75,10 @@
 - A `CALL` isn't in the line. Just after a shift change, it may reach the new holder first.
 - Waiting calls don't move once the server has begun to shut down.
 - Each time a call moves on, it starts again from the role that was called, and skips whoever it has
-  rung. So it finds a new holder, or one who has become free. Its backups are fixed when it's placed.
+  rung. So it finds a new holder, or one who has become free.
+- A call keeps the backups that it was placed with, even while it waits.
+- If the other person hangs up first, your waiting call may begin to ring at once. A plain `HANGUP`
+  that crossed with theirs then ends it, and one that names the conversation doesn't.
 - A phone that's ringing when a shift changes or cover begins rings on, and can be answered. The
   reason that the caller is given is the one from when it began to ring.
 - If a stand-in doesn't answer, the call climbs. It doesn't go back to the person who's away.
