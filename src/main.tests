@@ -1442,6 +1442,15 @@ test "a waiting call follows each of several changes within one second" {
   })
 }
 
+test "a waiting call keeps the backups that it was placed with" {
+  with_busy_ward(() => {
+    wait_for_ann("nora", 2)
+    plan(["ROLE icu", "SHIFT icu di now +8h", "ROLE ward7 icu"])
+    expect send("nina", "HANGUP") == "OK" and send("ann", "DECLINE 2") == "OK"
+    expect hear("nora") == "* RINGING 2 ann ward7\n* RINGING 2 cy reg"
+  })
+}
+
 test "a routine call waits for someone who's 64 KB behind, and rings once they've caught up" {
   with_busy_ward(() => {
     while send("nina", "SAY {"x".repeat(2_000)}") == "OK" {}
