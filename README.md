@@ -66,6 +66,7 @@ use UTC. A shift or a cover is named by any time within it.
 | `QUEUE role` | List the calls that are waiting for a role, lowest number first, as `call caller time-placed` |
 | `ANSWER call`, `DECLINE call` | Take a call that's ringing, or pass it on at once |
 | `SAY words`, `HANGUP` | Talk, and end or give up a call that isn't waiting |
+| `HANGUP call` | Hang up only if that's the call you're in. Otherwise it gets `ERR no-call` |
 | `COVER person from until` | Ask them to take all your calls. The reply has the offer's number |
 | `SWAP my-role time their-role time` | Offer a shift of yours for someone else's |
 | `ACCEPT offer`, `REJECT offer` | Answer an offer. `REJECT` also withdraws your own |

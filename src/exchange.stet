@@ -22,9 +22,9 @@ pub type Action =
   | answer(CallId)
   | decline(CallId)
   | say(Text)
-  | hang_up
+  | hang_up(named: CallId?)
 
-pub fn Action.may_free_someone(self) -> Bool { self is :decline(_) | :hang_up }
+pub fn Action.may_free_someone(self) -> Bool { self is :decline(_) | :hang_up(_) }
 
 // All that the exchange knows of the world outside it. Rings are timed by the steady clock, so
 // setting the date can't make one last for hours.
@@ -374,7 +374,7 @@ pub fn Exchange.act(
   // The only action that ends a conversation is hanging up on one's own.
   claim every id: CallId {
     @keeps(old self, id)
-      or (action is :hang_up
+      or (action is :hang_up(_)
         and (old @phones).is_current(session)
         and (old @calls).get(id) is some(call)
         and call.is_with(session.person))
@@ -453,9 +453,10 @@ pub fn Exchange.act(
       @climb(edit tx, id, :declined, present)
     }
     :say(words) => @say(edit tx, me, words)
-    :hang_up => {
+    :hang_up(named) => {
       // A new ring may cross with the end of the last call, so hanging up never declines one.
       id = @engaged.get(me) else fail Refusal.no_call
+      if named is not none and named != id { fail Refusal.other_call }
       if @is_ringing(me, id) { fail Refusal.no_call }
       @end(edit tx, id, me, "hung-up")
     }

@@ -95,7 +95,7 @@ fn Day.play(edit self, step: Step) {
       _ = @act(member, :say("hi"))
     }
     :hang_up(member) => if @displays.get(member.name) is some(:talking(_) | :calling(_)) {
-      _ = @act(member, :hang_up)
+      _ = @act(member, :hang_up(none))
       @displays[member.name] = :idle
     }
     :next_hour => {

@@ -1506,6 +1506,35 @@ test "a waiting call can't be answered, hung up or doubled, and only its caller 
   })
 }
 
+test "HANGUP with a number ends that call or none" {
+  with_busy_ward(() => {
+    wait_for_ann("cy", 2)
+    connect("di", "reg", "cy", 3)
+    for id in [2, 1, 0, -3, 4] { expect refusal("cy", "HANGUP {id}") == "no-call" }
+    for line in ["HANGUP three", "HANGUP 3 3"] { expect refusal("cy", line) == "bad-command" }
+    expect refusal("ned", "HANGUP 3") == "no-call"
+    expect hear_everyone(night_staff) == []
+    expect dial("nina", "HANGUP 1") == "OK" and hear("ann") == "* ENDED 1 hung-up"
+
+    expect dial("di", "HANGUP") == "OK"
+    expect hear("ann") == "* RING 2 cy ward7: ann is on the schedule"
+    expect refusal("cy", "HANGUP 3") == "no-call" and refusal("ann", "HANGUP 2") == "no-call"
+    if each(true, false) { expect dial("ann", "ANSWER 2") == "OK" }
+    expect send("cy", "HANGUP 2") == "OK" and hear("ann") == "* ENDED 2 hung-up"
+  })
+}
+
+test "when both people hang up by number at once, the waiting call that then rings goes on" {
+  with_busy_ward(() => {
+    wait_for_ann("cy", 2)
+    connect("di", "reg", "cy", 3)
+    expect send("nina", "HANGUP") == "OK"
+    replies = simulate(only: [], () => tasks.map(["di", "cy"], it => refusal(it, "HANGUP 3")))
+    expect replies.sorted() == ["OK", "no-call"]
+    expect send("ann", "ANSWER 2") == "OK"
+  })
+}
+
 test "a connection that takes over keeps a waiting call, and is told of it after RESUMED" {
   with_busy_ward(() => {
     wait_for_ann("nora", 2)

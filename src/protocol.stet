@@ -61,7 +61,8 @@ pub fn parse(line: [u8], now: Moment) -> Request {
     ("ANSWER", [id]) => :phone(:answer(CallId(number(id))))
     ("DECLINE", [id]) => :phone(:decline(CallId(number(id))))
     ("SAY", [_, ..]) => :phone(:say(arguments))
-    ("HANGUP", []) => :phone(:hang_up)
+    ("HANGUP", []) => :phone(:hang_up(none))
+    ("HANGUP", [id]) => :phone(:hang_up(CallId(number(id))))
     ("HELP", []) => :query(:help)
     ("ROLES", []) => :query(:roles)
     ("SHIFTS", [role]) => :query(:shifts(name(role)))
@@ -119,7 +120,7 @@ pub const usage: List<Text> = [
   "ANSWER call",
   "DECLINE call",
   "SAY words",
-  "HANGUP",
+  "HANGUP [call]",
   "ROLES",
   "SHIFTS role",
   "WHO role [time]",

@@ -25,10 +25,19 @@ pub table Refusal | explanation: Str {
   not_ringing     | "that call isn't ringing you"
   not_waiting     | "you have no waiting call with that number"
   no_call         | "you aren't in a conversation"
+  other_call      | "that isn't the call that you're in"
   too_fast        | "the other person is behind with reading, so that wasn't sent"
   too_long        | "the report is too long, so ask about a shorter time"
   try_later       | "the server is too busy for that just now"
   too_many        | "there's no room for another"
 }
 
-pub fn Refusal.reply(self) -> Text { "ERR {@name.replace("_", "-")} {@explanation}" }
+// Some refusals share another's code, and only need different words.
+fn Refusal.code(self) -> Text {
+  match self {
+    :other_call => "no-call"
+    else => @name.replace("_", "-")
+  }
+}
+
+pub fn Refusal.reply(self) -> Text { "ERR {@code()} {@explanation}" }

@@ -136,8 +136,9 @@ fn Model.act(edit self, me: Person, action: Action) -> Text {
       @tell(call.caller, "CONNECTED {id} {me} {call.why}")
     }
     :decline(id) => @end_ring(Int(id), "declined")
-    :hang_up => {
+    :hang_up(named) => {
       id = @call_of(me) else fail Refusal.no_call
+      if named is some(number) and Int(number) != id { fail Refusal.other_call }
       if @is_ringing(id, me) { fail Refusal.no_call }
       @end(id, me, "hung-up")
     }
@@ -234,7 +235,15 @@ fn Night.play(edit self, edit rng: random.Rng) -> Bool {
     5 => :cancel(CallId(@model.waiting_call_of(people[rng.below(people.size)]) else Int(mine)))
     6 | 7 => :call(posts[post])
     8 | 9 => :decline(mine)
-    10 | 11 => :hang_up
+    10 | 11 => {
+      // Naming other calls first makes no difference.
+      latest = @model.calls.size
+      for id in latest - 4..=latest {
+        if CallId(id) != mine { @act(me, :hang_up(CallId(id))) }
+      }
+
+      :hang_up(if post == 0 { none } else { mine })
+    }
     12..=14 => :answer(mine)
     else => :wait(posts[post])
   }
