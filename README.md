@@ -79,10 +79,16 @@ use UTC. A shift or a cover is named by any time within it.
 | `ROLE role [backup]`, `RETIRE role` | Add a role or replace its backup role, and remove a role |
 | `SHIFT role person from until` | Add a shift |
 | `REASSIGN role time person`, `UNSHIFT role time` | Put someone else on a shift, or remove it |
+| `EXTEND person time until` | Move the end of that person's cover later, at once and with no offer |
 | `GAPS [from until]` | List when each role will have nobody reachable, by default in the next 24 hours |
 
 A line of `GAPS` is `role from until unstaffed` if neither the role nor its backups have anyone, or
 `role from until offline people…` if they do, but none of those people is dialed in now.
+
+`EXTEND` works on a cover that's in force or to come, which keeps its stand-in and its start. It gets
+`bad-time` unless the new end is later, and `overlap` if it runs into the person's next cover. Like an
+offer, it gets `cover-loop` or `stand-in-left` if calls in the added time would go round in a loop or
+end up with someone who has left the staff.
 
 Taking someone off the staff leaves their shifts and cover in force. While they're off it, `COVERS`
 ends the line of each cover by them with `left`, `WHO` adds `, but bo has left the staff` if they're
@@ -101,7 +107,7 @@ A line that begins with `*` is a notice, and can come before or after any reply.
 | The other person, if that call had been answered | `REDIALED call person` |
 | A new connection that took over a waiting call | Its last `WAITING`, after any `RESUMED` |
 | An offer's people | `OFFER`, `ACCEPTED` or `REJECTED`, and the offer's line as in `OFFERS` |
-| A cover's people | `UNCOVERED person stand-in from until` |
+| A cover's people | `UNCOVERED person stand-in from until`, and `EXTENDED` with the same words and the new end. Whoever asked gets just the reply |
 | The person covered and every coordinator | `STAND-IN-LEFT person stand-in from until`, for each cover that isn't over when a reload takes its stand-in off the staff |
 | Whoever dials in | `STAND-IN-LEFT`, after any notices about calls, for each of their own covers that `COVERS` marks `left` |
 | A connection that's ending | `BYE` with `replaced`, `revoked`, `shutdown`, `full`, `idle` or `too-long` |

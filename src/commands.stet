@@ -1,4 +1,5 @@
 // The requests that change the rota. Each edits a draft, which is discarded if it's refused.
+import ./covers { Cover }
 import ./names { Person, RoleName }
 import ./offers { Offer, OfferId }
 import ./protocol { Arrangement, Change, Plan }
@@ -124,15 +125,12 @@ pub fn apply(edit rota: Rota, change: Change, context: Context) -> Outcome {
   }
 
   match change {
-    :plan(planned) => {
-      plan(edit rota, planned, context)
-      Outcome {}
-    }
+    :plan(planned) => plan(edit rota, planned, context)
     :arrange(arranged) => arrange(edit rota, arranged, context)
   }
 }
 
-fn plan(edit rota: Rota, change: Plan, context: Context) {
+fn plan(edit rota: Rota, change: Plan, context: Context) -> Outcome {
   context.check_coordinator()
   now = context.now
   match change {
@@ -147,7 +145,13 @@ fn plan(edit rota: Rota, change: Plan, context: Context) {
       rota.schedule.reassign(role, moment, person, now)
     }
     :remove_shift(role, moment) => rota.schedule.remove_shift(role, moment, now)
+    :extend_cover(away, moment, until) => {
+      cover = rota.covers.extend(away, moment, until, context.staff, now)
+      return cover_news("EXTENDED", away, cover)
+    }
   }
+
+  Outcome {}
 }
 
 fn arrange(edit rota: Rota, change: Arrangement, context: Context) -> Outcome {
@@ -172,13 +176,13 @@ fn arrange(edit rota: Rota, change: Arrangement, context: Context) -> Outcome {
     :end_cover(away, moment) => {
       // Whoever is covering can't end it, since calls would go back to someone in surgery.
       if away != me { context.check_coordinator() }
-      cover = rota.covers.end(away, moment, now)
-      Outcome {
-        notice: "UNCOVERED {away} {cover.by} {cover.window.format()}",
-        affected: [away, cover.by],
-      }
+      cover_news("UNCOVERED", away, rota.covers.end(away, moment, now))
     }
   }
+}
+
+fn cover_news(kind: Str, away: Person, cover: Cover) -> Outcome {
+  Outcome { notice: "{kind} {away} {cover.by} {cover.window.format()}", affected: [away, cover.by] }
 }
 
 fn propose(edit rota: Rota, offer: Offer, context: Context) -> Outcome {

@@ -216,6 +216,34 @@ pub fn Covers.add(edit self, away: Person, cover: Cover) {
   }
 }
 
+// Returns the cover that's in force at that moment, so long as it can still be changed.
+fn Covers.find(self, away: Person, moment: Moment, now: Moment) -> Cover {
+  found = @of(away).first_where(cover => cover.window.has(moment)) else fail Refusal.no_such_cover
+  if found.window.is_over(now) { fail Refusal.past }
+  found
+}
+
+// Moves the end of the cover that's in force at that moment, and returns it as it now is. The added
+// time is checked as new cover would be.
+pub fn Covers.extend(
+  edit self,
+  away: Person,
+  moment: Moment,
+  until: Moment,
+  staff: Staff,
+  now: Moment,
+) -> Cover {
+  shorter = @find(away, moment, now)
+  added = Window.between(shorter.window.until, until) else fail Refusal.not_later
+  @check_fits(away, Cover { by: shorter.by, window: added })
+  if not @leads_to_staff(shorter.by, added, staff) { fail Refusal.stand_in_left }
+
+  longer = Cover { by: shorter.by, window: Window { from: shorter.window.from, until } }
+  covers = @of(away).map(cover => if cover == shorter { longer } else { cover })
+  @absences.put(away, Absences { covers })
+  longer
+}
+
 // Ends the cover that's in force at that moment, and returns it.
 pub fn Covers.end(edit self, away: Person, moment: Moment, now: Moment) -> Cover {
   claim if succeeds {
@@ -231,8 +259,7 @@ pub fn Covers.end(edit self, away: Person, moment: Moment, now: Moment) -> Cover
       }
   }
 
-  ended = @of(away).first_where(cover => cover.window.has(moment)) else fail Refusal.no_such_cover
-  if ended.window.is_over(now) { fail Refusal.past }
+  ended = @find(away, moment, now)
   @keep_only(away, cover => cover != ended)
   ended
 }

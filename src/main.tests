@@ -1690,3 +1690,142 @@ test "--wait is from a second to an hour" {
     expect if is_allowed { since.exit_codes().is_empty() } else { since.exit_codes() == [2] }
   })
 }
+
+// ## Extending cover
+
+const t0 = "2027-03-02T08:00:00Z"
+const t1 = "2027-03-02T09:00:00Z"
+const t2 = "2027-03-02T10:00:00Z"
+const t3 = "2027-03-02T11:00:00Z"
+const t4 = "2027-03-02T12:00:00Z"
+const bo_for_ann = "bo is covering for ann, who is on the schedule"
+
+// It's just after t0. Ann has ward7, whose calls climb to Cy, and Bo covers for her from t0 to t1.
+fn with_ann_in_surgery(scenario: fn()) {
+  with_staff(night_staff, [], () => {
+    plan(["ROLE reg", "ROLE ward7 reg"])
+    agree_cover("ann", "bo", "{t0} {t1}")
+    move_clock_to(t0)
+    plan(["SHIFT ward7 ann now +8h", "SHIFT reg cy now +8h"])
+    _ = hear_everyone(night_staff)
+    scenario()
+  })
+}
+
+// Checks that the request is refused, changes none of Ann's cover and tells nobody else.
+fn refuse_extension(person: Str, line: Str, code: Str) {
+  _ = hear_everyone(night_staff)
+  before = send("nina", "COVERS ann")
+  expect refusal(person, line) == code
+  expect hear_everyone(night_staff) == [] and send("nina", "COVERS ann") == before
+}
+
+test "extended cover is still one cover, survives a power failure and can be cancelled" {
+  with_ann_in_surgery(() => {
+    expect dial("cora", "EXTEND ann now {t3}") == "OK"
+    notice = "* EXTENDED ann bo {t0} {t3}"
+    expect hear_everyone(night_staff) == ["ann {notice}", "bo {notice}"]
+    for _ in 0..2 {
+      expect send("nina", "COVERS ann") == "OK 1\nbo {t0} {t3}"
+      expect send("nina", "WHO ward7 {t2}") == "OK {bo_for_ann}"
+      expect send("nina", "WHO ward7 {t3}") == "OK ann is on the schedule"
+      power_loss()
+      start([])
+      for person in ["nina", "ann", "bo"] { redial(person) }
+    }
+
+    expect dial("ann", "UNCOVER ann {t2}") == "OK"
+    expect hear("bo") == "* UNCOVERED ann bo {t0} {t3}"
+    expect send("nina", "WHO ward7") == "OK ann is on the schedule"
+  })
+}
+
+test "a call that's waiting for the stand-in stays with them past the old end" {
+  with_ann_in_surgery(() => {
+    connect("nina", "ward7", "bo", 1)
+    move_clock_to("2027-03-02T08:59:57Z")
+    expect dial("nora", "WAIT ward7") == "OK 2\n* WAITING 2 bo ward7"
+    expect dial("cora", "EXTEND ann now {t2}") == "OK"
+    wait(5s)
+    notice = "* EXTENDED ann bo {t0} {t2}"
+    expect hear_everyone(night_staff) == ["ann {notice}", "bo * QUEUED 2 nora ward7", "bo {notice}"]
+    expect dial("nina", "HANGUP") == "OK"
+    expect hear("bo") == "* ENDED 1 hung-up\n* RING 2 nora ward7: {bo_for_ann}"
+  })
+}
+
+test "only a coordinator can extend cover, and only to a later end" {
+  with_ann_in_surgery(() => {
+    for person in ["ann", "bo", "nina"] {
+      refuse_extension(person, "EXTEND ann now {t2}", "not-allowed")
+    }
+
+    for (line, code) in [
+      ("EXTEND ann {t1} {t2}", "no-such-cover"),
+      ("EXTEND cy now {t2}", "no-such-cover"),
+      ("EXTEND zed now {t2}", "no-such-cover"),
+      ("EXTEND ann now {t1}", "bad-time"),
+      ("EXTEND ann now +30m", "bad-time"),
+      ("EXTEND ann now 1969-01-01T08:00:00Z", "bad-time"),
+      ("EXTEND ann now", "bad-command"),
+    ] {
+      refuse_extension("cora", line, code)
+    }
+
+    expect send("nina", "COVERS ann") == "OK 1\nbo {t0} {t1}"
+  })
+}
+
+test "cover can be extended as far as the next, which can be extended before it begins" {
+  with_ann_in_surgery(() => {
+    agree_cover("ann", "di", "{t2} {t3}")
+    for until in ["2027-03-02T10:00:01Z", t4] {
+      refuse_extension("cora", "EXTEND ann now {until}", "overlap")
+    }
+
+    plan(["EXTEND ann now {t2}"])
+    _ = hear_everyone(night_staff)
+    plan(["EXTEND ann {t2} {t4}"])
+    notice = "* EXTENDED ann di {t2} {t4}"
+    expect hear_everyone(night_staff) == ["ann {notice}", "di {notice}"]
+    expect send("nina", "COVERS ann") == "OK 2\nbo {t0} {t2}\ndi {t2} {t4}"
+  })
+}
+
+test "cover that's over can't be extended" {
+  with_ann_in_surgery(() => {
+    move_clock_to(each(t1, "2027-03-02T09:00:01Z"))
+    refuse_extension("cora", "EXTEND ann {t0} {t2}", "past")
+    expect send("nina", "WHO ward7") == "OK ann is on the schedule"
+  })
+}
+
+test "cover can't be extended into a loop" {
+  with_ann_in_surgery(() => {
+    for (away, by) in each([("bo", "ann")], [("bo", "di"), ("di", "ann")]) {
+      agree_cover(away, by, "{t2} {t3}")
+    }
+
+    refuse_extension("cora", "EXTEND ann now {each("2027-03-02T10:00:01Z", t4)}", "cover-loop")
+    plan(["EXTEND ann now {t2}"])
+  })
+}
+
+test "cover can't be extended to a time when calls would end up with someone who has left" {
+  with_ann_in_surgery(() => {
+    (leaver, times) = each(("bo", "{t1} {t2}"), ("di", "{t2} {t3}"))
+    agree_cover("bo", "di", times)
+    reload_config([("staff", staff_file(night_staff.filter(person => person != leaver)))])
+    refuse_extension("cora", "EXTEND ann now 2027-03-02T10:00:01Z", "stand-in-left")
+    plan(["EXTEND ann now {t2}"])
+  })
+}
+
+test "a coordinator who extends their own cover gets just the reply" {
+  with_ann_in_surgery(() => {
+    agree_cover("cora", "di", "{t1} {t2}")
+    _ = hear("cora")
+    expect dial("cora", "EXTEND cora {t1} {t3}") == "OK"
+    expect hear_everyone(night_staff) == ["di * EXTENDED cora di {t1} {t3}"]
+  })
+}

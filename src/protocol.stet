@@ -23,13 +23,14 @@ pub type Query =
 
 pub type Change = plan(Plan) | arrange(Arrangement)
 
-// A change to the schedule, which only a coordinator may make.
+// A change that only a coordinator may make.
 pub type Plan =
   | set_role(role: RoleName, backup: RoleName?)
   | retire_role(role: RoleName)
   | add_shift(Shift)
   | reassign(role: RoleName, moment: Moment, person: Person)
   | remove_shift(role: RoleName, moment: Moment)
+  | extend_cover(away: Person, moment: Moment, until: Moment)
 
 // A change that staff make among themselves.
 pub type Arrangement =
@@ -91,6 +92,8 @@ pub fn parse(line: [u8], now: Moment) -> Request {
     }
     ("REASSIGN", [role, at, person]) => plan(:reassign(name(role), moment(at, now), name(person)))
     ("UNSHIFT", [role, at]) => plan(:remove_shift(name(role), moment(at, now)))
+    ("EXTEND", [away, at, until]) =>
+      plan(:extend_cover(name(away), moment(at, now), moment(until, now)))
     else => fail Refusal.bad_command
   }
 }
@@ -137,4 +140,5 @@ pub const usage: List<Text> = [
   "SHIFT role person from until",
   "REASSIGN role time person",
   "UNSHIFT role time",
+  "EXTEND person time until",
 ]

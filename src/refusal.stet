@@ -5,6 +5,7 @@ pub table Refusal | explanation: Str {
   bad_command     | "HELP lists the commands and their arguments"
   bad_name        | "a name is up to 40 of a-z, 0-9, '-', '.' and '_', and begins with a letter"
   bad_time        | "a time is now, +90m or 2027-01-08T20:00:00Z, and the end comes after the start"
+  not_later       | "the new end has to be later than the cover's present end"
   not_signed_in   | "begin with HELLO and your token"
   replaced        | "a newer connection has taken over your phone"
   not_allowed     | "you aren't allowed to do that"
@@ -35,6 +36,7 @@ pub table Refusal | explanation: Str {
 // Some refusals share another's code, and only need different words.
 fn Refusal.code(self) -> Text {
   match self {
+    :not_later => "bad-time"
     :other_call => "no-call"
     else => @name.replace("_", "-")
   }
