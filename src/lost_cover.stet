@@ -21,7 +21,11 @@ pub fn Reports.new() -> Reports { Reports {} }
 fn Reports.update(edit self, away: Person, lost: [Cover]) -> List<Cover> {
   known = @lost.swap_remove(away) else []
   if not lost.is_empty() { @lost[away] = copy lost }
-  lost.filter(cover => not known.has(cover))
+
+  // A cover that has been extended is still the same one.
+  lost.filter(
+    cover => not known.any(it => it.by == cover.by and it.window.from == cover.window.from)
+  )
 }
 
 pub fn check_everyone() {

@@ -1829,3 +1829,30 @@ test "a coordinator who extends their own cover gets just the reply" {
     expect hear_everyone(night_staff) == ["di * EXTENDED cora di {t1} {t3}"]
   })
 }
+
+test "extending cover by someone who has left doesn't report them a second time" {
+  with_ann_in_surgery(() => {
+    agree_cover("bo", "di", "{t0} {t4}")
+    reload_config([("staff", staff_file(night_staff.filter(person => person != "bo")))])
+    expect hear("cora") == "* STAND-IN-LEFT ann bo {t0} {t1}"
+    _ = hear_everyone(night_staff)
+    expect dial("cora", "EXTEND ann now {t2}") == "OK"
+    expect hear_everyone(night_staff) == ["ann * EXTENDED ann bo {t0} {t2}"]
+    expect dial("ann 2", "HELLO {token_of("ann")}") == "OK ann\n* STAND-IN-LEFT ann bo {t0} {t2}"
+  })
+}
+
+test "a stand-in who leaves while an extension is being saved is reported once" {
+  with_ann_in_surgery(() => {
+    set_disk_fault(:slow(2s))
+    _ = transmit("cora", "EXTEND ann now {t2}\n", each(100ms, 1_999ms, 2s, 2_001ms, 5s))
+    without_bo = staff_file(night_staff.filter(person => person != "bo"))
+    simulate(only: [], () => reload_config([("staff", without_bo)]))
+    let_saves_finish()
+    for person in ["ann", "cora"] {
+      expect hear(person).count("* STAND-IN-LEFT ann bo {t0} ") == 1
+    }
+
+    expect send("nina", "COVERS ann") == "OK 1\nbo {t0} {t2} left"
+  })
+}
