@@ -49,11 +49,18 @@ test "someone with the most covers has room again once one is over" {
   covers.add("ann", extra)
 }
 
+test "someone with the most covers can still have one extended" {
+  var covers = arranged(List.filled_by(max_covers_per_person, i => ("ann", "bo", 2 * i, 2 * i + 1)))
+  longer = covers.extend("ann", hour(4), hour(6), staff_of(["ann", "bo"]), hour(0))
+  expect longer == Cover { by: "bo", window: hours(4, 6) }
+  expect covers.of("ann").size == max_covers_per_person
+}
+
 // ## Against a model that writes down who covers for whom in each hour
 
 type Doctor = ann | bo | cy | dee
 type Hour = Int where 0 <= it < 6
-type Step = add(Doctor, Doctor, Hour, Hour) | end(Doctor, Hour)
+type Step = add(Doctor, Doctor, Hour, Hour) | end(Doctor, Hour) | extend(Doctor, Hour, Hour)
 
 // `step` tells apart two covers by the same doctor.
 data Entry { by: Doctor, step: Int }
@@ -64,6 +71,44 @@ fn model_follow(model: Map<(Doctor, Int), Entry>, first: Doctor, at: Int) -> Doc
   for _ in Doctor.all { doctor = model.get((doctor, at))?.by else return doctor }
 
   none
+}
+
+// Dee has left the staff.
+fn extend(edit covers: Covers, away: Doctor, named: Hour, until: Int) -> Cover {
+  covers.extend(away.name, hour(named), hour(until), staff_of(["ann", "bo", "cy"]), hour(0))
+}
+
+fn extend_both(
+  edit covers: Covers,
+  edit model: Map<(Doctor, Int), Entry>,
+  away: Doctor,
+  named: Hour,
+  until: Int,
+) {
+  entry = copy model.get((away, named)) else {
+    expect extend(edit covers, away, named, until) fails :no_such_cover
+    return
+  }
+
+  var from = Int(named), end = Int(named)
+  while model.get((away, from - 1)) == entry { from -= 1 }
+  while model.get((away, end)) == entry { end += 1 }
+  var tried = copy model
+  for at in end..until { tried[(away, at)] = entry }
+
+  if until <= end {
+    expect extend(edit covers, away, named, until) fails :not_later
+  } else if any at in end..until { model.has((away, at)) } {
+    expect extend(edit covers, away, named, until) fails :overlap
+  } else if any at in end..until { model_follow(tried, away, at) is none } {
+    expect extend(edit covers, away, named, until) fails :cover_loop
+  } else if any at in end..until { model_follow(tried, away, at) == :dee } {
+    expect extend(edit covers, away, named, until) fails :stand_in_left
+  } else {
+    expect extend(edit covers, away, named, until)
+      == Cover { by: entry.by.name, window: hours(from, until) }
+    model = tried
+  }
 }
 
 test "covers agree with the model" (steps: List<Step>) {
@@ -91,6 +136,7 @@ test "covers agree with the model" (steps: List<Step>) {
       } else {
         expect covers.end(away.name, hour(at), hour(0)) fails :no_such_cover
       }
+      :extend(away, at, last) => extend_both(edit covers, edit model, away, at, last + 1)
     }
 
     for doctor in Doctor.all {

@@ -1856,3 +1856,44 @@ test "a stand-in who leaves while an extension is being saved is reported once" 
     expect send("nina", "COVERS ann") == "OK 1\nbo {t0} {t2} left"
   })
 }
+
+test "when an extension crosses with cover that clashes with it, just one of them is made" {
+  with_ann_in_surgery(() => {
+    (away, by, code) = each(("ann", "di", "overlap"), ("bo", "ann", "cover-loop"))
+    id = offer(away, "COVER {by} {t2} {t3}")
+    requests = [("cora", "EXTEND ann now {t4}"), (by, "ACCEPT {id}")]
+    replies = simulate(only: [], () => tasks.map(requests, ((who, line)) => refusal(who, line)))
+    expect replies.sorted() == ["OK", code]
+    expect send("nina", "COVERS ann").lines()[1]
+      == "bo {t0} {if replies[0] == "OK" { t4 } else { t1 }}"
+  })
+}
+
+test "an extension that crosses with UNCOVER never brings the cover back" {
+  with_ann_in_surgery(() => {
+    requests = [("cora", "EXTEND ann now {t2}"), ("ann", "UNCOVER ann now")]
+    replies = simulate(only: [], () => tasks.map(requests, ((who, line)) => refusal(who, line)))
+    expect replies == ["OK", "OK"] or replies == ["no-such-cover", "OK"]
+    expect send("nina", "COVERS ann") == "OK 0"
+  })
+}
+
+test "an extension that arrives in time holds, even if it's saved after the old end" {
+  with_ann_in_surgery(() => {
+    move_clock_to("2027-03-02T08:59:59Z")
+    set_disk_fault(:slow(2s))
+    expect transmit("cora", "EXTEND ann now {t2}\n", 10s) == "OK"
+    expect send("nina", "WHO ward7") == "OK {bo_for_ann}"
+  })
+}
+
+test "whatever fails, cover keeps its old end or its new one, and a confirmed extension is kept" {
+  with_ann_in_surgery(() => {
+    reply = simulate(() => send("cora", "EXTEND ann now {t2}"))
+
+    let_saves_finish()
+    redial("nina")
+    listed = send("nina", "COVERS ann")
+    expect listed == "OK 1\nbo {t0} {t2}" or (listed == "OK 1\nbo {t0} {t1}" and reply != "OK")
+  })
+}

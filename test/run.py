@@ -130,6 +130,14 @@ async def chain_every_cover(doctors):
     check((await doctors[-1].send("COVER doctor0 now +1h")).split()[1], "cover-loop")
 
 
+async def extend_every_cover(coordinator, doctors):
+    """The last goes first, so that each extension is checked along the whole chain beyond it."""
+    until = shift_change(0.5)
+    for i in reversed(range(ROLES - 1)):
+        check(await coordinator.send(f"EXTEND doctor{i} now {until}"), "OK")
+    check((await doctors[0].hear("EXTENDED")).split()[-1], until)
+
+
 async def lose_every_stand_in(server, coordinator, nurse):
     """The notices come to over 64 KB, and a coordinator who keeps reading misses none."""
     write_staff(NURSES + COORDINATORS)
@@ -252,6 +260,7 @@ async def main():
         "waiting far up the ring", desk, wait_for_a_doctor_who_drops_out(nurses, doctors[0], cora))
     doctors = await dial_in_all(DOCTORS)
     await timed("the longest chain of cover", chain_every_cover(doctors))
+    await timed("extending all of it", extend_every_cover(cora, doctors))
     await while_calls_ring(
         "waiting at its end", desk, wait_for_a_doctor_who_drops_out(nurses, doctors[-1], cora))
 
