@@ -62,16 +62,24 @@ pub fn apply(edit rota: Rota, change: Change, context: Context) -> Outcome {
         and identical(rota.schedule.roles, was.schedule.roles))
   }
 
-  // Nobody covers for someone except by accepting that person's offer, for the time that it names.
+  // Nobody covers for someone except by accepting that person's offer, for the time that it names,
+  // or because a coordinator has extended the cover that they already gave.
   claim every away: Person, moment: Moment {
     if succeeds
         and rota.covers.next(away, moment) is some(by)
         and was.covers.next(away, moment) != by {
-      by == me
-        and accepted(was, change, me) is some(offer)
-        and offer.from == away
-        and offer.deal is :cover(window)
-        and window.has(moment)
+      if change is :plan(:extend_cover(named, within, until)) {
+        is_coordinator
+          and named == away
+          and was.covers.next(away, within) == by
+          and within < moment < until
+      } else {
+        by == me
+          and accepted(was, change, me) is some(offer)
+          and offer.from == away
+          and offer.deal is :cover(window)
+          and window.has(moment)
+      }
     }
   }
 
@@ -113,10 +121,24 @@ pub fn apply(edit rota: Rota, change: Change, context: Context) -> Outcome {
       and if succeeds { rota.carries_out(was, offer, context.now) }
   }
 
-  // It never hands a role to someone who isn't on the staff list that came with the request.
+  // `EXTEND` works for a coordinator whenever the rota allows it, and only moves one cover's end.
+  claim if change is :plan(:extend_cover(away, moment, until)) {
+    succeeds
+        == (is_coordinator
+          and was.covers.can_extend(away, moment, until, context.staff, context.now))
+      and identical(rota.schedule, was.schedule)
+      and identical(rota.offers, was.offers)
+      and if succeeds {
+        rota.covers.is_extension_of(was.covers, away, moment, until)
+      } else {
+        identical(rota.covers, was.covers)
+      }
+  }
+
+  // Neither hands a role to someone who isn't on the staff list that came with the request.
   claim every person: Person, role: RoleName, moment: Moment {
     if succeeds
-        and change is :arrange(:accept(_))
+        and change is :arrange(:accept(_)) | :plan(:extend_cover(_, _, _))
         and was.schedule.is_orderly()
         and context.now <= moment
         and rota.holds(person, role, moment) {

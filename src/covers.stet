@@ -223,6 +223,42 @@ fn Covers.find(self, away: Person, moment: Moment, now: Moment) -> Cover {
   found
 }
 
+// Whether there's nothing against moving the end of that cover to `until`.
+pub spec fn Covers.can_extend(
+  self,
+  away: Person,
+  moment: Moment,
+  until: Moment,
+  staff: Staff,
+  now: Moment,
+) -> Bool {
+  @cover_at(away, moment) is some(cover)
+    and now < cover.window.until
+    and Window.between(cover.window.until, until) is some(added)
+    and @fits(away, Cover { by: cover.by, window: added })
+    and @ends_on_staff(cover.by, added, staff)
+}
+
+// Whether this is `earlier` with that cover ending at `until`, and no other change.
+pub spec fn Covers.is_extension_of(
+  self,
+  earlier: Covers,
+  away: Person,
+  moment: Moment,
+  until: Moment,
+) -> Bool {
+  earlier.cover_at(away, moment) is some(shorter) and every person: Person, at: Moment {
+    if person == away and shorter.window.from <= at < until {
+      @cover_at(person, at) is some(longer)
+        and longer.by == shorter.by
+        and longer.window.from == shorter.window.from
+        and longer.window.until == until
+    } else {
+      @cover_at(person, at) == earlier.cover_at(person, at)
+    }
+  }
+}
+
 // Moves the end of the cover that's in force at that moment, and returns it as it now is. The added
 // time is checked as new cover would be.
 pub fn Covers.extend(
@@ -233,6 +269,25 @@ pub fn Covers.extend(
   staff: Staff,
   now: Moment,
 ) -> Cover {
+  claim if (old self).is_loop_free() { @is_loop_free() }
+  claim succeeds == (old self).can_extend(away, moment, until, staff, now)
+  claim if succeeds {
+    @is_extension_of(old self, away, moment, until) and @cover_at(away, moment) == result
+  } else {
+    identical(self, old self)
+  }
+
+  // It takes no time away from any cover.
+  claim every person: Person, at: Moment {
+    (old self).next(person, at) is none or @next(person, at) == (old self).next(person, at)
+  }
+
+  // Calls end up where they did before, or else with someone on the staff.
+  claim every at: Moment, person: Person, last: Person {
+    if @ends_with(at, person, last) { (old self).ends_with(at, person, last) or staff.has(last) }
+  }
+
+  spec was = self
   shorter = @find(away, moment, now)
   added = Window.between(shorter.window.until, until) else fail Refusal.not_later
   @check_fits(away, Cover { by: shorter.by, window: added })
@@ -241,6 +296,31 @@ pub fn Covers.extend(
   longer = Cover { by: shorter.by, window: Window { from: shorter.window.from, until } }
   covers = @of(away).map(cover => if cover == shorter { longer } else { cover })
   @absences.put(away, Absences { covers })
+  prove every person: Person, at: Moment {
+    @next(person, at)
+      == if person == away and added.has(at) { some(shorter.by) } else { was.next(person, at) }
+  }
+
+  prove every at: Moment, person: Person, hops: Size {
+    if was.is_loop_free() { not @comes_back(at, person, hops) }
+  } by {
+    if added.has(at) {
+      no_new_loop(was, self, at, away, shorter.by, person, hops)
+    } else {
+      no_loop_from_less(was, self, at, person, hops)
+    }
+  }
+
+  prove every at: Moment, person: Person, last: Person {
+    if @ends_with(at, person, last) { was.ends_with(at, person, last) or staff.has(last) }
+  } by {
+    if added.has(at) {
+      ends_as_before(was, self, at, away, shorter.by, person, last)
+    } else {
+      same_ways(was, self, at, person, last)
+    }
+  }
+
   longer
 }
 

@@ -380,6 +380,20 @@ pub fn Exchange.act(
         and call.is_with(session.person))
   }
 
+  // **Never the wrong call.** Hanging up by number touches no other call, even one that's waiting.
+  claim if action is :hang_up(some(id)) {
+    @keeps_all_but(old self, id) and identical(@line, old @line)
+  }
+
+  // It works just on the call that one is in, unless that's still ringing one's own phone.
+  claim if action is :hang_up(some(id)) {
+    succeeds
+        == ((old @phones).is_current(session)
+          and (old @engaged).get(session.person) == id
+          and not (old self).is_ringing(session.person, id))
+      and if succeeds { not @calls.has(id) } else { identical(self, old self) }
+  }
+
   // Anyone who's free can call any role, and the call starts on that role's ladder.
   claim if action is :call(role) {
     succeeds

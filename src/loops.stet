@@ -14,6 +14,11 @@ pub spec fn Covers.next(self, away: Person, moment: Moment) -> Person? {
   @listed(away).first_where(cover => cover.window.from <= moment < cover.window.until)?.by
 }
 
+// The cover that this person has at that moment.
+spec fn Covers.cover_at(self, away: Person, moment: Moment) -> Cover? {
+  @listed(away).first_where(cover => cover.window.from <= moment < cover.window.until)
+}
+
 // Whether a call for `person` gets to `target` by following at most `hops` covers.
 pub spec fn Covers.reaches(
   self,
