@@ -150,11 +150,20 @@ the rules that they prove aren't checked again when it's loaded from disk.
   shift changes, and nor does any other cover from then on.
 - Unless a request is from a coordinator, it changes no role, and no shift except by accepting a swap
   between the two people who have those shifts. Nobody covers for someone except by accepting that
-  person's offer, and only that person or a coordinator can end it early. `UNCOVER` only succeeds if
-  it gives back calls that are still to come.
+  person's offer, or by a coordinator's extending that cover. Only that person or a coordinator can
+  end it early. `UNCOVER` only succeeds if it gives back calls that are still to come.
 - An offer is just what its maker asked for, is never altered and has a number of its own.
 - Every change to the rota goes through `talk.save`, which succeeds only after the store has. That
   passes it to `commands.apply`, which has these claims, so they'll cover any new command.
+
+**Extending cover**
+- `EXTEND` succeeds exactly when it's from a coordinator, the cover isn't over, the new end is later,
+  and the added time doesn't overlap, loop or send calls to someone who has left. That's by the time
+  and the staff file when the request arrived, and the store may still fail to save it.
+- Then it's one cover, by the same stand-in, from the same start to the new end. No shift, offer or
+  other cover changes, and a refusal changes none at all. Each holder is on the staff, or would have
+  held that role anyway.
+- After that, only `UNCOVER` can take any of the time that's left away from the stand-in.
 
 **Calls**
 - One call never rings the same phone twice, however it climbs and whoever dials in again.
@@ -170,6 +179,8 @@ the rules that they prove aren't checked again when it's loaded from disk.
 - A conversation only ends when one of its own two people hangs up or disconnects, on the connection
   that has their phone. No time-out or change to the rota ends or alters it. Having one's token
   withdrawn counts as disconnecting.
+- `HANGUP call` ends that call if you're in it, unless it's still ringing you, and otherwise changes
+  nothing. It touches no other call, though the line then moves as after any hang-up.
 - Dialing in again leaves every call as it was, and the old connection's end then changes nothing.
 - If a conversation goes on over a new connection, the other person is told `REDIALED`, however far
   behind they are, unless the text of that notice is already in what they have yet to be sent.
@@ -197,7 +208,8 @@ A phone is "rung" or "told" when the notice is added to what it has yet to be se
 - That the line moves after everything that could affect it, and within a second as time passes.
 - That a routine call does wait, and doesn't pass a busy holder while it has time left. Who gets
   `WAITING` and `QUEUED`, and what `CANCEL` and `QUEUE` do. A plain model checks these on random nights.
-- That `SAY` and `HANGUP` work when they should, and that a valid `COVER` or `SWAP` makes an offer.
+- That `SAY` and a plain `HANGUP` work when they should, and that a valid `COVER` or `SWAP` makes an offer.
+- Who gets `EXTENDED`, and which code a refused `EXTEND` or `HANGUP call` gets.
 - That `UNCOVER` and `REJECT` work when they should, and that nobody can reject others' offers.
 - That a phone drops out as soon as its token is withdrawn, and that a reload drops nobody else.
 - That `REDIALED` comes only when it's due, and that words which quote it can't stand for it.
