@@ -127,9 +127,13 @@ You can have one call waiting, and can still be rung and `CALL`. While you're in
 waiting one keeps its place and holds up nobody. It ends silently if you drop out or the server restarts.
 
 ## What's proved
-These take the library's word for how its tables and its store work, and cover the calls that return.
-Nothing proves that the server never panics. The proofs about the rota start from an empty one, and
-the rules that they prove aren't checked again when it's loaded from disk.
+The proofs are about what the server decides. Reading each request, passing it on with the right
+person, time and rota, and sending the answer are only tested. The proofs trust the library's tables
+and store, and don't show that the server never panics or hangs. They start from an empty rota, and
+their rules aren't checked again when one is loaded from disk.
+
+Here, someone is "rung" or "told" once the notice is queued for their phone. They're "busy" while
+they're calling, being rung or talking, or have 64 KB of notices queued.
 
 **Holders**
 - A role has a holder exactly when one of its shifts is on, and its shifts never overlap. The holder
@@ -153,8 +157,7 @@ the rules that they prove aren't checked again when it's loaded from disk.
   person's offer, or by a coordinator's extending that cover. Only that person or a coordinator can
   end it early. `UNCOVER` only succeeds if it gives back calls that are still to come.
 - An offer is just what its maker asked for, is never altered and has a number of its own.
-- Every change to the rota goes through `talk.save`, which succeeds only after the store has. That
-  passes it to `commands.apply`, which has these claims, so they'll cover any new command.
+- There's just one way to change the rota, and it succeeds only once the store has saved the change.
 
 **Extending cover**
 - `EXTEND` succeeds exactly when it's from a coordinator, the cover isn't over, the new end is later,
@@ -163,51 +166,51 @@ the rules that they prove aren't checked again when it's loaded from disk.
 - Then it's one cover, by the same stand-in, from the same start to the new end. No shift, offer or
   other cover changes, and a refusal changes none at all. Each holder is on the staff, or would have
   held that role anyway.
-- After that, only `UNCOVER` can take any of the time that's left away from the stand-in.
+- After that, only `UNCOVER` can cut the cover short.
 
 **Calls**
 - One call never rings the same phone twice, however it climbs and whoever dials in again.
-- A call's ladder is the role and then each backup in order, with none twice. When the call is
-  placed, is declined, times out or loses the phone that's ringing, it rings the current holder of
-  the lowest role who is dialed in, isn't busy or the caller, and hasn't been rung. The caller is told
-  who that is. It ends as unanswered only if there's nobody like that. Only a routine call may wait
-  instead.
+- A new call's ladder is the role and then each backup in order, with none twice.
+- When a call is placed, is declined, times out or loses the phone that's ringing, it rings the first
+  holder on its ladder who is dialed in, isn't busy or the caller, and hasn't been rung. The caller is
+  told who that is. It ends as unanswered only if there's nobody like that. Only a routine call may
+  wait instead.
 - Anyone who isn't in a call can `CALL` any role. The person who's being rung can answer or decline,
   and nobody else can. The caller is told who answered. Words go only to the other person.
-- The record of who's on which call is right. Each call that's ringing or answered has two different
-  people, who are both dialed in and on no other such call.
-- A conversation only ends when one of its own two people hangs up or disconnects, on the connection
-  that has their phone. No time-out or change to the rota ends or alters it. Having one's token
-  withdrawn counts as disconnecting.
-- `HANGUP call` ends that call if you're in it, unless it's still ringing you, and otherwise changes
-  nothing. It touches no other call, though the line then moves as after any hang-up.
+- Each call that's ringing or answered has two different people, who are both dialed in and on no
+  other such call.
+- A conversation only ends when one of its own two people hangs up or loses their connection. No shift
+  change, other change to the rota or end of a ring affects it. But nothing proves that a connection
+  stays open. The server closes it at a shutdown, if its token is withdrawn, or if it stalls for a
+  minute partway through a line or while it's being sent something.
+- `HANGUP call` ends that call if you're in it, unless it's waiting or still ringing you, and otherwise
+  changes nothing. It touches no other call, though waiting calls then move as after any hang-up.
 - Dialing in again leaves every call as it was, and the old connection's end then changes nothing.
 - If a conversation goes on over a new connection, the other person is told `REDIALED`, however far
-  behind they are, unless the text of that notice is already in what they have yet to be sent.
+  behind they are, unless the text of that notice is already queued for them.
 
 **Waiting calls**
-- A call only begins to wait if it has time left, and for someone who's busy. They hold the lowest role
-  on its ladder whose holder is dialed in, isn't the caller and hasn't been rung.
-- Each time the line moves, it leaves no call waiting past its time or for someone who's free, unless
-  its caller is in another call. Such a call stays just as it was. One that leaves the line in its turn
-  rings someone, or its caller is told that it's unanswered.
-- A call has its turn only when none with a lower number could move, and a new `WAIT` is placed only
-  when no waiting call could.
-- The line remembers whom each call should wait for, and works that out afresh each second, when a
-  shift or cover is edited, and when a holder who was absent dials in. What it works out is right. That
-  it stays right until the next time is only tested, and the proof about turns takes it on trust.
+- A call only begins to wait if it has time left, and for someone who's busy. That's the first holder
+  on its ladder who is dialed in, isn't the caller and hasn't been rung.
+- Each time the line moves, it leaves no call waiting past its time or for someone who's free. The
+  exception is a call whose caller is in another call, which stays just as it was.
+- A call that leaves the line in its turn rings someone, or its caller is told that it's unanswered.
+- A waiting call has its turn only when none with a lower number could move, and a new `WAIT` is placed
+  only when no waiting call could. This trusts that each call is still waiting for the right person.
+  That it follows a change of holder, or goes back to a holder who dials in, is only tested.
 - Having a call waiting doesn't stop anyone from being rung or placing a `CALL`, and moving the line
   ends or alters no conversation.
 
-A phone is "rung" or "told" when the notice is added to what it has yet to be sent.
-
 ## What's only tested
-- That a notice is worded rightly and gets from there to the right connection, and that the reason
+- That a notice is worded rightly and gets from the queue to the right connection, and that the reason
   which it gives is true.
 - That the timer ends each ring on time, and that connections stay open through a shift change.
-- That the line moves after everything that could affect it, and within a second as time passes.
-- That a routine call does wait, and doesn't pass a busy holder while it has time left. Who gets
-  `WAITING` and `QUEUED`, and what `CANCEL` and `QUEUE` do. A plain model checks these on random nights.
+- That the line moves after everything that could affect it, and within a second as time passes. That
+  a call only leaves it in its turn, or when its own caller cancels or drops out.
+- That a routine call does wait, and doesn't pass a busy holder while it has time left. Whom it rings
+  in its turn, who gets `WAITING` and `QUEUED`, and what `CANCEL` and `QUEUE` do. A plain model checks
+  these on random nights.
+- That a waiting call keeps the backups that it was placed with.
 - That `SAY` and a plain `HANGUP` work when they should, and that a valid `COVER` or `SWAP` makes an offer.
 - Who gets `EXTENDED`, and which code a refused `EXTEND` or `HANGUP call` gets.
 - That `UNCOVER` and `REJECT` work when they should, and that nobody can reject others' offers.
@@ -217,8 +220,8 @@ A phone is "rung" or "told" when the notice is added to what it has yet to be se
   that they and `WHO` say it of nobody else.
 - That a faulty staff file is refused at its first faulty line, shows no token and changes nothing.
 - Sign-in, and reading from the staff file who's on the staff and who's a coordinator. The proofs
-  trust these, and that each request is passed on with the right person, time and rota.
-- What a coordinator's commands do to the schedule, the lists, the report of gaps and the parser.
+  trust these.
+- What a coordinator's other commands do to the schedule, the lists, the report of gaps and the parser.
 - That confirmed changes survive crashes, power failures and a full disk.
 - Size: test/run.py has 1,000 roles and 2,000 people dialed in, and checks that a `CALL` rings within a
   second with 1,000 calls waiting. slow/year.sh adds 1.2 million shifts, which take about 200 MB of memory.
