@@ -58,3 +58,67 @@ These look deliberate, or no rule covers them. I saw each one, and each could hu
 7. **`ROLE ward7` on a role that exists removes its backup,** with a plain `OK`.
 8. **A journal that's cut short after a kill loads with what's left.** It came back with 2 of 52
    confirmed roles, and logged only a torn last line. After a clean stop, the same cut exits with 4.
+
+## 2027-01-09, of 3262e51
+A second look at the same code, where the review above didn't go. I found two bugs, and the first
+matters. The bug above is still open. All of this was run against the built server, over real sockets.
+
+### What I tried
+- Phones that go out of range without closing their connections, watched for 16 minutes. Conversations
+  that went on for over two minutes with silence, split lines, overlong lines and slow reading.
+- Data saved by the build before 20fcc9a, opened by this one. Failed writes and syncs, and a sync of
+  45 seconds, during an `ACCEPT`. Twelve kills among 560,000 changes to a full year's rota lost nothing.
+- Strangers taking every connection, with few file descriptors or a memory limit. Staff still got in.
+- Tokens that look like URLs, comments or hashes, one token for two people, and 3,000 reloads of damaged
+  staff files. None crashed the server or logged a token. The staff file inside the data folder.
+- Refused `WAIT`s all through a handover, a shutdown during a ring, words that look like notices or
+  HTTP, and a chain of cover through 8,000 people.
+
+### Bug 1: a phone that goes out of range stays dialed in for over 15 minutes once it's sent something
+Ward7 has the backup reg, Ann is on ward7 and Cy is on reg. Ann's phone stops receiving, and its
+connection isn't closed. To do that on loopback, give her client's socket a filter that drops every
+packet (`SO_ATTACH_FILTER`, with the one instruction `ret 0`).
+
+NOTES.md says that someone who reads nothing for a minute while the server is sending is dropped.
+README.md says that the server closes a connection that stalls for a minute while it's being sent
+something. So in each case Ann should drop out about a minute after the first notice that's sent to her.
+
+1. **The nurse goes on talking to nobody.** Nina is talking to Ann when the phone goes, and sends
+   `SAY give 5 mg`.
+   - Right: Nina gets `* ENDED 1 dropped` after about a minute.
+   - Seen: it came after 945 seconds. In another run, further `SAY`s at 5, 10 and 15 minutes each got
+     `OK`, and other callers were told that the doctor "is busy".
+2. **A routine call waits for a phone that's gone.** As in 1, with Cy dialed in and free. Nora sends
+   `WAIT ward7`, and gets `* WAITING 2 ann ward7`.
+   - Right: the call rings Cy after about a minute.
+   - Seen: it rang Cy after 601 seconds, when `--wait` ran out, and the reason was `ann is busy`.
+3. **`GAPS` hides a ward with nobody reachable.** Ann is in no call, and Cy isn't dialed in. Nina's
+   `CALL ward7` rings Ann's phone, and ends `UNANSWERED`.
+   - Right: after about a minute, `GAPS now +1h` lists ward7 as `offline ann cy`.
+   - Seen: it had no line for ward7 until 939 seconds had passed.
+
+The same phone was dropped after 60 seconds if it was flooded with 380 KB of `SAY`, and after 192
+seconds if it was sent nothing at all. So ringing it, or saying one line to it, makes the wait five
+times as long.
+
+### Bug 2 (small): a staff file that isn't UTF-8 can be refused with no line number
+Begin a good staff file with the comment `# café`, saved as Latin-1 (the byte E9).
+- Right: the log names line 1. README.md says that it gives the first faulty line's number.
+- Seen: it exits with 2, and logs only `tokens_from_file: it isn't UTF-8`. That's all it logs even if a
+  later line repeats a name. A reload of a file that isn't UTF-8 can log the same words.
+
+### For the owner to decide
+I saw each of these. They look deliberate, or are the library's way, or need unusual input.
+1. **When memory runs short, calls fail along with changes to the rota.** With `STET_MEMORY=64M`, a
+   third of README.md's figure, `SHIFT` was refused after 925,000 shifts. Once 233 more people had
+   dialed in, `HELLO` and `CALL` panicked and reset their connections. With 128M and a full year's
+   rota, `GAPS now +400d` reset the coordinator's. With 200M, it worked.
+2. **SIGHUP kills a server that's still starting.** With 940,000 shifts to load, it did so a quarter of
+   a second in. So a script that restarts the server and then reloads the staff can leave it down.
+3. **A later routine call can get ahead when two rings end together.** Role b has the backup a, and
+   their holders, Ann on a and Bo on b, are talking. Calls 2 and 3 wait for a, and call 4 for b. Ann
+   hangs up, 2 and 4 ring, and nobody answers. Call 4 then rings Ann while 3 still waits. README.md
+   allows that, though rule 12's "nobody jumps the line" reads as if it didn't.
+4. **`GAPS` can take minutes on a long ladder, and the coordinator's phone can't ring meanwhile.** With
+   200 roles in one ladder, handovers a minute apart and only the top role dialed in, a month took 14
+   seconds and a year took 249, to say `OK 0`. With 50 roles, a year took 4. Nobody else was held up.
