@@ -1,0 +1,169 @@
+#!/usr/bin/env python3
+"""Takes phones out of range of the built server, on Linux. It takes about four minutes.
+
+A phone is out of range while its socket has a filter that drops every packet. Each case has a
+server of its own, and they all run at once. Usage: slow/out_of_range.py PROGRAM
+"""
+import asyncio
+import contextlib
+import ctypes
+import os
+import socket
+import struct
+import sys
+import tempfile
+import time
+
+PROGRAM = os.path.realpath(sys.argv[1])
+STAFF = ["cora", "nina", "nora", "ann", "cy", "di"]
+SO_ATTACH_FILTER, SO_DETACH_FILTER = 26, 27
+DROP_EVERYTHING = ctypes.create_string_buffer(struct.pack("HBBI", 0x06, 0, 0, 0))  # ret 0
+
+
+def check(actual, expected):
+    assert actual == expected, f"expected {expected!r:.200}, got {actual!r:.200}"
+
+
+class Phone:
+    def __init__(self, reader, writer):
+        self.reader, self.writer = reader, writer
+        self.notices, self.replies = asyncio.Queue(), asyncio.Queue()
+        self.listening = asyncio.ensure_future(self.listen())
+
+    async def listen(self):
+        with contextlib.suppress(OSError):
+            while line := (await self.reader.readline()).decode().rstrip("\n"):
+                (self.notices if line.startswith("* ") else self.replies).put_nowait(line)
+
+    def write(self, request):
+        self.writer.write(f"{request}\n".encode())
+
+    async def send(self, request):
+        self.write(request)
+        return await asyncio.wait_for(self.replies.get(), 10)
+
+    async def hear(self, patience=10):
+        """Returns the next notice, or None if there's none in that time."""
+        with contextlib.suppress(asyncio.TimeoutError):
+            return await asyncio.wait_for(self.notices.get(), patience)
+
+    def set_option(self, option, value):
+        self.writer.get_extra_info("socket").setsockopt(socket.SOL_SOCKET, option, value)
+
+    async def go_out_of_range(self):
+        await asyncio.sleep(0.5)  # so that it has acknowledged all that it has had
+        self.set_option(SO_ATTACH_FILTER, struct.pack("HP", 1, ctypes.addressof(DROP_EVERYTHING)))
+
+    def come_back(self):
+        self.set_option(SO_DETACH_FILTER, 0)
+
+
+@contextlib.asynccontextmanager
+async def hospital(*names):
+    """Gives these people's phones. Ann is on ward7, and Cy on its backup."""
+    with tempfile.TemporaryDirectory() as folder:
+        with open(f"{folder}/staff", "w") as file:
+            for name in STAFF:
+                print(name, int(name == "cora"), f"the-secret-token-of-{name}", file=file)
+        server = await asyncio.create_subprocess_exec(
+            PROGRAM, "--listen", "127.0.0.1:0", "--staff", "staff",
+            cwd=folder, stdout=asyncio.subprocess.PIPE, stderr=asyncio.subprocess.DEVNULL)
+        try:
+            port = int((await server.stdout.readline()).split(b":")[-1])
+            phones = {}
+            for name in dict.fromkeys(["cora", *names]):
+                phones[name] = Phone(*await asyncio.open_connection("127.0.0.1", port))
+                check(await phones[name].send(f"HELLO the-secret-token-of-{name}"), f"OK {name}")
+            for request in ["ROLE reg", "ROLE ward7 reg", "SHIFT ward7 ann now +8h", "SHIFT reg cy now +8h"]:
+                check(await phones["cora"].send(request), "OK")
+            yield [phones[name] for name in names]
+        finally:
+            server.kill()
+            await server.wait()
+
+
+async def connect(nina, ann):
+    check(await nina.send("CALL ward7"), "OK 1")
+    check(await ann.hear(), "* RING 1 nina ward7: ann is on the schedule")
+    check(await ann.send("ANSWER 1"), "OK")
+    check(await nina.hear(), "* RINGING 1 ann ward7")
+    check(await nina.hear(), "* CONNECTED 1 ann ward7: ann is on the schedule")
+
+
+async def repeat(phone, request, interval):
+    while True:
+        await phone.send(request)
+        await asyncio.sleep(interval)
+
+
+async def expect_drop(other, began, earliest=60, latest=90):
+    check(await other.hear(began + latest - time.monotonic()), "* ENDED 1 dropped")
+    took = time.monotonic() - began
+    assert took >= earliest, f"it was dropped after only {took:.0f}s"
+    return f"dropped after {took:.0f}s"
+
+
+async def a_conversation_ends_and_a_waiting_call_moves_on():
+    async with hospital("nina", "nora", "ann", "cy") as (nina, nora, ann, cy):
+        await connect(nina, ann)
+        await ann.go_out_of_range()
+        began = time.monotonic()
+        talking = asyncio.ensure_future(repeat(nina, "SAY give 5 mg", 10))
+        try:
+            check(await nora.send("WAIT ward7"), "OK 2")
+            check(await nora.hear(), "* WAITING 2 ann ward7")
+            outcome = await expect_drop(nina, began)
+        finally:
+            talking.cancel()
+        check(await cy.hear(1), "* RING 2 nora ward7: ann isn't dialed in; reg: cy is on the schedule")
+        return outcome
+
+
+async def gaps_shows_a_ward_whose_phone_missed_a_ring():
+    async with hospital("cora", "nina", "ann") as (cora, nina, ann):
+        await ann.go_out_of_range()
+        later = asyncio.ensure_future(asyncio.sleep(90))
+        check(await nina.send("CALL ward7"), "OK 1")
+        check(await nina.hear(), "* RINGING 1 ann ward7")
+        check(await nina.hear(25), "* UNANSWERED 1 ward7: ann didn't answer; reg: cy isn't dialed in")
+        await later
+        check(await cora.send("GAPS now +1h"), "OK 2")
+        gaps = [(await cora.replies.get()).split() for _ in range(2)]
+        check([gap[3:] for gap in gaps if gap[0] == "ward7"], [["offline", "ann", "cy"]])
+
+
+async def a_phone_that_comes_back_stays(after):
+    async with hospital("nina", "ann") as (nina, ann):
+        await connect(nina, ann)
+        await ann.go_out_of_range()
+        check(await nina.send("SAY give 5 mg"), "OK")
+        await asyncio.sleep(after)
+        ann.come_back()
+        check(await ann.hear(40), "* SAID 1 nina give 5 mg")
+        check(await nina.hear(120), None)
+        check(await ann.send("SAY done"), "OK")
+        check(await nina.hear(), "* SAID 1 ann done")
+
+
+CASES = [
+    (a_conversation_ends_and_a_waiting_call_moves_on,),
+    (gaps_shows_a_ward_whose_phone_missed_a_ring,),
+    (a_phone_that_comes_back_stays, 20),
+]
+
+
+async def passes(case, *arguments):
+    name = " ".join([case.__name__.replace("_", " "), *map(str, arguments)])
+    try:
+        print(f"ok: {name}: {await case(*arguments) or 'as expected'}", flush=True)
+        return True
+    except (AssertionError, asyncio.TimeoutError) as failure:
+        print(f"FAILED: {name}: {failure!r}", flush=True)
+        return False
+
+
+async def main():
+    return all(await asyncio.gather(*(passes(*case) for case in CASES)))
+
+
+sys.exit(0 if asyncio.run(main()) else 1)
