@@ -145,10 +145,89 @@ async def a_phone_that_comes_back_stays(after):
         check(await nina.hear(), "* SAID 1 ann done")
 
 
+async def a_phone_is_dropped_whatever_it_is_sent(speaker, words, interval, delay):
+    """One line is missed first. Ann's own lines still get through, though their replies don't."""
+    async def talk(phone):
+        await asyncio.sleep(delay)
+        while True:
+            phone.write(f"SAY {'x' * words}" if words else "ROLES")
+            await asyncio.sleep(interval)
+
+    async with hospital("nina", "ann") as (nina, ann):
+        await connect(nina, ann)
+        await ann.go_out_of_range()
+        began = time.monotonic()
+        if speaker == "nina":
+            check(await nina.send("SAY give 5 mg"), "OK")
+        else:
+            ann.write("ROLES")
+        talking = asyncio.ensure_future(talk(nina if speaker == "nina" else ann))
+        try:
+            return await expect_drop(nina, began)
+        finally:
+            talking.cancel()
+
+
+async def each_outage_has_a_minute_of_its_own(length):
+    async with hospital("nina", "ann") as (nina, ann):
+        await connect(nina, ann)
+        for _ in range(2):
+            await ann.go_out_of_range()
+            check(await nina.send("SAY give 5 mg"), "OK")
+            await asyncio.sleep(length)
+            ann.come_back()
+            check(await ann.hear(40), "* SAID 1 nina give 5 mg")
+        await ann.go_out_of_range()
+        began = time.monotonic()
+        check(await nina.send("SAY give 5 mg"), "OK")
+        return await expect_drop(nina, began)
+
+
+async def a_silent_phone_stays_through_an_outage_at(start):
+    """The system's keepalive probes begin after 100 seconds of silence."""
+    async with hospital("nina", "ann") as (nina, ann):
+        await connect(nina, ann)
+        check(await nina.hear(start), None)
+        await ann.go_out_of_range()
+        check(await nina.hear(58), None)
+        ann.come_back()
+        check(await nina.hear(170 - start), None)
+        check(await nina.send("SAY still there?"), "OK")
+        check(await ann.hear(), "* SAID 1 nina still there?")
+
+
+async def a_phone_that_is_sent_nothing_still_goes():
+    async with hospital("nina", "ann") as (nina, ann):
+        await connect(nina, ann)
+        await ann.go_out_of_range()
+        return await expect_drop(nina, time.monotonic(), latest=200)
+
+
+async def a_phone_that_is_always_behind_stays():
+    async with hospital("nina", "ann") as (nina, ann):
+        await connect(nina, ann)
+        ann.listening.cancel()
+        await asyncio.wait([ann.listening])
+        talking = asyncio.ensure_future(repeat(nina, f"SAY {'x' * 2000}", 0.02))
+        try:
+            for _ in range(150):
+                await ann.reader.readexactly(20_000)
+                check(await nina.hear(1), None)
+        finally:
+            talking.cancel()
+
+
 CASES = [
     (a_conversation_ends_and_a_waiting_call_moves_on,),
     (gaps_shows_a_ward_whose_phone_missed_a_ring,),
-    (a_phone_that_comes_back_stays, 20),
+    *((a_phone_that_comes_back_stays, after) for after in [3, 20, 35, 50, 55, 59]),
+    *((a_phone_is_dropped_whatever_it_is_sent, "nina", words, interval, delay)
+      for words in [1, 2000] for interval in [0.01, 1, 1000] for delay in [0, 55]),
+    *((a_phone_is_dropped_whatever_it_is_sent, "ann", 0, interval, 1) for interval in [5, 1000]),
+    *((each_outage_has_a_minute_of_its_own, length) for length in [24, 57]),
+    *((a_silent_phone_stays_through_an_outage_at, start) for start in [45, 70, 98]),
+    (a_phone_that_is_sent_nothing_still_goes,),
+    (a_phone_that_is_always_behind_stays,),
 ]
 
 
