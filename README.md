@@ -126,6 +126,21 @@ it goes on as a `CALL` would.
 You can have one call waiting, and can still be rung and `CALL`. While you're in another call, your
 waiting one keeps its place and holds up nobody. It ends silently if you drop out or the server restarts.
 
+### Phones that go out of range
+If nothing that's sent to a phone reaches it for a minute, it drops out, as with any lost connection.
+That happens 60 to 90 seconds after the first thing that it missed, usually at about 75. One that's back
+within the minute stays, and gets what it missed at TCP's next try, which can be half a minute later. A
+phone that's only silent stays. One that's out of range and is sent nothing goes in 100 to 200 seconds.
+
+Until then it counts as dialed in: it's rung, `GAPS` counts it, and words for it get `OK`. The server
+only knows what the other end's system has acknowledged, so it can't notice these:
+- A phone that's behind a proxy, such as one for TLS. Give the proxy time limits of its own.
+- A phone whose app has frozen, until its buffers are full, or one that nobody is looking at.
+- A notice that hasn't been sent yet, because it's waiting for the reply to the phone's own request.
+- That a phone is back, if it's sent hundreds of KB meanwhile. It may go before TCP has tried it again.
+
+These times rely on Linux's TCP.
+
 ## What's proved
 The proofs are about what the server decides. Reading each request, passing it on with the right
 person, time and rota, and sending the answer are only tested. The proofs trust the library's tables
@@ -181,8 +196,8 @@ they're calling, being rung or talking, or have 64 KB of notices queued.
   other such call.
 - A conversation only ends when one of its own two people hangs up or loses their connection. No shift
   change, other change to the rota or end of a ring affects it. But nothing proves that a connection
-  stays open. The server closes it at a shutdown, if its token is withdrawn, or if it stalls for a
-  minute partway through a line or while it's being sent something.
+  stays open. The server closes it at a shutdown, if its token is withdrawn, if it stalls for a
+  minute partway through a line or while it's being sent something, or if it's out of range.
 - `HANGUP call` ends that call if you're in it, unless it's waiting or still ringing you, and otherwise
   changes nothing. It touches no other call, though waiting calls then move as after any hang-up.
 - Dialing in again leaves every call as it was, and the old connection's end then changes nothing.
@@ -214,6 +229,8 @@ they're calling, being rung or talking, or have 64 KB of notices queued.
 - That `SAY` and a plain `HANGUP` work when they should, and that a valid `COVER` or `SWAP` makes an offer.
 - Who gets `EXTENDED`, and which code a refused `EXTEND` or `HANGUP call` gets.
 - That `UNCOVER` and `REJECT` work when they should, and that nobody can reject others' offers.
+- When a phone that's out of range drops out. The gate checks that against a model of TCP, and
+  slow/out_of_range.py checks it on real sockets.
 - That a phone drops out as soon as its token is withdrawn, and that a reload drops nobody else.
 - That `REDIALED` comes only when it's due, and that words which quote it can't stand for it.
 - Who gets `STAND-IN-LEFT`, and when. That `COVERS` and a call's reason say who has left, and
@@ -232,5 +249,5 @@ lemmas about cover. **search** chooses whom to ring, **exchange** holds the call
 the **notices** that each person has yet to be sent, and **timer** ends rings. **waiting** moves the
 **line** of routine calls, and **holders** saves it from looking a role up twice. **talk** runs each
 connection, using **staff**, **protocol**, **commands**, **queries** and **gaps**. **staff_file**
-refuses a faulty staff file, **sign_ins** drops phones whose tokens are withdrawn, and **lost_cover**
-tells people when a stand-in leaves.
+refuses a faulty staff file, **sign_ins** drops phones whose tokens are withdrawn, **reach** drops those
+that are out of range, and **lost_cover** tells people when a stand-in leaves.

@@ -1,5 +1,5 @@
 #!/usr/bin/env python3
-"""Takes phones out of range of the built server, on Linux. It takes about four minutes.
+"""Takes phones out of range of the built server, on Linux. It needs strace, and four minutes.
 
 A phone is out of range while its socket has a filter that drops every packet. Each case has a
 server of its own, and they all run at once. Usage: slow/out_of_range.py PROGRAM
@@ -59,7 +59,7 @@ class Phone:
 
 
 @contextlib.asynccontextmanager
-async def hospital(*names):
+async def hospital(*names, stalls_disk=False):
     """Gives these people's phones. Ann is on ward7, and Cy on its backup."""
     with tempfile.TemporaryDirectory() as folder:
         with open(f"{folder}/staff", "w") as file:
@@ -68,6 +68,7 @@ async def hospital(*names):
         server = await asyncio.create_subprocess_exec(
             PROGRAM, "--listen", "127.0.0.1:0", "--staff", "staff",
             cwd=folder, stdout=asyncio.subprocess.PIPE, stderr=asyncio.subprocess.DEVNULL)
+        tracer = None
         try:
             port = int((await server.stdout.readline()).split(b":")[-1])
             phones = {}
@@ -76,8 +77,15 @@ async def hospital(*names):
                 check(await phones[name].send(f"HELLO the-secret-token-of-{name}"), f"OK {name}")
             for request in ["ROLE reg", "ROLE ward7 reg", "SHIFT ward7 ann now +8h", "SHIFT reg cy now +8h"]:
                 check(await phones["cora"].send(request), "OK")
+            if stalls_disk:
+                tracer = await asyncio.create_subprocess_exec(
+                    "strace", "-f", "-p", str(server.pid), "-o", "/dev/null",
+                    "-e", "inject=fdatasync:delay_enter=50s", stderr=asyncio.subprocess.PIPE)
+                assert b"attached" in await tracer.stderr.readline(), "strace couldn't stall the disk"
             yield [phones[name] for name in names]
         finally:
+            if tracer:
+                tracer.kill()
             server.kill()
             await server.wait()
 
@@ -168,6 +176,17 @@ async def a_phone_is_dropped_whatever_it_is_sent(speaker, words, interval, delay
             talking.cancel()
 
 
+async def a_phone_is_dropped_while_its_own_request_is_stuck():
+    async with hospital("nina", "ann", stalls_disk=True) as (nina, ann):
+        await connect(nina, ann)
+        await ann.go_out_of_range()
+        began = time.monotonic()
+        check(await nina.send("SAY give 5 mg"), "OK")
+        await asyncio.sleep(62)  # The store gives up on a sync after a minute.
+        ann.write("COVER cy now +1h")
+        return await expect_drop(nina, began)
+
+
 async def each_outage_has_a_minute_of_its_own(length):
     async with hospital("nina", "ann") as (nina, ann):
         await connect(nina, ann)
@@ -224,6 +243,7 @@ CASES = [
     *((a_phone_is_dropped_whatever_it_is_sent, "nina", words, interval, delay)
       for words in [1, 2000] for interval in [0.01, 1, 1000] for delay in [0, 55]),
     *((a_phone_is_dropped_whatever_it_is_sent, "ann", 0, interval, 1) for interval in [5, 1000]),
+    (a_phone_is_dropped_while_its_own_request_is_stuck,),
     *((each_outage_has_a_minute_of_its_own, length) for length in [24, 57]),
     *((a_silent_phone_stays_through_an_outage_at, start) for start in [45, 70, 98]),
     (a_phone_that_is_sent_nothing_still_goes,),

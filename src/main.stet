@@ -7,6 +7,7 @@ import server/listener
 import server/saved_state
 import ./exchange { Live }
 import ./lost_cover { Reported }
+import ./reach
 import ./rota { database }
 import ./sign_ins { SignIns }
 import ./staff { Roster }
@@ -43,7 +44,7 @@ fn run_listener(options: Options, staff_file: Path) {
     connection => talk.handle_connection(edit connection),
     talk.send_goodbye,
     background: () => {
-      _ = tasks.all(timer.run, () => staff.follow(staff_file, after_reload))
+      _ = tasks.all(timer.run, reach.watch, () => staff.follow(staff_file, after_reload))
     },
   )
   if not has_listened { tasks.quit(1) }

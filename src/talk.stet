@@ -38,7 +38,8 @@ pub fn handle_connection(edit connection: listener.Connection) {
   lost_cover.remind(me)
   connection.send("OK {me}\n")
 
-  // Someone on call may be silent all night. TCP keepalive drops a connection that has died.
+  // Someone on call may be silent all night. A connection that has died is dropped by `reach` if
+  // it's sent anything, and otherwise by TCP keepalive.
   connection.idle_timeout = forever
   serve(edit connection, signed_in.session, token)
 
