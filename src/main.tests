@@ -1524,6 +1524,33 @@ test "HANGUP with a number ends that call or none" {
   })
 }
 
+test "TELL says words in that conversation or none" {
+  with_staff(night_staff, [], () => {
+    plan(["ROLE reg", "ROLE ward7 reg", "SHIFT ward7 ann now +8h", "SHIFT reg cy now +8h"])
+    connect("nora", "ward7", "ann", 1)
+    wait_for_ann("nina", 2)
+    connect("nina", "reg", "cy", 3)
+    expect send("nora", "HANGUP") == "OK" and hear("ann") == "* ENDED 1 hung-up"
+    expect refusal("nina", "TELL 2 hello") == "no-call"
+    expect dial("nina", "TELL 3 5 mg?") == "OK"
+    expect hear_everyone(night_staff) == ["cy * SAID 3 nina 5 mg?"]
+
+    expect send("cy", "HANGUP") == "OK"
+    expect refusal("nina", "TELL 2 hello") == "no-call"
+    expect dial("ann", "ANSWER 2") == "* RING 2 nina ward7: ann is on the schedule\nOK"
+    expect refusal("nina", "TELL 3 yes, give 5 mg") == "no-call"
+    expect refusal("di", "TELL 2 hello") == "no-call"
+    for line in ["TELL", "TELL 2", "TELL 2  ", "TELL hello there"] {
+      expect refusal("nina", line) == "bad-command"
+    }
+
+    expect hear_everyone(night_staff) == []
+    expect dial("nina", "TELL 2 bed 4") == "OK" and dial("nina", "SAY 3 tablets") == "OK"
+    expect hear("ann") == "* SAID 2 nina bed 4\n* SAID 2 nina 3 tablets"
+    expect send("nina", "HELP").contains("\nSAY words\nTELL call words\n")
+  })
+}
+
 test "when both people hang up by number at once, the waiting call that then rings goes on" {
   with_busy_ward(() => {
     wait_for_ann("cy", 2)
