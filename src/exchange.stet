@@ -21,7 +21,7 @@ pub type Action =
   | cancel(CallId)
   | answer(CallId)
   | decline(CallId)
-  | say(Text)
+  | say(named: CallId?, words: Text)
   | hang_up(named: CallId?)
 
 pub fn Action.may_free_someone(self) -> Bool { self is :decline(_) | :hang_up(_) }
@@ -446,7 +446,19 @@ pub fn Exchange.act(
           + [(call.search.caller, Notice.connected(id, session.person, call.why))]
   }
 
-  claim if succeeds and action is :say(words) { @has_relayed(old self, session.person, words) }
+  claim if succeeds and action is :say(_, words) { @has_relayed(old self, session.person, words) }
+
+  // **Never the wrong doctor.** Words get through just if one is in a conversation, it's the one
+  // that they name, if any, and the other person isn't behind. Otherwise nobody gets anything.
+  claim if action is :say(named, _) {
+    succeeds
+        == ((old @phones).is_current(session)
+          and (old @engaged).get(session.person) is some(id)
+          and (named is none or named == id)
+          and (old self).conversation(id) is some(call)
+          and not (old @phones).is_backed_up(call.other_than(session.person)))
+      and (succeeds or identical(self, old self))
+  }
 
   // A request can be held up behind notices, and by then may be about a call that's long over.
   if not @phones.is_current(session) { fail Refusal.replaced }
@@ -466,7 +478,7 @@ pub fn Exchange.act(
       if not @is_ringing(me, id) { fail Refusal.not_ringing }
       @climb(edit tx, id, :declined, present)
     }
-    :say(words) => @say(edit tx, me, words)
+    :say(_, words) => @say(edit tx, me, words)
     :hang_up(named) => {
       // A new ring may cross with the end of the last call, so hanging up never declines one.
       id = @engaged.get(me) else fail Refusal.no_call

@@ -92,7 +92,7 @@ fn Day.play(edit self, step: Step) {
       @displays[member.name] = :idle
     }
     :say(member) => if @displays.get(member.name) is some(:talking(_)) {
-      _ = @act(member, :say("hi"))
+      _ = @act(member, :say(none, "hi"))
     }
     :hang_up(member) => if @displays.get(member.name) is some(:talking(_) | :calling(_)) {
       _ = @act(member, :hang_up(none))
@@ -172,9 +172,9 @@ test "however far behind someone is, one REDIALED waits for them, and quoting it
   for _ in 0..2 {
     match each("nothing", "a quote", "64 KB") {
       "nothing" => {}
-      "a quote" => _ = day.act(mover, :say(warning))
+      "a quote" => _ = day.act(mover, :say(none, warning))
       else => while not day.live.phones.is_backed_up(other.name) {
-        _ = day.act(mover, :say("x".repeat(2_000)))
+        _ = day.act(mover, :say(none, "x".repeat(2_000)))
       }
     }
 

@@ -61,7 +61,7 @@ pub fn parse(line: [u8], now: Moment) -> Request {
     ("QUEUE", [role]) => :queue(name(role))
     ("ANSWER", [id]) => :phone(:answer(CallId(number(id))))
     ("DECLINE", [id]) => :phone(:decline(CallId(number(id))))
-    ("SAY", [_, ..]) => :phone(:say(arguments))
+    ("SAY", [_, ..]) => :phone(:say(none, arguments))
     ("HANGUP", []) => :phone(:hang_up(none))
     ("HANGUP", [id]) => :phone(:hang_up(CallId(number(id))))
     ("HELP", []) => :query(:help)

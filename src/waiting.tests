@@ -142,7 +142,13 @@ fn Model.act(edit self, me: Person, action: Action) -> Text {
       if @is_ringing(id, me) { fail Refusal.no_call }
       @end(id, me, "hung-up")
     }
-    :say(_) => panic("the model leaves out words")
+    :say(named, words) => {
+      id = @call_of(me) else fail Refusal.no_call
+      if named is some(number) and Int(number) != id { fail Refusal.other_call }
+      call = copy @calls[id]
+      if call.state != :talking { fail Refusal.no_call }
+      @tell(if me == call.caller { call.other } else { call.caller }, "SAID {id} {me} {words}")
+    }
   }
 
   "OK"
@@ -214,6 +220,10 @@ fn Night.play(edit self, edit rng: random.Rng) -> Bool {
     @model.heard[me] = ""
     return true
   }
+
+  // Whatever else they do, they first try to speak in one of the latest calls, and in any call.
+  @act(me, :say(CallId(@model.calls.size - post), "by number"))
+  @act(me, :say(none, "to anyone"))
 
   mine = CallId(@model.call_of(me) else 0)
   action: Action = match rng.below(20) {
