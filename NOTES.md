@@ -30,6 +30,7 @@
 16. `HANGUP call` never ends a call with another number.
 17. A phone that's being sent something never stays dialed in after 90 seconds out of reach, and no
     phone is dropped just for being silent.
+18. `TELL` never delivers words to a call with another number.
 
 ## Other rules that a user would notice
 ### The rota
@@ -104,5 +105,5 @@
 - A new connection has 30 seconds to say `HELLO`, and then may be silent for as long as it likes.
 - A phone's time out of reach counts from the first reply or notice that it missed, however long it had
   been out of range by then. Lines that still arrive from it make no difference.
-- Someone with 64 KB of notices waiting counts as busy, can't be sent `SAY` and misses notices about
+- Someone with 64 KB of notices waiting counts as busy, can't be sent words and misses notices about
   offers and cover. Someone who reads nothing for a minute while the server is sending is dropped.

@@ -46,7 +46,7 @@ what they see.
     bo>   ANSWER 1
     bo<   OK
     nina< * CONNECTED 1 bo ward7: ann isn't dialed in; registrar: bo is on the schedule
-    nina> SAY Bed 4 has a fever
+    nina> TELL 1 Bed 4 has a fever
     nina< OK
     bo<   * SAID 1 nina Bed 4 has a fever
 
@@ -65,7 +65,8 @@ use UTC. A shift or a cover is named by any time within it.
 | `CANCEL call` | Give up your own waiting call. Nobody is told |
 | `QUEUE role` | List the calls that are waiting for a role, lowest number first, as `call caller time-placed` |
 | `ANSWER call`, `DECLINE call` | Take a call that's ringing, or pass it on at once |
-| `SAY words`, `HANGUP` | Talk, and end or give up a call that isn't waiting |
+| `TELL call words` | Talk, only if that's the conversation you're in. Otherwise it gets `ERR no-call` |
+| `SAY words`, `HANGUP` | Talk in whichever conversation you're in, and end or give up a call that isn't waiting |
 | `HANGUP call` | Hang up only if that's the call you're in. Otherwise it gets `ERR no-call` |
 | `COVER person from until` | Ask them to take all your calls. The reply has the offer's number |
 | `SWAP my-role time their-role time` | Offer a shift of yours for someone else's |
@@ -112,7 +113,10 @@ A line that begins with `*` is a notice, and can come before or after any reply.
 | Whoever dials in | `STAND-IN-LEFT`, after any notices about calls, for each of their own covers that `COVERS` marks `left` |
 | A connection that's ending | `BYE` with `replaced`, `revoked`, `shutdown`, `full`, `idle` or `too-long` |
 
-**`OK` to `SAY` is no receipt.** The server can't know what arrived, so the last words before
+**`SAY` goes to whoever you're talking to when it arrives.** If one call ends and another begins while
+you type, that's someone else. So use `TELL`.
+
+**`OK` to `TELL` or `SAY` is no receipt.** The server can't know what was read, so the last words before
 `REDIALED` or `ENDED` may have been missed. Nothing is replayed, so repeat what matters. After
 `RESUMED`, your old connection may have missed words and notices too.
 
@@ -191,7 +195,10 @@ they're calling, being rung or talking, or have 64 KB of notices queued.
   told who that is. It ends as unanswered only if there's nobody like that. Only a routine call may
   wait instead.
 - Anyone who isn't in a call can `CALL` any role. The person who's being rung can answer or decline,
-  and nobody else can. The caller is told who answered. Words go only to the other person.
+  and nobody else can. The caller is told who answered.
+- Words get through exactly when you're in a conversation, it's the one that `TELL` names, if any, and the
+  other person doesn't have 64 KB of notices queued. They go only to that person, and if they're
+  refused, nobody gets anything.
 - Each call that's ringing or answered has two different people, who are both dialed in and on no
   other such call.
 - A conversation only ends when one of its own two people hangs up or loses their connection. No shift
@@ -226,8 +233,8 @@ they're calling, being rung or talking, or have 64 KB of notices queued.
   in its turn, who gets `WAITING` and `QUEUED`, and what `CANCEL` and `QUEUE` do. A plain model checks
   these on random nights.
 - That a waiting call keeps the backups that it was placed with.
-- That `SAY` and a plain `HANGUP` work when they should, and that a valid `COVER` or `SWAP` makes an offer.
-- Who gets `EXTENDED`, and which code a refused `EXTEND` or `HANGUP call` gets.
+- That a plain `HANGUP` works when it should, and that a valid `COVER` or `SWAP` makes an offer.
+- Who gets `EXTENDED`, and which code a refused `EXTEND`, `TELL` or `HANGUP call` gets.
 - That `UNCOVER` and `REJECT` work when they should, and that nobody can reject others' offers.
 - When a phone that's out of range drops out. The gate checks that against a model of TCP, and
   slow/out_of_range.py checks it on real sockets.

@@ -478,17 +478,23 @@ pub fn Exchange.act(
       if not @is_ringing(me, id) { fail Refusal.not_ringing }
       @climb(edit tx, id, :declined, present)
     }
-    :say(_, words) => @say(edit tx, me, words)
+    :say(named, words) => @say(edit tx, me, @own_call(me, named), words)
     :hang_up(named) => {
       // A new ring may cross with the end of the last call, so hanging up never declines one.
-      id = @engaged.get(me) else fail Refusal.no_call
-      if named is not none and named != id { fail Refusal.other_call }
+      id = @own_call(me, named)
       if @is_ringing(me, id) { fail Refusal.no_call }
       @end(edit tx, id, me, "hung-up")
     }
   }
 
   "OK"
+}
+
+// Returns the call that this person is in, unless they've named another.
+fn Exchange.own_call(self, me: Person, named: CallId?) -> CallId {
+  id = @engaged.get(me) else fail Refusal.no_call
+  if named is not none and named != id { fail Refusal.other_call }
+  id
 }
 
 fn Exchange.place_call(
@@ -622,10 +628,10 @@ fn Exchange.answer(edit self, edit tx: Tx, me: Person, id: CallId) {
   @calls.put(id, call)
 }
 
-fn Exchange.say(edit self, edit tx: Tx, me: Person, words: Text) {
+fn Exchange.say(edit self, edit tx: Tx, me: Person, id: CallId, words: Text) {
+  proved require @engaged.get(me) == id
   claim if succeeds { @has_relayed(old self, me, words) }
 
-  id = @engaged.get(me) else fail Refusal.no_call
   if @calls.at(id).stage is not :talking { fail Refusal.no_call }
   listener = @calls.at(id).other_than(me)
   if @phones.is_backed_up(listener) { fail Refusal.too_fast }

@@ -819,7 +819,7 @@ test "a flood of words is refused before it can cut off a slow reader, and none 
   with_server(() => {
     plan_ladder()
     connect_nina_to_ann()
-    line = "SAY {"x".repeat(2_000)}"
+    line = "{each("SAY", "TELL 1")} {"x".repeat(2_000)}"
     var accepted = 0
     while accepted < 200 and send("nina", line) == "OK" { accepted += 1 }
 

@@ -62,6 +62,9 @@ pub fn parse(line: [u8], now: Moment) -> Request {
     ("ANSWER", [id]) => :phone(:answer(CallId(number(id))))
     ("DECLINE", [id]) => :phone(:decline(CallId(number(id))))
     ("SAY", [_, ..]) => :phone(:say(none, arguments))
+    ("TELL", [id, _, ..]) => {
+      :phone(:say(CallId(number(id)), arguments.trim_start().trim_prefix("{id} ")))
+    }
     ("HANGUP", []) => :phone(:hang_up(none))
     ("HANGUP", [id]) => :phone(:hang_up(CallId(number(id))))
     ("HELP", []) => :query(:help)
@@ -123,6 +126,7 @@ pub const usage: List<Text> = [
   "ANSWER call",
   "DECLINE call",
   "SAY words",
+  "TELL call words",
   "HANGUP [call]",
   "ROLES",
   "SHIFTS role",

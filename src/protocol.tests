@@ -21,3 +21,10 @@ test "no arguments make the parser panic" (first: Text, second: Text, third: Tex
     }
   }
 }
+
+test "TELL passes on just the words that SAY would" {
+  words = each("a", "7 7", "  two  spaces ", "39.5 °C")
+  :phone(:say(none, said)) = parse("SAY {words}", hour(0)) else panic("that isn't SAY")
+  told = parse("{each("TELL 7", " tell   7")} {words}", hour(0))
+  expect told is :phone(:say(some(id), text)) and id == CallId(7) and text == said
+}

@@ -111,6 +111,9 @@ async def converse(i, nurse, doctor):
     words = "x" * (2048 - len("SAY "))
     check(await nurse.send(f"SAY {words}"), "OK")
     check(await doctor.hear("SAID"), f"{call} nurse{i} {words}")
+    words = "y" * (2048 - len(f"TELL {call} "))
+    check(await doctor.send(f"TELL {call} {words}"), "OK")
+    check(await nurse.hear("SAID"), f"{call} doctor{i} {words}")
     check(await doctor.send("HANGUP"), "OK")
     check(await nurse.hear("ENDED"), f"{call} hung-up")
 
