@@ -1,6 +1,6 @@
 // A hospital switchboard that connects callers to whoever holds a role. README.md has the protocol.
 import cli
-import net
+import net { Reload }
 import system
 import tasks
 import server/listener
@@ -58,6 +58,9 @@ fn after_reload() {
 // The exit code is 2 for a bad option, 3 if the data is in use, 4 if it's damaged, and 1 for any
 // other failure.
 fn main() {
+  // SIGHUP ends the process until the first call of `Reload.wait`.
+  claim before staff.load(_) { Reload.wait called }
+
   system.private_file_modes()  // so that this machine's other users can't read what it saves
   options = cli.read<Options>("switchboard")
   data: Path = options.data?.path() else "data"

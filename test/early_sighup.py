@@ -25,7 +25,7 @@ def hello(name):
 
 @contextlib.contextmanager
 def starting_server():
-    """Gives a server that has just been sent its staff. They come by a pipe, to show when that is."""
+    """Gives a server that's reading its staff from a pipe, which a new file has just replaced."""
     os.mkfifo("staff")
     arguments = ["--listen", f"127.0.0.1:{PORT}", "--staff", "staff"]
     server = subprocess.Popen([os.environ["PROGRAM"], *arguments], stdout=subprocess.PIPE)
@@ -50,8 +50,27 @@ def expect_the_edit(server):
     assert hello("di").startswith("ERR not-signed-in "), "the edit was missed"
 
 
+# One signal, at moments from before the staff have been read until after it has begun to listen.
+for delay in [None, 0, 0.001, 0.003, 0.01, 0.03, 0.1]:
+    with starting_server() as (server, pipe):
+        if delay is not None:
+            pipe.close()
+            time.sleep(delay)
+        server.send_signal(signal.SIGHUP)
+        with contextlib.suppress(BrokenPipeError):
+            pipe.close()
+        expect_the_edit(server)
+
+# Signals at every moment, from then until it has shut down.
 with starting_server() as (server, pipe):
-    server.send_signal(signal.SIGHUP)
-    with contextlib.suppress(BrokenPipeError):
-        pipe.close()
+    pipe.close()
+    began = time.monotonic()
+    while time.monotonic() < began + 1:
+        server.send_signal(signal.SIGHUP)
+        time.sleep(0.0001)
     expect_the_edit(server)
+    server.terminate()
+    while server.poll() is None:
+        server.send_signal(signal.SIGHUP)
+        time.sleep(0.0001)
+    assert server.returncode == 0, f"it ended with {server.returncode}"
