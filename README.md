@@ -7,7 +7,9 @@ who's busy. Conversations are lines of text.
 
 ## Run it
 The staff file has a line for each person: a name, 1 for a coordinator or else 0, and a token of at
-least 16 random characters. After you edit it, send the server SIGHUP.
+least 16 random characters. After you edit it, send the server SIGHUP. If the server is still starting,
+the edit takes effect within a second of "listening". But SIGHUP does end it in the instant after launch,
+before it has begun to read the staff file, so a script that has just launched it should wait for "listening".
 
 A file is refused if it has one name on two lines, a name that the protocol doesn't allow, or a token
 written out with fewer than 16 characters. At the start the server then exits with 2, and at a reload
@@ -242,6 +244,8 @@ they're calling, being rung or talking, or have 64 KB of notices queued.
 - That `REDIALED` comes only when it's due, and that words which quote it can't stand for it.
 - Who gets `STAND-IN-LEFT`, and when. That `COVERS` and a call's reason say who has left, and
   that they and `WHO` say it of nobody else.
+- That a SIGHUP during the start is harmless, and isn't missed. It's only proved that the server asks
+  for that signal before it reads the staff file.
 - That a faulty staff file is refused at its first faulty line, shows no token and changes nothing.
 - Sign-in, and reading from the staff file who's on the staff and who's a coordinator. The proofs
   trust these.

@@ -61,6 +61,7 @@ fn main() {
   // SIGHUP ends the process until the first call of `Reload.wait`.
   claim before staff.load(_) { Reload.wait called }
 
+  _ = Reload.wait(-1)          // This returns at once.
   system.private_file_modes()  // so that this machine's other users can't read what it saves
   options = cli.read<Options>("switchboard")
   data: Path = options.data?.path() else "data"
