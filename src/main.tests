@@ -1924,3 +1924,61 @@ test "whatever fails, cover keeps its old end or its new one, and a confirmed ex
     expect listed == "OK 1\nbo {t0} {t2}" or (listed == "OK 1\nbo {t0} {t1}" and reply != "OK")
   })
 }
+
+// ## Reloads that cut off several people
+
+const ward_staff: List<Text> = ["cora", "nina", "nora", "ann", "cy", "di"]
+
+// Ann has ward7, whose calls climb to Cy. People dial in again in the order given.
+fn with_ward(order: [Text], scenario: fn()) {
+  with_staff(ward_staff, [], () => {
+    plan(["ROLE reg", "ROLE ward7 reg", "SHIFT ward7 ann now +8h", "SHIFT reg cy now +8h"])
+    for person in order { redial(person) }
+    scenario()
+  })
+}
+
+fn cut_off(removed: [Text], replaced: [Text] = []) {
+  var file = staff_file(ward_staff.filter(person => not removed.has(person)))
+  for person in replaced {
+    file = file.replace(token_of(person), "a-new-token-for-{person}")
+  }
+
+  reload_config([("staff", file)])
+}
+
+fn ring_ann(caller: Str) {
+  expect dial(caller, "CALL ward7") == "OK 1\n* RINGING 1 ann ward7"
+  expect hear("ann") == "* RING 1 {caller} ward7: ann is on the schedule"
+}
+
+test "a call passes a backup whom the same reload cuts off, and rings them once they're back" {
+  with_ward(each(["ann", "cy"], ["cy", "ann"]), () => {
+    plan(["ROLE con", "ROLE reg con", "SHIFT con di now +8h"])
+    ring_ann("nina")
+    cut_off([], ["ann", "cy"])
+    expect hear("nina") == "* RINGING 1 di con"
+    expect dial("cy 2", "HELLO a-new-token-for-cy") == "OK cy"
+    expect send("di", "DECLINE 1") == "OK"
+    expect hear("nina") == "* RINGING 1 cy reg"
+    expect hear("cy 2")
+      == "* RING 1 nina ward7: ann lost the connection; reg: cy is on the schedule"
+  })
+}
+
+test "a caller is told that the backup has left, if one reload takes both holders off the staff" {
+  with_ward(each(["ann", "cy"], ["cy", "ann"]), () => {
+    ring_ann("nina")
+    cut_off(["ann", "cy"])
+    expect hear("nina")
+      == "* UNANSWERED 1 ward7: ann lost the connection; reg: cy has left the staff"
+  })
+}
+
+test "a call doesn't climb if the same reload cuts off its caller" {
+  with_ward(each(["ann", "di"], ["di", "ann"]), () => {
+    ring_ann("di")
+    cut_off(["ann", "di"])
+    expect hear("cy") == ""
+  })
+}
