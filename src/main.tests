@@ -1982,3 +1982,59 @@ test "a call doesn't climb if the same reload cuts off its caller" {
     expect hear("cy") == ""
   })
 }
+
+type Member = cora | nina | nora | ann | cy | di
+type Post = ward7 | reg | con
+data Attempt { caller: Member, post: Post, is_routine: Bool, is_answered: Bool }
+type Attempts = List<Attempt> where it.size <= 4
+type Members = List<Member> where it.size <= 6
+
+// Restarts the server, places the calls, and returns what those who stay hear of the reload.
+fn hear_reload(order: [Text], attempts: [Attempt], leavers: [Text]) -> List<Text> {
+  write_file("staff", staff_file(ward_staff))
+  start([])
+  for person in ward_staff + order { redial(person) }
+  for attempt in attempts {
+    verb = if attempt.is_routine { "WAIT" } else { "CALL" }
+    reply = dial(attempt.caller.name, "{verb} {attempt.post.name}")
+    ["*", "RINGING", id, callee, _] = reply.cut_last('\n').1?.words().list() else continue
+    if attempt.is_answered { expect send(callee, "ANSWER {id}") == "OK" }
+  }
+
+  _ = hear_everyone(ward_staff)
+  cut_off([], leavers)
+  hear_everyone(ward_staff.filter(person => not leavers.has(person)))
+}
+
+test "a reload rings nobody whom it cuts off, nor for them, and the order of dialing in is no matter" (
+  attempts: Attempts,
+  order: Members,
+  cut: Members,
+) {
+  with_ward([], () => {
+    plan(["ROLE con ward7", "ROLE reg con", "SHIFT con di now +8h"])
+    (people, leavers) = (order.map(it => Text(it.name)), cut.map(it => Text(it.name)))
+    calls =
+      [Attempt { caller: :nina, post: :ward7, is_routine: false, is_answered: false }] + attempts
+    heard = hear_reload(people, calls, leavers)
+    for line in heard {
+      if line.words().list() is [_, "*", "RING" | "RINGING" | "QUEUED" | "WAITING", _, person, ..] {
+        expect not leavers.has(person)
+      }
+    }
+
+    expect hear_reload(ward_staff.reversed() + people.reversed(), calls, leavers) == heard
+  })
+}
+
+test "a phone that's active just as a reload cuts it off goes with the others" {
+  with_ward(each(["ann", "cy"], ["cy", "ann"]), () => {
+    ring_ann("nina")
+    simulate(only: [], () => {
+      _ = tasks.all(() => cut_off(["ann", "cy"]), () => transmit("ann", "ROLES\n", 100ms))
+    })
+
+    expect hear("nina")
+      == "* UNANSWERED 1 ward7: ann lost the connection; reg: cy has left the staff"
+  })
+}
