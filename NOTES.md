@@ -31,6 +31,7 @@
 17. A phone that's being sent something never stays dialed in after 90 seconds out of reach, and no
     phone is dropped just for being silent.
 18. `TELL` never delivers words to a call with another number.
+19. A reload never rings, or rings for, anyone whom it cuts off.
 
 ## Other rules that a user would notice
 ### The rota
@@ -61,6 +62,8 @@
 - Whoever dials in gets `STAND-IN-LEFT` for their own covers, even behind 64 KB of notices.
 - When a token is removed or replaced, a phone that dialed in with it drops out at once, which ends
   its conversation or passes on its ring. A request that it had waiting isn't begun.
+- Everyone whom one reload cuts off goes before any call moves on. Then the calls that were ringing
+  them move, lowest number first, and then waiting calls.
 
 ### Gaps
 - The coming shift is the next 24 hours, unless a coordinator gives exact times.

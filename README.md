@@ -154,7 +154,8 @@ and store, and don't show that the server never panics or hangs. They start from
 their rules aren't checked again when one is loaded from disk.
 
 Here, someone is "rung" or "told" once the notice is queued for their phone. They're "busy" while
-they're calling, being rung or talking, or have 64 KB of notices queued.
+they're calling, being rung or talking, or have 64 KB of notices queued. Someone whom a reload is
+cutting off no longer counts as dialed in.
 
 **Holders**
 - A role has a holder exactly when one of its shifts is on, and its shifts never overlap. The holder
@@ -195,7 +196,7 @@ they're calling, being rung or talking, or have 64 KB of notices queued.
 - When a call is placed, is declined, times out or loses the phone that's ringing, it rings the first
   holder on its ladder who is dialed in, isn't busy or the caller, and hasn't been rung. The caller is
   told who that is. It ends as unanswered only if there's nobody like that. Only a routine call may
-  wait instead.
+  wait instead, and a call whose caller is being cut off too goes no further.
 - Anyone who isn't in a call can `CALL` any role. The person who's being rung can answer or decline,
   and nobody else can. The caller is told who answered.
 - Words get through exactly when you're in a conversation, it's the one that `TELL` names, if any, and the
@@ -209,6 +210,8 @@ they're calling, being rung or talking, or have 64 KB of notices queued.
   minute partway through a line or while it's being sent something, or if it's out of range.
 - `HANGUP call` ends that call if you're in it, unless it's waiting or still ringing you, and otherwise
   changes nothing. It touches no other call, though waiting calls then move as after any hang-up.
+- When people are cut off together, none of them is rung, and nobody is rung for them. They all lose
+  their phones, and nobody else loses a phone or a conversation with someone who stays.
 - Dialing in again leaves every call as it was, and the old connection's end then changes nothing.
 - If a conversation goes on over a new connection, the other person is told `REDIALED`, however far
   behind they are, unless the text of that notice is already queued for them.
@@ -240,7 +243,8 @@ they're calling, being rung or talking, or have 64 KB of notices queued.
 - That `UNCOVER` and `REJECT` work when they should, and that nobody can reject others' offers.
 - When a phone that's out of range drops out. The gate checks that against a model of TCP, and
   slow/out_of_range.py checks it on real sockets.
-- That a phone drops out as soon as its token is withdrawn, and that a reload drops nobody else.
+- That a reload at once cuts off just the people whose tokens it withdraws, all together, and that
+  what happens to their calls doesn't depend on the order of dialing in.
 - That `REDIALED` comes only when it's due, and that words which quote it can't stand for it.
 - Who gets `STAND-IN-LEFT`, and when. That `COVERS` and a call's reason say who has left, and
   that they and `WHO` say it of nobody else.

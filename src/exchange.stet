@@ -34,6 +34,7 @@ pub data Present {
   staff: Staff,
   now: Moment,
   steady: MonotonicTime,
+  leaving: Set<Person> = Set(),  // everyone who's being cut off together
 }
 
 pub fn Present.current() -> Present {
@@ -130,8 +131,8 @@ pub type Exchange {
     }
   }
   // **Never cut off.** Whatever the time is and whatever the rota says, every conversation goes on.
-  // `act` and `leave` each say how one of its own two people can end it.
-  claim every pub method except [act, leave] {
+  // `act`, `leave` and `cut_off` each say how one of its own two people can end it.
+  claim every pub method except [act, leave, cut_off] {
     every id: CallId { @keeps(old self, id) }
   }
   // **No silent moves.** If a conversation goes on over a new connection, the other person is told.
@@ -140,8 +141,8 @@ pub type Exchange {
       if @has_moved(old self, id, person) { @has_warned(old self, id, person) }
     }
   }
-  // Nobody loses their phone, except as `join` and `leave` say.
-  claim every method except [join, leave] {
+  // Nobody loses their phone, except as `join`, `leave` and `cut_off` say.
+  claim every method except [join, leave, cut_off] {
     every person: Person {
       @phones.session_of(person) == (old @phones).session_of(person)
     }
@@ -155,6 +156,19 @@ spec fn Exchange.conversation(self, id: CallId) -> Call? {
 // Whether a conversation that was going on in `earlier` still is, between the same two people.
 spec fn Exchange.keeps(self, earlier: Exchange, id: CallId) -> Bool {
   earlier.conversation(id) is none or identical(@conversation(id), earlier.conversation(id))
+}
+
+// The same, unless it was with one of these people and has ended.
+spec fn Exchange.keeps_unless_with(
+  self,
+  earlier: Exchange,
+  id: CallId,
+  people: Set<Person>,
+) -> Bool {
+  @keeps(earlier, id)
+    or (not @calls.has(id)
+      and earlier.calls.get(id) is some(call)
+      and (people.has(call.search.caller) or people.has(call.callee)))
 }
 
 // Whether this person's end of a conversation is on another connection than it was in `earlier`.
@@ -178,6 +192,36 @@ spec fn Exchange.has_warned(self, earlier: Exchange, id: CallId, person: Person)
 spec fn Exchange.keeps_all_but(self, earlier: Exchange, id: CallId) -> Bool {
   every other: CallId {
     other == id or identical(@calls.get(other), earlier.calls.get(other))
+  }
+}
+
+// Whether this call has rung this person since `earlier`.
+spec fn Exchange.has_just_rung(self, earlier: Exchange, id: CallId, person: Person) -> Bool {
+  @phones.has_rung(id, person) and not earlier.phones.has_rung(id, person)
+}
+
+// Whether no other call has rung anyone, and this one has rung nobody who's leaving.
+spec fn Exchange.rings_only_for(self, earlier: Exchange, id: CallId, present: Present) -> Bool {
+  every by: CallId, person: Person {
+    if @has_just_rung(earlier, by, person) { by == id and not present.leaving.has(person) }
+  }
+}
+
+// Whether none of these people has been rung, and nobody has been rung for one of them.
+spec fn Exchange.spares(self, earlier: Exchange, people: Set<Person>) -> Bool {
+  every id: CallId, person: Person {
+    if @has_just_rung(earlier, id, person) {
+      not people.has(person)
+        and earlier.calls.get(id) is some(call)
+        and not people.has(call.search.caller)
+    }
+  }
+}
+
+// Whether each call was there in `earlier`, with the same caller.
+spec fn Exchange.has_no_new_call(self, earlier: Exchange) -> Bool {
+  every id: CallId {
+    if @calls.get(id) is some(call) { earlier.calls.get(id)?.search.caller == call.search.caller }
   }
 }
 
@@ -233,7 +277,10 @@ pub fn Exchange.join(edit self, edit tx: Tx, person: Person) -> Session {
 pub fn Exchange.leave(edit self, edit tx: Tx, session: Session, present: Present) {
   // It ends no conversation but this person's own, and takes away nobody else's phone.
   claim every id: CallId {
-    @keeps(old self, id) or ((old @calls).get(id) is some(call) and call.is_with(session.person))
+    @keeps(old self, id)
+      or (not @calls.has(id)
+        and (old @calls).get(id) is some(call)
+        and call.is_with(session.person))
   }
 
   claim every other: Person {
@@ -247,17 +294,19 @@ pub fn Exchange.leave(edit self, edit tx: Tx, session: Session, present: Present
     identical(self, old self)
   }
 
-  // A call that was ringing this phone moves on.
+  // A call that was ringing this phone moves on, unless its caller is leaving too.
   claim every id: CallId {
-    if (old @phones).is_current(session) and (old self).is_ringing(session.person, id) {
+    if (old @phones).is_current(session) and (old self).outlasts(session.person, id, present) {
       @has_climbed(old self, id, present)
     }
   }
 
+  claim @spares(old self, present.leaving) and @has_no_new_call(old self)
+
   if not @phones.is_current(session) { return }
   @line.remove(session.person)
   if @engaged.get(session.person) is some(id) {
-    if @is_ringing(session.person, id) {
+    if @outlasts(session.person, id, present) {
       @climb(edit tx, id, :dropped, present)
     } else {
       @end(edit tx, id, session.person, "dropped")
@@ -271,7 +320,7 @@ pub fn Exchange.leave(edit self, edit tx: Tx, session: Session, present: Present
 
   // The call has rung them already, so their going doesn't change where it should be.
   prove every id: CallId {
-    if (old self).is_ringing(session.person, id) { @has_climbed(old self, id, present) }
+    if (old self).outlasts(session.person, id, present) { @has_climbed(old self, id, present) }
   } by {
     prove connected.has_climbed(old self, id, present)
     call = (old @calls).at(id)
@@ -281,6 +330,46 @@ pub fn Exchange.leave(edit self, edit tx: Tx, session: Session, present: Present
     } else {
       prove @has_routed(old self, id, call.search.caller, call.search.ladder, present)
     }
+  }
+}
+
+// Whether this call is ringing this person, and can go on without them.
+fn Exchange.outlasts(self, person: Person, id: CallId, present: Present) -> Bool {
+  @is_ringing(person, id) and not present.leaving.has(@calls.at(id).search.caller)
+}
+
+// Takes away all these people's phones at once.
+pub fn Exchange.cut_off(edit self, edit tx: Tx, people: Set<Person>, present: Present) {
+  // **Nobody is rung on their way out,** and nor is anyone rung for them.
+  claim @spares(old self, people)
+
+  // Just those people lose their phones, and just their conversations end.
+  claim every person: Person {
+    @phones.session_of(person)
+      == if people.has(person) { none } else { (old @phones).session_of(person) }
+  }
+
+  claim every id: CallId { @keeps_unless_with(old self, id, people) }
+
+  // Those who are being rung go last, by their calls' numbers. So each call moves on in its turn,
+  // and finds free whoever the others were in calls with.
+  var order = people.keys()
+  order.sort_by_int(person => {
+    if @engaged.get(person) is some(id) and @is_ringing(person, id) { Int(id) } else { 0 }
+  })
+
+  together = Present { ..present, leaving: people }
+  prove every person: Person { order.has(person) == people.has(person) }
+  for done, person in order {
+    invariant @spares(old self, people) and @has_no_new_call(old self)
+    invariant every anyone: Person {
+      @phones.session_of(anyone)
+        == if order[..done].has(anyone) { none } else { (old @phones).session_of(anyone) }
+    }
+
+    invariant every id: CallId { @keeps_unless_with(old self, id, people) }
+
+    if @phones.current_session(person) is some(session) { @leave(edit tx, session, together) }
   }
 }
 
@@ -307,8 +396,10 @@ spec fn Exchange.ringable(
   present: Present,
 ) -> Person? {
   person = (try present.rota.holder(role, present.now)).person
-  is_free =
-    @phones.is_connected(person) and not @engaged.has(person) and not @phones.is_backed_up(person)
+  is_free = @phones.is_connected(person)
+    and not present.leaving.has(person)
+    and not @engaged.has(person)
+    and not @phones.is_backed_up(person)
   if is_free and person != caller and not @phones.has_rung(id, person) { person } else { none }
 }
 
@@ -532,9 +623,13 @@ fn Exchange.place_call(
   id
 }
 
-fn Exchange.obstacle(self, person: Person, staff: Staff) -> Miss? {
-  if not @phones.is_connected(person) {
-    return if staff.has(person) { :offline } else { :left }
+fn Exchange.is_dialed_in(self, person: Person, present: Present) -> Bool {
+  @phones.is_connected(person) and not present.leaving.has(person)
+}
+
+fn Exchange.obstacle(self, person: Person, present: Present) -> Miss? {
+  if not @is_dialed_in(person, present) {
+    return if present.staff.has(person) { :offline } else { :left }
   }
 
   if @is_busy(person) { :busy } else { none }
@@ -572,8 +667,9 @@ fn Exchange.ring_next(
   claim @has_routed(old self, id, (old search).caller, (old search).ladder, present)
   claim if @calls.get(id) is some(call) { call.patience == patience }
   claim identical(@line, old @line) and @frees_nobody(old self)
+  claim @rings_only_for(old self, id, present)
 
-  route = search.advance(edit holders, person => @obstacle(person, present.staff))
+  route = search.advance(edit holders, person => @obstacle(person, present))
   why = route.explain()
   target = route.target else return @phones.tell(edit tx, search.caller, :unanswered(id, why))
 
@@ -606,10 +702,18 @@ fn Exchange.climb(edit self, edit tx: Tx, id: CallId, miss: Miss, present: Prese
   claim @keeps_line_but(old self, (old @calls).at(id).search.caller)
   claim @phones.has_rung(id, (old @calls).at(id).callee)
   claim @has_climbed(old self, id, present)
+  claim @rings_only_for(old self, id, present)
 
   var call = copy @calls.at(id)
   call.search.record_miss(call.callee, miss)
   @release(id)
+
+  // That frees only the caller and someone who's been rung, so the call can ring nobody new.
+  prove every role: RoleName {
+    @ringable(id, call.search.caller, role, present)
+      == (old self).ringable(id, call.search.caller, role, present)
+  }
+
   var holders = Holders(present.rota, present.now)
   @route(edit tx, edit holders, id, call.search, call.patience, present)
 }

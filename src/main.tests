@@ -2038,3 +2038,14 @@ test "a phone that's active just as a reload cuts it off goes with the others" {
       == "* UNANSWERED 1 ward7: ann lost the connection; reg: cy has left the staff"
   })
 }
+
+test "an old connection that's stuck doesn't get its owner's new one cut off at the next reload" {
+  with_ward([], () => {
+    set_disk_fault(:slow(10s))
+    _ = transmit("ann", "COVER di +2h +3h\n", 100ms)
+    cut_off([], ["ann"])
+    expect dial("ann 2", "HELLO a-new-token-for-ann") == "OK ann"
+    cut_off([], ["ann"])
+    expect dial("ann 2", "WHO ward7") == "OK ann is on the schedule"
+  })
+}

@@ -82,6 +82,12 @@ pub fn Phones.is_current(self, session: Session) -> Bool {
   @connected.get(session.person)?.session == session.number
 }
 
+pub fn Phones.current_session(self, person: Person) -> Session? {
+  claim result?.number == @session_of(person) and (result is none or result?.person == person)
+
+  Session { person, number: (try @connected.get(person)).session }
+}
+
 pub fn Phones.is_connected(self, person: Person) -> Bool {
   claim result == (@session_of(person) is not none)
 

@@ -4,6 +4,7 @@ import net
 import shared_state
 import tasks
 import ./exchange { Live, Present }
+import ./names { Person }
 import ./phones { Session }
 import ./staff
 
@@ -23,25 +24,26 @@ fn Register.all(self) -> Map<Session, SignIn> { @open }
 
 pub fn sign_out(session: Session) {
   SignIns.remove(session)
-  leave(session)
+  present = Present.current()
+  shared_state.change(Live, (live, tx) => live.leave(edit tx, session, present))
   exchange.move_line()
 }
 
 // A panic in a background task would end the server, and everyone else's calls with it.
 pub fn drop_revoked() {
   tasks.isolated(() => {
+    var revoked = Set<Person>()
     for session, sign_in in SignIns.all() {
-      if not staff.is_token_of(session.person, sign_in.socket, sign_in.token) { leave(session) }
+      if not staff.is_token_of(session.person, sign_in.socket, sign_in.token)
+          and shared_state.read(Live, live => live.phones.is_current(session)) {
+        revoked.add(session.person)
+      }
     }
 
-    // The line moves only once they've all gone, or it could ring one of them.
+    present = Present.current()
+    shared_state.change(Live, (live, tx) => live.cut_off(edit tx, revoked, present))
     exchange.move_line()
   }) catch stop {
     Log.line("a phone whose token was withdrawn couldn't be dropped: {stop}")
   }
-}
-
-fn leave(session: Session) {
-  present = Present.current()
-  shared_state.change(Live, (live, tx) => live.leave(edit tx, session, present))
 }

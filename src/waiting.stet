@@ -4,7 +4,10 @@ part of exchange
 // Returns the role's holder, if the call could ring them once they were free.
 spec fn Exchange.in_reach(self, search: Search, role: RoleName, present: Present) -> Person? {
   person = (try present.rota.holder(role, present.now)).person
-  if @phones.is_connected(person) and person != search.caller and not search.has_rung(person) {
+  if @phones.is_connected(person)
+      and not present.leaving.has(person)
+      and person != search.caller
+      and not search.has_rung(person) {
     person
   } else {
     none
@@ -101,10 +104,11 @@ fn Exchange.route(
   }
 
   claim @line.calls.get(caller)?.id == id or identical(@line, old @line)
+  claim @rings_only_for(old self, id, present)
 
   if patience is some(limit)
       and present.steady < limit.until
-      and @first_stop(edit holders, search) is some(stop)
+      and @first_stop(edit holders, search, present) is some(stop)
       and @is_busy(stop.person) {
     wait = Wait { id, search, patience: limit, stop }
     spec added = wait
@@ -116,8 +120,8 @@ fn Exchange.route(
   }
 }
 
-fn Exchange.first_stop(self, edit holders: Holders, search: Search) -> Stop? {
-  search.first_stop(edit holders, person => @phones.is_connected(person))
+fn Exchange.first_stop(self, edit holders: Holders, search: Search, present: Present) -> Stop? {
+  search.first_stop(edit holders, person => @is_dialed_in(person, present))
 }
 
 fn Exchange.begin_waiting(edit self, edit tx: Tx, take wait: Wait) {
@@ -222,7 +226,8 @@ fn Exchange.take_turn(
   claim every id: CallId { @keeps(old self, id) }
 
   if not @line.is_confirmed(caller)
-      and @first_stop(edit holders, @line.calls.at(caller).search) == @line.calls.at(caller).stop {
+      and @first_stop(edit holders, @line.calls.at(caller).search, present)
+        == @line.calls.at(caller).stop {
     @line.confirm(caller)
   }
 

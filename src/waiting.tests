@@ -154,13 +154,17 @@ fn Model.act(edit self, me: Person, action: Action) -> Text {
   "OK"
 }
 
-fn Model.leave(edit self, me: Person) {
-  if @waiting_call_of(me) is some(id) { @calls[id].state = none }
-  if @call_of(me) is some(id) {
-    if @is_ringing(id, me) { @end_ring(id, "lost the connection") } else { @end(id, me, "dropped") }
+// They all go before any call moves on.
+fn Model.leave(edit self, leavers: [Person]) {
+  for me in leavers {
+    if @waiting_call_of(me) is some(id) { @calls[id].state = none }
+    if @call_of(me) is some(id) and not @is_ringing(id, me) { @end(id, me, "dropped") }
   }
 
-  @heard.swap_remove(me)
+  for me in leavers { @heard.swap_remove(me) }
+  for id in @calls.keys() {
+    if leavers.any(me => @is_ringing(id, me)) { @end_ring(id, "lost the connection") }
+  }
 }
 
 fn Model.pass_a_minute(edit self) {
@@ -226,11 +230,11 @@ fn Night.play(edit self, edit rng: random.Rng) -> Bool {
   @act(me, :say(none, "to anyone"))
 
   mine = CallId(@model.call_of(me) else 0)
-  action: Action = match rng.below(20) {
+  action: Action = match rng.below(21) {
     0 => {
       @live.leave(edit tx, @sessions[me], @present())
       @sessions.swap_remove(me)
-      @model.leave(me)
+      @model.leave([me])
       return true
     }
     1 | 2 => {
@@ -255,6 +259,13 @@ fn Night.play(edit self, edit rng: random.Rng) -> Bool {
       :hang_up(if post == 0 { none } else { mine })
     }
     12..=14 => :answer(mine)
+    15 => {
+      leavers = people.filter(_ => rng.below(3) == 0)
+      @live.cut_off(edit tx, Set.of(leavers), @present())
+      for person in leavers { @sessions.swap_remove(person) }
+      @model.leave(leavers)
+      return true
+    }
     else => :wait(posts[post])
   }
 
@@ -289,7 +300,7 @@ fn play_night(seed: u32) {
 
 test "calls wait and move just as in a plain model" (seed: u32) { play_night(seed) }
 
-// On night 239, two rings end at the same instant.
+// On night 6, two rings end at the same instant.
 test "the first few hundred nights match the model" {
   for seed in 0..300 { play_night(u32(seed)) }
 }

@@ -126,6 +126,22 @@ async def climb_the_whole_ring(nurse, doctors):
     check((await nurse.hear("UNANSWERED")).count("declined"), ROLES)
 
 
+async def cut_off_every_ringing_phone(server, nurses, doctors):
+    for i, nurse in enumerate(nurses):
+        await nurse.send(f"CALL role{i}")
+        await nurse.hear("RINGING")
+    write_staff(NURSES + COORDINATORS)
+    server.send_signal(signal.SIGHUP)
+    for nurse, doctor in zip(nurses, doctors):
+        notice = await nurse.line()
+        check((notice.split()[1], notice.count("has left the staff")), ("UNANSWERED", LAST))
+        doctor.writer.close()
+    write_staff(DOCTORS + NURSES + COORDINATORS)
+    server.send_signal(signal.SIGHUP)
+    while (await nurses[0].send("WHO role0")).endswith("has left the staff"):
+        await asyncio.sleep(0.05)
+
+
 async def chain_every_cover(doctors):
     for i in range(ROLES - 1):
         offer = (await doctors[i].send(f"COVER doctor{i + 1} now +1h"))[3:]
@@ -251,6 +267,8 @@ async def main():
         assert (await cora.line()).endswith(" unstaffed")
     await timed("everyone calls at once", asyncio.gather(*map(converse, range(ROLES), nurses, doctors)))
     await timed("the longest climb", climb_the_whole_ring(nurses[0], doctors))
+    await timed("the largest reload", cut_off_every_ringing_phone(server, nurses, doctors))
+    doctors = await dial_in_all(DOCTORS)
 
     desk = await dial_in_all(["cora1", "cora2"])
     await while_calls_ring("the longest line", desk, wait_for_one_doctor(nurses, doctors))
