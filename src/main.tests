@@ -174,6 +174,31 @@ test "the server won't start on a faulty staff file, and names the line but no t
   })
 }
 
+test "a staff file that isn't UTF-8 is refused at its first faulty line" {
+  with_staff(ward_staff, [], () => {
+    (latin_1, second_ann) = (concat(["# caf", [u8(0xe9)], "\n"]), "ann 0 the-secret-second-token\n")
+    (rest, fault) = each(
+      (concat([latin_1, second_ann]), "line 7 isn't UTF-8"),
+      (concat([second_ann, latin_1]), "line 7 has the same name as line 4"),
+    )
+    since = scenarios.checkpoint()
+    reload_config([("staff", concat([staff_file(ward_staff), rest]))])
+    expect since.was_logged(fault)
+    expect send("ann", "ROLES") == "OK 0"
+
+    send_sigterm()
+    stopped = scenarios.checkpoint()
+    _ = scenarios.start_command("--listen 127.0.0.1:8090 --staff staff")
+    wait(1s)
+    expect stopped.exit_codes() == [2] and stopped.was_logged(fault)
+    expect since.places_reached("caf").is_empty()
+
+    write_file("staff", staff_file(ward_staff) + "# café\n")
+    start([])
+    redial("ann")
+  })
+}
+
 test "a token of 16 characters is long enough" {
   with_server(() => {
     write_file("staff", "# The staff\nann 1 {token_of("ann")}\nbo 0 the-secret-01234\n")
