@@ -57,8 +57,12 @@ fn load_lines(lines: [Line], style: Style) -> Staff {
   }
 
   if not style.is_unfinished { text.add("\n") }
+  load_bytes(text.into_bytes())
+}
+
+fn load_bytes(take contents: List<u8>) -> Staff {
   var disk = FakeDisk.new()
-  disk.files["staff"] = text.into_bytes()
+  disk.files["staff"] = contents
   with Fs, Disk, FileInfo, FileControl = take disk { load("staff") }
 }
 
@@ -98,4 +102,40 @@ test "a file is refused at its first faulty line, or gives each person their own
   }
 
   check_file(sound, style)
+}
+
+test "whatever bytes get into a line, a refusal names that line, and only UTF-8 loads" (
+  junk: List<u8>,
+  at: u8,
+  has_later_fault: Bool,
+) {
+  lines = [
+    "# The staff",
+    "ann 1 the-secret-token-of-ann",
+    "",
+    "# café",
+    "bo 0 the-secret-token-of-bo",
+  ]
+  stray = junk.filter(byte => byte != '\n')
+  for damaged in 0..lines.size {
+    var contents = List<u8>()
+    for i, line in lines {
+      cut = Int(at) % (line.size + 1)
+      contents.extend(line.bytes[..cut])
+      if i == damaged { contents.extend(stray) }
+      contents.extend(concat([line.bytes[cut..], "\n"]))
+    }
+
+    is_text = contents.utf8() is not none
+    if has_later_fault and not is_text { contents.extend("Cy 0 the-secret-token-of-cy\n") }
+    _ = load_bytes(contents) catch e {
+      expect "{e.detail()}".contains(
+        "line {damaged + 1} {if is_text { "" } else { "isn't UTF-8" }}"
+      )
+      expect e.exit_code() == 2 and not "{e.detail()}".contains("secret")
+      continue
+    }
+
+    expect is_text
+  }
 }
