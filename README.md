@@ -11,9 +11,10 @@ least 16 random characters. After you edit it, send the server SIGHUP. If the se
 the edit takes effect within a second of "listening". But SIGHUP does end it in the instant after launch,
 before it has begun to read the staff file, so a script that has just launched it should wait for "listening".
 
-A file is refused if it has one name on two lines, a name that the protocol doesn't allow, or a token
-written out with fewer than 16 characters. At the start the server then exits with 2, and at a reload
-it keeps the staff as they were. Either way it logs the first faulty line's number and what's wrong.
+A file is refused if it has one name on two lines, a name that the protocol doesn't allow, a token
+written out with fewer than 16 characters, or a line that isn't UTF-8, even a comment. At the start the
+server then exits with 2, and at a reload it keeps the staff as they were. Either way it logs the first
+faulty line's number and what's wrong.
 
     stet build
     printf '%s\n' 'cora 1 example-token-for-cora' 'nina 0 example-token-for-nina' \

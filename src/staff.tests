@@ -112,9 +112,9 @@ test "whatever bytes get into a line, a refusal names that line, and only UTF-8 
   lines = [
     "# The staff",
     "ann 1 the-secret-token-of-ann",
-    "",
     "# café",
     "bo 0 the-secret-token-of-bo",
+    "",  // Junk here can be a whole entry, which would make a later one with that name the fault.
   ]
   stray = junk.filter(byte => byte != '\n')
   for damaged in 0..lines.size {

@@ -10,7 +10,7 @@ pub const min_token_size = 16
 
 pub fn read(file: Path) -> config.Tokens {
   contents = io.read(file) catch e { fail config.invalid("--staff", "can't read {e}") }
-  fault = find_fault(contents.utf8_lossy()) else return parse(file, contents)
+  fault = find_fault(contents) else return parse(file, contents)
 
   // If the library refuses an earlier line, that's the one to report.
   _ = parse(file, concat([contents.lines()[..fault.line - 1].join("\n"), "\n"]))
@@ -45,10 +45,11 @@ AlreadyRead is Fs {
 // `problem` quotes nothing from the line, since a token may be in the wrong column.
 data Fault { line: Int, problem: LogLine }
 
-fn find_fault(contents: Str) -> Fault? {
+fn find_fault(contents: [u8]) -> Fault? {
   var lines_by_name = Map<Person, Int>()
-  for index, text in contents.trim_prefix("\u{feff}").lines() {
+  for index, bytes in (contents.strip_prefix("\u{feff}") else contents).lines() {
     line = index + 1
+    text = bytes.utf8() else return Fault { line, problem: "isn't UTF-8" }
     [name, _, token] = text.words().list() else continue  // It's for the library to judge.
     if name.starts_with("#") { continue }
     person = Person.of(name) else return Fault {
