@@ -1,10 +1,7 @@
 # Notes
 
 ## Open questions about the spec
-- **Should `EXTEND` work if the stand-in has left the staff?** The ticket lists no such refusal, but
-  the role would have no holder (rule 1). So it gets `stand-in-left`, as an offer does, if calls would
-  end up with someone who has left at any moment of the added time. Once the cover ends, calls ring
-  the surgeon again, and a coordinator's only remedy is to `REASSIGN` the shift.
+There are none.
 
 ## Rules that must always hold
 1. An accepted swap or cover never leaves a role without a holder, and nor does extending cover.
@@ -32,6 +29,8 @@
     phone is dropped just for being silent.
 18. `TELL` never delivers words to a call with another number.
 19. A reload never rings, or rings for, anyone whom it cuts off.
+20. `EXTEND` gets `stand-in-left` if calls would end up with someone who has left the staff at any
+    moment of the added time. The coordinator's remedy is to `REASSIGN` the shift.
 
 ## Other rules that a user would notice
 ### The rota

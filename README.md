@@ -92,7 +92,8 @@ A line of `GAPS` is `role from until unstaffed` if neither the role nor its back
 `EXTEND` works on a cover that's in force or to come, which keeps its stand-in and its start. It gets
 `bad-time` unless the new end is later, and `overlap` if it runs into the person's next cover. Like an
 offer, it gets `cover-loop` or `stand-in-left` if calls in the added time would go round in a loop or
-end up with someone who has left the staff.
+end up with someone who has left the staff. After `stand-in-left`, `REASSIGN` the shift, or its calls go
+back to the person who's away once the cover ends.
 
 Taking someone off the staff leaves their shifts and cover in force. While they're off it, `COVERS`
 ends the line of each cover by them with `left`, `WHO` adds `, but bo has left the staff` if they're

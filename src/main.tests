@@ -1873,6 +1873,18 @@ test "cover can't be extended to a time when calls would end up with someone who
   })
 }
 
+test "when cover can't be extended because the stand-in has left, the shift can be reassigned" {
+  with_ann_in_surgery(() => {
+    reload_config([("staff", staff_file(night_staff.filter(person => person != "bo")))])
+    _ = hear_everyone(night_staff)
+    refuse_extension("cora", "EXTEND ann now {t2}", "stand-in-left")
+    plan(["REASSIGN ward7 now di"])
+    for at in ["now", t1] {
+      expect send("nina", "WHO ward7 {at}") == "OK di is on the schedule"
+    }
+  })
+}
+
 test "a coordinator who extends their own cover gets just the reply" {
   with_ann_in_surgery(() => {
     agree_cover("cora", "di", "{t1} {t2}")
