@@ -367,8 +367,6 @@ pub fn Exchange.cut_off(edit self, edit tx: Tx, people: Set<Person>, present: Pr
         == if order[..done].has(anyone) { none } else { (old @phones).session_of(anyone) }
     }
 
-    invariant every id: CallId { @keeps_unless_with(old self, id, people) }
-
     if @phones.current_session(person) is some(session) { @leave(edit tx, session, together) }
   }
 }

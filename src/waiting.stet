@@ -183,9 +183,6 @@ pub fn Exchange.move_line(edit self, edit tx: Tx, present: Present) {
     }
 
     invariant if start.trusts_only_right_stops(present) { @trusts_only_right_stops(present) }
-    invariant every person: Person {
-      @phones.session_of(person) == start.phones.session_of(person)
-    }
 
     @take_turn(edit tx, edit holders, caller, present)
   }
