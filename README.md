@@ -7,9 +7,9 @@ who's busy. Conversations are lines of text.
 
 ## Run it
 The staff file has a line for each person: a name, 1 for a coordinator or else 0, and a token of at
-least 16 random characters. After you edit it, send the server SIGHUP. If the server is still starting,
-the edit takes effect within a second of "listening". But SIGHUP does end it in the instant after launch,
-before it has begun to read the staff file, so a script that has just launched it should wait for "listening".
+least 16 random characters. After you edit it, send the server SIGHUP. If it's still starting, the edit
+takes effect within a second of "listening". But SIGHUP does end it in the instant after launch, before
+it has begun to read the staff file. So a script that has only just launched it should wait for that line.
 
 A file is refused if it has one name on two lines, a name that the protocol doesn't allow, a token
 written out with fewer than 16 characters, or a line that isn't UTF-8, even a comment. At the start the
@@ -245,8 +245,8 @@ cutting off no longer counts as dialed in.
 - That `UNCOVER` and `REJECT` work when they should, and that nobody can reject others' offers.
 - When a phone that's out of range drops out. The gate checks that against a model of TCP, and
   slow/out_of_range.py checks it on real sockets.
-- That a reload at once cuts off just the people whose tokens it withdraws, all together, and that
-  what happens to their calls doesn't depend on the order of dialing in.
+- That a reload at once cuts off just the people whose tokens it withdraws, all together. That the
+  calls which were ringing them then move on rightly, whatever the order of dialing in.
 - That `REDIALED` comes only when it's due, and that words which quote it can't stand for it.
 - Who gets `STAND-IN-LEFT`, and when. That `COVERS` and a call's reason say who has left, and
   that they and `WHO` say it of nobody else.

@@ -296,7 +296,9 @@ pub fn Exchange.leave(edit self, edit tx: Tx, session: Session, present: Present
 
   // A call that was ringing this phone moves on, unless its caller is leaving too.
   claim every id: CallId {
-    if (old @phones).is_current(session) and (old self).outlasts(session.person, id, present) {
+    if (old @phones).is_current(session)
+        and (old self).is_ringing(session.person, id)
+        and not present.leaving.has((old @calls).at(id).search.caller) {
       @has_climbed(old self, id, present)
     }
   }
