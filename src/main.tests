@@ -11,25 +11,39 @@ import ./refusal { Refusal }
 
 with scenarios
 
-// Cora is the coordinator.
-const everyone: List<Text> = ["cora", "nina", "ann", "bo", "cy", "dee"]
+// Cora is the coordinator. Nina, Nora and Ned are nurses, and the rest are doctors.
+const everyone: List<Text> = ["cora", "nina", "nora", "ned", "ann", "bo", "cy", "di"]
 
 fn token_of(person: Str) -> Text { "the-secret-token-of-{person}" }
 
-fn staff_file(people: [Text]) -> Text {
-  people.map(person => "{person} {Int(person == "cora")} {token_of(person)}\n").join("")
+// A token is replaced when a phone is lost.
+fn new_token_of(person: Str) -> Text { "a-new-token-for-{person}" }
+
+fn staff_file(
+  without: [Text] = [],
+  new_tokens: [Text] = [],
+  coordinators: [Text] = ["cora"],
+) -> Text {
+  everyone
+    .filter(person => not without.has(person))
+    .map(person => {
+      token = if new_tokens.has(person) { new_token_of(person) } else { token_of(person) }
+      "{person} {Int(coordinators.has(person))} {token}\n"
+    })
+    .join("")
 }
 
-// Runs the scenario with everyone dialed in, each on a connection with their own name.
-fn with_server(scenario: fn()) { with_staff(everyone, [], scenario) }
+// Replaces the staff file, and sends SIGHUP.
+fn reload(contents: [u8]) { reload_config([("staff", contents)]) }
 
-fn with_staff(people: [Text], options: List<Text>, scenario: fn()) {
+// Runs the scenario with everyone dialed in, each on a connection with their own name.
+fn with_server(options: List<Text> = [], scenario: fn()) {
   scenarios.run(
     main,
     settings: ["--listen", "127.0.0.1:8090", "--staff", "staff"] + options,
-    files: [("staff", staff_file(people))],
+    files: [("staff", staff_file())],
     () => {
-      for person in people { dial_in(person) }
+      for person in everyone { dial_in(person) }
       scenario()
     },
   )
@@ -42,15 +56,6 @@ fn dial_in(person: Str) {
 fn redial(person: Str) {
   close(person)
   dial_in(person)
-}
-
-fn remove_from_staff(person: Str) {
-  reload_config([("staff", staff_file(everyone.filter(other => other != person)))])
-}
-
-// This is what's done when a phone is lost.
-fn replace_token(person: Str) {
-  reload_config([("staff", staff_file(everyone).replace(token_of(person), "a-new-token-for-them"))])
 }
 
 // A scene begins on 2027-03-01.
@@ -116,7 +121,7 @@ test "a stranger is turned away, and the lines after that aren't run" {
 test "a token that's short enough to guess doesn't work, even if its hash is in the staff file" {
   with_server(() => {
     hash = codec.hex(sha256.sha256("123456789012345"))
-    reload_config([("staff", staff_file(everyone) + "zed 1 sha256:{hash}\n")])
+    reload(staff_file() + "zed 1 sha256:{hash}\n")
     _ = offer("ann", "COVER zed now +1h")  // The file has loaded.
     expect refusal("zed", "HELLO 123456789012345") == "not-signed-in"
   })
@@ -124,7 +129,7 @@ test "a token that's short enough to guess doesn't work, even if its hash is in 
 
 test "someone who's taken off the staff is cut off, and the others stay" {
   with_server(() => {
-    remove_from_staff("cora")
+    reload(staff_file(without: ["cora"]))
     expect dial("cora", "ROLE ward") == "* BYE revoked"
     expect send("ann", "ROLES") == "OK 0"
   })
@@ -175,14 +180,14 @@ test "the server won't start on a faulty staff file, and names the line but no t
 }
 
 test "a staff file that isn't UTF-8 is refused at its first faulty line" {
-  with_staff(ward_staff, [], () => {
+  with_server(() => {
     (latin_1, second_ann) = (concat(["# caf", [u8(0xe9)], "\n"]), "ann 0 the-secret-second-token\n")
     (rest, fault) = each(
-      (concat([latin_1, second_ann]), "line 7 isn't UTF-8"),
-      (concat([second_ann, latin_1]), "line 7 has the same name as line 4"),
+      (concat([latin_1, second_ann]), "line 9 isn't UTF-8"),
+      (concat([second_ann, latin_1]), "line 9 has the same name as line 5"),
     )
     since = scenarios.checkpoint()
-    reload_config([("staff", concat([staff_file(ward_staff), rest]))])
+    reload(concat([staff_file(), rest]))
     expect since.was_logged(fault)
     expect send("ann", "ROLES") == "OK 0"
 
@@ -193,7 +198,7 @@ test "a staff file that isn't UTF-8 is refused at its first faulty line" {
     expect stopped.exit_codes() == [2] and stopped.was_logged(fault)
     expect since.places_reached("caf").is_empty()
 
-    write_file("staff", staff_file(ward_staff) + "# café\n")
+    write_file("staff", staff_file() + "# café\n")
     start([])
     redial("ann")
   })
@@ -210,14 +215,13 @@ test "a token of 16 characters is long enough" {
 test "a reload of a faulty staff file is logged, changes nobody's rights and ends nobody's call" {
   with_server(() => {
     plan_ladder()
-    agree_cover("dee", "ann", "now +1h")
-    _ = hear("dee")
+    agree_cover("di", "ann", "now +1h")
+    _ = hear("di")
     connect_nina_to_ann()
     since = scenarios.checkpoint()
-    without_ann = staff_file(everyone.filter(person => person != "ann"))
-    reload_config([("staff", without_ann + "nina 1 the-secret-second-token\n")])
+    reload(staff_file(without: ["ann"]) + "nina 1 the-secret-second-token\n")
     expect hear_everyone() == []
-    expect since.was_logged("line 6 has the same name as line 2")
+    expect since.was_logged("line 8 has the same name as line 2")
     expect since.places_reached("the-secret").is_empty()
 
     expect dial("nina", "SAY still here") == "OK"
@@ -415,9 +419,9 @@ test "when three people accept a ring of covers at once, the last is refused" {
 test "cover is refused if it would send calls to a stand-in who has left the staff" {
   with_server(() => {
     plan(["ROLE icu", "SHIFT icu ann now +8h"])
-    agree_cover("cy", "dee", "now +2h")
+    agree_cover("cy", "di", "now +2h")
     id = offer("ann", "COVER cy now +4h")
-    remove_from_staff("dee")
+    reload(staff_file(without: ["di"]))
     expect refusal("cy", "ACCEPT {id}") == "stand-in-left"
     expect refusal("ann", "COVER cy +1h +3h") == "stand-in-left"
     expect send("nina", "WHO icu") == "OK ann is on the schedule"
@@ -445,8 +449,8 @@ test "an accepted swap exchanges two shifts" {
     expect send("bo", "ACCEPT {id}") == "OK"
     expect on_schedule("ward") == "bo ann cy"
     expect send("nina", "WHO ward") == "OK bo is on by a swap with ann"
-    plan(["REASSIGN ward now dee"])
-    expect send("nina", "WHO ward") == "OK dee is on the schedule"
+    plan(["REASSIGN ward now di"])
+    expect send("nina", "WHO ward") == "OK di is on the schedule"
   })
 }
 
@@ -465,12 +469,12 @@ test "a swap is refused if the rota has moved on since it was offered" {
     id = offer("ann", "SWAP ward now ward +10h")
     (change, code) = each(
       ("UNSHIFT ward now", "shift-changed"),
-      ("REASSIGN ward +10h dee", "shift-changed"),
+      ("REASSIGN ward +10h di", "shift-changed"),
       ("ann leaves", "no-such-person"),
       ("her shift ends", "no-such-offer"),
     )
     match change {
-      "ann leaves" => remove_from_staff("ann")
+      "ann leaves" => reload(staff_file(without: ["ann"]))
       "her shift ends" => move_clock(8h)
       else => plan([change])
     }
@@ -486,8 +490,8 @@ test "a swap is refused if either shift would go to a stand-in who has left the 
     plan_three_shifts()
     id = offer("ann", "SWAP ward now ward +10h")
     (away, window) = each(("bo", "+7h +9h"), ("ann", "+8h +10h"))
-    agree_cover(away, "dee", window)
-    remove_from_staff("dee")
+    agree_cover(away, "di", window)
+    reload(staff_file(without: ["di"]))
     expect refusal("bo", "ACCEPT {id}") == "stand-in-left"
     expect refusal("ann", "SWAP ward now ward +10h") == "stand-in-left"
     expect on_schedule("ward") == "ann bo cy"
@@ -628,11 +632,11 @@ test "a call follows a swap and then cover, and the caller is told so" {
   with_server(() => {
     plan_three_shifts()
     expect send("bo", "ACCEPT {offer("ann", "SWAP ward now ward +10h")}") == "OK"
-    agree_cover("bo", "dee", "now +1h")
-    expect dial("nina", "CALL ward") == "OK 1\n* RINGING 1 dee ward"
-    expect send("dee", "ANSWER 1") == "OK"
+    agree_cover("bo", "di", "now +1h")
+    expect dial("nina", "CALL ward") == "OK 1\n* RINGING 1 di ward"
+    expect send("di", "ANSWER 1") == "OK"
     expect hear("nina")
-      == "* CONNECTED 1 dee ward: dee is covering for bo, who is on by a swap with ann"
+      == "* CONNECTED 1 di ward: di is covering for bo, who is on by a swap with ann"
   })
 }
 
@@ -646,9 +650,9 @@ test "a call climbs past people who decline, drop out, are busy or aren't dialed
     expect send("cy", "ANSWER 1") == "OK"
     expect hear("nina")
       == "* CONNECTED 1 cy ward: ann declined; registrar: bo lost the connection; consultant: cy is on the schedule"
-    expect dial("dee", "CALL registrar")
+    expect dial("di", "CALL registrar")
       == "OK 2\n* UNANSWERED 2 registrar: bo isn't dialed in; consultant: cy is busy"
-    expect dial("dee", "CALL ward") == "OK 3\n* RINGING 3 ann ward"
+    expect dial("di", "CALL ward") == "OK 3\n* RINGING 3 ann ward"
   })
 }
 
@@ -675,7 +679,7 @@ test "when four people call at once, each holder is rung by just one" {
   with_server(() => {
     plan_ladder()
     plan(["ROLE desk ward"])
-    callers = ["nina", "dee", "cora", "cy"]
+    callers = ["nina", "di", "cora", "cy"]
     heard = simulate(only: [], () => tasks.map(callers, caller => dial(caller, "CALL desk")))
     for holder in ["ann ward", "bo registrar"] {
       expect heard.count(it => it.ends_with(holder)) == 1
@@ -738,13 +742,13 @@ test "someone who drops out and dials in again isn't rung again" {
 test "a conversation outlasts a shift change, and any other change to the rota" {
   with_server(() => {
     plan_ladder()
-    plan(["SHIFT ward dee +61m +8h"])
+    plan(["SHIFT ward di +61m +8h"])
     connect_nina_to_ann()
     match each("shift change", "reassigned", "retired", "cover") {
       "shift change" => wait(2h)
-      "reassigned" => plan(["REASSIGN ward now dee"])
+      "reassigned" => plan(["REASSIGN ward now di"])
       "retired" => plan(["UNSHIFT ward now", "UNSHIFT ward +2h", "RETIRE ward"])
-      else => agree_cover("ann", "dee", "now +1h")
+      else => agree_cover("ann", "di", "now +1h")
     }
 
     wait(1m)
@@ -834,7 +838,7 @@ test "a request that was held up on an old connection can't end the call on the 
 test "someone who's taken off the staff learns nothing of a call, and it climbs at once" {
   with_server(() => {
     plan_ladder()
-    remove_from_staff("ann")
+    reload(staff_file(without: ["ann"]))
     expect dial("nina", "CALL ward").ends_with("* RINGING 1 bo registrar")
     expect hear("ann") == "* BYE revoked"
   })
@@ -849,7 +853,7 @@ test "a flood of words is refused before it can cut off a slow reader, and none 
     while accepted < 200 and send("nina", line) == "OK" { accepted += 1 }
 
     expect refusal("nina", line) == "too-fast"
-    expect dial("dee", "CALL registrar") == "OK 2\n* RINGING 2 bo registrar"
+    expect dial("di", "CALL registrar") == "OK 2\n* RINGING 2 bo registrar"
     expect hear("ann").count("* SAID ") == accepted
     expect send("nina", line) == "OK"
   })
@@ -942,12 +946,11 @@ test "a shutdown is announced" {
 fn withdraw_token(person: Str) -> Bool {
   way = each("removed", "replaced", "given to someone else")
   match way {
-    "removed" => remove_from_staff(person)
-    "replaced" => replace_token(person)
+    "removed" => reload(staff_file(without: [person]))
+    "replaced" => reload(staff_file(new_tokens: [person]))
     else => {
-      others = staff_file(everyone.filter(other => other != person))
-      changed = "{person} 1 a-new-token-for-them\nzed 1 {token_of(person)}\n"
-      reload_config([("staff", others + changed)])
+      changed = "{person} 1 {new_token_of(person)}\nzed 1 {token_of(person)}\n"
+      reload(staff_file(without: [person]) + changed)
     }
   }
 
@@ -962,12 +965,12 @@ fn occupy(person: Str) {
     "mid-long-line" => _ = transmit(person, "x".repeat(3_000), 100ms)
     "saving" => {
       set_disk_fault(:slow(10s))
-      _ = transmit(person, "COVER dee +2h +3h\n", 100ms)
+      _ = transmit(person, "COVER di +2h +3h\n", 100ms)
     }
     else => {
       // The replies begin once the change is saved, and are more than the connection holds.
       set_disk_fault(:slow(1s))
-      _ = transmit(person, "COVER dee +2h +3h\n{"HELP\n".repeat(400)}", 100ms)
+      _ = transmit(person, "COVER di +2h +3h\n{"HELP\n".repeat(400)}", 100ms)
       wait(5s)
     }
   }
@@ -1029,9 +1032,8 @@ test "a reload disturbs nobody whose token still works, and nor does a bad staff
   with_server(() => {
     plan_ladder()
     connect_nina_to_ann()
-    reload_config([
-      ("staff", each(staff_file(everyone), staff_file(["ann", "nina"]), "", "nina\n")),
-    ])
+    others = everyone.filter(person => person != "ann" and person != "nina")
+    reload(each(staff_file(), staff_file(without: others), "", "nina\n"))
     expect dial("nina", "SAY still here") == "OK"
     expect hear("ann") == "* SAID 1 nina still here"
   })
@@ -1047,17 +1049,19 @@ fn plan_cover_by_bo() -> Text {
 }
 
 // Returns the notices that have arrived for anyone, each after that person's name.
-fn hear_everyone(people: [Text] = everyone) -> List<Text> {
-  people.flat_map(person => hear(person).lines().map(line => "{person} {line}"))
+fn hear_everyone(except: [Text] = []) -> List<Text> {
+  everyone
+    .filter(person => not except.has(person))
+    .flat_map(person => hear(person).lines().map(line => "{person} {line}"))
 }
 
 test "when a stand-in leaves, the person covered and the coordinator are told once" {
   with_server(() => {
     times = plan_cover_by_bo()
-    remove_from_staff("bo")
+    reload(staff_file(without: ["bo"]))
     warning = "* STAND-IN-LEFT ann bo {times}"
     expect hear_everyone() == ["cora {warning}", "ann {warning}", "bo * BYE revoked"]
-    remove_from_staff("bo")
+    reload(staff_file(without: ["bo"]))
     expect hear_everyone() == []
   })
 }
@@ -1066,7 +1070,7 @@ test "cover by someone who has left stays in force, and is shown as that until t
   with_server(() => {
     times = plan_cover_by_bo()
     holder = "OK bo is covering for ann, who is on the schedule"
-    remove_from_staff("bo")
+    reload(staff_file(without: ["bo"]))
     expect send("ann", "COVERS ann") == "OK 1\nbo {times} left"
     expect send("nina", "WHO ward7") == "{holder}, but bo has left the staff"
     expect send("nina", "CALL ward7") == "OK 1"
@@ -1074,7 +1078,7 @@ test "cover by someone who has left stays in force, and is shown as that until t
     expect hear("ann") == ""
     expect send("nina", "HANGUP") == "OK"
 
-    reload_config([("staff", staff_file(everyone))])
+    reload(staff_file())
     expect send("ann", "COVERS ann") == "OK 1\nbo {times}"
     expect send("nina", "WHO ward7") == holder
     expect send("nina", "CALL ward7") == "OK 2"
@@ -1086,7 +1090,7 @@ test "cover by someone who has left stays in force, and is shown as that until t
 test "someone on the schedule who has left is shown as that, even after a restart" {
   with_server(() => {
     plan(["ROLE reg", "SHIFT reg cy now +8h"])
-    remove_from_staff("cy")
+    reload(staff_file(without: ["cy"]))
     expect hear_everyone() == ["cy * BYE revoked"]
     for _ in 0..2 {
       expect send("nina", "WHO reg") == "OK cy is on the schedule, but cy has left the staff"
@@ -1100,14 +1104,14 @@ test "someone on the schedule who has left is shown as that, even after a restar
 test "a stand-in who leaves is reported even if they have cover, which still takes the calls" {
   with_server(() => {
     times = plan_cover_by_bo()
-    agree_cover("bo", "dee", "now +4h")
+    agree_cover("bo", "di", "now +4h")
     _ = hear("bo")
-    remove_from_staff("bo")
+    reload(staff_file(without: ["bo"]))
     warning = "* STAND-IN-LEFT ann bo {times}"
     expect hear_everyone() == ["cora {warning}", "ann {warning}", "bo * BYE revoked"]
     expect send("nina", "WHO ward7")
-      == "OK dee is covering for bo, who is covering for ann, who is on the schedule"
-    expect dial("nina", "CALL ward7") == "OK 1\n* RINGING 1 dee ward7"
+      == "OK di is covering for bo, who is covering for ann, who is on the schedule"
+    expect dial("nina", "CALL ward7") == "OK 1\n* RINGING 1 di ward7"
   })
 }
 
@@ -1117,14 +1121,14 @@ test "a stand-in who leaves while their acceptance is being saved is reported on
     id = offer("ann", "COVER bo {times}")
     set_disk_fault(:slow(2s))
     _ = transmit("bo", "ACCEPT {id}\n", each(100ms, 1_999ms, 2s, 2_001ms, 5s))
-    simulate(only: [], () => remove_from_staff("bo"))
+    simulate(only: [], () => reload(staff_file(without: ["bo"])))
     let_saves_finish()
 
     warning = "* STAND-IN-LEFT ann bo {times}"
     heard = hear("ann").lines().map(line => copy line)
     expect heard.sorted() == ["* ACCEPTED {id} ann bo cover {times}", warning]
     expect hear("cora") == warning
-    remove_from_staff("bo")
+    reload(staff_file(without: ["bo"]))
     expect hear("ann") == "" and hear("cora") == ""
   })
 }
@@ -1135,7 +1139,7 @@ test "someone with 64 KB of notices waiting misses STAND-IN-LEFT, as with other 
     expect send("cora", "CALL reg") == "OK 1" and send("cy", "ANSWER 1") == "OK"
     while send("cy", "SAY {"x".repeat(2_000)}") == "OK" {}
 
-    remove_from_staff("bo")
+    reload(staff_file(without: ["bo"]))
     expect hear("ann") == "* STAND-IN-LEFT ann bo {times}"
     expect not hear("cora").contains("STAND-IN-LEFT")
   })
@@ -1144,8 +1148,8 @@ test "someone with 64 KB of notices waiting misses STAND-IN-LEFT, as with other 
 test "someone who wasn't dialed in gets STAND-IN-LEFT when they do, and can look it up" {
   with_server(() => {
     times = plan_cover_by_bo()
-    if each(true, false) { close("ann") } else { remove_from_staff("ann") }
-    remove_from_staff("bo")
+    if each(true, false) { close("ann") } else { reload(staff_file(without: ["ann"])) }
+    reload(staff_file(without: ["bo"]))
     warning = "* STAND-IN-LEFT ann bo {times}"
     expect hear("cora") == warning
     expect dial("ann 2", "HELLO {token_of("ann")}\nCOVERS ann")
@@ -1157,14 +1161,14 @@ test "only the person covered is reminded, each time they dial in, until the sta
   with_server(() => {
     times = plan_cover_by_bo()
     close("ann")
-    remove_from_staff("bo")
+    reload(staff_file(without: ["bo"]))
     for n in 1..=2 {
       expect dial("ann {n}", "HELLO {token_of("ann")}") == "OK ann\n* STAND-IN-LEFT ann bo {times}"
       expect dial("cora {n}", "HELLO {token_of("cora")}") == "OK cora"
       start([])
     }
 
-    reload_config([("staff", staff_file(everyone))])
+    reload(staff_file())
     expect dial("ann 3", "HELLO {token_of("ann")}") == "OK ann"
   })
 }
@@ -1174,7 +1178,7 @@ test "reminders come after notices about calls and in order of time, even to som
     plan_ladder()
     days = [3, 2, 1].map(day => "{april(day)} {april(day + 1)}")
     for i, by in ["bo", "cy", "bo"] { agree_cover("ann", by, days[i]) }
-    remove_from_staff("bo")
+    reload(staff_file(without: ["bo"]))
     _ = hear("ann")
     connect_nina_to_ann()
     if each(false, true) {
@@ -1242,9 +1246,9 @@ fn Hospital.play(edit self, event: Event) -> List<DayOff> {
     }
     :reload(standings) => {
       @standings = standings
-      lines =
-        @listeners().map(person => "{person} {Int(@is_coordinator(person))} {token_of(person)}\n")
-      reload_config([("staff", lines.join(""))])
+      gone = Doctor.all.filter(doctor => not @has(doctor)).map(doctor => Text(doctor.name))
+      coordinators = @listeners().filter(person => @is_coordinator(person))
+      reload(staff_file(without: gone, coordinators: coordinators))
       for doctor in Doctor.all {
         if @has(doctor) and not before.has(doctor) { @redial(doctor.name) }
       }
@@ -1320,7 +1324,7 @@ test "a coordinator is told which roles will have nobody reachable, and why" {
     expect send("cora", "GAPS {dusk} {dawn}") == "OK 1\nregistrar {midnight} {dawn} unstaffed"
 
     close("ann")
-    remove_from_staff("bo")
+    reload(staff_file(without: ["bo"]))
     expect send("cora", "GAPS {dusk} {dawn}")
       == "OK 2\nregistrar {dusk} {dawn} unstaffed\nward {dusk} {dawn} offline ann"
   })
@@ -1330,7 +1334,7 @@ test "a lost phone doesn't count as reachable once its token has been replaced" 
   with_server(() => {
     (dusk, dawn) = ("2999-01-08T20:00:00Z", "2999-01-09T08:00:00Z")
     plan(["ROLE ward", "SHIFT ward ann {dusk} {dawn}"])
-    replace_token("ann")
+    reload(staff_file(new_tokens: ["ann"]))
     expect send("cora", "GAPS {dusk} {dawn}") == "OK 1\nward {dusk} {dawn} offline ann"
   })
 }
@@ -1344,11 +1348,9 @@ test "with no times, the report looks a day ahead" {
 
 // ## Waiting calls
 
-const night_staff: List<Text> = ["cora", "nina", "nora", "ned", "ann", "bo", "cy", "di"]
-
 // Ann has ward7, whose calls climb to Cy. She's talking to Nina, in call 1.
 fn with_busy_ward(options: List<Text> = [], scenario: fn()) {
-  with_staff(night_staff, options, () => {
+  with_server(options, () => {
     plan(["ROLE reg", "ROLE ward7 reg", "SHIFT ward7 ann now +8h", "SHIFT reg cy now +8h"])
     connect("nina", "ward7", "ann", 1)
     scenario()
@@ -1380,7 +1382,7 @@ test "routine calls wait for a busy holder and take their turns, while a CALL cl
     expect hear("cy") == "* RING 4 di ward7: ann is busy; reg: cy is on the schedule"
 
     expect dial("nina", "HANGUP") == "OK"
-    expect hear_everyone(night_staff) == [
+    expect hear_everyone() == [
       "nora * RINGING 2 ann ward7",
       "ann * ENDED 1 hung-up",
       "ann * RING 2 nora ward7: ann is on the schedule",
@@ -1395,14 +1397,14 @@ test "a routine call that's declined waits for the backup, and rings nobody twic
     connect("di", "reg", "cy", 2)
     wait_for_ann("nora", 3)
     expect send("nina", "HANGUP") == "OK" and send("ann", "DECLINE 3") == "OK"
-    expect hear_everyone(night_staff)
+    expect hear_everyone()
       == ["nora * RINGING 3 ann ward7", "nora * WAITING 3 cy reg", "cy * QUEUED 3 nora reg"]
 
     expect send("di", "HANGUP") == "OK"
     expect hear("cy")
       == "* ENDED 2 hung-up\n* RING 3 nora ward7: ann declined; reg: cy is on the schedule"
     expect send("cy", "DECLINE 3") == "OK"
-    expect hear_everyone(night_staff)
+    expect hear_everyone()
       == ["nora * RINGING 3 cy reg", "nora * UNANSWERED 3 ward7: ann declined; reg: cy declined"]
   })
 }
@@ -1417,7 +1419,7 @@ test "someone whose call is waiting can be rung, and it keeps its place and hold
     expect dial("cy", "HANGUP") == "OK"
     expect hear("di") == "* ENDED 5 hung-up"
     expect send("nora", "HANGUP") == "OK"
-    expect hear_everyone(night_staff) == [
+    expect hear_everyone() == [
       "ann * ENDED 3 hung-up",
       "ann * RING 2 cy ward7: ann is on the schedule",
       "cy * RINGING 2 ann ward7",
@@ -1524,10 +1526,10 @@ test "a waiting call can't be answered, hung up or doubled, and only its caller 
     expect dial("nora", "CANCEL 2") == "OK"
     wait_for_ann("ned", 3)
     close("ned")
-    expect hear_everyone(night_staff) == []
+    expect hear_everyone() == []
     expect queue("ward7") == ["OK 0"]
     expect send("nina", "HANGUP") == "OK"
-    expect hear_everyone(night_staff) == ["ann * ENDED 1 hung-up"]
+    expect hear_everyone() == ["ann * ENDED 1 hung-up"]
   })
 }
 
@@ -1538,7 +1540,7 @@ test "HANGUP with a number ends that call or none" {
     for id in [2, 1, 0, -3, 4] { expect refusal("cy", "HANGUP {id}") == "no-call" }
     for line in ["HANGUP three", "HANGUP 3 3"] { expect refusal("cy", line) == "bad-command" }
     expect refusal("ned", "HANGUP 3") == "no-call"
-    expect hear_everyone(night_staff) == []
+    expect hear_everyone() == []
     expect dial("nina", "HANGUP 1") == "OK" and hear("ann") == "* ENDED 1 hung-up"
 
     expect dial("di", "HANGUP") == "OK"
@@ -1550,7 +1552,7 @@ test "HANGUP with a number ends that call or none" {
 }
 
 test "TELL says words in that conversation or none" {
-  with_staff(night_staff, [], () => {
+  with_server(() => {
     plan(["ROLE reg", "ROLE ward7 reg", "SHIFT ward7 ann now +8h", "SHIFT reg cy now +8h"])
     connect("nora", "ward7", "ann", 1)
     wait_for_ann("nina", 2)
@@ -1558,7 +1560,7 @@ test "TELL says words in that conversation or none" {
     expect send("nora", "HANGUP") == "OK" and hear("ann") == "* ENDED 1 hung-up"
     expect refusal("nina", "TELL 2 hello") == "no-call"
     expect dial("nina", "TELL 3 5 mg?") == "OK"
-    expect hear_everyone(night_staff) == ["cy * SAID 3 nina 5 mg?"]
+    expect hear_everyone() == ["cy * SAID 3 nina 5 mg?"]
 
     expect send("cy", "HANGUP") == "OK"
     expect refusal("nina", "TELL 2 hello") == "no-call"
@@ -1569,7 +1571,7 @@ test "TELL says words in that conversation or none" {
       expect refusal("nina", line) == "bad-command"
     }
 
-    expect hear_everyone(night_staff) == []
+    expect hear_everyone() == []
     expect dial("nina", "TELL 2 bed 4") == "OK" and dial("nina", "SAY 3 tablets") == "OK"
     expect hear("ann") == "* SAID 2 nina bed 4\n* SAID 2 nina 3 tablets"
     expect send("nina", "HELP").contains("\nSAY words\nTELL call words\n")
@@ -1603,12 +1605,16 @@ test "people whom one reload cuts off neither ring nor are rung on their way out
   with_busy_ward(() => {
     wait_for_ann("nora", 2)
     (other, absence) = each(("nora", ""), ("ann", "has left the staff"), ("ann", "isn't dialed in"))
-    var file = staff_file(night_staff.filter(person => person != "nina" and person != other))
-    if absence == "isn't dialed in" { file.add("ann 0 a-new-token-for-them\n") }
-    simulate(only: [], () => reload_config([("staff", file)]))
+    file = if absence == "isn't dialed in" {
+      staff_file(without: ["nina"], new_tokens: [other])
+    } else {
+      staff_file(without: ["nina", other])
+    }
+
+    simulate(only: [], () => reload(file))
     wait(5s)
 
-    heard = hear_everyone(night_staff).filter(line => line.contains(" 2 "))
+    heard = hear_everyone().filter(line => line.contains(" 2 "))
     if other == "nora" {
       expect heard == []
     } else {
@@ -1633,7 +1639,7 @@ test "a waiting call ends silently when the server restarts" {
 
     (_, heard) = tasks.all(send_sigterm, () => {
       wait(2500ms)
-      hear_everyone(night_staff)
+      hear_everyone()
     })
 
     expect heard.filter(line => line.contains(" 2 ")) == []
@@ -1664,7 +1670,7 @@ fn plan_handover() -> Text {
     }
   }
 
-  _ = hear_everyone(night_staff)
+  _ = hear_everyone()
   send("nina", "WHO ward7 {handover}").trim_prefix("OK ")
 }
 
@@ -1727,7 +1733,7 @@ test "a waiting call stays as it is while its caller is in another, even past it
     connect("nora", "reg", "cy", 3)
     plan(["REASSIGN ward7 now nina"])
     wait(11m)
-    expect hear_everyone(night_staff) == []
+    expect hear_everyone() == []
     expect dial("nora", "HANGUP") == "OK\n* RINGING 2 cy reg"
   })
 }
@@ -1754,29 +1760,29 @@ const bo_for_ann = "bo is covering for ann, who is on the schedule"
 
 // It's just after t0. Ann has ward7, whose calls climb to Cy, and Bo covers for her from t0 to t1.
 fn with_ann_in_surgery(scenario: fn()) {
-  with_staff(night_staff, [], () => {
+  with_server(() => {
     plan(["ROLE reg", "ROLE ward7 reg"])
     agree_cover("ann", "bo", "{t0} {t1}")
     move_clock_to(t0)
     plan(["SHIFT ward7 ann now +8h", "SHIFT reg cy now +8h"])
-    _ = hear_everyone(night_staff)
+    _ = hear_everyone()
     scenario()
   })
 }
 
 // Checks that the request is refused, changes none of Ann's cover and tells nobody else.
 fn refuse_extension(person: Str, line: Str, code: Str) {
-  _ = hear_everyone(night_staff)
+  _ = hear_everyone()
   before = send("nina", "COVERS ann")
   expect refusal(person, line) == code
-  expect hear_everyone(night_staff) == [] and send("nina", "COVERS ann") == before
+  expect hear_everyone() == [] and send("nina", "COVERS ann") == before
 }
 
 test "extended cover is still one cover, survives a power failure and can be cancelled" {
   with_ann_in_surgery(() => {
     expect dial("cora", "EXTEND ann now {t3}") == "OK"
     notice = "* EXTENDED ann bo {t0} {t3}"
-    expect hear_everyone(night_staff) == ["ann {notice}", "bo {notice}"]
+    expect hear_everyone() == ["ann {notice}", "bo {notice}"]
     for _ in 0..2 {
       expect send("nina", "COVERS ann") == "OK 1\nbo {t0} {t3}"
       expect send("nina", "WHO ward7 {t2}") == "OK {bo_for_ann}"
@@ -1800,7 +1806,7 @@ test "a call that's waiting for the stand-in stays with them past the old end" {
     expect dial("cora", "EXTEND ann now {t2}") == "OK"
     wait(5s)
     notice = "* EXTENDED ann bo {t0} {t2}"
-    expect hear_everyone(night_staff) == ["ann {notice}", "bo * QUEUED 2 nora ward7", "bo {notice}"]
+    expect hear_everyone() == ["ann {notice}", "bo * QUEUED 2 nora ward7", "bo {notice}"]
     expect dial("nina", "HANGUP") == "OK"
     expect hear("bo") == "* ENDED 1 hung-up\n* RING 2 nora ward7: {bo_for_ann}"
   })
@@ -1836,10 +1842,10 @@ test "cover can be extended as far as the next, which can be extended before it 
     }
 
     plan(["EXTEND ann now {t2}"])
-    _ = hear_everyone(night_staff)
+    _ = hear_everyone()
     plan(["EXTEND ann {t2} {t4}"])
     notice = "* EXTENDED ann di {t2} {t4}"
-    expect hear_everyone(night_staff) == ["ann {notice}", "di {notice}"]
+    expect hear_everyone() == ["ann {notice}", "di {notice}"]
     expect send("nina", "COVERS ann") == "OK 2\nbo {t0} {t2}\ndi {t2} {t4}"
   })
 }
@@ -1867,7 +1873,7 @@ test "cover can't be extended to a time when calls would end up with someone who
   with_ann_in_surgery(() => {
     (leaver, times) = each(("bo", "{t1} {t2}"), ("di", "{t2} {t3}"))
     agree_cover("bo", "di", times)
-    reload_config([("staff", staff_file(night_staff.filter(person => person != leaver)))])
+    reload(staff_file(without: [leaver]))
     refuse_extension("cora", "EXTEND ann now 2027-03-02T10:00:01Z", "stand-in-left")
     plan(["EXTEND ann now {t2}"])
   })
@@ -1875,8 +1881,8 @@ test "cover can't be extended to a time when calls would end up with someone who
 
 test "when cover can't be extended because the stand-in has left, the shift can be reassigned" {
   with_ann_in_surgery(() => {
-    reload_config([("staff", staff_file(night_staff.filter(person => person != "bo")))])
-    _ = hear_everyone(night_staff)
+    reload(staff_file(without: ["bo"]))
+    _ = hear_everyone()
     refuse_extension("cora", "EXTEND ann now {t2}", "stand-in-left")
     plan(["REASSIGN ward7 now di"])
     for at in ["now", t1] {
@@ -1890,18 +1896,18 @@ test "a coordinator who extends their own cover gets just the reply" {
     agree_cover("cora", "di", "{t1} {t2}")
     _ = hear("cora")
     expect dial("cora", "EXTEND cora {t1} {t3}") == "OK"
-    expect hear_everyone(night_staff) == ["di * EXTENDED cora di {t1} {t3}"]
+    expect hear_everyone() == ["di * EXTENDED cora di {t1} {t3}"]
   })
 }
 
 test "extending cover by someone who has left doesn't report them a second time" {
   with_ann_in_surgery(() => {
     agree_cover("bo", "di", "{t0} {t4}")
-    reload_config([("staff", staff_file(night_staff.filter(person => person != "bo")))])
+    reload(staff_file(without: ["bo"]))
     expect hear("cora") == "* STAND-IN-LEFT ann bo {t0} {t1}"
-    _ = hear_everyone(night_staff)
+    _ = hear_everyone()
     expect dial("cora", "EXTEND ann now {t2}") == "OK"
-    expect hear_everyone(night_staff) == ["ann * EXTENDED ann bo {t0} {t2}"]
+    expect hear_everyone() == ["ann * EXTENDED ann bo {t0} {t2}"]
     expect dial("ann 2", "HELLO {token_of("ann")}") == "OK ann\n* STAND-IN-LEFT ann bo {t0} {t2}"
   })
 }
@@ -1910,8 +1916,7 @@ test "a stand-in who leaves while an extension is being saved is reported once" 
   with_ann_in_surgery(() => {
     set_disk_fault(:slow(2s))
     _ = transmit("cora", "EXTEND ann now {t2}\n", each(100ms, 1_999ms, 2s, 2_001ms, 5s))
-    without_bo = staff_file(night_staff.filter(person => person != "bo"))
-    simulate(only: [], () => reload_config([("staff", without_bo)]))
+    simulate(only: [], () => reload(staff_file(without: ["bo"])))
     let_saves_finish()
     for person in ["ann", "cora"] {
       expect hear(person).count("* STAND-IN-LEFT ann bo {t0} ") == 1
@@ -1964,24 +1969,13 @@ test "whatever fails, cover keeps its old end or its new one, and a confirmed ex
 
 // ## Reloads that cut off several people
 
-const ward_staff: List<Text> = ["cora", "nina", "nora", "ann", "cy", "di"]
-
 // Ann has ward7, whose calls climb to Cy. People dial in again in the order given.
 fn with_ward(order: [Text], scenario: fn()) {
-  with_staff(ward_staff, [], () => {
+  with_server(() => {
     plan(["ROLE reg", "ROLE ward7 reg", "SHIFT ward7 ann now +8h", "SHIFT reg cy now +8h"])
     for person in order { redial(person) }
     scenario()
   })
-}
-
-fn cut_off(removed: [Text], replaced: [Text] = []) {
-  var file = staff_file(ward_staff.filter(person => not removed.has(person)))
-  for person in replaced {
-    file = file.replace(token_of(person), "a-new-token-for-{person}")
-  }
-
-  reload_config([("staff", file)])
 }
 
 fn ring_ann(caller: Str) {
@@ -1993,9 +1987,9 @@ test "a call passes a backup whom the same reload cuts off, and rings them once 
   with_ward(each(["ann", "cy"], ["cy", "ann"]), () => {
     plan(["ROLE con", "ROLE reg con", "SHIFT con di now +8h"])
     ring_ann("nina")
-    cut_off([], ["ann", "cy"])
+    reload(staff_file(new_tokens: ["ann", "cy"]))
     expect hear("nina") == "* RINGING 1 di con"
-    expect dial("cy 2", "HELLO a-new-token-for-cy") == "OK cy"
+    expect dial("cy 2", "HELLO {new_token_of("cy")}") == "OK cy"
     expect send("di", "DECLINE 1") == "OK"
     expect hear("nina") == "* RINGING 1 cy reg"
     expect hear("cy 2")
@@ -2006,7 +2000,7 @@ test "a call passes a backup whom the same reload cuts off, and rings them once 
 test "a caller is told that the backup has left, if one reload takes both holders off the staff" {
   with_ward(each(["ann", "cy"], ["cy", "ann"]), () => {
     ring_ann("nina")
-    cut_off(["ann", "cy"])
+    reload(staff_file(without: ["ann", "cy"]))
     expect hear("nina")
       == "* UNANSWERED 1 ward7: ann lost the connection; reg: cy has left the staff"
   })
@@ -2015,7 +2009,7 @@ test "a caller is told that the backup has left, if one reload takes both holder
 test "a call doesn't climb if the same reload cuts off its caller" {
   with_ward(each(["ann", "di"], ["di", "ann"]), () => {
     ring_ann("di")
-    cut_off(["ann", "di"])
+    reload(staff_file(without: ["ann", "di"]))
     expect hear("cy") == ""
   })
 }
@@ -2028,9 +2022,9 @@ type Members = List<Member> where it.size <= 6
 
 // Restarts the server, places the calls, and returns what those who stay hear of the reload.
 fn hear_reload(order: [Text], attempts: [Attempt], leavers: [Text]) -> List<Text> {
-  write_file("staff", staff_file(ward_staff))
+  write_file("staff", staff_file())
   start([])
-  for person in ward_staff + order { redial(person) }
+  for person in everyone + order { redial(person) }
   for attempt in attempts {
     verb = if attempt.is_routine { "WAIT" } else { "CALL" }
     reply = dial(attempt.caller.name, "{verb} {attempt.post.name}")
@@ -2038,9 +2032,9 @@ fn hear_reload(order: [Text], attempts: [Attempt], leavers: [Text]) -> List<Text
     if attempt.is_answered { expect send(callee, "ANSWER {id}") == "OK" }
   }
 
-  _ = hear_everyone(ward_staff)
-  cut_off([], leavers)
-  hear_everyone(ward_staff.filter(person => not leavers.has(person)))
+  _ = hear_everyone()
+  reload(staff_file(new_tokens: leavers))
+  hear_everyone(except: leavers)
 }
 
 test "a reload rings nobody whom it cuts off, nor for them, and the order of dialing in is no matter" (
@@ -2060,7 +2054,7 @@ test "a reload rings nobody whom it cuts off, nor for them, and the order of dia
       }
     }
 
-    expect hear_reload(ward_staff.reversed() + people.reversed(), calls, leavers) == heard
+    expect hear_reload(everyone.reversed() + people.reversed(), calls, leavers) == heard
   })
 }
 
@@ -2068,7 +2062,10 @@ test "a phone that's active just as a reload cuts it off goes with the others" {
   with_ward(each(["ann", "cy"], ["cy", "ann"]), () => {
     ring_ann("nina")
     simulate(only: [], () => {
-      _ = tasks.all(() => cut_off(["ann", "cy"]), () => transmit("ann", "ROLES\n", 100ms))
+      _ = tasks.all(
+        () => reload(staff_file(without: ["ann", "cy"])),
+        () => transmit("ann", "ROLES\n", 100ms),
+      )
     })
 
     expect hear("nina")
@@ -2080,9 +2077,9 @@ test "an old connection that's stuck doesn't get its owner's new one cut off at 
   with_ward([], () => {
     set_disk_fault(:slow(10s))
     _ = transmit("ann", "COVER di +2h +3h\n", 100ms)
-    cut_off([], ["ann"])
-    expect dial("ann 2", "HELLO a-new-token-for-ann") == "OK ann"
-    cut_off([], ["ann"])
+    reload(staff_file(new_tokens: ["ann"]))
+    expect dial("ann 2", "HELLO {new_token_of("ann")}") == "OK ann"
+    reload(staff_file(new_tokens: ["ann"]))
     expect dial("ann 2", "WHO ward7") == "OK ann is on the schedule"
   })
 }
