@@ -106,12 +106,37 @@ fn on_schedule(role: Str) -> Text {
   send("cora", "SHIFTS {role}").lines()[1..].map(line => line.cut(' ').0).join(" ")
 }
 
+// Ann has ward7 for the next eight hours, and its calls climb to Cy on reg.
+fn plan_ward7() {
+  plan(["ROLE reg", "ROLE ward7 reg", "SHIFT ward7 ann now +8h", "SHIFT reg cy now +8h"])
+}
+
+// The same, and then they climb to Di on con.
+fn plan_ladder() {
+  plan_ward7()
+  plan(["ROLE con", "ROLE reg con", "SHIFT con di now +8h"])
+}
+
+// Places a call, which should get this number and ring the role's holder.
+// `how` is how they come to hold it.
+fn ring(caller: Str, role: Str, callee: Str, id: Int, how: Str = "on the schedule") {
+  expect dial(caller, "CALL {role}") == "OK {id}\n* RINGING {id} {callee} {role}"
+  expect hear(callee) == "* RING {id} {caller} {role}: {callee} is {how}"
+}
+
+// The same, and has it answered.
+fn connect(caller: Str, role: Str, callee: Str, id: Int, how: Str = "on the schedule") {
+  ring(caller, role, callee, id, how)
+  expect dial(callee, "ANSWER {id}") == "OK"
+  expect hear(caller) == "* CONNECTED {id} {callee} {role}: {callee} is {how}"
+}
+
 // ## Signing in
 
 test "a stranger is turned away, and the lines after that aren't run" {
   with_server(() => {
     hello = each("HELLO wrong", "HELLO", "ROLES", "")
-    reply = write_bytes("stranger", "{hello}\nHELLO {token_of("cora")}\nROLE ward\n", 1s)
+    reply = write_bytes("stranger", "{hello}\nHELLO {token_of("cora")}\nROLE ward7\n", 1s)
     expect reply.bytes() == "ERR not-signed-in begin with HELLO and your token\n"
     expect reply.is_closed()
     expect send("cora", "ROLES") == "OK 0"
@@ -130,7 +155,7 @@ test "a token that's short enough to guess doesn't work, even if its hash is in 
 test "someone who's taken off the staff is cut off, and the others stay" {
   with_server(() => {
     reload(staff_file(without: ["cora"]))
-    expect dial("cora", "ROLE ward") == "* BYE revoked"
+    expect dial("cora", "ROLE ward7") == "* BYE revoked"
     expect send("ann", "ROLES") == "OK 0"
   })
 }
@@ -146,13 +171,13 @@ test "a new connection takes over from the same person's old one" {
 
 test "only a coordinator can change the schedule" {
   with_server(() => {
-    plan(["ROLE ward", "ROLE icu", "SHIFT ward bo now +1h"])
+    plan(["ROLE ward7", "ROLE icu", "SHIFT ward7 bo now +1h"])
     for line in [
-      "ROLE ward",
+      "ROLE ward7",
       "RETIRE icu",
       "SHIFT icu ann now +1h",
-      "REASSIGN ward now ann",
-      "UNSHIFT ward now",
+      "REASSIGN ward7 now ann",
+      "UNSHIFT ward7 now",
     ] {
       expect refusal("ann", line) == "not-allowed"
     }
@@ -215,9 +240,9 @@ test "a token of 16 characters is long enough" {
 test "a reload of a faulty staff file is logged, changes nobody's rights and ends nobody's call" {
   with_server(() => {
     plan_ladder()
-    agree_cover("di", "ann", "now +1h")
-    _ = hear("di")
-    connect_nina_to_ann()
+    agree_cover("bo", "ann", "now +1h")
+    _ = hear("bo")
+    connect("nina", "ward7", "ann", 1)
     since = scenarios.checkpoint()
     reload(staff_file(without: ["ann"]) + "nina 1 the-secret-second-token\n")
     expect hear_everyone() == []
@@ -235,37 +260,37 @@ test "a reload of a faulty staff file is logged, changes nobody's rights and end
 
 test "roles and their backups survive a power failure" {
   with_server(() => {
-    for line in ["ROLE registrar", "role ward registrar"] { expect send("cora", line) == "OK" }
+    for line in ["ROLE reg", "role ward7 reg"] { expect send("cora", line) == "OK" }
     expect refusal("cora", "ROLE icu nowhere") == "no-such-role"
-    expect refusal("cora", "ROLE ward ward") == "own-backup"
-    expect refusal("cora", "ROLE Ward") == "bad-name"
+    expect refusal("cora", "ROLE ward7 ward7") == "own-backup"
+    expect refusal("cora", "ROLE Ward7") == "bad-name"
 
     power_loss()
     start([])
     redial("cora")
-    expect send("cora", "ROLES") == "OK 2\nregistrar\nward registrar"
+    expect send("cora", "ROLES") == "OK 2\nreg\nward7 reg"
   })
 }
 
 test "a change that can't be saved is refused, and isn't seen" {
   with_server(() => {
     set_disk_fault(:full)
-    expect refusal("cora", "ROLE ward") == "not-saved"
+    expect refusal("cora", "ROLE ward7") == "not-saved"
     expect send("cora", "ROLES") == "OK 0"
 
     set_disk_fault(:ok)
-    expect send("cora", "ROLE ward") == "OK"
+    expect send("cora", "ROLE ward7") == "OK"
   })
 }
 
 test "a role is retired only once nothing relies on it" {
   with_server(() => {
-    plan(["ROLE registrar", "ROLE ward registrar", "SHIFT ward ann +1h +2h"])
-    expect refusal("cora", "RETIRE registrar") == "in-use"
-    expect refusal("cora", "RETIRE ward") == "in-use"
+    plan(["ROLE reg", "ROLE ward7 reg", "SHIFT ward7 ann +1h +2h"])
+    expect refusal("cora", "RETIRE reg") == "in-use"
+    expect refusal("cora", "RETIRE ward7") == "in-use"
 
     move_clock(2h)
-    plan(["RETIRE ward", "RETIRE registrar"])
+    plan(["RETIRE ward7", "RETIRE reg"])
     expect send("cora", "ROLES") == "OK 0"
   })
 }
@@ -274,40 +299,40 @@ test "a role is retired only once nothing relies on it" {
 
 test "a coordinator adds, reassigns and removes shifts" {
   with_server(() => {
-    plan(["ROLE ward", "SHIFT ward ann 2999-01-08T20:00:00+01:00 2999-01-09T08:00:00+01:00"])
-    expect send("nina", "SHIFTS ward") == "OK 1\nann 2999-01-08T19:00:00Z 2999-01-09T07:00:00Z"
+    plan(["ROLE ward7", "SHIFT ward7 ann 2999-01-08T20:00:00+01:00 2999-01-09T08:00:00+01:00"])
+    expect send("nina", "SHIFTS ward7") == "OK 1\nann 2999-01-08T19:00:00Z 2999-01-09T07:00:00Z"
 
-    plan(["SHIFT ward bo now +8h", "REASSIGN ward 2999-01-09T00:00:00Z cy"])
-    expect on_schedule("ward") == "bo cy"
-    plan(["UNSHIFT ward now"])
-    expect on_schedule("ward") == "cy"
+    plan(["SHIFT ward7 bo now +8h", "REASSIGN ward7 2999-01-09T00:00:00Z cy"])
+    expect on_schedule("ward7") == "bo cy"
+    plan(["UNSHIFT ward7 now"])
+    expect on_schedule("ward7") == "cy"
   })
 }
 
 test "anyone can ask who holds a role, now or later" {
   with_server(() => {
-    plan(["ROLE ward", "SHIFT ward ann now +8h", "SHIFT ward bo +9h +20h"])
-    expect send("nina", "WHO ward") == "OK ann is on the schedule"
-    expect send("nina", "WHO ward +10h") == "OK bo is on the schedule"
-    expect refusal("nina", "WHO ward +8h30m") == "no-such-shift"
-    expect refusal("nina", "WHO ward 1969-01-01T08:00:00Z") == "past"
+    plan(["ROLE ward7", "SHIFT ward7 ann now +8h", "SHIFT ward7 bo +9h +20h"])
+    expect send("nina", "WHO ward7") == "OK ann is on the schedule"
+    expect send("nina", "WHO ward7 +10h") == "OK bo is on the schedule"
+    expect refusal("nina", "WHO ward7 +8h30m") == "no-such-shift"
+    expect refusal("nina", "WHO ward7 1969-01-01T08:00:00Z") == "past"
   })
 }
 
 test "a refused request is told why" {
   with_server(() => {
-    plan(["ROLE ward", "SHIFT ward ann now +8h"])
+    plan_ward7()
     for (line, code) in [
       ("", "bad-command"),
-      ("SHIFT ward", "bad-command"),
+      ("SHIFT ward7", "bad-command"),
       ("SHIFTS icu", "no-such-role"),
       ("SHIFT icu bo now +1h", "no-such-role"),
-      ("SHIFT ward zed +9h +10h", "no-such-person"),
-      ("SHIFT ward bo +9h +9h", "bad-time"),
-      ("SHIFT ward bo +7h +9h", "overlap"),
-      ("SHIFT ward bo 1969-01-01T08:00:00Z 1969-01-01T20:00:00Z", "past"),
-      ("REASSIGN ward now zed", "no-such-person"),
-      ("UNSHIFT ward +9h", "no-such-shift"),
+      ("SHIFT ward7 zed +9h +10h", "no-such-person"),
+      ("SHIFT ward7 bo +9h +9h", "bad-time"),
+      ("SHIFT ward7 bo +7h +9h", "overlap"),
+      ("SHIFT ward7 bo 1969-01-01T08:00:00Z 1969-01-01T20:00:00Z", "past"),
+      ("REASSIGN ward7 now zed", "no-such-person"),
+      ("UNSHIFT ward7 +9h", "no-such-shift"),
     ] {
       expect refusal("cora", line) == code
     }
@@ -318,20 +343,20 @@ test "a refused request is told why" {
 
 test "cover begins once it's accepted, and ends by itself" {
   with_server(() => {
-    plan(["ROLE ward", "SHIFT ward ann now +8h"])
+    plan_ward7()
     id = offer("ann", "COVER bo now +2h")
     expect send("bo", "OFFERS").starts_with("OK 1\n{id} ann bo cover ")
-    expect send("nina", "WHO ward") == "OK ann is on the schedule"
+    expect send("nina", "WHO ward7") == "OK ann is on the schedule"
 
     expect send("bo", "ACCEPT {id}") == "OK"
     agree_cover("bo", "cy", "now +1h")
     expect send("bo", "OFFERS") == "OK 0"
     expect send("nina", "COVERS ann").starts_with("OK 1\nbo ")
-    expect send("nina", "WHO ward")
+    expect send("nina", "WHO ward7")
       == "OK cy is covering for bo, who is covering for ann, who is on the schedule"
 
     move_clock(2h)
-    expect send("nina", "WHO ward") == "OK ann is on the schedule"
+    expect send("nina", "WHO ward7") == "OK ann is on the schedule"
     expect send("nina", "COVERS ann") == "OK 0"
   })
 }
@@ -436,40 +461,45 @@ test "cover is refused if it would send calls to a stand-in who has left the sta
 // ## Swaps
 
 fn plan_three_shifts() {
-  plan(["ROLE ward", "SHIFT ward ann now +8h", "SHIFT ward bo +9h +16h", "SHIFT ward cy +17h +24h"])
+  plan([
+    "ROLE ward7",
+    "SHIFT ward7 ann now +8h",
+    "SHIFT ward7 bo +9h +16h",
+    "SHIFT ward7 cy +17h +24h",
+  ])
 }
 
 test "an accepted swap exchanges two shifts" {
   with_server(() => {
     plan_three_shifts()
-    id = offer("ann", "SWAP ward now ward +10h")
-    expect send("bo", "OFFERS").starts_with("OK 1\n{id} ann bo swap ward ")
-    expect on_schedule("ward") == "ann bo cy"
+    id = offer("ann", "SWAP ward7 now ward7 +10h")
+    expect send("bo", "OFFERS").starts_with("OK 1\n{id} ann bo swap ward7 ")
+    expect on_schedule("ward7") == "ann bo cy"
 
     expect send("bo", "ACCEPT {id}") == "OK"
-    expect on_schedule("ward") == "bo ann cy"
-    expect send("nina", "WHO ward") == "OK bo is on by a swap with ann"
-    plan(["REASSIGN ward now di"])
-    expect send("nina", "WHO ward") == "OK di is on the schedule"
+    expect on_schedule("ward7") == "bo ann cy"
+    expect send("nina", "WHO ward7") == "OK bo is on by a swap with ann"
+    plan(["REASSIGN ward7 now di"])
+    expect send("nina", "WHO ward7") == "OK di is on the schedule"
   })
 }
 
 test "nobody can offer a shift that isn't theirs" {
   with_server(() => {
     plan_three_shifts()
-    expect refusal("cy", "SWAP ward now ward +10h") == "not-your-shift"
-    expect refusal("ann", "SWAP ward now ward +1h") == "not-your-shift"
-    expect refusal("ann", "SWAP ward now ward +30h") == "no-such-shift"
+    expect refusal("cy", "SWAP ward7 now ward7 +10h") == "not-your-shift"
+    expect refusal("ann", "SWAP ward7 now ward7 +1h") == "not-your-shift"
+    expect refusal("ann", "SWAP ward7 now ward7 +30h") == "no-such-shift"
   })
 }
 
 test "a swap is refused if the rota has moved on since it was offered" {
   with_server(() => {
     plan_three_shifts()
-    id = offer("ann", "SWAP ward now ward +10h")
+    id = offer("ann", "SWAP ward7 now ward7 +10h")
     (change, code) = each(
-      ("UNSHIFT ward now", "shift-changed"),
-      ("REASSIGN ward +10h di", "shift-changed"),
+      ("UNSHIFT ward7 now", "shift-changed"),
+      ("REASSIGN ward7 +10h di", "shift-changed"),
       ("ann leaves", "no-such-person"),
       ("her shift ends", "no-such-offer"),
     )
@@ -479,35 +509,35 @@ test "a swap is refused if the rota has moved on since it was offered" {
       else => plan([change])
     }
 
-    before = on_schedule("ward")
+    before = on_schedule("ward7")
     expect refusal("bo", "ACCEPT {id}") == code
-    expect on_schedule("ward") == before
+    expect on_schedule("ward7") == before
   })
 }
 
 test "a swap is refused if either shift would go to a stand-in who has left the staff" {
   with_server(() => {
     plan_three_shifts()
-    id = offer("ann", "SWAP ward now ward +10h")
+    id = offer("ann", "SWAP ward7 now ward7 +10h")
     (away, window) = each(("bo", "+7h +9h"), ("ann", "+8h +10h"))
     agree_cover(away, "di", window)
     reload(staff_file(without: ["di"]))
     expect refusal("bo", "ACCEPT {id}") == "stand-in-left"
-    expect refusal("ann", "SWAP ward now ward +10h") == "stand-in-left"
-    expect on_schedule("ward") == "ann bo cy"
+    expect refusal("ann", "SWAP ward7 now ward7 +10h") == "stand-in-left"
+    expect on_schedule("ward7") == "ann bo cy"
   })
 }
 
 test "when two people accept swaps for one shift at once, only one gets it" {
   with_server(() => {
     plan_three_shifts()
-    asked = ["+10h", "+18h"].map(at => offer("ann", "SWAP ward now ward {at}"))
+    asked = ["+10h", "+18h"].map(at => offer("ann", "SWAP ward7 now ward7 {at}"))
     replies = simulate(
       only: [],
       () => tasks.map_index(2, i => refusal(["bo", "cy"][i], "ACCEPT {asked[i]}")),
     )
     expect replies.sorted() == ["OK", "shift-changed"]
-    expect on_schedule("ward") == if replies[0] == "OK" { "bo ann cy" } else { "cy bo ann" }
+    expect on_schedule("ward7") == if replies[0] == "OK" { "bo ann cy" } else { "cy bo ann" }
   })
 }
 
@@ -517,14 +547,14 @@ fn let_saves_finish() { wait(10s) }
 test "a swap whose connection is lost while it's being saved happens whole, a little later" {
   with_server(() => {
     plan_three_shifts()
-    id = offer("ann", "SWAP ward now ward +10h")
+    id = offer("ann", "SWAP ward7 now ward7 +10h")
     set_disk_fault(:slow(2s))
     _ = transmit("bo", "ACCEPT {id}\n", 100ms)
     redial("bo")
-    expect on_schedule("ward") == "ann bo cy" and send("bo", "OFFERS").starts_with("OK 1")
+    expect on_schedule("ward7") == "ann bo cy" and send("bo", "OFFERS").starts_with("OK 1")
 
     let_saves_finish()
-    expect on_schedule("ward") == "bo ann cy" and send("bo", "OFFERS") == "OK 0"
+    expect on_schedule("ward7") == "bo ann cy" and send("bo", "OFFERS") == "OK 0"
   })
 }
 
@@ -532,13 +562,13 @@ test "a swap whose connection is lost while it's being saved happens whole, a li
 test "whatever fails, a swap happens whole or not at all, and a confirmed one is kept" {
   with_server(() => {
     plan_three_shifts()
-    id = offer("ann", "SWAP ward now ward +10h")
+    id = offer("ann", "SWAP ward7 now ward7 +10h")
     reply = simulate(() => send("bo", "ACCEPT {id}"))
 
     let_saves_finish()
     for person in ["cora", "bo"] { redial(person) }
-    was_saved = on_schedule("ward") == "bo ann cy" and send("bo", "OFFERS") == "OK 0"
-    was_dropped = on_schedule("ward") == "ann bo cy" and send("bo", "OFFERS").starts_with("OK 1")
+    was_saved = on_schedule("ward7") == "bo ann cy" and send("bo", "OFFERS") == "OK 0"
+    was_dropped = on_schedule("ward7") == "ann bo cy" and send("bo", "OFFERS").starts_with("OK 1")
     expect was_saved or (was_dropped and reply != "OK")
   })
 }
@@ -547,7 +577,7 @@ test "whatever fails, a swap happens whole or not at all, and a confirmed one is
 
 // All that can be asked about the rota.
 fn whole_rota() -> List<Text> {
-  ["ROLES", "SHIFTS ward", "WHO ward", "COVERS ann", "COVERS bo", "OFFERS"].map(
+  ["ROLES", "SHIFTS ward7", "WHO ward7", "COVERS ann", "COVERS bo", "OFFERS"].map(
     line => send("ann", line)
   )
 }
@@ -556,19 +586,19 @@ test "each kind of change that's confirmed survives a power failure straight aft
   with_server(() => {
     for (person, line) in [
       ("cora", "ROLE icu"),
-      ("cora", "ROLE ward icu"),
-      ("cora", "SHIFT ward ann now +8h"),
-      ("cora", "SHIFT ward cy +9h +16h"),
-      ("cora", "REASSIGN ward +10h bo"),
+      ("cora", "ROLE ward7 icu"),
+      ("cora", "SHIFT ward7 ann now +8h"),
+      ("cora", "SHIFT ward7 cy +9h +16h"),
+      ("cora", "REASSIGN ward7 +10h bo"),
       ("ann", "COVER bo now +2h"),
       ("bo", "REJECT 1"),
       ("ann", "COVER bo now +2h"),
       ("bo", "ACCEPT 2"),  // An offer's number isn't used again, even after a restart.
       ("ann", "UNCOVER ann now"),
-      ("ann", "SWAP ward now ward +10h"),
+      ("ann", "SWAP ward7 now ward7 +10h"),
       ("bo", "ACCEPT 3"),
-      ("cora", "UNSHIFT ward +10h"),
-      ("cora", "ROLE ward"),
+      ("cora", "UNSHIFT ward7 +10h"),
+      ("cora", "ROLE ward7"),
       ("cora", "RETIRE icu"),
     ] {
       before = whole_rota()
@@ -586,13 +616,13 @@ test "each kind of change that's confirmed survives a power failure straight aft
 
 test "whatever fails, cover is either in force or still on offer, and confirmed cover is kept" {
   with_server(() => {
-    plan(["ROLE ward", "SHIFT ward ann now +8h"])
+    plan_ward7()
     id = offer("ann", "COVER bo now +2h")
     reply = simulate(() => send("bo", "ACCEPT {id}"))
 
     let_saves_finish()
     redial("bo")
-    (holder, offers) = (send("bo", "WHO ward"), send("bo", "OFFERS"))
+    (holder, offers) = (send("bo", "WHO ward7"), send("bo", "OFFERS"))
     was_saved = holder == "OK bo is covering for ann, who is on the schedule" and offers == "OK 0"
     was_dropped = holder == "OK ann is on the schedule" and offers.starts_with("OK 1\n{id} ")
     expect was_saved or (was_dropped and reply != "OK")
@@ -601,58 +631,44 @@ test "whatever fails, cover is either in force or still on offer, and confirmed 
 
 // ## Calls
 
-// Ann has the ward, and its calls climb to Bo and then to Cy.
-fn plan_ladder() {
-  plan(["ROLE consultant", "ROLE registrar consultant", "ROLE ward registrar"])
-  plan(["SHIFT ward ann now +1h", "SHIFT registrar bo now +8h", "SHIFT consultant cy now +8h"])
-}
-
-fn connect_nina_to_ann() {
-  expect dial("nina", "CALL ward") == "OK 1\n* RINGING 1 ann ward"
-  expect hear("ann") == "* RING 1 nina ward: ann is on the schedule"
-  expect dial("ann", "ANSWER 1") == "OK"
-  expect hear("nina") == "* CONNECTED 1 ann ward: ann is on the schedule"
-}
-
 test "a nurse calls a role, talks to its holder and hangs up" {
   with_server(() => {
     plan_ladder()
-    connect_nina_to_ann()
+    connect("nina", "ward7", "ann", 1)
     expect dial("nina", "SAY Bed 4 is at 39.5 °C,  please come") == "OK"
     expect dial("ann", "SAY On my way") == "* SAID 1 nina Bed 4 is at 39.5 °C,  please come\nOK"
     expect refusal("ann", "SAY a\r* ENDED 1 hung-up") == "not-text"
     expect dial("nina", "HANGUP") == "* SAID 1 ann On my way\nOK"
     expect hear("ann") == "* ENDED 1 hung-up"
-    expect hear("bo") == ""
-    expect dial("ann", "CALL registrar") == "OK 2\n* RINGING 2 bo registrar"
+    expect hear("cy") == ""
+    expect dial("ann", "CALL reg") == "OK 2\n* RINGING 2 cy reg"
   })
 }
 
 test "a call follows a swap and then cover, and the caller is told so" {
   with_server(() => {
     plan_three_shifts()
-    expect send("bo", "ACCEPT {offer("ann", "SWAP ward now ward +10h")}") == "OK"
+    expect send("bo", "ACCEPT {offer("ann", "SWAP ward7 now ward7 +10h")}") == "OK"
     agree_cover("bo", "di", "now +1h")
-    expect dial("nina", "CALL ward") == "OK 1\n* RINGING 1 di ward"
+    expect dial("nina", "CALL ward7") == "OK 1\n* RINGING 1 di ward7"
     expect send("di", "ANSWER 1") == "OK"
     expect hear("nina")
-      == "* CONNECTED 1 di ward: di is covering for bo, who is on by a swap with ann"
+      == "* CONNECTED 1 di ward7: di is covering for bo, who is on by a swap with ann"
   })
 }
 
 test "a call climbs past people who decline, drop out, are busy or aren't dialed in" {
   with_server(() => {
     plan_ladder()
-    expect send("nina", "CALL ward") == "OK 1"
+    expect send("nina", "CALL ward7") == "OK 1"
     expect send("ann", "DECLINE 1") == "OK"
-    close("bo")
-    expect hear("nina") == "* RINGING 1 bo registrar\n* RINGING 1 cy consultant"
-    expect send("cy", "ANSWER 1") == "OK"
+    close("cy")
+    expect hear("nina") == "* RINGING 1 cy reg\n* RINGING 1 di con"
+    expect send("di", "ANSWER 1") == "OK"
     expect hear("nina")
-      == "* CONNECTED 1 cy ward: ann declined; registrar: bo lost the connection; consultant: cy is on the schedule"
-    expect dial("di", "CALL registrar")
-      == "OK 2\n* UNANSWERED 2 registrar: bo isn't dialed in; consultant: cy is busy"
-    expect dial("di", "CALL ward") == "OK 3\n* RINGING 3 ann ward"
+      == "* CONNECTED 1 di ward7: ann declined; reg: cy lost the connection; con: di is on the schedule"
+    expect dial("bo", "CALL reg") == "OK 2\n* UNANSWERED 2 reg: cy isn't dialed in; con: di is busy"
+    expect dial("bo", "CALL ward7") == "OK 3\n* RINGING 3 ann ward7"
   })
 }
 
@@ -660,14 +676,14 @@ test "a call can't be answered, ended or spoken on by the wrong person, or too s
   with_server(() => {
     plan_ladder()
     expect refusal("nina", "CALL icu") == "no-such-role"
-    expect send("nina", "CALL ward") == "OK 1"
-    for person in ["nina", "bo"] {
+    expect send("nina", "CALL ward7") == "OK 1"
+    for person in ["nina", "cy"] {
       for line in ["ANSWER 1", "DECLINE 1"] { expect refusal(person, line) == "not-ringing" }
     }
 
-    for person in ["nina", "ann", "bo"] { expect refusal(person, "SAY hello") == "no-call" }
-    for person in ["ann", "bo"] { expect refusal(person, "HANGUP") == "no-call" }
-    for person in ["nina", "ann"] { expect refusal(person, "CALL consultant") == "busy" }
+    for person in ["nina", "ann", "cy"] { expect refusal(person, "SAY hello") == "no-call" }
+    for person in ["ann", "cy"] { expect refusal(person, "HANGUP") == "no-call" }
+    for person in ["nina", "ann"] { expect refusal(person, "CALL con") == "busy" }
 
     close("nina")
     expect hear("ann") == "* ENDED 1 dropped"
@@ -678,14 +694,12 @@ test "a call can't be answered, ended or spoken on by the wrong person, or too s
 test "when four people call at once, each holder is rung by just one" {
   with_server(() => {
     plan_ladder()
-    plan(["ROLE desk ward"])
-    callers = ["nina", "di", "cora", "cy"]
+    plan(["ROLE desk ward7"])
+    callers = ["nina", "bo", "cora", "di"]
     heard = simulate(only: [], () => tasks.map(callers, caller => dial(caller, "CALL desk")))
-    for holder in ["ann ward", "bo registrar"] {
-      expect heard.count(it => it.ends_with(holder)) == 1
-    }
+    for holder in ["ann ward7", "cy reg"] { expect heard.count(it => it.ends_with(holder)) == 1 }
 
-    for holder in ["ann", "bo"] { expect hear(holder).count("* RING ") == 1 }
+    for holder in ["ann", "cy"] { expect hear(holder).count("* RING ") == 1 }
   })
 }
 
@@ -695,44 +709,43 @@ test "each person is rung for twenty seconds, and then the call climbs" {
   with_server(() => {
     plan_ladder()
     wait(each(0s, 7s, 19s))
-    expect send("nina", "CALL ward") == "OK 1"
+    expect send("nina", "CALL ward7") == "OK 1"
     move_clock(each(0s, -10s))
     wait(19s)
     expect hear("nina") == ""
     wait(1s)
-    expect hear("nina") == "* RINGING 1 bo registrar"
-    expect hear("ann") == "* RING 1 nina ward: ann is on the schedule\n* ENDED 1 no-answer"
+    expect hear("nina") == "* RINGING 1 cy reg"
+    expect hear("ann") == "* RING 1 nina ward7: ann is on the schedule\n* ENDED 1 no-answer"
     expect refusal("ann", "ANSWER 1") == "not-ringing"
 
-    expect send("bo", "ANSWER 1") == "OK"
+    expect send("cy", "ANSWER 1") == "OK"
     wait(1m)
-    expect hear("nina")
-      == "* CONNECTED 1 bo ward: ann didn't answer; registrar: bo is on the schedule"
+    expect hear("nina") == "* CONNECTED 1 cy ward7: ann didn't answer; reg: cy is on the schedule"
   })
 }
 
 test "someone who holds one role and covers another is rung once, even in a ring of backups" {
   with_server(() => {
     plan_ladder()
-    plan(["ROLE consultant ward"])
-    agree_cover("cy", "ann", "now +1h")
-    expect send("nina", "CALL ward") == "OK 1"
+    plan(["ROLE con ward7"])
+    agree_cover("di", "ann", "now +1h")
+    expect send("nina", "CALL ward7") == "OK 1"
     wait(2m)
     expect hear("nina").lines() == [
-      "* RINGING 1 bo registrar",
-      "* UNANSWERED 1 ward: ann didn't answer; registrar: bo didn't answer; consultant: ann didn't answer",
+      "* RINGING 1 cy reg",
+      "* UNANSWERED 1 ward7: ann didn't answer; reg: cy didn't answer; con: ann didn't answer",
     ]
     expect hear("ann").count("* RING ") == 1
-    expect not hear("cy").contains("* RING ")
+    expect not hear("di").contains("* RING ")
   })
 }
 
 test "someone who drops out and dials in again isn't rung again" {
   with_server(() => {
     plan_ladder()
-    expect send("nina", "CALL ward") == "OK 1"
+    expect send("nina", "CALL ward7") == "OK 1"
     close("ann")
-    expect hear("nina") == "* RINGING 1 bo registrar"
+    expect hear("nina") == "* RINGING 1 cy reg"
     dial_in("ann")
     wait(2m)
     expect hear("ann") == ""
@@ -742,13 +755,13 @@ test "someone who drops out and dials in again isn't rung again" {
 test "a conversation outlasts a shift change, and any other change to the rota" {
   with_server(() => {
     plan_ladder()
-    plan(["SHIFT ward di +61m +8h"])
-    connect_nina_to_ann()
+    plan(["UNSHIFT ward7 now", "SHIFT ward7 ann now +1h", "SHIFT ward7 bo +61m +8h"])
+    connect("nina", "ward7", "ann", 1)
     match each("shift change", "reassigned", "retired", "cover") {
       "shift change" => wait(2h)
-      "reassigned" => plan(["REASSIGN ward now di"])
-      "retired" => plan(["UNSHIFT ward now", "UNSHIFT ward +2h", "RETIRE ward"])
-      else => agree_cover("ann", "di", "now +1h")
+      "reassigned" => plan(["REASSIGN ward7 now bo"])
+      "retired" => plan(["UNSHIFT ward7 now", "UNSHIFT ward7 +2h", "RETIRE ward7"])
+      else => agree_cover("ann", "bo", "now +1h")
     }
 
     wait(1m)
@@ -761,14 +774,14 @@ test "a conversation outlasts a shift change, and any other change to the rota" 
 test "an answer that crosses with the end of the ring connects one person or none" {
   with_server(() => {
     plan_ladder()
-    expect send("nina", "CALL ward") == "OK 1"
+    expect send("nina", "CALL ward7") == "OK 1"
     wait(each(19_899ms, 19_900ms, 19_901ms))
     reply = simulate(only: [], () => refusal("ann", "ANSWER 1"))
-    expect (reply, hear("nina"), hear("bo") != "") is (
+    expect (reply, hear("nina"), hear("cy") != "") is (
       "OK",
-      "* CONNECTED 1 ann ward: ann is on the schedule",
+      "* CONNECTED 1 ann ward7: ann is on the schedule",
       false,
-    ) | ("not-ringing", "* RINGING 1 bo registrar", true)
+    ) | ("not-ringing", "* RINGING 1 cy reg", true)
   })
 }
 
@@ -777,8 +790,8 @@ test "an answer that crosses with the end of the ring connects one person or non
 test "a call moves with its people to their new connections" {
   with_server(() => {
     plan_ladder()
-    why = "ward: ann is on the schedule"
-    expect send("nina", "CALL ward") == "OK 1"
+    why = "ward7: ann is on the schedule"
+    expect send("nina", "CALL ward7") == "OK 1"
     expect dial("ann 2", "HELLO {token_of("ann")}") == "OK ann\n* RESUMED 1 rung-by nina {why}"
     expect dial("nina 2", "HELLO {token_of("nina")}") == "OK nina\n* RESUMED 1 calling ann {why}"
     expect dial("ann 2", "ANSWER 1") == "OK"
@@ -791,8 +804,8 @@ test "a call moves with its people to their new connections" {
 test "when a new connection takes over a conversation, the other person is told" {
   with_server(() => {
     plan_ladder()
-    connect_nina_to_ann()
-    why = "ward: ann is on the schedule"
+    connect("nina", "ward7", "ann", 1)
+    why = "ward7: ann is on the schedule"
     expect dial("nina", "SAY Bed 4 is allergic to penicillin") == "OK"
     expect dial("ann 2", "HELLO {token_of("ann")}") == "OK ann\n* RESUMED 1 talking nina {why}"
     expect hear("nina") == "* REDIALED 1 ann"
@@ -808,9 +821,9 @@ test "when a new connection takes over a conversation, the other person is told"
 test "nobody is told of a new connection while the call is still ringing" {
   with_server(() => {
     plan_ladder()
-    expect send("nina", "CALL ward") == "OK 1"
+    expect send("nina", "CALL ward7") == "OK 1"
     expect dial("ann 2", "HELLO {token_of("ann")}")
-      == "OK ann\n* RESUMED 1 rung-by nina ward: ann is on the schedule"
+      == "OK ann\n* RESUMED 1 rung-by nina ward7: ann is on the schedule"
     expect hear("nina") == ""
     expect send("nina 2", "HELLO {token_of("nina")}") == "OK nina"
     expect hear("ann 2") == ""
@@ -820,11 +833,11 @@ test "nobody is told of a new connection while the call is still ringing" {
 test "a request that was held up on an old connection can't end the call on the new one" {
   with_server(() => {
     plan_ladder()
-    connect_nina_to_ann()
+    connect("nina", "ward7", "ann", 1)
 
     // The hang-up waits for a slow change, and then behind more words than Ann's connection holds.
     set_disk_fault(:slow(10s))
-    expect transmit("ann", "COVER bo +2h +3h\nHANGUP\n", 100ms) == ""
+    expect transmit("ann", "COVER cy +2h +3h\nHANGUP\n", 100ms) == ""
     for _ in 0..33 { expect send("nina", "SAY {"x".repeat(2_000)}") == "OK" }
     wait(30s)
 
@@ -839,7 +852,7 @@ test "someone who's taken off the staff learns nothing of a call, and it climbs 
   with_server(() => {
     plan_ladder()
     reload(staff_file(without: ["ann"]))
-    expect dial("nina", "CALL ward").ends_with("* RINGING 1 bo registrar")
+    expect dial("nina", "CALL ward7").ends_with("* RINGING 1 cy reg")
     expect hear("ann") == "* BYE revoked"
   })
 }
@@ -847,13 +860,13 @@ test "someone who's taken off the staff learns nothing of a call, and it climbs 
 test "a flood of words is refused before it can cut off a slow reader, and none is lost" {
   with_server(() => {
     plan_ladder()
-    connect_nina_to_ann()
+    connect("nina", "ward7", "ann", 1)
     line = "{each("SAY", "TELL 1")} {"x".repeat(2_000)}"
     var accepted = 0
     while accepted < 200 and send("nina", line) == "OK" { accepted += 1 }
 
     expect refusal("nina", line) == "too-fast"
-    expect dial("di", "CALL registrar") == "OK 2\n* RINGING 2 bo registrar"
+    expect dial("bo", "CALL reg") == "OK 2\n* RINGING 2 cy reg"
     expect hear("ann").count("* SAID ") == accepted
     expect send("nina", line) == "OK"
   })
@@ -862,7 +875,7 @@ test "a flood of words is refused before it can cut off a slow reader, and none 
 test "a line that's too long is refused, and the conversation goes on" {
   with_server(() => {
     plan_ladder()
-    connect_nina_to_ann()
+    connect("nina", "ward7", "ann", 1)
     expect refusal("nina", "SAY {"x".repeat(each(2_045, 50_000))}") == "long-line"
     expect send("nina", "SAY sorry") == "OK"
     expect hear("ann") == "* SAID 1 nina sorry"
@@ -873,8 +886,8 @@ test "a phone rings while its owner is partway through a line that's too long" {
   with_server(() => {
     plan_ladder()
     expect transmit("ann", "x".repeat(3_000), 100ms) == ""
-    expect send("nina", "CALL ward") == "OK 1"
-    expect hear("ann") == "* RING 1 nina ward: ann is on the schedule"
+    expect send("nina", "CALL ward7") == "OK 1"
+    expect hear("ann") == "* RING 1 nina ward7: ann is on the schedule"
     expect dial("ann", "") == Refusal.long_line.reply()
     expect send("ann", "ANSWER 1") == "OK"
   })
@@ -883,7 +896,7 @@ test "a phone rings while its owner is partway through a line that's too long" {
 test "however a line arrives, notices don't wait for it, and it gets one reply" {
   with_server(() => {
     plan_ladder()
-    connect_nina_to_ann()
+    connect("nina", "ward7", "ann", 1)
 
     // The sizes are on each side of the limit, and of twice the limit.
     size = each(5, 2_048, 2_049, 4_096, 4_097, 9_000)
@@ -926,14 +939,14 @@ test "calls still go through when the disk is full" {
     plan_ladder()
     set_disk_fault(:full)
     expect refusal("cora", "ROLE icu") == "not-saved"
-    connect_nina_to_ann()
+    connect("nina", "ward7", "ann", 1)
   })
 }
 
 test "a shutdown is announced" {
   with_server(() => {
     plan_ladder()
-    connect_nina_to_ann()
+    connect("nina", "ward7", "ann", 1)
     send_sigterm()
     for person in ["nina", "ann"] { expect hear(person).ends_with("* BYE shutdown") }
   })
@@ -965,12 +978,12 @@ fn occupy(person: Str) {
     "mid-long-line" => _ = transmit(person, "x".repeat(3_000), 100ms)
     "saving" => {
       set_disk_fault(:slow(10s))
-      _ = transmit(person, "COVER di +2h +3h\n", 100ms)
+      _ = transmit(person, "COVER bo +2h +3h\n", 100ms)
     }
     else => {
       // The replies begin once the change is saved, and are more than the connection holds.
       set_disk_fault(:slow(1s))
-      _ = transmit(person, "COVER di +2h +3h\n{"HELP\n".repeat(400)}", 100ms)
+      _ = transmit(person, "COVER bo +2h +3h\n{"HELP\n".repeat(400)}", 100ms)
       wait(5s)
     }
   }
@@ -983,15 +996,15 @@ test "to everyone else, a phone whose token is withdrawn has dropped out there a
     (other, notice) = match each("idle", "calling", "rung", "talking") {
       "idle" => ("nina", "")
       "calling" => {
-        expect send("ann", "CALL registrar") == "OK 1"
-        ("bo", "* ENDED 1 dropped")
+        expect send("ann", "CALL reg") == "OK 1"
+        ("cy", "* ENDED 1 dropped")
       }
       "rung" => {
-        expect send("nina", "CALL ward") == "OK 1"
-        ("nina", "* RINGING 1 bo registrar")
+        expect send("nina", "CALL ward7") == "OK 1"
+        ("nina", "* RINGING 1 cy reg")
       }
       else => {
-        connect_nina_to_ann()
+        connect("nina", "ward7", "ann", 1)
         ("nina", "* ENDED 1 dropped")
       }
     }
@@ -1001,7 +1014,7 @@ test "to everyone else, a phone whose token is withdrawn has dropped out there a
     absence = if withdraw_token("ann") { "isn't dialed in" } else { "has left the staff" }
     expect hear(other) == notice
     expect send("cora", "GAPS now +1m").starts_with("OK 1\ndesk ")
-    expect dial("cy", "CALL desk").ends_with(" desk: ann {absence}")
+    expect dial("di", "CALL desk").ends_with(" desk: ann {absence}")
 
     wait(30s)
     expect hear("ann").ends_with("* BYE revoked")
@@ -1011,27 +1024,27 @@ test "to everyone else, a phone whose token is withdrawn has dropped out there a
 test "a request that was held up isn't run once its token has been withdrawn" {
   with_server(() => {
     plan_ladder()
-    expect send("cora", "CALL ward") == "OK 1"
+    expect send("cora", "CALL ward7") == "OK 1"
     expect send("ann", "ANSWER 1") == "OK"
 
     // The request waits for a slow change, and then behind more words than the connection holds.
     words = "x".repeat(2_000)
     set_disk_fault(:slow(10s))
-    _ = transmit("cora", "ROLE icu\nUNSHIFT ward now\n", 100ms)
+    _ = transmit("cora", "ROLE icu\nUNSHIFT ward7 now\n", 100ms)
     for _ in 0..33 { expect send("ann", "SAY {words}") == "OK" }
     wait(30s)
 
     _ = withdraw_token("cora")
     set_disk_fault(:ok)
     expect hear("cora").lines().last_items(2) == ["* SAID 1 ann {words}", "* BYE revoked"]
-    expect send("nina", "WHO ward") == "OK ann is on the schedule"
+    expect send("nina", "WHO ward7") == "OK ann is on the schedule"
   })
 }
 
 test "a reload disturbs nobody whose token still works, and nor does a bad staff file" {
   with_server(() => {
     plan_ladder()
-    connect_nina_to_ann()
+    connect("nina", "ward7", "ann", 1)
     others = everyone.filter(person => person != "ann" and person != "nina")
     reload(each(staff_file(), staff_file(without: others), "", "nina\n"))
     expect dial("nina", "SAY still here") == "OK"
@@ -1043,7 +1056,7 @@ test "a reload disturbs nobody whose token still works, and nor does a bad staff
 
 // Returns the times of the cover, which is by Bo for Ann, who has the ward.
 fn plan_cover_by_bo() -> Text {
-  plan(["ROLE reg", "ROLE ward7 reg", "SHIFT ward7 ann now +8h", "SHIFT reg cy now +8h"])
+  plan_ward7()
   agree_cover("ann", "bo", "now +4h")
   send("ann", "COVERS ann").trim_prefix("OK 1\nbo ")
 }
@@ -1177,18 +1190,18 @@ test "reminders come after notices about calls and in order of time, even to som
   with_server(() => {
     plan_ladder()
     days = [3, 2, 1].map(day => "{april(day)} {april(day + 1)}")
-    for i, by in ["bo", "cy", "bo"] { agree_cover("ann", by, days[i]) }
-    reload(staff_file(without: ["bo"]))
+    for i, by in ["cy", "di", "cy"] { agree_cover("ann", by, days[i]) }
+    reload(staff_file(without: ["cy"]))
     _ = hear("ann")
-    connect_nina_to_ann()
+    connect("nina", "ward7", "ann", 1)
     if each(false, true) {
       while send("nina", "SAY {"x".repeat(2_000)}") == "OK" {}
     }
 
     expect dial("ann 2", "HELLO {token_of("ann")}").lines().last_items(3) == [
-      "* RESUMED 1 talking nina ward: ann is on the schedule",
-      "* STAND-IN-LEFT ann bo {days[2]}",
-      "* STAND-IN-LEFT ann bo {days[0]}",
+      "* RESUMED 1 talking nina ward7: ann is on the schedule",
+      "* STAND-IN-LEFT ann cy {days[2]}",
+      "* STAND-IN-LEFT ann cy {days[0]}",
     ]
   })
 }
@@ -1318,31 +1331,31 @@ test "a coordinator is told which roles will have nobody reachable, and why" {
   with_server(() => {
     (dusk, midnight, dawn) =
       ("2999-01-08T20:00:00Z", "2999-01-09T00:00:00Z", "2999-01-09T08:00:00Z")
-    plan(["ROLE registrar", "ROLE ward registrar"])
-    plan(["SHIFT ward ann {dusk} {dawn}", "SHIFT registrar bo {dusk} {midnight}"])
+    plan(["ROLE reg", "ROLE ward7 reg"])
+    plan(["SHIFT ward7 ann {dusk} {dawn}", "SHIFT reg bo {dusk} {midnight}"])
     expect refusal("ann", "GAPS") == "not-allowed"
-    expect send("cora", "GAPS {dusk} {dawn}") == "OK 1\nregistrar {midnight} {dawn} unstaffed"
+    expect send("cora", "GAPS {dusk} {dawn}") == "OK 1\nreg {midnight} {dawn} unstaffed"
 
     close("ann")
     reload(staff_file(without: ["bo"]))
     expect send("cora", "GAPS {dusk} {dawn}")
-      == "OK 2\nregistrar {dusk} {dawn} unstaffed\nward {dusk} {dawn} offline ann"
+      == "OK 2\nreg {dusk} {dawn} unstaffed\nward7 {dusk} {dawn} offline ann"
   })
 }
 
 test "a lost phone doesn't count as reachable once its token has been replaced" {
   with_server(() => {
     (dusk, dawn) = ("2999-01-08T20:00:00Z", "2999-01-09T08:00:00Z")
-    plan(["ROLE ward", "SHIFT ward ann {dusk} {dawn}"])
+    plan(["ROLE ward7", "SHIFT ward7 ann {dusk} {dawn}"])
     reload(staff_file(new_tokens: ["ann"]))
-    expect send("cora", "GAPS {dusk} {dawn}") == "OK 1\nward {dusk} {dawn} offline ann"
+    expect send("cora", "GAPS {dusk} {dawn}") == "OK 1\nward7 {dusk} {dawn} offline ann"
   })
 }
 
 test "with no times, the report looks a day ahead" {
   with_server(() => {
-    plan(["ROLE icu", "ROLE ward", "SHIFT icu ann now +24h1m", "SHIFT ward bo now +23h59m"])
-    expect send("cora", "GAPS").starts_with("OK 1\nward ")
+    plan(["ROLE icu", "ROLE ward7", "SHIFT icu ann now +24h1m", "SHIFT ward7 bo now +23h59m"])
+    expect send("cora", "GAPS").starts_with("OK 1\nward7 ")
   })
 }
 
@@ -1351,16 +1364,10 @@ test "with no times, the report looks a day ahead" {
 // Ann has ward7, whose calls climb to Cy. She's talking to Nina, in call 1.
 fn with_busy_ward(options: List<Text> = [], scenario: fn()) {
   with_server(options, () => {
-    plan(["ROLE reg", "ROLE ward7 reg", "SHIFT ward7 ann now +8h", "SHIFT reg cy now +8h"])
+    plan_ward7()
     connect("nina", "ward7", "ann", 1)
     scenario()
   })
-}
-
-fn connect(caller: Str, role: Str, callee: Str, id: Int) {
-  expect dial(caller, "CALL {role}") == "OK {id}\n* RINGING {id} {callee} {role}"
-  expect send(callee, "ANSWER {id}") == "OK"
-  expect hear(caller).starts_with("* CONNECTED {id} {callee} ")
 }
 
 fn wait_for_ann(caller: Str, id: Int) {
@@ -1553,7 +1560,7 @@ test "HANGUP with a number ends that call or none" {
 
 test "TELL says words in that conversation or none" {
   with_server(() => {
-    plan(["ROLE reg", "ROLE ward7 reg", "SHIFT ward7 ann now +8h", "SHIFT reg cy now +8h"])
+    plan_ward7()
     connect("nora", "ward7", "ann", 1)
     wait_for_ann("nina", 2)
     connect("nina", "reg", "cy", 3)
@@ -1756,15 +1763,14 @@ const t1 = "2027-03-02T09:00:00Z"
 const t2 = "2027-03-02T10:00:00Z"
 const t3 = "2027-03-02T11:00:00Z"
 const t4 = "2027-03-02T12:00:00Z"
-const bo_for_ann = "bo is covering for ann, who is on the schedule"
+const for_ann = "covering for ann, who is on the schedule"
 
 // It's just after t0. Ann has ward7, whose calls climb to Cy, and Bo covers for her from t0 to t1.
 fn with_ann_in_surgery(scenario: fn()) {
   with_server(() => {
-    plan(["ROLE reg", "ROLE ward7 reg"])
     agree_cover("ann", "bo", "{t0} {t1}")
     move_clock_to(t0)
-    plan(["SHIFT ward7 ann now +8h", "SHIFT reg cy now +8h"])
+    plan_ward7()
     _ = hear_everyone()
     scenario()
   })
@@ -1785,7 +1791,7 @@ test "extended cover is still one cover, survives a power failure and can be can
     expect hear_everyone() == ["ann {notice}", "bo {notice}"]
     for _ in 0..2 {
       expect send("nina", "COVERS ann") == "OK 1\nbo {t0} {t3}"
-      expect send("nina", "WHO ward7 {t2}") == "OK {bo_for_ann}"
+      expect send("nina", "WHO ward7 {t2}") == "OK bo is {for_ann}"
       expect send("nina", "WHO ward7 {t3}") == "OK ann is on the schedule"
       power_loss()
       start([])
@@ -1800,7 +1806,7 @@ test "extended cover is still one cover, survives a power failure and can be can
 
 test "a call that's waiting for the stand-in stays with them past the old end" {
   with_ann_in_surgery(() => {
-    connect("nina", "ward7", "bo", 1)
+    connect("nina", "ward7", "bo", 1, for_ann)
     move_clock_to("2027-03-02T08:59:57Z")
     expect dial("nora", "WAIT ward7") == "OK 2\n* WAITING 2 bo ward7"
     expect dial("cora", "EXTEND ann now {t2}") == "OK"
@@ -1808,7 +1814,7 @@ test "a call that's waiting for the stand-in stays with them past the old end" {
     notice = "* EXTENDED ann bo {t0} {t2}"
     expect hear_everyone() == ["ann {notice}", "bo * QUEUED 2 nora ward7", "bo {notice}"]
     expect dial("nina", "HANGUP") == "OK"
-    expect hear("bo") == "* ENDED 1 hung-up\n* RING 2 nora ward7: {bo_for_ann}"
+    expect hear("bo") == "* ENDED 1 hung-up\n* RING 2 nora ward7: bo is {for_ann}"
   })
 }
 
@@ -1952,7 +1958,7 @@ test "an extension that arrives in time holds, even if it's saved after the old 
     move_clock_to("2027-03-02T08:59:59Z")
     set_disk_fault(:slow(2s))
     expect transmit("cora", "EXTEND ann now {t2}\n", 10s) == "OK"
-    expect send("nina", "WHO ward7") == "OK {bo_for_ann}"
+    expect send("nina", "WHO ward7") == "OK bo is {for_ann}"
   })
 }
 
@@ -1969,24 +1975,15 @@ test "whatever fails, cover keeps its old end or its new one, and a confirmed ex
 
 // ## Reloads that cut off several people
 
-// Ann has ward7, whose calls climb to Cy. People dial in again in the order given.
-fn with_ward(order: [Text], scenario: fn()) {
-  with_server(() => {
-    plan(["ROLE reg", "ROLE ward7 reg", "SHIFT ward7 ann now +8h", "SHIFT reg cy now +8h"])
-    for person in order { redial(person) }
-    scenario()
-  })
-}
-
-fn ring_ann(caller: Str) {
-  expect dial(caller, "CALL ward7") == "OK 1\n* RINGING 1 ann ward7"
-  expect hear("ann") == "* RING 1 {caller} ward7: ann is on the schedule"
+fn redial_in_either_order(first: Str, second: Str) {
+  for person in each([first, second], [second, first]) { redial(person) }
 }
 
 test "a call passes a backup whom the same reload cuts off, and rings them once they're back" {
-  with_ward(each(["ann", "cy"], ["cy", "ann"]), () => {
-    plan(["ROLE con", "ROLE reg con", "SHIFT con di now +8h"])
-    ring_ann("nina")
+  with_server(() => {
+    plan_ladder()
+    redial_in_either_order("ann", "cy")
+    ring("nina", "ward7", "ann", 1)
     reload(staff_file(new_tokens: ["ann", "cy"]))
     expect hear("nina") == "* RINGING 1 di con"
     expect dial("cy 2", "HELLO {new_token_of("cy")}") == "OK cy"
@@ -1998,8 +1995,10 @@ test "a call passes a backup whom the same reload cuts off, and rings them once 
 }
 
 test "a caller is told that the backup has left, if one reload takes both holders off the staff" {
-  with_ward(each(["ann", "cy"], ["cy", "ann"]), () => {
-    ring_ann("nina")
+  with_server(() => {
+    plan_ward7()
+    redial_in_either_order("ann", "cy")
+    ring("nina", "ward7", "ann", 1)
     reload(staff_file(without: ["ann", "cy"]))
     expect hear("nina")
       == "* UNANSWERED 1 ward7: ann lost the connection; reg: cy has left the staff"
@@ -2007,8 +2006,10 @@ test "a caller is told that the backup has left, if one reload takes both holder
 }
 
 test "a call doesn't climb if the same reload cuts off its caller" {
-  with_ward(each(["ann", "di"], ["di", "ann"]), () => {
-    ring_ann("di")
+  with_server(() => {
+    plan_ward7()
+    redial_in_either_order("ann", "di")
+    ring("di", "ward7", "ann", 1)
     reload(staff_file(without: ["ann", "di"]))
     expect hear("cy") == ""
   })
@@ -2042,8 +2043,9 @@ test "a reload rings nobody whom it cuts off, nor for them, and the order of dia
   order: Members,
   cut: Members,
 ) {
-  with_ward([], () => {
-    plan(["ROLE con ward7", "ROLE reg con", "SHIFT con di now +8h"])
+  with_server(() => {
+    plan_ladder()
+    plan(["ROLE con ward7"])
     (people, leavers) = (order.map(it => Text(it.name)), cut.map(it => Text(it.name)))
     calls =
       [Attempt { caller: :nina, post: :ward7, is_routine: false, is_answered: false }] + attempts
@@ -2059,8 +2061,10 @@ test "a reload rings nobody whom it cuts off, nor for them, and the order of dia
 }
 
 test "a phone that's active just as a reload cuts it off goes with the others" {
-  with_ward(each(["ann", "cy"], ["cy", "ann"]), () => {
-    ring_ann("nina")
+  with_server(() => {
+    plan_ward7()
+    redial_in_either_order("ann", "cy")
+    ring("nina", "ward7", "ann", 1)
     simulate(only: [], () => {
       _ = tasks.all(
         () => reload(staff_file(without: ["ann", "cy"])),
@@ -2074,7 +2078,8 @@ test "a phone that's active just as a reload cuts it off goes with the others" {
 }
 
 test "an old connection that's stuck doesn't get its owner's new one cut off at the next reload" {
-  with_ward([], () => {
+  with_server(() => {
+    plan_ward7()
     set_disk_fault(:slow(10s))
     _ = transmit("ann", "COVER di +2h +3h\n", 100ms)
     reload(staff_file(new_tokens: ["ann"]))
