@@ -2,134 +2,18 @@
 import codec
 import sha256
 import tasks
-import time
 import server/scenarios {
-  close, move_clock, power_loss, reload_config, set_disk_fault, send_sigterm, start, wait,
-  write_bytes, write_file,
+  close, move_clock, power_loss, send_sigterm, set_disk_fault, start, wait, write_bytes, write_file,
 }
 import ./refusal { Refusal }
+import ./scenes/hospital {
+  agree_cover, april, connect, dial, dial_in, everyone, flood_from, hear, hear_everyone,
+  let_saves_finish, move_clock_to, new_token_of, offer, on_schedule, plan, plan_ladder,
+  plan_three_shifts, plan_ward7, redial, refusal_code, reload, ring, send, staff_file, token_of,
+  transmit, wait_for_ann, with_busy_ward, with_server,
+}
 
 with scenarios
-
-// Cora is the coordinator. Nina, Nora and Ned are nurses, and the rest are doctors.
-const everyone: List<Text> = ["cora", "nina", "nora", "ned", "ann", "bo", "cy", "di"]
-
-fn token_of(person: Str) -> Text { "the-secret-token-of-{person}" }
-
-// A token is replaced when a phone is lost.
-fn new_token_of(person: Str) -> Text { "a-new-token-for-{person}" }
-
-fn staff_file(
-  without: [Text] = [],
-  new_tokens: [Text] = [],
-  coordinators: [Text] = ["cora"],
-) -> Text {
-  everyone
-    .filter(person => not without.has(person))
-    .map(person => {
-      token = if new_tokens.has(person) { new_token_of(person) } else { token_of(person) }
-      "{person} {Int(coordinators.has(person))} {token}\n"
-    })
-    .join("")
-}
-
-// Replaces the staff file, and sends SIGHUP.
-fn reload(contents: [u8]) { reload_config([("staff", contents)]) }
-
-// Runs the scenario with everyone dialed in, each on a connection with their own name.
-fn with_server(options: List<Text> = [], scenario: fn()) {
-  scenarios.run(
-    main,
-    settings: ["--listen", "127.0.0.1:8090", "--staff", "staff"] + options,
-    files: [("staff", staff_file())],
-    () => {
-      for person in everyone { dial_in(person) }
-      scenario()
-    },
-  )
-}
-
-fn dial_in(person: Str) {
-  expect send(person, "HELLO {token_of(person)}") == "OK {person}"
-}
-
-fn redial(person: Str) {
-  close(person)
-  dial_in(person)
-}
-
-// A scene begins on 2027-03-01.
-fn move_clock_to(date: Str) {
-  moment = time.parse(date) else panic("{date} isn't a time")
-  move_clock(moment - Moment.from_ms(scenarios.checkpoint().at))
-}
-
-// Sends text on the named connection, which stays open, and returns the lines that arrive.
-fn transmit(connection: Str, text: Str, patience: Duration) -> Text {
-  write_bytes(connection, text, patience).bytes().utf8_lossy().trim_end()
-}
-
-// Returns the reply, along with any notices.
-fn dial(connection: Str, line: Str) -> Text { transmit(connection, "{line}\n", 5s) }
-
-// Returns just the reply.
-fn send(connection: Str, line: Str) -> Text {
-  dial(connection, line).lines().filter(each => not each.starts_with("* ")).join("\n")
-}
-
-// Returns the notices that have arrived.
-fn hear(connection: Str) -> Text { transmit(connection, "", 100ms) }
-
-// Sends a line that should be refused, and returns the refusal's code.
-fn refusal(connection: Str, line: Str) -> Text {
-  reply = send(connection, line)
-  ["ERR", code, ..] = reply.words().list() else return reply
-  code
-}
-
-fn plan(lines: [Str]) {
-  for line in lines { expect send("cora", line) == "OK" }
-}
-
-// Makes an offer, and returns its number.
-fn offer(person: Str, line: Str) -> Text {
-  reply = send(person, line)
-  reply.strip_prefix("OK ") else panic("the offer was refused: {reply}")
-}
-
-fn agree_cover(away: Str, by: Str, window: Str) {
-  expect send(by, "ACCEPT {offer(away, "COVER {by} {window}")}") == "OK"
-}
-
-// Returns the people who have a role's shifts, in order.
-fn on_schedule(role: Str) -> Text {
-  send("cora", "SHIFTS {role}").lines()[1..].map(line => line.cut(' ').0).join(" ")
-}
-
-// Ann has ward7 for the next eight hours, and its calls climb to Cy on reg.
-fn plan_ward7() {
-  plan(["ROLE reg", "ROLE ward7 reg", "SHIFT ward7 ann now +8h", "SHIFT reg cy now +8h"])
-}
-
-// The same, and then they climb to Di on con.
-fn plan_ladder() {
-  plan_ward7()
-  plan(["ROLE con", "ROLE reg con", "SHIFT con di now +8h"])
-}
-
-// Places a call, which should get this number and ring the role's holder.
-// `how` is how they come to hold it.
-fn ring(caller: Str, role: Str, callee: Str, id: Int, how: Str = "on the schedule") {
-  expect dial(caller, "CALL {role}") == "OK {id}\n* RINGING {id} {callee} {role}"
-  expect hear(callee) == "* RING {id} {caller} {role}: {callee} is {how}"
-}
-
-// The same, and has it answered.
-fn connect(caller: Str, role: Str, callee: Str, id: Int, how: Str = "on the schedule") {
-  ring(caller, role, callee, id, how)
-  expect dial(callee, "ANSWER {id}") == "OK"
-  expect hear(caller) == "* CONNECTED {id} {callee} {role}: {callee} is {how}"
-}
 
 // ## Signing in
 
@@ -148,7 +32,7 @@ test "a token that's short enough to guess doesn't work, even if its hash is in 
     hash = codec.hex(sha256.sha256("123456789012345"))
     reload(staff_file() + "zed 1 sha256:{hash}\n")
     _ = offer("ann", "COVER zed now +1h")  // The file has loaded.
-    expect refusal("zed", "HELLO 123456789012345") == "not-signed-in"
+    expect refusal_code("zed", "HELLO 123456789012345") == "not-signed-in"
   })
 }
 
@@ -179,7 +63,7 @@ test "only a coordinator can change the schedule" {
       "REASSIGN ward7 now ann",
       "UNSHIFT ward7 now",
     ] {
-      expect refusal("ann", line) == "not-allowed"
+      expect refusal_code("ann", line) == "not-allowed"
     }
   })
 }
@@ -251,8 +135,8 @@ test "a reload of a faulty staff file is logged, changes nobody's rights and end
 
     expect dial("nina", "SAY still here") == "OK"
     expect dial("ann", "SAY so am I") == "* SAID 1 nina still here\nOK"
-    expect refusal("nina", "ROLE icu") == "not-allowed"
-    expect refusal("nina 2", "HELLO the-secret-second-token") == "not-signed-in"
+    expect refusal_code("nina", "ROLE icu") == "not-allowed"
+    expect refusal_code("nina 2", "HELLO the-secret-second-token") == "not-signed-in"
   })
 }
 
@@ -261,9 +145,9 @@ test "a reload of a faulty staff file is logged, changes nobody's rights and end
 test "roles and their backups survive a power failure" {
   with_server(() => {
     for line in ["ROLE reg", "role ward7 reg"] { expect send("cora", line) == "OK" }
-    expect refusal("cora", "ROLE icu nowhere") == "no-such-role"
-    expect refusal("cora", "ROLE ward7 ward7") == "own-backup"
-    expect refusal("cora", "ROLE Ward7") == "bad-name"
+    expect refusal_code("cora", "ROLE icu nowhere") == "no-such-role"
+    expect refusal_code("cora", "ROLE ward7 ward7") == "own-backup"
+    expect refusal_code("cora", "ROLE Ward7") == "bad-name"
 
     power_loss()
     start([])
@@ -275,7 +159,7 @@ test "roles and their backups survive a power failure" {
 test "a change that can't be saved is refused, and isn't seen" {
   with_server(() => {
     set_disk_fault(:full)
-    expect refusal("cora", "ROLE ward7") == "not-saved"
+    expect refusal_code("cora", "ROLE ward7") == "not-saved"
     expect send("cora", "ROLES") == "OK 0"
 
     set_disk_fault(:ok)
@@ -286,8 +170,8 @@ test "a change that can't be saved is refused, and isn't seen" {
 test "a role is retired only once nothing relies on it" {
   with_server(() => {
     plan(["ROLE reg", "ROLE ward7 reg", "SHIFT ward7 ann +1h +2h"])
-    expect refusal("cora", "RETIRE reg") == "in-use"
-    expect refusal("cora", "RETIRE ward7") == "in-use"
+    expect refusal_code("cora", "RETIRE reg") == "in-use"
+    expect refusal_code("cora", "RETIRE ward7") == "in-use"
 
     move_clock(2h)
     plan(["RETIRE ward7", "RETIRE reg"])
@@ -314,8 +198,8 @@ test "anyone can ask who holds a role, now or later" {
     plan(["ROLE ward7", "SHIFT ward7 ann now +8h", "SHIFT ward7 bo +9h +20h"])
     expect send("nina", "WHO ward7") == "OK ann is on the schedule"
     expect send("nina", "WHO ward7 +10h") == "OK bo is on the schedule"
-    expect refusal("nina", "WHO ward7 +8h30m") == "no-such-shift"
-    expect refusal("nina", "WHO ward7 1969-01-01T08:00:00Z") == "past"
+    expect refusal_code("nina", "WHO ward7 +8h30m") == "no-such-shift"
+    expect refusal_code("nina", "WHO ward7 1969-01-01T08:00:00Z") == "past"
   })
 }
 
@@ -334,7 +218,7 @@ test "a refused request is told why" {
       ("REASSIGN ward7 now zed", "no-such-person"),
       ("UNSHIFT ward7 +9h", "no-such-shift"),
     ] {
-      expect refusal("cora", line) == code
+      expect refusal_code("cora", line) == code
     }
   })
 }
@@ -377,8 +261,11 @@ test "each side hears what the other does" {
 test "only the person who was asked can accept, and only while the offer stands" {
   with_server(() => {
     id = offer("ann", "COVER bo now +2h")
-    expect refusal("ann", "ACCEPT {id}") == "not-allowed"
-    for line in ["ACCEPT {id}", "REJECT {id}"] { expect refusal("cy", line) == "no-such-offer" }
+    expect refusal_code("ann", "ACCEPT {id}") == "not-allowed"
+    for line in ["ACCEPT {id}", "REJECT {id}"] {
+      expect refusal_code("cy", line) == "no-such-offer"
+    }
+
     expect send("cy", "OFFERS") == "OK 0"
 
     match each("withdrawn", "rejected", "lapsed") {
@@ -387,18 +274,18 @@ test "only the person who was asked can accept, and only while the offer stands"
       else => move_clock(2h)
     }
 
-    expect refusal("bo", "ACCEPT {id}") == "no-such-offer"
+    expect refusal_code("bo", "ACCEPT {id}") == "no-such-offer"
   })
 }
 
 test "cover that can't work is refused when it's asked for" {
   with_server(() => {
     agree_cover("ann", "bo", "now +2h")
-    expect refusal("bo", "COVER ann +1h +3h") == "cover-loop"
-    expect refusal("bo", "COVER bo now +1h") == "cover-loop"
-    expect refusal("ann", "COVER cy +1h +3h") == "overlap"
-    expect refusal("bo", "COVER zed now +1h") == "no-such-person"
-    expect refusal("bo", "COVER cy 1969-01-01T08:00:00Z 1969-01-01T20:00:00Z") == "past"
+    expect refusal_code("bo", "COVER ann +1h +3h") == "cover-loop"
+    expect refusal_code("bo", "COVER bo now +1h") == "cover-loop"
+    expect refusal_code("ann", "COVER cy +1h +3h") == "overlap"
+    expect refusal_code("bo", "COVER zed now +1h") == "no-such-person"
+    expect refusal_code("bo", "COVER cy 1969-01-01T08:00:00Z 1969-01-01T20:00:00Z") == "past"
   })
 }
 
@@ -406,7 +293,7 @@ test "cover that has ended doesn't count toward a loop" {
   with_server(() => {
     id = offer("bo", "COVER ann now +3h")
     agree_cover("ann", "bo", "now +1h")
-    expect refusal("ann", "ACCEPT {id}") == "cover-loop"
+    expect refusal_code("ann", "ACCEPT {id}") == "cover-loop"
     move_clock(1h)
     expect send("ann", "ACCEPT {id}") == "OK"
   })
@@ -415,9 +302,9 @@ test "cover that has ended doesn't count toward a loop" {
 test "cover is ended early by the person who's away or a coordinator" {
   with_server(() => {
     agree_cover("ann", "bo", "now +2h")
-    expect refusal("bo", "UNCOVER ann now") == "not-allowed"
+    expect refusal_code("bo", "UNCOVER ann now") == "not-allowed"
     expect send(each("ann", "cora"), "UNCOVER ann now") == "OK"
-    expect refusal("ann", "UNCOVER ann now") == "no-such-cover"
+    expect refusal_code("ann", "UNCOVER ann now") == "no-such-cover"
   })
 }
 
@@ -426,7 +313,7 @@ test "cover that's over can't be cancelled" {
     agree_cover("ann", "bo", "2027-03-02T08:00:00Z 2027-03-02T12:00:00Z")
     agree_cover("ann", "bo", "2027-03-02T12:00:00Z 2027-03-02T16:00:00Z")
     move_clock_to("2027-03-02T12:30:00Z")
-    expect refusal("ann", "UNCOVER ann 2027-03-02T11:00:00Z") == "past"
+    expect refusal_code("ann", "UNCOVER ann 2027-03-02T11:00:00Z") == "past"
     expect hear("bo") == ""
   })
 }
@@ -436,7 +323,7 @@ test "when three people accept a ring of covers at once, the last is refused" {
     ring = [("ann", "bo"), ("bo", "cy"), ("cy", "ann")]
     ids = ring.map(((away, by)) => offer(away, "COVER {by} now +2h"))
     replies =
-      simulate(only: [], () => tasks.map_index(3, i => refusal(ring[i].1, "ACCEPT {ids[i]}")))
+      simulate(only: [], () => tasks.map_index(3, i => refusal_code(ring[i].1, "ACCEPT {ids[i]}")))
     expect replies.sorted() == ["OK", "OK", "cover-loop"]
   })
 }
@@ -447,8 +334,8 @@ test "cover is refused if it would send calls to a stand-in who has left the sta
     agree_cover("cy", "di", "now +2h")
     id = offer("ann", "COVER cy now +4h")
     reload(staff_file(without: ["di"]))
-    expect refusal("cy", "ACCEPT {id}") == "stand-in-left"
-    expect refusal("ann", "COVER cy +1h +3h") == "stand-in-left"
+    expect refusal_code("cy", "ACCEPT {id}") == "stand-in-left"
+    expect refusal_code("ann", "COVER cy +1h +3h") == "stand-in-left"
     expect send("nina", "WHO icu") == "OK ann is on the schedule"
     expect send("cora", "GAPS now +7h") == "OK 0"
 
@@ -459,15 +346,6 @@ test "cover is refused if it would send calls to a stand-in who has left the sta
 }
 
 // ## Swaps
-
-fn plan_three_shifts() {
-  plan([
-    "ROLE ward7",
-    "SHIFT ward7 ann now +8h",
-    "SHIFT ward7 bo +9h +16h",
-    "SHIFT ward7 cy +17h +24h",
-  ])
-}
 
 test "an accepted swap exchanges two shifts" {
   with_server(() => {
@@ -487,9 +365,9 @@ test "an accepted swap exchanges two shifts" {
 test "nobody can offer a shift that isn't theirs" {
   with_server(() => {
     plan_three_shifts()
-    expect refusal("cy", "SWAP ward7 now ward7 +10h") == "not-your-shift"
-    expect refusal("ann", "SWAP ward7 now ward7 +1h") == "not-your-shift"
-    expect refusal("ann", "SWAP ward7 now ward7 +30h") == "no-such-shift"
+    expect refusal_code("cy", "SWAP ward7 now ward7 +10h") == "not-your-shift"
+    expect refusal_code("ann", "SWAP ward7 now ward7 +1h") == "not-your-shift"
+    expect refusal_code("ann", "SWAP ward7 now ward7 +30h") == "no-such-shift"
   })
 }
 
@@ -510,7 +388,7 @@ test "a swap is refused if the rota has moved on since it was offered" {
     }
 
     before = on_schedule("ward7")
-    expect refusal("bo", "ACCEPT {id}") == code
+    expect refusal_code("bo", "ACCEPT {id}") == code
     expect on_schedule("ward7") == before
   })
 }
@@ -522,8 +400,8 @@ test "a swap is refused if either shift would go to a stand-in who has left the 
     (away, window) = each(("bo", "+7h +9h"), ("ann", "+8h +10h"))
     agree_cover(away, "di", window)
     reload(staff_file(without: ["di"]))
-    expect refusal("bo", "ACCEPT {id}") == "stand-in-left"
-    expect refusal("ann", "SWAP ward7 now ward7 +10h") == "stand-in-left"
+    expect refusal_code("bo", "ACCEPT {id}") == "stand-in-left"
+    expect refusal_code("ann", "SWAP ward7 now ward7 +10h") == "stand-in-left"
     expect on_schedule("ward7") == "ann bo cy"
   })
 }
@@ -534,15 +412,12 @@ test "when two people accept swaps for one shift at once, only one gets it" {
     asked = ["+10h", "+18h"].map(at => offer("ann", "SWAP ward7 now ward7 {at}"))
     replies = simulate(
       only: [],
-      () => tasks.map_index(2, i => refusal(["bo", "cy"][i], "ACCEPT {asked[i]}")),
+      () => tasks.map_index(2, i => refusal_code(["bo", "cy"][i], "ACCEPT {asked[i]}")),
     )
     expect replies.sorted() == ["OK", "shift-changed"]
     expect on_schedule("ward7") == if replies[0] == "OK" { "bo ann cy" } else { "cy bo ann" }
   })
 }
-
-// A change whose connection was lost may still be on its way to a slow disk.
-fn let_saves_finish() { wait(10s) }
 
 test "a swap whose connection is lost while it's being saved happens whole, a little later" {
   with_server(() => {
@@ -637,7 +512,7 @@ test "a nurse calls a role, talks to its holder and hangs up" {
     connect("nina", "ward7", "ann", 1)
     expect dial("nina", "SAY Bed 4 is at 39.5 °C,  please come") == "OK"
     expect dial("ann", "SAY On my way") == "* SAID 1 nina Bed 4 is at 39.5 °C,  please come\nOK"
-    expect refusal("ann", "SAY a\r* ENDED 1 hung-up") == "not-text"
+    expect refusal_code("ann", "SAY a\r* ENDED 1 hung-up") == "not-text"
     expect dial("nina", "HANGUP") == "* SAID 1 ann On my way\nOK"
     expect hear("ann") == "* ENDED 1 hung-up"
     expect hear("cy") == ""
@@ -675,19 +550,19 @@ test "a call climbs past people who decline, drop out, are busy or aren't dialed
 test "a call can't be answered, ended or spoken on by the wrong person, or too soon" {
   with_server(() => {
     plan_ladder()
-    expect refusal("nina", "CALL icu") == "no-such-role"
+    expect refusal_code("nina", "CALL icu") == "no-such-role"
     expect send("nina", "CALL ward7") == "OK 1"
     for person in ["nina", "cy"] {
-      for line in ["ANSWER 1", "DECLINE 1"] { expect refusal(person, line) == "not-ringing" }
+      for line in ["ANSWER 1", "DECLINE 1"] { expect refusal_code(person, line) == "not-ringing" }
     }
 
-    for person in ["nina", "ann", "cy"] { expect refusal(person, "SAY hello") == "no-call" }
-    for person in ["ann", "cy"] { expect refusal(person, "HANGUP") == "no-call" }
-    for person in ["nina", "ann"] { expect refusal(person, "CALL con") == "busy" }
+    for person in ["nina", "ann", "cy"] { expect refusal_code(person, "SAY hello") == "no-call" }
+    for person in ["ann", "cy"] { expect refusal_code(person, "HANGUP") == "no-call" }
+    for person in ["nina", "ann"] { expect refusal_code(person, "CALL con") == "busy" }
 
     close("nina")
     expect hear("ann") == "* ENDED 1 dropped"
-    expect refusal("ann", "ANSWER 1") == "not-ringing"
+    expect refusal_code("ann", "ANSWER 1") == "not-ringing"
   })
 }
 
@@ -716,7 +591,7 @@ test "each person is rung for twenty seconds, and then the call climbs" {
     wait(1s)
     expect hear("nina") == "* RINGING 1 cy reg"
     expect hear("ann") == "* RING 1 nina ward7: ann is on the schedule\n* ENDED 1 no-answer"
-    expect refusal("ann", "ANSWER 1") == "not-ringing"
+    expect refusal_code("ann", "ANSWER 1") == "not-ringing"
 
     expect send("cy", "ANSWER 1") == "OK"
     wait(1m)
@@ -776,7 +651,7 @@ test "an answer that crosses with the end of the ring connects one person or non
     plan_ladder()
     expect send("nina", "CALL ward7") == "OK 1"
     wait(each(19_899ms, 19_900ms, 19_901ms))
-    reply = simulate(only: [], () => refusal("ann", "ANSWER 1"))
+    reply = simulate(only: [], () => refusal_code("ann", "ANSWER 1"))
     expect (reply, hear("nina"), hear("cy") != "") is (
       "OK",
       "* CONNECTED 1 ann ward7: ann is on the schedule",
@@ -865,7 +740,7 @@ test "a flood of words is refused before it can cut off a slow reader, and none 
     var accepted = 0
     while accepted < 200 and send("nina", line) == "OK" { accepted += 1 }
 
-    expect refusal("nina", line) == "too-fast"
+    expect refusal_code("nina", line) == "too-fast"
     expect dial("bo", "CALL reg") == "OK 2\n* RINGING 2 cy reg"
     expect hear("ann").count("* SAID ") == accepted
     expect send("nina", line) == "OK"
@@ -876,7 +751,7 @@ test "a line that's too long is refused, and the conversation goes on" {
   with_server(() => {
     plan_ladder()
     connect("nina", "ward7", "ann", 1)
-    expect refusal("nina", "SAY {"x".repeat(each(2_045, 50_000))}") == "long-line"
+    expect refusal_code("nina", "SAY {"x".repeat(each(2_045, 50_000))}") == "long-line"
     expect send("nina", "SAY sorry") == "OK"
     expect hear("ann") == "* SAID 1 nina sorry"
   })
@@ -938,7 +813,7 @@ test "calls still go through when the disk is full" {
   with_server(() => {
     plan_ladder()
     set_disk_fault(:full)
-    expect refusal("cora", "ROLE icu") == "not-saved"
+    expect refusal_code("cora", "ROLE icu") == "not-saved"
     connect("nina", "ward7", "ann", 1)
   })
 }
@@ -1061,13 +936,6 @@ fn plan_cover_by_bo() -> Text {
   send("ann", "COVERS ann").trim_prefix("OK 1\nbo ")
 }
 
-// Returns the notices that have arrived for anyone, each after that person's name.
-fn hear_everyone(except: [Text] = []) -> List<Text> {
-  everyone
-    .filter(person => not except.has(person))
-    .flat_map(person => hear(person).lines().map(line => "{person} {line}"))
-}
-
 test "when a stand-in leaves, the person covered and the coordinator are told once" {
   with_server(() => {
     times = plan_cover_by_bo()
@@ -1150,7 +1018,7 @@ test "someone with 64 KB of notices waiting misses STAND-IN-LEFT, as with other 
   with_server(() => {
     times = plan_cover_by_bo()
     expect send("cora", "CALL reg") == "OK 1" and send("cy", "ANSWER 1") == "OK"
-    while send("cy", "SAY {"x".repeat(2_000)}") == "OK" {}
+    flood_from("cy")
 
     reload(staff_file(without: ["bo"]))
     expect hear("ann") == "* STAND-IN-LEFT ann bo {times}"
@@ -1194,9 +1062,7 @@ test "reminders come after notices about calls and in order of time, even to som
     reload(staff_file(without: ["cy"]))
     _ = hear("ann")
     connect("nina", "ward7", "ann", 1)
-    if each(false, true) {
-      while send("nina", "SAY {"x".repeat(2_000)}") == "OK" {}
-    }
+    if each(false, true) { flood_from("nina") }
 
     expect dial("ann 2", "HELLO {token_of("ann")}").lines().last_items(3) == [
       "* RESUMED 1 talking nina ward7: ann is on the schedule",
@@ -1216,8 +1082,6 @@ type Events = List<Event> where it.size <= 10
 
 // Day 0 is in March, and each of the others is that day of April.
 data DayOff { away: Doctor, by: Doctor, day: Int }
-
-fn april(day: Int) -> Text { "2027-04-{day.zero_pad(2)}T00:00:00Z" }
 
 fn DayOff.times(self) -> Text { "{april(@day)} {april(@day + 1)}" }
 
@@ -1333,7 +1197,7 @@ test "a coordinator is told which roles will have nobody reachable, and why" {
       ("2999-01-08T20:00:00Z", "2999-01-09T00:00:00Z", "2999-01-09T08:00:00Z")
     plan(["ROLE reg", "ROLE ward7 reg"])
     plan(["SHIFT ward7 ann {dusk} {dawn}", "SHIFT reg bo {dusk} {midnight}"])
-    expect refusal("ann", "GAPS") == "not-allowed"
+    expect refusal_code("ann", "GAPS") == "not-allowed"
     expect send("cora", "GAPS {dusk} {dawn}") == "OK 1\nreg {midnight} {dawn} unstaffed"
 
     close("ann")
@@ -1360,20 +1224,6 @@ test "with no times, the report looks a day ahead" {
 }
 
 // ## Waiting calls
-
-// Ann has ward7, whose calls climb to Cy. She's talking to Nina, in call 1.
-fn with_busy_ward(options: List<Text> = [], scenario: fn()) {
-  with_server(options, () => {
-    plan_ward7()
-    connect("nina", "ward7", "ann", 1)
-    scenario()
-  })
-}
-
-fn wait_for_ann(caller: Str, id: Int) {
-  expect dial(caller, "WAIT ward7") == "OK {id}\n* WAITING {id} ann ward7"
-  expect hear("ann") == "* QUEUED {id} {caller} ward7"
-}
 
 // Returns the lines of `QUEUE`, without their times.
 fn queue(role: Str) -> List<Text> {
@@ -1487,7 +1337,7 @@ test "a waiting call keeps the backups that it was placed with" {
 
 test "a routine call waits for someone who's 64 KB behind, and rings once they've caught up" {
   with_busy_ward(() => {
-    while send("nina", "SAY {"x".repeat(2_000)}") == "OK" {}
+    flood_from("nina")
     expect send("nina", "HANGUP") == "OK"
     expect dial("nora", "WAIT ward7") == "OK 2\n* WAITING 2 ann ward7"
     expect hear("ann").lines().last_items(2)
@@ -1506,7 +1356,7 @@ test "anyone can list the calls that wait for a role, and when they were placed"
     wait_for_ann("ned", 3)
     both = "OK 2\n2 nora {first}\n3 ned {second}"
     expect send("di", "QUEUE ward7") == both and send("di", "QUEUE reg") == "OK 0"
-    expect refusal("di", "QUEUE icu") == "no-such-role"
+    expect refusal_code("di", "QUEUE icu") == "no-such-role"
 
     plan(["UNSHIFT ward7 now"])
     expect send("di", "QUEUE ward7") == "OK 0" and send("di", "QUEUE reg") == both
@@ -1527,7 +1377,7 @@ test "a waiting call can't be answered, hung up or doubled, and only its caller 
       ("nina", "CANCEL 1", "not-waiting"),
       ("nora", "CANCEL 1", "not-waiting"),
     ] {
-      expect refusal(person, line) == code
+      expect refusal_code(person, line) == code
     }
 
     expect dial("nora", "CANCEL 2") == "OK"
@@ -1544,15 +1394,16 @@ test "HANGUP with a number ends that call or none" {
   with_busy_ward(() => {
     wait_for_ann("cy", 2)
     connect("di", "reg", "cy", 3)
-    for id in [2, 1, 0, -3, 4] { expect refusal("cy", "HANGUP {id}") == "no-call" }
-    for line in ["HANGUP three", "HANGUP 3 3"] { expect refusal("cy", line) == "bad-command" }
-    expect refusal("ned", "HANGUP 3") == "no-call"
+    for id in [2, 1, 0, -3, 4] { expect refusal_code("cy", "HANGUP {id}") == "no-call" }
+    for line in ["HANGUP three", "HANGUP 3 3"] { expect refusal_code("cy", line) == "bad-command" }
+    expect refusal_code("ned", "HANGUP 3") == "no-call"
     expect hear_everyone() == []
     expect dial("nina", "HANGUP 1") == "OK" and hear("ann") == "* ENDED 1 hung-up"
 
     expect dial("di", "HANGUP") == "OK"
     expect hear("ann") == "* RING 2 cy ward7: ann is on the schedule"
-    expect refusal("cy", "HANGUP 3") == "no-call" and refusal("ann", "HANGUP 2") == "no-call"
+    expect refusal_code("cy", "HANGUP 3") == "no-call"
+      and refusal_code("ann", "HANGUP 2") == "no-call"
     if each(true, false) { expect dial("ann", "ANSWER 2") == "OK" }
     expect send("cy", "HANGUP 2") == "OK" and hear("ann") == "* ENDED 2 hung-up"
   })
@@ -1565,17 +1416,17 @@ test "TELL says words in that conversation or none" {
     wait_for_ann("nina", 2)
     connect("nina", "reg", "cy", 3)
     expect send("nora", "HANGUP") == "OK" and hear("ann") == "* ENDED 1 hung-up"
-    expect refusal("nina", "TELL 2 hello") == "no-call"
+    expect refusal_code("nina", "TELL 2 hello") == "no-call"
     expect dial("nina", "TELL 3 5 mg?") == "OK"
     expect hear_everyone() == ["cy * SAID 3 nina 5 mg?"]
 
     expect send("cy", "HANGUP") == "OK"
-    expect refusal("nina", "TELL 2 hello") == "no-call"
+    expect refusal_code("nina", "TELL 2 hello") == "no-call"
     expect dial("ann", "ANSWER 2") == "* RING 2 nina ward7: ann is on the schedule\nOK"
-    expect refusal("nina", "TELL 3 yes, give 5 mg") == "no-call"
-    expect refusal("di", "TELL 2 hello") == "no-call"
+    expect refusal_code("nina", "TELL 3 yes, give 5 mg") == "no-call"
+    expect refusal_code("di", "TELL 2 hello") == "no-call"
     for line in ["TELL", "TELL 2", "TELL 2  ", "TELL hello there"] {
-      expect refusal("nina", line) == "bad-command"
+      expect refusal_code("nina", line) == "bad-command"
     }
 
     expect hear_everyone() == []
@@ -1590,7 +1441,7 @@ test "when both people hang up by number at once, the waiting call that then rin
     wait_for_ann("cy", 2)
     connect("di", "reg", "cy", 3)
     expect send("nina", "HANGUP") == "OK"
-    replies = simulate(only: [], () => tasks.map(["di", "cy"], it => refusal(it, "HANGUP 3")))
+    replies = simulate(only: [], () => tasks.map(["di", "cy"], it => refusal_code(it, "HANGUP 3")))
     expect replies.sorted() == ["OK", "no-call"]
     expect send("ann", "ANSWER 2") == "OK"
   })
@@ -1780,7 +1631,7 @@ fn with_ann_in_surgery(scenario: fn()) {
 fn refuse_extension(person: Str, line: Str, code: Str) {
   _ = hear_everyone()
   before = send("nina", "COVERS ann")
-  expect refusal(person, line) == code
+  expect refusal_code(person, line) == code
   expect hear_everyone() == [] and send("nina", "COVERS ann") == before
 }
 
@@ -1937,7 +1788,8 @@ test "when an extension crosses with cover that clashes with it, just one of the
     (away, by, code) = each(("ann", "di", "overlap"), ("bo", "ann", "cover-loop"))
     id = offer(away, "COVER {by} {t2} {t3}")
     requests = [("cora", "EXTEND ann now {t4}"), (by, "ACCEPT {id}")]
-    replies = simulate(only: [], () => tasks.map(requests, ((who, line)) => refusal(who, line)))
+    replies =
+      simulate(only: [], () => tasks.map(requests, ((who, line)) => refusal_code(who, line)))
     expect replies.sorted() == ["OK", code]
     expect send("nina", "COVERS ann").lines()[1]
       == "bo {t0} {if replies[0] == "OK" { t4 } else { t1 }}"
@@ -1947,7 +1799,8 @@ test "when an extension crosses with cover that clashes with it, just one of the
 test "an extension that crosses with UNCOVER never brings the cover back" {
   with_ann_in_surgery(() => {
     requests = [("cora", "EXTEND ann now {t2}"), ("ann", "UNCOVER ann now")]
-    replies = simulate(only: [], () => tasks.map(requests, ((who, line)) => refusal(who, line)))
+    replies =
+      simulate(only: [], () => tasks.map(requests, ((who, line)) => refusal_code(who, line)))
     expect replies == ["OK", "OK"] or replies == ["no-such-cover", "OK"]
     expect send("nina", "COVERS ann") == "OK 0"
   })
