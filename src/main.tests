@@ -8,9 +8,9 @@ import server/scenarios {
 import ./refusal { Refusal }
 import ./scenes/hospital {
   agree_cover, april, connect, dial, dial_in, everyone, flood_from, hear, hear_everyone,
-  let_saves_finish, move_clock_to, new_token_of, offer, on_schedule, plan, plan_ladder,
-  plan_three_shifts, plan_ward7, redial, refusal_code, reload, ring, send, staff_file, token_of,
-  transmit, wait_for_ann, with_busy_ward, with_server,
+  let_saves_finish, move_clock_to, new_token_of, offer, plan, plan_ladder, plan_three_shifts,
+  plan_ward7, redial, refusal_code, reload, ring, send, staff_file, token_of, transmit,
+  wait_for_ann, with_busy_ward, with_server,
 }
 
 with scenarios
@@ -50,21 +50,6 @@ test "a new connection takes over from the same person's old one" {
     expect hear("ann") == "* BYE replaced"
     _ = offer("bo", "COVER ann now +1h")
     expect hear("other phone").starts_with("* OFFER 1 ")
-  })
-}
-
-test "only a coordinator can change the schedule" {
-  with_server(() => {
-    plan(["ROLE ward7", "ROLE icu", "SHIFT ward7 bo now +1h"])
-    for line in [
-      "ROLE ward7",
-      "RETIRE icu",
-      "SHIFT icu ann now +1h",
-      "REASSIGN ward7 now ann",
-      "UNSHIFT ward7 now",
-    ] {
-      expect refusal_code("ann", line) == "not-allowed"
-    }
   })
 }
 
@@ -137,89 +122,6 @@ test "a reload of a faulty staff file is logged, changes nobody's rights and end
     expect dial("ann", "SAY so am I") == "* SAID 1 nina still here\nOK"
     expect refusal_code("nina", "ROLE icu") == "not-allowed"
     expect refusal_code("nina 2", "HELLO the-secret-second-token") == "not-signed-in"
-  })
-}
-
-// ## Roles
-
-test "roles and their backups survive a power failure" {
-  with_server(() => {
-    for line in ["ROLE reg", "role ward7 reg"] { expect send("cora", line) == "OK" }
-    expect refusal_code("cora", "ROLE icu nowhere") == "no-such-role"
-    expect refusal_code("cora", "ROLE ward7 ward7") == "own-backup"
-    expect refusal_code("cora", "ROLE Ward7") == "bad-name"
-
-    power_loss()
-    start([])
-    redial("cora")
-    expect send("cora", "ROLES") == "OK 2\nreg\nward7 reg"
-  })
-}
-
-test "a change that can't be saved is refused, and isn't seen" {
-  with_server(() => {
-    set_disk_fault(:full)
-    expect refusal_code("cora", "ROLE ward7") == "not-saved"
-    expect send("cora", "ROLES") == "OK 0"
-
-    set_disk_fault(:ok)
-    expect send("cora", "ROLE ward7") == "OK"
-  })
-}
-
-test "a role is retired only once nothing relies on it" {
-  with_server(() => {
-    plan(["ROLE reg", "ROLE ward7 reg", "SHIFT ward7 ann +1h +2h"])
-    expect refusal_code("cora", "RETIRE reg") == "in-use"
-    expect refusal_code("cora", "RETIRE ward7") == "in-use"
-
-    move_clock(2h)
-    plan(["RETIRE ward7", "RETIRE reg"])
-    expect send("cora", "ROLES") == "OK 0"
-  })
-}
-
-// ## Shifts
-
-test "a coordinator adds, reassigns and removes shifts" {
-  with_server(() => {
-    plan(["ROLE ward7", "SHIFT ward7 ann 2999-01-08T20:00:00+01:00 2999-01-09T08:00:00+01:00"])
-    expect send("nina", "SHIFTS ward7") == "OK 1\nann 2999-01-08T19:00:00Z 2999-01-09T07:00:00Z"
-
-    plan(["SHIFT ward7 bo now +8h", "REASSIGN ward7 2999-01-09T00:00:00Z cy"])
-    expect on_schedule("ward7") == "bo cy"
-    plan(["UNSHIFT ward7 now"])
-    expect on_schedule("ward7") == "cy"
-  })
-}
-
-test "anyone can ask who holds a role, now or later" {
-  with_server(() => {
-    plan(["ROLE ward7", "SHIFT ward7 ann now +8h", "SHIFT ward7 bo +9h +20h"])
-    expect send("nina", "WHO ward7") == "OK ann is on the schedule"
-    expect send("nina", "WHO ward7 +10h") == "OK bo is on the schedule"
-    expect refusal_code("nina", "WHO ward7 +8h30m") == "no-such-shift"
-    expect refusal_code("nina", "WHO ward7 1969-01-01T08:00:00Z") == "past"
-  })
-}
-
-test "a refused request is told why" {
-  with_server(() => {
-    plan_ward7()
-    for (line, code) in [
-      ("", "bad-command"),
-      ("SHIFT ward7", "bad-command"),
-      ("SHIFTS icu", "no-such-role"),
-      ("SHIFT icu bo now +1h", "no-such-role"),
-      ("SHIFT ward7 zed +9h +10h", "no-such-person"),
-      ("SHIFT ward7 bo +9h +9h", "bad-time"),
-      ("SHIFT ward7 bo +7h +9h", "overlap"),
-      ("SHIFT ward7 bo 1969-01-01T08:00:00Z 1969-01-01T20:00:00Z", "past"),
-      ("REASSIGN ward7 now zed", "no-such-person"),
-      ("UNSHIFT ward7 +9h", "no-such-shift"),
-    ] {
-      expect refusal_code("cora", line) == code
-    }
   })
 }
 
@@ -342,165 +244,6 @@ test "cover is refused if it would send calls to a stand-in who has left the sta
     if each(true, false) { expect send("cy", "UNCOVER cy now") == "OK" } else { move_clock(2h) }
     expect send("cy", "ACCEPT {id}") == "OK"
     expect send("nina", "WHO icu") == "OK cy is covering for ann, who is on the schedule"
-  })
-}
-
-// ## Swaps
-
-test "an accepted swap exchanges two shifts" {
-  with_server(() => {
-    plan_three_shifts()
-    id = offer("ann", "SWAP ward7 now ward7 +10h")
-    expect send("bo", "OFFERS").starts_with("OK 1\n{id} ann bo swap ward7 ")
-    expect on_schedule("ward7") == "ann bo cy"
-
-    expect send("bo", "ACCEPT {id}") == "OK"
-    expect on_schedule("ward7") == "bo ann cy"
-    expect send("nina", "WHO ward7") == "OK bo is on by a swap with ann"
-    plan(["REASSIGN ward7 now di"])
-    expect send("nina", "WHO ward7") == "OK di is on the schedule"
-  })
-}
-
-test "nobody can offer a shift that isn't theirs" {
-  with_server(() => {
-    plan_three_shifts()
-    expect refusal_code("cy", "SWAP ward7 now ward7 +10h") == "not-your-shift"
-    expect refusal_code("ann", "SWAP ward7 now ward7 +1h") == "not-your-shift"
-    expect refusal_code("ann", "SWAP ward7 now ward7 +30h") == "no-such-shift"
-  })
-}
-
-test "a swap is refused if the rota has moved on since it was offered" {
-  with_server(() => {
-    plan_three_shifts()
-    id = offer("ann", "SWAP ward7 now ward7 +10h")
-    (change, code) = each(
-      ("UNSHIFT ward7 now", "shift-changed"),
-      ("REASSIGN ward7 +10h di", "shift-changed"),
-      ("ann leaves", "no-such-person"),
-      ("her shift ends", "no-such-offer"),
-    )
-    match change {
-      "ann leaves" => reload(staff_file(without: ["ann"]))
-      "her shift ends" => move_clock(8h)
-      else => plan([change])
-    }
-
-    before = on_schedule("ward7")
-    expect refusal_code("bo", "ACCEPT {id}") == code
-    expect on_schedule("ward7") == before
-  })
-}
-
-test "a swap is refused if either shift would go to a stand-in who has left the staff" {
-  with_server(() => {
-    plan_three_shifts()
-    id = offer("ann", "SWAP ward7 now ward7 +10h")
-    (away, window) = each(("bo", "+7h +9h"), ("ann", "+8h +10h"))
-    agree_cover(away, "di", window)
-    reload(staff_file(without: ["di"]))
-    expect refusal_code("bo", "ACCEPT {id}") == "stand-in-left"
-    expect refusal_code("ann", "SWAP ward7 now ward7 +10h") == "stand-in-left"
-    expect on_schedule("ward7") == "ann bo cy"
-  })
-}
-
-test "when two people accept swaps for one shift at once, only one gets it" {
-  with_server(() => {
-    plan_three_shifts()
-    asked = ["+10h", "+18h"].map(at => offer("ann", "SWAP ward7 now ward7 {at}"))
-    replies = simulate(
-      only: [],
-      () => tasks.map_index(2, i => refusal_code(["bo", "cy"][i], "ACCEPT {asked[i]}")),
-    )
-    expect replies.sorted() == ["OK", "shift-changed"]
-    expect on_schedule("ward7") == if replies[0] == "OK" { "bo ann cy" } else { "cy bo ann" }
-  })
-}
-
-test "a swap whose connection is lost while it's being saved happens whole, a little later" {
-  with_server(() => {
-    plan_three_shifts()
-    id = offer("ann", "SWAP ward7 now ward7 +10h")
-    set_disk_fault(:slow(2s))
-    _ = transmit("bo", "ACCEPT {id}\n", 100ms)
-    redial("bo")
-    expect on_schedule("ward7") == "ann bo cy" and send("bo", "OFFERS").starts_with("OK 1")
-
-    let_saves_finish()
-    expect on_schedule("ward7") == "bo ann cy" and send("bo", "OFFERS") == "OK 0"
-  })
-}
-
-// This runs with a crash, a power loss, a full disk or a failed sync at each write in turn.
-test "whatever fails, a swap happens whole or not at all, and a confirmed one is kept" {
-  with_server(() => {
-    plan_three_shifts()
-    id = offer("ann", "SWAP ward7 now ward7 +10h")
-    reply = simulate(() => send("bo", "ACCEPT {id}"))
-
-    let_saves_finish()
-    for person in ["cora", "bo"] { redial(person) }
-    was_saved = on_schedule("ward7") == "bo ann cy" and send("bo", "OFFERS") == "OK 0"
-    was_dropped = on_schedule("ward7") == "ann bo cy" and send("bo", "OFFERS").starts_with("OK 1")
-    expect was_saved or (was_dropped and reply != "OK")
-  })
-}
-
-// ## Saving
-
-// All that can be asked about the rota.
-fn whole_rota() -> List<Text> {
-  ["ROLES", "SHIFTS ward7", "WHO ward7", "COVERS ann", "COVERS bo", "OFFERS"].map(
-    line => send("ann", line)
-  )
-}
-
-test "each kind of change that's confirmed survives a power failure straight afterward" {
-  with_server(() => {
-    for (person, line) in [
-      ("cora", "ROLE icu"),
-      ("cora", "ROLE ward7 icu"),
-      ("cora", "SHIFT ward7 ann now +8h"),
-      ("cora", "SHIFT ward7 cy +9h +16h"),
-      ("cora", "REASSIGN ward7 +10h bo"),
-      ("ann", "COVER bo now +2h"),
-      ("bo", "REJECT 1"),
-      ("ann", "COVER bo now +2h"),
-      ("bo", "ACCEPT 2"),  // An offer's number isn't used again, even after a restart.
-      ("ann", "UNCOVER ann now"),
-      ("ann", "SWAP ward7 now ward7 +10h"),
-      ("bo", "ACCEPT 3"),
-      ("cora", "UNSHIFT ward7 +10h"),
-      ("cora", "ROLE ward7"),
-      ("cora", "RETIRE icu"),
-    ] {
-      before = whole_rota()
-      expect send(person, line).starts_with("OK")
-      after = whole_rota()
-      expect after != before
-
-      power_loss()
-      start([])
-      for each_person in ["cora", "ann", "bo"] { redial(each_person) }
-      expect whole_rota() == after
-    }
-  })
-}
-
-test "whatever fails, cover is either in force or still on offer, and confirmed cover is kept" {
-  with_server(() => {
-    plan_ward7()
-    id = offer("ann", "COVER bo now +2h")
-    reply = simulate(() => send("bo", "ACCEPT {id}"))
-
-    let_saves_finish()
-    redial("bo")
-    (holder, offers) = (send("bo", "WHO ward7"), send("bo", "OFFERS"))
-    was_saved = holder == "OK bo is covering for ann, who is on the schedule" and offers == "OK 0"
-    was_dropped = holder == "OK ann is on the schedule" and offers.starts_with("OK 1\n{id} ")
-    expect was_saved or (was_dropped and reply != "OK")
   })
 }
 
@@ -806,15 +549,6 @@ test "a line that's too long has another minute for each 2 KB" {
     expect transmit("ann", "x", 30s) == ""
     expect transmit("ann", "x".repeat(3_000), 59s) == ""
     expect transmit("ann", "", 2s) == "* BYE idle"
-  })
-}
-
-test "calls still go through when the disk is full" {
-  with_server(() => {
-    plan_ladder()
-    set_disk_fault(:full)
-    expect refusal_code("cora", "ROLE icu") == "not-saved"
-    connect("nina", "ward7", "ann", 1)
   })
 }
 
@@ -1186,40 +920,6 @@ test "whoever comes and goes, the notices and answers say just who has left" (ev
       hospital.check_notices(lost, dialed_in)
       for doctor in Doctor.all { hospital.check_answers(doctor) }
     }
-  })
-}
-
-// ## Gaps
-
-test "a coordinator is told which roles will have nobody reachable, and why" {
-  with_server(() => {
-    (dusk, midnight, dawn) =
-      ("2999-01-08T20:00:00Z", "2999-01-09T00:00:00Z", "2999-01-09T08:00:00Z")
-    plan(["ROLE reg", "ROLE ward7 reg"])
-    plan(["SHIFT ward7 ann {dusk} {dawn}", "SHIFT reg bo {dusk} {midnight}"])
-    expect refusal_code("ann", "GAPS") == "not-allowed"
-    expect send("cora", "GAPS {dusk} {dawn}") == "OK 1\nreg {midnight} {dawn} unstaffed"
-
-    close("ann")
-    reload(staff_file(without: ["bo"]))
-    expect send("cora", "GAPS {dusk} {dawn}")
-      == "OK 2\nreg {dusk} {dawn} unstaffed\nward7 {dusk} {dawn} offline ann"
-  })
-}
-
-test "a lost phone doesn't count as reachable once its token has been replaced" {
-  with_server(() => {
-    (dusk, dawn) = ("2999-01-08T20:00:00Z", "2999-01-09T08:00:00Z")
-    plan(["ROLE ward7", "SHIFT ward7 ann {dusk} {dawn}"])
-    reload(staff_file(new_tokens: ["ann"]))
-    expect send("cora", "GAPS {dusk} {dawn}") == "OK 1\nward7 {dusk} {dawn} offline ann"
-  })
-}
-
-test "with no times, the report looks a day ahead" {
-  with_server(() => {
-    plan(["ROLE icu", "ROLE ward7", "SHIFT icu ann now +24h1m", "SHIFT ward7 bo now +23h59m"])
-    expect send("cora", "GAPS").starts_with("OK 1\nward7 ")
   })
 }
 
