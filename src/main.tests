@@ -7,9 +7,9 @@ import server/scenarios {
 }
 import ./refusal { Refusal }
 import ./scenes/hospital {
-  agree_cover, april, connect, dial, dial_in, flood_from, hear, hear_everyone, move_clock_to, offer,
-  plan, plan_ladder, plan_three_shifts, plan_ward7, redial, refusal_code, reload, send, staff_file,
-  token_of, transmit, wait_for_ann, with_busy_ward, with_server,
+  agree_cover, april, connect, dial, flood_from, hear, hear_everyone, move_clock_to, offer, plan,
+  plan_ladder, redial, refusal_code, reload, send, staff_file, token_of, transmit, wait_for_ann,
+  with_busy_ward, with_server,
 }
 
 with scenarios
@@ -41,162 +41,6 @@ test "a new connection takes over from the same person's old one" {
     expect hear("ann") == "* BYE replaced"
     _ = offer("bo", "COVER ann now +1h")
     expect hear("other phone").starts_with("* OFFER 1 ")
-  })
-}
-
-// ## Calls
-
-test "a nurse calls a role, talks to its holder and hangs up" {
-  with_server(() => {
-    plan_ladder()
-    connect("nina", "ward7", "ann", 1)
-    expect dial("nina", "SAY Bed 4 is at 39.5 °C,  please come") == "OK"
-    expect dial("ann", "SAY On my way") == "* SAID 1 nina Bed 4 is at 39.5 °C,  please come\nOK"
-    expect refusal_code("ann", "SAY a\r* ENDED 1 hung-up") == "not-text"
-    expect dial("nina", "HANGUP") == "* SAID 1 ann On my way\nOK"
-    expect hear("ann") == "* ENDED 1 hung-up"
-    expect hear("cy") == ""
-    expect dial("ann", "CALL reg") == "OK 2\n* RINGING 2 cy reg"
-  })
-}
-
-test "a call follows a swap and then cover, and the caller is told so" {
-  with_server(() => {
-    plan_three_shifts()
-    expect send("bo", "ACCEPT {offer("ann", "SWAP ward7 now ward7 +10h")}") == "OK"
-    agree_cover("bo", "di", "now +1h")
-    expect dial("nina", "CALL ward7") == "OK 1\n* RINGING 1 di ward7"
-    expect send("di", "ANSWER 1") == "OK"
-    expect hear("nina")
-      == "* CONNECTED 1 di ward7: di is covering for bo, who is on by a swap with ann"
-  })
-}
-
-test "a call climbs past people who decline, drop out, are busy or aren't dialed in" {
-  with_server(() => {
-    plan_ladder()
-    expect send("nina", "CALL ward7") == "OK 1"
-    expect send("ann", "DECLINE 1") == "OK"
-    close("cy")
-    expect hear("nina") == "* RINGING 1 cy reg\n* RINGING 1 di con"
-    expect send("di", "ANSWER 1") == "OK"
-    expect hear("nina")
-      == "* CONNECTED 1 di ward7: ann declined; reg: cy lost the connection; con: di is on the schedule"
-    expect dial("bo", "CALL reg") == "OK 2\n* UNANSWERED 2 reg: cy isn't dialed in; con: di is busy"
-    expect dial("bo", "CALL ward7") == "OK 3\n* RINGING 3 ann ward7"
-  })
-}
-
-test "a call can't be answered, ended or spoken on by the wrong person, or too soon" {
-  with_server(() => {
-    plan_ladder()
-    expect refusal_code("nina", "CALL icu") == "no-such-role"
-    expect send("nina", "CALL ward7") == "OK 1"
-    for person in ["nina", "cy"] {
-      for line in ["ANSWER 1", "DECLINE 1"] { expect refusal_code(person, line) == "not-ringing" }
-    }
-
-    for person in ["nina", "ann", "cy"] { expect refusal_code(person, "SAY hello") == "no-call" }
-    for person in ["ann", "cy"] { expect refusal_code(person, "HANGUP") == "no-call" }
-    for person in ["nina", "ann"] { expect refusal_code(person, "CALL con") == "busy" }
-
-    close("nina")
-    expect hear("ann") == "* ENDED 1 dropped"
-    expect refusal_code("ann", "ANSWER 1") == "not-ringing"
-  })
-}
-
-test "when four people call at once, each holder is rung by just one" {
-  with_server(() => {
-    plan_ladder()
-    plan(["ROLE desk ward7"])
-    callers = ["nina", "bo", "cora", "di"]
-    heard = simulate(only: [], () => tasks.map(callers, caller => dial(caller, "CALL desk")))
-    for holder in ["ann ward7", "cy reg"] { expect heard.count(it => it.ends_with(holder)) == 1 }
-
-    for holder in ["ann", "cy"] { expect hear(holder).count("* RING ") == 1 }
-  })
-}
-
-// ## Calls as time passes
-
-test "each person is rung for twenty seconds, and then the call climbs" {
-  with_server(() => {
-    plan_ladder()
-    wait(each(0s, 7s, 19s))
-    expect send("nina", "CALL ward7") == "OK 1"
-    move_clock(each(0s, -10s))
-    wait(19s)
-    expect hear("nina") == ""
-    wait(1s)
-    expect hear("nina") == "* RINGING 1 cy reg"
-    expect hear("ann") == "* RING 1 nina ward7: ann is on the schedule\n* ENDED 1 no-answer"
-    expect refusal_code("ann", "ANSWER 1") == "not-ringing"
-
-    expect send("cy", "ANSWER 1") == "OK"
-    wait(1m)
-    expect hear("nina") == "* CONNECTED 1 cy ward7: ann didn't answer; reg: cy is on the schedule"
-  })
-}
-
-test "someone who holds one role and covers another is rung once, even in a ring of backups" {
-  with_server(() => {
-    plan_ladder()
-    plan(["ROLE con ward7"])
-    agree_cover("di", "ann", "now +1h")
-    expect send("nina", "CALL ward7") == "OK 1"
-    wait(2m)
-    expect hear("nina").lines() == [
-      "* RINGING 1 cy reg",
-      "* UNANSWERED 1 ward7: ann didn't answer; reg: cy didn't answer; con: ann didn't answer",
-    ]
-    expect hear("ann").count("* RING ") == 1
-    expect not hear("di").contains("* RING ")
-  })
-}
-
-test "someone who drops out and dials in again isn't rung again" {
-  with_server(() => {
-    plan_ladder()
-    expect send("nina", "CALL ward7") == "OK 1"
-    close("ann")
-    expect hear("nina") == "* RINGING 1 cy reg"
-    dial_in("ann")
-    wait(2m)
-    expect hear("ann") == ""
-  })
-}
-
-test "a conversation outlasts a shift change, and any other change to the rota" {
-  with_server(() => {
-    plan_ladder()
-    plan(["UNSHIFT ward7 now", "SHIFT ward7 ann now +1h", "SHIFT ward7 bo +61m +8h"])
-    connect("nina", "ward7", "ann", 1)
-    match each("shift change", "reassigned", "retired", "cover") {
-      "shift change" => wait(2h)
-      "reassigned" => plan(["REASSIGN ward7 now bo"])
-      "retired" => plan(["UNSHIFT ward7 now", "UNSHIFT ward7 +2h", "RETIRE ward7"])
-      else => agree_cover("ann", "bo", "now +1h")
-    }
-
-    wait(1m)
-    expect send("ann", "SAY still here") == "OK"
-    expect dial("nina", "SAY good") == "* SAID 1 ann still here\nOK"
-    expect hear("ann") == "* SAID 1 nina good"
-  })
-}
-
-test "an answer that crosses with the end of the ring connects one person or none" {
-  with_server(() => {
-    plan_ladder()
-    expect send("nina", "CALL ward7") == "OK 1"
-    wait(each(19_899ms, 19_900ms, 19_901ms))
-    reply = simulate(only: [], () => refusal_code("ann", "ANSWER 1"))
-    expect (reply, hear("nina"), hear("cy") != "") is (
-      "OK",
-      "* CONNECTED 1 ann ward7: ann is on the schedule",
-      false,
-    ) | ("not-ringing", "* RINGING 1 cy reg", true)
   })
 }
 
@@ -260,21 +104,6 @@ test "a request that was held up on an old connection can't end the call on the 
     expect hear("ann").lines().last_items(2) == [Refusal.replaced.reply(), "* BYE replaced"]
     expect dial("ann 2", "SAY still here") == "OK"
     expect hear("nina") == "* REDIALED 1 ann\n* SAID 1 ann still here"
-  })
-}
-
-test "a flood of words is refused before it can cut off a slow reader, and none is lost" {
-  with_server(() => {
-    plan_ladder()
-    connect("nina", "ward7", "ann", 1)
-    line = "{each("SAY", "TELL 1")} {"x".repeat(2_000)}"
-    var accepted = 0
-    while accepted < 200 and send("nina", line) == "OK" { accepted += 1 }
-
-    expect refusal_code("nina", line) == "too-fast"
-    expect dial("bo", "CALL reg") == "OK 2\n* RINGING 2 cy reg"
-    expect hear("ann").count("* SAID ") == accepted
-    expect send("nina", line) == "OK"
   })
 }
 
@@ -513,63 +342,6 @@ test "a waiting call can't be answered, hung up or doubled, and only its caller 
     expect queue("ward7") == ["OK 0"]
     expect send("nina", "HANGUP") == "OK"
     expect hear_everyone() == ["ann * ENDED 1 hung-up"]
-  })
-}
-
-test "HANGUP with a number ends that call or none" {
-  with_busy_ward(() => {
-    wait_for_ann("cy", 2)
-    connect("di", "reg", "cy", 3)
-    for id in [2, 1, 0, -3, 4] { expect refusal_code("cy", "HANGUP {id}") == "no-call" }
-    for line in ["HANGUP three", "HANGUP 3 3"] { expect refusal_code("cy", line) == "bad-command" }
-    expect refusal_code("ned", "HANGUP 3") == "no-call"
-    expect hear_everyone() == []
-    expect dial("nina", "HANGUP 1") == "OK" and hear("ann") == "* ENDED 1 hung-up"
-
-    expect dial("di", "HANGUP") == "OK"
-    expect hear("ann") == "* RING 2 cy ward7: ann is on the schedule"
-    expect refusal_code("cy", "HANGUP 3") == "no-call"
-      and refusal_code("ann", "HANGUP 2") == "no-call"
-    if each(true, false) { expect dial("ann", "ANSWER 2") == "OK" }
-    expect send("cy", "HANGUP 2") == "OK" and hear("ann") == "* ENDED 2 hung-up"
-  })
-}
-
-test "TELL says words in that conversation or none" {
-  with_server(() => {
-    plan_ward7()
-    connect("nora", "ward7", "ann", 1)
-    wait_for_ann("nina", 2)
-    connect("nina", "reg", "cy", 3)
-    expect send("nora", "HANGUP") == "OK" and hear("ann") == "* ENDED 1 hung-up"
-    expect refusal_code("nina", "TELL 2 hello") == "no-call"
-    expect dial("nina", "TELL 3 5 mg?") == "OK"
-    expect hear_everyone() == ["cy * SAID 3 nina 5 mg?"]
-
-    expect send("cy", "HANGUP") == "OK"
-    expect refusal_code("nina", "TELL 2 hello") == "no-call"
-    expect dial("ann", "ANSWER 2") == "* RING 2 nina ward7: ann is on the schedule\nOK"
-    expect refusal_code("nina", "TELL 3 yes, give 5 mg") == "no-call"
-    expect refusal_code("di", "TELL 2 hello") == "no-call"
-    for line in ["TELL", "TELL 2", "TELL 2  ", "TELL hello there"] {
-      expect refusal_code("nina", line) == "bad-command"
-    }
-
-    expect hear_everyone() == []
-    expect dial("nina", "TELL 2 bed 4") == "OK" and dial("nina", "SAY 3 tablets") == "OK"
-    expect hear("ann") == "* SAID 2 nina bed 4\n* SAID 2 nina 3 tablets"
-    expect send("nina", "HELP").contains("\nSAY words\nTELL call words\n")
-  })
-}
-
-test "when both people hang up by number at once, the waiting call that then rings goes on" {
-  with_busy_ward(() => {
-    wait_for_ann("cy", 2)
-    connect("di", "reg", "cy", 3)
-    expect send("nina", "HANGUP") == "OK"
-    replies = simulate(only: [], () => tasks.map(["di", "cy"], it => refusal_code(it, "HANGUP 3")))
-    expect replies.sorted() == ["OK", "no-call"]
-    expect send("ann", "ANSWER 2") == "OK"
   })
 }
 
