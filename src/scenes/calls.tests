@@ -2,8 +2,8 @@
 import tasks
 import server/scenarios { close, move_clock, wait }
 import ./hospital {
-  agree_cover, dial, dial_in, hear, offer, plan, plan_ladder, plan_three_shifts, refusal_code, send,
-  with_server,
+  agree_cover, dial, dial_in, hear, hear_everyone, offer, plan, plan_ladder, plan_three_shifts,
+  plan_ward7, refusal_code, ring, send, with_server,
 }
 
 with scenarios
@@ -63,6 +63,31 @@ test "when four people call at once, each holder is rung by just one" {
     for holder in ["ann ward7", "cy reg"] { expect heard.count(it => it.ends_with(holder)) == 1 }
 
     for holder in ["ann", "cy"] { expect hear(holder).count("* RING ") == 1 }
+  })
+}
+
+test "a call passes its own caller, and has nowhere to climb once ROLE has removed the backup" {
+  with_server(() => {
+    plan_ward7()
+    expect send("ann", "CALL ward7") == "OK 1"
+    expect hear("cy") == "* RING 1 ann ward7: ann is the caller; reg: cy is on the schedule"
+    expect send("ann", "HANGUP") == "OK"
+
+    plan(["ROLE ward7"])
+    expect send("cora", "ROLES") == "OK 2\nreg\nward7"
+    expect dial("ann", "CALL ward7") == "OK 2\n* UNANSWERED 2 ward7: ann is the caller"
+  })
+}
+
+test "REASSIGN tells nobody, and a phone that was ringing can still be answered" {
+  with_server(() => {
+    plan_ward7()
+    ring("nina", "ward7", "ann", 1)
+    expect dial("cora", "REASSIGN ward7 now di") == "OK"
+    expect hear_everyone() == []
+    ring("nora", "ward7", "di", 2)
+    expect dial("ann", "ANSWER 1") == "OK"
+    expect hear("nina") == "* CONNECTED 1 ann ward7: ann is on the schedule"
   })
 }
 

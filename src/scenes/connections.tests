@@ -4,8 +4,8 @@ import sha256
 import server/scenarios { set_disk_fault, wait, write_bytes }
 import ../refusal { Refusal }
 import ./hospital {
-  connect, dial, hear, offer, plan_ladder, refusal_code, reload, send, staff_file, token_of,
-  transmit, wait_for_ann, with_busy_ward, with_server,
+  connect, dial, hear, offer, plan_ladder, plan_ward7, refusal_code, reload, send, staff_file,
+  token_of, transmit, wait_for_ann, with_busy_ward, with_server,
 }
 
 with scenarios
@@ -28,6 +28,17 @@ test "a token that's short enough to guess doesn't work, even if its hash is in 
     reload(staff_file() + "zed 1 sha256:{hash}\n")
     _ = offer("ann", "COVER zed now +1h")  // The file has loaded.
     expect refusal_code("zed", "HELLO 123456789012345") == "not-signed-in"
+  })
+}
+
+test "a stranger's first line can't be too long or too late, but staff may be silent" {
+  with_server(() => {
+    plan_ward7()
+    expect dial("long", "x".repeat(3_000)) == "* BYE too-long"
+    expect transmit("late", "", 29s) == ""
+    farewell = write_bytes("late", "", 2s)
+    expect farewell.bytes() == "* BYE idle\n" and farewell.is_closed()
+    expect dial("ann", "WHO ward7") == "OK ann is on the schedule"
   })
 }
 

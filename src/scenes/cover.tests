@@ -127,3 +127,18 @@ test "cover is refused if it would send calls to a stand-in who has left the sta
     expect send("nina", "WHO icu") == "OK cy is covering for ann, who is on the schedule"
   })
 }
+
+test "the 101st cover is refused when it's accepted, and its offer stays open" {
+  with_server(() => {
+    for year in 2100..2200 {
+      agree_cover("ann", "di", "{year}-01-01T00:00:00Z {year}-01-02T00:00:00Z")
+    }
+
+    window = "2999-01-08T08:00:00Z 2999-01-08T09:00:00Z"
+    expect send("ann", "COVER di {window}") == "OK 101"
+    expect send("di", "ACCEPT 101") == "ERR too-many there's no room for another"
+    expect send("di", "OFFERS") == "OK 1\n101 ann di cover {window}"
+    expect send("ann", "UNCOVER ann 2100-01-01T00:00:00Z") == "OK"
+    expect send("di", "ACCEPT 101") == "OK"
+  })
+}

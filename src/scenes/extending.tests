@@ -1,6 +1,6 @@
 // A coordinator's moving the end of a cover later, with `EXTEND`.
 import tasks
-import server/scenarios { power_loss, set_disk_fault, start, wait }
+import server/scenarios { close, power_loss, set_disk_fault, start, wait }
 import ./hospital {
   agree_cover, connect, dial, hear, hear_everyone, let_saves_finish, move_clock_to, offer, plan,
   plan_ward7, redial, refusal_code, reload, send, staff_file, token_of, transmit, with_server,
@@ -153,6 +153,18 @@ test "a coordinator who extends their own cover gets just the reply" {
     _ = hear("cora")
     expect dial("cora", "EXTEND cora {t1} {t3}") == "OK"
     expect hear_everyone() == ["di * EXTENDED cora di {t1} {t3}"]
+  })
+}
+
+test "a stand-in who isn't dialed in misses EXTENDED, and can look the cover up" {
+  with_server(() => {
+    agree_cover("ann", "di", "{t0} {t1}")
+    _ = hear("ann")
+    close("di")
+    expect dial("cora", "EXTEND ann {t0} {t2}") == "OK"
+    expect hear("ann") == "* EXTENDED ann di {t0} {t2}"
+    expect dial("di", "HELLO {token_of("di")}") == "OK di"
+    expect dial("di", "COVERS ann") == "OK 1\ndi {t0} {t2}"
   })
 }
 

@@ -46,6 +46,14 @@ pub fn with_server(options: List<Text> = [], scenario: fn()) {
   )
 }
 
+// Starts another server. Returns its exit code, or none if it's listening a second later.
+pub fn launch(options: Str = "", port: Int = 8090) -> Int? {
+  server = scenarios.start_command("--listen 127.0.0.1:{port} --staff staff {options}".trim_end())
+  code = server.wait_for_exit(1s)
+  expect server.stdout().starts_with("listening ") == (code is none)
+  code
+}
+
 // A change whose connection was lost may still be on its way to a slow disk.
 pub fn let_saves_finish() { wait(10s) }
 

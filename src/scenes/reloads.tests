@@ -179,6 +179,21 @@ test "a call doesn't climb if the same reload cuts off its caller" {
   })
 }
 
+test "the calls that were ringing people whom a reload cuts off move on, lowest number first" {
+  with_server(() => {
+    plan_ladder()
+    redial_in_either_order("ann", "cy")
+    ring("nina", "reg", "cy", 1)
+    ring("nora", "ward7", "ann", 2)
+    reload(staff_file(new_tokens: ["ann", "cy"]))
+    expect hear_everyone(except: ["ann", "cy"]) == [
+      "nina * RINGING 1 di con",
+      "nora * UNANSWERED 2 ward7: ann lost the connection; reg: cy isn't dialed in; con: di is busy",
+      "di * RING 1 nina reg: cy lost the connection; con: di is on the schedule",
+    ]
+  })
+}
+
 type Member = cora | nina | nora | ann | cy | di
 type Post = ward7 | reg | con
 data Attempt { caller: Member, post: Post, is_routine: Bool, is_answered: Bool }

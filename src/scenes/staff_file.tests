@@ -1,8 +1,8 @@
 // Which staff files are refused, at the start or at a reload, and what's logged.
-import server/scenarios { send_sigterm, start, wait, write_file }
+import server/scenarios { send_sigterm, start, write_file }
 import ./hospital {
-  agree_cover, connect, dial, hear, hear_everyone, plan_ladder, redial, refusal_code, reload, send,
-  staff_file, token_of, with_server,
+  agree_cover, connect, dial, hear, hear_everyone, launch, plan_ladder, redial, refusal_code,
+  reload, send, staff_file, token_of, with_server,
 }
 
 with scenarios
@@ -17,9 +17,7 @@ test "the server won't start on a faulty staff file, and names the line but no t
     )
     write_file("staff", "# The staff\nann 1 {token_of("ann")}\n{line}\n")
     since = scenarios.checkpoint()
-    _ = scenarios.start_command("--listen 127.0.0.1:8090 --staff staff")
-    wait(1s)
-    expect since.exit_codes() == [2]
+    expect launch() == 2
     expect since.was_logged("line 3 {fault}")
     expect since.places_reached("the-secret").is_empty()
   })
@@ -39,9 +37,7 @@ test "a staff file that isn't UTF-8 is refused at its first faulty line" {
 
     send_sigterm()
     stopped = scenarios.checkpoint()
-    _ = scenarios.start_command("--listen 127.0.0.1:8090 --staff staff")
-    wait(1s)
-    expect stopped.exit_codes() == [2] and stopped.was_logged(fault)
+    expect launch() == 2 and stopped.was_logged(fault)
     expect since.places_reached("caf").is_empty()
 
     write_file("staff", staff_file() + "# café\n")

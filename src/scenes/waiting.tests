@@ -3,7 +3,8 @@ import tasks
 import server/scenarios { close, move_clock, send_sigterm, set_disk_fault, start, wait }
 import ./hospital {
   agree_cover, april, connect, dial, flood_from, hear, hear_everyone, move_clock_to, offer, plan,
-  redial, refusal_code, send, token_of, transmit, wait_for_ann, with_busy_ward,
+  plan_ward7, redial, refusal_code, send, token_of, transmit, wait_for_ann, with_busy_ward,
+  with_server,
 }
 
 with scenarios
@@ -282,5 +283,26 @@ test "a waiting call stays as it is while its caller is in another, even past it
     wait(11m)
     expect hear_everyone() == []
     expect dial("nora", "HANGUP") == "OK\n* RINGING 2 cy reg"
+  })
+}
+
+test "a call whose ring has just ended moves before one that's waiting, even if it's later" {
+  with_server(() => {
+    plan_ward7()
+    plan(["ROLE reg ward7"])
+    connect("ann", "reg", "cy", 1)
+    wait_for_ann("nina", 2)
+    wait_for_ann("nora", 3)
+    expect dial("di", "WAIT reg") == "OK 4\n* WAITING 4 cy reg"
+    expect dial("ann", "HANGUP") == "OK\n* RING 2 nina ward7: ann is on the schedule"
+    expect hear("cy").ends_with("* RING 4 di reg: cy is on the schedule")
+    _ = hear_everyone()
+
+    wait(20s)
+    expect hear("ann")
+      == "* ENDED 2 no-answer\n* RING 4 di reg: cy didn't answer; ward7: ann is on the schedule"
+    expect hear("nina") == "* WAITING 2 cy reg\n* RINGING 2 cy reg"
+    expect hear("nora") == ""
+    expect queue("ward7") == ["OK 1", "3 nora"]
   })
 }
