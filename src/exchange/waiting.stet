@@ -1,87 +1,6 @@
 // Routine calls, which wait for a busy holder where any other call would climb past them.
 part of exchange
 
-// Returns the role's holder, if the call could ring them once they were free.
-spec fn Exchange.in_reach(self, search: Search, role: RoleName, present: Present) -> Person? {
-  person = (try present.rota.holder(role, present.now)).person
-  if @phones.is_connected(person)
-      and not present.leaving.has(person)
-      and person != search.caller
-      and not search.has_rung(person) {
-    person
-  } else {
-    none
-  }
-}
-
-// Whether the call waits for the holder of the lowest role that's in its reach.
-spec fn Exchange.has_right_stop(self, wait: Wait, present: Present) -> Bool {
-  ladder = wait.search.ladder
-  @in_reach(wait.search, wait.stop.role, present) == wait.stop.person and any at in 0..ladder.size {
-    ladder[at] == wait.stop.role
-      and every below in 0..at { @in_reach(wait.search, ladder[below], present) is none }
-  }
-}
-
-// Whether the call has time left, and the person that it waits for isn't free.
-spec fn Exchange.has_cause_to_wait(self, wait: Wait, present: Present) -> Bool {
-  present.steady < wait.patience.until
-    and (@engaged.has(wait.stop.person) or @phones.is_backed_up(wait.stop.person))
-}
-
-// Whether the call has been routed, or else is a routine one that has rightly begun to wait.
-spec fn Exchange.has_gone_on(
-  self,
-  earlier: Exchange,
-  id: CallId,
-  caller: Person,
-  ladder: [RoleName],
-  patience: Patience?,
-  present: Present,
-) -> Bool {
-  if @line.calls.get(caller) is some(wait) and wait.id == id {
-    patience == wait.patience
-      and wait.search.ladder == ladder
-      and @has_cause_to_wait(wait, present)
-      and @has_right_stop(wait, present)
-  } else {
-    @has_routed(earlier, id, caller, ladder, present)
-      and if @calls.get(id) is some(call) { call.patience == patience }
-  }
-}
-
-// Whether this person's waiting call, if they have one, is where it should be. That takes a
-// confirmed stop on trust.
-pub spec fn Exchange.has_no_move(self, caller: Person, present: Present) -> Bool {
-  if @line.calls.get(caller) is some(wait) and not @engaged.has(caller) {
-    @has_cause_to_wait(wait, present)
-      and (@line.is_confirmed(caller) or @has_right_stop(wait, present))
-  }
-}
-
-spec fn Exchange.trusts_only_right_stops(self, present: Present) -> Bool {
-  every caller: Person {
-    if @line.is_confirmed(caller) and @line.calls.get(caller) is some(wait) {
-      @has_right_stop(wait, present)
-    }
-  }
-}
-
-spec fn Exchange.frees_nobody(self, earlier: Exchange) -> Bool {
-  every person: Person {
-    (if earlier.engaged.has(person) { @engaged.has(person) })
-      and @phones.outbox_of(person).size >= earlier.phones.outbox_of(person).size
-  }
-}
-
-spec fn Exchange.keeps_line_but(self, earlier: Exchange, caller: Person) -> Bool {
-  every other: Person {
-    other == caller
-      or (identical(@line.calls.get(other), earlier.line.calls.get(other))
-        and @line.is_confirmed(other) == earlier.line.is_confirmed(other))
-  }
-}
-
 // Sends a call on its way, starting from the role that was called.
 fn Exchange.route(
   edit self,

@@ -1,8 +1,8 @@
 // Plays random nights on the exchange and on a plain model of the rules, and compares every reply,
 // notice and queue.
 import random
-import ./helpers { hour, hours, staff_of }
-import ./schedule { Shift }
+import ../helpers { hour, hours, staff_of }
+import ../schedule { Shift }
 
 const people: List<Person> = ["ann", "bo", "cy", "di", "ed", "flo", "gus"]
 const posts: List<RoleName> = ["ward", "icu", "reg"]  // a ring of backups
