@@ -1,6 +1,7 @@
 // The state that isn't saved: who is dialed in, and their calls. It reads the rota only to choose
-// whom to ring, so nothing in the rota can affect a call that has been answered.
-part exchange/sessions, exchange/vocabulary, exchange/waiting
+// whom to ring, so nothing in the rota can affect a call that has been answered. This file has the
+// state and the rules that it always keeps, and its parts have the ways in which it changes.
+part exchange/actions, exchange/routing, exchange/sessions, exchange/vocabulary, exchange/waiting
 
 import shared_state { SharedState, Table, Tx, Visitor }
 import server/listener
@@ -13,18 +14,6 @@ import ./refusal { Refusal }
 import ./rota { database, Edition, Rota }
 import ./search { Miss, Search, Stop }
 import ./staff { Staff }
-
-// What a person does with their phone.
-pub type Action =
-  | call(RoleName)
-  | wait(RoleName)
-  | cancel(CallId)
-  | answer(CallId)
-  | decline(CallId)
-  | say(named: CallId?, words: Text)
-  | hang_up(named: CallId?)
-
-pub fn Action.may_free_someone(self) -> Bool { self is :decline(_) | :hang_up(_) }
 
 // All that the exchange knows of the world outside it. Rings are timed by the steady clock, so
 // setting the date can't make one last for hours.
@@ -153,233 +142,11 @@ pub fn new(ring_time: Duration, wait_time: Duration) -> SharedState<Exchange> {
   shared_state.new(Exchange { ring_time, wait_time }, Exchange.visit_tables)
 }
 
-// ## Calls
+fn Exchange.is_ringing(self, person: Person, id: CallId) -> Bool {
+  claim result
+    == (@engaged.get(person) == id and @phones.has_rung(id, person) and @conversation(id) is none)
 
-// Returns the reply.
-pub fn Exchange.act(
-  edit self,
-  edit tx: Tx,
-  session: Session,
-  action: Action,
-  present: Present,
-) -> Text {
-  // **Nobody jumps the line.** The calls in it have all had their turns before a new one is placed.
-  proved require if action is :wait(_) {
-    every caller: Person { @has_no_move(caller, present) }
-  }
-
-  // The only action that ends a conversation is hanging up on one's own.
-  claim every id: CallId {
-    @keeps(old self, id)
-      or (action is :hang_up(_)
-        and (old @phones).is_current(session)
-        and (old @calls).get(id) is some(call)
-        and call.is_with(session.person))
-  }
-
-  // **Never the wrong call.** Hanging up by number touches no other call, even one that's waiting.
-  claim if action is :hang_up(some(id)) {
-    @keeps_all_but(old self, id) and identical(@line, old @line)
-  }
-
-  // It works just on the call that one is in, unless that's still ringing one's own phone.
-  claim if action is :hang_up(some(id)) {
-    succeeds
-        == ((old @phones).is_current(session)
-          and (old @engaged).get(session.person) == id
-          and not (old self).is_ringing(session.person, id))
-      and if succeeds { not @calls.has(id) } else { identical(self, old self) }
-  }
-
-  // Anyone who's free can call any role, and the call starts on that role's ladder.
-  claim if action is :call(role) {
-    succeeds
-      == ((old @phones).is_current(session)
-        and present.rota.schedule.roles.has(role)
-        and not (old @engaged).has(session.person))
-  }
-
-  claim if succeeds and action is :call(role) {
-    @has_routed(
-      old self,
-      CallId(@calls_made),
-      session.person,
-      present.rota.schedule.ladder(role),
-      present,
-    )
-  }
-
-  // They can place a routine call too, unless they already have one waiting.
-  claim if action is :wait(role) {
-    succeeds
-      == ((old @phones).is_current(session)
-        and present.rota.schedule.roles.has(role)
-        and not (old @engaged).has(session.person)
-        and not (old @line).calls.has(session.person))
-  }
-
-  claim if succeeds and action is :wait(role) {
-    @has_gone_on(
-      old self,
-      CallId(@calls_made),
-      session.person,
-      present.rota.schedule.ladder(role),
-      Patience { placed: present.now, until: present.steady + @wait_time },
-      present,
-    )
-  }
-
-  // Whoever is being rung can answer or decline, and nobody else can.
-  claim if action is :answer(id) | :decline(id) {
-    succeeds == ((old @phones).is_current(session) and (old self).is_ringing(session.person, id))
-  }
-
-  claim if succeeds and action is :decline(id) { @has_climbed(old self, id, present) }
-  claim if succeeds and action is :answer(id) {
-    (old @calls).get(id) is some(call)
-      and identical(@conversation(id), some(Call { ..call, stage: :talking }))
-      and @phones.told
-        == (old @phones).told
-          + [(call.search.caller, Notice.connected(id, session.person, call.why))]
-  }
-
-  claim if succeeds and action is :say(_, words) { @has_relayed(old self, session.person, words) }
-
-  // **Never the wrong doctor.** Words get through just if one is in a conversation, it's the one
-  // that they name, if any, and the other person isn't behind. Otherwise nobody gets anything.
-  claim if action is :say(named, _) {
-    succeeds
-        == ((old @phones).is_current(session)
-          and (old @engaged).get(session.person) is some(id)
-          and (named is none or named == id)
-          and (old self).conversation(id) is some(call)
-          and not (old @phones).is_backed_up(call.other_than(session.person)))
-      and (succeeds or identical(self, old self))
-  }
-
-  // A request can be held up behind notices, and by then may be about a call that's long over.
-  if not @phones.is_current(session) { fail Refusal.replaced }
-  me = session.person
-  match action {
-    :call(role) => return "OK {@place_call(edit tx, me, role, none, present)}"
-    :wait(role) => {
-      patience = Patience { placed: present.now, until: present.steady + @wait_time }
-      return "OK {@place_call(edit tx, me, role, patience, present)}"
-    }
-    :cancel(id) => {
-      if @line.calls.get(me)?.id != id { fail Refusal.not_waiting }
-      @line.remove(me)
-    }
-    :answer(id) => @answer(edit tx, me, id)
-    :decline(id) => {
-      if not @is_ringing(me, id) { fail Refusal.not_ringing }
-      @climb(edit tx, id, :declined, present)
-    }
-    :say(named, words) => @say(edit tx, me, @own_call(me, named), words)
-    :hang_up(named) => {
-      // A new ring may cross with the end of the last call, so hanging up never declines one.
-      id = @own_call(me, named)
-      if @is_ringing(me, id) { fail Refusal.no_call }
-      @end(edit tx, id, me, "hung-up")
-    }
-  }
-
-  "OK"
-}
-
-// Returns the call that this person is in, unless they've named another.
-fn Exchange.own_call(self, me: Person, named: CallId?) -> CallId {
-  id = @engaged.get(me) else fail Refusal.no_call
-  if named is not none and named != id { fail Refusal.other_call }
-  id
-}
-
-fn Exchange.place_call(
-  edit self,
-  edit tx: Tx,
-  me: Person,
-  role: RoleName,
-  patience: Patience?,
-  present: Present,
-) -> CallId {
-  proved require @phones.is_connected(me)
-  claim succeeds
-    == (present.rota.schedule.roles.has(role)
-      and not (old @engaged).has(me)
-      and (patience is none or not (old @line).calls.has(me)))
-  claim if succeeds {
-    result == CallId(@calls_made)
-      and @has_gone_on(old self, result, me, present.rota.schedule.ladder(role), patience, present)
-  }
-
-  present.rota.schedule.check_role(role)
-  if @engaged.has(me) { fail Refusal.busy }
-  if patience is not none and @line.calls.has(me) { fail Refusal.busy }
-  @calls_made += 1
-  id = CallId(@calls_made)
-  var holders = Holders(present.rota, present.now)
-  @route(
-    edit tx,
-    edit holders,
-    id,
-    Search(me, present.rota.schedule.ladder(role)),
-    patience,
-    present,
-  )
-  id
-}
-
-fn Exchange.is_dialed_in(self, person: Person, present: Present) -> Bool {
-  @phones.is_connected(person) and not present.leaving.has(person)
-}
-
-fn Exchange.obstacle(self, person: Person, present: Present) -> Miss? {
-  if not @is_dialed_in(person, present) {
-    return if present.staff.has(person) { :offline } else { :left }
-  }
-
-  if @is_busy(person) { :busy } else { none }
-}
-
-fn Exchange.is_busy(self, person: Person) -> Bool {
-  @engaged.has(person) or @phones.is_backed_up(person)
-}
-
-// Rings the next person, or tells the caller that there's nobody left.
-fn Exchange.ring_next(
-  edit self,
-  edit tx: Tx,
-  edit holders: Holders,
-  id: CallId,
-  take search: Search,
-  patience: Patience?,
-  present: Present,
-) {
-  proved require @is_unrouted(id, search) and present.is_known_by(holders)
-  proved require patience is none or not @line.calls.has(search.caller)
-  claim @keeps_all_but(old self, id)
-  claim @calls_made == old @calls_made
-  claim @has_routed(old self, id, (old search).caller, (old search).ladder, present)
-  claim if @calls.get(id) is some(call) { call.patience == patience }
-  claim identical(@line, old @line) and @frees_nobody(old self)
-  claim @rings_only_for(old self, id, present)
-
-  route = search.advance(edit holders, person => @obstacle(person, present))
-  why = route.explain()
-  target = route.target else return @phones.tell(edit tx, search.caller, :unanswered(id, why))
-
-  callee = target.holder.person
-  @phones.tell(edit tx, search.caller, :ringing(id, callee, target.role))
-  @phones.tell(edit tx, callee, :ring(id, search.caller, why))
-  @engaged.put(search.caller, id)
-  @engaged.put(callee, id)
-  @calls.put(id, Call {
-    search,
-    callee,
-    why,
-    stage: :ringing(present.steady + @ring_time),
-    patience,
-  })
+  @calls.get(id) is some(call) and call.callee == person and call.stage is :ringing(_)
 }
 
 // Takes a call out of the exchange, which frees both of its people.
@@ -388,83 +155,4 @@ fn Exchange.release(edit self, id: CallId) {
   @engaged.remove(call.search.caller)
   @engaged.remove(call.callee)
   @calls.remove(id)
-}
-
-// Stops ringing the callee, and moves on.
-fn Exchange.climb(edit self, edit tx: Tx, id: CallId, miss: Miss, present: Present) {
-  claim @keeps_all_but(old self, id)
-  claim not @engaged.has((old @calls).at(id).callee)
-  claim @keeps_line_but(old self, (old @calls).at(id).search.caller)
-  claim @phones.has_rung(id, (old @calls).at(id).callee)
-  claim @has_climbed(old self, id, present)
-  claim @rings_only_for(old self, id, present)
-
-  var call = copy @calls.at(id)
-  call.search.record_miss(call.callee, miss)
-  @release(id)
-
-  // That frees only the caller and someone who's been rung, so the call can ring nobody new.
-  prove every role: RoleName {
-    @ringable(id, call.search.caller, role, present)
-      == (old self).ringable(id, call.search.caller, role, present)
-  }
-
-  var holders = Holders(present.rota, present.now)
-  @route(edit tx, edit holders, id, call.search, call.patience, present)
-}
-
-fn Exchange.is_ringing(self, person: Person, id: CallId) -> Bool {
-  claim result
-    == (@engaged.get(person) == id and @phones.has_rung(id, person) and @conversation(id) is none)
-
-  @calls.get(id) is some(call) and call.callee == person and call.stage is :ringing(_)
-}
-
-fn Exchange.answer(edit self, edit tx: Tx, me: Person, id: CallId) {
-  if not @is_ringing(me, id) { fail Refusal.not_ringing }
-  call = Call { ..@calls.at(id), stage: :talking }
-  @phones.tell(edit tx, call.search.caller, :connected(id, me, call.why))
-  @calls.put(id, call)
-}
-
-fn Exchange.say(edit self, edit tx: Tx, me: Person, id: CallId, words: Text) {
-  proved require @engaged.get(me) == id
-  claim if succeeds { @has_relayed(old self, me, words) }
-
-  if @calls.at(id).stage is not :talking { fail Refusal.no_call }
-  listener = @calls.at(id).other_than(me)
-  if @phones.is_backed_up(listener) { fail Refusal.too_fast }
-  @phones.tell(edit tx, listener, :said(id, me, words))
-}
-
-fn Exchange.end(edit self, edit tx: Tx, id: CallId, by: Person, reason: Str) {
-  claim @keeps_all_but(old self, id) and not @calls.has(id)
-
-  other = @calls.at(id).other_than(by)
-  @release(id)
-  @phones.tell(edit tx, other, :ended(id, reason))
-}
-
-// ## Unanswered calls
-
-// Waiting calls can begin to ring together, and then they keep their order when the rings end.
-pub fn Exchange.ring_deadlines(self) -> List<(CallId, MonotonicTime)> {
-  @calls.keys()
-    .filter_map(id => if @calls.at(id).stage is :ringing(until) { (id, until) } else { none })
-    .sorted_by(((id, until)) => (until, Int(id)))
-}
-
-// Does nothing if the call has been answered, has ended or has moved on in the meantime.
-pub fn Exchange.time_out(edit self, edit tx: Tx, id: CallId, present: Present) {
-  claim if (old @calls).get(id)?.stage is some(:ringing(until)) and until <= present.steady {
-    @has_climbed(old self, id, present)
-  } else {
-    identical(self, old self)
-  }
-
-  call = @calls.get(id) else return
-  if call.stage is :ringing(until) and until <= present.steady {
-    @phones.tell(edit tx, call.callee, :ended(id, "no-answer"))
-    @climb(edit tx, id, :no_answer, present)
-  }
 }

@@ -1,44 +1,6 @@
 // Routine calls, which wait for a busy holder where any other call would climb past them.
 part of exchange
 
-// Sends a call on its way, starting from the role that was called.
-fn Exchange.route(
-  edit self,
-  edit tx: Tx,
-  edit holders: Holders,
-  id: CallId,
-  take search: Search,
-  patience: Patience?,
-  present: Present,
-) {
-  spec caller = (old search).caller
-
-  proved require @is_unrouted(id, search) and present.is_known_by(holders)
-  proved require patience is none or not @line.calls.has(search.caller)
-  claim @has_gone_on(old self, id, caller, (old search).ladder, patience, present)
-  claim @keeps_all_but(old self, id) and @calls_made == old @calls_made
-  claim @keeps_line_but(old self, caller) and @frees_nobody(old self)
-  claim every person: Person {
-    if (old search).has_rung(person) { @phones.has_rung(id, person) }
-  }
-
-  claim @line.calls.get(caller)?.id == id or identical(@line, old @line)
-  claim @rings_only_for(old self, id, present)
-
-  if patience is some(limit)
-      and present.steady < limit.until
-      and @first_stop(edit holders, search, present) is some(stop)
-      and @is_busy(stop.person) {
-    wait = Wait { id, search, patience: limit, stop }
-    spec added = wait
-    prove @has_right_stop(added, present)
-    @begin_waiting(edit tx, wait)
-    prove @has_right_stop(added, present)
-  } else {
-    @ring_next(edit tx, edit holders, id, search, patience, present)
-  }
-}
-
 fn Exchange.first_stop(self, edit holders: Holders, search: Search, present: Present) -> Stop? {
   search.first_stop(edit holders, person => @is_dialed_in(person, present))
 }
