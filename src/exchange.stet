@@ -23,7 +23,6 @@ pub data Present {
   staff: Staff,
   now: Moment,
   steady: MonotonicTime,
-  leaving: Set<Person> = Set(),  // everyone who's being cut off together
 }
 
 pub fn Present.current() -> Present {
@@ -74,7 +73,7 @@ pub type Exchange {
   }
   // Both ends of a call are dialed in.
   claim every person: Person {
-    if @engaged.has(person) { @phones.is_connected(person) }
+    if @engaged.has(person) { @phones.has_phone(person) }
   }
   // A call's search knows just which phones it has rung, and a new call's number has rung none.
   claim every id: CallId, person: Person {
@@ -97,7 +96,7 @@ pub type Exchange {
   // A waiting call's caller is dialed in, its number is its own, and it knows whom it has rung.
   claim every caller: Person {
     if @line.calls.get(caller) is some(wait) {
-      @phones.is_connected(caller)
+      @phones.has_phone(caller)
         and Int(wait.id) <= @calls_made
         and not @calls.has(wait.id)
         and not wait.search.has_rung(caller)
@@ -124,11 +123,15 @@ pub type Exchange {
       if @has_moved(old self, id, person) { @has_warned(old self, id, person) }
     }
   }
-  // Nobody loses their phone, except as `join`, `leave` and `cut_off` say.
-  claim every method except [join, leave, cut_off] {
+  // Nobody loses their phone, except as these say. The last two are steps of `leave` and `cut_off`.
+  claim every method except [join, leave, cut_off, take_phone, take_phones] {
     every person: Person {
       @phones.session_of(person) == (old @phones).session_of(person)
     }
+  }
+  // Nobody stays half cut off, so between changes everyone who has a phone is dialed in.
+  claim every pub method {
+    if (old @phones).leaving.is_empty() { @phones.leaving.is_empty() }
   }
 
 fn Exchange.visit_tables(edit self, edit visitor: Visitor) {
@@ -155,4 +158,18 @@ fn Exchange.release(edit self, id: CallId) {
   @engaged.remove(call.search.caller)
   @engaged.remove(call.callee)
   @calls.remove(id)
+}
+
+// ## Notices
+
+pub fn Exchange.take_outbox(edit self, session: Session) -> Text? { @phones.take_outbox(session) }
+
+// Passes on news of the rota. It's dropped for someone who's behind, since they can look it up.
+pub fn Exchange.announce(edit self, edit tx: Tx, person: Person, news: Str) {
+  if not @phones.is_backed_up(person) { @phones.tell(edit tx, person, :rota_news(news)) }
+}
+
+// Passes on news to someone who has just dialed in, however far behind their old connection was.
+pub fn Exchange.remind(edit self, edit tx: Tx, person: Person, news: Str) {
+  @phones.tell(edit tx, person, :rota_news(news))
 }

@@ -19,6 +19,7 @@ data Phone { session: Int, outbox: Text = "" }
 pub type Phones {
   pub readonly sessions: Int = 0,  // how many there have been
   connected: Table<Person, Phone> = Table(),
+  pub readonly leaving: Set<Person> = Set(),  // empty, except in the middle of `Exchange.cut_off`
   pub readonly told: ProofOnly<List<(Person, Notice)>> = proof_only([]),  // every notice so far
 }
   // Only `tell` adds to what someone is to be sent, and none of it is lost while they're dialed in.
@@ -32,6 +33,9 @@ pub type Phones {
 
 // The number of the session that has this person's phone.
 pub spec fn Phones.session_of(self, person: Person) -> Int? { @connected.get(person)?.session }
+
+// Claims use this for someone who may be leaving. Code only ever asks `is_dialed_in`.
+pub spec fn Phones.has_phone(self, person: Person) -> Bool { @session_of(person) is not none }
 
 pub spec fn Phones.outbox_of(self, person: Person) -> [u8] {
   if @connected.get(person) is some(phone) { phone.outbox.bytes } else { [] }
@@ -76,22 +80,25 @@ pub fn Phones.disconnect(edit self, edit tx: Tx, person: Person) {
   tx.wake_all(wake_key(person))  // in case their connection is still open
 }
 
+// These people stop counting as dialed in together, though they're disconnected one at a time.
+pub fn Phones.set_leaving(edit self, take people: Set<Person>) { @leaving = people }
+
+pub fn Phones.clear_leaving(edit self) {
+  claim @leaving.is_empty()
+
+  @leaving = Set()
+}
+
 pub fn Phones.is_current(self, session: Session) -> Bool {
   claim result == (@session_of(session.person) == session.number)
 
   @connected.get(session.person)?.session == session.number
 }
 
-pub fn Phones.current_session(self, person: Person) -> Session? {
-  claim result?.number == @session_of(person) and (result is none or result?.person == person)
+pub fn Phones.is_dialed_in(self, person: Person) -> Bool {
+  claim result == (@has_phone(person) and not @leaving.has(person))
 
-  Session { person, number: (try @connected.get(person)).session }
-}
-
-pub fn Phones.is_connected(self, person: Person) -> Bool {
-  claim result == (@session_of(person) is not none)
-
-  @connected.has(person)
+  @connected.has(person) and not @leaving.has(person)
 }
 
 pub fn Phones.everyone(self) -> Set<Person> { Set.of(@connected.keys()) }
@@ -125,7 +132,7 @@ pub fn Phones.tell(edit self, edit tx: Tx, person: Person, notice: Notice) {
         or (anyone == person and notice is :ring(by, _, _) and by == id))
   }
 
-  claim if @is_connected(person) {
+  claim if @has_phone(person) {
     @outbox_of(person) == (old self).outbox_of(person) + notice.line().bytes
   }
 

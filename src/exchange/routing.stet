@@ -9,7 +9,7 @@ fn Exchange.place_call(
   patience: Patience?,
   present: Present,
 ) -> CallId {
-  proved require @phones.is_connected(me)
+  proved require @phones.has_phone(me)
   claim succeeds
     == (present.rota.schedule.roles.has(role)
       and not (old @engaged).has(me)
@@ -58,11 +58,11 @@ fn Exchange.route(
   }
 
   claim @line.calls.get(caller)?.id == id or identical(@line, old @line)
-  claim @rings_only_for(old self, id, present)
+  claim @rings_only_for(old self, id)
 
   if patience is some(limit)
       and present.steady < limit.until
-      and @first_stop(edit holders, search, present) is some(stop)
+      and @first_stop(edit holders, search) is some(stop)
       and @is_busy(stop.person) {
     wait = Wait { id, search, patience: limit, stop }
     spec added = wait
@@ -74,12 +74,8 @@ fn Exchange.route(
   }
 }
 
-fn Exchange.is_dialed_in(self, person: Person, present: Present) -> Bool {
-  @phones.is_connected(person) and not present.leaving.has(person)
-}
-
 fn Exchange.obstacle(self, person: Person, present: Present) -> Miss? {
-  if not @is_dialed_in(person, present) {
+  if not @phones.is_dialed_in(person) {
     return if present.staff.has(person) { :offline } else { :left }
   }
 
@@ -107,7 +103,7 @@ fn Exchange.ring_next(
   claim @has_routed(old self, id, (old search).caller, (old search).ladder, present)
   claim if @calls.get(id) is some(call) { call.patience == patience }
   claim identical(@line, old @line) and @frees_nobody(old self)
-  claim @rings_only_for(old self, id, present)
+  claim @rings_only_for(old self, id)
 
   route = search.advance(edit holders, person => @obstacle(person, present))
   why = route.explain()
@@ -134,7 +130,7 @@ fn Exchange.climb(edit self, edit tx: Tx, id: CallId, miss: Miss, present: Prese
   claim @keeps_line_but(old self, (old @calls).at(id).search.caller)
   claim @phones.has_rung(id, (old @calls).at(id).callee)
   claim @has_climbed(old self, id, present)
-  claim @rings_only_for(old self, id, present)
+  claim @rings_only_for(old self, id)
 
   var call = copy @calls.at(id)
   call.search.record_miss(call.callee, miss)

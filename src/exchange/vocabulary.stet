@@ -69,7 +69,7 @@ spec fn Exchange.is_unrouted(self, id: CallId, search: Search) -> Bool {
   Int(id) <= @calls_made
     and not @calls.has(id)
     and (every caller: Person { @line.calls.get(caller)?.id != id })
-    and @phones.is_connected(search.caller)
+    and @phones.has_phone(search.caller)
     and not @engaged.has(search.caller)
     and not search.has_rung(search.caller)
     and every person: Person { search.has_rung(person) == @phones.has_rung(id, person) }
@@ -84,10 +84,8 @@ spec fn Exchange.ringable(
   present: Present,
 ) -> Person? {
   person = (try present.rota.holder(role, present.now)).person
-  is_free = @phones.is_connected(person)
-    and not present.leaving.has(person)
-    and not @engaged.has(person)
-    and not @phones.is_backed_up(person)
+  is_free =
+    @phones.is_dialed_in(person) and not @engaged.has(person) and not @phones.is_backed_up(person)
   if is_free and person != caller and not @phones.has_rung(id, person) { person } else { none }
 }
 
@@ -152,10 +150,7 @@ spec fn Exchange.has_climbed(self, earlier: Exchange, id: CallId, present: Prese
 // Returns the role's holder, if the call could ring them once they were free.
 spec fn Exchange.in_reach(self, search: Search, role: RoleName, present: Present) -> Person? {
   person = (try present.rota.holder(role, present.now)).person
-  if @phones.is_connected(person)
-      and not present.leaving.has(person)
-      and person != search.caller
-      and not search.has_rung(person) {
+  if @phones.is_dialed_in(person) and person != search.caller and not search.has_rung(person) {
     person
   } else {
     none
@@ -194,6 +189,19 @@ spec fn Exchange.trusts_only_right_stops(self, present: Present) -> Bool {
   }
 }
 
+// ## Leaving
+
+// Whether this person has no call left, except perhaps one that's ringing them.
+spec fn Exchange.has_hung_up(self, person: Person) -> Bool {
+  not @line.calls.has(person) and if @engaged.get(person) is some(id) { @is_ringing(person, id) }
+}
+
+spec fn Exchange.have_hung_up(self, people: Set<Person>) -> Bool {
+  every person: Person {
+    if people.has(person) { @has_hung_up(person) }
+  }
+}
+
 // ## What a change leaves alone
 
 spec fn Exchange.keeps_all_but(self, earlier: Exchange, id: CallId) -> Bool {
@@ -229,10 +237,16 @@ spec fn Exchange.has_just_rung(self, earlier: Exchange, id: CallId, person: Pers
   @phones.has_rung(id, person) and not earlier.phones.has_rung(id, person)
 }
 
+spec fn Exchange.rings_nobody(self, earlier: Exchange) -> Bool {
+  every id: CallId, person: Person {
+    @phones.has_rung(id, person) == earlier.phones.has_rung(id, person)
+  }
+}
+
 // Whether no other call has rung anyone, and this one has rung nobody who's leaving.
-spec fn Exchange.rings_only_for(self, earlier: Exchange, id: CallId, present: Present) -> Bool {
+spec fn Exchange.rings_only_for(self, earlier: Exchange, id: CallId) -> Bool {
   every by: CallId, person: Person {
-    if @has_just_rung(earlier, by, person) { by == id and not present.leaving.has(person) }
+    if @has_just_rung(earlier, by, person) { by == id and not earlier.phones.leaving.has(person) }
   }
 }
 

@@ -1,8 +1,8 @@
 // Routine calls, which wait for a busy holder where any other call would climb past them.
 part of exchange
 
-fn Exchange.first_stop(self, edit holders: Holders, search: Search, present: Present) -> Stop? {
-  search.first_stop(edit holders, person => @is_dialed_in(person, present))
+fn Exchange.first_stop(self, edit holders: Holders, search: Search) -> Stop? {
+  search.first_stop(edit holders, person => @phones.is_dialed_in(person))
 }
 
 fn Exchange.begin_waiting(edit self, edit tx: Tx, take wait: Wait) {
@@ -68,7 +68,7 @@ pub fn Exchange.move_line(edit self, edit tx: Tx, present: Present) {
     @take_turn(edit tx, edit holders, caller, present)
   }
 
-  @line.note_absentees(holders.people().filter(person => not @phones.is_connected(person)))
+  @line.note_absentees(holders.people().filter(person => not @phones.is_dialed_in(person)))
 }
 
 fn Exchange.take_turn(
@@ -104,8 +104,7 @@ fn Exchange.take_turn(
   claim every id: CallId { @keeps(old self, id) }
 
   if not @line.is_confirmed(caller)
-      and @first_stop(edit holders, @line.calls.at(caller).search, present)
-        == @line.calls.at(caller).stop {
+      and @first_stop(edit holders, @line.calls.at(caller).search) == @line.calls.at(caller).stop {
     @line.confirm(caller)
   }
 
