@@ -1,6 +1,6 @@
 // The requests that change the rota. Each edits a draft, which is discarded if it's refused.
-import ./covers { Cover }
 import ./names { Person, RoleName }
+import ./notices { News }
 import ./offers { Offer, OfferId }
 import ./protocol { Arrangement, Change, Plan }
 import ./refusal { Refusal }
@@ -18,8 +18,8 @@ pub fn Context.check_coordinator(self) {
   if not @staff.is_coordinator(@me) { fail Refusal.not_allowed }
 }
 
-// The reply, and a notice for the other people who are affected, to send once the change is saved.
-pub data Outcome { reply: Text = "OK", notice: Text = "", affected: List<Person> = [] }
+// The reply, and news for the other people who are affected, to send once the change is saved.
+pub data Outcome { reply: Text = "OK", news: News? = none, affected: List<Person> = [] }
 
 // Returns the offer that this request accepts, if it's open and was made to whoever is asking.
 spec fn accepted(rota: Rota, change: Change, me: Person) -> Offer? {
@@ -169,7 +169,7 @@ fn plan(edit rota: Rota, change: Plan, context: Context) -> Outcome {
     :remove_shift(role, moment) => rota.schedule.remove_shift(role, moment, now)
     :extend_cover(away, moment, until) => {
       cover = rota.covers.extend(away, moment, until, context.staff, now)
-      return cover_news("EXTENDED", away, cover)
+      return Outcome { news: :extended(away, cover), affected: [away, cover.by] }
     }
   }
 
@@ -189,25 +189,22 @@ fn arrange(edit rota: Rota, change: Arrangement, context: Context) -> Outcome {
     }
     :accept(id) => {
       offer = rota.accept(id, me, context.staff, now)
-      Outcome { notice: "ACCEPTED {id} {offer.describe()}", affected: [offer.from] }
+      Outcome { news: :accepted(id, offer), affected: [offer.from] }
     }
     :reject(id) => {
       offer = rota.offers.close(id, me, now)
-      Outcome { notice: "REJECTED {id} {offer.describe()}", affected: [offer.from, offer.to] }
+      Outcome { news: :rejected(id, offer), affected: [offer.from, offer.to] }
     }
     :end_cover(away, moment) => {
       // Whoever is covering can't end it, since calls would go back to someone in surgery.
       if away != me { context.check_coordinator() }
-      cover_news("UNCOVERED", away, rota.covers.end(away, moment, now))
+      cover = rota.covers.end(away, moment, now)
+      Outcome { news: :uncovered(away, cover), affected: [away, cover.by] }
     }
   }
 }
 
-fn cover_news(kind: Str, away: Person, cover: Cover) -> Outcome {
-  Outcome { notice: "{kind} {away} {cover.by} {cover.window.format()}", affected: [away, cover.by] }
-}
-
 fn propose(edit rota: Rota, offer: Offer, context: Context) -> Outcome {
   id = rota.propose(offer, context.staff, context.now)
-  Outcome { reply: "OK {id}", notice: "OFFER {id} {offer.describe()}", affected: [offer.to] }
+  Outcome { reply: "OK {id}", news: :offer(id, offer), affected: [offer.to] }
 }

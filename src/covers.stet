@@ -12,6 +12,8 @@ const max_covers_per_person = 100
 
 pub data Cover { by: Person, window: Window }
 
+pub fn Cover.describe(self) -> Text { "{@by} {@window.format()}" }
+
 // One person's covers, which never overlap.
 data Absences { covers: List<Cover> }
   where every i in 0..covers.size {

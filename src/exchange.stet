@@ -8,7 +8,7 @@ import server/listener
 import ./holders { Holders }
 import ./line { Line, Patience, Wait }
 import ./names { Person, RoleName }
-import ./notices { CallId, Notice }
+import ./notices { CallId, News, Notice }
 import ./phones { Phones, Session }
 import ./refusal { Refusal }
 import ./rota { database, Edition, Rota }
@@ -164,12 +164,12 @@ fn Exchange.release(edit self, id: CallId) {
 
 pub fn Exchange.take_outbox(edit self, session: Session) -> Text? { @phones.take_outbox(session) }
 
-// Passes on news of the rota. It's dropped for someone who's behind, since they can look it up.
-pub fn Exchange.announce(edit self, edit tx: Tx, person: Person, news: Str) {
-  if not @phones.is_backed_up(person) { @phones.tell(edit tx, person, :rota_news(news)) }
+// Someone who's 64 KB behind misses the news. They can look it up.
+pub fn Exchange.tell_unless_behind(edit self, edit tx: Tx, person: Person, news: News) {
+  if not @phones.is_backed_up(person) { @phones.tell(edit tx, person, :news(news)) }
 }
 
-// Passes on news to someone who has just dialed in, however far behind their old connection was.
-pub fn Exchange.remind(edit self, edit tx: Tx, person: Person, news: Str) {
-  @phones.tell(edit tx, person, :rota_news(news))
+// This mustn't be used for news that other people can send without limit.
+pub fn Exchange.tell_even_if_behind(edit self, edit tx: Tx, person: Person, news: News) {
+  @phones.tell(edit tx, person, :news(news))
 }

@@ -6,6 +6,7 @@ import tasks
 import ./covers { Cover }
 import ./exchange { Live }
 import ./names { Person }
+import ./notices { News }
 import ./rota { database }
 import ./staff
 import ./window
@@ -44,24 +45,23 @@ pub fn check(away: Person) {
   listeners = staff.current().coordinators().union(Set.of([away]))
   shared_state.change(Live, (live, tx) => {
     for cover in news {
-      notice = warning(away, cover)
-      for person in listeners { live.announce(edit tx, person, notice) }
+      warning = News.stand_in_left(away, cover)
+      for person in listeners { live.tell_unless_behind(edit tx, person, warning) }
     }
   })
 }
 
+// For someone who has just dialed in. Their old connection may have left them far behind.
 pub fn remind(away: Person) {
   lost = lost_covers(away)
   shared_state.change(Live, (live, tx) => {
-    for cover in lost { live.remind(edit tx, away, warning(away, cover)) }
+    for cover in lost {
+      live.tell_even_if_behind(edit tx, away, :stand_in_left(away, cover))
+    }
   })
 }
 
 fn lost_covers(away: Person) -> List<Cover> {
   (on_staff, now) = (staff.current(), window.current_time())
   database.state().covers.to_come(away, now).filter(cover => not on_staff.has(cover.by))
-}
-
-fn warning(away: Person, cover: Cover) -> Text {
-  "STAND-IN-LEFT {away} {cover.by} {cover.window.format()}"
 }

@@ -1,5 +1,7 @@
-// What a phone is told without having asked.
+// Everything that a phone can be told without having asked, and how each notice is worded.
+import ./covers { Cover }
 import ./names { Person, RoleName }
+import ./offers { Offer, OfferId }
 
 pub type CallId = distinct Int
 
@@ -14,7 +16,28 @@ pub type Notice =
   | ended(id: CallId, reason: Text)
   | resumed(id: CallId, doing: Text, other: Person, why: Text)
   | redialed(id: CallId, person: Person)
-  | rota_news(Text)
+  | news(News)
+  | bye(Farewell)
+
+// The notices about offers and cover. They're a type of their own so that code outside the exchange
+// can send these, and none about a call.
+pub type News =
+  | offer(OfferId, Offer)
+  | accepted(OfferId, Offer)
+  | rejected(OfferId, Offer)
+  | extended(away: Person, cover: Cover)
+  | uncovered(away: Person, cover: Cover)
+  | stand_in_left(away: Person, cover: Cover)
+
+// Why a connection is ending.
+pub table Farewell | word: Str {
+  replaced         | "replaced"
+  revoked          | "revoked"
+  shutdown         | "shutdown"
+  full             | "full"
+  idle             | "idle"
+  too_long         | "too-long"
+}
 
 pub fn Notice.line(self) -> Text {
   match self {
@@ -28,6 +51,18 @@ pub fn Notice.line(self) -> Text {
     :ended(id, reason) => "* ENDED {id} {reason}\n"
     :resumed(id, doing, other, why) => "* RESUMED {id} {doing} {other} {why}\n"
     :redialed(id, person) => "* REDIALED {id} {person}\n"
-    :rota_news(news) => "* {news}\n"
+    :news(news) => news.line()
+    :bye(farewell) => "* BYE {farewell.word}\n"
+  }
+}
+
+fn News.line(self) -> Text {
+  match self {
+    :offer(id, offer) => "* OFFER {id} {offer.describe()}\n"
+    :accepted(id, offer) => "* ACCEPTED {id} {offer.describe()}\n"
+    :rejected(id, offer) => "* REJECTED {id} {offer.describe()}\n"
+    :extended(away, cover) => "* EXTENDED {away} {cover.describe()}\n"
+    :uncovered(away, cover) => "* UNCOVERED {away} {cover.describe()}\n"
+    :stand_in_left(away, cover) => "* STAND-IN-LEFT {away} {cover.describe()}\n"
   }
 }

@@ -31,7 +31,7 @@ pub fn answer(rota: Rota, query: Query, context: Context) -> Text {
       listing(rota.offers.involving(me, now).map(((id, offer)) => "{id} {offer.describe()}"))
     :covers(away) => listing(rota.covers.to_come(away, now).map(cover => {
       mark = if context.staff.has(cover.by) { "" } else { " left" }
-      "{cover.by} {cover.window.format()}{mark}"
+      "{cover.describe()}{mark}"
     }))
     :shifts(role) => {
       rota.schedule.check_role(role)

@@ -10,6 +10,7 @@ import ./commands { Context, Outcome }
 import ./exchange { Action, Live, Present }
 import ./gaps
 import ./lost_cover
+import ./notices { Farewell, Notice }
 import ./phones { Session }
 import ./protocol { Change }
 import ./queries
@@ -43,8 +44,8 @@ pub fn handle_connection(edit connection: listener.Connection) {
   connection.idle_timeout = forever
   serve(edit connection, signed_in.session, token)
 
-  farewell = if staff.is_token_of(me, connection.socket, token) { "replaced" } else { "revoked" }
-  connection.send("* BYE {farewell}\n")
+  has_token = staff.is_token_of(me, connection.socket, token)
+  connection.send(Notice.bye(if has_token { :replaced } else { :revoked }).line())
 }
 
 // However the connection ends, even in a panic, this is dropped, and that runs the cleanup.
@@ -119,8 +120,9 @@ fn respond(session: Session, line: [u8]) -> Text {
     :change(change) => {
       outcome = save(change, context)
       shared_state.change(Live, (live, tx) => {
+        news = outcome.news else return
         for person in outcome.affected {
-          if person != me { live.announce(edit tx, person, outcome.notice) }
+          if person != me { live.tell_unless_behind(edit tx, person, news) }
         }
       })
 
@@ -183,13 +185,13 @@ fn report_unsaved(failure: error.Error) -> Text {
 }
 
 pub fn send_goodbye(socket: net.Conn, reason: listener.EndReason) {
-  word = match reason {
-    :full => "full"
-    :draining => "shutdown"
-    :idle => "idle"
-    :too_long => "too-long"
+  farewell: Farewell = match reason {
+    :full => :full
+    :draining => :shutdown
+    :idle => :idle
+    :too_long => :too_long
     :stopped(_) | :closed | :aborted => return
   }
 
-  _ = Net.write(socket, "* BYE {word}\n")
+  _ = Net.write(socket, Notice.bye(farewell).line())
 }
