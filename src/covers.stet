@@ -21,7 +21,8 @@ data Absences { covers: List<Cover> }
   }
 
 pub type Covers {
-  // so that it counts its edits
+  // A table only counts its edits if it keeps some history. The history is never read, but the
+  // count is how waiting calls notice that a role may have changed hands (see `Rota.edition`).
   absences: store.Table<Person, Absences> = store.Table(max_history: 1),
 }
 
@@ -114,7 +115,7 @@ fn Covers.leads_to(self, person: Person, target: Person, during: Window) -> Bool
 
 // Returns whether calls for `person` end up with someone on the staff at every moment in the
 // window. They may pass through someone who has left, if that person has cover too.
-pub fn Covers.leads_to_staff(self, person: Person, during: Window, staff: Staff) -> Bool {
+fn Covers.leads_to_staff(self, person: Person, during: Window, staff: Staff) -> Bool {
   claim result == @ends_on_staff(person, during, staff)
 
   prove every moment: Moment, last: Person {
@@ -189,6 +190,11 @@ pub fn Covers.check_fits(self, away: Person, cover: Cover) {
   if @leads_to(cover.by, away, cover.window) { fail Refusal.cover_loop }
 }
 
+// Whoever takes on calls may have cover of their own, by someone who has left since agreeing to it.
+pub fn Covers.check_can_take(self, person: Person, during: Window, staff: Staff) {
+  if not @leads_to_staff(person, during, staff) { fail Refusal.stand_in_left }
+}
+
 pub fn Covers.add(edit self, away: Person, cover: Cover) {
   claim if (old self).is_loop_free() { @is_loop_free() }
   claim succeeds
@@ -207,15 +213,7 @@ pub fn Covers.add(edit self, away: Person, cover: Cover) {
   if covers.size >= max_covers_per_person { fail Refusal.too_many }
   covers.push(cover)
   @absences.put(away, Absences { covers })
-  prove every moment: Moment, person: Person, hops: Size {
-    if was.is_loop_free() { not @comes_back(moment, person, hops) }
-  } by {
-    if cover.window.has(moment) {
-      no_new_loop(was, self, moment, away, cover.by, person, hops)
-    } else {
-      no_loop_from_less(was, self, moment, person, hops)
-    }
-  }
+  proof stays_loop_free(was, self, away, cover)
 }
 
 // Returns the cover that's in force at that moment, so long as it can still be changed.
@@ -293,7 +291,7 @@ pub fn Covers.extend(
   shorter = @find(away, moment, now)
   added = Window.between(shorter.window.until, until) else fail Refusal.not_later
   @check_fits(away, Cover { by: shorter.by, window: added })
-  if not @leads_to_staff(shorter.by, added, staff) { fail Refusal.stand_in_left }
+  @check_can_take(shorter.by, added, staff)
 
   longer = Cover { by: shorter.by, window: Window { from: shorter.window.from, until } }
   covers = @of(away).map(cover => if cover == shorter { longer } else { cover })
@@ -303,16 +301,7 @@ pub fn Covers.extend(
       == if person == away and added.has(at) { some(shorter.by) } else { was.next(person, at) }
   }
 
-  prove every at: Moment, person: Person, hops: Size {
-    if was.is_loop_free() { not @comes_back(at, person, hops) }
-  } by {
-    if added.has(at) {
-      no_new_loop(was, self, at, away, shorter.by, person, hops)
-    } else {
-      no_loop_from_less(was, self, at, person, hops)
-    }
-  }
-
+  proof stays_loop_free(was, self, away, Cover { by: shorter.by, window: added })
   prove every at: Moment, person: Person, last: Person {
     if @ends_with(at, person, last) { was.ends_with(at, person, last) or staff.has(last) }
   } by {

@@ -9,14 +9,14 @@ pub spec fn Covers.count_to_come(self, away: Person, now: Moment) -> Int {
   @listed(away).count(cover => now < cover.window.until)
 }
 
-// Who covers for this person at that moment.
-pub spec fn Covers.next(self, away: Person, moment: Moment) -> Person? {
-  @listed(away).first_where(cover => cover.window.from <= moment < cover.window.until)?.by
-}
-
 // The cover that this person has at that moment.
 spec fn Covers.cover_at(self, away: Person, moment: Moment) -> Cover? {
   @listed(away).first_where(cover => cover.window.from <= moment < cover.window.until)
+}
+
+// Who covers for this person at that moment.
+pub spec fn Covers.next(self, away: Person, moment: Moment) -> Person? {
+  @cover_at(away, moment)?.by
 }
 
 // Whether a call for `person` gets to `target` by following at most `hops` covers.
@@ -221,6 +221,31 @@ proof fn no_new_loop(
         and was.reaches(moment, next, away, hops)
         and was.reaches(moment, by, person, hops) {
       joined(was, moment, by, person, away, hops, hops + 1)
+    }
+  }
+}
+
+// Cover that fits makes no loop, whether it's new or is time that's added to another.
+proof fn stays_loop_free(was: Covers, now: Covers, away: Person, added: Cover) {
+  require was.fits(away, added)
+  require every person: Person, moment: Moment {
+    now.next(person, moment)
+      == if person == away and added.window.has(moment) {
+        some(added.by)
+      } else {
+        was.next(person, moment)
+      }
+  }
+
+  claim if was.is_loop_free() { now.is_loop_free() }
+
+  prove every moment: Moment, person: Person, hops: Size {
+    if was.is_loop_free() { not now.comes_back(moment, person, hops) }
+  } by {
+    if added.window.has(moment) {
+      no_new_loop(was, now, moment, away, added.by, person, hops)
+    } else {
+      no_loop_from_less(was, now, moment, person, hops)
     }
   }
 }

@@ -219,19 +219,14 @@ fn Rota.check_offer(self, offer: Offer, staff: Staff, now: Moment) {
   match offer.deal {
     :cover(window) => {
       @covers.check_fits(offer.from, Cover { by: offer.to, window: from_now(window, now) })
-      @check_can_take(offer.to, from_now(window, now), staff)
+      @covers.check_can_take(offer.to, from_now(window, now), staff)
     }
     :swap(given, taken) => {
       @schedule.check_swap(given, taken)
-      @check_can_take(taken.person, from_now(given.window, now), staff)
-      @check_can_take(given.person, from_now(taken.window, now), staff)
+      @covers.check_can_take(taken.person, from_now(given.window, now), staff)
+      @covers.check_can_take(given.person, from_now(taken.window, now), staff)
     }
   }
-}
-
-// Whoever takes on calls may have cover of their own, by someone who has left since agreeing to it.
-fn Rota.check_can_take(self, person: Person, during: Window, staff: Staff) {
-  if not @covers.leads_to_staff(person, during, staff) { fail Refusal.stand_in_left }
 }
 
 // What's past is left out, so that cover which has ended can't count against an offer.

@@ -18,7 +18,8 @@ fn Shift.key(self) -> ShiftKey { (@role, @window.until) }
 
 pub type Schedule {
   pub readonly roles: store.Table<RoleName, Role> = store.Table(),
-  // so that it counts its edits
+  // A table only counts its edits if it keeps some history. The history is never read, but the
+  // count is how waiting calls notice that a role may have changed hands (see `Rota.edition`).
   shifts: store.Table<ShiftKey, Shift> = store.Table(max_history: 1),
 }
 
