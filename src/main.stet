@@ -5,6 +5,7 @@ import system
 import tasks
 import server/listener
 import server/saved_state
+import ./background
 import ./exchange { Live }
 import ./lost_cover { Reported }
 import ./reach
@@ -51,7 +52,10 @@ fn run_listener(options: Options, staff_file: Path) {
 }
 
 fn after_reload() {
-  sign_ins.drop_revoked()
+  _ = background.attempt(
+    "a phone whose token was withdrawn couldn't be dropped",
+    sign_ins.drop_revoked,
+  )
   lost_cover.check_everyone()
 }
 

@@ -3,6 +3,7 @@
 import net
 import sockets { Sockets }
 import tasks
+import ./background
 import ./phones { Session }
 import ./sign_ins { SignIns }
 
@@ -23,11 +24,10 @@ fn time_limit(stalled_for: Duration) -> Duration {
 pub fn watch() {
   var stalls = Map<Session, Stall>()
   while tasks.sleep(look_interval) is :woke {
-    // A panic in a background task would end the server, and everyone else's calls with it.
-    stalls = tasks.isolated(() => look_at_everyone(stalls)) catch stop {
-      Log.line("can't tell which phones are out of reach: {stop}")
-      continue
-    }
+    stalls = background.attempt(
+      "can't tell which phones are out of reach",
+      () => look_at_everyone(stalls),
+    ) else continue
   }
 }
 

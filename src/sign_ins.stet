@@ -2,7 +2,6 @@
 // phone whose token it withdraws, even if that connection is stuck.
 import net
 import shared_state
-import tasks
 import ./exchange { Live, Present }
 import ./names { Person }
 import ./phones { Session }
@@ -29,21 +28,16 @@ pub fn sign_out(session: Session) {
   exchange.move_line()
 }
 
-// A panic in a background task would end the server, and everyone else's calls with it.
 pub fn drop_revoked() {
-  tasks.isolated(() => {
-    var revoked = Set<Person>()
-    for session, sign_in in SignIns.all() {
-      if not staff.is_token_of(session.person, sign_in.socket, sign_in.token)
-          and shared_state.read(Live, live => live.phones.is_current(session)) {
-        revoked.add(session.person)
-      }
+  var revoked = Set<Person>()
+  for session, sign_in in SignIns.all() {
+    if not staff.is_token_of(session.person, sign_in.socket, sign_in.token)
+        and shared_state.read(Live, live => live.phones.is_current(session)) {
+      revoked.add(session.person)
     }
-
-    present = Present.current()
-    shared_state.change(Live, (live, tx) => live.cut_off(edit tx, revoked, present))
-    exchange.move_line()
-  }) catch stop {
-    Log.line("a phone whose token was withdrawn couldn't be dropped: {stop}")
   }
+
+  present = Present.current()
+  shared_state.change(Live, (live, tx) => live.cut_off(edit tx, revoked, present))
+  exchange.move_line()
 }

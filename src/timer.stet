@@ -2,6 +2,7 @@
 // as shifts and cover begin and end, or their time runs out.
 import shared_state
 import tasks
+import ./background
 import ./exchange { Live, Present }
 import ./notices { CallId }
 
@@ -13,24 +14,19 @@ pub fn run() {
     now = Clock.monotonic()
     var wake_at = now + max_sleep
     for (id, deadline) in shared_state.read(Live, live => live.ring_deadlines()) {
-      if deadline <= now { time_out(id) } else { wake_at = min(wake_at, deadline) }
+      if deadline <= now {
+        _ = background.attempt("call {id} couldn't move on", () => time_out(id))
+      } else {
+        wake_at = min(wake_at, deadline)
+      }
     }
 
-    move_line()
+    _ = background.attempt("waiting calls couldn't move", exchange.move_line)
     if tasks.sleep(wake_at - Clock.monotonic()) is not :woke { return }
   }
 }
 
-// A panic in a background task would end the server, and everyone else's calls with it.
 fn time_out(id: CallId) {
-  tasks.isolated(() => {
-    present = Present.current()
-    shared_state.change(Live, (live, tx) => live.time_out(edit tx, id, present))
-  }) catch stop {
-    Log.line("call {id} couldn't move on: {stop}")
-  }
-}
-
-fn move_line() {
-  tasks.isolated(exchange.move_line) catch stop { Log.line("waiting calls couldn't move: {stop}") }
+  present = Present.current()
+  shared_state.change(Live, (live, tx) => live.time_out(edit tx, id, present))
 }
