@@ -42,7 +42,7 @@ pub fn find(
           gaps[gaps.size - 1].window = Window { from: last.window.from, until }
         } else {
           size += 1 + offline.size
-          if size > max_size { fail Refusal.too_long }
+          if size > max_size { fail Refusal.long_report }
           gaps.push(gap)
         }
       }

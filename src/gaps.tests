@@ -92,7 +92,9 @@ test "one role's gap isn't joined to the next role's" {
 
 test "a report that's too long is refused, and not cut short" {
   expect find(rota_after([]), hours(0, 1), presence_of, 3).size == 3
-  expect find(rota_after([]), hours(0, 1), presence_of, 2) fails :too_long
+  expect find(rota_after([]), hours(0, 1), presence_of, 2) fails :long_report
+  expect Refusal.long_report.reply()
+    == "ERR too-long the report is too long, so ask about a shorter time"
 }
 
 test "a short report isn't refused because of the number of shifts in it" {
@@ -112,6 +114,6 @@ test "a report is refused just when it has more lines and names than the limit" 
   size = whole.size + whole.sum(gap => gap.offline.size)
   expect find(rota, span(a, b), presence_of, size) == whole
   if size > 0 {
-    expect find(rota, span(a, b), presence_of, size - 1) fails :too_long
+    expect find(rota, span(a, b), presence_of, size - 1) fails :long_report
   }
 }

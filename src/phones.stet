@@ -112,7 +112,7 @@ pub fn Phones.is_backed_up(self, person: Person) -> Bool {
 }
 
 // Whether they have yet to be sent this notice. Someone's words that only quote it don't count.
-pub fn Phones.is_waiting(self, person: Person, notice: Notice) -> Bool {
+pub fn Phones.has_unsent(self, person: Person, notice: Notice) -> Bool {
   claim if result { @outbox_of(person).contains(notice.line().bytes) }
 
   phone = @connected.get(person) else return false

@@ -13,10 +13,16 @@ const system_default = 0s
 // A phone that has yet to acknowledge something. It has had `delivered` bytes ever `since`.
 data Stall { since: MonotonicTime, delivered: Int, limit: Duration }
 
-// Returns how long TCP may go on trying, which it counts from the first thing that was missed.
+// Returns how long TCP may go on trying, which it counts from the first thing that was missed. A
+// phone that's back within 60s has to be reached, and one that isn't has to be gone by 90s.
 //
-// It doubles its pause after each try, so its last within the minute may come at 30s. But it wakes
-// at the limit, and tries once more if that has been raised meanwhile. So this has two steps.
+// One fixed limit can't do that. TCP doubles its pause after each try, so its last try within the
+// minute may come at 30s, and the next only after the limit. But it always wakes at the limit, and
+// tries once more if that has been raised meanwhile. So the limit has two steps:
+// - 65s is the minute, and 5s in which to raise it. That's needed because the watcher only looks
+//   once a second, so it may see both the stall and the minute's end a second late.
+// - 75s is set once the minute is over. TCP then tries again at 65s, which reaches a phone that
+//   came back in time, and gives it 10s to answer. That leaves 15s to spare before the 90s.
 fn time_limit(stalled_for: Duration) -> Duration {
   if stalled_for < 60s { 65s } else { 75s }
 }

@@ -28,16 +28,17 @@ pub table Refusal | explanation: Str {
   no_call         | "you aren't in a conversation"
   other_call      | "that isn't the call that you're in"
   too_fast        | "the other person is behind with reading, so that wasn't sent"
-  too_long        | "the report is too long, so ask about a shorter time"
+  long_report     | "the report is too long, so ask about a shorter time"
   try_later       | "the server is too busy for that just now"
   too_many        | "there's no room for another"
 }
 
-// Some refusals share another's code, and only need different words.
+// Clients rely on these codes. Most are just the refusal's name, and a few refusals share one.
 fn Refusal.code(self) -> Text {
   match self {
     :not_later => "bad-time"
     :other_call => "no-call"
+    :long_report => "too-long"
     else => @name.replace("_", "-")
   }
 }

@@ -1,5 +1,6 @@
-// The token that each open connection dialed in with, so that a reload can drop at once every
-// phone whose token it withdraws, even if that connection is stuck.
+// The socket and token of each connection that has dialed in, and the ways to take its phone away.
+// Every connection ends through `sign_out`. The register lets other tasks drop a phone while its
+// own task is stuck: a reload checks each token, and reach.stet watches each socket.
 import net
 import shared_state
 import ./exchange { Live, Present }
@@ -21,11 +22,12 @@ fn Register.remove(edit self, session: Session) { @open.swap_remove(session) }
 
 fn Register.all(self) -> Map<Session, SignIn> { @open }
 
+// It's harmless to do this twice, or for a connection that has been replaced or cut off.
 pub fn sign_out(session: Session) {
   SignIns.remove(session)
   present = Present.current()
   shared_state.change(Live, (live, tx) => live.leave(edit tx, session, present))
-  exchange.move_line()
+  exchange.review_waiting_calls()
 }
 
 pub fn drop_revoked() {
@@ -39,5 +41,5 @@ pub fn drop_revoked() {
 
   present = Present.current()
   shared_state.change(Live, (live, tx) => live.cut_off(edit tx, revoked, present))
-  exchange.move_line()
+  exchange.review_waiting_calls()
 }

@@ -35,7 +35,7 @@ pub fn handle_connection(edit connection: listener.Connection) {
   me = staff.identify(connection.socket, token) else return turn_away(edit connection)
   signed_in = SignedIn { session: shared_state.change(Live, (live, tx) => live.join(edit tx, me)) }
   SignIns.add(signed_in.session, SignIn { socket: connection.socket, token })
-  exchange.move_line()
+  exchange.review_waiting_calls()
   lost_cover.remind(me)
   connection.send("OK {me}\n")
 
@@ -89,7 +89,7 @@ fn serve(edit connection: listener.Connection, session: Session, token: Str) {
 fn take_notices(session: Session) -> Text? {
   was_behind = shared_state.read(Live, live => live.phones.is_backed_up(session.person))
   notices = shared_state.change(Live, (live, _) => live.take_outbox(session))
-  if was_behind { exchange.move_line() }  // They counted as busy until now.
+  if was_behind { exchange.review_waiting_calls() }  // They counted as busy until now.
   notices
 }
 
@@ -128,7 +128,7 @@ fn respond(session: Session, line: [u8]) -> Text {
 
       // A stand-in may have left the staff while their acceptance was being saved.
       for person in outcome.affected { lost_cover.check(person) }
-      exchange.move_line()
+      exchange.review_waiting_calls()
       outcome.reply
     }
   }
@@ -142,7 +142,7 @@ fn act(session: Session, action: Action) -> Text {
     live.act(edit tx, session, action, present)
   })
 
-  if action.may_free_someone() { exchange.move_line() }
+  if action.may_free_someone() { exchange.review_waiting_calls() }
   reply
 }
 

@@ -21,7 +21,7 @@ pub fn run() {
       }
     }
 
-    _ = background.attempt("waiting calls couldn't move", exchange.move_line)
+    _ = background.attempt("waiting calls couldn't move", exchange.review_waiting_calls)
     if tasks.sleep(wake_at - Clock.monotonic()) is not :woke { return }
   }
 }

@@ -28,7 +28,7 @@ pub fn Exchange.join(edit self, edit tx: Tx, person: Person) -> Session {
     // Words may have been lost with the old connection. The warning goes even to someone who's
     // behind, so just one waits at a time, or dialing in over and over could fill the memory.
     warning = Notice.redialed(id, person)
-    if call.stage is :talking and not @phones.is_waiting(other, warning) {
+    if call.stage is :talking and not @phones.has_unsent(other, warning) {
       @phones.tell(edit tx, other, warning)
     }
   }

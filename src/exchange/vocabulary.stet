@@ -43,7 +43,7 @@ spec fn Exchange.has_warned(self, earlier: Exchange, id: CallId, person: Person)
   other = if person == call.search.caller { call.callee } else { call.search.caller }
   notice = Notice.redialed(id, person)
   @phones.outbox_of(other) == earlier.phones.outbox_of(other) + notice.line().bytes
-    or (earlier.phones.is_waiting(other, notice)
+    or (earlier.phones.has_unsent(other, notice)
       and @phones.outbox_of(other) == earlier.phones.outbox_of(other))
 }
 

@@ -122,9 +122,9 @@ fn Exchange.can_stay(self, caller: Person, wait: Wait, present: Present) -> Bool
       and @line.is_confirmed(caller))
 }
 
-// Call this straight after anything that may change where a waiting call would go, with no wait in
-// between.
-pub fn move_line() {
+// Moves the running server's line. Call this straight after anything that may change where a
+// waiting call would go, with no wait in between.
+pub fn review_waiting_calls() {
   if listener.is_draining() { return }  // Waiting calls end silently, whichever phone goes first.
   if shared_state.read(Live, live => live.line.calls.is_empty()) { return }
   present = Present.current()
