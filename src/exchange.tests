@@ -1,6 +1,5 @@
 // Plays random days on the exchange, and checks what the people would see on their phones.
-import ./helpers { hour, hours, staff_of }
-import ./schedule { Shift }
+import ./helpers { add_shifts, hour, hours, ring_of_backups, staff_of }
 
 type Member = ann | bo | cy | dee
 type Post = ward | icu | registrar
@@ -15,16 +14,13 @@ type Step =
   | hang_up(Member)
   | next_hour
 
-// The three roles form a ring of backups, and change hands every hour. At times one person has two.
+// The three roles change hands every hour. At times one person has two.
 fn rotating_rota() -> Rota {
-  var rota = Rota.new()
-  for post in Post.all { rota.schedule.set_role(post.name, none) }
-  for i, post in Post.all {
-    rota.schedule.set_role(post.name, Post.all[(i + 1) % 3].name)
-    for at in 0..24 {
-      person = Member.all[(at + i * (at + 1)) % 4].name
-      rota.schedule.add_shift(Shift { role: post.name, window: hours(at, at + 1), person }, hour(0))
-    }
+  roles = Post.all.map(post => RoleName(post.name))
+  var rota = ring_of_backups(roles)
+  for at in 0..24 {
+    holders = List.filled_by(3, i => some(Person(Member.all[(at + i * (at + 1)) % 4].name)))
+    add_shifts(edit rota, roles, holders, hours(at, at + 1))
   }
 
   rota

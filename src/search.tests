@@ -1,21 +1,12 @@
 import ./covers { Cover }
-import ./helpers { hour, hours }
+import ./helpers { add_shifts, hour, hours, ring_of_backups }
 import ./rota { Rota }
-import ./schedule { Shift }
 
 const roles: List<RoleName> = ["ward", "registrar", "consultant"]
 
-// Each role backs up the one before it, and the first backs up the last.
 fn rota_with(holders: [Person?]) -> Rota {
-  var rota = Rota.new()
-  for role in roles { rota.schedule.set_role(role, none) }
-  for i, role in roles {
-    rota.schedule.set_role(role, roles[(i + 1) % roles.size])
-    if holders[i] is some(person) {
-      rota.schedule.add_shift(Shift { role, window: hours(0, 8), person }, hour(0))
-    }
-  }
-
+  var rota = ring_of_backups(roles)
+  add_shifts(edit rota, roles, holders, hours(0, 8))
   rota
 }
 
@@ -48,7 +39,7 @@ test "a route says why each role was passed" {
 
 test "after a shift change, a search tries the role's new holder before it climbs" {
   var rota = rota_with(["ann", "bo", none])
-  rota.schedule.add_shift(Shift { role: "ward", window: hours(8, 16), person: "cy" }, hour(0))
+  add_shifts(edit rota, ["ward"], ["cy"], hours(8, 16))
   var search = from_nina(rota)
   expect search.advance_at(rota, hour(8) - 1s, _ => none).target?.holder.person == "ann"
   expect search.advance_at(rota, hour(8), _ => none).target?.holder.person == "cy"

@@ -1,7 +1,7 @@
 // Draws staff files, and checks that one loads just when none of its lines is faulty.
 import codec
 import sha256
-import system { FakeDisk }
+import ./helpers { load_staff }
 
 table Spelling | text: Str                                   | is_allowed: Bool {
   ann          | "ann"                                       | true
@@ -57,13 +57,7 @@ fn load_lines(lines: [Line], style: Style) -> Staff {
   }
 
   if not style.is_unfinished { text.add("\n") }
-  load_bytes(text.into_bytes())
-}
-
-fn load_bytes(take contents: List<u8>) -> Staff {
-  var disk = FakeDisk.new()
-  disk.files["staff"] = contents
-  with Fs, Disk, FileInfo, FileControl = take disk { load("staff") }
+  load_staff(text)
 }
 
 fn is_faulty(line: Line, earlier: [Line]) -> Bool {
@@ -128,7 +122,7 @@ test "whatever bytes get into a line, a refusal names that line, and only UTF-8 
 
     is_text = contents.utf8() is not none
     if has_later_fault and not is_text { contents.extend("Cy 0 the-secret-token-of-cy\n") }
-    _ = load_bytes(contents) catch e {
+    _ = load_staff(contents) catch e {
       expect "{e.detail()}".contains(
         "line {damaged + 1} {if is_text { "" } else { "isn't UTF-8" }}"
       )

@@ -1,8 +1,7 @@
 // Plays random nights on the exchange and on a plain model of the rules, and compares every reply,
 // notice and queue.
 import random
-import ../helpers { hour, hours, staff_of }
-import ../schedule { Shift }
+import ../helpers { add_shifts, hour, hours, ring_of_backups, staff_of }
 
 const people: List<Person> = ["ann", "bo", "cy", "di", "ed", "flo", "gus"]
 const posts: List<RoleName> = ["ward", "icu", "reg"]  // a ring of backups
@@ -197,14 +196,8 @@ fn Night.present(self) -> Present {
 
 fn Night.assign(edit self, post: Int, holder: Person?) {
   @model.holders[post] = holder
-  var rota = Rota.new()
-  for role in posts { rota.schedule.set_role(role, none) }
-  for i, role in posts {
-    rota.schedule.set_role(role, posts[(i + 1) % posts.size])
-    person = @model.holders[i] else continue
-    rota.schedule.add_shift(Shift { role, window: hours(0, 24), person }, hour(0))
-  }
-
+  var rota = ring_of_backups(posts)
+  add_shifts(edit rota, posts, @model.holders, hours(0, 24))
   @rota = Frozen.of(rota)
   @edits += 1
 }
