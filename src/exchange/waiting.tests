@@ -183,6 +183,13 @@ type Night {
   sessions: Map<Person, Session> = Map(),
 }
 
+// The first three people hold the three posts, and nobody is dialed in yet.
+fn Night.new() -> Night {
+  var night = Night { staff: staff_of(people.map(person => person[..])) }
+  for post in 0..posts.size { night.assign(post, people[post]) }
+  night
+}
+
 fn Night.present(self) -> Present {
   passed = 1m * @model.minute
   Present {
@@ -208,13 +215,40 @@ fn Night.act(edit self, me: Person, action: Action) {
   expect reply == (@model.act(me, action) catch e { e.reply() })
 }
 
+fn Night.dial_in(edit self, me: Person) {
+  var tx = Tx.for_test()
+  @sessions[me] = @live.join(edit tx, me)
+  @model.heard[me] = ""
+}
+
+fn Night.pass_a_minute(edit self) {
+  var tx = Tx.for_test()
+  @model.pass_a_minute()
+  for (id, _) in @live.ring_deadlines() { @live.time_out(edit tx, id, @present()) }
+}
+
+// What may happen next, and how often it's drawn compared with the others.
+table Move      | weight: Int {
+  drop_out      | 1
+  change_holder | 2
+  pass_a_minute | 2
+  cancel        | 1
+  call          | 2
+  decline       | 2
+  hang_up       | 2
+  answer        | 3
+  cut_off       | 1
+  wait          | 5
+}
+
+const deck: List<Move> = Move.all.flat_map(move => List.filled(move.weight, move))
+
 // Returns whether the server would then move the line.
 fn Night.play(edit self, edit rng: random.Rng) -> Bool {
   var tx = Tx.for_test()
   (me, post) = (people[rng.below(people.size)], rng.below(posts.size))
   if not @sessions.has(me) {
-    @sessions[me] = @live.join(edit tx, me)
-    @model.heard[me] = ""
+    @dial_in(me)
     return true
   }
 
@@ -223,26 +257,26 @@ fn Night.play(edit self, edit rng: random.Rng) -> Bool {
   @act(me, :say(none, "to anyone"))
 
   mine = CallId(@model.call_of(me) else 0)
-  action: Action = match rng.below(21) {
-    0 => {
+  action: Action = match deck[rng.below(deck.size)] {
+    :drop_out => {
       @live.leave(edit tx, @sessions[me], @present())
       @sessions.swap_remove(me)
       @model.leave([me])
       return true
     }
-    1 | 2 => {
+    :change_holder => {
       @assign(post, if rng.below(8) == 0 { none } else { me })
       return true
     }
-    3 | 4 => {
-      @model.pass_a_minute()
-      for (id, _) in @live.ring_deadlines() { @live.time_out(edit tx, id, @present()) }
+    :pass_a_minute => {
+      @pass_a_minute()
       return true
     }
-    5 => :cancel(CallId(@model.waiting_call_of(people[rng.below(people.size)]) else Int(mine)))
-    6 | 7 => :call(posts[post])
-    8 | 9 => :decline(mine)
-    10 | 11 => {
+    :cancel =>
+      :cancel(CallId(@model.waiting_call_of(people[rng.below(people.size)]) else Int(mine)))
+    :call => :call(posts[post])
+    :decline => :decline(mine)
+    :hang_up => {
       // Naming other calls first makes no difference.
       latest = @model.calls.size
       for id in latest - 4..=latest {
@@ -251,19 +285,26 @@ fn Night.play(edit self, edit rng: random.Rng) -> Bool {
 
       :hang_up(if post == 0 { none } else { mine })
     }
-    12..=14 => :answer(mine)
-    15 => {
+    :answer => :answer(mine)
+    :cut_off => {
       leavers = people.filter(_ => rng.below(3) == 0)
       @live.cut_off(edit tx, Set.of(leavers), @present())
       for person in leavers { @sessions.swap_remove(person) }
       @model.leave(leavers)
       return true
     }
-    else => :wait(posts[post])
+    :wait => :wait(posts[post])
   }
 
   @act(me, action)
   action.may_free_someone()
+}
+
+// The model's line always moves, so this also checks that the server's needn't have.
+fn Night.move_lines(edit self, server_moves: Bool = true) {
+  var tx = Tx.for_test()
+  if server_moves { @live.move_line(edit tx, @present()) }
+  @model.move_line()
 }
 
 fn Night.compare(edit self) {
@@ -281,19 +322,40 @@ fn Night.compare(edit self) {
 }
 
 fn play_night(seed: u32) {
-  var night = Night { staff: staff_of(people.map(person => person[..])) }
-  var rng = random.new(seed), tx = Tx.for_test()
-  for post in 0..posts.size { night.assign(post, people[post]) }
+  var night = Night.new(), rng = random.new(seed)
   for _ in 0..200 {
-    if night.play(edit rng) { night.live.move_line(edit tx, night.present()) }
-    night.model.move_line()
+    server_moves = night.play(edit rng)
+    night.move_lines(server_moves)
     night.compare()
   }
 }
 
 test "calls wait and move just as in a plain model" (seed: u32) { play_night(seed) }
 
-// On night 6, two rings end at the same instant.
 test "the first few hundred nights match the model" {
   for seed in 0..300 { play_night(u32(seed)) }
+}
+
+test "when two rings end at the same instant, the call with the lower number moves first" {
+  var night = Night.new()
+  for person in people { night.dial_in(person) }
+  night.act("di", :call("ward"))
+  night.act("ann", :answer(CallId(1)))
+  night.act("ed", :wait("ward"))
+
+  // Call 2 rings Ann and call 3 rings Bo, in the same minute and in either order.
+  free_ann = ("di", Action.hang_up(none))
+  ring_bo = ("flo", Action.call("icu"))
+  for (person, action) in each([free_ann, ring_bo], [ring_bo, free_ann]) {
+    night.act(person, action)
+    night.move_lines()
+  }
+
+  night.compare()
+  for _ in 0..ring_minutes { night.pass_a_minute() }
+  night.move_lines()
+
+  // Bo's phone was still ringing when call 2 moved.
+  expect night.model.heard["ed"] == "* WAITING 2 bo icu\n* RINGING 2 bo icu\n"
+  night.compare()
 }
