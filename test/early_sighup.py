@@ -3,51 +3,41 @@
 
 The test runner sets PROGRAM and PORT.
 """
+import asyncio
 import contextlib
 import os
 import signal
-import socket
-import subprocess
 import time
+
+from harness import Phone, Server, staff_file, write_staff
 
 PORT = int(os.environ["PORT"])
 
 
-def staff(*names):
-    return "".join(f"{name} 0 the-secret-token-of-{name}\n" for name in names)
-
-
-def hello(name):
-    with socket.create_connection(("127.0.0.1", PORT), 10) as phone:
-        phone.sendall(f"HELLO the-secret-token-of-{name}\n".encode())
-        return phone.makefile().readline()
+async def hello(name):
+    phone = await Phone.connect(PORT)
+    with contextlib.closing(phone.writer):
+        return await phone.hello(name)
 
 
 @contextlib.contextmanager
 def starting_server():
     """Gives a server that's reading its staff from a pipe, which a new file has just replaced."""
     os.mkfifo("staff")
-    arguments = ["--listen", f"127.0.0.1:{PORT}", "--staff", "staff"]
-    server = subprocess.Popen([os.environ["PROGRAM"], *arguments], stdout=subprocess.PIPE)
-    try:
-        with open("staff", "w") as pipe:
-            with open("edited", "w") as file:
-                file.write(staff("ann", "ed"))
-            os.rename("edited", "staff")
-            pipe.write(staff("ann", "di"))
-            yield server, pipe
-    finally:
-        server.kill()
-        server.wait()
-        os.remove("staff")
+    with Server(os.environ["PROGRAM"], PORT) as server, open("staff", "w") as pipe:
+        write_staff(["ann", "ed"], "edited")
+        os.rename("edited", "staff")
+        pipe.write(staff_file(["ann", "di"]))
+        yield server, pipe
+    os.remove("staff")
 
 
 def expect_the_edit(server):
-    assert server.stdout.readline().startswith(b"listening"), f"it ended with {server.wait()}"
+    server.wait_until_listening()
     time.sleep(1)
     assert server.poll() is None, f"it ended with {server.wait()}"
-    assert hello("ed") == "OK ed\n", "the edit was missed"
-    assert hello("di").startswith("ERR not-signed-in "), "the edit was missed"
+    assert asyncio.run(hello("ed")) == "OK ed", "the edit was missed"
+    assert asyncio.run(hello("di")).startswith("ERR not-signed-in "), "the edit was missed"
 
 
 # One signal, at moments from before the staff have been read until after it has begun to listen.

@@ -6,11 +6,13 @@ caller dialed in. SHIFTS is the number of shifts for each role, which slow/year.
 that's allowed. The test runner sets PROGRAM and PORT.
 """
 import asyncio
+import contextlib
 import os
 import resource
 import signal
-import subprocess
 import time
+
+from harness import Phone, Server, check, write_staff
 
 ROLES = 1000
 LAST = ROLES - 1
@@ -22,66 +24,23 @@ NURSES = [f"nurse{i}" for i in range(ROLES)]
 COORDINATORS = [f"cora{i}" for i in range(100)]
 
 
-def token(name):
-    return f"the-secret-token-of-{name}"
-
-
-def write_staff(names):
-    with open("staff", "w") as file:
-        for name in names:
-            print(name, int(name in COORDINATORS), token(name), file=file)
-
-
 def shift_change(n):
     return time.strftime("%Y-%m-%dT%H:%M:%SZ", time.gmtime(START + n * 8 * 3600))
 
 
-def check(actual, expected):
-    assert actual == expected, f"expected {expected!r:.300}, got {actual!r:.300}"
-
-
 def start_server(ring):
-    arguments = ["--listen", f"127.0.0.1:{PORT}", "--staff", "staff", "--ring", ring]
-    server = subprocess.Popen([os.environ["PROGRAM"], *arguments], stdout=subprocess.PIPE)
-    servers.append(server)
-    assert server.stdout.readline().startswith(b"listening"), "the server didn't start"
+    server = servers.enter_context(Server(os.environ["PROGRAM"], PORT, "--ring", ring))
+    server.wait_until_listening()
     return server
 
 
-class Phone:
-    @classmethod
-    async def dial_in(cls, name):
-        phone = cls()
-        phone.reader, phone.writer = await asyncio.open_connection("127.0.0.1", PORT, limit=1 << 20)
-        check(await phone.send(f"HELLO {token(name)}"), f"OK {name}")
-        return phone
-
-    async def line(self):
-        line = await asyncio.wait_for(self.reader.readline(), 300)
-        assert line, "the server closed the connection"
-        return line.decode().rstrip("\n")
-
-    async def send(self, request):
-        """Returns the reply, and skips any notices before it."""
-        self.writer.write(f"{request}\n".encode())
-        while (line := await self.line()).startswith("* "):
-            pass
-        return line
-
-    async def listing(self, request):
-        reply = await self.send(request)
-        assert reply.startswith("OK "), reply
-        return [await self.line() for _ in range(int(reply[3:]))]
-
-    async def hear(self, kind):
-        """Returns what follows the next notice of this kind."""
-        while not (line := await self.line()).startswith(f"* {kind} "):
-            pass
-        return line[len(kind) + 3:]
+async def dial_in(name):
+    # A reason can name a thousand roles, and a report on a year takes minutes.
+    return await Phone.dial_in(PORT, name, patience=300, buffer_size=1 << 20)
 
 
 async def dial_in_all(names):
-    return [await Phone.dial_in(name) for name in names]
+    return [await dial_in(name) for name in names]
 
 
 async def plan_rota():
@@ -133,7 +92,7 @@ async def cut_off_every_ringing_phone(server, nurses, doctors):
     write_staff(NURSES + COORDINATORS)
     server.send_signal(signal.SIGHUP)
     for nurse, doctor in zip(nurses, doctors):
-        notice = await nurse.line()
+        notice = await nurse.notice()
         check((notice.split()[1], notice.count("has left the staff")), ("UNANSWERED", LAST))
         doctor.writer.close()
     write_staff(DOCTORS + NURSES + COORDINATORS)
@@ -259,12 +218,12 @@ async def main():
     server = start_server("10m")
     await timed("planning", plan_rota())
     doctors, nurses = await dial_in_all(DOCTORS), await dial_in_all(NURSES)
-    cora = await Phone.dial_in("cora0")
+    cora = await dial_in("cora0")
     check(len(await cora.listing("SHIFTS role0")), SHIFTS)
     everything = f"GAPS now {shift_change(SHIFTS + 1)}"
     check(await timed("gaps", report_without_holding_up(cora, nurses[0], everything)), f"OK {ROLES}")
     for _ in range(ROLES):
-        assert (await cora.line()).endswith(" unstaffed")
+        assert (await cora.reply()).endswith(" unstaffed")
     await timed("everyone calls at once", asyncio.gather(*map(converse, range(ROLES), nurses, doctors)))
     await timed("the longest climb", climb_the_whole_ring(nurses[0], doctors))
     await timed("the largest reload", cut_off_every_ringing_phone(server, nurses, doctors))
@@ -294,7 +253,7 @@ async def main():
     nurse, doctor, cora = await dial_in_all([NURSES[0], DOCTORS[-1], "cora0"])
     check(await timed("the longest call", nurse.send("CALL role0")), "OK 1")
     check((await doctor.hear("RING")).count("covering for"), ROLES - 1)
-    check(await timed("its time-out", doctor.line()), "* ENDED 1 no-answer")
+    check(await timed("its time-out", doctor.notice()), "* ENDED 1 no-answer")
     check((await nurse.hear("UNANSWERED")).count("didn't answer"), ROLES)
 
     doctor.writer.close()
@@ -311,9 +270,5 @@ _, most_files = resource.getrlimit(resource.RLIMIT_NOFILE)
 resource.setrlimit(resource.RLIMIT_NOFILE, (min(most_files, 16384), most_files))
 write_staff(DOCTORS + NURSES + COORDINATORS)
 
-servers = []
-try:
+with contextlib.ExitStack() as servers:
     asyncio.run(main())
-finally:
-    for server in servers:
-        server.kill()
