@@ -45,7 +45,7 @@ pub fn check(away: Person) {
   listeners = staff.current().coordinators().union(Set.of([away]))
   shared_state.change(Live, (live, tx) => {
     for cover in news {
-      warning = News.stand_in_left(away, cover)
+      warning = News.stand_in_left(away, cover.describe())
       for person in listeners { live.tell_unless_behind(edit tx, person, warning) }
     }
   })
@@ -56,7 +56,7 @@ pub fn remind(away: Person) {
   lost = lost_covers(away)
   shared_state.change(Live, (live, tx) => {
     for cover in lost {
-      live.tell_even_if_behind(edit tx, away, :stand_in_left(away, cover))
+      live.tell_even_if_behind(edit tx, away, :stand_in_left(away, cover.describe()))
     }
   })
 }

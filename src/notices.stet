@@ -27,7 +27,8 @@ pub type News =
   | rejected(OfferId, Offer)
   | extended(away: Person, cover: Cover)
   | uncovered(away: Person, cover: Cover)
-  | stand_in_left(away: Person, cover: Cover)
+  // This goes to every coordinator, so the cover is described once and not for each of them.
+  | stand_in_left(away: Person, description: Text)
 
 // Why a connection is ending.
 pub table Farewell | word: Str {
@@ -63,6 +64,6 @@ fn News.line(self) -> Text {
     :rejected(id, offer) => "* REJECTED {id} {offer.describe()}\n"
     :extended(away, cover) => "* EXTENDED {away} {cover.describe()}\n"
     :uncovered(away, cover) => "* UNCOVERED {away} {cover.describe()}\n"
-    :stand_in_left(away, cover) => "* STAND-IN-LEFT {away} {cover.describe()}\n"
+    :stand_in_left(away, description) => "* STAND-IN-LEFT {away} {description}\n"
   }
 }
