@@ -1,32 +1,41 @@
 # Call the Job
 
-A hospital switchboard. Staff dial in over TCP and call a role, such as the doctor for ward 7. The
-server works out who holds it from the schedule, swaps and cover, rings them, climbs to the backup if
-they don't answer, and tells the caller who answered and why. A routine call can wait for someone
-who's busy. Conversations are lines of text.
+This is a hospital switchboard. A nurse who needs the doctor for ward 7 calls that job, and doesn't have
+to know who's doing it tonight. The server works out who it is, rings them, tries their backup if they
+don't answer, and tells the nurse who answered and why. Staff dial in over TCP, and talk in lines of text.
+
+These words are used throughout:
+- A **role** is a job that can be called, such as `ward7`. It may have another role as its **backup**.
+- A **shift** puts one person on a role for a stretch of time. Two people can agree to **swap** shifts.
+- **Cover** is an agreement that one person, the **stand-in**, takes all of another's calls for a time,
+  such as during surgery. It begins as an **offer**, as a swap does, which the other person has to accept.
+- The **rota** is all that the server saves: the roles, shifts, cover and open offers. A
+  **coordinator** is someone who may change its roles and shifts.
+- A role's **holder** is whoever takes its calls at a given moment. That's the person on the shift, or
+  their stand-in if they have cover, or that person's stand-in, and so on.
+- A call's **ladder** is the role that was called, then its backup, then that role's backup, and so on.
+  The call **climbs** it past each holder who doesn't answer, is busy, isn't dialed in or is the caller.
+- Someone is **busy** while they're calling, being rung or talking, or are 64 KB behind with reading.
 
 ## Run it
-The staff file has a line for each person: a name, 1 for a coordinator or else 0, and a token of at
-least 16 random characters. After you edit it, send the server SIGHUP. If it's still starting, the edit
-takes effect within a second of "listening". But SIGHUP does end it in the instant after launch, before
-it has begun to read the staff file. So a script that has only just launched it should wait for that line.
-
-A file is refused if it has one name on two lines, a name that the protocol doesn't allow, a token
-written out with fewer than 16 characters, or a line that isn't UTF-8, even a comment. At the start the
-server then exits with 2, and at a reload it keeps the staff as they were. Either way it logs the first
-faulty line's number and what's wrong.
+These commands build the server, write a staff file and start it. Cora is the coordinator.
 
     stet build
     printf '%s\n' 'cora 1 example-token-for-cora' 'nina 0 example-token-for-nina' \
       'ann 0 example-token-for-ann' 'bo 0 example-token-for-bo' > tmp/staff
     tmp/main --listen 127.0.0.1:7000 --staff tmp/staff
 
-`--ring 20s` sets how long each person is rung, `--wait 10m` how long after it's placed a routine
-call may still wait (1s to 1h), and `--data data` is the folder that the rota is saved in.
-The server doesn't encrypt, so put a TLS proxy in front of it on a real network.
+It's ready once it prints `listening on 127.0.0.1:7000`. A first start also logs these lines, and
+none of them is a failure:
+- `WARNING: the data folder has no store` and `journal: state wasn't in data` mean that it has begun an
+  empty rota. On any later start they'd mean that the rota is missing. Once you have one, set
+  `DATA_THERE=1` in the environment, and the server will refuse to start without it.
+- `backup: the server doesn't know of any backup` means that nothing is known to copy the data folder off
+  this machine. It comes at every start until you set `BACKUP_SENT` as it says, to `none` for a trial.
 
-Connect once for each person, as with `nc 127.0.0.1 7000`. Here `>` is what they type, and `<` is
-what they see.
+Now connect once for each person, as with `nc 127.0.0.1 7000`. Here `>` is what they type, and `<` is
+what they see. Each has 30 seconds to send `HELLO`, and Bo has 20 to answer. Ann never dials in, so
+Nina's call climbs to Bo.
 
     cora> HELLO example-token-for-cora
     cora< OK cora
@@ -53,10 +62,35 @@ what they see.
     nina< OK
     bo<   * SAID 1 nina Bed 4 has a fever
 
+### Options and exit codes
+| Option | What it sets | Default |
+|-|-|-|
+| `--listen HOST:PORT` | Where staff dial in | It's required |
+| `--staff FILE` | The staff file | It's required |
+| `--ring TIME` | How long each person is rung, from `1s` to `10m` | `20s` |
+| `--wait TIME` | How long after it's placed a routine call (`WAIT`) may still wait, from `1s` to `1h` | `10m` |
+| `--data FOLDER` | Where the rota is saved | `data` |
+
+The server exits with 0 after SIGTERM. It exits with 2 for a bad option, setting or staff file, with 3 if
+another server is using the data folder, with 4 if the data is damaged, and with 1 for any other failure,
+such as a port that's in use. It doesn't encrypt, so put a TLS proxy in front of it on a real network.
+
+### The staff file
+The staff file has a line for each person: a name, 1 for a coordinator or else 0, and a token of at
+least 16 random characters. After you edit it, send the server SIGHUP to reload it. If it's still
+starting, the edit takes effect within a second of "listening". But SIGHUP does end it in the instant
+after launch, so a script that has only just launched it should wait for that line.
+
+A file is refused if it has one name on two lines, a name that the protocol doesn't allow, a token
+written out with fewer than 16 characters, or a line that isn't UTF-8, even a comment. At the start the
+server then exits, and at a reload it keeps the staff as they were. Either way it logs the first faulty
+line's number and what's wrong.
+
 ## The protocol
 A request is a line of UTF-8, and the first is `HELLO token`. Each gets one reply: `OK …`, or
 `ERR code explanation`. A list is `OK n` and then n lines. After `ERR maybe-saved` or no reply, a
 change to the rota may or may not have been made, and on a slow disk may still be on its way.
+A person has one connection, and a new one takes over from the old, along with any call.
 
 A time is `now`, a time from now such as `+90m`, or one such as `2027-01-08T20:00:00+01:00`. Replies
 use UTC. A shift or a cover is named by any time within it.
@@ -80,7 +114,7 @@ use UTC. A shift or a cover is named by any time within it.
 
 | A coordinator can send | To |
 |-|-|
-| `ROLE role [backup]`, `RETIRE role` | Add a role or replace its backup role, and remove a role |
+| `ROLE role [backup]`, `RETIRE role` | Add a role or replace its backup, and remove a role. `ROLE` with no backup removes the old one |
 | `SHIFT role person from until` | Add a shift |
 | `REASSIGN role time person`, `UNSHIFT role time` | Put someone else on a shift, or remove it |
 | `EXTEND person time until` | Move the end of that person's cover later, at once and with no offer |
@@ -99,7 +133,9 @@ Taking someone off the staff leaves their shifts and cover in force. While they'
 ends the line of each cover by them with `left`, `WHO` adds `, but bo has left the staff` if they're
 the holder, and a call that passes them gives the reason `bo has left the staff`.
 
-A line that begins with `*` is a notice, and can come before or after any reply.
+A line that begins with `*` is a notice, and can come before or after any reply. Notices aren't kept for
+someone who isn't dialed in, apart from their own `STAND-IN-LEFT`. `REASSIGN` tells nobody, so tell the
+people whom it moves yourself.
 
 | For | Notices |
 |-|-|
@@ -127,9 +163,9 @@ you type, that's someone else. So use `TELL`.
 ### Waiting
 A routine call still passes people for every reason but being busy, so it can climb, wait for a
 backup or end `UNANSWERED`. Whenever anything changes where it would go, it starts again from the role
-that was called: at once, or within a second if only time has passed. A call whose ring has just ended
-moves first, then waiting calls, lowest number first, and then a new `WAIT`. Once `--wait` has passed,
-it goes on as a `CALL` would.
+that was called: at once, or within a second if only time has passed. Once `--wait` has passed, it goes on
+as a `CALL` would. The waiting calls form the **line**. A call whose ring has just ended moves first, then
+those in the line, lowest number first, and then a new `WAIT`.
 
 You can have one call waiting, and can still be rung and `CALL`. While you're in another call, your
 waiting one keeps its place and holds up nobody. It ends silently if you drop out or the server restarts.
@@ -149,122 +185,95 @@ only knows what the other end's system has acknowledged, so it can't notice thes
 
 These times rely on Linux's TCP.
 
-## What's proved
-The proofs are about what the server decides. Reading each request, passing it on with the right
-person, time and rota, and sending the answer are only tested. The proofs trust the library's tables
-and store, and don't show that the server never panics or hangs. They start from an empty rota, and
-their rules aren't checked again when one is loaded from disk.
+## Known limits
+- A staff file that's cut short at a line's end is accepted, so a reload then drops everyone after that
+  line. Write the new file under another name, and rename it.
+- The rota is saved as a journal of changes. If that's cut short after the server was killed, as by a
+  partial copy, it loads with what's left, though changes that were confirmed are missing.
+- `GAPS` is slow on a very long ladder: about 14 seconds for a month of 200 roles.
+- When memory runs short, changes to the rota are refused, and dialing in and calls can fail too. The
+  largest rota that's allowed takes about 200 MB.
+- Once a sync of the disk has stalled for a minute, the server answers nobody until it ends.
 
-Here, someone is "rung" or "told" once the notice is queued for their phone. They're "busy" while
-they're calling, being rung or talking, or have 64 KB of notices queued. Someone whom a reload is
-cutting off no longer counts as dialed in.
+## What a hospital can rely on
+These are proved, for any rota and any order of events:
+1. An accepted swap or cover never leaves a role without a holder.
+2. Cover never goes round in a loop.
+3. A `CALL` rings the first holder on its ladder who can take it, and the caller is told who answered.
+4. One call never rings the same person twice.
+5. A shift change never cuts off a conversation, and nor does any other change to the rota.
+6. Nobody is handed a shift or cover that they didn't agree to, except by a coordinator.
+7. Words sent with `TELL` go only to the other person in the call that they name.
 
-**Holders**
-- A role has a holder exactly when one of its shifts is on, and its shifts never overlap. The holder
-  is at the end of the chain of cover from the person on that shift, and isn't away.
-- Accepting a swap or cover leaves a holder for every role at every moment that had one. From then
-  on, each holder is on the staff, or would have held that role anyway. That's by the staff file as
-  it was when the request arrived, so someone who leaves later can still be a holder.
-- No saved change makes cover loop, at any moment or through any number of people. Cover is only
-  refused as a loop when it would be one.
-- If a role's holder isn't on the staff, the answer to `WHO` ends by saying that they've left.
+The proofs are about what the server decides. Reading each request, passing it on with the right person,
+time and rota, and sending the answer are only tested. So is keeping the rota through a crash.
 
-**Offers**
-- `ACCEPT` succeeds exactly when the offer is open, was made to that person and has nothing against
-  it: it hasn't lapsed, both people are on the staff, calls wouldn't end up with someone who has
-  left, a swap's shifts are unchanged, and a cover doesn't overlap, loop or go over the limit of 100.
-  The store may still fail to save it.
-- Then the cover is in force for the rest of its time, or the two shifts have changed hands. No other
-  shift changes, and nor does any other cover from then on.
-- Unless a request is from a coordinator, it changes no role, and no shift except by accepting a swap
-  between the two people who have those shifts. Nobody covers for someone except by accepting that
-  person's offer, or by a coordinator's extending that cover. Only that person or a coordinator can
-  end it early. `UNCOVER` only succeeds if it gives back calls that are still to come.
-- An offer is just what its maker asked for, is never altered and has a number of its own.
-- There's just one way to change the rota, and it succeeds only once the store has saved the change.
+### What's proved, in more detail
+The proofs trust the library's tables and store, and don't show that the server never panics or hangs, or
+that a connection stays open. They start from an empty rota, and their rules aren't checked again when
+one is loaded from disk. Someone is "rung" or "told" once the notice is queued for their phone.
 
-**Extending cover**
-- `EXTEND` succeeds exactly when it's from a coordinator, the cover isn't over, the new end is later,
-  and the added time doesn't overlap, loop or send calls to someone who has left. That's by the time
-  and the staff file when the request arrived, and the store may still fail to save it.
-- Then it's one cover, by the same stand-in, from the same start to the new end. No shift, offer or
-  other cover changes, and a refusal changes none at all. Each holder is on the staff, or would have
-  held that role anyway.
-- After that, only `UNCOVER` can cut the cover short.
+- **Holders.** A role's shifts never overlap, and it has a holder exactly when one is on. Neither accepting
+  an offer nor `EXTEND` gives a role to someone who was off the staff when the request arrived. If the
+  holder has left since, `WHO` says so. Cover is only refused as a loop when it would be one.
+- **Offers.** An offer is just what its maker asked for. `ACCEPT` succeeds exactly when the offer is open,
+  was made to that person and has nothing against it, and then does just what was offered. Only the person
+  covered or a coordinator can end cover early.
+- **Extending cover.** `EXTEND` succeeds exactly when a coordinator moves a cover that isn't over to a later
+  end, with no overlap, loop or calls for someone who has left. It changes nothing else.
+- **Saving.** There's one way to change the rota, which succeeds only once the store has saved the change.
+  So a request that's allowed can still fail to be saved.
+- **Calls.** Anyone who isn't in a call can `CALL` any role. It ends as unanswered only if nobody on its
+  ladder can be rung. Only the person who's being rung can answer or decline. Each call that's ringing or
+  answered has two different people, who are both dialed in and on no other such call.
+- **Conversations.** One ends only when one of its own two people hangs up or loses their connection.
+  Words get through exactly when you're in a conversation, it's the one that `TELL` names, if any, and the
+  other person isn't 64 KB behind. `HANGUP call` ends no other call.
+- **Dialing in again** leaves every call as it was, and the old connection's end then changes nothing. The
+  other person in a conversation is told `REDIALED`, unless that text is already queued for them.
+- **Cutting people off.** When people are cut off together, none of them is rung, and nobody is rung for
+  them. Nobody else loses a phone, or a conversation with someone who stays.
+- **Waiting calls.** A call only begins to wait for someone who's busy, and who's the first holder that it
+  could otherwise ring. Each time the line moves, it leaves no call waiting past its time or for someone
+  who's free, unless its caller is in another call. A waiting call has its turn only when no waiting call
+  with a lower number could move, and a new `WAIT` comes after them all. That trusts that each is still
+  waiting for the right person. Having a call waiting doesn't stop anyone from being rung or placing a `CALL`.
 
-**Calls**
-- One call never rings the same phone twice, however it climbs and whoever dials in again.
-- A new call's ladder is the role and then each backup in order, with none twice.
-- When a call is placed, is declined, times out or loses the phone that's ringing, it rings the first
-  holder on its ladder who is dialed in, isn't busy or the caller, and hasn't been rung. The caller is
-  told who that is. It ends as unanswered only if there's nobody like that. Only a routine call may
-  wait instead, and a call whose caller is being cut off too goes no further.
-- Anyone who isn't in a call can `CALL` any role. The person who's being rung can answer or decline,
-  and nobody else can. The caller is told who answered.
-- Words get through exactly when you're in a conversation, it's the one that `TELL` names, if any, and the
-  other person doesn't have 64 KB of notices queued. They go only to that person, and if they're
-  refused, nobody gets anything.
-- Each call that's ringing or answered has two different people, who are both dialed in and on no
-  other such call.
-- A conversation only ends when one of its own two people hangs up or loses their connection. No shift
-  change, other change to the rota or end of a ring affects it. But nothing proves that a connection
-  stays open. The server closes it at a shutdown, if its token is withdrawn, if it stalls for a
-  minute partway through a line or while it's being sent something, or if it's out of range.
-- `HANGUP call` ends that call if you're in it, unless it's waiting or still ringing you, and otherwise
-  changes nothing. It touches no other call, though waiting calls then move as after any hang-up.
-- When people are cut off together, none of them is rung, and nobody is rung for them. They all lose
-  their phones, and nobody else loses a phone or a conversation with someone who stays.
-- Dialing in again leaves every call as it was, and the old connection's end then changes nothing.
-- If a conversation goes on over a new connection, the other person is told `REDIALED`, however far
-  behind they are, unless the text of that notice is already queued for them.
-
-**Waiting calls**
-- A call only begins to wait if it has time left, and for someone who's busy. That's the first holder
-  on its ladder who is dialed in, isn't the caller and hasn't been rung.
-- Each time the line moves, it leaves no call waiting past its time or for someone who's free. The
-  exception is a call whose caller is in another call, which stays just as it was.
-- A call that leaves the line in its turn rings someone, or its caller is told that it's unanswered.
-- A waiting call has its turn only when none with a lower number could move, and a new `WAIT` is placed
-  only when no waiting call could. This trusts that each call is still waiting for the right person.
-  That it follows a change of holder, or goes back to a holder who dials in, is only tested.
-- Having a call waiting doesn't stop anyone from being rung or placing a `CALL`, and moving the line
-  ends or alters no conversation.
-
-## What's only tested
-- That a notice is worded rightly and gets from the queue to the right connection, and that the reason
-  which it gives is true.
-- That the timer ends each ring on time, and that connections stay open through a shift change.
-- That the line moves after everything that could affect it, and within a second as time passes. That
-  a call only leaves it in its turn, or when its own caller cancels or drops out.
-- That a routine call does wait, and doesn't pass a busy holder while it has time left. Whom it rings
-  in its turn, who gets `WAITING` and `QUEUED`, and what `CANCEL` and `QUEUE` do. A plain model checks
-  these on random nights.
-- That a waiting call keeps the backups that it was placed with.
-- That a plain `HANGUP` works when it should, and that a valid `COVER` or `SWAP` makes an offer.
-- Who gets `EXTENDED`, and which code a refused `EXTEND`, `TELL` or `HANGUP call` gets.
-- That `UNCOVER` and `REJECT` work when they should, and that nobody can reject others' offers.
-- When a phone that's out of range drops out. The gate checks that against a model of TCP, and
-  slow/out_of_range.py checks it on real sockets.
-- That a reload at once cuts off just the people whose tokens it withdraws, all together. That the
-  calls which were ringing them then move on rightly, whatever the order of dialing in.
-- That `REDIALED` comes only when it's due, and that words which quote it can't stand for it.
-- Who gets `STAND-IN-LEFT`, and when. That `COVERS` and a call's reason say who has left, and
-  that they and `WHO` say it of nobody else.
-- That a SIGHUP during the start is harmless, and isn't missed. It's only proved that the server asks
-  for that signal before it reads the staff file.
-- That a faulty staff file is refused at its first faulty line, shows no token and changes nothing.
-- Sign-in, and reading from the staff file who's on the staff and who's a coordinator. The proofs
-  trust these.
-- What a coordinator's other commands do to the schedule, the lists, the report of gaps and the parser.
-- That confirmed changes survive crashes, power failures and a full disk.
-- Size: test/run.py has 1,000 roles and 2,000 people dialed in, and checks that a `CALL` rings within a
-  second with 1,000 calls waiting. slow/year.sh adds 1.2 million shifts, which take about 200 MB of memory.
+### What's only tested
+- Confirmed changes survive crashes, power failures and a full disk.
+- Each notice is worded rightly, gives a true reason and gets to the right connection. The right people
+  get `WAITING`, `QUEUED` and the notices about offers and cover, and `REDIALED` comes only when it's due.
+- Rings end on time, and connections stay open through a shift change.
+- A routine call does wait, keeps its place and its backups, and rings the right person in its turn. The
+  line moves whenever it should, and follows a new holder or one who dials in. A plain model checks most
+  of this on random nights, along with `CANCEL` and `QUEUE`.
+- Sign-in works, and the staff file says who's on the staff and who's a coordinator. The proofs trust both.
+- A faulty staff file changes nothing and shows no token, and a SIGHUP during the start isn't missed.
+- A reload cuts off just the people whose tokens it withdraws, and the calls that were ringing them
+  move on rightly.
+- A phone that's out of range drops out on time. That's checked against a model of TCP, and on real
+  sockets by slow/out_of_range.py.
+- The other commands do what's described above, including the lists, `GAPS` and a coordinator's changes to
+  roles and shifts. Each refusal has the right code.
+- The server copes with a large hospital. test/run.py has 1,000 roles and 2,000 people dialed in, and checks
+  that a `CALL` rings within a second with 1,000 calls waiting. slow/year.sh adds 1.2 million shifts.
 
 ## The code
-In src/, **schedule**, **covers** and **offers** make up the saved **rota**, and **loops** has the
-lemmas about cover. **search** chooses whom to ring, **exchange** holds the calls, **phones** holds
-the **notices** that each person has yet to be sent, and **timer** ends rings. **waiting** moves the
-**line** of routine calls, and **holders** saves it from looking a role up twice. **talk** runs each
-connection, using **staff**, **protocol**, **commands**, **queries** and **gaps**. **staff_file**
-refuses a faulty staff file, **sign_ins** drops phones whose tokens are withdrawn, **reach** drops those
-that are out of range, and **lost_cover** tells people when a stand-in leaves.
+NOTES.md has the rules that must always hold, and the finer ones that this page leaves out. To check a
+change, run `stet prove --thorough` and then `stet test --thorough --scripts`. The scripts in slow/ take
+minutes, and are run by hand. Each name in bold is a module in src/.
+
+- **schedule**, **covers** and **offers** make up the **rota**, and **loops** has the lemmas about cover.
+- **exchange** holds the calls. Its parts, in src/exchange/, are **sessions** for dialing in and dropping
+  out, **actions** for what people do with their phones, **routing**, **waiting**, and the **vocabulary**
+  of its claims.
+- **search** chooses whom to ring, **line** holds the waiting calls, and **holders** saves looking a role up
+  twice. **phones** knows who's dialed in, and holds the **notices** that each has yet to be sent.
+- **talk** runs each connection, using **protocol**, **commands**, **queries**, **gaps** and **refusal**.
+- **staff** and **staff_file** read the staff. **sign_ins** keeps each connection's socket and token, and
+  takes its phone away when it ends or the token is withdrawn.
+- **timer** ends rings, **reach** drops phones that are out of range, and **background** keeps a panic in
+  such work from ending the server. **lost_cover** tells people when a stand-in leaves.
+
+A module's own tests are beside it. src/scenes/ has the tests of the whole server, with a file for each
+subject and their helpers in hospital.tests. The Python scripts share test/harness.py.
