@@ -132,7 +132,6 @@ fn Exchange.take_phones(edit self, edit tx: Tx, people: Set<Person>, present: Pr
   for done, person in order {
     invariant identical(@phones.leaving, people) and @have_hung_up(people)
     invariant @spares(old self, people) and @has_no_new_call(old self)
-    invariant every id: CallId { @keeps(old self, id) }
     invariant every anyone: Person {
       @phones.session_of(anyone)
         == if order[..done].has(anyone) { none } else { (old @phones).session_of(anyone) }
